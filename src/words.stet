@@ -1,0 +1,119 @@
+// Splits Spanish text into words, and gives each a key that ignores case, accents and plurals.
+// Ads and searches both go through here, so they always agree on what a word is.
+import unicode
+
+// The punctuation between two words, from the weakest to the strongest.
+pub type Gap = space | colon | comma | stop
+
+pub data Word {
+  // The word in lower case and without accents. A number has a point for decimals, as in 1200.50.
+  plain: Text,
+  // Two words match if their keys are equal.
+  key: Text,
+  // Where the word is in its text, in bytes.
+  start: Size,
+  end: Size,
+  gap_before: Gap,
+}
+
+pub const euro_key = "euro"
+
+// Shorter words keep their endings, so that "mes" isn't "me", and "los" isn't "lo".
+const min_stem_chars = 3
+
+// A word is a run of letters, a number or a euro sign. So "150€" and "21v" are two words each.
+pub fn split(text: Str) -> List<Word> {
+  var words = List<Word>(), gap = Gap.stop, at = 0
+  while text.bytes.decode_char(at) is some((char, size)) {
+    end = if char.is_digit() {
+      number_end(text, at)
+    } else if unicode.is_letter(char) {
+      letters_end(text, at)
+    } else if char == '€' {
+      at + size
+    } else {
+      if Int(gap_of(char)) > Int(gap) { gap = gap_of(char) }
+      at += size
+      continue
+    }
+
+    plain = if char.is_digit() { plain_number(text[at..end]) } else { plain_letters(text[at..end]) }
+    words.push(Word { plain, key: key_of(plain), start: at, end, gap_before: gap })
+    (gap, at) = (:space, end)
+  }
+
+  words
+}
+
+table gap_of(char: Char) -> Gap {
+  ':'                             => :colon
+  ','                             => :comma
+  '.' or ';' or '!' or '¡' or '?' or '¿' or '…' => :stop
+  '(' or ')' or '—' or '•' or '|' => :stop
+  '\n' or '\r'                    => :stop
+  else                            => :space
+}
+
+fn is_accent(char: Char) -> Bool { char is '\u{300}'..='\u{36f}' }
+
+fn letters_end(text: Str, start: Size) -> Size {
+  (letters, _) =
+    unicode.split_prefix_where(text[start..], c => unicode.is_letter(c) or is_accent(c))
+  start + letters.size
+}
+
+const digits = ascii_set("0123456789")
+const number_separators = ascii_set(".,'")
+
+fn number_end(text: Str, start: Size) -> Size {
+  var end = text.skip(start, digits)
+  while end + 1 < text.size and number_separators.has(text[end]) and text[end + 1].is_digit() {
+    end = text.skip(end + 1, digits)
+  }
+
+  end
+}
+
+// Spanish has both 1.200,50 and 1,200.50, so it's the three digits after a separator that show
+// that it groups thousands.
+fn plain_number(number: Str) -> Text {
+  var plain = ""
+  for group in number.split_in(number_separators) {
+    if not plain.is_empty() and group.size != 3 { plain.add(".") }
+    plain.add(group)
+  }
+
+  plain
+}
+
+// The tilde stays on an ñ, which is a letter of its own.
+fn plain_letters(letters: Str) -> Text {
+  if letters.is_ascii() { return letters.lower_ascii() }
+
+  var plain = ""
+  for char in unicode.nfd(unicode.lower(letters)).chars {
+    if char == '\u{303}' and plain.ends_with("n") {
+      _ = plain.pop()
+      plain.add("ñ")
+    } else if not is_accent(char) {
+      plain.push_char(char)
+    }
+  }
+
+  plain
+}
+
+// Without a dictionary there's no telling whether "-es" or "-s" made a plural ("pedal-es",
+// "llave-s"), or whether a last s is one at all ("gris"). So the singular loses those letters too.
+fn key_of(plain: Str) -> Text {
+  if plain == "€" or plain == "eur" { return euro_key }
+
+  var key = copy plain, chars = plain.char_count()
+  while chars > min_stem_chars and (key.ends_with("s") or key.ends_with("e")) {
+    _ = key.pop()
+    chars -= 1
+  }
+
+  // "Luz" has the plural "luces".
+  if chars >= min_stem_chars and key.strip_suffix("z") is some(stem) { "{stem}c" } else { key }
+}
