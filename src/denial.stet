@@ -1,0 +1,118 @@
+// Finds the things that a Spanish text says are absent, such as the helmet in "no incluye casco".
+import ./words { Word }
+
+type Role =
+  | negation     // starts a denial
+  | conjunction  // ends one
+  | preposition  // ends one once it has named something, as in "sin pedales para niño"
+  | filler       // names nothing
+  | content
+
+table role_of(plain: Str) -> Role {
+  "sin" or "no" or "ni" or "nunca" or "jamas" or "tampoco" or "nada" => :negation
+  "ningun" or "ninguna" or "ninguno" or "excepto" or "salvo" => :negation
+  "carece" or "carecen" or "falta" or "faltan" => :negation
+  "y" or "e" or "pero" or "sino" or "aunque" or "porque" or "pues" or "solo" => :conjunction
+  "con" or "para" or "por" or "en"             => :preposition
+  "el" or "la" or "los" or "las" or "un" or "una" or "unos" or "unas" => :filler
+  "a" or "al" or "de" or "del" or "o" or "que" or "se" or "le" or "lo" or "su" => :filler
+  "es" or "son" or "esta" or "estan" or "va" or "van" or "ha" or "he" or "hay" => :filler
+  "tiene" or "tienen" or "lleva" or "llevan" or "trae" or "viene" or "vienen" => :filler
+  "incluye" or "incluyen" or "incluyo" or "apenas" or "muy" or "precio" => :filler
+  "incluido" or "incluida" or "incluidos" or "incluidas" => :filler
+  else                                         => :content
+}
+
+// These begin with a negation, but deny nothing.
+table is_idiom(negation: Str, next: Str) -> Bool {
+  "sin"  | "embargo" or "duda" or "compromiso" => true
+  "no"   | "dude" or "dudes" or "obstante"     => true
+  "nada" | "mas"                               => true
+  _      | _                                   => false
+}
+
+// Returns, for each word, whether it names something that's said to be absent.
+pub fn find_absent(text: [Word]) -> List<Bool> {
+  claim result.size == text.size
+
+  var is_absent = List.filled(text.size, false)
+  for at, word in text {
+    if role_of(word.plain) is not :negation { continue }
+    if text.get(at + 1) is some(next) and next.gap_before is :space {
+      if is_idiom(word.plain, next.plain) { continue }
+    }
+
+    var denied = denied_after(text, at)
+    if denied.is_empty() and follows_its_subject(text, at) { denied = denied_before(text, at) }
+    for position in denied { is_absent[position] = true }
+  }
+
+  is_absent
+}
+
+fn denied_after(text: [Word], negation: Size) -> List<Size> {
+  var denied = List<Size>()
+  for at in negation + 1..text.size {
+    is_in_reach = match text[at].gap_before {
+      :space => true
+      :colon => denied.is_empty()
+      :comma => not denied.is_empty() and is_rest_of_list(text[at..])
+      :stop => false
+    }
+
+    if not is_in_reach { break }
+    match role_of(text[at].plain) {
+      :negation | :conjunction => break
+      :preposition => if not denied.is_empty() { break }
+      :filler => {}
+      :content => denied.push(at)
+    }
+  }
+
+  denied
+}
+
+// A comma ends a denial, unless it's in a list that ends with "ni": "sin casco, luces ni candado".
+fn is_rest_of_list(rest: [Word]) -> Bool {
+  for word in rest {
+    if word.gap_before is :stop | :colon { return false }
+    if word.plain == "ni" { return word.gap_before is :space }
+    if role_of(word.plain) is :negation | :conjunction | :preposition { return false }
+  }
+
+  false
+}
+
+// This recognizes "casco no incluido", "el casco no se incluye" and "Casco: no".
+fn follows_its_subject(text: [Word], negation: Size) -> Bool {
+  if text[negation].plain != "no" { return false }
+
+  after = text[negation + 1..]
+  clause = after[..after.find_where(word => word.gap_before is not :space) else after.size]
+  match clause.first_items(2).map(word => word.plain) {
+    [] => text[negation].gap_before is :colon
+    ["se" | "va" | "van" | "esta" | "estan", verb] => verb.starts_with("inclu")
+    [first, ..] => first.starts_with("incluid")
+  }
+}
+
+fn denied_before(text: [Word], negation: Size) -> List<Size> {
+  var denied = List<Size>()
+  for at in reverse 0..negation {
+    is_in_reach = match text[at + 1].gap_before {
+      :space => true
+      :colon => denied.is_empty()
+      :comma | :stop => false
+    }
+
+    if not is_in_reach { break }
+    match role_of(text[at].plain) {
+      :conjunction if text[at].plain == "y" => {}
+      :negation | :conjunction | :preposition => break
+      :filler => {}
+      :content => denied.push(at)
+    }
+  }
+
+  denied
+}
