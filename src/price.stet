@@ -1,0 +1,61 @@
+// Finds the asking price among an ad's words.
+import ./words { Word, euro_key }
+
+pub type Euros = Decimal(2)
+
+// `at` is the position of the number among the words.
+pub data Price { amount: Euros, at: Size }
+
+// An amount that follows one of these in its clause is probably not what the seller is asking.
+const other_amount_cues: List<Text> = [
+  "costo", "costaba", "compre", "original", "antes", "valorada", "valorado", "envio",
+]
+
+// How surely an amount is the asking price, from the most to the least.
+type Evidence = labeled | in_euros | probably_other
+
+// Returns the first of the amounts that have the best evidence.
+pub fn find(text: [Word]) -> Price? {
+  var candidates = List<(Evidence, Price)>(), follows_cue = false
+  for at, word in text {
+    if word.gap_before is :comma | :stop { follows_cue = false }
+    if other_amount_cues.has(word.plain) { follows_cue = true }
+
+    amount = Euros.read(word.plain) else continue
+    has_currency = is_in_euros(text, at)
+    if follows_label(text, at) and (has_currency or next_in_clause(text, at) is none) {
+      candidates.push((:labeled, Price { amount, at }))
+    } else if has_currency {
+      candidates.push((if follows_cue { :probably_other } else { :in_euros }, Price { amount, at }))
+    }
+  }
+
+  (_, price) = try candidates.min_by(((evidence, _)) => Int(evidence))
+  price
+}
+
+pub fn describe(amount: Euros) -> Text { "{amount.text().trim_suffix(".00")} €" }
+
+fn follows_label(text: [Word], at: Size) -> Bool {
+  text[at].gap_before is :space | :colon and at > 0 and text[at - 1].plain == "precio"
+}
+
+fn next_in_clause(text: [Word], at: Size) -> read Word? {
+  next = try text.get(at + 1)
+  if next.gap_before is :space { next } else { none }
+}
+
+fn is_in_euros(text: [Word], at: Size) -> Bool {
+  if at > 0 and is_prefix_sign(text, at - 1) { return true }
+  next_in_clause(text, at) is some(next)
+    and next.key == euro_key
+    and not is_prefix_sign(text, at + 1)
+}
+
+// The sign in "talla 26 €150" belongs to the number that it touches.
+fn is_prefix_sign(text: [Word], at: Size) -> Bool {
+  text[at].plain == "€"
+    and text.get(at + 1) is some(next)
+    and next.start == text[at].end
+    and next.plain[0].is_digit()
+}

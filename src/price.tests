@@ -1,0 +1,23 @@
+fn price_in(text: Str) -> Text {
+  if find(words.split(text)) is some(price) { describe(price.amount) } else { "none" }
+}
+
+test price_in {
+  "Bici de 26 pulgadas"                        => "none"
+  "Bici de 26 pulgadas, 150€"                  => "150 €"
+  "1.200,50 euros"                             => "1200.50 €"
+  "99,5 EUR"                                   => "99.50 €"
+  "0 €"                                        => "0 €"
+  "talla 26 €150"                              => "150 €"
+  "Talla 54. Euros o cambio"                   => "none"
+  "Precio: 150"                                => "150 €"
+  "Buen precio 21 velocidades"                 => "none"
+  "Buen precio. 2019"                          => "none"
+  "Casco por 20 €. Precio 150 €"               => "150 €"
+  "Precio original: 600 €. La vendo por 250 €" => "250 €"
+  "Me costó 600 €, pido 250 €"                 => "250 €"
+  "250 € o 270 € con casco"                    => "250 €"
+  "Bici con envío 200 €"                       => "200 €"
+  "99999999999999999999 €"                     => "none"
+  "1.2.3 €"                                    => "none"
+}
