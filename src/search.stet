@@ -1,0 +1,133 @@
+// A buyer's search, and how it's written: bici "de montaña" -eléctrica <=300
+import unicode
+import ./denial
+import ./price { Euros }
+import ./words { Word }
+
+// The keys of one or more words that have to come in a row.
+pub type Phrase = List<Text> where it.size > 0
+
+// A sign comes before any other that it starts with.
+pub table Comparison | sign: Str {
+  at_most            | "<="
+  at_least           | ">="
+  below              | "<"
+  above              | ">"
+}
+
+pub type Term =
+  | wants(Phrase)
+  // The buyer wants something that's absent, as with the last word of "bici sin cambios".
+  | wants_without(Phrase)
+  | excludes(Phrase)
+  | price(Comparison, Euros)
+
+// `spelling` is the term as the buyer wrote it, without quotes or a minus sign.
+pub data Clause { term: Term, spelling: Text }
+
+pub data Search { text: Text, popularity: Popularity, clauses: List<Clause> }
+
+pub type Popularity = Int where it >= 0
+
+pub table Problem | message: LogLine {
+  no_terms        | "the search has no words and no price limit"
+  unclosed_quote  | "a quote isn't closed"
+  bad_limit       | "a price limit has to be like <300 or >=99,50"
+}
+
+// A piece of a search that makes one term.
+type Piece = wanted(Text) | excluded(Text) | limit(Comparison, Text)
+
+// A term that's repeated is kept once.
+pub fn parse(text: Str, popularity: Popularity) -> Search {
+  pieces = split_pieces(text.replace("“", `"`).replace("”", `"`))
+  is_absent = denial.find_absent(pieces.flat_map(wanted_words))
+
+  var clauses = List<Clause>(), words_done = 0
+  for piece in pieces {
+    match piece {
+      :wanted(spelling) => {
+        phrase = phrase_of(spelling) else continue
+        is_denied = is_absent[words_done..words_done + phrase.size].has(true)
+        words_done += phrase.size
+        term: Term = if is_denied { :wants_without(phrase) } else { :wants(phrase) }
+        add_if_new(edit clauses, term, spelling)
+      }
+      :excluded(spelling) => {
+        phrase = phrase_of(spelling) else continue
+        add_if_new(edit clauses, :excludes(phrase), spelling)
+      }
+      :limit(comparison, digits) => {
+        amount = read_amount(digits) else fail Problem.bad_limit
+        add_if_new(edit clauses, :price(comparison, amount), "{comparison.sign}{digits}")
+      }
+    }
+  }
+
+  if clauses.is_empty() { fail Problem.no_terms }
+  Search { text, popularity, clauses }
+}
+
+fn add_if_new(edit clauses: List<Clause>, take term: Term, spelling: Str) {
+  if not clauses.any(clause => asks_the_same(clause.term, term)) {
+    clauses.push(Clause { term, spelling })
+  }
+}
+
+fn asks_the_same(first: Term, second: Term) -> Bool {
+  match (first, second) {
+    (:wants(a) | :wants_without(a), :wants(b) | :wants_without(b)) => a == b
+    else => first == second
+  }
+}
+
+fn wanted_words(piece: Piece) -> List<Word> {
+  :wanted(spelling) = piece else return []
+
+  // The pieces make up one sentence, and aren't a sentence each.
+  var found = words.split(spelling)
+  if not found.is_empty() { found[0].gap_before = :space }
+  found
+}
+
+fn phrase_of(spelling: Str) -> Phrase? { Phrase.of(words.split(spelling).map(word => word.key)) }
+
+fn read_amount(digits: Str) -> Euros? {
+  match words.split(digits) {
+    [number] if number.start == 0 => Euros.read(number.plain)
+    [number, unit] if number.start == 0 and unit.key == words.euro_key => Euros.read(number.plain)
+    else => none
+  }
+}
+
+fn split_pieces(text: Str) -> List<Piece> {
+  var pieces = List<Piece>(), rest = unicode.trim(text)
+  while not rest.is_empty() {
+    if Comparison.all.first_where(each => rest.starts_with(each.sign)) is some(comparison) {
+      (digits, after) = cut_token(rest.trim_prefix(comparison.sign).trim_start())
+      pieces.push(:limit(comparison, digits))
+
+      // The currency in "<300 €" isn't a word to look for.
+      (unit, after_unit) = cut_token(after)
+      rest = if phrase_of(unit) == [words.euro_key] { after_unit } else { after }
+    } else {
+      (spelling, after) = cut_word_or_phrase(rest.trim_prefix("-"))
+      pieces.push(if rest.starts_with("-") { :excluded(spelling) } else { :wanted(spelling) })
+      rest = after
+    }
+  }
+
+  pieces
+}
+
+// Only a quote at the start opens a phrase, so 26" can be a wheel size.
+fn cut_word_or_phrase(text: Str) -> (Str, Str) {
+  quoted = text.strip_prefix(`"`) else return cut_token(text)
+  (phrase, some(rest)) = quoted.cut('"') else fail Problem.unclosed_quote
+  (phrase, unicode.trim(rest))
+}
+
+fn cut_token(text: Str) -> (Str, Str) {
+  (token, rest) = unicode.split_prefix_where(text, c => not c.is_space() and c is not '<' | '>')
+  (token, unicode.trim(rest))
+}

@@ -1,0 +1,48 @@
+fn describe_term(term: Term) -> Text {
+  match term {
+    :wants(phrase) => phrase.join("+")
+    :wants_without(phrase) => "without:{phrase.join("+")}"
+    :excludes(phrase) => "not:{phrase.join("+")}"
+    :price(comparison, amount) => "{comparison.sign}{amount}"
+  }
+}
+
+fn terms_of(text: Str) -> Text {
+  parse(text, 1).clauses.map(clause => describe_term(clause.term)).join(" ")
+}
+
+test terms_of {
+  "Bicis  eléctricas"        => "bici electrica"
+  `bici "de montaña"`        => "bici de+montaña"
+  "bici “de montaña”"        => "bici de+montaña"
+  "mountain-bike"            => "mountain+bik"
+  `bici -niño -"de paseo"`   => "bici not:niño not:de+paseo"
+  `rueda 26" - roja`         => "rueda 26 roja"
+  "bici >100 <=1.200,50€"    => "bici >100.00 <=1200.50"
+  "bici<300"                 => "bici <300.00"
+  "bici\u{a0}-roja"          => "bici not:roja"
+  ">= 50 euros bici"         => ">=50.00 bici"
+  "bici bicis BICI <9 <9,00" => "bici <9.00"
+  "bici sin cambios"         => "bici sin without:cambio"
+  `bici "sin cambios"`       => "bici without:sin+cambio"
+  "cambios sin cambios"      => "cambio sin"
+}
+
+expect terms_of(`bici "de montaña`) fails Problem.unclosed_quote
+expect terms_of("bici <barata") fails Problem.bad_limit
+expect terms_of("bici <-5") fails Problem.bad_limit
+expect terms_of("bici <") fails Problem.bad_limit
+expect terms_of(`- "" ?`) fails Problem.no_terms
+
+test "any text is a search with no repeated term, or is refused" (text: Text) {
+  search = parse("bici {text}", 1) catch _ { return }
+  expect Set.of(search.clauses.map(clause => clause.term)).size == search.clauses.size
+}
+
+test "every space that ends a token is skipped" {
+  for code in 0..0x3100 {
+    if Char.of(u32(code)) is some(char) and char.is_space() {
+      expect terms_of("bici{char}-roja") == "bici not:roja"
+    }
+  }
+}
