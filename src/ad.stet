@@ -1,0 +1,82 @@
+// An ad, read into the form that searches are matched against.
+import ./denial
+import ./price { Price }
+import ./search { Phrase }
+import ./words { Word }
+
+pub type Ad {
+  pub readonly text: Text,
+  pub readonly words: List<Word>,
+  // For each word, whether the ad says that the thing is absent.
+  pub readonly is_absent: List<Bool>,
+  pub readonly price: Price?,
+  // The positions of the words that have each key.
+  places: Map<Text, List<Size>>,
+}
+  claim @is_absent.size == @words.size
+  claim every at, word in @words { @places.get(word.key) is some(found) and found.has(at) }
+
+// `only_absent` means that every place that has the phrase says that part of it is absent.
+pub type Mention = nowhere | only_absent | present
+
+pub fn Ad.read(text: Str) -> Ad {
+  claim result.text == text
+
+  all_words = words.split(text)
+  var places = Map<Text, List<Size>>()
+  for at, word in all_words { places.get_or_insert(word.key, []).push(at) }
+
+  Ad {
+    text,
+    words: all_words,
+    is_absent: denial.find_absent(all_words),
+    price: price.find(all_words),
+    places,
+  }
+}
+
+pub spec fn Ad.says_at(self, phrase: [Text], at: Int) -> Bool {
+  0 <= at <= @words.size - phrase.size
+    and every i in 0..phrase.size { @words[at + i].key == phrase[i] }
+}
+
+pub spec fn Ad.affirms_at(self, phrase: [Text], at: Int) -> Bool {
+  @says_at(phrase, at) and every i in at..at + phrase.size { not @is_absent[i] }
+}
+
+pub spec fn Ad.says(self, phrase: [Text]) -> Bool {
+  any at in 0..@words.size { @says_at(phrase, at) }
+}
+
+pub spec fn Ad.affirms(self, phrase: [Text]) -> Bool {
+  any at in 0..@words.size { @affirms_at(phrase, at) }
+}
+
+pub fn Ad.mention(self, phrase: Phrase) -> Mention {
+  claim (result is not :nowhere) == @says(phrase)
+  claim (result is :present) == @affirms(phrase)
+
+  prove every at in 0..@words.size { if @says_at(phrase, at) { @words[at].key == phrase[0] } }
+  starts = @places.get(phrase[0]) else return :nowhere
+  var mention = Mention.nowhere
+  for done, start in starts {
+    invariant (mention is :nowhere) == every tried in starts[..done] { not @says_at(phrase, tried) }
+
+    if not @has_phrase_at(phrase, start) { continue }
+    if not @is_absent[start..start + phrase.size].has(true) { return :present }
+    mention = :only_absent
+  }
+
+  mention
+}
+
+fn Ad.has_phrase_at(self, phrase: Phrase, at: Size) -> Bool {
+  claim result == @says_at(phrase, at)
+
+  if at + phrase.size > @words.size { return false }
+  for i, key in phrase {
+    if @words[at + i].key != key { return false }
+  }
+
+  true
+}

@@ -1,0 +1,85 @@
+// Decides whether a search finds an ad.
+import ./ad { Ad }
+import ./price { Euros }
+import ./search { Comparison, Search, Term }
+
+// `met_falsely` means that the term matches only something that the ad says is absent.
+pub type Standing = met | met_falsely | unmet
+
+pub table Verdict | is_match: Bool {
+  found           | true
+  misled          | true   // It matches, but only thanks to something that's absent.
+  near            | false  // It misses by exactly one term.
+  missed          | false
+}
+
+pub fn standing(term: Term, draft: Ad) -> Standing {
+  claim (result is not :unmet) == satisfies(draft, term)
+  claim (result is :met_falsely) == misleads(draft, term)
+
+  match term {
+    :wants(phrase) => match draft.mention(phrase) {
+      :present => :met
+      :only_absent => :met_falsely
+      :nowhere => :unmet
+    }
+    :wants_without(phrase) => met_if(draft.mention(phrase) is not :nowhere)
+    // A search engine doesn't understand "no", so even "no es eléctrica" trips `-eléctrica`.
+    :excludes(phrase) => met_if(draft.mention(phrase) is :nowhere)
+    :price(comparison, limit) => {
+      met_if(draft.price is some(asked) and is_within(asked.amount, comparison, limit))
+    }
+  }
+}
+
+fn met_if(condition: Bool) -> Standing {
+  if condition { :met } else { :unmet }
+}
+
+fn is_within(amount: Euros, comparison: Comparison, limit: Euros) -> Bool {
+  match comparison {
+    :at_most => amount <= limit
+    :at_least => amount >= limit
+    :below => amount < limit
+    :above => amount > limit
+  }
+}
+
+pub fn judge(wanted: Search, draft: Ad) -> Verdict {
+  claim result.is_match == every clause in wanted.clauses { satisfies(draft, clause.term) }
+  claim (result is :near)
+    == (wanted.clauses.count(clause => not satisfies(draft, clause.term)) == 1)
+  claim (result is :misled)
+    == (result.is_match and any clause in wanted.clauses { misleads(draft, clause.term) })
+
+  var unmet = 0, is_misled = false
+  for clause in wanted.clauses {
+    match standing(clause.term, draft) {
+      :met => {}
+      :met_falsely => is_misled = true
+      :unmet => unmet += 1
+    }
+  }
+
+  match unmet {
+    0 => if is_misled { :misled } else { :found }
+    1 => :near
+    else => :missed
+  }
+}
+
+// These two say what the rules are, with no index and none of the helpers above.
+pub spec fn satisfies(draft: Ad, term: Term) -> Bool {
+  match term {
+    :wants(phrase) | :wants_without(phrase) => draft.says(phrase)
+    :excludes(phrase) => not draft.says(phrase)
+    :price(:at_most, limit) => draft.price is some(asked) and asked.amount <= limit
+    :price(:at_least, limit) => draft.price is some(asked) and asked.amount >= limit
+    :price(:below, limit) => draft.price is some(asked) and asked.amount < limit
+    :price(:above, limit) => draft.price is some(asked) and asked.amount > limit
+  }
+}
+
+pub spec fn misleads(draft: Ad, term: Term) -> Bool {
+  term is :wants(phrase) and draft.says(phrase) and not draft.affirms(phrase)
+}
