@@ -13,6 +13,9 @@ pub type Ad {
   // The positions of the words that have each key.
   places: Map<Text, List<Size>>,
 }
+  // Everything here comes from the whole of the text, so none of it can be stale.
+  claim @words == words.split(@text)
+  claim @is_absent == denial.find_absent(@words) and @price == price.find(@words)
   claim @is_absent.size == @words.size
   claim every at, word in @words { @places.get(word.key) is some(found) and found.has(at) }
 

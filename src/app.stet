@@ -1,19 +1,31 @@
 // The state of the editor, and what the seller can do to it. There are no ports here.
 import extra/tui { Editor }
+import ./ad { Ad }
+import ./audience { Audience }
+import ./catalog { Catalog }
+import ./results { Results }
 
 // What has the keyboard in place of the main screen.
 pub type Dialog = quit
 
 pub type Notice = saved | not_saved(Text)
 
+// The state is copied for each key, so what's large is Frozen.
 pub type App {
   pub readonly editor: Editor,
+  pub readonly results: Frozen<Results>,
   saved_text: Text,
   pub dialog: Dialog? = none,
   pub notice: Notice? = none,
 }
+  // The results are always those of the text that's in the editor.
+  claim @results.audience.ad.text == @editor.text()
 
-pub fn App.new(text: Str) -> App { App { editor: Editor.with_text(text, []), saved_text: text } }
+pub fn App.new(take searches: Catalog, text: Str) -> App {
+  editor = Editor.with_text(text, [])
+  live = Audience.new(Frozen.of(searches), Ad.read(editor.text()))
+  App { editor, results: Frozen.of(Results.new(live)), saved_text: text }
+}
 
 pub fn App.text(self) -> Text { @editor.text() }
 
@@ -22,17 +34,26 @@ pub fn App.has_unsaved_changes(self) -> Bool { @text() != @saved_text }
 // Applies a key or a paste to a draft that's wrapped at `columns`. Returns false if the event
 // isn't one for the editor.
 pub fn App.handle_event(edit self, event: tui.Event, columns: Size) -> Bool {
-  match event {
-    :key(:enter, :plain) => _ = @editor.handle_event(:paste("\n"))
-    :key(:up, :plain) => _ = @editor.move_by_row(false, columns)
-    :key(:down, :plain) => _ = @editor.move_by_row(true, columns)
-    :key(:char('z'), :ctrl) => _ = @editor.undo()
-    :key(:char('r'), :ctrl) => _ = @editor.redo()
-    else => if not @editor.handle_event(event) { return false }
-  }
+  var is_handled = true
+  @change_draft((edit editor) => match event {
+    :key(:enter, :plain) => _ = editor.handle_event(:paste("\n"))
+    :key(:up, :plain) => _ = editor.move_by_row(false, columns)
+    :key(:down, :plain) => _ = editor.move_by_row(true, columns)
+    :key(:char('z'), :ctrl) => _ = editor.undo()
+    :key(:char('r'), :ctrl) => _ = editor.redo()
+    else => is_handled = editor.handle_event(event)
+  })
 
-  @notice = none
-  true
+  is_handled
+}
+
+// Every change to the text or the caret goes through here.
+fn App.change_draft(edit self, change: fn(edit Editor)) {
+  change(edit @editor)
+  text = @editor.text()
+  if text != @results.audience.ad.text {
+    @results = Frozen.of(Results.new(@results.audience.for_draft(Ad.read(text))))
+  }
 }
 
 pub fn App.mark_saved(edit self) {

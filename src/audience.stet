@@ -2,6 +2,7 @@
 import ./ad { Ad }
 import ./catalog { Catalog, Group, SearchId }
 import ./matching { Verdict, judge, standing }
+import ./search { Clause }
 
 pub type Audience {
   pub readonly catalog: Frozen<Catalog>,
@@ -72,4 +73,15 @@ pub fn Audience.group(self, verdict: Verdict) -> Group {
   claim result.popularity == result.ids.sum(id => @catalog.searches[id].popularity)
 
   @catalog.group(id => @verdicts[id] == verdict)
+}
+
+// Returns the term that misleads a search, or the only one that it misses by.
+pub fn Audience.culprit(self, id: SearchId) -> Clause? {
+  fault: matching.Standing = match @verdicts[id] {
+    :misled => :met_falsely
+    :near => :unmet
+    :found | :missed => return none
+  }
+
+  @catalog.searches[id].clauses.first_where(clause => standing(clause.term, @ad) == fault)
 }

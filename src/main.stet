@@ -1,6 +1,6 @@
-// whofinds AD
+// whofinds SEARCHES AD
 //
-// Edits a classified ad.
+// Edits a classified ad, and shows which buyers' searches would find it.
 import cli
 import io
 import printf
@@ -8,18 +8,28 @@ import screen_io { ScreenIo }
 import terminal
 import extra/term_ui as ui
 import ./app { App }
+import ./catalog { Catalog }
 import ./view
 
-// Edits the ad in AD, which is created when it's first saved.
-data Options { ad: cli.File }
+// Edits the ad in AD, and shows which of the searches in SEARCHES would find it. Each line of
+// SEARCHES has a popularity and a search, as in: 880 bici "de montaña" -eléctrica <=300
+data Options { searches: cli.File, ad: cli.File }
 
-Options is cli.Cli { ad as "AD" }
+Options is cli.Cli { searches as "SEARCHES", ad as "AD" }
 
 // How long the program has to finish after a signal such as SIGTERM.
 const time_to_stop = 5s
 
 type Failure { message: LogLine }
 
+fn load_searches(path: Path) -> Catalog {
+  text = io.read_text(path) catch e { fail Failure { message: "can't read the searches: {e}" } }
+  catalog.parse(text) catch bad {
+    fail Failure { message: "line {bad.line_number} of the searches: {bad.message}" }
+  }
+}
+
+// An ad that isn't there yet is created when it's first saved.
 fn load_ad(path: Path) -> Text {
   io.read_text(path) catch e {
     if e.reason is :missing { return "" }
@@ -43,8 +53,16 @@ fn run_on_screen(edit app: App, ad_path: Path) -> ui.Ending {
 }
 
 fn run(options: Options) {
-  var app = App.new(load_ad(options.ad.path()))
-  if run_on_screen(edit app, options.ad.path()) is :quit { return }
+  (searches_path, ad_path) = (options.searches.path(), options.ad.path())
+  searches = load_searches(searches_path)
+  text = load_ad(ad_path)
+  is_same = io.is_same_file(searches_path, ad_path) catch e { fail Failure { message: "{e}" } }
+  if is_same {
+    fail Failure { message: "the searches and the ad have to be different files" }
+  }
+
+  var app = App.new(searches, text)
+  if run_on_screen(edit app, ad_path) is :quit { return }
 
   if app.has_unsaved_changes() {
     for line in app.text().lines() { Console.print(printf.replace_control_chars(line)) }

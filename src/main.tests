@@ -3,8 +3,8 @@ import sockets { FakeSignals }
 import system { FakeDisk, FakeEnv, FakeLog, FakeStdin, FakeStdout }
 import unix { FakeTerminal }
 
-with Env = FakeEnv { vars: Map(), arguments: ["ad.txt"] },
-  Fs, Disk, FileInfo = FakeDisk.new(),
+with Env = FakeEnv { vars: Map(), arguments: ["searches.txt", "ad.txt"] },
+  Fs, Disk, FileInfo = disk_with_searches(),
   Log = FakeLog.new(),
   Signals = FakeSignals.new(),
   Stdin = FakeStdin { input: [], stays_open: true },
@@ -15,6 +15,12 @@ const ctrl_c = "\x03"
 const ctrl_q = "\x11"
 const ctrl_s = "\x13"
 
+fn disk_with_searches() -> FakeDisk {
+  var disk = FakeDisk.new()
+  disk.files["searches.txt"] = copy "70 bici montaña <200\n".bytes
+  disk
+}
+
 fn logged(message: Str) -> Bool { Log.lines.any(line => line.contains(message)) }
 
 test "a new ad is typed and saved, and the terminal is put back" {
@@ -22,6 +28,31 @@ test "a new ad is typed and saved, and the terminal is put back" {
   Stdin.after(1s, "Bici de montaña\r150 €{ctrl_s}{ctrl_q}")
   expect main() == 0 and Terminal.mode is :normal
   expect Fs.files["ad.txt"] == "Bici de montaña\n150 €"
+}
+
+test "the searches are matched against the ad that's opened" {
+  run_as_written()
+  Fs.files["ad.txt"] = copy "Bici de montaña, 150 €".bytes
+  Stdin.after(1s, ctrl_q)
+  expect main() == 0 and Stdout.out.contains("Found: 1, popularity 70")
+}
+
+test "a mistake in the searches is reported with its line" {
+  run_as_written()
+  Fs.files["searches.txt"] = copy "5 bici\n9 bici <poco\n".bytes
+  expect main() == 1 and logged("line 2 of the searches: a price limit")
+}
+
+test "a missing file of searches is reported" {
+  run_as_written()
+  _ = Fs.files.swap_remove("searches.txt")
+  expect main() == 1 and logged("can't read the searches")
+}
+
+test "the searches can't be opened as the ad" {
+  run_as_written()
+  Env.arguments = ["searches.txt", "searches.txt"]
+  expect main() == 1 and logged("different files")
 }
 
 test "an ad that's opened keeps its bytes" {

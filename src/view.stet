@@ -1,15 +1,35 @@
 // What the screen shows, and what each key does.
 import io
 import extra/term_ui as ui
-import extra/tui { Style }
+import extra/tui
 import ./app { App }
+import ./audience { Audience }
+import ./catalog { Group }
+import ./price
+import ./rows
 
 // This runs several times for each key, so the state may change only inside a handler.
 pub fn show(edit app: App, ad_path: Path) {
-  ad_panel(edit app)
+  // A notice stays until the next key.
+  ui.intercept_keys(_ => {
+    app.notice = none
+    false
+  })
+
+  ui.row(height: :weighted(5), () => ad_panel(edit app))
+  ui.row(height: :weighted(3), () => {
+    search_panel("Found", app.results.audience, app.results.found)
+    search_panel("By accident", app.results.audience, app.results.misled)
+  })
+
+  ui.row(height: :weighted(3), () => {
+    search_panel("One term short", app.results.audience, app.results.near)
+  })
+
   status_line(app)
 
   if ui.is_pressed(:char('s'), mods: :ctrl, help: "save") { save(edit app, ad_path) }
+  if ui.is_pressed(:escape) { ui.focus("ad") }
   if ui.is_pressed(:char('q'), mods: :ctrl, help: "quit")
       or ui.is_pressed(:char('c'), mods: :ctrl) {
     if app.has_unsaved_changes() { app.dialog = :quit } else { ui.quit() }
@@ -19,24 +39,31 @@ pub fn show(edit app: App, ad_path: Path) {
 }
 
 fn ad_panel(edit app: App) {
-  title = if app.has_unsaved_changes() { "Your ad (not saved)" } else { "Your ad" }
+  asking = app.results.audience.ad.price.map(asked => price.describe(asked.amount)) else "no price"
+  title = "Your ad, {asking}{if app.has_unsaved_changes() { " (not saved)" } else { "" }}"
   ui.panel(title, width: :fill, height: :fill, () => {
     ui.control("ad", height: :fill, has_focus => ui.with_size((columns, _) => {
       ui.on_event(event => app.handle_event(event, columns))
       ui.canvas((edit frame) => {
-        (rows, caret) = app.editor.visible_rows(frame.columns, frame.rows)
-        for index, row in rows { frame.put_row(0, index, row) }
+        (lines, caret) = app.editor.visible_rows(frame.columns, frame.rows)
+        for row, line in lines { frame.put_row(0, row, line) }
         if has_focus { frame.cursor = caret }
       })
     }))
   })
 }
 
+fn search_panel(name: Str, live: Audience, group: Group) {
+  ui.panel(rows.title(name, group), width: :fill, height: :fill, () => {
+    ui.scroll_list(name, group.ids.size, at => rows.search_row(live, group.ids[at]))
+  })
+}
+
 fn status_line(app: App) {
   match app.notice {
     none => ui.key_help()
-    some(:saved) => ui.label("Saved.", style: Style { color: :green })
-    some(:not_saved(reason)) => ui.label("Not saved: {reason}", style: Style { color: :red })
+    some(:saved) => ui.label("Saved.", style: rows.good)
+    some(:not_saved(reason)) => ui.label("Not saved: {reason}", style: rows.bad)
   }
 }
 

@@ -8,12 +8,21 @@ const ctrl_r = "\x12"
 const ctrl_s = "\x13"
 const ctrl_z = "\x1a"
 
+const searches = """
+  900 bicicleta
+  500 bicicleta eléctrica
+  400 bicicleta -eléctrica
+  300 mtb
+  200 bicicleta -mtb
+  100 bicicleta <150
+  """
+
 with Fs, Disk = FakeDisk.new()
 
 type Screen { app: App, session: ui.Session }
 
 fn Screen.new(text: Str) -> Screen {
-  Screen { app: App.new(text), session: ui.Session.new((100, 30)) }
+  Screen { app: App.new(catalog.parse(searches), text), session: ui.Session.new((100, 30)) }
 }
 
 // Types the keys, and returns the text on the screen.
@@ -25,6 +34,35 @@ fn Screen.press(edit self, keys: Str) -> Text {
 
 fn Screen.render(edit self) -> tui.Frame {
   @session.render((edit provider) => with ui.View = edit provider { show(edit @app, "ad.txt") })
+}
+
+// Returns the rows of the panel whose title starts with `name`, with runs of spaces made one.
+fn panel(screen: Str, name: Str) -> List<Text> {
+  var found = List<Text>(), half: Int? = none
+  for line in screen.lines() {
+    if half is some(side) {
+      cell = line.split_text("│").get(1 + 2 * side) else break
+      if not cell.is_blank() { found.push(cell.words().list().join(" ")) }
+    } else if line.cut_text("╭ {name}") is (before, some(_)) {
+      half = if before.char_count() < 5 { 0 } else { 1 }
+    }
+  }
+
+  expect half is not none
+  found
+}
+
+test "the lists follow each key" {
+  var screen = Screen.new("")
+  typed = screen.press("Bicicletas, 150 €. No es electric")
+  expect typed.contains("Your ad, 150 €") and typed.contains("Found: 3, popularity 1,500")
+  expect panel(typed, "By accident").is_empty()
+
+  finished = screen.press("a")
+  expect panel(finished, "Found") == ["900 bicicleta", "200 bicicleta -mtb"]
+  expect panel(finished, "By accident") == ["500 bicicleta eléctrica eléctrica"]
+  expect panel(finished, "One term short")
+    == ["400 bicicleta -eléctrica -eléctrica", "300 mtb +mtb", "100 bicicleta <150 price <150"]
 }
 
 test "the caret moves between lines, and a change can be undone and redone" {

@@ -2,6 +2,7 @@
 //
 // Keep this to starting, a key or two and quitting. Test whole screens with a ui.Session.
 import exec
+import io
 import net
 import settings
 import tasks
@@ -25,12 +26,15 @@ fn main() {
     input_permit: exec.any_input(),
   }
 
-  :started(child) = exec.start("{program} ad.txt", options) else panic("it didn't start")
+  io.save("searches.txt", "70 bici\n")
+  :started(child) =
+    exec.start("{program} searches.txt ad.txt", options) else panic("it didn't start")
   terminal = Exec.stream(child, :input) else panic("it has no terminal")
   var screen = tui.Pane.new(80, 24, 0)
   wait_for(terminal, edit screen, "Your ad")
   terminal.add("Bici\x13".bytes)
   wait_for(terminal, edit screen, "Saved.")
+  wait_for(terminal, edit screen, "Found: 1")
   terminal.add("\x11".bytes)
 
   // Read to the end, since it can't end while the terminal's buffer is full.

@@ -1,0 +1,43 @@
+// The rows and titles of the lists of searches.
+import extra/term_ui as ui
+import extra/tui { Style }
+import ./audience { Audience }
+import ./catalog { Group, SearchId }
+import ./search { Clause }
+
+pub const good = Style { color: :green }
+pub const bad = Style { color: :red }
+pub const caution = Style { color: :yellow }
+pub const muted = Style { dim: true }
+
+// This leaves room for the search in half of an 80-column screen.
+const max_reason_columns = 18
+
+pub fn title(name: Str, group: Group) -> Text {
+  "{name}: {group.ids.size.with_commas()}, popularity {group.popularity.with_commas()}"
+}
+
+// Shows a search's popularity and its text, and at the right why it's misled or why it misses.
+pub fn search_row(live: Audience, id: SearchId) {
+  wanted = live.catalog.searches[id]
+  popularity_columns = live.catalog.searches[0].popularity.with_commas().size
+  ui.row(gap: 1, () => {
+    ui.label(wanted.popularity.with_commas().pad_start(popularity_columns), style: muted)
+    ui.label(wanted.text, width: :fill)
+    if live.culprit(id) is some(clause) {
+      if live.verdicts[id] is :misled {
+        ui.label(clause.spelling, style: bad, width: :at_most(max_reason_columns))
+      } else {
+        ui.label(describe_miss(clause), style: caution, width: :at_most(max_reason_columns))
+      }
+    }
+  })
+}
+
+fn describe_miss(clause: Clause) -> Text {
+  match clause.term {
+    :wants(_) | :wants_without(_) => "+{clause.spelling}"
+    :excludes(_) => "-{clause.spelling}"
+    :price(..) => "price {clause.spelling}"
+  }
+}
