@@ -2,6 +2,7 @@
 import extra/tui { Editor }
 import ./ad { Ad }
 import ./audience { Audience }
+import ./caret { WordReport }
 import ./catalog { Catalog }
 import ./results { Results }
 
@@ -14,17 +15,20 @@ pub type Notice = saved | not_saved(Text)
 pub type App {
   pub readonly editor: Editor,
   pub readonly results: Frozen<Results>,
+  pub readonly word: Frozen<WordReport?>,
   saved_text: Text,
   pub dialog: Dialog? = none,
   pub notice: Notice? = none,
 }
-  // The results are always those of the text that's in the editor.
+  // The results are always those of the editor's text and caret.
   claim @results.audience.ad.text == @editor.text()
+  claim @word.value == caret.report(@results.audience, @editor.before_cursor.size)
 
 pub fn App.new(take searches: Catalog, text: Str) -> App {
   editor = Editor.with_text(text, [])
   live = Audience.new(Frozen.of(searches), Ad.read(editor.text()))
-  App { editor, results: Frozen.of(Results.new(live)), saved_text: text }
+  word = Frozen.of(caret.report(live, editor.before_cursor.size))
+  App { editor, results: Frozen.of(Results.new(live)), word, saved_text: text }
 }
 
 pub fn App.text(self) -> Text { @editor.text() }
@@ -54,6 +58,8 @@ fn App.change_draft(edit self, change: fn(edit Editor)) {
   if text != @results.audience.ad.text {
     @results = Frozen.of(Results.new(@results.audience.for_draft(Ad.read(text))))
   }
+
+  @word = Frozen.of(caret.report(@results.audience, @editor.before_cursor.size))
 }
 
 pub fn App.mark_saved(edit self) {

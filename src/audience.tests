@@ -1,5 +1,6 @@
 // The model here is written from the spec. It knows its few words by name, and calls nothing of
 // the program's, so it checks the reading of the text too.
+import ./helpers { audience_of, texts_of }
 
 table Thing | singular: Str | plural: Str {
   light     | "luz"         | "LUCES"
@@ -88,14 +89,6 @@ fn model_verdict(buyer: Buyer, sentences: [Sentence]) -> Verdict {
   if buyer.asks().all(ask => is_met(ask, sentences, false)) { :found } else { :misled }
 }
 
-fn audience_of(searches: Str, text: Str) -> Audience {
-  Audience.new(Frozen.of(catalog.parse(searches)), Ad.read(text))
-}
-
-fn Audience.texts(self, group: Group) -> List<Text> {
-  group.ids.map(id => @catalog.searches[id].text)
-}
-
 type Edit = insert(u8, Sentence) | remove(u8)
 
 test "after each edit, the live results agree with the model" (
@@ -114,7 +107,7 @@ test "after each edit, the live results agree with the model" (
     for verdict in Verdict.all {
       expected = buyers.filter(buyer => model_verdict(buyer, sentences) == verdict)
       group = live.group(verdict)
-      expect live.texts(group).sorted()
+      expect texts_of(live, group).sorted()
         == Set.of(expected.map(buyer => buyer.text())).keys().sorted()
       expect group.popularity == expected.sum(buyer => Int(buyer.popularity))
     }

@@ -60,6 +60,14 @@ fn Catalog.new(take searches: List<Search>) -> Catalog {
 pub data Group { ids: List<SearchId>, popularity: Int }
 
 pub fn Catalog.group(self, belongs: fn(SearchId) -> Bool) -> Group {
+  claim every id in 0..@searches.size {
+    result.ids.count(listed => listed == id) == if belongs(id) { 1 } else { 0 }
+  }
+
+  claim every id in 0..@searches.size { result.ids.has(id) == belongs(id) }
+  claim every id in result.ids { id < @searches.size }
+  claim result.popularity == result.ids.sum(id => @searches[id].popularity)
+
   var ids = List<SearchId>(), popularity = 0
   for id, wanted in @searches {
     if belongs(id) {

@@ -34,6 +34,28 @@ pub fn search_row(live: Audience, id: SearchId) {
   })
 }
 
+pub data Section { name: Str, style: Style, group: read Group }
+
+// A section takes a row for its heading and one for each search, or none if it's empty.
+fn Section.row_count(self) -> Int {
+  if @group.ids.is_empty() { 0 } else { 1 + @group.ids.size }
+}
+
+pub fn section_list(name: Str, live: Audience, sections: [Section]) {
+  ui.scroll_list(name, sections.sum(section => section.row_count()), position => {
+    var row: Int = position
+    for section in sections {
+      if row >= section.row_count() {
+        row -= section.row_count()
+      } else if row == 0 {
+        return ui.label(title(section.name, section.group), style: section.style)
+      } else {
+        return search_row(live, section.group.ids[row - 1])
+      }
+    }
+  })
+}
+
 fn describe_miss(clause: Clause) -> Text {
   match clause.term {
     :wants(_) | :wants_without(_) => "+{clause.spelling}"

@@ -6,7 +6,7 @@ import ./app { App }
 import ./audience { Audience }
 import ./catalog { Group }
 import ./price
-import ./rows
+import ./rows { Section }
 
 // This runs several times for each key, so the state may change only inside a handler.
 pub fn show(edit app: App, ad_path: Path) {
@@ -16,7 +16,11 @@ pub fn show(edit app: App, ad_path: Path) {
     false
   })
 
-  ui.row(height: :weighted(5), () => ad_panel(edit app))
+  ui.row(height: :weighted(5), () => {
+    ad_panel(edit app)
+    word_panel(app)
+  })
+
   ui.row(height: :weighted(3), () => {
     search_panel("Found", app.results.audience, app.results.found)
     search_panel("By accident", app.results.audience, app.results.misled)
@@ -51,6 +55,37 @@ fn ad_panel(edit app: App) {
       })
     }))
   })
+}
+
+fn word_panel(app: App) {
+  live = app.results.audience
+  report = app.word.value else return ui.panel("At the caret", width: :fill, height: :fill, () => {
+    ui.text("Put the caret on a word to see which searches depend on it.", style: rows.muted)
+  })
+
+  word = live.ad.words[report.at]
+  sections = [
+    Section { name: "Depend on it", style: rows.good, group: report.if_deleted.lost },
+    Section { name: "Kept away by it", style: rows.caution, group: report.if_deleted.gained },
+    Section {
+      name: "Spared by it",
+      style: rows.muted,
+      group: report.if_deleted.gained_by_accident,
+    },
+    Section { name: "Said elsewhere too", style: rows.muted, group: report.said_elsewhere },
+  ]
+  ui.panel(
+    "At the caret: {live.ad.text[word.start..word.end]}",
+    width: :fill,
+    height: :fill,
+    () => {
+      if sections.all(section => section.group.ids.is_empty()) {
+        ui.text("No search depends on this word.", style: rows.muted)
+      } else {
+        rows.section_list("word", live, sections)
+      }
+    },
+  )
 }
 
 fn search_panel(name: Str, live: Audience, group: Group) {

@@ -2,6 +2,7 @@
 import system { FakeDisk }
 
 const up = "\x1b[A"
+const home = "\x1b[H"
 const escape = "\x1b"
 const ctrl_q = "\x11"
 const ctrl_r = "\x12"
@@ -63,6 +64,19 @@ test "the lists follow each key" {
   expect panel(finished, "By accident") == ["500 bicicleta eléctrica eléctrica"]
   expect panel(finished, "One term short")
     == ["400 bicicleta -eléctrica -eléctrica", "300 mtb +mtb", "100 bicicleta <150 price <150"]
+}
+
+test "the searches that depend on a word follow the caret" {
+  var screen = Screen.new("Bicicleta mtb")
+  expect panel(screen.press(""), "At the caret: mtb") == [
+    "Depend on it: 1, popularity 300",
+    "300 mtb",
+    "Kept away by it: 1, popularity 200",
+    "200 bicicleta -mtb -mtb",
+  ]
+  expect panel(screen.press(home), "At the caret: Bicicleta")
+    == ["Depend on it: 2, popularity 1,300", "900 bicicleta", "400 bicicleta -eléctrica"]
+  expect screen.press("Una \x1b[D").contains("No search depends on this word.")
 }
 
 test "the caret moves between lines, and a change can be undone and redone" {

@@ -1,0 +1,38 @@
+// What would happen to the searches if the ad had another text.
+import ./ad { Ad }
+import ./audience { Audience }
+import ./catalog { Group }
+import ./matching { judge }
+
+pub type Effect {
+  // The ad as it would be.
+  pub readonly draft: Ad,
+  pub readonly lost: Group,
+  pub readonly gained: Group,
+  // These would begin to match too, but only by something that the ad says is absent.
+  pub readonly gained_by_accident: Group,
+}
+
+// Nothing is left out of an effect, and nothing is made up.
+pub spec fn Effect.is_exact(self, live: Audience) -> Bool {
+  every id, wanted in live.catalog.searches {
+    before = judge(wanted, live.ad)
+    after = judge(wanted, @draft)
+    @lost.ids.has(id) == (before.is_match and not after.is_match)
+      and @gained.ids.has(id) == (not before.is_match and after is :found)
+      and @gained_by_accident.ids.has(id) == (not before.is_match and after is :misled)
+  }
+}
+
+pub fn of_text(live: Audience, text: Str) -> Effect {
+  claim result.draft.text == text and result.is_exact(live)
+
+  tried = live.for_draft(Ad.read(text))
+  (now, then) = (live.verdicts[..], tried.verdicts[..])
+  Effect {
+    draft: tried.ad,
+    lost: live.catalog.group(id => now[id].is_match and not then[id].is_match),
+    gained: live.catalog.group(id => not now[id].is_match and then[id] is :found),
+    gained_by_accident: live.catalog.group(id => not now[id].is_match and then[id] is :misled),
+  }
+}
