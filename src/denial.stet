@@ -31,6 +31,8 @@ table is_idiom(negation: Str, next: Str) -> Bool {
   _      | _                                   => false
 }
 
+pub fn names_something(word: Word) -> Bool { role_of(word.plain) is :content }
+
 // Returns, for each word, whether it names something that's said to be absent.
 pub fn find_absent(text: [Word]) -> List<Bool> {
   claim result.size == text.size

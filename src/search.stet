@@ -22,8 +22,13 @@ pub type Term =
   | excludes(Phrase)
   | price(Comparison, Euros)
 
-// `spelling` is the term as the buyer wrote it, without quotes or a minus sign.
-pub data Clause { term: Term, spelling: Text }
+pub data Clause {
+  term: Term,
+  // The term as the buyer wrote it, without quotes or a minus sign.
+  spelling: Text,
+  // This is false for mere grammar, such as "de" or "con el".
+  names_something: Bool,
+}
 
 pub data Search { text: Text, popularity: Popularity, clauses: List<Clause> }
 
@@ -70,7 +75,8 @@ pub fn parse(text: Str, popularity: Popularity) -> Search {
 
 fn add_if_new(edit clauses: List<Clause>, take term: Term, spelling: Str) {
   if not clauses.any(clause => asks_the_same(clause.term, term)) {
-    clauses.push(Clause { term, spelling })
+    names_something = words.split(spelling).any(denial.names_something)
+    clauses.push(Clause { term, spelling, names_something })
   }
 }
 

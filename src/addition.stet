@@ -1,0 +1,53 @@
+// Suggests words and phrases to add: those that near misses lack.
+import ./ad { Ad }
+import ./audience { Audience }
+import ./catalog { SearchId }
+import ./effect { Effect }
+
+// `example` is the most popular search that lacks only this term, and `popularity` is the total of
+// all that do.
+pub data Suggestion { example: SearchId, popularity: Int }
+
+// Returns the suggestions, with the one that would bring the most popularity first.
+pub fn suggest(live: Audience) -> List<Suggestion> {
+  var suggestions = List<Suggestion>()
+  for term, ids in live.catalog.users {
+    :wants(phrase) = term else continue
+    example = ids.first_where(id => live.verdicts[id] is :near) else continue
+    if live.ad.mention(phrase) is not :nowhere or contradicts(live.ad, phrase) { continue }
+
+    clauses = live.catalog.searches[example].clauses
+    if not clauses.any(clause => clause.term == term and clause.names_something) { continue }
+
+    popularity = ids.sum(id => {
+      if live.verdicts[id] is :near { live.catalog.searches[id].popularity } else { 0 }
+    })
+
+    suggestions.push(Suggestion { example, popularity })
+  }
+
+  suggestions.sort_by_int(suggestion => -suggestion.popularity)
+  suggestions
+}
+
+// An ad that says "sin casco" shouldn't be told to add "con casco".
+fn contradicts(draft: Ad, phrase: [Text]) -> Bool {
+  phrase.any(key => draft.mention([key]) is :only_absent)
+}
+
+pub fn Suggestion.spelling(self, live: Audience) -> Text {
+  lacked = live.culprit(@example) else panic("a suggestion's example is a near miss")
+  lacked.spelling
+}
+
+// Returns what goes at the end of `text`. It has a line of its own, so no denial reaches it.
+pub fn ending(text: Str, spelling: Str) -> Text {
+  if text.is_empty() or text.ends_with("\n") { spelling } else { "\n{spelling}" }
+}
+
+pub fn preview(live: Audience, spelling: Str) -> Effect {
+  claim result.is_exact(live)
+  claim result.draft.text == live.ad.text + ending(live.ad.text, spelling)
+
+  effect.of_text(live, live.ad.text + ending(live.ad.text, spelling))
+}

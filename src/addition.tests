@@ -1,0 +1,36 @@
+import ./helpers { audience_of, texts_of }
+
+fn suggested(searches: Str, text: Str) -> List<Text> {
+  live = audience_of(searches, text)
+  suggest(live).map(suggestion => "{suggestion.spelling(live)} {suggestion.popularity}")
+}
+
+test "a term is suggested once, as its most popular search spells it" {
+  searches = "50 bici roja\n30 bici SILLINES\n40 sillín\n99 sillin de gel\n5 bici \"de paseo\""
+  expect suggested(searches, "Bici") == ["sillín 70", "roja 50", "de paseo 5"]
+}
+
+test "nothing is suggested that's an exclusion, a price, a denial or mere grammar" {
+  searches = "5 bici -roja\n5 bici <100\n5 bici sin golpes\n5 la bici"
+  expect suggested(searches, "Bici roja sin casco").is_empty()
+}
+
+test "nothing is suggested that the ad says is absent" {
+  expect suggested(`5 "con casco"`, "Bici sin casco").is_empty()
+  expect suggested(`5 "con casco"`, "Bici y casco") == ["con casco 5"]
+}
+
+test "an addition shows what it loses, gains and gains by accident" {
+  live = audience_of("9 mtb\n8 bici -mtb\n7 mtb casco\n6 bici\n5 mtb -bici", "Bici sin casco")
+  shown = preview(live, "mtb")
+  expect shown.draft.text == "Bici sin casco\nmtb"
+  expect texts_of(live, shown.gained) == ["mtb"]
+  expect texts_of(live, shown.lost) == ["bici -mtb"]
+  expect texts_of(live, shown.gained_by_accident) == ["mtb casco"]
+}
+
+test "an addition can lose a search by completing a phrase, or by changing the price" {
+  live = audience_of("9 bici -\"bici roja\"\n8 <100", "90 €. Bici")
+  expect texts_of(live, preview(live, "roja").lost) == [`bici -"bici roja"`]
+  expect texts_of(live, preview(live, "precio 200").lost) == ["<100"]
+}
