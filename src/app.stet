@@ -1,13 +1,14 @@
 // The state of the editor, and what the seller can do to it. There are no ports here.
 import extra/tui { Editor }
 import ./ad { Ad }
+import ./addition
 import ./audience { Audience }
 import ./caret { WordReport }
 import ./catalog { Catalog }
 import ./results { Results }
 
 // What has the keyboard in place of the main screen.
-pub type Dialog = quit
+pub type Dialog = quit | addition(Text)
 
 pub type Notice = saved | not_saved(Text)
 
@@ -17,6 +18,7 @@ pub type App {
   pub readonly results: Frozen<Results>,
   pub readonly word: Frozen<WordReport?>,
   saved_text: Text,
+  pub selected_suggestion: Size = 0,
   pub dialog: Dialog? = none,
   pub notice: Notice? = none,
 }
@@ -49,6 +51,16 @@ pub fn App.handle_event(edit self, event: tui.Event, columns: Size) -> Bool {
   })
 
   is_handled
+}
+
+// Adds a suggestion at the end, as one step for undo.
+pub fn App.add(edit self, spelling: Str) {
+  text = @text()
+  @change_draft((edit editor) => {
+    editor.end_undo_step()
+    _ = editor.replace(text.size, text.size, addition.ending(text, spelling))
+    editor.end_undo_step()
+  })
 }
 
 // Every change to the text or the caret goes through here.

@@ -3,6 +3,7 @@ import extra/term_ui as ui
 import extra/tui { Style }
 import ./audience { Audience }
 import ./catalog { Group, SearchId }
+import ./effect { Effect }
 import ./search { Clause }
 
 pub const good = Style { color: :green }
@@ -32,6 +33,22 @@ pub fn search_row(live: Audience, id: SearchId) {
       }
     }
   })
+}
+
+// Shows how many searches an addition would gain and lose, each with their popularity.
+pub fn addition_row(spelling: Str, shown: Effect) {
+  ui.row(gap: 1, () => {
+    ui.label(spelling, width: :fill)
+    ui.label("+{tally(shown.gained)}", style: good)
+    accidents = shown.gained_by_accident.ids.size
+    if accidents > 0 { ui.label("+{accidents.with_commas()} false", style: caution) }
+    ui.label("-{tally(shown.lost)}", style: if shown.lost.ids.is_empty() { muted } else { bad })
+  })
+}
+
+fn tally(group: Group) -> Text {
+  if group.ids.is_empty() { return "0" }
+  "{group.ids.size.with_commas()} ({group.popularity.with_commas()})"
 }
 
 pub data Section { name: Str, style: Style, group: read Group }

@@ -2,6 +2,7 @@
 import io
 import extra/term_ui as ui
 import extra/tui
+import ./addition
 import ./app { App }
 import ./audience { Audience }
 import ./catalog { Group }
@@ -10,10 +11,13 @@ import ./rows { Section }
 
 // This runs several times for each key, so the state may change only inside a handler.
 pub fn show(edit app: App, ad_path: Path) {
-  // A notice stays until the next key.
-  ui.intercept_keys(_ => {
+  ui.intercept_keys(event => {
     app.notice = none
-    false
+
+    // Left alone, Ctrl-C would end the program without asking, even in a dialog.
+    if event is not :key(:char('c'), :ctrl) { return false }
+    ask_to_quit(edit app)
+    true
   })
 
   ui.row(height: :weighted(5), () => {
@@ -28,18 +32,20 @@ pub fn show(edit app: App, ad_path: Path) {
 
   ui.row(height: :weighted(3), () => {
     search_panel("One term short", app.results.audience, app.results.near)
+    additions_panel(edit app)
   })
 
   status_line(app)
 
   if ui.is_pressed(:char('s'), mods: :ctrl, help: "save") { save(edit app, ad_path) }
   if ui.is_pressed(:escape) { ui.focus("ad") }
-  if ui.is_pressed(:char('q'), mods: :ctrl, help: "quit")
-      or ui.is_pressed(:char('c'), mods: :ctrl) {
-    if app.has_unsaved_changes() { app.dialog = :quit } else { ui.quit() }
-  }
+  if ui.is_pressed(:char('q'), mods: :ctrl, help: "quit") { ask_to_quit(edit app) }
 
-  if app.dialog is some(:quit) { quit_dialog(edit app, ad_path) }
+  match app.dialog {
+    none => {}
+    some(:quit) => quit_dialog(edit app, ad_path)
+    some(:addition(spelling)) => addition_dialog(edit app, spelling)
+  }
 }
 
 fn ad_panel(edit app: App) {
@@ -94,6 +100,56 @@ fn search_panel(name: Str, live: Audience, group: Group) {
   })
 }
 
+// Only the rows that are on the screen are previewed, since each takes a pass over the searches.
+fn additions_panel(edit app: App) {
+  results = app.results
+  ui.panel("Add, if it's true", width: :fill, height: :fill, () => {
+    count = results.suggestions.size
+    app.selected_suggestion = ui.list("additions", count, app.selected_suggestion, at => {
+      spelling = results.suggestions[at].spelling(results.audience)
+      rows.addition_row(spelling, addition.preview(results.audience, spelling))
+    })
+
+    if count > 0 and ui.is_pressed(:enter, help: "see what it gains and loses") {
+      app.dialog =
+        :addition(results.suggestions[app.selected_suggestion].spelling(results.audience))
+    }
+  })
+}
+
+fn addition_dialog(edit app: App, spelling: Str) {
+  ui.dialog(
+    "addition",
+    "Add “{spelling}” at the end?",
+    width: :percent(80),
+    height: :percent(70),
+    () => {
+      shown = addition.preview(app.results.audience, spelling)
+      if shown.lost.ids.is_empty() { ui.label("It would lose no searches.", style: rows.muted) }
+
+      // Losses come first, so that a long list of gains can't push them out of sight.
+      rows.section_list("effect", app.results.audience, [
+        Section { name: "It would lose", style: rows.bad, group: shown.lost },
+        Section {
+          name: "It would attract by accident",
+          style: rows.caution,
+          group: shown.gained_by_accident,
+        },
+        Section { name: "It would gain", style: rows.good, group: shown.gained },
+      ])
+
+      if ui.is_pressed(:enter, help: "add it") {
+        app.add(spelling)
+        app.dialog = none
+        ui.focus("ad")
+      }
+
+      if ui.is_pressed(:escape, help: "leave it out") { app.dialog = none }
+      ui.key_help()
+    },
+  )
+}
+
 fn status_line(app: App) {
   match app.notice {
     none => ui.key_help()
@@ -111,6 +167,10 @@ fn save(edit app: App, ad_path: Path) {
   app.mark_saved()
 }
 
+fn ask_to_quit(edit app: App) {
+  if app.has_unsaved_changes() { app.dialog = :quit } else { ui.quit() }
+}
+
 fn quit_dialog(edit app: App, ad_path: Path) {
   ui.dialog("quit", "Save your changes before you quit?", width: :fixed(60), () => {
     if ui.is_pressed(:char('y'), help: "save and quit") {
@@ -121,9 +181,6 @@ fn quit_dialog(edit app: App, ad_path: Path) {
 
     if ui.is_pressed(:char('n'), help: "discard them") { ui.quit() }
     if ui.is_pressed(:escape, help: "keep editing") { app.dialog = none }
-
-    // A second Ctrl-C would otherwise end the program without an answer.
-    _ = ui.is_pressed(:char('c'), mods: :ctrl)
     ui.key_help()
   })
 }

@@ -3,7 +3,9 @@ import system { FakeDisk }
 
 const up = "\x1b[A"
 const home = "\x1b[H"
+const shift_tab = "\x1b[Z"
 const escape = "\x1b"
+const ctrl_c = "\x03"
 const ctrl_q = "\x11"
 const ctrl_r = "\x12"
 const ctrl_s = "\x13"
@@ -77,6 +79,34 @@ test "the searches that depend on a word follow the caret" {
   expect panel(screen.press(home), "At the caret: Bicicleta")
     == ["Depend on it: 2, popularity 1,300", "900 bicicleta", "400 bicicleta -eléctrica"]
   expect screen.press("Una \x1b[D").contains("No search depends on this word.")
+}
+
+test "an addition is previewed, made as shown, and undone in one step" {
+  var screen = Screen.new("Bicicleta")
+  expect panel(screen.press(""), "Add, if")
+    == ["eléctrica +1 (500) -1 (400)", "mtb +1 (300) -1 (200)"]
+
+  shown = screen.press("{home}{shift_tab}\r")
+  expect shown.contains("It would lose: 1, popularity 400")
+  expect shown.contains("It would gain: 1, popularity 500")
+  expect panel(screen.press("\r"), "Found")
+    == ["900 bicicleta", "500 bicicleta eléctrica", "200 bicicleta -mtb"]
+
+  _ = screen.press("s")
+  expect screen.app.text() == "Bicicleta\neléctricas"
+  _ = screen.press("{ctrl_z}{ctrl_z}")
+  expect screen.app.text() == "Bicicleta"
+}
+
+test "an addition can be declined" {
+  var screen = Screen.new("Bicicleta")
+  expect not screen.press("{shift_tab}\r{escape}").contains("It would")
+  expect screen.app.text() == "Bicicleta"
+}
+
+test "Ctrl-C asks before it quits, even in a dialog" {
+  var screen = Screen.new("Bicicleta")
+  expect screen.press("s{shift_tab}\r{ctrl_c}").contains("Save your changes")
 }
 
 test "the caret moves between lines, and a change can be undone and redone" {
