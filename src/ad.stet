@@ -76,6 +76,20 @@ pub fn Ad.mention(self, phrase: Phrase) -> Mention {
   mention
 }
 
+// Returns the positions of the words that are said to be absent, wherever the ad has this phrase.
+pub fn Ad.absent_words_in(self, phrase: Phrase) -> List<Size> {
+  starts = @places.get(phrase[0]) else return []
+  var positions = List<Size>()
+  for start in starts {
+    if not @has_phrase_at(phrase, start) { continue }
+    for at in start..start + phrase.size {
+      if @is_absent[at] { positions.push(at) }
+    }
+  }
+
+  positions
+}
+
 fn Ad.has_phrase_at(self, phrase: Phrase, at: Size) -> Bool {
   claim result == @says_at(phrase, at)
 

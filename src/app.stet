@@ -4,8 +4,9 @@ import ./ad { Ad }
 import ./addition
 import ./audience { Audience }
 import ./caret { WordReport }
-import ./catalog { Catalog }
+import ./catalog { Catalog, SearchId }
 import ./results { Results }
+import ./rewording
 
 // What has the keyboard in place of the main screen.
 pub type Dialog = quit | addition(Text)
@@ -18,6 +19,7 @@ pub type App {
   pub readonly results: Frozen<Results>,
   pub readonly word: Frozen<WordReport?>,
   saved_text: Text,
+  pub selected_accident: Size = 0,
   pub selected_suggestion: Size = 0,
   pub dialog: Dialog? = none,
   pub notice: Notice? = none,
@@ -61,6 +63,12 @@ pub fn App.add(edit self, spelling: Str) {
     _ = editor.replace(text.size, text.size, addition.ending(text, spelling))
     editor.end_undo_step()
   })
+}
+
+// Puts the caret after the word that attracts a misled search, ready for Backspace.
+pub fn App.go_to_lure(edit self, id: SearchId) {
+  lure = rewording.first_lure(@results.audience, id) else panic("a misled search has a lure")
+  @change_draft((edit editor) => editor.set_cursor(lure.end))
 }
 
 // Every change to the text or the caret goes through here.

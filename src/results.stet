@@ -2,6 +2,7 @@
 import ./addition { Suggestion }
 import ./audience { Audience }
 import ./catalog { Group }
+import ./rewording
 
 pub type Results {
   pub readonly audience: Audience,
@@ -9,16 +10,18 @@ pub type Results {
   pub readonly misled: Group,
   pub readonly near: Group,
   pub readonly suggestions: List<Suggestion>,
+  pub readonly lures: Set<Size>,
 }
   claim @found == @audience.group(:found)
   claim @misled == @audience.group(:misled)
   claim @near == @audience.group(:near)
   claim @suggestions == addition.suggest(@audience)
+  claim identical(@lures, rewording.lures(@audience))
 
 pub fn Results.new(take live: Audience) -> Results {
   claim identical(result.audience, live)
 
   (found, misled, near) = (live.group(:found), live.group(:misled), live.group(:near))
-  suggestions = addition.suggest(live)
-  Results { audience: live, found, misled, near, suggestions }
+  (suggestions, lures) = (addition.suggest(live), rewording.lures(live))
+  Results { audience: live, found, misled, near, suggestions, lures }
 }

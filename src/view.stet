@@ -7,7 +7,10 @@ import ./app { App }
 import ./audience { Audience }
 import ./catalog { Group }
 import ./price
+import ./results { Results }
+import ./rewording
 import ./rows { Section }
+import ./words { Word }
 
 // This runs several times for each key, so the state may change only inside a handler.
 pub fn show(edit app: App, ad_path: Path) {
@@ -27,7 +30,7 @@ pub fn show(edit app: App, ad_path: Path) {
 
   ui.row(height: :weighted(3), () => {
     search_panel("Found", app.results.audience, app.results.found)
-    search_panel("By accident", app.results.audience, app.results.misled)
+    accidents_panel(edit app)
   })
 
   ui.row(height: :weighted(3), () => {
@@ -55,11 +58,21 @@ fn ad_panel(edit app: App) {
     ui.control("ad", height: :fill, has_focus => ui.with_size((columns, _) => {
       ui.on_event(event => app.handle_event(event, columns))
       ui.canvas((edit frame) => {
-        (lines, caret) = app.editor.visible_rows(frame.columns, frame.rows)
+        (lines, caret) =
+          app.editor.visible_rows(frame.columns, frame.rows, highlights(app.results.value))
         for row, line in lines { frame.put_row(0, row, line) }
         if has_focus { frame.cursor = caret }
       })
     }))
+  })
+}
+
+fn highlights(results: Results) -> List<tui.StyledRange> {
+  draft = results.audience.ad
+  var marked = results.lures.map(at => (at, tui.Style { ..rows.bad, underline: true }))
+  if draft.price is some(asked) { marked.push((asked.at, tui.Style { bold: true })) }
+  marked.map(((at, style)) => {
+    tui.StyledRange { start: draft.words[at].start, end: draft.words[at].end, style }
   })
 }
 
@@ -70,11 +83,16 @@ fn word_panel(app: App) {
   })
 
   word = live.ad.words[report.at]
+  is_lure = app.results.lures.has(report.at)
   sections = [
-    Section { name: "Depend on it", style: rows.good, group: report.if_deleted.lost },
+    Section {
+      name: "Depend on it",
+      style: if is_lure { rows.bad } else { rows.good },
+      group: report.if_deleted.lost,
+    },
     Section { name: "Kept away by it", style: rows.caution, group: report.if_deleted.gained },
     Section {
-      name: "Spared by it",
+      name: "Rightly kept away",
       style: rows.muted,
       group: report.if_deleted.gained_by_accident,
     },
@@ -85,10 +103,42 @@ fn word_panel(app: App) {
     width: :fill,
     height: :fill,
     () => {
+      if is_lure { rewording_advice(word) }
       if sections.all(section => section.group.ids.is_empty()) {
         ui.text("No search depends on this word.", style: rows.muted)
       } else {
         rows.section_list("word", live, sections)
+      }
+    },
+  )
+}
+
+fn rewording_advice(word: Word) {
+  advice = match rewording.suggest_wording(word) {
+    some(wording) => "If it's true, try “{wording}”."
+    none => "Try saying what there is instead."
+  }
+
+  ui.text("You say this is absent. {advice}", style: rows.bad)
+}
+
+fn accidents_panel(edit app: App) {
+  results = app.results
+  ids = results.misled.ids[..]
+  style = if ids.is_empty() { tui.Style {} } else { rows.bad }
+  ui.panel(
+    rows.title("By accident", results.misled),
+    width: :fill,
+    height: :fill,
+    border_style: style,
+    () => {
+      app.selected_accident = ui.list("accidents", ids.size, app.selected_accident, at => {
+        rows.search_row(results.audience, ids[at])
+      })
+
+      if not ids.is_empty() and ui.is_pressed(:enter, help: "reword it") {
+        app.go_to_lure(ids[app.selected_accident])
+        ui.focus("ad")
       }
     },
   )
@@ -153,7 +203,15 @@ fn addition_dialog(edit app: App, spelling: Str) {
 fn status_line(app: App) {
   match app.notice {
     none => ui.key_help()
-    some(:saved) => ui.label("Saved.", style: rows.good)
+    some(:saved) => {
+      accidents = app.results.misled.ids.size
+      if accidents == 0 {
+        ui.label("Saved. No search finds it by accident.", style: rows.good)
+      } else {
+        searches = accidents.with_noun("search", "searches")
+        ui.label("Saved. It still attracts {searches} by accident.", style: rows.caution)
+      }
+    }
     some(:not_saved(reason)) => ui.label("Not saved: {reason}", style: rows.bad)
   }
 }

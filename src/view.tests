@@ -109,6 +109,21 @@ test "Ctrl-C asks before it quits, even in a dialog" {
   expect screen.press("s{shift_tab}\r{ctrl_c}").contains("Save your changes")
 }
 
+test "a false attraction is found, reworded and saved" {
+  var screen = Screen.new("Bicicleta\nNo es eléctrica\n99 €")
+  expect screen.press(ctrl_s).contains("It still attracts 1 search by accident.")
+  underlined = screen.render().runs().flat_map(row => row.filter(run => run.style.underline))
+  expect underlined.any(run => run.text == "eléctrica" and run.style.color == :red)
+
+  advice = panel(screen.press("{shift_tab.repeat(3)}\r"), "At the caret: eléctrica").join(" ")
+  expect advice.contains("Funciona solo a pedales")
+
+  saved = screen.press("{"\x7f".repeat(15)}Funciona solo a pedales{ctrl_s}")
+  expect saved.contains("No search finds it by accident.")
+  expect panel(saved, "Found").has("400 bicicleta -eléctrica")
+  expect Fs.files["ad.txt"] == "Bicicleta\nFunciona solo a pedales\n99 €"
+}
+
 test "the caret moves between lines, and a change can be undone and redone" {
   var screen = Screen.new("")
   expect screen.press("Bici\rroja{up}s").contains("Bicis")
