@@ -58,7 +58,7 @@ test "the searches can't be opened as the ad" {
 test "an ad that's opened keeps its bytes" {
   run_as_written()
   Fs.files["ad.txt"] = copy "\u{feff}Bici\r\n\tsilli\u{301}n\n".bytes
-  Stdin.after(1s, "roja{ctrl_q}y")
+  Stdin.after(1s, "roja{ctrl_q}\r")
   expect main() == 0
   expect Fs.files["ad.txt"] == "\u{feff}Bici\r\n\tsilli\u{301}n\nroja"
 }
@@ -66,7 +66,7 @@ test "an ad that's opened keeps its bytes" {
 test "changes are discarded only when she says so" {
   run_as_written()
   Stdin.after(1s, "Bici{ctrl_c}{ctrl_c}")
-  Stdin.after(2s, "n")
+  Stdin.after(2s, "\t\r")
   expect main() == 0 and not Fs.files.has("ad.txt")
 }
 
@@ -74,8 +74,8 @@ test "a save that fails leaves the old ad, and doesn't quit" {
   run_as_written()
   Fs.files["ad.txt"] = copy "Bici".bytes
   Fs.free_bytes = 0
-  Stdin.after(1s, " roja{ctrl_q}y")
-  Stdin.after(2s, "{ctrl_q}n")
+  Stdin.after(1s, " roja{ctrl_q}\r")
+  Stdin.after(2s, "{ctrl_q}\t\r")
   expect main() == 0 and Stdout.out.contains("Not saved")
   expect Fs.files["ad.txt"] == "Bici"
 }

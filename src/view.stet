@@ -229,16 +229,18 @@ fn ask_to_quit(edit app: App) {
   if app.has_unsaved_changes() { app.dialog = :quit } else { ui.quit() }
 }
 
+// No letter answers this, since she may still be typing when it opens.
 fn quit_dialog(edit app: App, ad_path: Path) {
   ui.dialog("quit", "Save your changes before you quit?", width: :fixed(60), () => {
-    if ui.is_pressed(:char('y'), help: "save and quit") {
-      app.dialog = none
-      save(edit app, ad_path)
-      if not app.has_unsaved_changes() { ui.quit() }
-    }
+    ui.row(gap: 1, () => {
+      if ui.button("save", "Save and quit") {
+        app.dialog = none
+        save(edit app, ad_path)
+        if not app.has_unsaved_changes() { ui.quit() }
+      }
 
-    if ui.is_pressed(:char('n'), help: "discard them") { ui.quit() }
-    if ui.is_pressed(:escape, help: "keep editing") { app.dialog = none }
-    ui.key_help()
+      if ui.button("discard", "Discard them") { ui.quit() }
+      if ui.button("cancel", "Keep editing") or ui.is_pressed(:escape) { app.dialog = none }
+    })
   })
 }

@@ -147,3 +147,9 @@ test "quitting asks first if there are changes" {
   _ = screen.press("\x7f{ctrl_q}")
   expect screen.session.has_quit()
 }
+
+test "typing on after a stray Ctrl-Q discards nothing" {
+  var screen = Screen.new("Bici")
+  expect screen.press("s{ctrl_q}nuevay").contains("Save your changes")
+  expect not screen.session.has_quit()
+}
