@@ -47,12 +47,18 @@ pub fn App.handle_event(edit self, event: tui.Event, columns: Size) -> Bool {
     :key(:enter, :plain) => _ = editor.handle_event(:paste("\n"))
     :key(:up, :plain) => _ = editor.move_by_row(false, columns)
     :key(:down, :plain) => _ = editor.move_by_row(true, columns)
-    :key(:char('z'), :ctrl) => _ = editor.undo()
-    :key(:char('r'), :ctrl) => _ = editor.redo()
     else => is_handled = editor.handle_event(event)
   })
 
   is_handled
+}
+
+pub fn App.undo(edit self) {
+  @change_draft((edit editor) => { _ = editor.undo() })
+}
+
+pub fn App.redo(edit self) {
+  @change_draft((edit editor) => { _ = editor.redo() })
 }
 
 // Adds a suggestion at the end, as one step for undo.

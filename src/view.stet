@@ -41,7 +41,9 @@ pub fn show(edit app: App, ad_path: Path) {
   status_line(app)
 
   if ui.is_pressed(:char('s'), mods: :ctrl, help: "save") { save(edit app, ad_path) }
-  if ui.is_pressed(:escape) { ui.focus("ad") }
+  if ui.is_pressed(:char('z'), mods: :ctrl, help: "undo") { app.undo() }
+  if ui.is_pressed(:char('r'), mods: :ctrl) { app.redo() }
+  if not ui.has_focus("ad") and ui.is_pressed(:escape, help: "ad") { ui.focus("ad") }
   if ui.is_pressed(:char('q'), mods: :ctrl, help: "quit") { ask_to_quit(edit app) }
 
   match app.dialog {
@@ -136,7 +138,7 @@ fn accidents_panel(edit app: App) {
         rows.search_row(results.audience, ids[at])
       })
 
-      if not ids.is_empty() and ui.is_pressed(:enter, help: "reword it") {
+      if not ids.is_empty() and ui.is_pressed(:enter, help: "reword") {
         app.go_to_lure(ids[app.selected_accident])
         ui.focus("ad")
       }
@@ -160,7 +162,7 @@ fn additions_panel(edit app: App) {
       rows.addition_row(spelling, addition.preview(results.audience, spelling))
     })
 
-    if count > 0 and ui.is_pressed(:enter, help: "see what it gains and loses") {
+    if count > 0 and ui.is_pressed(:enter, help: "preview") {
       app.dialog =
         :addition(results.suggestions[app.selected_suggestion].spelling(results.audience))
     }
@@ -202,7 +204,10 @@ fn addition_dialog(edit app: App, spelling: Str) {
 
 fn status_line(app: App) {
   match app.notice {
-    none => ui.key_help()
+    none => ui.row(gap: 2, () => {
+      ui.styled_text([tui.Run { text: "tab" }, tui.Run { text: " next", style: rows.muted }])
+      ui.key_help()
+    })
     some(:saved) => {
       accidents = app.results.misled.ids.size
       if accidents == 0 {

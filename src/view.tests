@@ -153,3 +153,10 @@ test "typing on after a stray Ctrl-Q discards nothing" {
   expect screen.press("s{ctrl_q}nuevay").contains("Save your changes")
   expect not screen.session.has_quit()
 }
+
+test "undo works from any panel, and Escape goes back to the ad" {
+  var screen = Screen.new("Bici")
+  _ = screen.press("s\t\t{ctrl_z}{escape}")
+  _ = screen.press("cleta")
+  expect screen.app.text() == "Bicicleta"
+}
