@@ -45,9 +45,12 @@ pub fn ending(text: Str, spelling: Str) -> Text {
   if text.is_empty() or text.ends_with("\n") { spelling } else { "\n{spelling}" }
 }
 
+pub spec fn is_preview(shown: Effect, live: Audience, spelling: Str) -> Bool {
+  shown.is_exact(live) and shown.draft.text == live.ad.text + ending(live.ad.text, spelling)
+}
+
 pub fn preview(live: Audience, spelling: Str) -> Effect {
-  claim result.is_exact(live)
-  claim result.draft.text == live.ad.text + ending(live.ad.text, spelling)
+  claim is_preview(result, live, spelling)
 
   effect.of_text(live, live.ad.text + ending(live.ad.text, spelling))
 }

@@ -5,6 +5,7 @@ import ./addition
 import ./audience { Audience }
 import ./caret { WordReport }
 import ./catalog { Catalog, SearchId }
+import ./effect { Effect }
 import ./results { Results }
 import ./rewording
 
@@ -18,6 +19,8 @@ pub type App {
   pub readonly editor: Editor,
   pub readonly results: Frozen<Results>,
   pub readonly word: Frozen<WordReport?>,
+  // The additions that have been shown since the text last changed, by their spelling.
+  previews: Map<Text, Frozen<Effect>> = Map(),
   saved_text: Text,
   pub selected_accident: Size = 0,
   pub selected_suggestion: Size = 0,
@@ -27,6 +30,9 @@ pub type App {
   // The results are always those of the editor's text and caret.
   claim @results.audience.ad.text == @editor.text()
   claim @word.value == caret.report(@results.audience, @editor.before_cursor.size)
+  claim every spelling, shown in @previews {
+    addition.is_preview(shown.value, @results.audience, spelling)
+  }
 
 pub fn App.new(take searches: Catalog, text: Str) -> App {
   editor = Editor.with_text(text, [])
@@ -61,6 +67,16 @@ pub fn App.redo(edit self) {
   @change_draft((edit editor) => { _ = editor.redo() })
 }
 
+// A preview takes a pass over the searches, and the view asks for it several times for each key.
+pub fn App.preview(edit self, spelling: Str) -> Frozen<Effect> {
+  claim addition.is_preview(result.value, @results.audience, spelling)
+
+  if @previews.get(spelling) is some(known) { return known }
+  shown = Frozen.of(addition.preview(@results.audience, spelling))
+  @previews[spelling] = shown
+  shown
+}
+
 // Adds a suggestion at the end, as one step for undo.
 pub fn App.add(edit self, spelling: Str) {
   text = @text()
@@ -83,6 +99,7 @@ fn App.change_draft(edit self, change: fn(edit Editor)) {
   text = @editor.text()
   if text != @results.audience.ad.text {
     @results = Frozen.of(Results.new(@results.audience.for_draft(Ad.read(text))))
+    @previews.clear()
   }
 
   @word = Frozen.of(caret.report(@results.audience, @editor.before_cursor.size))

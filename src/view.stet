@@ -2,7 +2,6 @@
 import io
 import extra/term_ui as ui
 import extra/tui
-import ./addition
 import ./app { App }
 import ./audience { Audience }
 import ./catalog { Group }
@@ -12,7 +11,7 @@ import ./rewording
 import ./rows { Section }
 import ./words { Word }
 
-// This runs several times for each key, so the state may change only inside a handler.
+// This runs several times for each key, so what she sees may change only inside a handler.
 pub fn show(edit app: App, ad_path: Path) {
   ui.intercept_keys(event => {
     app.notice = none
@@ -159,7 +158,7 @@ fn additions_panel(edit app: App) {
     count = results.suggestions.size
     app.selected_suggestion = ui.list("additions", count, app.selected_suggestion, at => {
       spelling = results.suggestions[at].spelling(results.audience)
-      rows.addition_row(spelling, addition.preview(results.audience, spelling))
+      rows.addition_row(spelling, app.preview(spelling).value)
     })
 
     if count > 0 and ui.is_pressed(:enter, help: "preview") {
@@ -176,7 +175,7 @@ fn addition_dialog(edit app: App, spelling: Str) {
     width: :percent(80),
     height: :percent(70),
     () => {
-      shown = addition.preview(app.results.audience, spelling)
+      shown = app.preview(spelling)
       if shown.lost.ids.is_empty() { ui.label("It would lose no searches.", style: rows.muted) }
 
       // Losses come first, so that a long list of gains can't push them out of sight.
