@@ -13,6 +13,9 @@ pub type Catalog {
   claim every id, wanted in @searches {
     every clause in wanted.clauses { @users.get(clause.term) is some(ids) and ids.has(id) }
   }
+  claim every _, ids in @users {
+    every id in ids { id < @searches.size }
+  }
 
 pub data BadLine { line_number: Int, message: LogLine }
 

@@ -35,6 +35,7 @@ test absent_in {
   "Bici roja no incluye"                     => ""
   "No solo ligera sino rápida"               => ""
   "Sin embargo frena bien"                   => ""
+  "Nada más comprarla"                       => ""
   "No dudes en llamar"                       => ""
   "no"                                       => ""
 }

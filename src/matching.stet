@@ -1,7 +1,7 @@
 // Decides whether a search finds an ad.
 import ./ad { Ad }
 import ./price { Euros }
-import ./search { Comparison, Search, Term }
+import ./search { Clause, Comparison, Search, Term }
 
 // `met_falsely` means that the term matches only something that the ad says is absent.
 pub type Standing = met | met_falsely | unmet
@@ -82,4 +82,20 @@ pub spec fn satisfies(draft: Ad, term: Term) -> Bool {
 
 pub spec fn misleads(draft: Ad, term: Term) -> Bool {
   term is :wants(phrase) and draft.says(phrase) and not draft.affirms(phrase)
+}
+
+// A buyer is never said to find an ad that has a word she excluded.
+pub proof fn exclusions_are_respected(wanted: Search, draft: Ad, clause: Clause, at: Size) {
+  require wanted.clauses.has(clause) and at < draft.words.size
+  require clause.term is :excludes(phrase) and phrase == [draft.words[at].key]
+  claim not judge(wanted, draft).is_match
+
+  prove draft.says_at([draft.words[at].key], at)
+}
+
+// A buyer who wants a thing is never a real find unless the ad names it without denying it.
+pub proof fn absent_things_are_not_found(wanted: Search, draft: Ad, clause: Clause, key: Text) {
+  require wanted.clauses.has(clause) and clause.term is :wants(phrase) and phrase == [key]
+  require every at, word in draft.words { word.key != key or draft.is_absent[at] }
+  claim judge(wanted, draft) is not :found
 }

@@ -11,6 +11,7 @@ test lures_in {
   "Moto no eléctrica"                                => ""
   "Sin casco ni candado ni luz. Cascos no incluidos" => "1:casco 6:cascos"
   "Sin casco. Regalo casco"                          => ""
+  "De ciudad, no de paseo"                           => "4:paseo"
   "Sin paseo. No es de paseo"                        => "5:paseo"
 }
 

@@ -160,3 +160,49 @@ test "undo works from any panel, and Escape goes back to the ad" {
   _ = screen.press("cleta")
   expect screen.app.text() == "Bicicleta"
 }
+
+table Step       | keys: Str {
+  bicycle        | "bicicleta "
+  electric       | "eléctricas"
+  deny           | " no es "
+  price          | " 99€"
+  accent         | "\u{301}"
+  paste          | "\x1b[200~mtb.\r\n🚲\x1b[201~"
+  enter          | "\r"
+  backspace      | "\x7f"
+  delete_word    | "\x17"
+  left           | "\x1b[D"
+  up             | "\x1b[A"
+  down           | "\x1b[B"
+  next_panel     | "\t"
+  add_suggestion | "\x1b[Z\r\r"
+  reword         | "\x1b[Z\x1b[Z\x1b[Z\r"
+  undo           | "\x1a"
+  redo           | "\x12"
+}
+
+test "after any keys, the lists are those of the same ad opened afresh" (steps: List<Step>) {
+  var screen = Screen.new("")
+  for step in steps { _ = screen.press(step.keys) }
+  _ = screen.press(escape)
+
+  var fresh = Screen.new(screen.app.text())
+  (live, afresh) = (screen.press(""), fresh.press(""))
+  for name in ["Found", "By accident", "One term short", "Add, if"] {
+    expect panel(live, name) == panel(afresh, name)
+  }
+}
+
+test "an addition gives the very text that was previewed" (text: Text, lefts: u8) {
+  var screen = Screen.new(text)
+  _ = screen.press("\x1b[D".repeat(lefts % 4))
+  shown = screen.app.preview("mtb")
+  screen.app.add("mtb")
+  expect screen.app.text() == shown.draft.text
+}
+
+test "a screen of any size can be drawn and typed on" (columns: u8, lines: u8) {
+  var screen = Screen.new("Bicicleta no eléctrica")
+  screen.session.resize((Int(columns), Int(lines)))
+  _ = screen.press("s{up}{shift_tab}\r")
+}

@@ -16,28 +16,41 @@ fn wait_for(terminal: net.Conn, edit screen: tui.Pane, text: Str) {
   }
 }
 
+// Of these 100,000, a quarter will find the ad, a quarter by accident, and a quarter nearly.
+fn many_searches() -> Text {
+  var text = ""
+  for n in 1000..26_000 {
+    text.add("1 bicis -{n}\n2 casco <{n}\n3 \"bici {n}\"\n4 moto {n}\n")
+  }
+
+  text
+}
+
 fn main() {
   program = settings.program("PROGRAM") else panic("PROGRAM isn't set")
   options = exec.Start {
     input: :terminal,
     output: :terminal,
     rows: 24,
-    columns: 80,
+    columns: 100,
     input_permit: exec.any_input(),
   }
 
-  io.save("searches.txt", "70 bici\n")
+  io.save("searches.txt", many_searches())
   :started(child) =
     exec.start("{program} searches.txt ad.txt", options) else panic("it didn't start")
   terminal = Exec.stream(child, :input) else panic("it has no terminal")
-  var screen = tui.Pane.new(80, 24, 0)
+  var screen = tui.Pane.new(100, 24, 0)
   wait_for(terminal, edit screen, "Your ad")
-  terminal.add("Bici\x13".bytes)
+  terminal.add("Bici sin casco, 99 €\x13".bytes)
   wait_for(terminal, edit screen, "Saved.")
-  wait_for(terminal, edit screen, "Found: 1")
+  wait_for(terminal, edit screen, "Found: 25,000, popularity 25,000")
+  wait_for(terminal, edit screen, "By accident: 25,000, popularity 50,000")
+  wait_for(terminal, edit screen, "One term short: 25,000, popularity 75,000")
   terminal.add("\x11".bytes)
 
   // Read to the end, since it can't end while the terminal's buffer is full.
   while tasks.limit_waits(10s, () => terminal.next()) is not none {}
   if not exec.wait_for_end(child) is :exited(0) { panic("it didn't end cleanly") }
+  if io.read_text("ad.txt") != "Bici sin casco, 99 €" { panic("it didn't save what was typed") }
 }
