@@ -7,6 +7,8 @@
 - **Is ñ an accent?** It's taken as a letter of its own, so `montana` doesn't find "montaña".
 - **Does a search depend on a word that the ad says twice?** Not on either one, since deleting one
   loses nothing. Such searches are listed apart from those that would be lost.
+- **What if the terminal is closed with unsaved changes?** They're lost, since nobody can be asked
+  and the program writes no file but the ad, and that only when she saves.
 
 ## Rules that must always hold
 1. Each search that finds my ad counts once, however often I or the buyer repeat its words.
@@ -14,4 +16,30 @@
 3. A suggested addition shows me every search that I'd lose, as well as every one that I'd gain.
 4. A search that matches only something that I say is absent is never counted as a real find.
 5. A buyer who excludes one of my words, or whose limit my price breaks, is never said to find me.
-6. Saving writes exactly my text, and I don't lose unsaved work without being asked.
+6. Saving writes exactly my text, and quitting never drops my changes without asking.
+
+## Other rules
+- The screen is in English, and prices are in euros.
+- A word is a run of letters, or a number, so "21v" is "21 v". A search for `mountain-bike` is a
+  phrase. A phrase matches across punctuation. Small words such as "de" have to match too.
+- Plurals are matched by dropping a word's last s's and e's, down to three letters, and by reading a
+  last z as c. So a few different words match, such as "sal" and "sale". Genders don't match.
+- In a number, a point, comma or apostrophe before exactly three digits groups thousands, and any
+  other marks decimals. A space doesn't group thousands.
+- The price is the first amount straight after "precio", or else the first in euros. Amounts after
+  "costó", "original", "envío" and the like come last. An ad with no price meets no price limit.
+- A denial starts at "sin", "no", "ni", "falta" or the like, and ends at punctuation or a
+  conjunction, or at "con", "para", "por" or "en" once it has named something. It passes commas
+  only in a list that ends with "ni". "Casco no incluido" and "Casco: no" deny the words before them.
+- A word that's denied in one place and affirmed in another is present.
+- An exclusion is literal, so "no es eléctrica" keeps away `-eléctrica`.
+- A buyer who asks for an absence, as in `bici sin cambios`, is never counted as misled by that
+  word, even if the ad has "sin" and "cambios" in different places.
+- A term that a search repeats is one term. Lines with the same search, apart from spaces, are one
+  search, and their popularities add up. Different spellings are different searches.
+- A bad line in the searches stops the program at the start, with its number.
+- Suggestions are the words and phrases that near misses lack, in order of those searches'
+  popularity, before losses. They leave out mere grammar, denials, and anything with a word that the
+  ad only denies. An addition goes at the end, on a line of its own.
+- Saving replaces the ad's file, even if something else has changed it since it was opened.
+- If a signal ends the program, unsaved text is printed and isn't saved.
