@@ -59,10 +59,6 @@ pub fn Ad.mention(self, phrase: Phrase) -> Mention {
   claim (result is not :nowhere) == @says(phrase)
   claim (result is :present) == @affirms(phrase)
 
-  prove every at in 0..@words.size {
-    if @says_at(phrase, at) { @words[at].key == phrase[0] }
-  }
-
   starts = @places.get(phrase[0]) else return :nowhere
   var mention = Mention.nowhere
   for done, start in starts {

@@ -89,8 +89,6 @@ pub proof fn exclusions_are_respected(wanted: Search, draft: Ad, clause: Clause,
   require wanted.clauses.has(clause) and at < draft.words.size
   require clause.term is :excludes(phrase) and phrase == [draft.words[at].key]
   claim not judge(wanted, draft).is_match
-
-  prove draft.says_at([draft.words[at].key], at)
 }
 
 // A buyer who wants a thing is never a real find unless the ad names it without denying it.
