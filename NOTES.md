@@ -4,6 +4,9 @@
 - **Who rewords a false attraction?** She does. The program takes her to the word and offers a
   wording, but never removes a sentence itself, since "no tiene frenos" may be something that a
   buyer has to be told. She can save while false attractions remain, and is told how many.
+- **Should it remember what she has reworded away?** It doesn't, since the results have to be those
+  of the text afresh. So once "no es eléctrica" is gone, "eléctrica" can be suggested like any other
+  word, under the title "Add, if it's true".
 - **Is ñ an accent?** It's taken as a letter of its own, so `montana` doesn't find "montaña".
 - **Does a search depend on a word that the ad says twice?** Not on either one, since deleting one
   loses nothing. Such searches are listed apart from those that would be lost.
