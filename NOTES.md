@@ -1,17 +1,7 @@
 # Notes
 
 ## Open questions
-- **Who rewords a false attraction?** She does. The program takes her to the word and offers a
-  wording, but never removes a sentence itself, since "no tiene frenos" may be something that a
-  buyer has to be told. She can save while false attractions remain, and is told how many.
-- **Should it remember what she has reworded away?** It doesn't, since the results have to be those
-  of the text afresh. So once "no es eléctrica" is gone, "eléctrica" can be suggested like any other
-  word, under the title "Add, if it's true".
-- **Is ñ an accent?** It's taken as a letter of its own, so `montana` doesn't find "montaña".
-- **Does a search depend on a word that the ad says twice?** Not on either one, since deleting one
-  loses nothing. Such searches are listed apart from those that would be lost.
-- **What if the terminal is closed with unsaved changes?** They're lost, since nobody can be asked
-  and the program writes no file but the ad, and that only when she saves.
+None.
 
 ## Rules that must always hold
 1. Each search that finds my ad counts once, however often I or the buyer repeat its words.
@@ -20,6 +10,8 @@
 4. A search that matches only something that I say is absent is never counted as a real find.
 5. A buyer who excludes one of my words, or whose limit my price breaks, is never said to find me.
 6. Saving writes exactly my text, and quitting never drops my changes without asking.
+7. A buyer whose limit my labelled price breaks is never said to find me.
+8. A search that matches only something in my list of what isn't included is never a real find.
 
 ## Other rules
 - The screen is in English, and prices are in euros.
@@ -27,6 +19,7 @@
   phrase. A phrase matches across punctuation. Small words such as "de" have to match too.
 - Plurals are matched by dropping a word's last s's and e's, down to three letters, and by reading a
   last z as c. So a few different words match, such as "sal" and "sale". Genders don't match.
+- The ñ is a letter of its own, so `montana` doesn't find "montaña".
 - In a number, a point, comma or apostrophe before exactly three digits groups thousands, and any
   other marks decimals. A space doesn't group thousands.
 - The price is the first amount straight after "precio", or else the first in euros. Amounts after
@@ -41,8 +34,17 @@
 - A term that a search repeats is one term. Lines with the same search, apart from spaces, are one
   search, and their popularities add up. Different spellings are different searches.
 - A bad line in the searches stops the program at the start, with its number.
+- A search doesn't depend on a word that the ad says twice, since deleting one loses nothing. Such
+  searches are listed apart from those that would be lost.
+- The seller rewords a false attraction herself. The program takes her to the word and offers a
+  wording, but never removes a sentence, since a buyer may have to be told "no tiene frenos". She can
+  save while false attractions remain, and is told how many.
+- What she has reworded away isn't remembered. So once "no es eléctrica" is gone, "eléctrica" can be
+  suggested like any other word.
 - Suggestions are the words and phrases that near misses lack, in order of those searches'
   popularity, before losses. They leave out mere grammar, denials, and anything with a word that the
   ad only denies. An addition goes at the end, on a line of its own.
 - Saving replaces the ad's file, even if something else has changed it since it was opened.
 - If a signal ends the program, unsaved text is printed and isn't saved.
+- Closing the terminal loses unsaved changes. The program writes no file but the ad, and that only
+  when she saves.
