@@ -39,3 +39,13 @@ test verdict {
   `"bici roja"`, "roja bici"                        => :near
   "-bici", ""                                       => :found
 }
+
+test "limits are judged by the labelled price" {
+  with_helmet = "Bici. Precio: 250 negociables. Casco aparte por 20 €"
+  expect verdict("bici >=200", with_helmet) == :found
+  expect verdict("bici <100", with_helmet) == :near
+
+  fixed = "Bici, precio 250 no negociable"
+  expect verdict("bici <300", fixed) == :found
+  expect verdict("negociable", fixed) == :misled
+}

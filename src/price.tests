@@ -21,3 +21,10 @@ test price_in {
   "99999999999999999999 €"                     => "none"
   "1.2.3 €"                                    => "none"
 }
+
+test "a labelled price is read whatever follows it" {
+  expect price_in("Bici. Precio: 250 negociables. Casco aparte por 20 €") == "250 €"
+  expect price_in("Bici, precio 250 no negociable") == "250 €"
+  expect price_in("Bici. Precio - 250") == "250 €"
+  expect price_in("Bici a buen precio 21 velocidades") == "none"
+}
