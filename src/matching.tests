@@ -49,3 +49,62 @@ test "limits are judged by the labelled price" {
   expect verdict("bici <300", fixed) == :found
   expect verdict("negociable", fixed) == :misled
 }
+
+// What else an ad may say about numbers. None of it labels the price.
+table Aside  | text: Str {
+  nothing    | ""
+  helmet     | "Casco aparte por 20 €"
+  cheap_lock | "Candado a buen precio 15 €"
+  gears      | "A buen precio 21 velocidades"
+  good_value | "Gran calidad-precio 10 puntos"
+  when_new   | "Precio original 900 €"
+}
+
+table Lead | text: Str {
+  line     | "\n"
+  stop     | ". "
+  comma    | ","
+  colon    | ": "
+  bracket  | " ("
+  quote    | " «"
+  dash     | " - "
+  bullet   | " -"
+  slash    | " / "
+  bold     | " *"
+  emoji    | "💰"
+}
+
+table Label | text: Str {
+  bare      | "precio "
+  colon     | "Precio: "
+  tight     | "PRECIO:"
+  dash      | "Precio - "
+  emoji     | "Precio 👉 "
+  sign      | "Precio: €"
+}
+
+table Sequel | text: Str {
+  nothing    | ""
+  currency   | "€"
+  word       | " negociables"
+  denial     | " no negociable"
+  amount     | " o 30 € al mes"
+  number     | " 21 velocidades"
+  dash       | " - talla M"
+}
+
+test "the labelled price alone decides a limit, whatever is around it" (
+  before: List<Aside>,
+  lead: Lead,
+  label: Label,
+  asked: u16,
+  sequel: Sequel,
+  after: List<Aside>,
+) {
+  opening = before.map(aside => aside.text).join(". ")
+  ending = after.map(aside => aside.text).join(". ")
+  start = if opening.is_empty() { "" } else { "{opening}{lead.text}" }
+  text = "{start}{label.text}{asked}{sequel.text}. {ending}"
+  expect verdict(">={asked} <={asked}", text) == :found
+  expect verdict("<{asked}", text) == :near and verdict(">{asked}", text) == :near
+}
