@@ -22,8 +22,12 @@ None.
 - The ñ is a letter of its own, so `montana` doesn't find "montaña".
 - In a number, a point, comma or apostrophe before exactly three digits groups thousands, and any
   other marks decimals. A space doesn't group thousands.
-- The price is the first amount straight after "precio", or else the first in euros. Amounts after
-  "costó", "original", "envío" and the like come last. An ad with no price meets no price limit.
+- "Precio" is a label where it begins the ad or a line, or follows punctuation or an emoji, but not
+  in "calidad-precio". The number straight after the first label that has one is the price, whatever
+  comes next, and may have a € in front. If it's no valid amount, as with 1.2.3, there's no price.
+- With no label, the price is the first amount after "precio" that's in euros or has no word after
+  it, or else the first in euros. Amounts after "costó", "original", "envío" and the like come last.
+  An ad with no price meets no price limit.
 - A denial starts at "sin", "no", "ni", "falta" or the like, and ends at punctuation or a
   conjunction, or at "con", "para", "por" or "en" once it has named something. It passes commas
   only in a list that ends with "ni". "Casco no incluido" and "Casco: no" deny the words before them.

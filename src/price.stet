@@ -12,10 +12,15 @@ const other_amount_cues: List<Text> = [
 ]
 
 // How surely an amount is the asking price, from the most to the least.
-type Evidence = labeled | in_euros | probably_other
+type Evidence = after_precio | in_euros | probably_other
 
-// Returns the first of the amounts that have the best evidence.
+// Returns the labelled price, or else the first of the amounts that have the best evidence.
 pub fn find(text: [Word]) -> Price? {
+  // If the labelled number isn't a valid amount, no other may stand in for it.
+  if labelled_number(text) is some(at) {
+    return Price { amount: try Euros.read(text[at].plain), at }
+  }
+
   var candidates = List<(Evidence, Price)>(), follows_cue = false
   for at, word in text {
     if word.gap_before is :comma | :stop { follows_cue = false }
@@ -23,8 +28,8 @@ pub fn find(text: [Word]) -> Price? {
 
     amount = Euros.read(word.plain) else continue
     has_currency = is_in_euros(text, at)
-    if follows_label(text, at) and (has_currency or next_in_clause(text, at) is none) {
-      candidates.push((:labeled, Price { amount, at }))
+    if follows_precio(text, at) and (has_currency or next_in_clause(text, at) is none) {
+      candidates.push((:after_precio, Price { amount, at }))
     } else if has_currency {
       candidates.push((if follows_cue { :probably_other } else { :in_euros }, Price { amount, at }))
     }
@@ -36,7 +41,19 @@ pub fn find(text: [Word]) -> Price? {
 
 pub fn describe(amount: Euros) -> Text { "{amount.text().trim_suffix(".00")} €" }
 
-fn follows_label(text: [Word], at: Size) -> Bool {
+// Returns the position of the first number that's straight after a label. "Precio" is a label where
+// it's set apart, and so not in "a buen precio 21 velocidades".
+fn labelled_number(text: [Word]) -> Size? {
+  for at in 1..text.size {
+    if not follows_precio(text, at) or not text[at - 1].is_set_apart { continue }
+    number = if is_prefix_sign(text, at) { at + 1 } else { at }
+    if text[number].plain[0].is_digit() { return number }
+  }
+
+  none
+}
+
+fn follows_precio(text: [Word], at: Size) -> Bool {
   text[at].gap_before is :space | :colon and at > 0 and text[at - 1].plain == "precio"
 }
 

@@ -20,6 +20,12 @@ test price_in {
   "Bici con envío 200 €"                       => "200 €"
   "99999999999999999999 €"                     => "none"
   "1.2.3 €"                                    => "none"
+  "Casco a buen precio 20 €. Precio: 250"      => "250 €"
+  "Precio: 250 fijo. Casco, precio 20 €"       => "250 €"
+  "Precio a convenir. Casco por 20 €"          => "20 €"
+  "Precio: 99999999999999999999. Casco 20 €"   => "none"
+  "Casco por 20 €. Bici a buen precio 250"     => "250 €"
+  "Gran calidad/precio 21 velocidades"         => "none"
 }
 
 test "a labelled price is read whatever follows it" {

@@ -14,6 +14,8 @@ pub data Word {
   start: Size,
   end: Size,
   gap_before: Gap,
+  // The word begins the text or a line, or follows punctuation or a symbol of any kind.
+  is_set_apart: Bool,
 }
 
 pub const euro_key = "euro"
@@ -38,7 +40,16 @@ pub fn split(text: Str) -> List<Word> {
     }
 
     plain = if char.is_digit() { plain_number(text[at..end]) } else { plain_letters(text[at..end]) }
-    words.push(Word { plain, key: key_of(plain), start: at, end, gap_before: gap })
+    between = text[(words.last()?.end else 0)..at]
+    words.push(Word {
+      plain,
+      key: key_of(plain),
+      start: at,
+      end,
+      gap_before: gap,
+      is_set_apart: gap is not :space or has_punctuation(between),
+    })
+
     (gap, at) = (:space, end)
   }
 
@@ -52,6 +63,11 @@ table gap_of(char: Char) -> Gap {
   '(' or ')' or '—' or '•' or '|' => :stop
   '\n' or '\r'                    => :stop
   else                            => :space
+}
+
+// The hyphen or slash inside "calidad-precio" joins its words, and doesn't count.
+fn has_punctuation(between: Str) -> Bool {
+  between != "-" and between != "/" and between.chars.any(unicode.is_punctuation_or_symbol)
 }
 
 fn is_accent(char: Char) -> Bool { char is '\u{300}'..='\u{36f}' }
