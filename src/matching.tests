@@ -108,3 +108,15 @@ test "the labelled price alone decides a limit, whatever is around it" (
   expect verdict(">={asked} <={asked}", text) == :found
   expect verdict("<{asked}", text) == :near and verdict(">{asked}", text) == :near
 }
+
+test "nothing in a list of what isn't included is a real find" {
+  lists = "Bici. No incluye casco, candado o luces. No incluyo: cesta y bomba"
+  expect verdict("bici", lists) == :found
+  expect verdict(each("casco", "candado", "luces", "cesta", "bomba"), lists) == :misled
+}
+
+test "what follows a denial and isn't in its list is a real find" {
+  text = "No incluye casco y tiene luces. No incluye cesta, talla M. Sin golpes y frenos nuevos"
+  expect verdict(each("luces", "talla", "frenos"), text) == :found
+  expect verdict(each("casco", "cesta", "golpes"), text) == :misled
+}
