@@ -53,3 +53,55 @@ fn spell(tokens: [Token]) -> Text {
 }
 
 test "an idiom doesn't run across a full stop" { expect absent_in("Casco: no. Dudes") == "casco" }
+
+table Opening | text: Str {
+  it          | "No incluye "
+  they        | "no incluyen "
+  i           | "NO INCLUYO: "
+  in_price    | "No incluye en el precio "
+  not_any     | "No incluye ningún "
+}
+
+// `lacks` has the words of the item that name what's missing.
+table Item | text: Str            | lacks: Str {
+  helmet   | "casco"              | "casco"
+  basket   | "la cesta"           | "cesta"
+  light    | "luz de freno"       | "luz freno"
+  rack     | "porta-bultos"       | "porta bultos"
+  mount    | "soporte para móvil" | "soporte"
+  manual   | "manual de uso"      | "manual uso"
+}
+
+table Closer | text: Str {
+  y          | " y "
+  e          | " e "
+  o          | " o "
+  ni         | " ni "
+  comma_y    | ", y "
+}
+
+// Each of these says what there is.
+table Sequel | text: Str {
+  nothing    | ""
+  sentence   | ". Timbre y bomba"
+  remark     | ", talla M"
+  has        | " y tiene timbre y bomba"
+  carries    | ", lleva timbre y bomba"
+  also       | " y además trae timbre"
+  along      | " y con timbre"
+  but        | " pero sí timbre y bomba"
+}
+
+test "a list of what isn't included denies all of its items, and nothing else" (
+  opening: Opening,
+  first: Item,
+  middle: List<Item>,
+  closer: Closer,
+  last: Item,
+  sequel: Sequel,
+) {
+  leading = [first] + middle
+  list = "{leading.map(item => item.text).join(", ")}{closer.text}{last.text}"
+  expect absent_in("Bici roja. {opening.text}{list}{sequel.text}")
+    == (leading + [last]).map(item => item.lacks).join(" ")
+}
