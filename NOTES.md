@@ -1,7 +1,9 @@
 # Notes
 
 ## Open questions
-None.
+- **Is the lock absent in "No incluye casco, candado y tiene luces"?** It's taken to be: the "y"
+  closes the list, though what follows is no part of it. A needless warning can be seen and reworded,
+  and a false find can't.
 
 ## Rules that must always hold
 1. Each search that finds my ad counts once, however often I or the buyer repeat its words.
@@ -31,6 +33,10 @@ None.
 - A denial starts at "sin", "no", "ni", "falta" or the like, and ends at punctuation or a
   conjunction, or at "con", "para", "por" or "en" once it has named something. It passes commas
   only in a list that ends with "ni". "Casco no incluido" and "Casco: no" deny the words before them.
+- After "no incluye", "no incluyen" or "no incluyo", with or without a colon, a list can be closed by
+  "y", "e" or "o" too, even after a comma. Each item is denied up to its "con", "para", "por" or
+  "en". The list ends before an item that begins with one of those or with a common verb, at another
+  denial, and at a comma once it has had a "ni".
 - A word that's denied in one place and affirmed in another is present.
 - An exclusion is literal, so "no es eléctrica" keeps away `-eléctrica`.
 - A buyer who asks for an absence, as in `bici sin cambios`, is never counted as misled by that

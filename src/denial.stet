@@ -45,6 +45,10 @@ pub fn find_absent(text: [Word]) -> List<Bool> {
     }
 
     var denied = denied_after(text, at)
+    if denied.first() is some(first) and opens_list(text, at) {
+      denied = denied_in_list(text, first)
+    }
+
     if denied.is_empty() and follows_its_subject(text, at) { denied = denied_before(text, at) }
     for position in denied { is_absent[position] = true }
   }
@@ -83,6 +87,89 @@ fn is_rest_of_list(rest: [Word]) -> Bool {
   }
 
   false
+}
+
+// The second negation in "no incluye ningún casco" takes the list over from the first.
+fn opens_list(text: [Word], negation: Size) -> Bool {
+  if is_no_incluye(text[negation..]) { return true }
+  negation >= 2
+    and text[negation].gap_before is :space | :colon
+    and is_no_incluye(text[negation - 2..])
+}
+
+fn is_no_incluye(rest: [Word]) -> Bool {
+  [no, verb, ..] = rest else return false
+  no.plain == "no"
+    and verb.plain is "incluye" | "incluyen" | "incluyo"
+    and verb.gap_before is :space
+}
+
+// `first` is the first thing that the list names. Each item is read as a denial of its own.
+fn denied_in_list(text: [Word], first: Size) -> List<Size> {
+  var denied = List<Size>(), is_in_reach = true
+  for at in first..list_end(text, first) {
+    if begins_item(text, at) { is_in_reach = true }
+    match role_of(text[at].plain) {
+      :preposition => is_in_reach = false
+      :content => if is_in_reach { denied.push(at) }
+      :negation | :conjunction | :filler => {}
+    }
+  }
+
+  denied
+}
+
+// What follows a comma is in the list only if a later word closes it: "casco, luces y candado".
+fn list_end(text: [Word], first: Size) -> Size {
+  var end = first + 1, is_closed = true, has_ni = false
+  for at in first + 1..text.size {
+    word = text[at]
+    match word.gap_before {
+      :space => {}
+      :comma if not has_ni => is_closed = false
+      :comma | :colon | :stop => break
+    }
+
+    if closes_list(word) {
+      is_closed = true
+      if word.plain == "ni" { has_ni = true }
+    } else if role_of(word.plain) is :negation | :conjunction {
+      break
+    } else if begins_item(text, at) and says_what_there_is(text[at..]) {
+      break
+    }
+
+    if is_closed { end = at + 1 }
+  }
+
+  end
+}
+
+fn closes_list(word: Word) -> Bool { word.plain is "y" | "e" | "o" | "ni" }
+
+fn begins_item(text: [Word], at: Size) -> Bool {
+  text[at].gap_before is :comma or closes_list(text[at - 1])
+}
+
+// This recognizes "con luces", "tiene luces" and "además lleva luces".
+fn says_what_there_is(item: [Word]) -> Bool {
+  is_led_in = item[0].plain is "tambien" | "ademas" | "si" | "la" | "lo"
+  head = if is_led_in and item.size > 1 and item[1].gap_before is :space {
+    item[1]
+  } else {
+    item[0]
+  }
+
+  role_of(head.plain) is :preposition or begins_verb(head.plain)
+}
+
+table begins_verb(plain: Str) -> Bool {
+  "es" or "son" or "esta" or "estan" or "va" or "van" or "ha" or "he" or "hay" => true
+  "tiene" or "tienen" or "tengo" or "lleva" or "llevan" or "trae" or "traen" => true
+  "viene" or "vienen" or "incluye" or "incluyen" or "incluyo" or "dispone" or "monta" => true
+  "funciona" or "funcionan" or "vendo" or "regalo" or "entrego" or "doy" or "dejo" => true
+  "se" or "le" or "te" or "me" => true
+  else                         => false
 }
 
 // This recognizes "casco no incluido", "el casco no se incluye" and "Casco: no".

@@ -40,7 +40,20 @@ test absent_in {
   "no"                                       => ""
 }
 
-type Token = no | sin | ni | incluido | se | y | con | casco | comma | colon
+test "only a closed list after “no incluye” is denied as a whole" {
+  expect absent_in("No incluye casco, luces") == "casco"
+  expect absent_in("No incluye casco, con luces y candado") == "casco"
+  expect absent_in("No incluye casco o tiene luces") == "casco"
+  expect absent_in("No incluye casco, candado y lleva luces") == "casco candado"
+  expect absent_in("No incluye casco y sin golpes y frenos nuevos") == "casco golpes"
+  expect absent_in("No incluye luz roja y blanca, casco y bomba") == "luz roja blanca casco bomba"
+  expect absent_in("No incluye casco ni candado, frenos nuevos y talla M") == "casco candado"
+  expect absent_in("No incluye casco\ny luces") == "casco"
+  expect absent_in("No, incluye casco y luces") == ""
+  expect absent_in("No tiene casco, candado o luces") == "casco"
+}
+
+type Token = no | sin | ni | incluido | incluye | la | se | y | con | casco | comma | colon
 
 test "a denial stays inside its sentence" (first: List<Token>, second: List<Token>) {
   (before, after) = (spell(first), spell(second))
