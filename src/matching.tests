@@ -120,3 +120,15 @@ test "what follows a denial and isn't in its list is a real find" {
   expect verdict(each("luces", "talla", "frenos"), text) == :found
   expect verdict(each("casco", "cesta", "golpes"), text) == :misled
 }
+
+test "a denial ends at a dash, a slash or an emoji, and a phrase doesn't" {
+  text = "Bici sin golpes - Frenos de disco / Sin óxido ✅ Talla M"
+  expect verdict(each("frenos", `"talla M"`), text) == :found
+  expect verdict(each("golpes", "óxido", `"golpes frenos"`), text) == :misled
+}
+
+test "a denial reaches back as far as a dash, and through a joined word" {
+  text = "Bici roja - Casco no incluido. Cesta - no incluida. Sin porta-bultos. Sin luces/candado"
+  expect verdict("bici roja", text) == :found
+  expect verdict(each("casco", "cesta", "bultos", "candado"), text) == :misled
+}
