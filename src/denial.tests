@@ -118,3 +118,43 @@ test "a list of what isn't included denies all of its items, and nothing else" (
   expect absent_in("Bici roja. {opening.text}{list}{sequel.text}")
     == (leading + [last]).map(item => item.lacks).join(" ")
 }
+
+table Remark | text: Str                    | lacks: Str {
+  bicycle    | "Bici roja"                  | ""
+  pair       | "frenos y ruedas"            | ""
+  included   | "Incluye timbre y bomba"     | ""
+  knocks     | "Sin golpes"                 | "golpes"
+  joined     | "sin luces/porta-bultos"     | "luces porta bultos"
+  not_even   | "ni un rasguño"              | "rasguño"
+  unclosed   | "Sin óxido, talla M"         | "oxido"
+  list       | "No incluye casco y candado" | "casco candado"
+  open_list  | "No incluye cesta, talla M"  | "cesta"
+  announced  | "No incluye: ❌ cesta"       | "cesta"
+  backwards  | "Casco no incluido"          | "casco"
+  dashed     | "Cesta - no incluida"        | "cesta"
+  answered   | "Luces: no"                  | "luces"
+}
+
+table Divider | text: Str {
+  hyphen      | " - "
+  hyphens     | " -- "
+  en_dash     | "\u{a0}–\u{a0}"
+  slash       | " / "
+  asterisk    | " * "
+  tick        | " ✅ "
+  tight       | "🚲"
+  with_comma  | ", 👉 "
+  heart       | " ❤ "
+  flag        | " 🇪🇸 "
+  keycap      | " 1\u{fe0f}\u{20e3} "
+  information | " ℹ\u{fe0f} "
+}
+
+test "remarks that are divided by marks each deny what they would alone" (
+  first: Remark,
+  others: List<(Divider, Remark)>,
+) {
+  text = first.text + others.map(((divider, remark)) => divider.text + remark.text).join("")
+  lacked = [first.lacks] + others.map(((_, remark)) => remark.lacks)
+  expect absent_in(text) == lacked.filter(lacks => not lacks.is_empty()).join(" ")
+}
