@@ -4,6 +4,10 @@
 - **Is the lock absent in "No incluye casco, candado y tiene luces"?** It's taken to be: the "y"
   closes the list, though what follows is no part of it. A needless warning can be seen and reworded,
   and a false find can't.
+- **Does "a space on either side" of a dash mean both sides?** It's taken to, so "No incluye casco/
+  candado" denies both, and so does "Sin golpes -frenos nuevos".
+- **Which way does "no incluido" point when it has a mark on each side?** Backwards, as in "Casco - no
+  incluido - Talla M". So "Bici - No incluido - casco" denies the bicycle, unless it has a colon.
 
 ## Rules that must always hold
 1. Each search that finds my ad counts once, however often I or the buyer repeat its words.
@@ -33,6 +37,10 @@
 - A denial starts at "sin", "no", "ni", "falta" or the like, and ends at punctuation or a
   conjunction, or at "con", "para", "por" or "en" once it has named something. It passes commas
   only in a list that ends with "ni". "Casco no incluido" and "Casco: no" deny the words before them.
+- Once a denial has named something, forwards or backwards, it ends at any emoji, and at dashes,
+  slashes or asterisks with a space on both sides. So "Casco - no incluido - Talla M" denies just the
+  helmet. A phrase and a price label reach across these marks. A plain ©, ® or ™ isn't an emoji, and a
+  digit on a keycap isn't a number.
 - After "no incluye", "no incluyen" or "no incluyo", with or without a colon, a list can be closed by
   "y", "e" or "o" too, even after a comma. Each item is denied up to its "con", "para", "por" or
   "en". The list ends before an item that begins with one of those or with a common verb, at another

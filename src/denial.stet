@@ -44,23 +44,26 @@ pub fn find_absent(text: [Word]) -> List<Bool> {
       if is_idiom(word.plain, next.plain) { continue }
     }
 
-    var denied = denied_after(text, at)
+    subject = if follows_its_subject(text, at) { denied_before(text, at) } else { List<Size>() }
+    var denied = denied_after(text, at, has_subject: not subject.is_empty())
     if denied.first() is some(first) and opens_list(text, at) {
       denied = denied_in_list(text, first)
     }
 
-    if denied.is_empty() and follows_its_subject(text, at) { denied = denied_before(text, at) }
+    if denied.is_empty() { denied = subject }
     for position in denied { is_absent[position] = true }
   }
 
   is_absent
 }
 
-fn denied_after(text: [Word], negation: Size) -> List<Size> {
+// With `has_subject`, the denial has already named something, as in "Casco no incluido - Talla M".
+fn denied_after(text: [Word], negation: Size, has_subject: Bool) -> List<Size> {
   var denied = List<Size>()
   for at in negation + 1..text.size {
+    if text[at].follows_divider and not denied.is_empty() { break }
     is_in_reach = match text[at].gap_before {
-      :space => true
+      :space => not (text[at].follows_divider and has_subject)
       :colon => denied.is_empty()
       :comma => not denied.is_empty() and is_rest_of_list(text[at..])
       :stop => false
@@ -81,7 +84,7 @@ fn denied_after(text: [Word], negation: Size) -> List<Size> {
 // A comma ends a denial, unless it's in a list that ends with "ni": "sin casco, luces ni candado".
 fn is_rest_of_list(rest: [Word]) -> Bool {
   for word in rest {
-    if word.gap_before is :stop | :colon { return false }
+    if word.gap_before is :stop | :colon or word.follows_divider { return false }
     if word.plain == "ni" { return word.gap_before is :space }
     if role_of(word.plain) is :negation | :conjunction | :preposition { return false }
   }
@@ -102,6 +105,7 @@ fn is_no_incluye(rest: [Word]) -> Bool {
   no.plain == "no"
     and verb.plain is "incluye" | "incluyen" | "incluyo"
     and verb.gap_before is :space
+    and not verb.follows_divider
 }
 
 // `first` is the first thing that the list names. Each item is read as a denial of its own.
@@ -124,6 +128,7 @@ fn list_end(text: [Word], first: Size) -> Size {
   var end = first + 1, is_closed = true, has_ni = false
   for at in first + 1..text.size {
     word = text[at]
+    if word.follows_divider { break }
     match word.gap_before {
       :space => {}
       :comma if not has_ni => is_closed = false
@@ -177,9 +182,12 @@ fn follows_its_subject(text: [Word], negation: Size) -> Bool {
   if text[negation].plain != "no" { return false }
 
   after = text[negation + 1..]
+  is_answer = text[negation].gap_before is :colon
+  if is_answer and after.first() is some(next) and next.follows_divider { return true }
+
   clause = after[..after.find_where(word => word.gap_before is not :space) else after.size]
   match clause.first_items(2).map(word => word.plain) {
-    [] => text[negation].gap_before is :colon
+    [] => is_answer
     ["se" | "va" | "van" | "esta" | "estan", verb] => verb.starts_with("inclu")
     [first, ..] => first.starts_with("incluid")
   }
@@ -188,6 +196,7 @@ fn follows_its_subject(text: [Word], negation: Size) -> Bool {
 fn denied_before(text: [Word], negation: Size) -> List<Size> {
   var denied = List<Size>()
   for at in reverse 0..negation {
+    if text[at + 1].follows_divider and not denied.is_empty() { break }
     is_in_reach = match text[at + 1].gap_before {
       :space => true
       :colon => denied.is_empty()

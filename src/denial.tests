@@ -40,6 +40,12 @@ test absent_in {
   "no"                                       => ""
 }
 
+test "a mark ends nothing before the denial has named something, or without its spaces" {
+  expect absent_in(each("Sin - casco", "No incluye ❌ casco", "No incluido - casco")) == "casco"
+  expect absent_in("Bici - No incluido: ❌ casco") == "casco"
+  expect absent_in("Sin casco{each("/ ", " /", "*", "® ")}luces") == "casco luces"
+}
+
 test "only a closed list after “no incluye” is denied as a whole" {
   expect absent_in("No incluye casco, luces") == "casco"
   expect absent_in("No incluye casco, con luces y candado") == "casco"
@@ -53,7 +59,7 @@ test "only a closed list after “no incluye” is denied as a whole" {
   expect absent_in("No tiene casco, candado o luces") == "casco"
 }
 
-type Token = no | sin | ni | incluido | incluye | la | se | y | con | casco | comma | colon
+type Token = no | sin | ni | incluido | incluye | la | se | y | con | casco | comma | colon | dash
 
 test "a denial stays inside its sentence" (first: List<Token>, second: List<Token>) {
   (before, after) = (spell(first), spell(second))
@@ -62,7 +68,12 @@ test "a denial stays inside its sentence" (first: List<Token>, second: List<Toke
 }
 
 fn spell(tokens: [Token]) -> Text {
-  tokens.map(token => "{token.name}").join(" ").replace("comma", ",").replace("colon", ":")
+  tokens
+    .map(token => "{token.name}")
+    .join(" ")
+    .replace("comma", ",")
+    .replace("colon", ":")
+    .replace("dash", "-")
 }
 
 test "an idiom doesn't run across a full stop" { expect absent_in("Casco: no. Dudes") == "casco" }

@@ -92,7 +92,11 @@ fn wanted_words(piece: Piece) -> List<Word> {
 
   // The pieces make up one sentence, and aren't a sentence each.
   var found = words.split(spelling)
-  if not found.is_empty() { found[0].gap_before = :space }
+  if not found.is_empty() {
+    found[0].gap_before = :space
+    found[0].follows_divider = false
+  }
+
   found
 }
 

@@ -16,6 +16,8 @@ pub data Word {
   gap_before: Gap,
   // The word begins the text or a line, or follows punctuation or a symbol of any kind.
   is_set_apart: Bool,
+  // The word follows an emoji, or a dash, a slash or an asterisk that has spaces on both sides.
+  follows_divider: Bool,
 }
 
 pub const euro_key = "euro"
@@ -27,9 +29,9 @@ const min_stem_chars = 3
 pub fn split(text: Str) -> List<Word> {
   var words = List<Word>(), gap = Gap.stop, at = 0
   while text.bytes.decode_char(at) is some((char, size)) {
-    end = if char.is_digit() {
+    end = if char.is_digit() and not is_keycap(text[at..]) {
       number_end(text, at)
-    } else if unicode.is_letter(char) {
+    } else if is_letter(char) {
       letters_end(text, at)
     } else if char == '€' {
       at + size
@@ -48,6 +50,7 @@ pub fn split(text: Str) -> List<Word> {
       end,
       gap_before: gap,
       is_set_apart: gap is not :space or has_punctuation(between),
+      follows_divider: has_divider(between),
     })
 
     (gap, at) = (:space, end)
@@ -70,11 +73,43 @@ fn has_punctuation(between: Str) -> Bool {
   between != "-" and between != "/" and between.chars.any(unicode.is_punctuation_or_symbol)
 }
 
+fn has_divider(between: Str) -> Bool {
+  if between.chars.any(is_emoji) { return true }
+  if between.size < " - ".size { return false }
+
+  parts = unicode.split_where(between, c => c.is_space())
+  parts.size > 2
+    and parts[1..parts.size - 1].any(
+      marks => not marks.is_empty() and marks.chars.all(is_dividing_mark)
+    )
+}
+
+fn is_dividing_mark(char: Char) -> Bool {
+  char is '/' | '*' | '−' or unicode.category(char) is :dash_punctuation
+}
+
+// The first and last code point of each range, in order.
+const emoji_ranges: List<Int> = unicode.property_ranges("Emoji") else panic("Unicode has emoji")
+
+// Unicode also lists the digits and the ® of "Shimano®", which are emoji only with a selector or a
+// keycap after them.
+fn is_emoji(char: Char) -> Bool {
+  if Int(char) < 0x80 or char is '©' | '®' | '™' { return false }
+  char is '\u{fe0f}' | '\u{20e3}'
+    or emoji_ranges.chunks(2).any(range => range[0] <= Int(char) <= range[1])
+}
+
+fn is_keycap(from_digit: Str) -> Bool {
+  from_digit[1..].trim_prefix("\u{fe0f}").starts_with("\u{20e3}")
+}
+
+// Unicode calls this one emoji a letter.
+fn is_letter(char: Char) -> Bool { unicode.is_letter(char) and char != 'ℹ' }
+
 fn is_accent(char: Char) -> Bool { char is '\u{300}'..='\u{36f}' }
 
 fn letters_end(text: Str, start: Size) -> Size {
-  (letters, _) =
-    unicode.split_prefix_where(text[start..], c => unicode.is_letter(c) or is_accent(c))
+  (letters, _) = unicode.split_prefix_where(text[start..], c => is_letter(c) or is_accent(c))
   start + letters.size
 }
 

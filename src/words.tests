@@ -11,6 +11,7 @@ test plain_words {
   "1.200 1,200 1.200,50"        => "1200 1200 1200.50"
   "talla 54. 2 luces, 3"        => "talla 54 2 luces 3"
   "MONTAÑA montan\u{303}a 🚲 ü" => "montaña montaña u"
+  "1\u{fe0f}\u{20e3} luzℹ 2"    => "luz 2"
   ""                            => ""
 }
 
