@@ -132,3 +132,10 @@ test "a denial reaches back as far as a dash, and through a joined word" {
   expect verdict("bici roja", text) == :found
   expect verdict(each("casco", "cesta", "bultos", "candado"), text) == :misled
 }
+
+test "saying that it's unused doesn't make the bicycle absent" {
+  unused = "Vendo por falta de uso bicicleta sin estrenar Orbea"
+  expect verdict(each("bicicleta", "orbea"), unused) == :found
+  expect verdict("uso", unused) == :misled
+  expect verdict(`"bicicleta de montaña"`, "Vendo por no usar bicicleta de montaña") == :found
+}
