@@ -169,3 +169,25 @@ test "remarks that are divided by marks each deny what they would alone" (
   lacked = [first.lacks] + others.map(((_, remark)) => remark.lacks)
   expect absent_in(text) == lacked.filter(lacks => not lacks.is_empty()).join(" ")
 }
+
+table Unused | text: Str                | lacks: Str {
+  no_use     | "Sin uso"                | "uso"
+  hardly     | "Sin apenas uso"         | "uso"
+  lack       | "Vendo por falta de uso" | "uso"
+  not_using  | "Vendo por no usar"      | "usar"
+  brand_new  | "SIN ESTRENAR"           | "estrenar"
+  last       | "Sin golpes ni uso"      | "golpes uso"
+  manual     | "No incluye guía de uso" | "guia uso"
+}
+
+type Affirmed = bicicleta | orbea | de | la | para | talla
+
+test "nothing that runs on after saying that it's unused is denied" (
+  sayings: List<(Unused, List<Affirmed>)>,
+) {
+  texts = sayings.map(((unused, after)) => {
+    "{unused.text} {after.map(word => "{word.name}").join(" ")}"
+  })
+
+  expect absent_in(texts.join(" ")) == sayings.map(((unused, _)) => unused.lacks).join(" ")
+}
