@@ -4,6 +4,8 @@
 - **Is the lock absent in "No incluye casco, candado y tiene luces"?** It's taken to be: the "y"
   closes the list, though what follows is no part of it. A needless warning can be seen and reworded,
   and a false find can't.
+- **Does "uso" end a whole list?** It's taken to end only its own item, since rules 4 and 8 come
+  first. So all is denied in "Sin uso, golpes ni óxido" and "No incluye manual de uso y casco".
 - **Does "a space on either side" of a dash mean both sides?** It's taken to, so "No incluye casco/
   candado" denies both, and so does "Sin golpes -frenos nuevos".
 - **Which way does "no incluido" point when it has a mark on each side?** Backwards, as in "Casco - no
@@ -41,6 +43,8 @@
   slashes or asterisks with a space on both sides. So "Casco - no incluido - Talla M" denies just the
   helmet. A phrase and a price label reach across these marks. A plain ©, ® or ™ isn't an emoji, and a
   digit on a keycap isn't a number.
+- A denial ends straight after "uso", "usar" or "estrenar", which is itself absent. Only the next item
+  of a list is still denied. A search is read the same way, so `sin uso orbea` wants an Orbea.
 - After "no incluye", "no incluyen" or "no incluyo", with or without a colon, a list can be closed by
   "y", "e" or "o" too, even after a comma. Each item is denied up to its "con", "para", "por" or
   "en". The list ends before an item that begins with one of those or with a common verb, at another

@@ -31,6 +31,9 @@ table is_idiom(negation: Str, next: Str) -> Bool {
   _      | _                                   => false
 }
 
+// What comes straight after these is the thing that's unused: "sin estrenar Orbea".
+fn is_about_use(word: Word) -> Bool { word.plain is "uso" | "usar" | "estrenar" }
+
 pub fn names_something(word: Word) -> Bool { role_of(word.plain) is :content }
 
 // Returns, for each word, whether it names something that's said to be absent.
@@ -62,6 +65,12 @@ fn denied_after(text: [Word], negation: Size, has_subject: Bool) -> List<Size> {
   var denied = List<Size>()
   for at in negation + 1..text.size {
     if text[at].follows_divider and not denied.is_empty() { break }
+
+    // Only a list goes on after "uso": "sin uso, golpes ni óxido", "sin uso o desgaste".
+    if is_about_use(text[at - 1]) and text[at].gap_before is :space and text[at].plain != "o" {
+      break
+    }
+
     is_in_reach = match text[at].gap_before {
       :space => not (text[at].follows_divider and has_subject)
       :colon => denied.is_empty()
@@ -118,6 +127,8 @@ fn denied_in_list(text: [Word], first: Size) -> List<Size> {
       :content => if is_in_reach { denied.push(at) }
       :negation | :conjunction | :filler => {}
     }
+
+    if is_about_use(text[at]) { is_in_reach = false }
   }
 
   denied

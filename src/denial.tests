@@ -180,6 +180,13 @@ table Unused | text: Str                | lacks: Str {
   manual     | "No incluye guía de uso" | "guia uso"
 }
 
+test "“uso” hides nothing else that's said to be absent" {
+  expect absent_in("Sin uso, golpes ni óxido") == "uso golpes oxido"
+  expect absent_in("Sin uso o desgaste") == "uso desgaste"
+  expect absent_in("Manual de uso no incluido") == "manual uso"
+  expect absent_in("Sin uso, frenos nuevos") == "uso"
+}
+
 type Affirmed = bicicleta | orbea | de | la | para | talla
 
 test "nothing that runs on after saying that it's unused is denied" (

@@ -25,6 +25,7 @@ test terms_of {
   "bici bicis BICI <9 <9,00" => "bici <9.00"
   "bici sin cambios"         => "bici sin without:cambio"
   `bici "sin cambios"`       => "bici without:sin+cambio"
+  "sin uso orbea"            => "sin without:uso orbea"
   "cambios sin cambios"      => "cambio sin"
 }
 
