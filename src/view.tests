@@ -1,5 +1,6 @@
 // A Session runs the view with no terminal.
 import system { FakeDisk }
+import ./words
 
 const up = "\x1b[A"
 const home = "\x1b[H"
@@ -199,6 +200,29 @@ test "an addition gives the very text that was previewed" (text: Text, lefts: u8
   shown = screen.app.preview("mtb")
   screen.app.add("mtb")
   expect screen.app.text() == shown.draft.text
+}
+
+const sample_searches: [u8] = embed "../examples/searches.txt"
+const sample_ad: [u8] = embed "../examples/ad.txt"
+
+fn at_80_columns(file: Str, text: Str) -> Text {
+  var screen = Screen { app: App.new(catalog.parse(file), text), session: ui.Session.new((80, 24)) }
+  screen.press("")
+}
+
+// Returns the numbers in the title or the heading that starts with `name`.
+fn numbers_in_title(screen: Str, name: Str) -> List<Text> {
+  (_, some(rest)) = screen.cut_text(name) else panic("there's no {name} in {screen}")
+  title = rest.cut_text("╮").0.cut_text("│").0
+  expect not title.contains("…")
+  words.split(title).map(word => "{title[word.start..word.end]}").filter(word => word[0].is_digit())
+}
+
+test "the near misses' total is whole at 80 columns" {
+  samples = at_80_columns(sample_searches.utf8_lossy(), sample_ad.utf8_lossy())
+  expect numbers_in_title(samples, "One term short") == ["17", "14,900"]
+  expect numbers_in_title(at_80_columns("999999999 bici roja", "Bici"), "One term short")
+    == ["1", "999,999,999"]
 }
 
 test "a screen of any size can be drawn and typed on" (columns: u8, lines: u8) {
