@@ -225,6 +225,24 @@ test "the near misses' total is whole at 80 columns" {
     == ["1", "999,999,999"]
 }
 
+// On the ad "Sin casco. Bici, bici", a search for `word` is counted under `name`.
+table Tally | name: Str        | word: Str {
+  found     | "Found"          | "bici"
+  misled    | "By accident"    | "casco"
+  near      | "One term short" | "moto"
+  repeated  | "Said elsewhere" | "bici"
+}
+
+type Digits = Int where 1 <= it <= 9
+
+test "every count and total is whole at 80 columns" (tally: Tally, others: u8, digits: Digits) {
+  total = Int(10).pow(digits) - 1
+  var file = "{total} {tally.word}\n"
+  for n in 0..Int(others) { file.add("0 {tally.word} -{n}\n") }
+  expect numbers_in_title(at_80_columns(file, "Sin casco. Bici, bici"), tally.name)
+    == ["{Int(others) + 1}", total.with_commas()]
+}
+
 test "a screen of any size can be drawn and typed on" (columns: u8, lines: u8) {
   var screen = Screen.new("Bicicleta no eléctrica")
   screen.session.resize((Int(columns), Int(lines)))
