@@ -70,3 +70,5 @@
 - If a signal ends the program, unsaved text is printed and isn't saved.
 - Closing the terminal loses unsaved changes. The program writes no file but the ad, and that only
   when she saves.
+- A title or heading that doesn't fit shortens its words and keeps its numbers: first to "pop.", and
+  then to the count with the total in brackets.

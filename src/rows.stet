@@ -1,4 +1,5 @@
 // The rows and titles of the lists of searches.
+import unicode
 import extra/term_ui as ui
 import extra/tui { Style }
 import ./audience { Audience }
@@ -14,8 +15,27 @@ pub const muted = Style { dim: true }
 // This leaves room for the search in half of an 80-column screen.
 const max_reason_columns = 18
 
-pub fn title(name: Str, group: Group) -> Text {
-  "{name}: {group.ids.size.with_commas()}, popularity {group.popularity.with_commas()}"
+// A panel's corners, and a space at each end of its title.
+const title_margin_columns = 4
+
+// Returns the fullest wording that fits. The words give way, and never the numbers.
+fn title(name: Str, group: Group, columns: Int) -> Text {
+  (count, total) = (group.ids.size.with_commas(), group.popularity.with_commas())
+  for label in ["popularity", "pop."] {
+    wording = "{name}: {count}, {label} {total}"
+    if wording.size <= columns { return wording }
+  }
+
+  numbers = " {count} ({total})"
+  unicode.truncate(name, columns - numbers.size, ellipsis: ".") + numbers
+}
+
+// A panel whose title has the group's count and total.
+pub fn group_panel(name: Str, group: Group, border_style: Style = Style {}, children: fn()) {
+  ui.with_size((columns, _) => {
+    fitted = title(name, group, columns - title_margin_columns)
+    ui.panel(fitted, width: :fill, height: :fill, border_style: border_style, children)
+  })
 }
 
 // Shows a search's popularity and its text, and at the right why it's misled or why it misses.
@@ -65,7 +85,9 @@ pub fn section_list(name: Str, live: Audience, sections: [Section]) {
       if row >= section.row_count() {
         row -= section.row_count()
       } else if row == 0 {
-        return ui.label(title(section.name, section.group), style: section.style)
+        return ui.with_size(height: :fixed(1), (columns, _) => {
+          ui.label(title(section.name, section.group, columns), style: section.style)
+        })
       } else {
         return search_row(live, section.group.ids[row - 1])
       }

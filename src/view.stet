@@ -127,26 +127,20 @@ fn accidents_panel(edit app: App) {
   results = app.results
   ids = results.misled.ids[..]
   style = if ids.is_empty() { tui.Style {} } else { rows.bad }
-  ui.panel(
-    rows.title("By accident", results.misled),
-    width: :fill,
-    height: :fill,
-    border_style: style,
-    () => {
-      app.selected_accident = ui.list("accidents", ids.size, app.selected_accident, at => {
-        rows.search_row(results.audience, ids[at])
-      })
+  rows.group_panel("By accident", results.misled, border_style: style, () => {
+    app.selected_accident = ui.list("accidents", ids.size, app.selected_accident, at => {
+      rows.search_row(results.audience, ids[at])
+    })
 
-      if not ids.is_empty() and ui.is_pressed(:enter, help: "reword") {
-        app.go_to_lure(ids[app.selected_accident])
-        ui.focus("ad")
-      }
-    },
-  )
+    if not ids.is_empty() and ui.is_pressed(:enter, help: "reword") {
+      app.go_to_lure(ids[app.selected_accident])
+      ui.focus("ad")
+    }
+  })
 }
 
 fn search_panel(name: Str, live: Audience, group: Group) {
-  ui.panel(rows.title(name, group), width: :fill, height: :fill, () => {
+  rows.group_panel(name, group, () => {
     ui.scroll_list(name, group.ids.size, at => rows.search_row(live, group.ids[at]))
   })
 }

@@ -26,31 +26,56 @@ fn many_searches() -> Text {
   text
 }
 
-fn main() {
+// These 100,000 have a total of 999,999,999, and always share one verdict.
+fn alike_searches() -> Text {
+  var text = "999900000 bici\n"
+  for n in 1..100_000 { text.add("1 bici -{n}\n") }
+  text
+}
+
+// Starts the program on these searches, lets `play` type and watch, and then quits it.
+fn with_program<E>(searches: Str, columns: u16, play: fn(net.Conn, edit tui.Pane) fails E) {
   program = settings.program("PROGRAM") else panic("PROGRAM isn't set")
   options = exec.Start {
     input: :terminal,
     output: :terminal,
     rows: 24,
-    columns: 100,
+    columns,
     input_permit: exec.any_input(),
   }
 
-  io.save("searches.txt", many_searches())
+  io.save("searches.txt", searches)
+  io.remove("ad.txt")
   :started(child) =
     exec.start("{program} searches.txt ad.txt", options) else panic("it didn't start")
   terminal = Exec.stream(child, :input) else panic("it has no terminal")
-  var screen = tui.Pane.new(100, 24, 0)
+  var screen = tui.Pane.new(columns, 24, 0)
   wait_for(terminal, edit screen, "Your ad")
-  terminal.add("Bici sin casco, 99 €\x13".bytes)
-  wait_for(terminal, edit screen, "Saved.")
-  wait_for(terminal, edit screen, "Found: 25,000, popularity 25,000")
-  wait_for(terminal, edit screen, "By accident: 25,000, popularity 50,000")
-  wait_for(terminal, edit screen, "One term short: 25,000, popularity 75,000")
+  play(terminal, edit screen)
   terminal.add("\x11".bytes)
 
   // Read to the end, since it can't end while the terminal's buffer is full.
   while tasks.limit_waits(10s, () => terminal.next()) is not none {}
   if not exec.wait_for_end(child) is :exited(0) { panic("it didn't end cleanly") }
+}
+
+fn main() {
+  with_program(many_searches(), 100, (terminal, edit screen) => {
+    terminal.add("Bici sin casco, 99 €\x13".bytes)
+    wait_for(terminal, edit screen, "Saved.")
+    wait_for(terminal, edit screen, "Found: 25,000, popularity 25,000")
+    wait_for(terminal, edit screen, "By accident: 25,000, popularity 50,000")
+    wait_for(terminal, edit screen, "One term short: 25,000, popularity 75,000")
+  })
+
   if io.read_text("ad.txt") != "Bici sin casco, 99 €" { panic("it didn't save what was typed") }
+
+  with_program(alike_searches(), 80, (terminal, edit screen) => {
+    wait_for(terminal, edit screen, "One term short 100,000 (999,999,999)")
+    terminal.add("Sin bici".bytes)
+    wait_for(terminal, edit screen, "By accident 100,000 (999,999,999)")
+    terminal.add(". Bici\x13".bytes)
+    wait_for(terminal, edit screen, "Saved.")
+    wait_for(terminal, edit screen, "Found: 100,000, pop. 999,999,999")
+  })
 }
