@@ -32,6 +32,28 @@ A search matches if the ad has all of its words and "phrases", none of its -excl
 within its limits (`<`, `<=`, `>` or `>=`, in euros). Case, accents and simple plurals are ignored.
 NOTES.md has the finer rules.
 
+## Writing an ad that's read rightly
+The ad is read by simple rules, which some Spanish defeats.
+
+**Your price.** Give it a line of its own that begins with "Precio" and then the number, in figures:
+"Precio: 250 €". You can put any words after it. Write 1200 or 1.200, and not 1 200. Don't use
+"precio" for another amount, since the first one counts. Without that line the program guesses, and
+in "Nueva vale 600 €, la dejo en 250 €" it takes 600 €. The title over your ad shows what it read.
+
+**What isn't included.** Begin with "No incluye", keep the list on one line, put commas between the
+things and "y", "o" or "ni" before the last one, and end with a full stop: "No incluye casco, luces
+ni candado." Other ways can leave a thing looking as if you had it:
+
+| If you write | It misses |
+|-|-|
+| Casco, luces y candado no incluidos | the helmet |
+| No incluye casco, luces | the lights, since nothing closes the list |
+| Sin casco y luces | the lights, since only "No incluye", "No incluyen" or "No incluyo" takes such a list |
+| No incluye casco - luces | the lights, since a spaced dash or slash, an emoji or a new line ends a list |
+
+Say what you do have in a new sentence. In "No incluye casco, frenos nuevos y talla M", the brakes
+and the size are taken to be absent too.
+
 ## What's proved
 These take as given how a text is read: its words and their plurals, what it denies, its price, and
 a search's terms. That reading is only tested, and follows rules of thumb that Spanish can defeat.
@@ -46,5 +68,8 @@ a search's terms. That reading is only tested, and follows rules of thumb that S
 Which additions are suggested, and that accepting one gives the previewed text. Which searches depend
 on the word at the caret. The red words and their rewordings. Loading, saving, quitting and all that's
 drawn. The verdicts are also compared with a separate model on random ads and edits.
+
+That a labelled price is the one that's read, that a whole list is denied and that a denial ends where
+it should are tested on random ads. So is that the titles' counts and totals are whole at 80 columns.
 
 On one machine a key took about 5 ms with 10,000 searches, and 50 ms with 100,000.

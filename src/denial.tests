@@ -46,6 +46,13 @@ test "a mark ends nothing before the denial has named something, or without its 
   expect absent_in("Sin casco{each("/ ", " /", "*", "® ")}luces") == "casco luces"
 }
 
+test "lists are read as the README says" {
+  expect absent_in("No incluye casco, luces ni candado.") == "casco luces candado"
+  expect absent_in("Casco, luces y candado no incluidos") == "luces candado"
+  expect absent_in(each("Sin casco y luces", "No incluye casco - luces")) == "casco"
+  expect absent_in("No incluye casco, frenos nuevos y talla M") == "casco frenos nuevos talla m"
+}
+
 test "only a closed list after “no incluye” is denied as a whole" {
   expect absent_in("No incluye casco, luces") == "casco"
   expect absent_in("No incluye casco, con luces y candado") == "casco"

@@ -17,6 +17,8 @@ test price_in {
   "Precio original: 600 €. La vendo por 250 €" => "250 €"
   "Me costó 600 €, pido 250 €"                 => "250 €"
   "250 € o 270 € con casco"                    => "250 €"
+  "Nueva vale 600 €, la dejo en 250 €"         => "600 €"
+  "Nueva vale 600 €\nPrecio: 250 €"            => "250 €"
   "Bici con envío 200 €"                       => "200 €"
   "99999999999999999999 €"                     => "none"
   "1.2.3 €"                                    => "none"

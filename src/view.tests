@@ -167,6 +167,11 @@ table Step       | keys: Str {
   electric       | "eléctricas"
   deny           | " no es "
   price          | " 99€"
+  label          | ". Precio: 200 "
+  list           | " no incluye mtb, "
+  closer         | " y "
+  divider        | " - "
+  unused         | " sin uso "
   accent         | "\u{301}"
   paste          | "\x1b[200~mtb.\r\n🚲\x1b[201~"
   enter          | "\r"
