@@ -123,9 +123,9 @@ fn denied_in_list(text: [Word], first: Size) -> List<Size> {
   for at in first..list_end(text, first) {
     if begins_item(text, at) { is_in_reach = true }
     match role_of(text[at].plain) {
-      :preposition => is_in_reach = false
+      :preposition | :negation => is_in_reach = false
       :content => if is_in_reach { denied.push(at) }
-      :negation | :conjunction | :filler => {}
+      :conjunction | :filler => {}
     }
 
     if is_about_use(text[at]) { is_in_reach = false }
@@ -149,6 +149,8 @@ fn list_end(text: [Word], first: Size) -> Size {
     if closes_list(word) {
       is_closed = true
       if word.plain == "ni" { has_ni = true }
+    } else if word.plain == "sin" and not begins_item(text, at) {
+      // This only describes its item, as in "candado sin llave".
     } else if role_of(word.plain) is :negation | :conjunction {
       break
     } else if begins_item(text, at) and says_what_there_is(text[at..]) {

@@ -100,6 +100,7 @@ table Item | text: Str            | lacks: Str {
   light    | "luz de freno"       | "luz freno"
   rack     | "porta-bultos"       | "porta bultos"
   mount    | "soporte para móvil" | "soporte"
+  lock     | "candado sin llave"  | "candado llave"
   manual   | "manual de uso"      | "manual uso"
 }
 
