@@ -72,6 +72,7 @@ table Lead | text: Str {
   slash    | " / "
   bold     | " *"
   emoji    | "💰"
+  keycap   | " 1\u{fe0f}\u{20e3} "
 }
 
 table Label | text: Str {

@@ -43,14 +43,15 @@ pub fn split(text: Str) -> List<Word> {
 
     plain = if char.is_digit() { plain_number(text[at..end]) } else { plain_letters(text[at..end]) }
     between = text[(words.last()?.end else 0)..at]
+    follows_divider = has_divider(between)
     words.push(Word {
       plain,
       key: key_of(plain),
       start: at,
       end,
       gap_before: gap,
-      is_set_apart: gap is not :space or has_punctuation(between),
-      follows_divider: has_divider(between),
+      is_set_apart: gap is not :space or follows_divider or has_punctuation(between),
+      follows_divider,
     })
 
     (gap, at) = (:space, end)
