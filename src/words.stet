@@ -96,8 +96,11 @@ const emoji_ranges: List<Int> = unicode.property_ranges("Emoji") else panic("Uni
 // keycap after them.
 fn is_emoji(char: Char) -> Bool {
   if Int(char) < 0x80 or char is '©' | '®' | '™' { return false }
-  char is '\u{fe0f}' | '\u{20e3}'
-    or emoji_ranges.chunks(2).any(range => range[0] <= Int(char) <= range[1])
+  if char is '\u{fe0f}' | '\u{20e3}' { return true }
+
+  // An odd position is the end of a range.
+  at = emoji_ranges.partition_point(code => code < Int(char))
+  at % 2 == 1 or emoji_ranges.get(at) == Int(char)
 }
 
 fn is_keycap(from_digit: Str) -> Bool {

@@ -46,3 +46,8 @@ test "the words of any text are in order, and each reads the same by itself" (te
     previous_end = word.end
   }
 }
+
+test "both ends of each range of emoji count, and what's beside them doesn't" {
+  expect is_emoji(each('⌚', '⌛', '✅', '🚲'))
+  expect not is_emoji(each('\u{2319}', '\u{231c}', '7', '®', '\u{10ffff}'))
+}
