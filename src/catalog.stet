@@ -62,14 +62,22 @@ fn Catalog.new(take searches: List<Search>) -> Catalog {
 // Some of the searches, the most popular first, and their total popularity.
 pub data Group { ids: List<SearchId>, popularity: Int }
 
+// A group lists only the catalog's searches, in its order and none twice, and adds each one's
+// popularity once.
+pub spec fn Catalog.counts_once(self, listed: Group) -> Bool {
+  (every id in listed.ids { id < @searches.size })
+    and (every id in 0..@searches.size { listed.ids.count(each => each == id) <= 1 })
+    and (every at in 1..listed.ids.size { listed.ids[at - 1] < listed.ids[at] })
+    and listed.popularity == listed.ids.sum(id => @searches[id].popularity)
+}
+
 pub fn Catalog.group(self, belongs: fn(SearchId) -> Bool) -> Group {
   claim every id in 0..@searches.size {
     result.ids.count(listed => listed == id) == if belongs(id) { 1 } else { 0 }
   }
 
   claim every id in 0..@searches.size { result.ids.has(id) == belongs(id) }
-  claim every id in result.ids { id < @searches.size }
-  claim result.popularity == result.ids.sum(id => @searches[id].popularity)
+  claim @counts_once(result)
 
   var ids = List<SearchId>(), popularity = 0
   for id, wanted in @searches {

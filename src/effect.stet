@@ -13,15 +13,18 @@ pub type Effect {
   pub readonly gained_by_accident: Group,
 }
 
-// Nothing is left out of an effect, and nothing is made up.
+// Nothing is left out of an effect, nothing is made up, and nothing is counted twice.
 pub spec fn Effect.is_exact(self, live: Audience) -> Bool {
-  every id, wanted in live.catalog.searches {
-    before = judge(wanted, live.ad)
-    after = judge(wanted, @draft)
-    @lost.ids.has(id) == (before.is_match and not after.is_match)
-      and @gained.ids.has(id) == (not before.is_match and after is :found)
-      and @gained_by_accident.ids.has(id) == (not before.is_match and after is :misled)
-  }
+  live.catalog.counts_once(@lost)
+    and live.catalog.counts_once(@gained)
+    and live.catalog.counts_once(@gained_by_accident)
+    and every id, wanted in live.catalog.searches {
+      before = judge(wanted, live.ad)
+      after = judge(wanted, @draft)
+      @lost.ids.has(id) == (before.is_match and not after.is_match)
+        and @gained.ids.has(id) == (not before.is_match and after is :found)
+        and @gained_by_accident.ids.has(id) == (not before.is_match and after is :misled)
+    }
 }
 
 pub fn of_text(live: Audience, text: Str) -> Effect {
