@@ -1,7 +1,9 @@
 // Which searches depend on the word at the caret.
+import ./ad { Ad }
 import ./audience { Audience }
 import ./catalog { Group }
 import ./effect { Effect }
+import ./matching { judge }
 import ./search { Search }
 import ./words { Word }
 
@@ -13,12 +15,41 @@ pub data WordReport {
   said_elsewhere: Group,
 }
 
+pub spec fn asks_for(wanted: Search, key: Text) -> Bool {
+  any clause in wanted.clauses {
+    match clause.term {
+      :wants(phrase) | :wants_without(phrase) => any each in phrase { each == key }
+      :excludes(_) | :price(..) => false
+    }
+  }
+}
+
 // Returns none unless the caret, which is a byte offset, is in a word or at either end of one.
 pub fn report(live: Audience, caret: Size) -> WordReport? {
   claim (result is not none) == live.ad.words.any(word => word.start <= caret <= word.end)
   claim if result is some(found) {
     live.ad.words[found.at].start <= caret <= live.ad.words[found.at].end
       and found.if_deleted.is_exact(live)
+  }
+
+  // The text that's tried is the ad with a space for that word, and no other change.
+  claim if result is some(found) {
+    deleted = live.ad.words[found.at]
+    found.if_deleted.draft.text == live.ad.text[..deleted.start] + " " + live.ad.text[deleted.end..]
+  }
+
+  claim if result is some(found) {
+    live.catalog.counts_once(found.said_elsewhere) and every id, wanted in live.catalog.searches {
+      found.said_elsewhere.ids.has(id)
+        == (asks_for(wanted, live.ad.words[found.at].key)
+          and judge(wanted, live.ad).is_match
+          and judge(wanted, found.if_deleted.draft).is_match)
+    }
+  }
+
+  // She's never told that a word is said elsewhere unless the rest of the ad has it.
+  claim if result is some(found) and not found.said_elsewhere.ids.is_empty() {
+    any other in found.if_deleted.draft.words { other.key == live.ad.words[found.at].key }
   }
 
   at = try live.ad.words.find_last_where(word => word.start <= caret <= word.end)
@@ -28,13 +59,36 @@ pub fn report(live: Audience, caret: Size) -> WordReport? {
   if_deleted = effect.of_text(live, "{live.ad.text[..word.start]} {live.ad.text[word.end..]}")
 
   var is_kept = live.verdicts.map(verdict => verdict.is_match)
-  for id in if_deleted.lost.ids { is_kept[id] = false }
+  for done, lost in if_deleted.lost.ids {
+    invariant is_kept.size == live.verdicts.size
+    invariant every id, verdict in live.verdicts {
+      is_kept[id] == (verdict.is_match and not if_deleted.lost.ids[..done].has(id))
+    }
+
+    is_kept[lost] = false
+  }
+
+  prove every id, wanted in live.catalog.searches {
+    is_kept[id] == (judge(wanted, live.ad).is_match and judge(wanted, if_deleted.draft).is_match)
+  }
+
   said_elsewhere = live.catalog.group(id => is_kept[id] and wants(live.catalog.searches[id], word))
+  proof if said_elsewhere.ids.first() is some(id) {
+    matches_only_if_said(live.catalog.searches[id], if_deleted.draft, word.key)
+  }
+
   WordReport { at, if_deleted, said_elsewhere }
 }
 
 fn wants(wanted: Search, word: Word) -> Bool {
+  claim result == asks_for(wanted, word.key)
+
   wanted.clauses.any(clause => {
     clause.term is :wants(phrase) | :wants_without(phrase) and phrase.has(word.key)
   })
+}
+
+proof fn matches_only_if_said(wanted: Search, draft: Ad, key: Text) {
+  require asks_for(wanted, key) and judge(wanted, draft).is_match
+  claim any word in draft.words { word.key == key }
 }
