@@ -10,6 +10,9 @@ pub type Catalog {
   // The searches that have each term.
   pub readonly users: Map<Term, List<SearchId>>,
 }
+  // No search is there twice, and the most popular come first.
+  claim are_distinct(@searches)
+  claim every id in 1..@searches.size { @searches[id - 1].popularity >= @searches[id].popularity }
   claim every id, wanted in @searches {
     every clause in wanted.clauses { @users.get(clause.term) is some(ids) and ids.has(id) }
   }
@@ -19,36 +22,87 @@ pub type Catalog {
 
 pub data BadLine { line_number: Int, message: LogLine }
 
+// A line that isn't blank or a comment. It has no popularity unless it starts with a whole number.
+pub data Entry { line_number: Int, popularity: Popularity?, query: Text }
+
+pub spec fn listed_popularity(entries: [Entry], query: Text) -> Int {
+  entries.sum(entry => if entry.query == query { entry.popularity else 0 } else { 0 })
+}
+
+// Every line's search is there, no other is, and each has the popularity of all its lines.
+pub spec fn are_merged(searches: [Search], entries: [Entry]) -> Bool {
+  (every entry in entries {
+    any wanted in searches { wanted.text == entry.query }
+  })
+    and every wanted in searches {
+      (any entry in entries { entry.query == wanted.text })
+        and wanted.popularity == listed_popularity(entries, wanted.text)
+    }
+}
+
+pub spec fn are_distinct(searches: [Search]) -> Bool {
+  every i in 0..searches.size {
+    every j in 0..i { searches[i].text != searches[j].text }
+  }
+}
+
 // Lines that have the same text are one search, and their popularities add up.
 pub fn parse(text: Str) -> Catalog {
-  var by_text = Map<Text, Search>(), total = 0
+  claim if succeeds { are_merged(result.searches, read_entries(text)) }
+
+  Catalog.new(merge(read_entries(text)))
+}
+
+pub fn read_entries(text: Str) -> List<Entry> {
+  var entries = List<Entry>()
   for index, line in text.trim_prefix("\u{feff}").lines() {
-    line_number = index + 1
     fields = unicode.words(line)
     [first, ..] = fields else continue
     if first.starts_with("#") { continue }
 
-    popularity = read_popularity(first)
+    query = fields[1..].join(" ")
+    entries.push(Entry { line_number: index + 1, popularity: read_popularity(first), query })
+  }
+
+  entries
+}
+
+fn read_popularity(digits: Str) -> Popularity? { Popularity.of(try digits.parse_digits(10)) }
+
+fn merge(entries: [Entry]) -> List<Search> {
+  claim if succeeds { are_distinct(result) and are_merged(result, entries) }
+
+  var by_text = Map<Text, Search>(), total = 0
+  for done, entry in entries {
+    invariant every earlier in entries[..done] { by_text.has(earlier.query) }
+    invariant every query, wanted in by_text {
+      wanted.text == query
+        and wanted.popularity == listed_popularity(entries[..done], query)
+        and any earlier in entries[..done] { earlier.query == query }
+    }
+
+    line_number = entry.line_number
+    popularity = entry.popularity
       else fail BadLine { line_number, message: "a line has to start with a whole number" }
     total = total.checked_add(popularity)
       else fail BadLine { line_number, message: "the popularities add up to too large a number" }
 
-    query = fields[1..].join(" ")
-    if edit by_text.get(query) is some(earlier) {
+    if edit by_text.get(entry.query) is some(earlier) {
       earlier.popularity += popularity
     } else {
-      by_text[query] = search.parse(query, popularity) catch problem {
+      by_text[entry.query] = search.parse(entry.query, popularity) catch problem {
         fail BadLine { line_number, message: problem.message }
       }
     }
   }
 
-  Catalog.new(by_text.values())
+  by_text.values()
 }
 
-fn read_popularity(digits: Str) -> Popularity? { Popularity.of(try digits.parse_digits(10)) }
-
 fn Catalog.new(take searches: List<Search>) -> Catalog {
+  proved require are_distinct(searches)
+  claim is_permutation(result.searches, old searches)
+
   searches.sort_by_int(wanted => -wanted.popularity)
 
   var users = Map<Term, List<SearchId>>()

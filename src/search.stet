@@ -45,6 +45,8 @@ type Piece = wanted(Text) | excluded(Text) | limit(Comparison, Text)
 
 // A term that's repeated is kept once.
 pub fn parse(text: Str, popularity: Popularity) -> Search {
+  claim if succeeds { result.text == text and result.popularity == popularity }
+
   pieces = split_pieces(text.replace("“", `"`).replace("”", `"`))
   is_absent = denial.find_absent(pieces.flat_map(wanted_words))
 
