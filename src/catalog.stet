@@ -10,8 +10,9 @@ pub type Catalog {
   // The searches that have each term.
   pub readonly users: Map<Term, List<SearchId>>,
 }
-  // No search is there twice, and the most popular come first.
+  // No search is there twice, none has a term twice, and the most popular come first.
   claim are_distinct(@searches)
+  claim every wanted in @searches { search.has_no_repeats(wanted.clauses) }
   claim every id in 1..@searches.size { @searches[id - 1].popularity >= @searches[id].popularity }
   claim every id, wanted in @searches {
     every clause in wanted.clauses { @users.get(clause.term) is some(ids) and ids.has(id) }
@@ -71,12 +72,16 @@ fn read_popularity(digits: Str) -> Popularity? { Popularity.of(try digits.parse_
 
 fn merge(entries: [Entry]) -> List<Search> {
   claim if succeeds { are_distinct(result) and are_merged(result, entries) }
+  claim if succeeds {
+    every wanted in result { search.has_no_repeats(wanted.clauses) }
+  }
 
   var by_text = Map<Text, Search>(), total = 0
   for done, entry in entries {
     invariant every earlier in entries[..done] { by_text.has(earlier.query) }
     invariant every query, wanted in by_text {
       wanted.text == query
+        and search.has_no_repeats(wanted.clauses)
         and wanted.popularity == listed_popularity(entries[..done], query)
         and any earlier in entries[..done] { earlier.query == query }
     }
@@ -101,6 +106,7 @@ fn merge(entries: [Entry]) -> List<Search> {
 
 fn Catalog.new(take searches: List<Search>) -> Catalog {
   proved require are_distinct(searches)
+  proved require every wanted in searches { search.has_no_repeats(wanted.clauses) }
   claim is_permutation(result.searches, old searches)
 
   searches.sort_by_int(wanted => -wanted.popularity)

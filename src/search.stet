@@ -43,9 +43,27 @@ pub table Problem | message: LogLine {
 // A piece of a search that makes one term.
 type Piece = wanted(Text) | excluded(Text) | limit(Comparison, Text)
 
+// A phrase is one term whether it's wanted or wanted absent.
+pub spec fn is_repeat(first: Term, second: Term) -> Bool {
+  match first {
+    :wants(phrase) | :wants_without(phrase) =>
+      second is :wants(other) | :wants_without(other) and other == phrase
+    :excludes(_) | :price(..) => second == first
+  }
+}
+
+pub spec fn has_no_repeats(clauses: [Clause]) -> Bool {
+  every i in 0..clauses.size {
+    every j in 0..i { not is_repeat(clauses[j].term, clauses[i].term) }
+  }
+}
+
 // A term that's repeated is kept once.
 pub fn parse(text: Str, popularity: Popularity) -> Search {
   claim if succeeds { result.text == text and result.popularity == popularity }
+  claim if succeeds {
+    not result.clauses.is_empty() and has_no_repeats(result.clauses)
+  }
 
   pieces = split_pieces(text.replace("“", `"`).replace("”", `"`))
   is_absent = denial.find_absent(pieces.flat_map(wanted_words))
@@ -76,6 +94,10 @@ pub fn parse(text: Str, popularity: Popularity) -> Search {
 }
 
 fn add_if_new(edit clauses: List<Clause>, take term: Term, spelling: Str) {
+  claim if has_no_repeats(old clauses) { has_no_repeats(clauses) }
+  claim (old clauses).is_prefix_of(clauses)
+  claim any clause in clauses { is_repeat(clause.term, old term) }
+
   if not clauses.any(clause => asks_the_same(clause.term, term)) {
     names_something = words.split(spelling).any(denial.names_something)
     clauses.push(Clause { term, spelling, names_something })
