@@ -42,15 +42,22 @@ pub fn Suggestion.spelling(self, live: Audience) -> Text {
 
 // Returns what goes at the end of `text`. It has a line of its own, so no denial reaches it.
 pub fn ending(text: Str, spelling: Str) -> Text {
+  // Nothing is added but the spelling, and it begins a line.
+  claim result == spelling or result == "\n" + spelling
+  claim text.is_empty() or (text + result).ends_with("\n" + spelling)
+
   if text.is_empty() or text.ends_with("\n") { spelling } else { "\n{spelling}" }
 }
 
+// The text that a preview tries, and that accepting it gives.
+pub fn added_to(text: Str, spelling: Str) -> Text { text + ending(text, spelling) }
+
 pub spec fn is_preview(shown: Effect, live: Audience, spelling: Str) -> Bool {
-  shown.is_exact(live) and shown.draft.text == live.ad.text + ending(live.ad.text, spelling)
+  shown.is_exact(live) and shown.draft.text == added_to(live.ad.text, spelling)
 }
 
 pub fn preview(live: Audience, spelling: Str) -> Effect {
   claim is_preview(result, live, spelling)
 
-  effect.of_text(live, live.ad.text + ending(live.ad.text, spelling))
+  effect.of_text(live, added_to(live.ad.text, spelling))
 }

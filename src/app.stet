@@ -79,6 +79,9 @@ pub fn App.preview(edit self, spelling: Str) -> Frozen<Effect> {
 
 // Adds a suggestion at the end, as one step for undo.
 pub fn App.add(edit self, spelling: Str) {
+  // She gets the very text that was previewed.
+  claim @text() == addition.added_to((old self).results.audience.ad.text, spelling)
+
   text = @text()
   @change_draft((edit editor) => {
     editor.end_undo_step()

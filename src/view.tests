@@ -1,8 +1,10 @@
 // A Session runs the view with no terminal.
 import system { FakeDisk }
+import ./matching
 import ./words
 
 const up = "\x1b[A"
+const down = "\x1b[B"
 const home = "\x1b[H"
 const shift_tab = "\x1b[Z"
 const escape = "\x1b"
@@ -25,8 +27,10 @@ with Fs, Disk = FakeDisk.new()
 
 type Screen { app: App, session: ui.Session }
 
-fn Screen.new(text: Str) -> Screen {
-  Screen { app: App.new(catalog.parse(searches), text), session: ui.Session.new((100, 30)) }
+fn Screen.new(text: Str) -> Screen { Screen.with_searches(searches, text, (100, 30)) }
+
+fn Screen.with_searches(file: Str, text: Str, size: (Int, Int)) -> Screen {
+  Screen { app: App.new(catalog.parse(file), text), session: ui.Session.new(size) }
 }
 
 // Types the keys, and returns the text on the screen.
@@ -199,19 +203,81 @@ test "after any keys, the lists are those of the same ad opened afresh" (steps: 
   }
 }
 
-test "an addition gives the very text that was previewed" (text: Text, lefts: u8) {
+test "an addition gives the very text that was previewed" (text: Text, lefts: u8, other: Text) {
   var screen = Screen.new(text)
   _ = screen.press("\x1b[D".repeat(lefts % 4))
-  shown = screen.app.preview("mtb")
-  screen.app.add("mtb")
-  expect screen.app.text() == shown.draft.text
+  for spelling in ["mtb", "frenos de disco", "\u{301}sillín 🚲", other] {
+    (before, shown) = (screen.app.text(), screen.app.preview(spelling))
+    screen.app.add(spelling)
+    expect screen.app.text() == shown.draft.text
+    if not spelling.is_empty() {
+      screen.app.undo()
+      expect screen.app.text() == before
+      screen.app.redo()
+    }
+  }
+}
+
+// Each popularity is a different power of two, so a total says which searches are in it.
+const rival_searches = """
+  256 "frenos de disco"
+  128 roja
+  64 "precio 200"
+  32 roja casco
+  16 -disco
+  8 -"bicicleta roja"
+  4 <150
+  2 casco -roja
+  1 "de paseo"
+  """
+
+table Sentence | text: Str {
+  bicycle      | "Bicicleta"
+  brakes       | " frenos de"
+  red          | ", roja"
+  no_helmet    | ". Sin casco"
+  open_list    | ". No incluye casco,"
+  price        | ". 99 €"
+  new_line     | "\n"
+}
+
+// Returns the popularities in a group as the bits of one number.
+fn Screen.total(self, verdict: matching.Verdict) -> u16 {
+  u16(@app.results.audience.group(verdict).popularity)
+}
+
+fn total_under(screen: Str, heading: Str) -> u16 {
+  if not screen.contains(heading) { return 0 }
+  [count, digits] = numbers_in_title(screen, heading) else panic("a heading has two numbers")
+  total = u16(digits.to_int() else panic("a total is a number"))
+  expect count == "{total.count_ones()}"
+  total
+}
+
+test "accepting any suggestion loses and gains what its dialog showed" (
+  sentences: List<Sentence>,
+  choice: u8,
+) {
+  text = sentences.map(sentence => sentence.text).join("")
+  var screen = Screen.with_searches(rival_searches, text, (120, 40))
+  rows_down = Int(choice) % screen.app.results.suggestions.size
+  shown = screen.press("{home}{shift_tab}{down.repeat(rows_down)}\r")
+  before = screen.total(:found) | screen.total(:misled)
+  _ = screen.press("\r")
+
+  added = screen.app.text().strip_prefix(text) else panic("the ad's own text has changed")
+  expect shown.contains("Add “{added.trim()}” at the end?")
+  (found, misled) = (screen.total(:found), screen.total(:misled))
+  expect total_under(shown, "It would lose:") == before & ~(found | misled)
+  expect total_under(shown, "It would gain:") == found & ~before
+  expect total_under(shown, "It would attract by accident:") == misled & ~before
 }
 
 const sample_searches: [u8] = embed "../examples/searches.txt"
 const sample_ad: [u8] = embed "../examples/ad.txt"
 
 fn at_80_columns(file: Str, text: Str) -> Text {
-  var screen = Screen { app: App.new(catalog.parse(file), text), session: ui.Session.new((80, 24)) }
+  var screen = Screen.with_searches(file, text, (80, 24))
   screen.press("")
 }
 
