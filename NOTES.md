@@ -67,6 +67,8 @@
   popularity, before losses. They leave out mere grammar, denials, and anything with a word that the
   ad only denies. An addition goes at the end, on a line of its own.
 - Saving replaces the ad's file, even if something else has changed it since it was opened.
+- After a save fails, the ad counts as unsaved until one succeeds, even if she undoes her changes,
+  since the file could hold either text.
 - If a signal ends the program, unsaved text is printed and isn't saved.
 - Closing the terminal loses unsaved changes. The program writes no file but the ad, and that only
   when she saves.

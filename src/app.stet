@@ -21,7 +21,8 @@ pub type App {
   pub readonly word: Frozen<WordReport?>,
   // The additions that have been shown since the text last changed, by their spelling.
   previews: Map<Text, Frozen<Effect>> = Map(),
-  saved_text: Text,
+  // What the ad's file holds. After a failed save, that could be the old text or the new.
+  pub readonly saved_text: Text?,
   pub selected_accident: Size = 0,
   pub selected_suggestion: Size = 0,
   pub dialog: Dialog? = none,
@@ -43,7 +44,7 @@ pub fn App.new(take searches: Catalog, text: Str) -> App {
 
 pub fn App.text(self) -> Text { @editor.text() }
 
-pub fn App.has_unsaved_changes(self) -> Bool { @text() != @saved_text }
+pub fn App.has_unsaved_changes(self) -> Bool { @saved_text != @text() }
 
 // Applies a key or a paste to a draft that's wrapped at `columns`. Returns false if the event
 // isn't one for the editor.
@@ -111,4 +112,9 @@ fn App.change_draft(edit self, change: fn(edit Editor)) {
 pub fn App.mark_saved(edit self) {
   @saved_text = @text()
   @notice = :saved
+}
+
+pub fn App.mark_not_saved(edit self, take reason: Text) {
+  @saved_text = none
+  @notice = :not_saved(reason)
 }

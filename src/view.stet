@@ -216,7 +216,7 @@ fn status_line(app: App) {
 
 fn save(edit app: App, ad_path: Path) {
   io.save(ad_path, app.text()) catch e {
-    app.notice = :not_saved("{e}")
+    app.mark_not_saved("{e}")
     return
   }
 

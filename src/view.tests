@@ -273,6 +273,67 @@ test "accepting any suggestion loses and gains what its dialog showed" (
   expect total_under(shown, "It would attract by accident:") == misled & ~before
 }
 
+table Move  | keys: Str {
+  letter    | "ñ"
+  space     | " "
+  enter     | "\r"
+  backspace | "\x7f"
+  paste     | "\x1b[200~\t🚲 \r\n\x1b[201~"
+  undo      | "\x1a"
+  redo      | "\x12"
+  tab       | "\t"
+  back_tab  | "\x1b[Z"
+  right     | "\x1b[C"
+  escape    | "\x1b"
+  save      | "\x13"
+  quit      | "\x11"
+  interrupt | "\x03"
+}
+
+// More than the changes to the disk that one save makes.
+type DiskChange = Int where 0 <= it <= 8
+
+// A move with a number is made on a disk that lets that many changes through, and fails the next.
+test "whatever she presses, only her text is saved, and only Discard drops it" (
+  moves: List<(Move, DiskChange?)>,
+) {
+  Fs.files["ad.txt"] = copy "Bicicleta".bytes
+  var screen = Screen.new("Bicicleta")
+  for (move, fault) in moves + [(Move.interrupt, none)] {
+    Fs.failing_changes = if fault is some(changes) { [changes] } else { [] }
+    (was_shown, old_file) = (screen.press(""), copy Fs.files["ad.txt"])
+    is_asked = was_shown.contains("Save your changes")
+    button = if is_asked and move is :enter | :space { screen.session.focused_name() } else { none }
+    is_save = button == "save" or (move is :save and screen.app.dialog is none)
+
+    shown = screen.press(move.keys)
+    is_on_disk = Fs.files["ad.txt"] == screen.app.text()
+    expect Fs.files["ad.txt"] == old_file or (is_save and is_on_disk)
+    if is_save and fault is none { expect is_on_disk }
+    if button == "discard" or (button == "save" and fault is none) {
+      expect screen.session.has_quit()
+    }
+
+    if screen.session.has_quit() {
+      expect is_on_disk or button == "discard"
+      return
+    }
+
+    expect is_on_disk or not shown.contains("Saved.")
+    expect is_on_disk or shown.contains("(not saved)")
+    if move is :interrupt { expect shown.contains("Save your changes") }
+  }
+}
+
+test "quitting asks if a failed save may have left other text in the file" {
+  Fs.files["ad.txt"] = copy "Bici".bytes
+  var screen = Screen.new("Bici")
+  Fs.failing_changes = [each(0..=8)]
+  _ = screen.press("s{ctrl_s}")
+  shown = screen.press("\x7f{ctrl_q}")
+  expect Fs.files["ad.txt"] == "Bici" or shown.contains("Save your changes")
+}
+
 const sample_searches: [u8] = embed "../examples/searches.txt"
 const sample_ad: [u8] = embed "../examples/ad.txt"
 
