@@ -34,8 +34,12 @@ pub type App {
   claim every spelling, shown in @previews {
     addition.is_preview(shown.value, @results.audience, spelling)
   }
+  // Only the outcome of a save changes what's taken to be in the file.
+  claim every pub method except [mark_saved, mark_not_saved] { @saved_text == old @saved_text }
 
 pub fn App.new(take searches: Catalog, text: Str) -> App {
+  claim result.saved_text == text
+
   editor = Editor.with_text(text, [])
   live = Audience.new(Frozen.of(searches), Ad.read(editor.text()))
   word = Frozen.of(caret.report(live, editor.before_cursor.size))

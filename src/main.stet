@@ -20,6 +20,9 @@ Options is cli.Cli { searches as "SEARCHES", ad as "AD" }
 // How long the program has to finish after a signal such as SIGTERM.
 const time_to_stop = 5s
 
+// The only file that's written is the ad, by the view's `save`, whose claims say what it writes.
+claim never uses files except [io.read_text, io.is_same_file, view.save]
+
 type Failure { message: LogLine }
 
 fn load_searches(path: Path) -> Catalog {

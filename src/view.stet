@@ -13,6 +13,14 @@ import ./words { Word }
 
 // This runs several times for each key, so what she sees may change only inside a handler.
 pub fn show(edit app: App, ad_path: Path) {
+  // The ad counts as saved only once that very text has been written.
+  claim before App.mark_saved(saved) {
+    last io.save(_, written, _) returned _ and written == saved.text()
+  }
+
+  // It quits only with the text saved, or when she has chosen to discard it.
+  claim never uses ui.quit except [quit_if_saved, discard_button]
+
   ui.intercept_keys(event => {
     app.notice = none
 
@@ -215,6 +223,13 @@ fn status_line(app: App) {
 }
 
 fn save(edit app: App, ad_path: Path) {
+  claim before io.save(path, written, durable) {
+    identical(path, ad_path) and written == (old app).text() and durable
+  }
+
+  claim io.save called and app.text() == (old app).text()
+  claim app.has_unsaved_changes() == not (io.save returned _)
+
   io.save(ad_path, app.text()) catch e {
     app.mark_not_saved("{e}")
     return
@@ -224,7 +239,21 @@ fn save(edit app: App, ad_path: Path) {
 }
 
 fn ask_to_quit(edit app: App) {
-  if app.has_unsaved_changes() { app.dialog = :quit } else { ui.quit() }
+  claim ui.quit called or app.dialog == :quit
+
+  if app.has_unsaved_changes() { app.dialog = :quit } else { quit_if_saved(app) }
+}
+
+fn quit_if_saved(app: App) {
+  claim (ui.quit called) == (app.saved_text == app.text())
+
+  if not app.has_unsaved_changes() { ui.quit() }
+}
+
+fn discard_button() {
+  claim before ui.quit() { last ui.button(title: "Discard them") returned true }
+
+  if ui.button("discard", "Discard them") { ui.quit() }
 }
 
 // No letter answers this, since she may still be typing when it opens.
@@ -234,10 +263,10 @@ fn quit_dialog(edit app: App, ad_path: Path) {
       if ui.button("save", "Save and quit") {
         app.dialog = none
         save(edit app, ad_path)
-        if not app.has_unsaved_changes() { ui.quit() }
+        quit_if_saved(app)
       }
 
-      if ui.button("discard", "Discard them") { ui.quit() }
+      discard_button()
       if ui.button("cancel", "Keep editing") or ui.is_pressed(:escape) { app.dialog = none }
     })
   })
