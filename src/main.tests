@@ -63,6 +63,49 @@ test "an ad that's opened keeps its bytes" {
   expect Fs.files["ad.txt"] == "\u{feff}Bici\r\n\tsilli\u{301}n\nroja"
 }
 
+table Typing | keys: Str                      | text: Str {
+  word       | "Sillín"                       | "Sillín"
+  space      | " "                            | " "
+  enter      | "\r"                           | "\n"
+  accent     | "e\u{301}"                     | "e\u{301}"
+  emoji      | "🚲"                           | "🚲"
+  corrected  | "ñ\x7f"                        | ""
+  paste      | "\x1b[200~a\tb \r\nc\x1b[201~" | "a\tb \nc"
+  save       | "\x13"                         | ""
+}
+
+table Leaving  | keys: Str {
+  save_first   | "\x13\x11"
+  when_asked   | "\x11\r"
+  after_ctrl_c | "\x03\r"
+}
+
+test "the file has just what was opened and what was typed after it" (
+  opened: Text,
+  typed: List<Typing>,
+  leaving: Leaving,
+) {
+  run_as_written()
+  Fs.files["ad.txt"] = copy opened.bytes
+  Stdin.after(1s, typed.map(step => step.keys).join("") + leaving.keys)
+  expect main() == 0 and Fs.files.keys().sorted() == ["ad.txt", "searches.txt"]
+  expect Fs.files["ad.txt"] == opened + typed.map(step => step.text).join("")
+}
+
+test "a power cut leaves the old ad or the new, and the new once she's told that it's saved" {
+  run_as_written()
+  Fs.files["ad.txt"] = copy "Bici".bytes
+  changes = each(1..=8)  // The last of these comes after the save has finished.
+  Fs.power_loss_after = changes
+  Stdin.after(1s, " roja{ctrl_s}")
+  Signals.after(2s, :term)
+  _ = main()
+  Disk.restart(each(0..4))
+  is_saved = Stdout.out.contains("Saved.")
+  expect Fs.files["ad.txt"] == "Bici roja" or (Fs.files["ad.txt"] == "Bici" and not is_saved)
+  expect is_saved or (changes < 8 and Stdout.out.ends_with("Bici roja\n"))
+}
+
 test "changes are discarded only when she says so" {
   run_as_written()
   Stdin.after(1s, "Bici{ctrl_c}{ctrl_c}")
