@@ -42,7 +42,7 @@
 - Once a denial has named something, forwards or backwards, it ends at any emoji, and at dashes,
   slashes or asterisks with a space on both sides. So "Casco - no incluido - Talla M" denies just the
   helmet. A phrase and a price label reach across these marks. A plain ©, ® or ™ isn't an emoji, and a
-  digit on a keycap isn't a number.
+  digit on a keycap isn't a number. A long dash (—) needs no spaces.
 - A denial ends straight after "uso", "usar" or "estrenar", which is itself absent. Only the next item
   of a list is still denied. A search is read the same way, so `sin uso orbea` wants an Orbea.
 - After "no incluye", "no incluyen" or "no incluyo", with or without a colon, a list can be closed by

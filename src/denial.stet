@@ -74,6 +74,7 @@ fn denied_after(text: [Word], negation: Size, has_subject: Bool) -> List<Size> {
     is_in_reach = match text[at].gap_before {
       :space => not (text[at].follows_divider and has_subject)
       :colon => denied.is_empty()
+      :long_dash => denied.is_empty() and not has_subject
       :comma => not denied.is_empty() and is_rest_of_list(text[at..])
       :stop => false
     }
@@ -93,7 +94,7 @@ fn denied_after(text: [Word], negation: Size, has_subject: Bool) -> List<Size> {
 // A comma ends a denial, unless it's in a list that ends with "ni": "sin casco, luces ni candado".
 fn is_rest_of_list(rest: [Word]) -> Bool {
   for word in rest {
-    if word.gap_before is :stop | :colon or word.follows_divider { return false }
+    if word.gap_before is :stop | :long_dash | :colon or word.follows_divider { return false }
     if word.plain == "ni" { return word.gap_before is :space }
     if role_of(word.plain) is :negation | :conjunction | :preposition { return false }
   }
@@ -105,7 +106,7 @@ fn is_rest_of_list(rest: [Word]) -> Bool {
 fn opens_list(text: [Word], negation: Size) -> Bool {
   if is_no_incluye(text[negation..]) { return true }
   negation >= 2
-    and text[negation].gap_before is :space | :colon
+    and text[negation].gap_before is :space | :colon | :long_dash
     and is_no_incluye(text[negation - 2..])
 }
 
@@ -143,7 +144,7 @@ fn list_end(text: [Word], first: Size) -> Size {
     match word.gap_before {
       :space => {}
       :comma if not has_ni => is_closed = false
-      :comma | :colon | :stop => break
+      :comma | :colon | :long_dash | :stop => break
     }
 
     if closes_list(word) {
@@ -212,7 +213,7 @@ fn denied_before(text: [Word], negation: Size) -> List<Size> {
     if text[at + 1].follows_divider and not denied.is_empty() { break }
     is_in_reach = match text[at + 1].gap_before {
       :space => true
-      :colon => denied.is_empty()
+      :colon | :long_dash => denied.is_empty()
       :comma | :stop => false
     }
 

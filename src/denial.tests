@@ -46,6 +46,13 @@ test "a mark ends nothing before the denial has named something, or without its 
   expect absent_in("Sin casco{each("/ ", " /", "*", "® ")}luces") == "casco luces"
 }
 
+test "a long dash ends a denial only once it has named something, with or without spaces" {
+  dash = each(" — ", "—")
+  expect absent_in("Bici roja{dash}Casco{dash}no incluido{dash}Talla M") == "casco"
+  expect absent_in("No incluye{dash}casco, luces y candado{dash}talla M") == "casco luces candado"
+  expect absent_in("Sin golpes{dash}frenos ni luces") == "golpes luces"
+}
+
 test "lists are read as the README says" {
   expect absent_in("No incluye casco, luces ni candado.") == "casco luces candado"
   expect absent_in("Casco, luces y candado no incluidos") == "luces candado"
@@ -151,6 +158,7 @@ table Remark | text: Str                    | lacks: Str {
   announced  | "No incluye: ❌ cesta"       | "cesta"
   backwards  | "Casco no incluido"          | "casco"
   dashed     | "Cesta - no incluida"        | "cesta"
+  long_dash  | "Bomba — no incluida"        | "bomba"
   answered   | "Luces: no"                  | "luces"
 }
 
@@ -158,6 +166,7 @@ table Divider | text: Str {
   hyphen      | " - "
   hyphens     | " -- "
   en_dash     | "\u{a0}–\u{a0}"
+  long_dash   | " — "
   slash       | " / "
   asterisk    | " * "
   tick        | " ✅ "

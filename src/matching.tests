@@ -80,6 +80,7 @@ table Label | text: Str {
   colon     | "Precio: "
   tight     | "PRECIO:"
   dash      | "Precio - "
+  long_dash | "Precio — "
   emoji     | "Precio 👉 "
   sign      | "Precio: €"
 }

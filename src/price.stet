@@ -23,7 +23,7 @@ pub fn find(text: [Word]) -> Price? {
 
   var candidates = List<(Evidence, Price)>(), follows_cue = false
   for at, word in text {
-    if word.gap_before is :comma | :stop { follows_cue = false }
+    if word.gap_before is :long_dash | :comma | :stop { follows_cue = false }
     if other_amount_cues.has(word.plain) { follows_cue = true }
 
     amount = Euros.read(word.plain) else continue
@@ -54,7 +54,7 @@ fn labelled_number(text: [Word]) -> Size? {
 }
 
 fn follows_precio(text: [Word], at: Size) -> Bool {
-  text[at].gap_before is :space | :colon and at > 0 and text[at - 1].plain == "precio"
+  text[at].gap_before is :space | :colon | :long_dash and at > 0 and text[at - 1].plain == "precio"
 }
 
 fn next_in_clause(text: [Word], at: Size) -> read Word? {

@@ -16,6 +16,8 @@ test price_in {
   "Casco por 20 €. Precio 150 €"               => "150 €"
   "Precio original: 600 €. La vendo por 250 €" => "250 €"
   "Me costó 600 €, pido 250 €"                 => "250 €"
+  "Me costó 600 € — pido 250 €"                => "250 €"
+  "Precio — 250. Casco por 20 €"               => "250 €"
   "250 € o 270 € con casco"                    => "250 €"
   "Nueva vale 600 €, la dejo en 250 €"         => "600 €"
   "Nueva vale 600 €\nPrecio: 250 €"            => "250 €"

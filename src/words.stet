@@ -2,8 +2,9 @@
 // Ads and searches both go through here, so they always agree on what a word is.
 import unicode
 
-// The punctuation between two words, from the weakest to the strongest.
-pub type Gap = space | colon | comma | stop
+// The punctuation between two words, from the weakest to the strongest. A long dash ends a clause
+// as a stop does, unless the clause is still waiting for its point, as in "Precio — 250".
+pub type Gap = space | colon | long_dash | comma | stop
 
 pub data Word {
   // The word in lower case and without accents. A number has a point for decimals, as in 1200.50.
@@ -61,12 +62,13 @@ pub fn split(text: Str) -> List<Word> {
 }
 
 table gap_of(char: Char) -> Gap {
-  ':'                             => :colon
-  ','                             => :comma
+  ':'                      => :colon
+  '—'                      => :long_dash
+  ','                      => :comma
   '.' or ';' or '!' or '¡' or '?' or '¿' or '…' => :stop
-  '(' or ')' or '—' or '•' or '|' => :stop
-  '\n' or '\r'                    => :stop
-  else                            => :space
+  '(' or ')' or '•' or '|' => :stop
+  '\n' or '\r'             => :stop
+  else                     => :space
 }
 
 // The hyphen or slash inside "calidad-precio" joins its words, and doesn't count.
