@@ -83,6 +83,8 @@ table Label | text: Str {
   long_dash | "Precio — "
   emoji     | "Precio 👉 "
   sign      | "Precio: €"
+  far_sign  | "Precio: € "
+  unit      | "Precio €: "
 }
 
 table Sequel | text: Str {

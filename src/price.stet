@@ -46,7 +46,8 @@ pub fn describe(amount: Euros) -> Text { "{amount.text().trim_suffix(".00")} €
 fn labelled_number(text: [Word]) -> Size? {
   for at in 1..text.size {
     if not follows_precio(text, at) or not text[at - 1].is_set_apart { continue }
-    number = if is_prefix_sign(text, at) { at + 1 } else { at }
+    has_sign = text[at].plain == "€" and text.get(at + 1) is some(next) and runs_on(next)
+    number = if has_sign { at + 1 } else { at }
     if text[number].plain[0].is_digit() { return number }
   }
 
@@ -54,8 +55,10 @@ fn labelled_number(text: [Word]) -> Size? {
 }
 
 fn follows_precio(text: [Word], at: Size) -> Bool {
-  text[at].gap_before is :space | :colon | :long_dash and at > 0 and text[at - 1].plain == "precio"
+  runs_on(text[at]) and at > 0 and text[at - 1].plain == "precio"
 }
+
+fn runs_on(word: Word) -> Bool { word.gap_before is :space | :colon | :long_dash }
 
 fn next_in_clause(text: [Word], at: Size) -> read Word? {
   next = try text.get(at + 1)

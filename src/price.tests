@@ -18,6 +18,8 @@ test price_in {
   "Me costó 600 €, pido 250 €"                 => "250 €"
   "Me costó 600 € — pido 250 €"                => "250 €"
   "Precio — 250. Casco por 20 €"               => "250 €"
+  "Precio: € 250. Casco por 20 €"              => "250 €"
+  "Precio: €. 21 velocidades"                  => "none"
   "250 € o 270 € con casco"                    => "250 €"
   "Nueva vale 600 €, la dejo en 250 €"         => "600 €"
   "Nueva vale 600 €\nPrecio: 250 €"            => "250 €"
