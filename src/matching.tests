@@ -113,6 +113,70 @@ test "the labelled price alone decides a limit, whatever is around it" (
   expect verdict("<{asked}", text) == :near and verdict(">{asked}", text) == :near
 }
 
+table Notation | thousands: Str | point: Str {
+  bare         | ""             | ","
+  spanish      | "."            | ","
+  english      | ","            | "."
+  handwritten  | "."            | "'"
+  swiss        | "'"            | "."
+}
+
+// Writes 1,200 euros and 50 cents as 1.200,50, or as 1.200,5 if it's short.
+fn Notation.write(self, cents: Int, is_short: Bool) -> Text {
+  euros = (cents / 100).with_commas().replace(",", @thousands)
+  decimals = (cents % 100).zero_pad(2)
+  if not is_short { return "{euros}{@point}{decimals}" }
+  if decimals == "00" { euros } else { "{euros}{@point}{decimals.trim_suffix("0")}" }
+}
+
+data Labelled {
+  lead: Lead,
+  label: Label,
+  cents: u32,
+  notation: Notation,
+  is_short: Bool,
+  sequel: Sequel,
+}
+
+fn Labelled.text(self) -> Text {
+  "{@lead.text}{@label.text}{@notation.write(@cents, @is_short)}{@sequel.text}"
+}
+
+// None of these has a number straight after a label.
+table Unpriced | text: Str {
+  none_at_all  | "Bici"
+  open         | "Precio a convenir"
+  ended        | "Precio: €. 21 velocidades"
+  next_line    | "Precio:\n20 € el casco"
+}
+
+test "the first of several labelled prices decides a limit, to the cent" (
+  opening: Unpriced,
+  first: Labelled,
+  others: List<Labelled>,
+  buyers_notation: Notation,
+) {
+  text = opening.text + first.text() + others.map(other => " y{other.text()}").join("")
+  asked = Int(first.cents)
+  for limit in max(asked - 1, 0)..=asked + 1 {
+    written = buyers_notation.write(limit, is_short: true)
+    expect verdict("<{written}", text).is_match == (asked < limit)
+    expect verdict("<={written}", text).is_match == (asked <= limit)
+    expect verdict(">{written}", text).is_match == (asked > limit)
+    expect verdict(">={written}", text).is_match == (asked >= limit)
+  }
+}
+
+test "a labelled number that's no amount meets no limit, whatever follows" (
+  label: Label,
+  others: List<Labelled>,
+) {
+  for number in ["1.2.3", "250,5555", "99999999999999999999"] {
+    text = "Casco 20 €. {label.text}{number}{others.map(other => " y{other.text()}").join("")}"
+    expect verdict(">=0", text) == :near
+  }
+}
+
 test "nothing in a list of what isn't included is a real find" {
   lists = "Bici. No incluye casco, candado o luces. No incluyo: cesta y bomba"
   expect verdict("bici", lists) == :found
