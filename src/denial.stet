@@ -1,6 +1,8 @@
 // Finds the things that a Spanish text says are absent, such as the helmet in "no incluye casco".
 import ./words { Word }
 
+part missing_list
+
 type Role =
   | negation     // starts a denial
   | conjunction  // ends one
@@ -39,31 +41,64 @@ pub fn names_something(word: Word) -> Bool { role_of(word.plain) is :content }
 // Returns, for each word, whether it names something that's said to be absent.
 pub fn find_absent(text: [Word]) -> List<Bool> {
   claim result.size == text.size
+  claim every at in 0..text.size {
+    if is_listed_missing(text, at) { result[at] }
+  }
 
   var is_absent = List.filled(text.size, false)
   for at, word in text {
+    invariant is_absent.size == text.size
+    invariant every start in 0..at {
+      every listed in 0..text.size {
+        if is_listed_after(text, start, listed) { is_absent[listed] }
+      }
+    }
+
     if role_of(word.plain) is not :negation { continue }
-    if text.get(at + 1) is some(next) and next.gap_before is :space {
-      if is_idiom(word.plain, next.plain) { continue }
-    }
-
-    subject = if follows_its_subject(text, at) { denied_before(text, at) } else { List<Size>() }
-    var denied = denied_after(text, at, has_subject: not subject.is_empty())
-    if denied.first() is some(first) and opens_list(text, at) {
-      denied = denied_in_list(text, first)
-    }
-
-    if denied.is_empty() { denied = subject }
-    for position in denied { is_absent[position] = true }
+    for position in denied_by(text, at) { is_absent[position] = true }
   }
 
   is_absent
 }
 
+// Returns the positions of the words that one negation denies.
+fn denied_by(text: [Word], negation: Size) -> List<Size> {
+  claim every at in 0..text.size {
+    if is_listed_after(text, negation, at) { result.has(at) }
+  }
+
+  if text.get(negation + 1) is some(next) and next.gap_before is :space {
+    if is_idiom(text[negation].plain, next.plain) { return [] }
+  }
+
+  subject = if follows_its_subject(text, negation) {
+    denied_before(text, negation)
+  } else {
+    List<Size>()
+  }
+
+  var denied = denied_after(text, negation, has_subject: not subject.is_empty())
+  if denied.first() is some(first) and opens_list(text, negation) {
+    denied = denied_in_list(text, first)
+  }
+
+  if denied.is_empty() { subject } else { denied }
+}
+
 // With `has_subject`, the denial has already named something, as in "Casco no incluido - Talla M".
 fn denied_after(text: [Word], negation: Size, has_subject: Bool) -> List<Size> {
+  claim every first in 0..text.size {
+    if is_opening(text, negation, first) { result.first() == first }
+  }
+
   var denied = List<Size>()
   for at in negation + 1..text.size {
+    invariant every first in 0..text.size {
+      if is_opening(text, negation, first) {
+        if at <= first { denied.is_empty() } else { denied.first() == first }
+      }
+    }
+
     if text[at].follows_divider and not denied.is_empty() { break }
 
     // Only a list goes on after "uso": "sin uso, golpes ni óxido", "sin uso o desgaste".
@@ -120,8 +155,24 @@ fn is_no_incluye(rest: [Word]) -> Bool {
 
 // `first` is the first thing that the list names. Each item is read as a denial of its own.
 fn denied_in_list(text: [Word], first: Size) -> List<Size> {
+  claim every at in 0..text.size {
+    if is_in_list(text, first, at) { result.has(at) }
+  }
+
   var denied = List<Size>(), is_in_reach = true
   for at in first..list_end(text, first) {
+    invariant every done in first..at {
+      if is_named(text, first, done) { denied.has(done) }
+    }
+
+    invariant is_in_reach or every item in first..at {
+      if item == first or starts_item(text, item) {
+        any before in item..at { ends_name(text[before]) }
+      }
+    }
+
+    invariant is_in_reach or at > first
+
     if begins_item(text, at) { is_in_reach = true }
     match role_of(text[at].plain) {
       :preposition | :negation => is_in_reach = false
@@ -137,8 +188,22 @@ fn denied_in_list(text: [Word], first: Size) -> List<Size> {
 
 // What follows a comma is in the list only if a later word closes it: "casco, luces y candado".
 fn list_end(text: [Word], first: Size) -> Size {
+  claim every whole in 0..=text.size {
+    if is_list(text, first, whole) { whole <= result }
+  }
+
   var end = first + 1, is_closed = true, has_ni = false
   for at in first + 1..text.size {
+    invariant first < end <= at and (not is_closed or end == at)
+    invariant every whole in 0..=at {
+      if is_list(text, first, whole) { whole <= end }
+    }
+
+    invariant not has_ni or any earlier in first + 1..at { text[earlier].plain == "ni" }
+    invariant is_closed or any comma in first + 1..at {
+      text[comma].gap_before is :comma and every later in comma..at { not is_closer(text[later]) }
+    }
+
     word = text[at]
     if word.follows_divider { break }
     match word.gap_before {

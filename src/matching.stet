@@ -1,7 +1,8 @@
 // Decides whether a search finds an ad.
 import ./ad { Ad }
+import ./denial
 import ./price { Euros }
-import ./search { Clause, Comparison, Search, Term }
+import ./search { Clause, Comparison, Phrase, Search, Term }
 
 // `met_falsely` means that the term matches only something that the ad says is absent.
 pub type Standing = met | met_falsely | unmet
@@ -110,4 +111,22 @@ pub proof fn labelled_price_is_respected(wanted: Search, draft: Ad, clause: Clau
       :above => asked > limit
     }
   }
+}
+
+// A buyer who wants a word or a phrase is never a real find if, wherever the ad has it, some of it
+// is in a list of what isn't included.
+pub proof fn listed_things_are_not_found(
+  wanted: Search,
+  draft: Ad,
+  clause: Clause,
+  phrase: Phrase,
+) {
+  require wanted.clauses.has(clause) and clause.term == :wants(phrase)
+  require every start in 0..draft.words.size {
+    if draft.says_at(phrase, start) {
+      any at in start..start + phrase.size { denial.is_listed_missing(draft.words, at) }
+    }
+  }
+
+  claim judge(wanted, draft) is not :found
 }

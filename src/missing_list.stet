@@ -1,0 +1,93 @@
+// Says what a list of things that aren't included is, for claims. It shares the tables of words
+// with the code that reads such a list, and nothing else.
+part of denial
+
+// The word at `at` names a thing in such a list.
+pub spec fn is_listed_missing(text: [Word], at: Int) -> Bool {
+  any start in 0..text.size { is_listed_after(text, start, at) }
+}
+
+spec fn is_listed_after(text: [Word], start: Int, at: Int) -> Bool {
+  any first in 0..text.size {
+    is_opening(text, start, first) and is_in_list(text, first, at)
+  }
+}
+
+spec fn is_in_list(text: [Word], first: Int, at: Int) -> Bool {
+  is_named(text, first, at) and any end in at + 1..=text.size { is_list(text, first, end) }
+}
+
+// Only grammar comes between "no incluye" and the first thing, as in "No incluye: el casco".
+spec fn is_opening(text: [Word], start: Int, first: Int) -> Bool {
+  0 <= start
+    and start + 2 <= first < text.size
+    and text[start].plain == "no"
+    and text[start + 1].plain is "incluye" | "incluyen" | "incluyo"
+    and text[start + 1].gap_before is :space
+    and (every at in start + 1..=first {
+      text[at].gap_before is :space | :colon and not text[at].follows_divider
+    })
+    and (every at in start + 2..first { role_of(text[at].plain) is :filler })
+    and role_of(text[first].plain) is :content
+}
+
+// Each comma has a word after it that closes the list, and no "ni" before it.
+spec fn is_list(text: [Word], first: Int, end: Int) -> Bool {
+  0 <= first < end <= text.size and every at in first + 1..end {
+    belongs_in_list(text, at)
+      and if text[at].gap_before is :comma {
+        (any later in at..end { is_closer(text[later]) })
+          and every earlier in first + 1..at { text[earlier].plain != "ni" }
+      }
+  }
+}
+
+spec fn belongs_in_list(text: [Word], at: Int) -> Bool {
+  if not (0 < at < text.size) { return false }
+
+  word = text[at]
+  if word.follows_divider or word.gap_before is not :space | :comma { return false }
+  if is_closer(word) { return true }
+  if not starts_item(text, at) {
+    return word.plain == "sin" or role_of(word.plain) is not :negation | :conjunction
+  }
+
+  is_led_in = word.plain is "tambien" | "ademas" | "si" | "la" | "lo"
+  role_of(word.plain) is :content | :filler
+    and not affirms(word)
+    and not (is_led_in and at + 1 < text.size and affirms(text[at + 1]))
+}
+
+// An item names things until it goes on to describe them, as in "soporte para móvil".
+spec fn is_named(text: [Word], first: Int, at: Int) -> Bool {
+  0 <= first <= at < text.size and role_of(text[at].plain) is :content and any item in first..=at {
+    (item == first or starts_item(text, item))
+      and every before in item..at { not ends_name(text[before]) }
+  }
+}
+
+spec fn is_closer(word: Word) -> Bool { word.plain is "y" | "e" | "o" | "ni" }
+
+spec fn starts_item(text: [Word], at: Int) -> Bool {
+  0 < at < text.size and (text[at].gap_before is :comma or is_closer(text[at - 1]))
+}
+
+spec fn affirms(word: Word) -> Bool {
+  role_of(word.plain) is :preposition or begins_verb(word.plain)
+}
+
+spec fn ends_name(word: Word) -> Bool {
+  role_of(word.plain) is :preposition | :negation or word.plain is "uso" | "usar" | "estrenar"
+}
+
+const sample_list = words.split("No incluye: el casco, soporte para móvil y la cesta. Talla M")
+
+// These definitions aren't too narrow to take in a real list.
+pub proof fn a_real_list_is_recognized() {
+  claim is_listed_missing(sample_list, 3)  // casco
+  claim is_listed_missing(sample_list, 4)  // soporte
+  claim is_listed_missing(sample_list, 9)  // cesta
+
+  prove is_opening(sample_list, 0, 3) and is_list(sample_list, 3, 10)
+  prove is_named(sample_list, 3, 3) and is_named(sample_list, 3, 4) and is_named(sample_list, 3, 9)
+}
