@@ -38,6 +38,14 @@ fn is_about_use(word: Word) -> Bool { word.plain is "uso" | "usar" | "estrenar" 
 
 pub fn names_something(word: Word) -> Bool { role_of(word.plain) is :content }
 
+// The word at `at` names something, and no stop divides it from the word at `other`.
+spec fn is_thing_near(text: [Word], at: Int, other: Int) -> Bool {
+  0 <= at < text.size
+    and 0 <= other < text.size
+    and role_of(text[at].plain) is :content
+    and every next in min(at, other) + 1..=max(at, other) { text[next].gap_before is not :stop }
+}
+
 // Returns, for each word, whether it names something that's said to be absent.
 pub fn find_absent(text: [Word]) -> List<Bool> {
   claim result.size == text.size
@@ -45,9 +53,26 @@ pub fn find_absent(text: [Word]) -> List<Bool> {
     if is_listed_missing(text, at) { result[at] }
   }
 
+  // Nothing is taken to be absent unless its own sentence has a negation.
+  claim every at in 0..text.size {
+    if result[at] {
+      any negation in 0..text.size {
+        role_of(text[negation].plain) is :negation and is_thing_near(text, at, negation)
+      }
+    }
+  }
+
   var is_absent = List.filled(text.size, false)
   for at, word in text {
     invariant is_absent.size == text.size
+    invariant every marked in 0..text.size {
+      if is_absent[marked] {
+        any negation in 0..text.size {
+          role_of(text[negation].plain) is :negation and is_thing_near(text, marked, negation)
+        }
+      }
+    }
+
     invariant every start in 0..at {
       every listed in 0..text.size {
         if is_listed_after(text, start, listed) { is_absent[listed] }
@@ -63,6 +88,7 @@ pub fn find_absent(text: [Word]) -> List<Bool> {
 
 // Returns the positions of the words that one negation denies.
 fn denied_by(text: [Word], negation: Size) -> List<Size> {
+  claim every at in result { is_thing_near(text, at, negation) }
   claim every at in 0..text.size {
     if is_listed_after(text, negation, at) { result.has(at) }
   }
@@ -87,6 +113,7 @@ fn denied_by(text: [Word], negation: Size) -> List<Size> {
 
 // With `has_subject`, the denial has already named something, as in "Casco no incluido - Talla M".
 fn denied_after(text: [Word], negation: Size, has_subject: Bool) -> List<Size> {
+  claim every at in result { is_thing_near(text, at, negation) }
   claim every first in 0..text.size {
     if is_opening(text, negation, first) { result.first() == first }
   }
@@ -155,6 +182,7 @@ fn is_no_incluye(rest: [Word]) -> Bool {
 
 // `first` is the first thing that the list names. Each item is read as a denial of its own.
 fn denied_in_list(text: [Word], first: Size) -> List<Size> {
+  claim every at in result { is_thing_near(text, at, first) }
   claim every at in 0..text.size {
     if is_in_list(text, first, at) { result.has(at) }
   }
@@ -188,6 +216,7 @@ fn denied_in_list(text: [Word], first: Size) -> List<Size> {
 
 // What follows a comma is in the list only if a later word closes it: "casco, luces y candado".
 fn list_end(text: [Word], first: Size) -> Size {
+  claim every at in first + 1..result { at < text.size and text[at].gap_before is not :stop }
   claim every whole in 0..=text.size {
     if is_list(text, first, whole) { whole <= result }
   }
@@ -273,8 +302,15 @@ fn follows_its_subject(text: [Word], negation: Size) -> Bool {
 }
 
 fn denied_before(text: [Word], negation: Size) -> List<Size> {
+  claim every at in result { is_thing_near(text, at, negation) }
+
   var denied = List<Size>()
   for at in reverse 0..negation {
+    invariant every done in denied { is_thing_near(text, done, negation) }
+    invariant every next in at + 1..=negation {
+      next < text.size and text[next].gap_before is not :stop
+    }
+
     if text[at + 1].follows_divider and not denied.is_empty() { break }
     is_in_reach = match text[at + 1].gap_before {
       :space => true
