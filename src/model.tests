@@ -1,0 +1,218 @@
+// A model of ads and buyers, written from SPEC.md and NOTES.md. It knows what each text that it
+// writes means, and calls nothing of the program's, so it checks the reading of the text too.
+import ./matching { Verdict }
+
+pub table Thing | singular: Str | plural: Str {
+  light         | "luz"         | "LUCES"
+  saddle        | "sillín"      | "sillines"
+  brake         | "Freno"       | "frenos"
+  key           | "llave"       | "Llaves"
+}
+
+// A word as it's written, and a name that all of its spellings share.
+pub data Token { text: Text, name: Text, is_absent: Bool = false }
+
+fn grammar(text: Str) -> Token {
+  Token { text, name: text.trim_chars(ascii_set(",:.")).lower_ascii() }
+}
+
+pub data Spelled { thing: Thing, is_plural: Bool }
+
+fn Spelled.token(self, is_absent: Bool) -> Token {
+  Token {
+    text: if @is_plural { @thing.plural } else { @thing.singular },
+    name: @thing.name,
+    is_absent,
+  }
+}
+
+pub type Item = one(Spelled) | two(Spelled, Spelled) | part_of(Spelled, Spelled)
+
+pub fn Item.tokens(self, is_absent: Bool = false) -> List<Token> {
+  match self {
+    :one(word) => [word.token(is_absent)]
+    :two(first, second) => [first.token(is_absent), second.token(is_absent)]
+    :part_of(first, second) => [first.token(is_absent), grammar("de"), second.token(is_absent)]
+  }
+}
+
+pub fn written(tokens: [Token]) -> Text { tokens.map(token => token.text).join(" ") }
+
+pub table Amount | text: Str  | cents: Int {
+  low            | "99,5"     | 9950
+  middle         | "1200"     | 120_000
+  grouped        | "1.200"    | 120_000
+  high           | "1.200,01" | 120_001
+}
+
+// How surely an amount is the price, from the most to the least.
+pub type Evidence = labelled | in_euros | when_new | no_amount
+
+// HAS stands for a thing that's there, LACKS for one that's absent, and AMOUNT for a number.
+pub table Form | template: Str                          | evidence: Evidence {
+  has          | "HAS"                                  | :no_amount
+  has_both     | "con HAS y HAS"                        | :no_amount
+  lacks        | "sin LACKS"                            | :no_amount
+  lacks_verb   | "No tiene LACKS, HAS"                  | :no_amount
+  lacks_but    | "sin LACKS pero con HAS"               | :no_amount
+  lacks_and    | "le falta LACKS y HAS"                 | :no_amount
+  lacks_for    | "sin LACKS para HAS"                   | :no_amount
+  lacks_all    | "sin LACKS, LACKS ni LACKS"            | :no_amount
+  unused       | "sin estrenar HAS"                     | :no_amount
+  list         | "No incluye LACKS, LACKS y LACKS"      | :no_amount
+  list_or      | "no incluyo: el LACKS o la LACKS"      | :no_amount
+  list_for     | "No incluyen LACKS para HAS ni LACKS"  | :no_amount
+  list_then    | "No incluye LACKS e LACKS y tiene HAS" | :no_amount
+  open_list    | "No incluye LACKS, HAS"                | :no_amount
+  backwards    | "HAS, LACKS y LACKS no incluidos"      | :no_amount
+  reflexive    | "HAS con LACKS no se incluye"          | :no_amount
+  dashed       | "LACKS - no incluido"                  | :no_amount
+  answered     | "LACKS: no"                            | :no_amount
+  costs        | "AMOUNT €"                             | :in_euros
+  cost_new     | "me costó AMOUNT euros."               | :when_new
+  labelled     | "Precio: AMOUNT HAS"                   | :labelled
+  label_sign   | "precio € AMOUNT sin LACKS"            | :labelled
+}
+
+pub table Ending | text: Str {
+  stop           | ". "
+  line           | "\n"
+  dash           | " - "
+  long_dash      | " — "
+  emoji          | " ✅ "
+}
+
+pub data Sentence { form: Form, items: [Item; 3], amount: Amount, ending: Ending }
+
+fn Sentence.tokens(self) -> List<Token> {
+  var tokens = List<Token>(), used = 0
+  for part in @form.template.words() {
+    slot = part.trim_chars(ascii_set(",:"))
+    if slot is "HAS" | "LACKS" {
+      tokens.append(@items[used].tokens(is_absent: slot == "LACKS"))
+      tokens[tokens.size - 1].text += part[slot.size..]
+      used += 1
+    } else if part == "-" {
+      tokens[tokens.size - 1].text += " -"
+    } else {
+      tokens.push(grammar(part.replace("AMOUNT", @amount.text)))
+    }
+  }
+
+  tokens
+}
+
+pub data Draft { text: Text, tokens: List<Token>, cents: Int? }
+
+pub fn Draft.of(sentences: [Sentence]) -> Draft {
+  priced = sentences.filter(sentence => sentence.form.evidence is not :no_amount)
+  Draft {
+    text: sentences.map(sentence => written(sentence.tokens()) + sentence.ending.text).join(""),
+    tokens: sentences.flat_map(sentence => sentence.tokens()),
+    cents: priced.min_by(sentence => Int(sentence.form.evidence)).map(best => best.amount.cents),
+  }
+}
+
+fn names(tokens: [Token]) -> List<Text> { tokens.map(token => token.name) }
+
+// Returns the position of each place that has these words in a row.
+fn Draft.places(self, phrase: [Token]) -> List<Int> {
+  var places = List<Int>()
+  for at in 0..@tokens.size {
+    if names(@tokens[at..].first_items(phrase.size)) == names(phrase) { places.push(at) }
+  }
+
+  places
+}
+
+fn Draft.only_denies(self, phrase: [Token]) -> Bool {
+  places = @places(phrase)
+  not places.is_empty()
+    and places.all(at => @tokens[at..at + phrase.size].any(token => token.is_absent))
+}
+
+pub table Sign | text: Str {
+  below        | "<"
+  at_most      | "<="
+  above        | ">"
+  at_least     | ">="
+}
+
+// `without` is written `sin luz`, and `without_phrase` is `"sin luz"`.
+pub type Ask =
+  | word(Spelled)
+  | phrase(Item)
+  | excludes(Item)
+  | limit(Sign, Amount)
+  | without(Spelled)
+  | without_phrase(Item)
+
+fn quoted(tokens: [Token]) -> Text {
+  if tokens.size == 1 { written(tokens) } else { "\"{written(tokens)}\"" }
+}
+
+// Returns each word or phrase that the ad has to have.
+fn Ask.phrases(self) -> List<List<Token>> {
+  match self {
+    :word(word) => [[word.token(false)]]
+    :phrase(item) => [item.tokens()]
+    :without(word) => [[grammar("sin")], [word.token(false)]]
+    :without_phrase(item) => [[grammar("sin")] + item.tokens()]
+    :excludes(_) | :limit(..) => []
+  }
+}
+
+fn Ask.text(self) -> Text {
+  match self {
+    :excludes(item) => "-{quoted(item.tokens())}"
+    :limit(sign, amount) => "{sign.text}{amount.text}"
+    else => @phrases().map(phrase => quoted(phrase)).join(" ")
+  }
+}
+
+// Returns a name for each term that the ad doesn't meet.
+fn Ask.unmet(self, draft: Draft) -> List<Text> {
+  match self {
+    :excludes(item) => if draft.places(item.tokens()).is_empty() {
+      []
+    } else {
+      ["-{names(item.tokens())}"]
+    }
+    :limit(sign, amount) => {
+      is_met = draft.cents is some(cents) and match sign {
+        :below => cents < amount.cents
+        :at_most => cents <= amount.cents
+        :above => cents > amount.cents
+        :at_least => cents >= amount.cents
+      }
+
+      if is_met { [] } else { ["{sign.text}{amount.cents}"] }
+    }
+    else =>
+      @phrases().filter(phrase => draft.places(phrase).is_empty()).map(phrase => "{names(phrase)}")
+  }
+}
+
+pub type Asks = List<Ask> where 1 <= it.size <= 3
+pub data Buyer { asks: Asks, popularity: u8 }
+pub type Buyers = List<Buyer> where it.size <= 10
+
+pub fn Buyer.text(self) -> Text { @asks.map(ask => ask.text()).join(" ") }
+
+pub fn searches_of(buyers: [Buyer]) -> Text {
+  buyers.map(buyer => "{buyer.popularity} {buyer.text()}\n").join("")
+}
+
+// Returns the things that she wants the bicycle to have. What follows a "sin" she wants absent.
+fn Buyer.wishes(self) -> List<List<Token>> {
+  absence = @asks.find_where(ask => ask is :without(_) | :without_phrase(_)) else @asks.size
+  @asks[..absence].flat_map(ask => ask.phrases())
+}
+
+pub fn Buyer.verdict(self, draft: Draft) -> Verdict {
+  match Set.of(@asks.flat_map(ask => ask.unmet(draft))).size {
+    0 => if @wishes().any(wish => draft.only_denies(wish)) { :misled } else { :found }
+    1 => :near
+    else => :missed
+  }
+}
