@@ -94,6 +94,8 @@ fn Sentence.tokens(self) -> List<Token> {
       used += 1
     } else if part == "-" {
       tokens[tokens.size - 1].text += " -"
+    } else if part == "estrenar" {
+      tokens.push(Token { ..grammar(part), is_absent: true })
     } else {
       tokens.push(grammar(part.replace("AMOUNT", @amount.text)))
     }
