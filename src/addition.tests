@@ -1,4 +1,5 @@
-import ./helpers { audience_of, texts_of }
+import ./helpers { audience_of, expect_buyers, texts_of }
+import ./model { Buyer, Buyers, Draft, Item, Sentence, names, searches_of, written }
 
 fn suggested(searches: Str, text: Str) -> List<Text> {
   live = audience_of(searches, text)
@@ -33,4 +34,40 @@ test "an addition can lose a search by completing a phrase, or by changing the p
   live = audience_of("9 bici -\"bici roja\"\n8 <100", "90 €. Bici")
   expect texts_of(live, preview(live, "roja").lost) == [`bici -"bici roja"`]
   expect texts_of(live, preview(live, "precio 200").lost) == ["<100"]
+}
+
+test "the suggestions and their popularities agree with the model" (
+  buyers: Buyers,
+  sentences: List<Sentence>,
+) {
+  draft = Draft.of(sentences)
+  var expected = Map<List<Text>, Int>(), meanings = Map<Text, List<Text>>()
+  for buyer in buyers {
+    lacked = buyer.suggestion(draft) else continue
+    expected.get_or_insert(names(lacked), 0) += buyer.popularity
+    meanings[written(lacked)] = names(lacked)
+  }
+
+  live = audience_of(searches_of(buyers), draft.text)
+  shown = suggest(live).map(each => (meanings[each.spelling(live)], each.popularity))
+  expect shown.size == expected.size and Map.of_pairs(shown) == expected
+  expect shown.map(((_, popularity)) => -popularity).is_sorted()
+}
+
+test "a preview agrees with the model" (buyers: Buyers, sentences: List<Sentence>, added: Item) {
+  before = Draft.of(sentences)
+  after = before.with_line(added.tokens())
+  live = audience_of(searches_of(buyers), before.text)
+  shown = preview(live, written(added.tokens()))
+  expect shown.draft.text == after.text
+
+  matched = buyers.filter(buyer => buyer.verdict(before).is_match)
+  others = buyers.filter(buyer => not buyer.verdict(before).is_match)
+  expect_buyers(live, shown.lost, matched.filter(buyer => not buyer.verdict(after).is_match))
+  expect_buyers(live, shown.gained, others.filter(buyer => buyer.verdict(after) is :found))
+  expect_buyers(
+    live,
+    shown.gained_by_accident,
+    others.filter(buyer => buyer.verdict(after) is :misled),
+  )
 }

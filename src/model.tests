@@ -115,7 +115,7 @@ pub fn Draft.of(sentences: [Sentence]) -> Draft {
   }
 }
 
-fn names(tokens: [Token]) -> List<Text> { tokens.map(token => token.name) }
+pub fn names(tokens: [Token]) -> List<Text> { tokens.map(token => token.name) }
 
 // Returns the position of each place that has these words in a row.
 fn Draft.places(self, phrase: [Token]) -> List<Int> {
@@ -217,4 +217,33 @@ pub fn Buyer.verdict(self, draft: Draft) -> Verdict {
     1 => :near
     else => :missed
   }
+}
+
+// Returns the positions of the absent words that mislead this buyer.
+pub fn Buyer.lures(self, draft: Draft) -> List<Int> {
+  var lures = List<Int>()
+  for wish in @wishes() {
+    if @verdict(draft) is not :misled or not draft.only_denies(wish) { continue }
+    for start in draft.places(wish) {
+      for at in start..start + wish.size {
+        if draft.tokens[at].is_absent { lures.push(at) }
+      }
+    }
+  }
+
+  lures
+}
+
+// Returns the thing that she wants and is all that the ad lacks, unless the ad only denies one of
+// its words.
+pub fn Buyer.suggestion(self, draft: Draft) -> List<Token>? {
+  if @verdict(draft) is not :near { return none }
+
+  lacked = try @wishes().first_where(wish => draft.places(wish).is_empty())
+  if lacked.any(token => draft.only_denies([token])) { none } else { copy lacked }
+}
+
+pub fn Draft.with_line(self, line: [Token]) -> Draft {
+  start = if @text.is_empty() or @text.ends_with("\n") { "" } else { "\n" }
+  Draft { text: "{@text}{start}{written(line)}", tokens: @tokens + line, cents: @cents }
 }

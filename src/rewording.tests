@@ -1,5 +1,6 @@
 import ./helpers { audience_of }
 import ./denial
+import ./model { Buyers, Draft, Sentence, searches_of }
 
 fn lures_in(text: Str) -> Text {
   live = audience_of("9 bici eléctrica\n8 casco\n7 \"de paseo\"\n6 candado rojo\n5 sin luz", text)
@@ -13,6 +14,12 @@ test lures_in {
   "Sin casco. Regalo casco"                          => ""
   "De ciudad, no de paseo"                           => "4:paseo"
   "Sin paseo. No es de paseo"                        => "5:paseo"
+}
+
+test "the red words agree with the model" (buyers: Buyers, sentences: List<Sentence>) {
+  draft = Draft.of(sentences)
+  red = lures(audience_of(searches_of(buyers), draft.text))
+  expect Set.of(red.map(at => Int(at))) == Set.of(buyers.flat_map(buyer => buyer.lures(draft)))
 }
 
 fn wording_for(word: Str) -> Text { suggest_wording(words.split(word)[0]) else "none" }
