@@ -77,6 +77,17 @@ pub fn Audience.group(self, verdict: Verdict) -> Group {
 
 // Returns the term that misleads a search, or the only one that it misses by.
 pub fn Audience.culprit(self, id: SearchId) -> Clause? {
+  claim (result is not none) == (judge(@catalog.searches[id], @ad) is :misled | :near)
+  claim if result is some(clause) {
+    wanted = @catalog.searches[id]
+    wanted.clauses.has(clause)
+      and if judge(wanted, @ad).is_match {
+        matching.misleads(@ad, clause.term)
+      } else {
+        not matching.satisfies(@ad, clause.term)
+      }
+  }
+
   fault: matching.Standing = match @verdicts[id] {
     :misled => :met_falsely
     :near => :unmet
