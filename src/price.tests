@@ -40,3 +40,17 @@ test "a labelled price is read whatever follows it" {
   expect price_in("Bici. Precio - 250") == "250 €"
   expect price_in("Bici a buen precio 21 velocidades") == "none"
 }
+
+test "an amount after any cue comes last" {
+  cue = each(
+    "Costó",
+    "Costaba",
+    "La compré por",
+    "Original",
+    "Antes",
+    "Valorada en",
+    "Valorado en",
+    "Envío",
+  )
+  expect price_in("{cue} 600 €, pido 250 €") == "250 €"
+}
