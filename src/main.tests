@@ -132,6 +132,14 @@ test "after SIGTERM the terminal is put back, and unsaved work is printed" {
   expect Stdout.out.ends_with("Bici roja\n") and logged("the unsaved ad is printed above")
 }
 
+test "after SIGTERM nothing is said to be unsaved if it was saved" {
+  run_as_written()
+  Stdin.after(1s, "Bici roja{ctrl_s}")
+  Signals.after(2s, :term)
+  _ = main()
+  expect logged("interrupted") and not logged("unsaved") and Fs.files["ad.txt"] == "Bici roja"
+}
+
 test "an ad that isn't UTF-8 is left alone" {
   run_as_written()
   Fs.files["ad.txt"] = [0xf1]

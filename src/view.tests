@@ -103,6 +103,19 @@ test "an addition is previewed, made as shown, and undone in one step" {
   expect screen.app.text() == "Bicicleta"
 }
 
+test "an addition's row counts what it would attract by accident" {
+  var screen = Screen.with_searches("9 roja\n8 roja casco\n7 -roja", "Sin casco", (100, 30))
+  expect panel(screen.press(""), "Add, if") == ["roja +1 (9) +1 false -1 (7)"]
+}
+
+test "Enter acts on the row that's selected" {
+  var screen =
+    Screen.with_searches("9 casco\n8 cesta\n7 roja\n6 azul", "Sin casco ni cesta", (100, 30))
+  expect screen.press("{home}{shift_tab.repeat(3)}{down}\r").contains("At the caret: cesta")
+  _ = screen.press("{shift_tab}{down}\r\r")
+  expect screen.app.text() == "Sin casco ni cesta\nazul"
+}
+
 test "an addition can be declined" {
   var screen = Screen.new("Bicicleta")
   expect not screen.press("{shift_tab}\r{escape}").contains("It would")
