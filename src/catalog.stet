@@ -141,6 +141,12 @@ pub fn Catalog.group(self, belongs: fn(SearchId) -> Bool) -> Group {
 
   var ids = List<SearchId>(), popularity = 0
   for id, wanted in @searches {
+    // Only searches that have been passed are listed, so this one isn't yet.
+    invariant every listed in ids { listed < id }
+    invariant every done in 0..id {
+      ids.count(listed => listed == done) == if belongs(done) { 1 } else { 0 }
+    }
+
     if belongs(id) {
       ids.push(id)
       popularity += wanted.popularity
