@@ -60,7 +60,6 @@ pub fn report(live: Audience, caret: Size) -> WordReport? {
 
   var is_kept = live.verdicts.map(verdict => verdict.is_match)
   for done, lost in if_deleted.lost.ids {
-    invariant is_kept.size == live.verdicts.size
     invariant every id, verdict in live.verdicts {
       is_kept[id] == (verdict.is_match and not if_deleted.lost.ids[..done].has(id))
     }

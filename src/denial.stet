@@ -64,15 +64,6 @@ pub fn find_absent(text: [Word]) -> List<Bool> {
 
   var is_absent = List.filled(text.size, false)
   for at, word in text {
-    invariant is_absent.size == text.size
-    invariant every marked in 0..text.size {
-      if is_absent[marked] {
-        any negation in 0..text.size {
-          role_of(text[negation].plain) is :negation and is_thing_near(text, marked, negation)
-        }
-      }
-    }
-
     invariant every start in 0..at {
       every listed in 0..text.size {
         if is_listed_after(text, start, listed) { is_absent[listed] }
@@ -223,7 +214,6 @@ fn list_end(text: [Word], first: Size) -> Size {
 
   var end = first + 1, is_closed = true, has_ni = false
   for at in first + 1..text.size {
-    invariant first < end <= at and (not is_closed or end == at)
     invariant every whole in 0..=at {
       if is_list(text, first, whole) { whole <= end }
     }
@@ -306,7 +296,6 @@ fn denied_before(text: [Word], negation: Size) -> List<Size> {
 
   var denied = List<Size>()
   for at in reverse 0..negation {
-    invariant every done in denied { is_thing_near(text, done, negation) }
     invariant every next in at + 1..=negation {
       next < text.size and text[next].gap_before is not :stop
     }

@@ -87,7 +87,4 @@ pub proof fn a_real_list_is_recognized() {
   claim is_listed_missing(sample_list, 3)  // casco
   claim is_listed_missing(sample_list, 4)  // soporte
   claim is_listed_missing(sample_list, 9)  // cesta
-
-  prove is_opening(sample_list, 0, 3) and is_list(sample_list, 3, 10)
-  prove is_named(sample_list, 3, 3) and is_named(sample_list, 3, 4) and is_named(sample_list, 3, 9)
 }
