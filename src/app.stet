@@ -114,11 +114,15 @@ fn App.change_draft(edit self, change: fn(edit Editor)) {
 }
 
 pub fn App.mark_saved(edit self) {
+  claim @saved_text == old @text()
+
   @saved_text = @text()
   @notice = :saved
 }
 
 pub fn App.mark_not_saved(edit self, take reason: Text) {
+  claim @saved_text is none
+
   @saved_text = none
   @notice = :not_saved(reason)
 }

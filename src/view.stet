@@ -227,6 +227,7 @@ fn save(edit app: App, ad_path: Path) {
     identical(path, ad_path) and written == (old app).text() and durable
   }
 
+  claim never uses files except [io.save]
   claim io.save called and app.text() == (old app).text()
   claim app.has_unsaved_changes() == not (io.save returned _)
 
