@@ -10,6 +10,8 @@
   candado" denies both, and so does "Sin golpes -frenos nuevos".
 - **Which way does "no incluido" point when it has a mark on each side?** Backwards, as in "Casco - no
   incluido - Talla M". So "Bici - No incluido - casco" denies the bicycle, unless it has a colon.
+- **Does "u" close a list, as "o" does?** It's taken not to, since only "y", "e", "o" and "ni" were
+  asked for. So the lights in "No incluye casco, luces u otros" are a real find.
 
 ## Rules that must always hold
 1. Each search that finds my ad counts once, however often I or the buyer repeat its words.

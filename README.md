@@ -50,26 +50,57 @@ ni candado." Other ways can leave a thing looking as if you had it:
 | No incluye casco, luces | the lights, since nothing closes the list |
 | Sin casco y luces | the lights, since only "No incluye", "No incluyen" or "No incluyo" takes such a list |
 | No incluye casco - luces | the lights, since a spaced dash or slash, an emoji or a new line ends a list |
+| No incluye casco (roto), luces y candado | the lights and the lock, since a bracket ends a list too |
 
 Say what you do have in a new sentence. In "No incluye casco, frenos nuevos y talla M", the brakes
 and the size are taken to be absent too.
 
 ## What's proved
-These take as given how a text is read: its words and their plurals, what it denies, its price, and
-a search's terms. That reading is only tested, and follows rules of thumb that Spanish can defeat.
+The proofs start from the words of the ad and the terms of each search, and cover the calls that
+return. They don't say that the program never panics. No rule is left to a check at run time.
 
+**Matching.** These take as given what the ad denies and what its price is.
 - After any edit, each search's verdict is the one from checking the editor's whole text afresh.
 - A search matches exactly when all its terms are met, and is one short exactly when one isn't. A
   match is by accident exactly when it wants a word or phrase that the ad has only where it's denied.
+  The term that's given as the reason is one that it misses, or is misled by.
+- Lines with the same search become one search, with the sum of their popularities. No line is lost,
+  no search is made up, and none has a term twice. Cutting the file into lines is only tested.
 - Found, By accident and One term short each hold their searches once, and add each popularity once.
+
+**Previews.** Each of these groups has its searches once, no others, and the right total.
 - The preview of an addition has exactly the searches that it would lose, gain, and gain by accident.
+  It tries the ad with those words on a line at the end, and adding them gives that very text.
+- The caret's panel has the same for the ad with a space in place of that word. "Said elsewhere too"
+  has exactly the searches that ask for the word and match both with it and without it.
+
+**The price.** The first number that's straight after a "Precio" label is the price, or there's none
+if it's no valid amount. A buyer whose limit it breaks is never said to find the ad. Whether
+punctuation makes "precio" a label, reading 1.200,50 as a number, and the guess for an ad with no
+label are only tested.
+
+**What isn't included.** In a list after "No incluye" that's written as above, every thing is denied
+up to a word such as "para". A search that wants something that the ad has only in such lists is never
+a real find. Nothing is denied unless its sentence has a negation. These take the program's tables of
+verbs, negations and other small words as given. A list that opens with "ni", "ningún", "en el
+precio", a dash or an emoji is only tested, and so are all other denials and just where each one ends.
+
+**Saving and quitting.** A save writes exactly the editor's text, and nothing else writes a file. The
+ad counts as saved only while it's the text that was opened or last written. The editor chooses to
+quit only then, or when "Discard them" is pressed. That each key leads there, Ctrl-C included, and
+what happens at a signal are only tested.
 
 ## What's only tested
-Which additions are suggested, and that accepting one gives the previewed text. Which searches depend
-on the word at the caret. The red words and their rewordings. Loading, saving, quitting and all that's
-drawn. The verdicts are also compared with a separate model on random ads and edits.
+All that's drawn, and how a text is cut into words, plurals and terms. That reading follows rules of
+thumb that Spanish can defeat.
 
-That a labelled price is the one that's read, that a whole list is denied and that a denial ends where
-it should are tested on random ads. So is that the titles' counts and totals are whole at 80 columns.
+- A separate model writes random ads, with lists, backward denials and several prices, and random
+  searches with every kind of term. It's compared with what's denied, the price, the verdicts after
+  each edit, the previews, which additions are suggested, and the red words.
+- Random keys are pressed on a disk that fails at random, and the power is cut during a save.
+- An addition's dialog is compared with what accepting it does, on random ads.
+- Labels, ways to write an amount, lists and the marks that end a denial are drawn at random. So are
+  the titles' counts and totals, which have to be whole at 80 columns.
+- The rewordings, the tables of small words and the errors in loading have fixed examples.
 
 On one machine a key took about 5 ms with 10,000 searches, and 50 ms with 100,000.
