@@ -79,11 +79,13 @@ if it's no valid amount. A buyer whose limit it breaks is never said to find the
 punctuation makes "precio" a label, reading 1.200,50 as a number, and the guess for an ad with no
 label are only tested.
 
-**What isn't included.** In a list after "No incluye" that's written as above, every thing is denied
-up to a word such as "para". A search that wants something that the ad has only in such lists is never
-a real find. Nothing is denied unless its sentence has a negation. These take the program's tables of
-verbs, negations and other small words as given. A list that opens with "ni", "ningún", "en el
-precio", a dash or an emoji is only tested, and so are all other denials and just where each one ends.
+**What isn't included.** In a list after "No incluye" that's written as above, every thing is
+denied, up to a word such as "para". That holds as far as an item that begins with a verb or a word
+such as "con", or has a "pero" or another denial. A search that wants something that the ad has only
+in such lists is never a real find. Nothing is denied unless its sentence has a negation. These take
+the program's tables of verbs, negations and other small words as given. A list that opens with
+"ningún", "en el precio", a dash or an emoji is only tested, and so are all other denials and just
+where each one ends.
 
 **Saving and quitting.** A save writes exactly the editor's text, and nothing else writes a file. The
 ad counts as saved only while it's the text that was opened or last written. The editor chooses to
