@@ -207,3 +207,11 @@ test "saying that it's unused doesn't make the bicycle absent" {
   expect verdict("uso", unused) == :misled
   expect verdict(`"bicicleta de montaña"`, "Vendo por no usar bicicleta de montaña") == :found
 }
+
+test "a thing is absent whatever it's said not to be included in" {
+  expect verdict("casco", "El casco no se incluye en la venta") == :misled
+  expect verdict("casco", "El casco no viene incluido en el precio") == :misled
+
+  text = "Vendo Orbea. Casco no incluido con la bicicleta"
+  expect verdict("casco", text) == :misled and verdict("bicicleta", text) == :found
+}
