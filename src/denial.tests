@@ -262,3 +262,48 @@ test "each way to say “not included” denies what's before it" {
   )
   expect absent_in("Luces no {saying}") == "luces"
 }
+
+table Saying | text: Str {
+  bare       | "no incluidas"
+  reflexive  | "no se incluyen"
+  goes       | "no van incluidas"
+  is_not     | "NO ESTÁN INCLUIDAS"
+  comes      | "no vienen incluidas"
+}
+
+table Aside | opens: Str | closes: Str {
+  run_on    | " "        | ""
+  colon     | ": "       | ""
+  dash      | " - "      | ""
+  long_dash | "—"        | ""
+  emoji     | " ❌ "     | ""
+}
+
+fn Aside.around(self, remark: Str) -> Text { "{@opens}{remark}{@closes}" }
+
+// What a thing isn't included in, or with. None of this is absent.
+table Scope | text: Str {
+  unsaid    | ""
+  price     | " en el precio"
+  sale      | " en la venta"
+  bicycle   | " con la bicicleta"
+  its_price | " en el precio de la bici"
+  package   | " en el precio del lote"
+  standard  | " de serie"
+}
+
+test "what's before “no incluido” is absent, and what it isn't included in is not" {
+  remark = each(Saying.all).text + each(Scope.all).text
+  expect absent_in("Bici roja. Luces de freno{each(Aside.all).around(remark)}") == "luces freno"
+}
+
+test "what's before “no incluido” is absent however its scope goes on" {
+  scope = each("en el precio final", "con la bici roja", "en este anuncio", "por ser muy caras")
+  remark = "{each(Saying.all).text} {scope}"
+  expect absent_in("Luces{each(Aside.all).around(remark)}").starts_with("luces")
+}
+
+test "a thing that's named after “no incluido” is absent, in place of what's before it" {
+  remark = "{each(Saying.all).text}{each(Scope.all).text} las luces de freno"
+  expect absent_in("Bici roja{each(Aside.all).around(remark)}") == "luces freno"
+}
