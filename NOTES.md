@@ -41,6 +41,10 @@
 - A denial starts at "sin", "no", "ni", "falta" or the like, and ends at punctuation or a
   conjunction, or at "con", "para", "por" or "en" once it has named something. It passes commas
   only in a list that ends with "ni". "Casco no incluido" and "Casco: no" deny the words before them.
+- A thing that's named after "no incluido" is denied in place of what's before it. But what follows
+  "con", "para", "por", "en" or "de" only says what it isn't included in, so "Casco no incluido con la
+  bici" denies just the helmet. A further word with no article is denied along with the helmet, as
+  "final" is in "Casco no incluido en el precio final".
 - Once a denial has named something, forwards or backwards, it ends at any emoji, and at dashes,
   slashes or asterisks with a space on both sides. So "Casco - no incluido - Talla M" denies just the
   helmet. A phrase and a price label reach across these marks. A plain ©, ® or ™ isn't an emoji, and a

@@ -94,12 +94,30 @@ fn denied_by(text: [Word], negation: Size) -> List<Size> {
     List<Size>()
   }
 
-  var denied = denied_after(text, negation, has_subject: not subject.is_empty())
-  if denied.first() is some(first) and opens_list(text, negation) {
-    denied = denied_in_list(text, first)
-  }
+  after = denied_after(text, negation, has_subject: not subject.is_empty())
+  first = after.first() else return subject
+  if opens_list(text, negation) { return denied_in_list(text, first) }
+  if subject.is_empty() or not text[negation..first].any(takes_object) { return after }
 
-  if denied.is_empty() { subject } else { denied }
+  // In "Casco no incluido en el precio de la bici", the bicycle isn't absent.
+  start = after.find_where(at => not is_object(text, at)) else return subject
+
+  // Only an article shows that another thing is meant: "Nota: no se incluye en la venta el casco".
+  if is_article(text[after[start] - 1]) { after[start..] } else { subject + after[start..] }
+}
+
+fn is_article(word: Word) -> Bool {
+  word.plain is "el" | "la" | "los" | "las" | "un" | "una" | "unos" | "unas"
+}
+
+fn takes_object(word: Word) -> Bool {
+  role_of(word.plain) is :preposition or word.plain is "de" | "del"
+}
+
+// This recognizes the last word of "en la venta" or "de serie". A bare "con pedales" names a lack.
+fn is_object(text: [Word], at: Size) -> Bool {
+  if text[at - 1].plain == "con" { return false }
+  text[..at].last_where(word => not is_article(word)) is some(before) and takes_object(before)
 }
 
 // With `has_subject`, the denial has already named something, as in "Casco no incluido - Talla M".
@@ -286,7 +304,7 @@ fn follows_its_subject(text: [Word], negation: Size) -> Bool {
   clause = after[..after.find_where(word => word.gap_before is not :space) else after.size]
   match clause.first_items(2).map(word => word.plain) {
     [] => is_answer
-    ["se" | "va" | "van" | "esta" | "estan", verb] => verb.starts_with("inclu")
+    ["se" | "va" | "van" | "esta" | "estan" | "viene" | "vienen", verb] => verb.starts_with("inclu")
     [first, ..] => first.starts_with("incluid")
   }
 }

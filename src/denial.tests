@@ -307,3 +307,8 @@ test "a thing that's named after “no incluido” is absent, in place of what's
   remark = "{each(Saying.all).text}{each(Scope.all).text} las luces de freno"
   expect absent_in("Bici roja{each(Aside.all).around(remark)}") == "luces freno"
 }
+
+test "a thing that it doesn't come with is absent" {
+  expect absent_in("No viene incluida con pedales") == "pedales"
+  expect absent_in("Orbea - no viene incluida con pedales").ends_with("pedales")
+}
