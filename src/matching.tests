@@ -215,3 +215,8 @@ test "a thing is absent whatever it's said not to be included in" {
   text = "Vendo Orbea. Casco no incluido con la bicicleta"
   expect verdict("casco", text) == :misled and verdict("bicicleta", text) == :found
 }
+
+test "a bicycle that's no e-bike isn't a real find for one" {
+  expect verdict("e-bike", each("Bici urbana. No es una e-bike", "Bici (no E-Bike)")) == :misled
+  expect verdict("e-bike", "Vendo e-bike sin casco") == :found
+}
