@@ -312,3 +312,16 @@ test "a thing that it doesn't come with is absent" {
   expect absent_in("No viene incluida con pedales") == "pedales"
   expect absent_in("Orbea - no viene incluida con pedales").ends_with("pedales")
 }
+
+// Returns which words are absent, without their spelling.
+fn absences(text: Str) -> List<Bool> { find_absent(words.split(text)) }
+
+test "a compound is read alike whatever letter it begins with" (
+  before: List<Token>,
+  after: List<Token>,
+) {
+  expected = absences("{spell(before)} porta-bultos {spell(after)}")
+  for letter in "aeouyEOUY".chars {
+    expect absences("{spell(before)} {letter}-bike {spell(after)}") == expected
+  }
+}
