@@ -27,6 +27,8 @@
 - The screen is in English, and prices are in euros.
 - A word is a run of letters, or a number, so "21v" is "21 v". A search for `mountain-bike` is a
   phrase. A phrase matches across punctuation. Small words such as "de" have to match too.
+- The "e" of "e-bike" is part of the thing, as is any one letter before a hyphen and a word. In "e
+  bike" it's the conjunction.
 - Plurals are matched by dropping a word's last s's and e's, down to three letters, and by reading a
   last z as c. So a few different words match, such as "sal" and "sale". Genders don't match.
 - The ñ is a letter of its own, so `montana` doesn't find "montaña".

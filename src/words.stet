@@ -8,6 +8,7 @@ pub type Gap = space | colon | long_dash | comma | stop
 
 pub data Word {
   // The word in lower case and without accents. A number has a point for decimals, as in 1200.50.
+  // The "e" of "e-bike" keeps its hyphen, so that it isn't taken for the conjunction.
   plain: Text,
   // Two words match if their keys are equal.
   key: Text,
@@ -46,7 +47,7 @@ pub fn split(text: Str) -> List<Word> {
     between = text[(words.last()?.end else 0)..at]
     follows_divider = has_divider(between)
     words.push(Word {
-      plain,
+      plain: if begins_compound(text[at..]) { "{plain}-" } else { plain },
       key: key_of(plain),
       start: at,
       end,
@@ -69,6 +70,12 @@ table gap_of(char: Char) -> Gap {
   '(' or ')' or '•' or '|' => :stop
   '\n' or '\r'             => :stop
   else                     => :space
+}
+
+// This recognizes one letter that a hyphen joins to a word.
+fn begins_compound(rest: Str) -> Bool {
+  [letter, '-', next, ..] = rest.bytes else return false
+  letter.is_letter() and next.is_letter()
 }
 
 // The hyphen or slash inside "calidad-precio" joins its words, and doesn't count.
