@@ -220,3 +220,12 @@ test "a bicycle that's no e-bike isn't a real find for one" {
   expect verdict("e-bike", each("Bici urbana. No es una e-bike", "Bici (no E-Bike)")) == :misled
   expect verdict("e-bike", "Vendo e-bike sin casco") == :found
 }
+
+test "“no incluido” in brackets denies the thing before them" {
+  text = "Bici roja con casco (no incluido)"
+  expect verdict("casco", text) == :misled and verdict("bici roja", text) == :found
+}
+
+test "a bicycle that includes nothing else isn't absent itself" {
+  expect verdict("bici", "Bici roja - No se incluye ningún accesorio") == :found
+}
