@@ -277,6 +277,8 @@ table Aside | opens: Str | closes: Str {
   dash      | " - "      | ""
   long_dash | "—"        | ""
   emoji     | " ❌ "     | ""
+  brackets  | " ("       | ")"
+  square    | " ["       | "]"
 }
 
 fn Aside.around(self, remark: Str) -> Text { "{@opens}{remark}{@closes}" }
@@ -306,6 +308,21 @@ test "what's before “no incluido” is absent however its scope goes on" {
 test "a thing that's named after “no incluido” is absent, in place of what's before it" {
   remark = "{each(Saying.all).text}{each(Scope.all).text} las luces de freno"
   expect absent_in("Bici roja{each(Aside.all).around(remark)}") == "luces freno"
+}
+
+test "what a second negation names is absent, in place of what's before the first" {
+  aside = each(Aside.all)
+  expect absent_in("Bici{aside.around("no se incluye {each("ningún", "nada de")} casco")}")
+    == "casco"
+  expect absent_in("Bici{aside.around("no se incluye nada más")}") == ""
+  expect absent_in("Casco{aside.around("no se incluye en ningún caso")}").starts_with("casco")
+}
+
+test "no other denial reaches out of its brackets, or into them" {
+  remark = each(Remark.all)
+  expect absent_in("Orbea ({remark.text}) aluminio") == remark.lacks
+  expect absent_in("Orbea (no se incluyen ni casco ni luces)") == "casco luces"
+  expect absent_in("Sin golpes (frenos nuevos)") == "golpes"
 }
 
 test "a thing that it doesn't come with is absent" {
