@@ -42,7 +42,8 @@
   An ad with no price meets no price limit.
 - A denial starts at "sin", "no", "ni", "falta" or the like, and ends at punctuation or a
   conjunction, or at "con", "para", "por" or "en" once it has named something. It passes commas
-  only in a list that ends with "ni". "Casco no incluido" and "Casco: no" deny the words before them.
+  only in a list that ends with "ni". "Casco no incluido", "Casco (no incluido)" and "Casco: no" deny
+  the words before them. "No se incluye ningún casco" and "no se incluye nada" don't.
 - A thing that's named after "no incluido" is denied in place of what's before it. But what follows
   "con", "para", "por", "en" or "de" only says what it isn't included in, so "Casco no incluido con la
   bici" denies just the helmet. A further word with no article is denied along with the helmet, as

@@ -147,7 +147,7 @@ fn denied_after(text: [Word], negation: Size, has_subject: Bool) -> List<Size> {
       :colon => denied.is_empty()
       :long_dash => denied.is_empty() and not has_subject
       :comma => not denied.is_empty() and is_rest_of_list(text[at..])
-      :stop => false
+      :bracket | :stop => false
     }
 
     if not is_in_reach { break }
@@ -165,7 +165,7 @@ fn denied_after(text: [Word], negation: Size, has_subject: Bool) -> List<Size> {
 // A comma ends a denial, unless it's in a list that ends with "ni": "sin casco, luces ni candado".
 fn is_rest_of_list(rest: [Word]) -> Bool {
   for word in rest {
-    if word.gap_before is :stop | :long_dash | :colon or word.follows_divider { return false }
+    if word.gap_before is not :space | :comma or word.follows_divider { return false }
     if word.plain == "ni" { return word.gap_before is :space }
     if role_of(word.plain) is :negation | :conjunction | :preposition { return false }
   }
@@ -246,7 +246,7 @@ fn list_end(text: [Word], first: Size) -> Size {
     match word.gap_before {
       :space => {}
       :comma if not has_ni => is_closed = false
-      :comma | :colon | :long_dash | :stop => break
+      :comma | :colon | :long_dash | :bracket | :stop => break
     }
 
     if closes_list(word) {
@@ -304,9 +304,24 @@ fn follows_its_subject(text: [Word], negation: Size) -> Bool {
   clause = after[..after.find_where(word => word.gap_before is not :space) else after.size]
   match clause.first_items(2).map(word => word.plain) {
     [] => is_answer
-    ["se" | "va" | "van" | "esta" | "estan" | "viene" | "vienen", verb] => verb.starts_with("inclu")
+    ["se", verb] => verb.starts_with("inclu") and not leaves_it_to_another(text, negation)
+    ["va" | "van" | "esta" | "estan" | "viene" | "vienen", verb] => verb.starts_with("inclu")
     [first, ..] => first.starts_with("incluid")
   }
+}
+
+// In "no se incluye ningún casco" the thing comes later, unlike in "no se incluye en ningún caso".
+fn leaves_it_to_another(text: [Word], negation: Size) -> Bool {
+  for at in negation + 1..text.size {
+    if text[at].gap_before is not :space or text[at].follows_divider { break }
+    if role_of(text[at].plain) is not :negation | :conjunction { continue }
+
+    // Outside brackets, a "ni" may add to the subject: "El casco no se incluye ni el candado".
+    if text[at].plain == "ni" { return text[negation].gap_before is :bracket }
+    return text[at].plain is "ningun" | "ninguna" | "nada" and not is_object(text, at)
+  }
+
+  false
 }
 
 fn denied_before(text: [Word], negation: Size) -> List<Size> {
@@ -322,6 +337,7 @@ fn denied_before(text: [Word], negation: Size) -> List<Size> {
     is_in_reach = match text[at + 1].gap_before {
       :space => true
       :colon | :long_dash => denied.is_empty()
+      :bracket => at + 1 == negation
       :comma | :stop => false
     }
 

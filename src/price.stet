@@ -15,7 +15,7 @@ const other_amount_cues: List<Text> = [
 type Evidence = after_precio | in_euros | probably_other
 
 // Nothing but spaces, colons, dashes and the like is between this word and the one before it.
-spec fn is_joined(word: Word) -> Bool { word.gap_before is not :comma | :stop }
+spec fn is_joined(word: Word) -> Bool { word.gap_before is not :comma | :bracket | :stop }
 
 spec fn is_label(text: [Word], at: Int) -> Bool {
   0 <= at < text.size and text[at].plain == "precio" and text[at].is_set_apart
@@ -52,7 +52,7 @@ pub fn find(text: [Word]) -> Price? {
 
   var candidates = List<(Evidence, Price)>(), follows_cue = false
   for at, word in text {
-    if word.gap_before is :long_dash | :comma | :stop { follows_cue = false }
+    if word.gap_before is :long_dash | :comma | :bracket | :stop { follows_cue = false }
     if other_amount_cues.has(word.plain) { follows_cue = true }
 
     amount = Euros.read(word.plain) else continue

@@ -4,7 +4,8 @@ import unicode
 
 // The punctuation between two words, from the weakest to the strongest. A long dash ends a clause
 // as a stop does, unless the clause is still waiting for its point, as in "Precio — 250".
-pub type Gap = space | colon | long_dash | comma | stop
+// `bracket` is an opening one, which doesn't end the sentence in "Casco (no incluido)".
+pub type Gap = space | colon | long_dash | comma | bracket | stop
 
 pub data Word {
   // The word in lower case and without accents. A number has a point for decimals, as in 1200.50.
@@ -63,13 +64,14 @@ pub fn split(text: Str) -> List<Word> {
 }
 
 table gap_of(char: Char) -> Gap {
-  ':'                      => :colon
-  '—'                      => :long_dash
-  ','                      => :comma
+  ':'               => :colon
+  '—'               => :long_dash
+  ','               => :comma
+  '('               => :bracket
   '.' or ';' or '!' or '¡' or '?' or '¿' or '…' => :stop
-  '(' or ')' or '•' or '|' => :stop
-  '\n' or '\r'             => :stop
-  else                     => :space
+  ')' or '•' or '|' => :stop
+  '\n' or '\r'      => :stop
+  else              => :space
 }
 
 // This recognizes one letter that a hyphen joins to a word.
