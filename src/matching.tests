@@ -229,3 +229,8 @@ test "“no incluido” in brackets denies the thing before them" {
 test "a bicycle that includes nothing else isn't absent itself" {
   expect verdict("bici", "Bici roja - No se incluye ningún accesorio") == :found
 }
+
+test "a list of what isn't included can have a heading" {
+  text = "Bici. No incluye {each("accesorios", "lo siguiente")}: casco, luces y candado."
+  expect verdict(each("casco", "luces", "candado"), text) == :misled
+}
