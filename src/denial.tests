@@ -71,6 +71,8 @@ test "only a closed list after “no incluye” is denied as a whole" {
   expect absent_in("No incluye casco\ny luces") == "casco"
   expect absent_in("No, incluye casco y luces") == ""
   expect absent_in("No tiene casco, candado o luces") == "casco"
+  expect absent_in("No incluye casco: tiene luces y candado") == "casco"
+  expect absent_in("No incluye casco, frenos: disco y tambor") == "casco"
 }
 
 type Token = no | sin | ni | incluido | incluye | la | se | y | con | casco | comma | colon | dash
@@ -92,12 +94,15 @@ fn spell(tokens: [Token]) -> Text {
 
 test "an idiom doesn't run across a full stop" { expect absent_in("Casco: no. Dudes") == "casco" }
 
-table Opening | text: Str {
-  it          | "No incluye "
-  they        | "no incluyen "
-  i           | "NO INCLUYO: "
-  in_price    | "No incluye en el precio "
-  not_any     | "No incluye ningún "
+// `lacks` has the words of a heading, which are absent too.
+table Opening | text: Str                               | lacks: Str {
+  it          | "No incluye "                           | ""
+  they        | "no incluyen "                          | ""
+  i           | "NO INCLUYO: "                          | ""
+  in_price    | "No incluye en el precio "              | ""
+  not_any     | "No incluye ningún "                    | ""
+  headed      | "No incluye accesorios: "               | "accesorios "
+  described   | "No incluye ningún extra para ciudad: " | "extra "
 }
 
 // `lacks` has the words of the item that name what's missing.
@@ -142,7 +147,7 @@ test "a list of what isn't included denies all of its items, and nothing else" (
   leading = [first] + middle
   list = "{leading.map(item => item.text).join(", ")}{closer.text}{last.text}"
   expect absent_in("Bici roja. {opening.text}{list}{sequel.text}")
-    == (leading + [last]).map(item => item.lacks).join(" ")
+    == opening.lacks + (leading + [last]).map(item => item.lacks).join(" ")
 }
 
 table Remark | text: Str                    | lacks: Str {

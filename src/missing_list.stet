@@ -31,13 +31,17 @@ spec fn is_opening(text: [Word], start: Int, first: Int) -> Bool {
     and role_of(text[first].plain) is :content
 }
 
-// Each comma has a word after it that closes the list, and no "ni" before it.
+// Each comma or colon has a word after it that closes the list, and no "ni" before it. A colon ends
+// only the first item, which is then a heading: "No incluye accesorios: casco y luces".
 spec fn is_list(text: [Word], first: Int, end: Int) -> Bool {
   0 <= first < end <= text.size and every at in first + 1..end {
     belongs_in_list(text, at)
-      and if text[at].gap_before is :comma {
+      and (if text[at].gap_before is :comma | :colon {
         (any later in at..end { is_closer(text[later]) })
           and every earlier in first + 1..at { text[earlier].plain != "ni" }
+      })
+      and if text[at].gap_before is :colon {
+        every earlier in first + 1..at { not starts_item(text, earlier) }
       }
   }
 }
@@ -46,7 +50,7 @@ spec fn belongs_in_list(text: [Word], at: Int) -> Bool {
   if not (0 < at < text.size) { return false }
 
   word = text[at]
-  if word.follows_divider or word.gap_before is not :space | :comma { return false }
+  if word.follows_divider or word.gap_before is not :space | :comma | :colon { return false }
   if is_closer(word) { return true }
   if not starts_item(text, at) {
     return word.plain == "sin" or role_of(word.plain) is not :negation | :conjunction
@@ -69,7 +73,7 @@ spec fn is_named(text: [Word], first: Int, at: Int) -> Bool {
 spec fn is_closer(word: Word) -> Bool { word.plain is "y" | "e" | "o" | "ni" }
 
 spec fn starts_item(text: [Word], at: Int) -> Bool {
-  0 < at < text.size and (text[at].gap_before is :comma or is_closer(text[at - 1]))
+  0 < at < text.size and (text[at].gap_before is :comma | :colon or is_closer(text[at - 1]))
 }
 
 spec fn affirms(word: Word) -> Bool {
@@ -87,4 +91,11 @@ pub proof fn a_real_list_is_recognized() {
   claim is_listed_missing(sample_list, 3)  // casco
   claim is_listed_missing(sample_list, 4)  // soporte
   claim is_listed_missing(sample_list, 9)  // cesta
+}
+
+const headed_list = words.split("No incluye accesorios: casco y luces")
+
+pub proof fn a_list_with_a_heading_is_recognized() {
+  claim is_listed_missing(headed_list, 3)  // casco
+  claim is_listed_missing(headed_list, 5)  // luces
 }
