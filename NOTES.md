@@ -58,6 +58,7 @@
   "y", "e" or "o" too, even after a comma. Each item is denied up to its "con", "para", "por" or
   "en". The list ends before an item that begins with one of those or with a common verb, at another
   denial, and at a comma once it has had a "ni". The "sin" in "candado sin llave" doesn't end it.
+  A colon after the first item counts as a comma, as in "No incluye accesorios: casco y luces".
 - A word that's denied in one place and affirmed in another is present.
 - An exclusion is literal, so "no es eléctrica" keeps away `-eléctrica`.
 - A buyer who asks for an absence, as in `bici sin cambios`, is never counted as misled by that

@@ -224,21 +224,24 @@ fn denied_in_list(text: [Word], first: Size) -> List<Size> {
 }
 
 // What follows a comma is in the list only if a later word closes it: "casco, luces y candado".
+// The same goes for a colon after the first item: "accesorios: casco y luces".
 fn list_end(text: [Word], first: Size) -> Size {
   claim every at in first + 1..result { at < text.size and text[at].gap_before is not :stop }
   claim every whole in 0..=text.size {
     if is_list(text, first, whole) { whole <= result }
   }
 
-  var end = first + 1, is_closed = true, has_ni = false
+  var end = first + 1, is_closed = true, has_ni = false, is_first_item = true
   for at in first + 1..text.size {
     invariant every whole in 0..=at {
       if is_list(text, first, whole) { whole <= end }
     }
 
     invariant not has_ni or any earlier in first + 1..at { text[earlier].plain == "ni" }
-    invariant is_closed or any comma in first + 1..at {
-      text[comma].gap_before is :comma and every later in comma..at { not is_closer(text[later]) }
+    invariant is_first_item or any earlier in first + 1..at { starts_item(text, earlier) }
+    invariant is_closed or any mark in first + 1..at {
+      text[mark].gap_before is :comma | :colon
+        and every later in mark..at { not is_closer(text[later]) }
     }
 
     word = text[at]
@@ -246,6 +249,7 @@ fn list_end(text: [Word], first: Size) -> Size {
     match word.gap_before {
       :space => {}
       :comma if not has_ni => is_closed = false
+      :colon if is_first_item => is_closed = false
       :comma | :colon | :long_dash | :bracket | :stop => break
     }
 
@@ -260,6 +264,7 @@ fn list_end(text: [Word], first: Size) -> Size {
       break
     }
 
+    if begins_item(text, at) { is_first_item = false }
     if is_closed { end = at + 1 }
   }
 
@@ -269,7 +274,7 @@ fn list_end(text: [Word], first: Size) -> Size {
 fn closes_list(word: Word) -> Bool { word.plain is "y" | "e" | "o" | "ni" }
 
 fn begins_item(text: [Word], at: Size) -> Bool {
-  text[at].gap_before is :comma or closes_list(text[at - 1])
+  text[at].gap_before is :comma | :colon or closes_list(text[at - 1])
 }
 
 // This recognizes "con luces", "tiene luces" and "además lleva luces".
