@@ -234,3 +234,9 @@ test "a list of what isn't included can have a heading" {
   text = "Bici. No incluye {each("accesorios", "lo siguiente")}: casco, luces y candado."
   expect verdict(each("casco", "luces", "candado"), text) == :misled
 }
+
+test "“u” and “e” join absent things, as “o” and “y” do" {
+  expect verdict("luces", "No incluye casco, luces u otros accesorios") == :misled
+  expect verdict("óxido", "Sin uso u óxido") == :misled
+  expect verdict("casco", "Casco e inflador no incluidos") == :misled
+}
