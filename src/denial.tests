@@ -347,3 +347,22 @@ test "a compound is read alike whatever letter it begins with" (
     expect absences("{spell(before)} {letter}-bike {spell(after)}") == expected
   }
 }
+
+test "both spellings of a conjunction deny the same things" (
+  before: List<Token>,
+  after: List<Token>,
+) {
+  left = "{spell(before)} {each("casco", "no incluye cesta, casco", "sin uso")}"
+  right = "{each("", "no incluidos")} {spell(after)}"
+  for (usual, other, thing) in [
+    ("y", "e", "inflador"),
+    ("o", "u", "óxido"),
+    ("o", "U", "horquilla"),
+  ] {
+    expect absences("{left} {other} {thing} {right}") == absences("{left} {usual} {thing} {right}")
+  }
+}
+
+test "the U of a lock is no conjunction" {
+  expect absent_in("No incluye candado U con llave, casco y luces") == "candado u casco luces"
+}
