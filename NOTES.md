@@ -10,8 +10,6 @@
   candado" denies both, and so does "Sin golpes -frenos nuevos".
 - **Which way does "no incluido" point when it has a mark on each side?** Backwards, as in "Casco - no
   incluido - Talla M". So "Bici - No incluido - casco" denies the bicycle, unless it has a colon.
-- **Does "u" close a list, as "o" does?** It's taken not to, since only "y", "e", "o" and "ni" were
-  asked for. So the lights in "No incluye casco, luces u otros" are a real find.
 
 ## Rules that must always hold
 1. Each search that finds my ad counts once, however often I or the buyer repeat its words.
@@ -28,7 +26,7 @@
 - A word is a run of letters, or a number, so "21v" is "21 v". A search for `mountain-bike` is a
   phrase. A phrase matches across punctuation. Small words such as "de" have to match too.
 - The "e" of "e-bike" is part of the thing, as is any one letter before a hyphen and a word. In "e
-  bike" it's the conjunction.
+  bike" it's the conjunction. Before a word that starts with o or ho, "u" joins things as "o" does.
 - Plurals are matched by dropping a word's last s's and e's, down to three letters, and by reading a
   last z as c. So a few different words match, such as "sal" and "sale". Genders don't match.
 - The ñ is a letter of its own, so `montana` doesn't find "montaña".

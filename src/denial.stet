@@ -348,7 +348,7 @@ fn denied_before(text: [Word], negation: Size) -> List<Size> {
 
     if not is_in_reach { break }
     match role_of(text[at].plain) {
-      :conjunction if text[at].plain == "y" => {}
+      :conjunction if text[at].plain is "y" | "e" => {}
       :negation | :conjunction | :preposition => break
       :filler => {}
       :content => denied.push(at)

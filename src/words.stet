@@ -9,7 +9,8 @@ pub type Gap = space | colon | long_dash | comma | bracket | stop
 
 pub data Word {
   // The word in lower case and without accents. A number has a point for decimals, as in 1200.50.
-  // The "e" of "e-bike" keeps its hyphen, so that it isn't taken for the conjunction.
+  // The "e" of "e-bike" keeps its hyphen, so that it isn't taken for the conjunction, and the
+  // "u" of "luces u otros" is an "o".
   plain: Text,
   // Two words match if their keys are equal.
   key: Text,
@@ -60,6 +61,10 @@ pub fn split(text: Str) -> List<Word> {
     (gap, at) = (:space, end)
   }
 
+  for next in 1..words.size {
+    if words[next - 1].plain == "u" and turns_o_to_u(words[next]) { words[next - 1].plain = "o" }
+  }
+
   words
 }
 
@@ -72,6 +77,11 @@ table gap_of(char: Char) -> Gap {
   ')' or '•' or '|' => :stop
   '\n' or '\r'      => :stop
   else              => :space
+}
+
+// Before any other word, a "u" is the letter, as in "candado U".
+fn turns_o_to_u(word: Word) -> Bool {
+  not word.is_set_apart and (word.plain.starts_with("o") or word.plain.starts_with("ho"))
 }
 
 // This recognizes one letter that a hyphen joins to a word.
