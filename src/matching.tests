@@ -240,3 +240,9 @@ test "“u” and “e” join absent things, as “o” and “y” do" {
   expect verdict("óxido", "Sin uso u óxido") == :misled
   expect verdict("casco", "Casco e inflador no incluidos") == :misled
 }
+
+test "asking for one absence doesn't excuse another" {
+  text = "Bici sin golpes. No es eléctrica"
+  asked = each(`"sin golpes" eléctrica`, "sin golpes, eléctrica", "sin golpes -niño eléctrica")
+  expect verdict("bici {asked}", text) == :misled
+}
