@@ -1,5 +1,5 @@
 import ./helpers { audience_of, expect_buyers }
-import ./model { Buyers, Draft, Sentence, searches_of }
+import ./model { Ask, Buyer, Buyers, Draft, Item, Sentence, Spelled, searches_of }
 
 type Edit = insert(u8, Sentence) | remove(u8)
 
@@ -26,4 +26,25 @@ test "after each edit, the live results agree with the model" (buyers: Buyers, e
 test "repeating a word, in the ad or in the search, counts for nothing" {
   live = audience_of("10 bici\n5 bici bicis bici", "Bici, bici, bicis y más bicis")
   expect live.group(:found) == Group { ids: [0, 1], popularity: 15 }
+}
+
+// Random buyers seldom match with three terms, and all of these do.
+test "every kind of term can follow every other, when the ad denies all that they name" {
+  light = Spelled { thing: :light, is_plural: false }
+  brake = Spelled { thing: :brake, is_plural: false }
+  key = Spelled { thing: :key, is_plural: false }
+  both: Item = :two(light, brake)
+  draft = Draft.of([Sentence { form: :label_sign, items: [both; 3], amount: :low, ending: :stop }])
+  asks: List<Ask> = [
+    :word(light),
+    :word(brake),
+    :phrase(both),
+    :excludes(:one(key)),
+    :limit(:below, :high),
+    :without(light),
+    :without_phrase(both),
+  ]
+  buyer = Buyer { asks: [each(asks), each(asks), each(asks)], popularity: 1 }
+  expect buyer.verdict(draft).is_match
+  expect audience_of(searches_of([buyer]), draft.text).verdicts == [buyer.verdict(draft)]
 }

@@ -205,10 +205,19 @@ pub fn searches_of(buyers: [Buyer]) -> Text {
   buyers.map(buyer => "{buyer.popularity} {buyer.text()}\n").join("")
 }
 
-// Returns the things that she wants the bicycle to have. What follows a "sin" she wants absent.
+// Returns the things that she wants the bicycle to have. The bare words straight after a bare
+// "sin" she wants absent, even if she names them again.
 fn Buyer.wishes(self) -> List<List<Token>> {
-  absence = @asks.find_where(ask => ask is :without(_) | :without_phrase(_)) else @asks.size
-  @asks[..absence].flat_map(ask => ask.phrases())
+  var wishes = List<List<Token>>(), unwanted = Set<List<Text>>(), follows_sin = false
+  for ask in @asks {
+    follows_sin = ask is :without(_) or (follows_sin and ask is :word(_) | :phrase(:one(_)))
+    for phrase in ask.phrases() {
+      if follows_sin or ask is :without_phrase(_) { unwanted.add(names(phrase)) }
+      if not unwanted.has(names(phrase)) { wishes.push(phrase) }
+    }
+  }
+
+  wishes
 }
 
 pub fn Buyer.verdict(self, draft: Draft) -> Verdict {

@@ -47,3 +47,12 @@ test "every space that ends a token is skipped" {
     }
   }
 }
+
+test "a denial reaches into a phrase, and no further than a mark or another kind of term" {
+  expect terms_of(`sin "doble suspensión" roja`) == "sin without:dobl+suspension roja"
+  expect terms_of(`sin casco "de paseo"`) == "sin without:casco de+paseo"
+  expect terms_of("sin doble suspensión") == "sin without:dobl without:suspension"
+  expect terms_of("sin casco, luces ni cesta") == "sin without:casco without:luc ni without:cesta"
+  mark = each(",", ".", ";", " -", " /", " ✅", " <9", " -niño", ` -"de paseo"`)
+  expect terms_of("sin casco{mark} roja").ends_with(" roja")
+}
