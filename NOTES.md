@@ -60,7 +60,8 @@
 - A word that's denied in one place and affirmed in another is present.
 - An exclusion is literal, so "no es eléctrica" keeps away `-eléctrica`.
 - A buyer who asks for an absence, as in `bici sin cambios`, is never counted as misled by that
-  word, even if the ad has "sin" and "cambios" in different places.
+  word, even if the ad has "sin" and "cambios" in different places. Her denial ends where an ad's
+  would, and also at a quote, an exclusion or a limit once it has named something.
 - A term that a search repeats is one term. Lines with the same search, apart from spaces, are one
   search, and their popularities add up. Different spellings are different searches.
 - A bad line in the searches stops the program at the start, with its number.

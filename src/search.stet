@@ -2,7 +2,7 @@
 import unicode
 import ./denial
 import ./price { Euros }
-import ./words { Word }
+import ./words
 
 // The keys of one or more words that have to come in a row.
 pub type Phrase = List<Text> where it.size > 0
@@ -41,7 +41,7 @@ pub table Problem | message: LogLine {
 }
 
 // A piece of a search that makes one term.
-type Piece = wanted(Text) | excluded(Text) | limit(Comparison, Text)
+type Piece = wanted(Text) | quoted(Text) | excluded(Text) | limit(Comparison, Text)
 
 // A phrase is one term whether it's wanted or wanted absent.
 pub spec fn is_repeat(first: Term, second: Term) -> Bool {
@@ -66,12 +66,12 @@ pub fn parse(text: Str, popularity: Popularity) -> Search {
   }
 
   pieces = split_pieces(text.replace("“", `"`).replace("”", `"`))
-  is_absent = denial.find_absent(pieces.flat_map(wanted_words))
+  is_absent = denial.find_absent(words.split(pieces.map(as_said).join(" ")))
 
   var clauses = List<Clause>(), words_done = 0
   for piece in pieces {
     match piece {
-      :wanted(spelling) => {
+      :wanted(spelling) | :quoted(spelling) => {
         phrase = phrase_of(spelling) else continue
         is_denied = is_absent[words_done..words_done + phrase.size].has(true)
         words_done += phrase.size
@@ -111,17 +111,14 @@ fn asks_the_same(first: Term, second: Term) -> Bool {
   }
 }
 
-fn wanted_words(piece: Piece) -> List<Word> {
-  :wanted(spelling) = piece else return []
-
-  // The pieces make up one sentence, and aren't a sentence each.
-  var found = words.split(spelling)
-  if not found.is_empty() {
-    found[0].gap_before = :space
-    found[0].follows_divider = false
+// The wanted words are read as one sentence. A slash stands for each quote and each other term, so
+// that the denial in `"sin golpes" eléctrica` ends there.
+fn as_said(piece: Piece) -> Text {
+  match piece {
+    :wanted(spelling) => spelling
+    :quoted(spelling) => "/ {spelling} /"
+    :excluded(_) | :limit(..) => "/"
   }
-
-  found
 }
 
 fn phrase_of(spelling: Str) -> Phrase? { Phrase.of(words.split(spelling).map(word => word.key)) }
@@ -146,7 +143,12 @@ fn split_pieces(text: Str) -> List<Piece> {
       rest = if phrase_of(unit) == [words.euro_key] { after_unit } else { after }
     } else {
       (spelling, after) = cut_word_or_phrase(rest.trim_prefix("-"))
-      pieces.push(if rest.starts_with("-") { :excluded(spelling) } else { :wanted(spelling) })
+      pieces.push(match rest[0] {
+        '-' => :excluded(spelling)
+        '"' => :quoted(spelling)
+        else => :wanted(spelling)
+      })
+
       rest = after
     }
   }
