@@ -246,3 +246,11 @@ test "asking for one absence doesn't excuse another" {
   asked = each(`"sin golpes" eléctrica`, "sin golpes, eléctrica", "sin golpes -niño eléctrica")
   expect verdict("bici {asked}", text) == :misled
 }
+
+test "the marks that a phone or a word processor puts in mean what the plain ones do" {
+  expect verdict("bici <100", "Bici por 199’99 €") == :near
+  expect verdict("bici <100", "Bici. Precio: 1’200 €") == :near
+  expect verdict("27,5", "Ruedas de 27´5") == :found
+  expect verdict("bici –niño", "Bici de niño") == :near
+  expect verdict("bici ≤300", "Bici. Precio: 250 €") == :found
+}
