@@ -119,6 +119,11 @@ table Notation | thousands: Str | point: Str {
   english      | ","            | "."
   handwritten  | "."            | "'"
   swiss        | "'"            | "."
+  phone        | "."            | "’"
+  phone_swiss  | "’"            | ","
+  turned       | "."            | "‘"
+  acute        | "."            | "´"
+  grave        | "."            | "`"
 }
 
 // Writes 1,200 euros and 50 cents as 1.200,50, or as 1.200,5 if it's short.

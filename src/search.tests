@@ -56,3 +56,21 @@ test "a denial reaches into a phrase, and no further than a mark or another kind
   mark = each(",", ".", ";", " -", " /", " ✅", " <9", " -niño", ` -"de paseo"`)
   expect terms_of("sin casco{mark} roja").ends_with(" roja")
 }
+
+table Mark   | plain: Str | typeset: Str {
+  opening    | `"`        | "“"
+  closing    | `"`        | "”"
+  en_dash    | "-"        | "–"
+  long_dash  | "-"        | "—"
+  minus      | "-"        | "−"
+  at_most    | "<="       | "≤"
+  at_least   | ">="       | "≥"
+  apostrophe | "'"        | "’"
+}
+
+test "a typeset mark reads as the plain one, anywhere in a search" {
+  mark = each(Mark.all)
+  text = each("bici @niño", "bici@300", "@ 27@5 €", "bici -@de paseo@ @\"sin uso\" roja", "<1@200")
+  expect (terms_of(text.replace("@", mark.typeset)) catch _ { "refused" })
+    == (terms_of(text.replace("@", mark.plain)) catch _ { "refused" })
+}
