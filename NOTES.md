@@ -31,7 +31,9 @@
   last z as c. So a few different words match, such as "sal" and "sale". Genders don't match.
 - The ñ is a letter of its own, so `montana` doesn't find "montaña".
 - In a number, a point, comma or apostrophe before exactly three digits groups thousands, and any
-  other marks decimals. A space doesn't group thousands.
+  other marks decimals. A curly apostrophe or a lone accent is an apostrophe. A space doesn't group
+  thousands.
+- In a search, curly quotes, long dashes, ≤ and ≥ are read as `"`, `-`, `<=` and `>=`.
 - "Precio" is a label where it begins the ad or a line, or follows punctuation or an emoji, but not
   in "calidad-precio". The number straight after the first label that has one is the price, whatever
   comes next, and may have a € in front. If it's no valid amount, as with 1.2.3, there's no price.

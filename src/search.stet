@@ -65,7 +65,7 @@ pub fn parse(text: Str, popularity: Popularity) -> Search {
     not result.clauses.is_empty() and has_no_repeats(result.clauses)
   }
 
-  pieces = split_pieces(text.replace("“", `"`).replace("”", `"`))
+  pieces = split_pieces(with_plain_marks(text))
   is_absent = denial.find_absent(words.split(pieces.map(as_said).join(" ")))
 
   var clauses = List<Clause>(), words_done = 0
@@ -129,6 +129,22 @@ fn read_amount(digits: Str) -> Euros? {
     [number, unit] if number.start == 0 and unit.key == words.euro_key => Euros.read(number.plain)
     else => none
   }
+}
+
+// A word processor puts these marks in, in place of those that were typed.
+fn with_plain_marks(text: Str) -> Text {
+  var plain = ""
+  for char in text.chars {
+    match char {
+      '“' | '”' => plain.add(`"`)
+      '–' | '—' | '−' => plain.add("-")
+      '≤' => plain.add("<=")
+      '≥' => plain.add(">=")
+      else => plain.push_char(char)
+    }
+  }
+
+  plain
 }
 
 fn split_pieces(text: Str) -> List<Piece> {

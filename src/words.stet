@@ -139,12 +139,15 @@ fn letters_end(text: Str, start: Size) -> Size {
 }
 
 const digits = ascii_set("0123456789")
-const number_separators = ascii_set(".,'")
+
+// Phones curl an apostrophe, and on a Spanish keyboard an accent often stands for one.
+fn is_number_separator(char: Char) -> Bool { char is '.' | ',' | '\'' | '’' | '‘' | '´' | '`' }
 
 fn number_end(text: Str, start: Size) -> Size {
   var end = text.skip(start, digits)
-  while end + 1 < text.size and number_separators.has(text[end]) and text[end + 1].is_digit() {
-    end = text.skip(end + 1, digits)
+  while text.bytes.decode_char(end) is some((char, size)) and is_number_separator(char) {
+    if text.get(end + size) is not some('0'..='9') { break }
+    end = text.skip(end + size, digits)
   }
 
   end
@@ -154,7 +157,7 @@ fn number_end(text: Str, start: Size) -> Size {
 // that it groups thousands.
 fn plain_number(number: Str) -> Text {
   var plain = ""
-  for group in number.split_in(number_separators) {
+  for group in unicode.split_where(number, is_number_separator) {
     if not plain.is_empty() and group.size != 3 { plain.add(".") }
     plain.add(group)
   }
