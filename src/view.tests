@@ -393,3 +393,18 @@ test "a screen of any size can be drawn and typed on" (columns: u8, lines: u8) {
   screen.session.resize((Int(columns), Int(lines)))
   _ = screen.press("s{up}{shift_tab}\r")
 }
+
+// On the ad "Bici sin casco", adding "shimano" gains, misleads and loses this many of these
+// searches.
+fn shimano_searches(gained: Int, misled: Int, lost: Int, popularity: Int) -> Text {
+  var file = ""
+  for n in 0..gained { file.add("{popularity} shimano -{n}\n") }
+  for n in 0..misled { file.add("{popularity} shimano casco -{n}\n") }
+  for n in 0..lost { file.add("{popularity} -shimano -{n}\n") }
+  file
+}
+
+test "a suggestion's word is shown at 80 columns" {
+  shown = at_80_columns(shimano_searches(30, 30, 30, 900), "Bici sin casco")
+  expect panel(shown, "Add, if") == ["shimano +30 +30 false -30"]
+}
