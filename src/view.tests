@@ -408,3 +408,26 @@ test "a suggestion's word is shown at 80 columns" {
   shown = at_80_columns(shimano_searches(30, 30, 30, 900), "Bici sin casco")
   expect panel(shown, "Add, if") == ["shimano +30 +30 false -30"]
 }
+
+type SearchCount = Int where 0 <= it <= 1200
+
+test "a suggestion's word and counts are whole at 80 columns, and so is any total that's shown" (
+  gained: SearchCount,
+  misled: SearchCount,
+  lost: SearchCount,
+  digits: Digits,
+) {
+  popularity = Int(10).pow(digits) - 1
+  shown = at_80_columns(shimano_searches(gained + 1, misled, lost, popularity), "Bici sin casco")
+  [row] = panel(shown, "Add, if") else panic("there's one suggestion")
+  (gains, losses) = ("+{(gained + 1).with_commas()}", "-{lost.with_commas()}")
+  accidents = if misled == 0 { "" } else { " +{misled.with_commas()} false" }
+  if not row.contains("(") {
+    expect row == "shimano {gains}{accidents} {losses}"
+    return
+  }
+
+  gained_total = " ({((gained + 1) * popularity).with_commas()})"
+  lost_total = if lost == 0 { "" } else { " ({(lost * popularity).with_commas()})" }
+  expect row == "shimano {gains}{gained_total}{accidents} {losses}{lost_total}"
+}
