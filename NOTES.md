@@ -84,4 +84,5 @@
 - Closing the terminal loses unsaved changes. The program writes no file but the ad, and that only
   when she saves.
 - A title or heading that doesn't fit shortens its words and keeps its numbers: first to "pop.", and
-  then to the count with the total in brackets.
+  then to the count with the total in brackets. A suggestion's row leaves out its totals if they'd
+  crowd out the word, and its dialog still has them.

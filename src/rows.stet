@@ -1,7 +1,7 @@
 // The rows and titles of the lists of searches.
 import unicode
 import extra/term_ui as ui
-import extra/tui { Style }
+import extra/tui { Run, Style }
 import ./audience { Audience }
 import ./catalog { Group, SearchId }
 import ./effect { Effect }
@@ -14,6 +14,9 @@ pub const muted = Style { dim: true }
 
 // This leaves room for the search in half of an 80-column screen.
 const max_reason_columns = 18
+
+// This is enough to tell one suggestion from another.
+const min_spelling_columns = 12
 
 // A panel's corners, and a space at each end of its title.
 const title_margin_columns = 4
@@ -55,20 +58,37 @@ pub fn search_row(live: Audience, id: SearchId) {
   })
 }
 
-// Shows how many searches an addition would gain and lose, each with their popularity.
+// Shows how many searches an addition would gain and lose, and their popularity if there's room.
 pub fn addition_row(spelling: Str, shown: Effect) {
-  ui.row(gap: 1, () => {
-    ui.label(spelling, width: :fill)
-    ui.label("+{tally(shown.gained)}", style: good)
-    accidents = shown.gained_by_accident.ids.size
-    if accidents > 0 { ui.label("+{accidents.with_commas()} false", style: caution) }
-    ui.label("-{tally(shown.lost)}", style: if shown.lost.ids.is_empty() { muted } else { bad })
+  ui.with_size(height: :fixed(1), (columns, _) => {
+    room = columns - min(unicode.display_width(spelling), min_spelling_columns)
+    has_totals = tallies(shown, has_totals: true).sum(run => run.text.size) <= room
+    ui.row(() => {
+      ui.label(spelling, width: :fill)
+      for run in tallies(shown, has_totals) { ui.label(run.text, style: run.style) }
+    })
   })
 }
 
-fn tally(group: Group) -> Text {
-  if group.ids.is_empty() { return "0" }
-  "{group.ids.size.with_commas()} ({group.popularity.with_commas()})"
+fn tallies(shown: Effect, has_totals: Bool) -> List<Run> {
+  var runs: List<Run> = [Run { text: " +{tally(shown.gained, has_totals)}", style: good }]
+  accidents = shown.gained_by_accident.ids.size
+  if accidents > 0 {
+    runs.push(Run { text: " +{accidents.with_commas()} false", style: caution })
+  }
+
+  style = if shown.lost.ids.is_empty() { muted } else { bad }
+  runs.push(Run { text: " -{tally(shown.lost, has_totals)}", style })
+  runs
+}
+
+fn tally(group: Group, has_total: Bool) -> Text {
+  count = group.ids.size.with_commas()
+  if has_total and not group.ids.is_empty() {
+    "{count} ({group.popularity.with_commas()})"
+  } else {
+    count
+  }
 }
 
 pub data Section { name: Str, style: Style, group: read Group }
