@@ -431,3 +431,12 @@ test "a suggestion's word and counts are whole at 80 columns, and so is any tota
   lost_total = if lost == 0 { "" } else { " ({(lost * popularity).with_commas()})" }
   expect row == "shimano {gains}{gained_total}{accidents} {losses}{lost_total}"
 }
+
+const end = "\x1b[F"
+const page_down = "\x1b[6~"
+
+test "the caret's panel starts at its top for the next word" {
+  var screen = Screen.with_searches(shimano_searches(0, 30, 30, 9), "Casco shimano", (80, 24))
+  _ = screen.press("{home}\t{page_down}{escape}")
+  expect panel(screen.press(end), "At the caret: shimano")[0] == "Depend on it: 30, popularity 270"
+}
