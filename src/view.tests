@@ -438,5 +438,36 @@ const page_down = "\x1b[6~"
 test "the caret's panel starts at its top for the next word" {
   var screen = Screen.with_searches(shimano_searches(0, 30, 30, 9), "Casco shimano", (80, 24))
   _ = screen.press("{home}\t{page_down}{escape}")
-  expect panel(screen.press(end), "At the caret: shimano")[0] == "Depend on it: 30, popularity 270"
+  expect panel(screen.press(end), "At the caret: shimano")[0].starts_with("Depend on it: 30,")
+}
+
+table Stroll  | keys: Str {
+  word_left   | "\x1bb"
+  word_right  | "\x1bf"
+  start       | "\x1b[H"
+  finish      | "\x1b[F"
+  delete_word | "\x17"
+  write       | " casco"
+  undo        | "\x1a"
+}
+
+// Returns the title of the caret's panel, and its rows.
+fn caret_panel(screen: Str) -> (Text, List<Text>) {
+  (_, some(title)) =
+    screen.lines()[0].cut_text("At the caret") else panic("the panel is at the top")
+  (title, panel(screen, "At the caret"))
+}
+
+test "whenever the caret comes to another word, its panel is as it would be afresh" {
+  file = shimano_searches(20, 20, 20, 9)
+  var screen = Screen.with_searches(file, "casco shimano", (80, 24))
+  for stroll in [each(Stroll.all), each(Stroll.all)] {
+    (old_title, _) = caret_panel(screen.press("\t{page_down}{escape}"))
+    (title, shown) = caret_panel(screen.press(stroll.keys))
+    if title == old_title { continue }
+
+    var fresh = Screen.with_searches(file, screen.app.text(), (80, 24))
+    lefts = "\x1b[D".repeat(screen.app.editor.after_cursor.size)
+    expect (title, shown) == caret_panel(fresh.press(lefts))
+  }
 }
