@@ -116,7 +116,8 @@ fn word_panel(app: App) {
       if sections.all(section => section.group.ids.is_empty()) {
         ui.text("No search depends on this word.", style: rows.muted)
       } else {
-        rows.section_list("word", live, sections)
+        // Each word has a list of its own, so that it doesn't open as far down as the last one was.
+        ui.component("{report.at} {word.key}", () => rows.section_list("word", live, sections))
       }
     },
   )
