@@ -97,13 +97,19 @@ fn denied_by(text: [Word], negation: Size) -> List<Size> {
   after = denied_after(text, negation, has_subject: not subject.is_empty())
   first = after.first() else return subject
   if opens_list(text, negation) { return denied_in_list(text, first) }
-  if subject.is_empty() or not text[negation..first].any(takes_object) { return after }
+  if subject.is_empty() or not begins_with_scope(text[negation..first]) { return after }
 
   // In "Casco no incluido en el precio de la bici", the bicycle isn't absent.
   start = after.find_where(at => not is_object(text, at)) else return subject
 
   // Only an article shows that another thing is meant: "Nota: no se incluye en la venta el casco".
   if is_article(text[after[start] - 1]) { after[start..] } else { subject + after[start..] }
+}
+
+// This recognizes "no incluido en la", but not "no incluidas las de", which names another thing.
+fn begins_with_scope(lead: [Word]) -> Bool {
+  lead.first_where(word => is_article(word) or takes_object(word)) is some(word)
+    and takes_object(word)
 }
 
 fn is_article(word: Word) -> Bool {

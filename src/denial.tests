@@ -366,3 +366,8 @@ test "both spellings of a conjunction deny the same things" (
 test "the U of a lock is no conjunction" {
   expect absent_in("No incluye candado U con llave, casco y luces") == "candado u casco luces"
 }
+
+test "“las de carbono” is another thing, and not what something isn't included in" {
+  remark = "{each(Saying.all).text} las {each("de", "para el")} carbono"
+  expect absent_in("Ruedas Mavic{each(Aside.all).around(remark)}") == "carbono"
+}
