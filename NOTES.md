@@ -1,6 +1,26 @@
 # Notes
 
 ## Open questions
+The first four can break rule 4, 7 or 8 with no warning. They're left since you asked for no better
+guesses, and README.md tells the seller what to write.
+- **Should a space group thousands?** It doesn't, so "Precio: 1 200 €" is 1 €, and `<100` finds it.
+  "Precio: 2 mil" is 2 €. Grouping would misread "Precio: 250 700c" and "talla 26 150 €" unless it
+  needed both the label and the €.
+- **Should more kinds of list be denied?** The lights are a real find in "No incluye casco, luces",
+  "No incluye casco (roto), luces y candado", "No se incluyen casco, luces y candado", and a list with
+  a line for each thing. Reading on would sometimes deny what she does have.
+- **Should a denial reach further back?** The seat is a real find in "Silla para niño no incluida",
+  "Silla, no incluida", "La silla no entra en el precio" and "Silla: no tiene". Each needs a rule of
+  its own.
+- **How much does a buyer's "sin" cover?** All the bare words up to where an ad's denial would end,
+  which suits `sin doble suspensión`. So `sin golpes eléctrica` is a real find for "Sin golpes. No es
+  eléctrica", though `eléctrica sin golpes` isn't. Covering one word would give needless warnings.
+- **Should saving ask if something else has changed the file?** It doesn't, so what another editor or
+  a second run has saved is lost.
+- **Does a search depend on a word that only decides whether its match is real?** It's taken not to,
+  since it matches either way. So on the last word of "Sin casco. Regalo casco", `casco` is "Said
+  elsewhere too". A preview likewise leaves out an accident that would become a real find.
+- **Is "kms" the plural of "km"?** It isn't, since no word is cut below three letters.
 - **Is the lock absent in "No incluye casco, candado y tiene luces"?** It's taken to be: the "y"
   closes the list, though what follows is no part of it. A needless warning can be seen and reworded,
   and a false find can't.
@@ -47,7 +67,7 @@
 - A thing that's named after "no incluido" is denied in place of what's before it. But what follows
   "con", "para", "por", "en" or "de" only says what it isn't included in, so "Casco no incluido con la
   bici" denies just the helmet. A further word with no article is denied along with the helmet, as
-  "final" is in "Casco no incluido en el precio final".
+  "final" is in "Casco no incluido en el precio final". A bare "con pedales" is denied too.
 - Once a denial has named something, forwards or backwards, it ends at any emoji, and at dashes,
   slashes or asterisks with a space on both sides. So "Casco - no incluido - Talla M" denies just the
   helmet. A phrase and a price label reach across these marks. A plain ©, ® or ™ isn't an emoji, and a
