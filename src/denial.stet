@@ -239,6 +239,7 @@ fn list_end(text: [Word], first: Size) -> Size {
 
   var end = first + 1, is_closed = true, has_ni = false, is_first_item = true
   for at in first + 1..text.size {
+    // Any list that has ended so far is already covered.
     invariant every whole in 0..=at {
       if is_list(text, first, whole) { whole <= end }
     }
