@@ -1,5 +1,5 @@
 // Finds the things that a Spanish text says are absent, such as the helmet in "no incluye casco".
-import ./words { Word }
+import ./words { Gap, Word }
 
 part missing_list
 
@@ -38,12 +38,18 @@ fn is_about_use(word: Word) -> Bool { word.plain is "uso" | "usar" | "estrenar" 
 
 pub fn names_something(word: Word) -> Bool { role_of(word.plain) is :content }
 
-// The word at `at` names something, and no stop divides it from the word at `other`.
+spec fn ends_sentence(gap: Gap) -> Bool { gap is :bracket | :stop }
+
+// The word at `at` names something in the sentence of the word at `other`. If that's a "no" that
+// opens a bracket, the sentence before it counts too: "Casco (no incluido)".
 spec fn is_thing_near(text: [Word], at: Int, other: Int) -> Bool {
   0 <= at < text.size
     and 0 <= other < text.size
     and role_of(text[at].plain) is :content
-    and every next in min(at, other) + 1..=max(at, other) { text[next].gap_before is not :stop }
+    and every next in min(at, other) + 1..=max(at, other) {
+      not ends_sentence(text[next].gap_before)
+        or (next == other and text[next].gap_before is :bracket and text[next].plain == "no")
+    }
 }
 
 // Returns, for each word, whether it names something that's said to be absent.
@@ -53,7 +59,7 @@ pub fn find_absent(text: [Word]) -> List<Bool> {
     if is_listed_missing(text, at) { result[at] }
   }
 
-  // Nothing is taken to be absent unless its own sentence has a negation.
+  // Nothing is taken to be absent unless its own sentence has a negation, or ends at a "(no".
   claim every at in 0..text.size {
     if result[at] {
       any negation in 0..text.size {
@@ -232,7 +238,7 @@ fn denied_in_list(text: [Word], first: Size) -> List<Size> {
 // What follows a comma is in the list only if a later word closes it: "casco, luces y candado".
 // The same goes for a colon after the first item: "accesorios: casco y luces".
 fn list_end(text: [Word], first: Size) -> Size {
-  claim every at in first + 1..result { at < text.size and text[at].gap_before is not :stop }
+  claim every at in first + 1..result { at < text.size and not ends_sentence(text[at].gap_before) }
   claim every whole in 0..=text.size {
     if is_list(text, first, whole) { whole <= result }
   }
@@ -337,12 +343,14 @@ fn leaves_it_to_another(text: [Word], negation: Size) -> Bool {
 }
 
 fn denied_before(text: [Word], negation: Size) -> List<Size> {
+  proved require negation < text.size and text[negation].plain == "no"
   claim every at in result { is_thing_near(text, at, negation) }
 
   var denied = List<Size>()
   for at in reverse 0..negation {
     invariant every next in at + 1..=negation {
-      next < text.size and text[next].gap_before is not :stop
+      not ends_sentence(text[next].gap_before)
+        or (next == negation and text[next].gap_before is :bracket)
     }
 
     if text[at + 1].follows_divider and not denied.is_empty() { break }

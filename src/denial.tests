@@ -330,6 +330,12 @@ test "no other denial reaches out of its brackets, or into them" {
   expect absent_in("Sin golpes (frenos nuevos)") == "golpes"
 }
 
+test "“no incluido” crosses only a bracket that's straight before it" {
+  saying = each(Saying.all).text
+  expect absent_in("Luces {saying}{each(Scope.all).text} (talla M)") == "luces"
+  expect absent_in("Orbea ({each("precio", "el precio", "que")} {saying})") == ""
+}
+
 test "a thing that it doesn't come with is absent" {
   expect absent_in("No viene incluida con pedales") == "pedales"
   expect absent_in("Orbea - no viene incluida con pedales").ends_with("pedales")

@@ -259,3 +259,9 @@ test "the marks that a phone or a word processor puts in mean what the plain one
   expect verdict("bici –niño", "Bici de niño") == :near
   expect verdict("bici ≤300", "Bici. Precio: 250 €") == :found
 }
+
+test "a bracket doesn't turn “no incluido” on to the wrong thing" {
+  text = "Bici. Casco no incluido (talla M)"
+  expect verdict("casco", text) == :misled and verdict("talla", text) == :found
+  expect verdict("orbea", "Bici Orbea (precio no incluido)") == :found
+}
