@@ -1,35 +1,7 @@
 # Notes
 
 ## Open questions
-The first four can break rule 4, 7 or 8 with no warning. They're left since you asked for no better
-guesses, and README.md tells the seller what to write.
-- **Should a space group thousands?** It doesn't, so "Precio: 1 200 €" is 1 €, and `<100` finds it.
-  "Precio: 2 mil" is 2 €. Grouping would misread "Precio: 250 700c" and "talla 26 150 €" unless it
-  needed both the label and the €.
-- **Should more kinds of list be denied?** The lights are a real find in "No incluye casco, luces",
-  "No incluye casco (roto), luces y candado", "No se incluyen casco, luces y candado", and a list with
-  a line for each thing. Reading on would sometimes deny what she does have.
-- **Should a denial reach further back?** The seat is a real find in "Silla para niño no incluida",
-  "Silla, no incluida", "La silla no entra en el precio" and "Silla: no tiene". Each needs a rule of
-  its own.
-- **How much does a buyer's "sin" cover?** All the bare words up to where an ad's denial would end,
-  which suits `sin doble suspensión`. So `sin golpes eléctrica` is a real find for "Sin golpes. No es
-  eléctrica", though `eléctrica sin golpes` isn't. Covering one word would give needless warnings.
-- **Should saving ask if something else has changed the file?** It doesn't, so what another editor or
-  a second run has saved is lost.
-- **Does a search depend on a word that only decides whether its match is real?** It's taken not to,
-  since it matches either way. So on the last word of "Sin casco. Regalo casco", `casco` is "Said
-  elsewhere too". A preview likewise leaves out an accident that would become a real find.
-- **Is "kms" the plural of "km"?** It isn't, since no word is cut below three letters.
-- **Is the lock absent in "No incluye casco, candado y tiene luces"?** It's taken to be: the "y"
-  closes the list, though what follows is no part of it. A needless warning can be seen and reworded,
-  and a false find can't.
-- **Does "uso" end a whole list?** It's taken to end only its own item, since rules 4 and 8 come
-  first. So all is denied in "Sin uso, golpes ni óxido" and "No incluye manual de uso y casco".
-- **Does "a space on either side" of a dash mean both sides?** It's taken to, so "No incluye casco/
-  candado" denies both, and so does "Sin golpes -frenos nuevos".
-- **Which way does "no incluido" point when it has a mark on each side?** Backwards, as in "Casco - no
-  incluido - Talla M". So "Bici - No incluido - casco" denies the bicycle, unless it has a colon.
+None.
 
 ## Rules that must always hold
 1. Each search that finds my ad counts once, however often I or the buyer repeat its words.
@@ -39,7 +11,8 @@ guesses, and README.md tells the seller what to write.
 5. A buyer who excludes one of my words, or whose limit my price breaks, is never said to find me.
 6. Saving writes exactly my text, and quitting never drops my changes without asking.
 7. A buyer whose limit my labelled price breaks is never said to find me.
-8. A search that matches only something in my list of what isn't included is never a real find.
+8. A search that matches only something in my list of what isn't included is never a real find,
+   whether the list has one line or several.
 
 ## Other rules
 - The screen is in English, and prices are in euros.
@@ -48,7 +21,8 @@ guesses, and README.md tells the seller what to write.
 - The "e" of "e-bike" is part of the thing, as is any one letter before a hyphen and a word. In "e
   bike" it's the conjunction. Before a word that starts with o or ho, "u" joins things as "o" does.
 - Plurals are matched by dropping a word's last s's and e's, down to three letters, and by reading a
-  last z as c. So a few different words match, such as "sal" and "sale". Genders don't match.
+  last z as c. So a few different words match, such as "sal" and "sale", and "kms" isn't the
+  plural of "km". Genders don't match.
 - The ñ is a letter of its own, so `montana` doesn't find "montaña".
 - In a number, a point, comma or apostrophe before exactly three digits groups thousands, and any
   other marks decimals. A curly apostrophe or a lone accent is an apostrophe. A space doesn't group
@@ -57,6 +31,7 @@ guesses, and README.md tells the seller what to write.
 - "Precio" is a label where it begins the ad or a line, or follows punctuation or an emoji, but not
   in "calidad-precio". The number straight after the first label that has one is the price, whatever
   comes next, and may have a € in front. If it's no valid amount, as with 1.2.3, there's no price.
+  Only figures count, so "Precio: 2 mil" is 2 €.
 - With no label, the price is the first amount after "precio" that's in euros or has no word after
   it, or else the first in euros. Amounts after "costó", "original", "envío" and the like come last.
   An ad with no price meets no price limit.
@@ -64,6 +39,11 @@ guesses, and README.md tells the seller what to write.
   conjunction, or at "con", "para", "por" or "en" once it has named something. It passes commas
   only in a list that ends with "ni". "Casco no incluido", "Casco (no incluido)" and "Casco: no" deny
   the words before them. "No se incluye ningún casco" and "no se incluye nada" don't.
+- A denial reaches back no further than a comma or a word such as "para", and only from those
+  sayings. So the seat is present in "Silla para niño no incluida", "Silla, no incluida", "La silla no
+  entra en el precio" and "Silla: no tiene".
+- With a mark on each side, "no incluido" points backwards, as in "Casco - no incluido - Talla M". So
+  "Bici - No incluido - casco" denies the bicycle, unless it has a colon.
 - A thing that's named after "no incluido" is denied in place of what's before it. But what follows
   "con", "para", "por", "en" or "de" only says what it isn't included in, so "Casco no incluido con la
   bici" denies just the helmet. A further word with no article is denied along with the helmet, as
@@ -71,14 +51,19 @@ guesses, and README.md tells the seller what to write.
 - Once a denial has named something, forwards or backwards, it ends at any emoji, and at dashes,
   slashes or asterisks with a space on both sides. So "Casco - no incluido - Talla M" denies just the
   helmet. A phrase and a price label reach across these marks. A plain ©, ® or ™ isn't an emoji, and a
-  digit on a keycap isn't a number. A long dash (—) needs no spaces.
+  digit on a keycap isn't a number. A long dash (—) needs no spaces. A space on just one side ends
+  nothing, so "No incluye casco/ candado" denies both, and so does "Sin golpes -frenos nuevos".
 - A denial ends straight after "uso", "usar" or "estrenar", which is itself absent. Only the next item
-  of a list is still denied. A search is read the same way, so `sin uso orbea` wants an Orbea.
+  of a list is still denied, so all is absent in "Sin uso, golpes ni óxido" and "No incluye manual de
+  uso y casco". A search is read the same way, so `sin uso orbea` wants an Orbea.
 - After "no incluye", "no incluyen" or "no incluyo", with or without a colon, a list can be closed by
   "y", "e" or "o" too, even after a comma. Each item is denied up to its "con", "para", "por" or
   "en". The list ends before an item that begins with one of those or with a common verb, at another
   denial, and at a comma once it has had a "ni". The "sin" in "candado sin llave" doesn't end it.
   A colon after the first item counts as a comma, as in "No incluye accesorios: casco y luces".
+- A list stops at a bracket, and at a comma that nothing closes. So the lights are present in "No
+  incluye casco (roto), luces y candado" and "No incluye casco, luces". A "y" closes a list even if
+  what follows is no part of it, so the lock is absent in "No incluye casco, candado y tiene luces".
 - A word that's denied in one place and affirmed in another is present.
 - An exclusion is literal, so "no es eléctrica" keeps away `-eléctrica`.
 - A buyer who asks for an absence, as in `bici sin cambios`, is never counted as misled by that
@@ -89,6 +74,9 @@ guesses, and README.md tells the seller what to write.
 - A bad line in the searches stops the program at the start, with its number.
 - A search doesn't depend on a word that the ad says twice, since deleting one loses nothing. Such
   searches are listed apart from those that would be lost.
+- Nor does a search depend on a word that only decides whether its match is real. So on the last word
+  of "Sin casco. Regalo casco", `casco` is "Said elsewhere too". A preview likewise leaves out an
+  accident that would become a real find.
 - The seller rewords a false attraction herself. The program takes her to the word and offers a
   wording, but never removes a sentence, since a buyer may have to be told "no tiene frenos". She can
   save while false attractions remain, and is told how many.
@@ -97,7 +85,6 @@ guesses, and README.md tells the seller what to write.
 - Suggestions are the words and phrases that near misses lack, in order of those searches'
   popularity, before losses. They leave out mere grammar, denials, and anything with a word that the
   ad only denies. An addition goes at the end, on a line of its own.
-- Saving replaces the ad's file, even if something else has changed it since it was opened.
 - After a save fails, the ad counts as unsaved until one succeeds, even if she undoes her changes,
   since the file could hold either text.
 - If a signal ends the program, unsaved text is printed and isn't saved.

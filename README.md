@@ -20,7 +20,8 @@ The ad's file needn't exist yet. The screen needs about 80 columns and 24 rows.
 | Add, if it's true | Words to add, with the searches that each would gain and lose, and their popularity if it fits. Enter lists them, and Enter again adds the word at the end. |
 
 Tab and Shift-Tab move between panels, the arrows scroll them, and Esc goes back to the ad. Ctrl-S
-saves, Ctrl-Z undoes, Ctrl-R redoes, and Ctrl-Q or Ctrl-C quits.
+saves, Ctrl-Z undoes, Ctrl-R redoes, and Ctrl-Q or Ctrl-C quits. Saving replaces the whole file
+without asking, so whatever another program has written to it since it was opened is lost.
 
 ## The searches
 Each line of this UTF-8 file has a popularity, which is a whole number, and then a search.
