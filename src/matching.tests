@@ -265,3 +265,15 @@ test "a bracket doesn't turn “no incluido” on to the wrong thing" {
   expect verdict("casco", text) == :misled and verdict("talla", text) == :found
   expect verdict("orbea", "Bici Orbea (precio no incluido)") == :found
 }
+
+test "“no se incluyen” and “No incluidas:” open lists of what isn't included" {
+  text =
+    "Bici. No se incluyen el casco, luces y candado. No incluidas: cesta, bomba o parrilla. Talla M"
+  expect verdict(each("bici", "talla"), text) == :found
+  expect verdict(each("casco", "luces", "candado", "cesta", "bomba", "parrilla"), text) == :misled
+}
+
+test "what a thing isn't included in begins no list" {
+  text = "El casco no se incluye en la venta y las luces son nuevas"
+  expect verdict("luces", text) == :found and verdict("casco", text) == :misled
+}
