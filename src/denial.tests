@@ -75,6 +75,21 @@ test "only a closed list after “no incluye” is denied as a whole" {
   expect absent_in("No incluye casco, frenos: disco y tambor") == "casco"
 }
 
+test "“no se incluye” opens a list only with a colon or an article before the first thing" {
+  opener = "No se {each("incluye", "incluyen")}{each("", ":")}"
+  article = each("", "el", "la", "los", "las", "un", "una", "unos", "unas")
+  expect absent_in("{opener} {article} casco, cesta y luces") == "casco cesta luces"
+
+  other = each("en el precio", "con el", "de", "su", "ningún", "-", "❌")
+  expect absent_in("{opener} {other} casco, cesta y luces") == "casco"
+}
+
+test "“No incluidos” opens a list only with its colon, at the start of a line or a sentence" {
+  expect absent_in("{each("", "Bici. ", "Bici\n- ")}No incluidos: casco y luces") == "casco luces"
+  expect absent_in("Bici{each(" ", ", ", " - ", " (")}no incluidos: casco y luces") == "casco"
+  expect absent_in("No incluidos{each(" ", " - ", "—")}casco y luces") == "casco"
+}
+
 type Token = no | sin | ni | incluido | incluye | la | se | y | con | casco | comma | colon | dash
 
 test "a denial stays inside its sentence" (first: List<Token>, second: List<Token>) {
@@ -103,6 +118,13 @@ table Opening | text: Str                               | lacks: Str {
   not_any     | "No incluye ningún "                    | ""
   headed      | "No incluye accesorios: "               | "accesorios "
   described   | "No incluye ningún extra para ciudad: " | "extra "
+  reflexive   | "No se incluye "                        | ""
+  plural      | "no se incluyen: "                      | ""
+  masculine   | "No incluido: "                         | ""
+  feminine    | "NO INCLUIDA:"                          | ""
+  several     | "\nno incluidos : "                     | ""
+  crossed     | "No incluidas: ❌ "                     | ""
+  none_of     | "No incluido: ningún "                  | ""
 }
 
 // `lacks` has the words of the item that name what's missing.

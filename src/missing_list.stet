@@ -17,18 +17,49 @@ spec fn is_in_list(text: [Word], first: Int, at: Int) -> Bool {
   is_named(text, first, at) and any end in at + 1..=text.size { is_list(text, first, end) }
 }
 
-// Only grammar comes between "no incluye" and the first thing, as in "No incluye: el casco".
+// Only grammar comes between an opener and the first thing, as in "No incluye: el casco". After
+// "no se incluye" it has to be an article, and "No incluidos" has to have its colon.
 spec fn is_opening(text: [Word], start: Int, first: Int) -> Bool {
-  0 <= start
-    and start + 2 <= first < text.size
-    and text[start].plain == "no"
-    and text[start + 1].plain is "incluye" | "incluyen" | "incluyo"
-    and text[start + 1].gap_before is :space
+  leads_to(text, start, first)
+    and (says_no_incluye(text, start)
+      or (says_no_incluidos(text, start) and text[start + 2].gap_before is :colon)
+      or (says_no_se_incluye(text, start) and every at in start + 3..first {
+        text[at].plain is "el" | "la" | "los" | "las" | "un" | "una" | "unos" | "unas"
+      }))
+}
+
+// `first` is the first thing that's named after `start`, with only grammar and colons between.
+spec fn leads_to(text: [Word], start: Int, first: Int) -> Bool {
+  0 <= start < first < text.size
     and (every at in start + 1..=first {
       text[at].gap_before is :space | :colon and not text[at].follows_divider
     })
-    and (every at in start + 2..first { role_of(text[at].plain) is :filler })
+    and (every at in start + 1..first { role_of(text[at].plain) is :filler })
     and role_of(text[first].plain) is :content
+}
+
+spec fn says_no_incluye(text: [Word], start: Int) -> Bool {
+  says_no(text, start) and text[start + 1].plain is "incluye" | "incluyen" | "incluyo"
+}
+
+spec fn says_no_se_incluye(text: [Word], start: Int) -> Bool {
+  says_no(text, start)
+    and text[start + 1].plain == "se"
+    and runs_on(text, start + 2)
+    and text[start + 2].plain is "incluye" | "incluyen"
+}
+
+// This counts only where it begins a line or a sentence.
+spec fn says_no_incluidos(text: [Word], start: Int) -> Bool {
+  says_no(text, start)
+    and text[start].gap_before is :stop
+    and text[start + 1].plain is "incluido" | "incluida" | "incluidos" | "incluidas"
+}
+
+spec fn says_no(text: [Word], at: Int) -> Bool { runs_on(text, at + 1) and text[at].plain == "no" }
+
+spec fn runs_on(text: [Word], at: Int) -> Bool {
+  0 < at < text.size and text[at].gap_before is :space and not text[at].follows_divider
 }
 
 // Each comma or colon has a word after it that closes the list, and no "ni" before it. A colon ends
@@ -98,4 +129,11 @@ const headed_list = words.split("No incluye accesorios: casco y luces")
 pub proof fn a_list_with_a_heading_is_recognized() {
   claim is_listed_missing(headed_list, 3)  // casco
   claim is_listed_missing(headed_list, 5)  // luces
+}
+
+const other_openers = words.split("No se incluyen: el casco y luces. No incluida: cesta o bomba")
+
+pub proof fn the_other_openers_are_recognized() {
+  claim is_listed_missing(other_openers, 6)   // luces
+  claim is_listed_missing(other_openers, 11)  // bomba
 }

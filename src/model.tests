@@ -49,29 +49,31 @@ pub table Amount | text: Str  | cents: Int {
 pub type Evidence = labelled | in_euros | when_new | no_amount
 
 // HAS stands for a thing that's there, LACKS for one that's absent, and AMOUNT for a number.
-pub table Form | template: Str                          | evidence: Evidence {
-  has          | "HAS"                                  | :no_amount
-  has_both     | "con HAS y HAS"                        | :no_amount
-  lacks        | "sin LACKS"                            | :no_amount
-  lacks_verb   | "No tiene LACKS, HAS"                  | :no_amount
-  lacks_but    | "sin LACKS pero con HAS"               | :no_amount
-  lacks_and    | "le falta LACKS y HAS"                 | :no_amount
-  lacks_for    | "sin LACKS para HAS"                   | :no_amount
-  lacks_all    | "sin LACKS, LACKS ni LACKS"            | :no_amount
-  unused       | "sin estrenar HAS"                     | :no_amount
-  list         | "No incluye LACKS, LACKS y LACKS"      | :no_amount
-  list_or      | "no incluyo: el LACKS o la LACKS"      | :no_amount
-  list_for     | "No incluyen LACKS para HAS ni LACKS"  | :no_amount
-  list_then    | "No incluye LACKS e LACKS y tiene HAS" | :no_amount
-  open_list    | "No incluye LACKS, HAS"                | :no_amount
-  backwards    | "HAS, LACKS y LACKS no incluidos"      | :no_amount
-  reflexive    | "HAS con LACKS no se incluye"          | :no_amount
-  dashed       | "LACKS - no incluido"                  | :no_amount
-  answered     | "LACKS: no"                            | :no_amount
-  costs        | "AMOUNT €"                             | :in_euros
-  cost_new     | "me costó AMOUNT euros."               | :when_new
-  labelled     | "Precio: AMOUNT HAS"                   | :labelled
-  label_sign   | "precio € AMOUNT sin LACKS"            | :labelled
+pub table Form | template: Str                            | evidence: Evidence {
+  has          | "HAS"                                    | :no_amount
+  has_both     | "con HAS y HAS"                          | :no_amount
+  lacks        | "sin LACKS"                              | :no_amount
+  lacks_verb   | "No tiene LACKS, HAS"                    | :no_amount
+  lacks_but    | "sin LACKS pero con HAS"                 | :no_amount
+  lacks_and    | "le falta LACKS y HAS"                   | :no_amount
+  lacks_for    | "sin LACKS para HAS"                     | :no_amount
+  lacks_all    | "sin LACKS, LACKS ni LACKS"              | :no_amount
+  unused       | "sin estrenar HAS"                       | :no_amount
+  list         | "No incluye LACKS, LACKS y LACKS"        | :no_amount
+  list_or      | "no incluyo: el LACKS o la LACKS"        | :no_amount
+  list_for     | "No incluyen LACKS para HAS ni LACKS"    | :no_amount
+  list_then    | "No incluye LACKS e LACKS y tiene HAS"   | :no_amount
+  passive_list | "No se incluyen LACKS, LACKS y la LACKS" | :no_amount
+  titled_list  | "HAS. No incluidas: LACKS o LACKS"       | :no_amount
+  open_list    | "No incluye LACKS, HAS"                  | :no_amount
+  backwards    | "HAS, LACKS y LACKS no incluidos"        | :no_amount
+  reflexive    | "HAS con LACKS no se incluye"            | :no_amount
+  dashed       | "LACKS - no incluido"                    | :no_amount
+  answered     | "LACKS: no"                              | :no_amount
+  costs        | "AMOUNT €"                               | :in_euros
+  cost_new     | "me costó AMOUNT euros."                 | :when_new
+  labelled     | "Precio: AMOUNT HAS"                     | :labelled
+  label_sign   | "precio € AMOUNT sin LACKS"              | :labelled
 }
 
 pub table Ending | text: Str {
@@ -87,7 +89,7 @@ pub data Sentence { form: Form, items: [Item; 3], amount: Amount, ending: Ending
 fn Sentence.tokens(self) -> List<Token> {
   var tokens = List<Token>(), used = 0
   for part in @form.template.words() {
-    slot = part.trim_chars(ascii_set(",:"))
+    slot = part.trim_chars(ascii_set(",:."))
     if slot is "HAS" | "LACKS" {
       tokens.append(@items[used].tokens(is_absent: slot == "LACKS"))
       tokens[tokens.size - 1].text += part[slot.size..]
