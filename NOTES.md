@@ -61,6 +61,10 @@ None.
   "en". The list ends before an item that begins with one of those or with a common verb, at another
   denial, and at a comma once it has had a "ni". The "sin" in "candado sin llave" doesn't end it.
   A colon after the first item counts as a comma, as in "No incluye accesorios: casco y luces".
+- "No se incluye" and "no se incluyen" open such a list too, if nothing but a colon or an article
+  comes before the first thing, so not even a dash, an emoji or "ningún". "No incluidos:", in any
+  gender or number and with its colon, opens one just as "no incluye" does, if it begins a line or a
+  sentence. A sentence also begins after ";", ")", "•" or "|".
 - A list stops at a bracket, and at a comma that nothing closes. So the lights are present in "No
   incluye casco (roto), luces y candado" and "No incluye casco, luces". A "y" closes a list even if
   what follows is no part of it, so the lock is absent in "No incluye casco, candado y tiene luces".

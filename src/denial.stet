@@ -102,7 +102,7 @@ fn denied_by(text: [Word], negation: Size) -> List<Size> {
 
   after = denied_after(text, negation, has_subject: not subject.is_empty())
   first = after.first() else return subject
-  if opens_list(text, negation) { return denied_in_list(text, first) }
+  if opens_list(text, negation, first) { return denied_in_list(text, first) }
   if subject.is_empty() or not begins_with_scope(text[negation..first]) { return after }
 
   // In "Casco no incluido en el precio de la bici", the bicycle isn't absent.
@@ -185,21 +185,53 @@ fn is_rest_of_list(rest: [Word]) -> Bool {
   false
 }
 
-// The second negation in "no incluye ningún casco" takes the list over from the first.
-fn opens_list(text: [Word], negation: Size) -> Bool {
-  if is_no_incluye(text[negation..]) { return true }
+// `first` is the first thing that the negation denies.
+fn opens_list(text: [Word], negation: Size, first: Size) -> Bool {
+  if is_opener(text[negation..]) { return true }
+
+  // This is no list: "El casco no se incluye en la venta y las luces son nuevas".
+  if is_no_se_incluye(text[negation..]) {
+    return text[negation + 3..first].all(is_article) and text[negation + 3..=first].all(word => {
+      word.gap_before is :space | :colon and not word.follows_divider
+    })
+  }
+
+  // The second negation in "no incluye ningún casco" takes the list over from the first.
   negation >= 2
     and text[negation].gap_before is :space | :colon | :long_dash
-    and is_no_incluye(text[negation - 2..])
+    and is_opener(text[negation - 2..])
+}
+
+// These two open a list whatever grammar comes before its first thing.
+fn is_opener(rest: [Word]) -> Bool {
+  is_no_incluye(rest)
+    or (is_no_incluidos(rest) and rest.get(2) is some(next) and next.gap_before is :colon)
 }
 
 fn is_no_incluye(rest: [Word]) -> Bool {
   [no, verb, ..] = rest else return false
-  no.plain == "no"
-    and verb.plain is "incluye" | "incluyen" | "incluyo"
-    and verb.gap_before is :space
-    and not verb.follows_divider
+  no.plain == "no" and is_run_on(verb) and verb.plain is "incluye" | "incluyen" | "incluyo"
 }
+
+fn is_no_se_incluye(rest: [Word]) -> Bool {
+  [no, se, verb, ..] = rest else return false
+  no.plain == "no"
+    and is_run_on(se)
+    and se.plain == "se"
+    and is_run_on(verb)
+    and verb.plain is "incluye" | "incluyen"
+}
+
+// Later in a sentence, it's about what comes before it.
+fn is_no_incluidos(rest: [Word]) -> Bool {
+  [no, participle, ..] = rest else return false
+  no.plain == "no"
+    and no.gap_before is :stop
+    and is_run_on(participle)
+    and participle.plain is "incluido" | "incluida" | "incluidos" | "incluidas"
+}
+
+fn is_run_on(word: Word) -> Bool { word.gap_before is :space and not word.follows_divider }
 
 // `first` is the first thing that the list names. Each item is read as a denial of its own.
 fn denied_in_list(text: [Word], first: Size) -> List<Size> {
@@ -331,7 +363,7 @@ fn follows_its_subject(text: [Word], negation: Size) -> Bool {
 // In "no se incluye ningún casco" the thing comes later, unlike in "no se incluye en ningún caso".
 fn leaves_it_to_another(text: [Word], negation: Size) -> Bool {
   for at in negation + 1..text.size {
-    if text[at].gap_before is not :space or text[at].follows_divider { break }
+    if not is_run_on(text[at]) { break }
     if role_of(text[at].plain) is not :negation | :conjunction { continue }
 
     // Outside brackets, a "ni" may add to the subject: "El casco no se incluye ni el candado".
