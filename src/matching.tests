@@ -277,3 +277,9 @@ test "what a thing isn't included in begins no list" {
   text = "El casco no se incluye en la venta y las luces son nuevas"
   expect verdict("luces", text) == :found and verdict("casco", text) == :misled
 }
+
+test "a list of what isn't included can have a line for each thing" {
+  text = "Bici\nNo incluye:\n- casco\n  * soporte para móvil\n• luces y candado\nTalla M\n- Frenos nuevos"
+  expect verdict(each("casco", "soporte", "luces", "candado"), text) == :misled
+  expect verdict(each("bici", "móvil", "talla", "frenos"), text) == :found
+}

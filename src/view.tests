@@ -6,6 +6,7 @@ import ./words
 const up = "\x1b[A"
 const down = "\x1b[B"
 const home = "\x1b[H"
+const line_end = "\x1b[F"
 const shift_tab = "\x1b[Z"
 const escape = "\x1b"
 const ctrl_c = "\x03"
@@ -71,6 +72,18 @@ test "the lists follow each key" {
   expect panel(finished, "By accident") == ["500 bicicleta eléctrica eléctrica"]
   expect panel(finished, "One term short")
     == ["400 bicicleta -eléctrica -eléctrica", "300 mtb +mtb", "100 bicicleta <150 price <150"]
+}
+
+test "the lines of a list are denied only while its opener has its colon" {
+  text = "No se incluyen:\n\n- pedales\n\n- Talla M"
+  var screen = Screen.with_searches("9 pedales\n8 talla", text, (100, 30))
+  opened = screen.press("{up.repeat(4)}{line_end}")
+  expect panel(opened, "By accident") == ["9 pedales pedales"]
+  expect panel(opened, "Found") == ["8 talla"]
+
+  edited = screen.press("\x7f")
+  expect screen.app.text() == text.replace(":", "")
+  expect panel(edited, "Found") == ["9 pedales", "8 talla"]
 }
 
 test "the searches that depend on a word follow the caret" {
