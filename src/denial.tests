@@ -399,3 +399,106 @@ test "“las de carbono” is another thing, and not what something isn't includ
   remark = "{each(Saying.all).text} las {each("de", "para el")} carbono"
   expect absent_in("Ruedas Mavic{each(Aside.all).around(remark)}") == "carbono"
 }
+
+table Heading | text: Str                           | opens: Bool {
+  it          | "No incluye:"                       | true
+  they        | "Luces nuevas, pero NO INCLUYEN : " | true
+  i           | "no incluyo:\t"                     | true
+  reflexive   | "No se incluye:"                    | true
+  plural      | "En la venta no se incluyen:"       | true
+  participle  | "No incluidos:"                     | true
+  second      | "Talla M. No incluida:"             | true
+  late        | "Casco no incluido:"                | false
+  no_colon    | "No incluye"                        | false
+  ended       | "No incluye:."                      | false
+  named       | "No incluye accesorios:"            | false
+  has         | "Incluye:"                          | false
+  answer      | "No, incluye:"                      | false
+}
+
+table Bullet | text: Str {
+  dash       | "- "
+  tight      | "-"
+  asterisk   | "  * "
+  dot        | "\t\u{a0}•"
+}
+
+table Newline | text: Str {
+  unix        | "\n"
+  windows     | "\r\n"
+  padded      | " \n"
+  old_mac     | "\r"
+}
+
+type Line = blank | rule | plain(Remark) | heading(Heading) | item(Bullet, List<Token>)
+
+// Whether a line is in a list, or would be if it had a bullet.
+type Place = outside | under_heading | under_item
+
+// Each line is expected to deny what it would alone, or with "No incluye" for its bullet.
+fn expect_read_by_lines(lines: [Line], newline: Newline) {
+  var text = "", expected = List<Bool>(), place = Place.outside
+  for line in lines {
+    (bullet, said): (Str, Text) = match line {
+      :blank => ("", "")
+      :rule => ("", "===")
+      :plain(remark) => ("", remark.text)
+      :heading(heading) => ("", heading.text)
+      :item(mark, tokens) => (mark.text, spell(tokens).trim_chars(ascii_set(" ,:")))
+    }
+
+    is_listed = line is :item(..) and place is not :outside
+    text.add("{bullet}{said}{newline.text}")
+    expected.extend(if is_listed { absences("No incluye {said}")[2..] } else { absences(said) })
+    place = match line {
+      :heading(heading) if heading.opens => :under_heading
+      :blank if place is :under_heading => :under_heading
+      else => if is_listed { :under_item } else { :outside }
+    }
+  }
+
+  expect absences(text) == expected
+}
+
+test "each line of a list denies what it would after “No incluye”" (
+  heading: Heading,
+  items: List<(Bullet, List<Token>)>,
+  others: List<Line>,
+  newline: Newline,
+) {
+  list = items.map(((bullet, tokens)) => Line.item(bullet, tokens))
+  expect_read_by_lines([Line.heading(heading)] + list + others, newline)
+}
+
+test "every kind of line can follow every other, under any heading" {
+  kinds: List<Line> = [
+    :blank,
+    :rule,
+    :plain(:bicycle),
+    :heading(:it),
+    :heading(:has),
+    :item(:dash, []),
+    :item(:dot, [:casco]),
+  ]
+  (heading, newline) = (each(Heading.all), each(Newline.all))
+  for first in kinds {
+    for second in kinds {
+      for third in kinds {
+        lines: List<Line> = [:heading(heading), first, second, third, :item(:asterisk, [:casco])]
+        expect_read_by_lines(lines, newline)
+      }
+    }
+  }
+}
+
+test "whatever a line of a list begins with, it's read as it would be after “No incluye”" {
+  lead = each("", "(", "¡", ", ", ": ", "— ", "❌ ", "• ", "1. ", "para ", "y ", "el ", "ningún ")
+  said = lead + each("casco, cesta y luces", "sin duda", "sin casco o tiene luces", "uso y cesta")
+  expect absent_in("No incluye:\n{each(Bullet.all).text}{said}") == absent_in("No incluye {said}")
+}
+
+test "an opener can be a line of another list, and a mere heading doesn't end one" {
+  expect absent_in("- Bici\n- No incluye:\n\n- casco") == "casco"
+  expect absent_in("No incluye:\n- extras:\n- casco") == "extras casco"
+  expect absent_in("No incluye:\n- extras:\n\n- casco") == "extras"
+}

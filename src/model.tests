@@ -49,6 +49,7 @@ pub table Amount | text: Str  | cents: Int {
 pub type Evidence = labelled | in_euros | when_new | no_amount
 
 // HAS stands for a thing that's there, LACKS for one that's absent, and AMOUNT for a number.
+// BULLET begins a line of a list.
 pub table Form | template: Str                            | evidence: Evidence {
   has          | "HAS"                                    | :no_amount
   has_both     | "con HAS y HAS"                          | :no_amount
@@ -65,6 +66,7 @@ pub table Form | template: Str                            | evidence: Evidence {
   list_then    | "No incluye LACKS e LACKS y tiene HAS"   | :no_amount
   passive_list | "No se incluyen LACKS, LACKS y la LACKS" | :no_amount
   titled_list  | "HAS. No incluidas: LACKS o LACKS"       | :no_amount
+  line_list    | "No incluye: BULLET LACKS para HAS BULLET LACKS" | :no_amount
   open_list    | "No incluye LACKS, HAS"                  | :no_amount
   backwards    | "HAS, LACKS y LACKS no incluidos"        | :no_amount
   reflexive    | "HAS con LACKS no se incluye"            | :no_amount
@@ -96,6 +98,8 @@ fn Sentence.tokens(self) -> List<Token> {
       used += 1
     } else if part == "-" {
       tokens[tokens.size - 1].text += " -"
+    } else if part == "BULLET" {
+      tokens[tokens.size - 1].text += "\n-"
     } else if part == "estrenar" {
       tokens.push(Token { ..grammar(part), is_absent: true })
     } else {

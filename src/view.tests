@@ -199,6 +199,8 @@ table Step       | keys: Str {
   price          | " 99€"
   label          | ". Precio: 200 "
   list           | " no incluye mtb, "
+  lines          | " no se incluye:\r- "
+  bullet         | "\r* mtb"
   closer         | " y "
   divider        | " - "
   unused         | " sin uso "
