@@ -65,6 +65,10 @@ None.
   comes before the first thing, so not even a dash, an emoji or "ningún". "No incluidos:", in any
   gender or number and with its colon, opens one just as "no incluye" does, if it begins a line or a
   sentence. A sentence also begins after ";", ")", "•" or "|".
+- Where a line ends with any of those openers and a colon, each following line that begins with "-",
+  "*" or "•", after any spaces, is read with "No incluye" in place of that mark. Blank lines before the
+  first are passed over. After that, any line without a mark ends the list, even a blank one. A line
+  with a mark and no words doesn't.
 - A list stops at a bracket, and at a comma that nothing closes. So the lights are present in "No
   incluye casco (roto), luces y candado" and "No incluye casco, luces". A "y" closes a list even if
   what follows is no part of it, so the lock is absent in "No incluye casco, candado y tiene luces".

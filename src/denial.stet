@@ -59,28 +59,80 @@ pub fn find_absent(text: [Word]) -> List<Bool> {
     if is_listed_missing(text, at) { result[at] }
   }
 
-  // Nothing is taken to be absent unless its own sentence has a negation, or ends at a "(no".
+  // Nothing is taken to be absent unless its own sentence has a negation, ends at a "(no", or
+  // begins a line of a list.
   claim every at in 0..text.size {
     if result[at] {
-      any negation in 0..text.size {
-        role_of(text[negation].plain) is :negation and is_thing_near(text, at, negation)
+      any start in 0..text.size {
+        is_thing_near(text, at, start)
+          and (role_of(text[start].plain) is :negation
+            or (begins_listed_line(text, start) and start <= at))
       }
     }
   }
 
+  begins_line = find_listed_lines(text)
   var is_absent = List.filled(text.size, false)
   for at, word in text {
     invariant every start in 0..at {
       every listed in 0..text.size {
-        if is_listed_after(text, start, listed) { is_absent[listed] }
+        if is_listed_after(text, start, listed) or is_listed_in_line(text, start, listed) {
+          is_absent[listed]
+        }
       }
     }
 
-    if role_of(word.plain) is not :negation { continue }
-    for position in denied_by(text, at) { is_absent[position] = true }
+    if not begins_line[at] and role_of(word.plain) is not :negation { continue }
+    denied = if begins_line[at] { denied_in_line(text, at) } else { denied_by(text, at) }
+    for position in denied { is_absent[position] = true }
   }
 
   is_absent
+}
+
+// Returns, for each word, whether it begins one of the lines under an opener such as "No incluye:".
+fn find_listed_lines(text: [Word]) -> List<Bool> {
+  claim result.size == text.size
+  claim every at in 0..text.size { result[at] == begins_listed_line(text, at) }
+
+  var begins_line = List<Bool>(), is_listing = false
+  for at, word in text {
+    invariant is_listing == is_under_opener(text, at - 1)
+
+    if word.layout.ends_bullets { is_listing = false }
+    if word.layout.starts_bullets and ends_with_opener(text[..at]) { is_listing = true }
+    begins_line.push(
+      is_listing and word.layout.gap_after_bullet is some(:space | :colon | :long_dash)
+    )
+  }
+
+  begins_line
+}
+
+fn ends_with_opener(before: [Word]) -> Bool {
+  is_no_incluye(before.last_items(2))
+    or is_no_incluidos(before.last_items(2))
+    or is_no_se_incluye(before.last_items(3))
+}
+
+// Returns what "No incluye" would deny if it came before `start`. A negation there takes the list
+// over, as in "- ningún casco".
+fn denied_in_line(text: [Word], start: Size) -> List<Size> {
+  claim every at in result { start <= at and is_thing_near(text, at, start) }
+  claim every at in 0..text.size {
+    if is_listed_in_line(text, start, at) or is_listed_after(text, start, at) { result.has(at) }
+  }
+
+  if names_something(text[start]) { return denied_in_list(text, start) }
+  if role_of(text[start].plain) is :conjunction or begins_idiom(text, start) { return [] }
+  first = denied_after(text, start, has_subject: false).first() else return []
+  denied_in_list(text, first)
+}
+
+fn begins_idiom(text: [Word], at: Size) -> Bool {
+  text.get(at + 1) is some(next)
+    and next.gap_before is :space
+    and is_idiom(text[at].plain, next.plain)
 }
 
 // Returns the positions of the words that one negation denies.
@@ -90,9 +142,7 @@ fn denied_by(text: [Word], negation: Size) -> List<Size> {
     if is_listed_after(text, negation, at) { result.has(at) }
   }
 
-  if text.get(negation + 1) is some(next) and next.gap_before is :space {
-    if is_idiom(text[negation].plain, next.plain) { return [] }
-  }
+  if begins_idiom(text, negation) { return [] }
 
   subject = if follows_its_subject(text, negation) {
     denied_before(text, negation)
@@ -134,15 +184,15 @@ fn is_object(text: [Word], at: Size) -> Bool {
 
 // With `has_subject`, the denial has already named something, as in "Casco no incluido - Talla M".
 fn denied_after(text: [Word], negation: Size, has_subject: Bool) -> List<Size> {
-  claim every at in result { is_thing_near(text, at, negation) }
+  claim every at in result { negation < at and is_thing_near(text, at, negation) }
   claim every first in 0..text.size {
-    if is_opening(text, negation, first) { result.first() == first }
+    if leads_to(text, negation, first) { result.first() == first }
   }
 
   var denied = List<Size>()
   for at in negation + 1..text.size {
     invariant every first in 0..text.size {
-      if is_opening(text, negation, first) {
+      if leads_to(text, negation, first) {
         if at <= first { denied.is_empty() } else { denied.first() == first }
       }
     }
@@ -235,7 +285,7 @@ fn is_run_on(word: Word) -> Bool { word.gap_before is :space and not word.follow
 
 // `first` is the first thing that the list names. Each item is read as a denial of its own.
 fn denied_in_list(text: [Word], first: Size) -> List<Size> {
-  claim every at in result { is_thing_near(text, at, first) }
+  claim every at in result { first <= at and is_thing_near(text, at, first) }
   claim every at in 0..text.size {
     if is_in_list(text, first, at) { result.has(at) }
   }

@@ -4,12 +4,41 @@ part of denial
 
 // The word at `at` names a thing in such a list.
 pub spec fn is_listed_missing(text: [Word], at: Int) -> Bool {
-  any start in 0..text.size { is_listed_after(text, start, at) }
+  any start in 0..text.size {
+    is_listed_after(text, start, at) or is_listed_in_line(text, start, at)
+  }
 }
 
 spec fn is_listed_after(text: [Word], start: Int, at: Int) -> Bool {
   any first in 0..text.size {
     is_opening(text, start, first) and is_in_list(text, first, at)
+  }
+}
+
+// Only grammar comes between the line's bullet and its first thing, as in "- el casco".
+spec fn is_listed_in_line(text: [Word], start: Int, at: Int) -> Bool {
+  begins_listed_line(text, start) and any first in 0..text.size {
+    is_in_list(text, first, at) and match role_of(text[start].plain) {
+      :content => first == start
+      :filler => leads_to(text, start, first)
+      :negation | :conjunction | :preposition => false
+    }
+  }
+}
+
+spec fn begins_listed_line(text: [Word], at: Int) -> Bool {
+  is_under_opener(text, at)
+    and text[at].layout.gap_after_bullet is some(:space | :colon | :long_dash)
+}
+
+// An opener and a colon end a line, and once the bullets have begun, every line has had one.
+spec fn is_under_opener(text: [Word], at: Int) -> Bool {
+  at < text.size and any top in 0..=at {
+    text[top].layout.starts_bullets
+      and (says_no_incluye(text, top - 2)
+        or says_no_incluidos(text, top - 2)
+        or says_no_se_incluye(text, top - 3))
+      and every later in top + 1..=at { not text[later].layout.ends_bullets }
   }
 }
 
@@ -31,6 +60,7 @@ spec fn is_opening(text: [Word], start: Int, first: Int) -> Bool {
 // `first` is the first thing that's named after `start`, with only grammar and colons between.
 spec fn leads_to(text: [Word], start: Int, first: Int) -> Bool {
   0 <= start < first < text.size
+    and role_of(text[start].plain) is not :content
     and (every at in start + 1..=first {
       text[at].gap_before is :space | :colon and not text[at].follows_divider
     })
@@ -136,4 +166,11 @@ const other_openers = words.split("No se incluyen: el casco y luces. No incluida
 pub proof fn the_other_openers_are_recognized() {
   claim is_listed_missing(other_openers, 6)   // luces
   claim is_listed_missing(other_openers, 11)  // bomba
+}
+
+const listed_lines = words.split("No incluye:\n\n- casco\n  • la cesta y luces")
+
+pub proof fn a_list_in_lines_is_recognized() {
+  claim is_listed_missing(listed_lines, 2)  // casco
+  claim is_listed_missing(listed_lines, 6)  // luces
 }

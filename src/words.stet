@@ -22,6 +22,19 @@ pub data Word {
   is_set_apart: Bool,
   // The word follows an emoji, or a dash, a slash or an asterisk that has spaces on both sides.
   follows_divider: Bool,
+  layout: Layout,
+}
+
+// What the lines that begin between two words look like. A bullet is a "-", "*" or "•" that begins
+// a line, after any spaces.
+pub data Layout {
+  // The first word ends its line with a colon. Any blank lines come next, and then only lines with
+  // a bullet, down to the second word's.
+  starts_bullets: Bool = false,
+  // One of the lines has no bullet.
+  ends_bullets: Bool = false,
+  // If the second word's line has a bullet, this is the punctuation between them.
+  gap_after_bullet: Gap? = none,
 }
 
 pub const euro_key = "euro"
@@ -40,7 +53,7 @@ pub fn split(text: Str) -> List<Word> {
     } else if char == '€' {
       at + size
     } else {
-      if Int(gap_of(char)) > Int(gap) { gap = gap_of(char) }
+      gap = gap.with_char(char)
       at += size
       continue
     }
@@ -56,6 +69,7 @@ pub fn split(text: Str) -> List<Word> {
       gap_before: gap,
       is_set_apart: gap is not :space or follows_divider or has_punctuation(between),
       follows_divider,
+      layout: layout_of(between),
     })
 
     (gap, at) = (:space, end)
@@ -77,6 +91,35 @@ table gap_of(char: Char) -> Gap {
   ')' or '•' or '|' => :stop
   '\n' or '\r'      => :stop
   else              => :space
+}
+
+fn Gap.with_char(self, char: Char) -> Gap {
+  if Int(gap_of(char)) > Int(self) { gap_of(char) } else { self }
+}
+
+const line_breaks = ascii_set("\r\n")
+
+fn layout_of(between: Str) -> Layout {
+  line_end = between.find_in(line_breaks) else return Layout {}
+  later = between[line_end..].replace("\r\n", "\n")
+  lines = later[1..].split_in(line_breaks).map(unicode.trim)
+  first_filled = lines.find_where(line => not line.is_empty())
+  Layout {
+    starts_bullets: unicode.trim(between[..line_end]) == ":"
+      and first_filled is some(top)
+      and lines[top..].all(has_bullet),
+    ends_bullets: not lines.all(has_bullet),
+    gap_after_bullet: gap_after_bullet(lines[lines.size - 1]),
+  }
+}
+
+fn has_bullet(line: Str) -> Bool { gap_after_bullet(line) is not none }
+
+fn gap_after_bullet(line: Str) -> Gap? {
+  some(('-' | '*' | '•', size)) = line.bytes.decode_char(0) else return none
+  var gap = Gap.space
+  for char in line[size..].chars { gap = gap.with_char(char) }
+  gap
 }
 
 // Before any other word, a "u" is the letter, as in "candado U".
