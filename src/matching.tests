@@ -283,3 +283,9 @@ test "a list of what isn't included can have a line for each thing" {
   expect verdict(each("casco", "soporte", "luces", "candado"), text) == :misled
   expect verdict(each("bici", "móvil", "talla", "frenos"), text) == :found
 }
+
+test "a labelled price can have a space in its thousands" {
+  text = "Bici. Precio: 1{each(" ", "\u{a0}", "\u{202f}")}200 €"
+  expect verdict("bici >1000", text) == :found and verdict("bici <100", text) == :near
+  expect verdict(`200 "1 200"`, text) == :found and verdict("1200", text) == :near
+}

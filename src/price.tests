@@ -54,3 +54,10 @@ test "an amount after any cue comes last" {
   )
   expect price_in("{cue} 600 €, pido 250 €") == "250 €"
 }
+
+test "spaces group thousands only between a label and the currency" {
+  expect price_in("Bici. Precio: 1 200 €") == "1200 €"
+  expect price_in("Precio: 12 500,50 euros") == "12500.50 €"
+  expect price_in(each("Precio: 250 700c", "Precio: 250 600 123 456")) == "250 €"
+  expect price_in("Talla 26 150 €") == "150 €"
+}
