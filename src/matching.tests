@@ -172,6 +172,50 @@ test "the first of several labelled prices decides a limit, to the cent" (
   }
 }
 
+table Space | text: Str {
+  plain     | " "
+  no_break  | "\u{a0}"
+  narrow    | "\u{202f}"
+}
+
+table Currency | text: Str {
+  sign         | "€"
+  spaced_sign  | "\u{a0}€"
+  singular     | " euro"
+  plural       | " Euros"
+  code         | " EUR"
+}
+
+type Leading = Int where 1 <= it <= 999
+type Thousands = Int where 0 <= it <= 999
+type Groups = List<(Space, Thousands)> where it.size <= 4
+
+test "a labelled price in spaced groups decides a limit, to the cent" (
+  lead: Lead,
+  label: Label,
+  leading: Leading,
+  groups: Groups,
+  decimals: (Notation, u8)?,
+  currency: Currency,
+  sequel: Sequel,
+) {
+  var amount = "{leading}", asked: Int = leading * 100
+  for (space, group) in groups {
+    amount.add("{space.text}{group.zero_pad(3)}")
+    asked = asked * 1000 + group * 100
+  }
+
+  if decimals is some((notation, cents)) {
+    amount.add("{notation.point}{(cents % 100).zero_pad(2)}")
+    asked += cents % 100
+  }
+
+  text = "Casco 20 €{lead.text}{label.text}{amount}{currency.text} {sequel.text}"
+  limit = Notation.bare.write(asked, is_short: true)
+  expect verdict(">={limit} <={limit}", text) == :found
+  expect verdict("<{limit}", text) == :near and verdict(">{limit}", text) == :near
+}
+
 test "a labelled number that's no amount meets no limit, whatever follows" (
   label: Label,
   others: List<Labelled>,

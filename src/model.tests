@@ -38,18 +38,18 @@ pub fn Item.tokens(self, is_absent: Bool = false) -> List<Token> {
 
 pub fn written(tokens: [Token]) -> Text { tokens.map(token => token.text).join(" ") }
 
-pub table Amount | text: Str  | cents: Int {
-  low            | "99,5"     | 9950
-  middle         | "1200"     | 120_000
-  grouped        | "1.200"    | 120_000
-  high           | "1.200,01" | 120_001
+pub table Amount | text: Str  | spaced: Str | cents: Int {
+  low            | "99,5"     | "99,5"      | 9950
+  middle         | "1200"     | "1200"      | 120_000
+  grouped        | "1.200"    | "1 200"     | 120_000
+  high           | "1.200,01" | "1 200,01"  | 120_001
 }
 
 // How surely an amount is the price, from the most to the least.
 pub type Evidence = labelled | in_euros | when_new | no_amount
 
 // HAS stands for a thing that's there, LACKS for one that's absent, and AMOUNT for a number.
-// BULLET begins a line of a list.
+// SPACED is that number with a space in its thousands, and BULLET begins a line of a list.
 pub table Form | template: Str                            | evidence: Evidence {
   has          | "HAS"                                    | :no_amount
   has_both     | "con HAS y HAS"                          | :no_amount
@@ -75,6 +75,7 @@ pub table Form | template: Str                            | evidence: Evidence {
   costs        | "AMOUNT €"                               | :in_euros
   cost_new     | "me costó AMOUNT euros."                 | :when_new
   labelled     | "Precio: AMOUNT HAS"                     | :labelled
+  label_spaced | "Precio: SPACED euros HAS"               | :labelled
   label_sign   | "precio € AMOUNT sin LACKS"              | :labelled
 }
 
@@ -100,6 +101,8 @@ fn Sentence.tokens(self) -> List<Token> {
       tokens[tokens.size - 1].text += " -"
     } else if part == "BULLET" {
       tokens[tokens.size - 1].text += "\n-"
+    } else if part == "SPACED" {
+      for group in @amount.spaced.words() { tokens.push(grammar(group)) }
     } else if part == "estrenar" {
       tokens.push(Token { ..grammar(part), is_absent: true })
     } else {

@@ -61,3 +61,19 @@ test "spaces group thousands only between a label and the currency" {
   expect price_in(each("Precio: 250 700c", "Precio: 250 600 123 456")) == "250 €"
   expect price_in("Talla 26 150 €") == "150 €"
 }
+
+test "any other numbers in a row are read one by one" {
+  gap = each("  ", " \u{a0}", "\t", "\u{2009}", "-", "/", " - ", ", ", "\n")
+  expect price_in("Precio: 25{gap}200 €") == "25 €"
+  expect price_in("Precio: 25 200{gap}300 €") == "25 €"
+
+  rest = each("20 €", "2000 €", "1.200 €", "2,5 €", "200,5 300 €", "200", "200. €", "200 europeas")
+  expect price_in("Precio: 25 {rest}") == "25 €"
+  expect price_in("Precio: {each("1200", "1.200")} 300 €") == "1200 €"
+  expect price_in("Precio: 2,5 300 €") == "2.50 €"
+  expect price_in("A buen precio 1 200 €") == "200 €"
+}
+
+test "spaced groups that are no valid amount give no price" {
+  expect price_in("Precio: 1 200{each(",5555", ".5.3", " 000".repeat(6))} €") == "none"
+}
