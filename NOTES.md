@@ -25,13 +25,16 @@ None.
   plural of "km". Genders don't match.
 - The ñ is a letter of its own, so `montana` doesn't find "montaña".
 - In a number, a point, comma or apostrophe before exactly three digits groups thousands, and any
-  other marks decimals. A curly apostrophe or a lone accent is an apostrophe. A space doesn't group
-  thousands.
+  other marks decimals. A curly apostrophe or a lone accent is an apostrophe. A space ends a number.
 - In a search, curly quotes, long dashes, ≤ and ≥ are read as `"`, `-`, `<=` and `>=`.
 - "Precio" is a label where it begins the ad or a line, or follows punctuation or an emoji, but not
   in "calidad-precio". The number straight after the first label that has one is the price, whatever
   comes next, and may have a € in front. If it's no valid amount, as with 1.2.3, there's no price.
   Only figures count, so "Precio: 2 mil" is 2 €.
+- After a label, one to three digits and then groups of exactly three, each after one space, are one
+  amount if "€", "euro", "euros" or "eur" comes next in the clause. It may have decimals, and the
+  spaces may be no-break ones. Each group is still a word, so `200` finds "Precio: 1 200 €" and `1200`
+  doesn't.
 - With no label, the price is the first amount after "precio" that's in euros or has no word after
   it, or else the first in euros. Amounts after "costó", "original", "envío" and the like come last.
   An ad with no price meets no price limit.

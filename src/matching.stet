@@ -101,10 +101,17 @@ pub proof fn absent_things_are_not_found(wanted: Search, draft: Ad, clause: Clau
 
 // A buyer whose limit the labelled price breaks is never said to find the ad, whatever other
 // amounts it has.
-pub proof fn labelled_price_is_respected(wanted: Search, draft: Ad, clause: Clause, at: Size) {
-  require wanted.clauses.has(clause) and price.is_first_labelled(draft.words, at)
+pub proof fn labelled_price_is_respected(
+  wanted: Search,
+  draft: Ad,
+  clause: Clause,
+  start: Size,
+  end: Size,
+) {
+  require wanted.clauses.has(clause) and price.is_first_labelled(draft.words, start)
+  require price.is_whole_amount(draft.words, start, end)
   claim if judge(wanted, draft).is_match and clause.term is :price(comparison, limit) {
-    Euros.read(draft.words[at].plain) is some(asked) and match comparison {
+    price.amount_of(draft.words[start..end]) is some(asked) and match comparison {
       :at_most => asked <= limit
       :at_least => asked >= limit
       :below => asked < limit

@@ -3,8 +3,8 @@ import ./words { Word, euro_key }
 
 pub type Euros = Decimal(2)
 
-// `at` is the position of the number among the words.
-pub data Price { amount: Euros, at: Size }
+// The amount is written in the words `start..end`. That's one word, unless it's like "1 200".
+pub data Price { amount: Euros, start: Size, end: Size }
 
 // An amount that follows one of these in its clause is probably not what the seller is asking.
 const other_amount_cues: List<Text> = [
@@ -34,38 +34,87 @@ pub spec fn is_first_labelled(text: [Word], at: Int) -> Bool {
   is_labelled(text, at) and every earlier in 0..at { not is_labelled(text, earlier) }
 }
 
+// The words `start..end` are the whole of the amount that begins at `start`.
+pub spec fn is_whole_amount(text: [Word], start: Int, end: Int) -> Bool {
+  is_spaced_amount(text, start, end)
+    or (0 <= start < text.size
+      and end == start + 1
+      and every other in 0..text.size { not is_spaced_amount(text, start, other) })
+}
+
+// Up to three digits, groups of three and then the currency, as in "12 500,50 euros".
+spec fn is_spaced_amount(text: [Word], start: Int, end: Int) -> Bool {
+  0 <= start
+    and start + 1 < end < text.size
+    and text[start].plain.size <= 3
+    and starts_with_digits(text[start], text[start].plain.size)
+    and (every at in start + 1..end {
+      text[at].follows_one_space
+        and starts_with_digits(text[at], 3)
+        and (text[at].plain.size == 3 or (at == end - 1 and text[at].plain[3] == '.'))
+    })
+    and text[end].gap_before is :space
+    and text[end].plain is "€" | "euro" | "euros" | "eur"
+}
+
+spec fn starts_with_digits(word: Word, count: Int) -> Bool {
+  count <= word.plain.size and every at in 0..count { word.plain[at] is '0'..='9' }
+}
+
 // Returns the labelled price, or else the first of the amounts that have the best evidence.
 pub fn find(text: [Word]) -> Price? {
-  claim every at, word in text {
-    if is_first_labelled(text, at) { result?.amount == Euros.read(word.plain) }
+  claim every start in 0..text.size {
+    every end in 0..=text.size {
+      if is_first_labelled(text, start) and is_whole_amount(text, start, end) {
+        result?.amount == amount_of(text[start..end])
+      }
+    }
   }
 
-  // A price is never made up: it's the amount of one of the ad's words.
+  // A price is never made up: it's the amount of one of the ad's words, or of a label's groups.
   claim if result is some(asked) {
-    asked.at < text.size and Euros.read(text[asked.at].plain) == asked.amount
+    asked.start < asked.end <= text.size
+      and amount_of(text[asked.start..asked.end]) == asked.amount
+      and (asked.end == asked.start + 1
+        or (is_first_labelled(text, asked.start)
+          and is_spaced_amount(text, asked.start, asked.end)))
   }
 
   // If the labelled number isn't a valid amount, no other may stand in for it.
-  if labelled_number(text) is some(at) {
-    return Price { amount: try Euros.read(text[at].plain), at }
+  if labelled_number(text) is some(start) {
+    end = amount_end(text, start)
+    return Price { amount: try amount_of(text[start..end]), start, end }
   }
 
   var candidates = List<(Evidence, Price)>(), follows_cue = false
   for at, word in text {
+    invariant every candidate in candidates {
+      (_, earlier) = candidate
+      earlier.end == earlier.start + 1 <= text.size
+        and amount_of(text[earlier.start..earlier.end]) == earlier.amount
+    }
+
     if word.gap_before is :long_dash | :comma | :bracket | :stop { follows_cue = false }
     if other_amount_cues.has(word.plain) { follows_cue = true }
 
-    amount = Euros.read(word.plain) else continue
+    amount = amount_of(text[at..at + 1]) else continue
+    price = Price { amount, start: at, end: at + 1 }
     has_currency = is_in_euros(text, at)
     if follows_precio(text, at) and (has_currency or next_in_clause(text, at) is none) {
-      candidates.push((:after_precio, Price { amount, at }))
+      candidates.push((:after_precio, price))
     } else if has_currency {
-      candidates.push((if follows_cue { :probably_other } else { :in_euros }, Price { amount, at }))
+      candidates.push((if follows_cue { :probably_other } else { :in_euros }, price))
     }
   }
 
   (_, price) = try candidates.min_by(((evidence, _)) => Int(evidence))
   price
+}
+
+pub fn amount_of(groups: [Word]) -> Euros? {
+  claim if groups.size == 1 { result == Euros.read(groups[0].plain) }
+
+  Euros.read(groups.map(group => group.plain).join(""))
 }
 
 pub fn describe(amount: Euros) -> Text { "{amount.text().trim_suffix(".00")} €" }
@@ -87,6 +136,29 @@ fn labelled_number(text: [Word]) -> Size? {
 
   none
 }
+
+// Spaces group thousands only if the currency comes next, and so not in "Precio: 250 700c".
+fn amount_end(text: [Word], start: Size) -> Size {
+  claim is_whole_amount(text, start, result)
+
+  leading = text[start].plain
+  if leading.size > 3 or not is_digits(leading.bytes) { return start + 1 }
+  for at in start + 1..text.size {
+    group = text[at].plain.bytes
+    if not text[at].follows_one_space or group.size < 3 or not is_digits(group[..3]) { break }
+
+    has_decimals = group.size > 3
+    if has_decimals and group[3] != '.' { break }
+    if next_in_clause(text, at) is some(next) and is_currency(next) { return at + 1 }
+    if has_decimals { break }
+  }
+
+  start + 1
+}
+
+fn is_digits(bytes: [u8]) -> Bool { bytes.all(byte => byte.is_digit()) }
+
+fn is_currency(word: Word) -> Bool { word.plain is "€" | "euro" | "euros" | "eur" }
 
 fn follows_precio(text: [Word], at: Size) -> Bool {
   runs_on(text[at]) and at > 0 and text[at - 1].plain == "precio"

@@ -79,7 +79,10 @@ fn ad_panel(edit app: App) {
 fn highlights(results: Results) -> List<tui.StyledRange> {
   draft = results.audience.ad
   var marked = results.lures.map(at => (at, tui.Style { ..rows.bad, underline: true }))
-  if draft.price is some(asked) { marked.push((asked.at, tui.Style { bold: true })) }
+  if draft.price is some(asked) {
+    for at in asked.start..asked.end { marked.push((at, tui.Style { bold: true })) }
+  }
+
   marked.map(((at, style)) => {
     tui.StyledRange { start: draft.words[at].start, end: draft.words[at].end, style }
   })

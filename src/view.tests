@@ -86,6 +86,13 @@ test "the lines of a list are denied only while its opener has its colon" {
   expect panel(edited, "Found") == ["9 pedales", "8 talla"]
 }
 
+test "the whole of a spaced price is in the title, and in bold" {
+  var screen = Screen.new("Precio: 31 250 € talla 54")
+  expect screen.press("").contains("Your ad, 31250 €")
+  bold = screen.render().runs()[1].filter(run => run.style.bold and not run.text.contains("│"))
+  expect bold.map(run => run.text) == ["31", "250"]
+}
+
 test "the searches that depend on a word follow the caret" {
   var screen = Screen.new("Bicicleta mtb")
   expect panel(screen.press(""), "At the caret: mtb") == [
