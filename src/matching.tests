@@ -333,3 +333,13 @@ test "a labelled price can have a space in its thousands" {
   expect verdict("bici >1000", text) == :found and verdict("bici <100", text) == :near
   expect verdict(`200 "1 200"`, text) == :found and verdict("1200", text) == :near
 }
+
+test "a buyer's “sin” covers only the first term that names something" {
+  text = "Bici sin golpes ni óxido. No es eléctrica"
+  expect verdict("bici sin golpes eléctrica", text) == :misled
+  expect verdict("bici sin golpes ni óxido", text) == :found
+
+  rigid = "Bici sin doble suspensión"
+  expect verdict(`sin "doble suspensión"`, rigid) == :found
+  expect verdict("sin doble suspensión", rigid) == :misled
+}
