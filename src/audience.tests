@@ -41,7 +41,8 @@ test "every kind of term can follow every other, when the ad denies all that the
     :phrase(both),
     :excludes(:one(key)),
     :limit(:below, :high),
-    :without(light),
+    :without(:one(light)),
+    :without(both),
     :without_phrase(both),
   ]
   buyer = Buyer { asks: [each(asks), each(asks), each(asks)], popularity: 1 }

@@ -149,13 +149,13 @@ pub table Sign | text: Str {
   at_least     | ">="
 }
 
-// `without` is written `sin luz`, and `without_phrase` is `"sin luz"`.
+// `without` is written `sin luz` or `sin "luz de freno"`, and `without_phrase` is `"sin luz"`.
 pub type Ask =
   | word(Spelled)
   | phrase(Item)
   | excludes(Item)
   | limit(Sign, Amount)
-  | without(Spelled)
+  | without(Item)
   | without_phrase(Item)
 
 fn quoted(tokens: [Token]) -> Text {
@@ -167,7 +167,7 @@ fn Ask.phrases(self) -> List<List<Token>> {
   match self {
     :word(word) => [[word.token(false)]]
     :phrase(item) => [item.tokens()]
-    :without(word) => [[grammar("sin")], [word.token(false)]]
+    :without(item) => [[grammar("sin")], item.tokens()]
     :without_phrase(item) => [[grammar("sin")] + item.tokens()]
     :excludes(_) | :limit(..) => []
   }
@@ -214,14 +214,13 @@ pub fn searches_of(buyers: [Buyer]) -> Text {
   buyers.map(buyer => "{buyer.popularity} {buyer.text()}\n").join("")
 }
 
-// Returns the things that she wants the bicycle to have. The bare words straight after a bare
-// "sin" she wants absent, even if she names them again.
+// Returns the things that she wants the bicycle to have. The one term straight after a "sin"
+// she wants absent, even if she names it again.
 fn Buyer.wishes(self) -> List<List<Token>> {
-  var wishes = List<List<Token>>(), unwanted = Set<List<Text>>(), follows_sin = false
+  var wishes = List<List<Token>>(), unwanted = Set<List<Text>>()
   for ask in @asks {
-    follows_sin = ask is :without(_) or (follows_sin and ask is :word(_) | :phrase(:one(_)))
     for phrase in ask.phrases() {
-      if follows_sin or ask is :without_phrase(_) { unwanted.add(names(phrase)) }
+      if ask is :without(_) | :without_phrase(_) { unwanted.add(names(phrase)) }
       if not unwanted.has(names(phrase)) { wishes.push(phrase) }
     }
   }

@@ -51,10 +51,64 @@ test "every space that ends a token is skipped" {
 test "a denial reaches into a phrase, and no further than a mark or another kind of term" {
   expect terms_of(`sin "doble suspensión" roja`) == "sin without:dobl+suspension roja"
   expect terms_of(`sin casco "de paseo"`) == "sin without:casco de+paseo"
-  expect terms_of("sin doble suspensión") == "sin without:dobl without:suspension"
-  expect terms_of("sin casco, luces ni cesta") == "sin without:casco without:luc ni without:cesta"
+  expect terms_of("sin doble suspensión") == "sin without:dobl suspension"
+  expect terms_of("sin casco, luces ni cesta") == "sin without:casco luc ni without:cesta"
   mark = each(",", ".", ";", " -", " /", " ✅", " <9", " -niño", ` -"de paseo"`)
   expect terms_of("sin casco{mark} roja").ends_with(" roja")
+}
+
+// These all point forwards. Without its full stop, "no se incluyen" could point back.
+table Denial | text: Str {
+  without    | "sin"
+  nor        | "ni"
+  has_no     | "que no lleva"
+  not_any    | "sin ningún"
+  list       | "no incluye"
+  reflexive  | ". No se incluyen:"
+  titled     | ". No incluidos:"
+}
+
+// Each @ stands for a thing, and each of these is one term.
+table Named   | text: Str {
+  word        | "@"
+  article     | "la @"
+  hyphened    | "@-@"
+  phrase      | `"@ de @"`
+  listed      | "@,"
+  closing     | "y @"
+  alternative | "o @"
+}
+
+test "of the things after each denial, no more than the first is wanted absent" (
+  denials: List<(Denial, List<Named>)>,
+) {
+  var text = "bici", count = 0, firsts = Set<Text>()
+  for (denial, things) in denials {
+    text.add(" {denial.text}")
+    for at, thing in things {
+      count += 1
+      text.add(" {thing.text.replace("@", "{count}")}")
+      if at == 0 { firsts.add("{count}") }
+    }
+  }
+
+  for clause in parse(text, 1).clauses {
+    if clause.term is :wants_without(phrase) { expect firsts.has(phrase[0]) }
+  }
+}
+
+test "a denial passes over grammar and limits, and stops at any term that names something" {
+  expect terms_of("sin el casco rojo") == "sin el without:casco rojo"
+  expect terms_of("sin - <9 -de casco rojo") == "sin <9.00 not:de without:casco rojo"
+  expect terms_of("sin porta-bultos rojo") == "sin without:porta+bulto rojo"
+  expect terms_of(`"bici sin" casco rojo`) == "bici+sin without:casco rojo"
+  expect terms_of("sin-casco rojo") == "without:sin+casco rojo"
+  expect terms_of("sin -casco rojo") == "sin not:casco rojo"
+}
+
+test "a denial that points backwards covers all that an ad's would" {
+  expect terms_of("casco rojo -niño no incluido")
+    == "without:casco without:rojo not:niño no incluido"
 }
 
 table Mark   | plain: Str | typeset: Str {
