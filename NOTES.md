@@ -58,7 +58,7 @@ None.
   nothing, so "No incluye casco/ candado" denies both, and so does "Sin golpes -frenos nuevos".
 - A denial ends straight after "uso", "usar" or "estrenar", which is itself absent. Only the next item
   of a list is still denied, so all is absent in "Sin uso, golpes ni óxido" and "No incluye manual de
-  uso y casco". A search is read the same way, so `sin uso orbea` wants an Orbea.
+  uso y casco".
 - After "no incluye", "no incluyen" or "no incluyo", with or without a colon, a list can be closed by
   "y", "e" or "o" too, even after a comma. Each item is denied up to its "con", "para", "por" or
   "en". The list ends before an item that begins with one of those or with a common verb, at another
@@ -78,8 +78,9 @@ None.
 - A word that's denied in one place and affirmed in another is present.
 - An exclusion is literal, so "no es eléctrica" keeps away `-eléctrica`.
 - A buyer who asks for an absence, as in `bici sin cambios`, is never counted as misled by that
-  word, even if the ad has "sin" and "cambios" in different places. Her denial ends where an ad's
-  would, and also at a quote, an exclusion or a limit once it has named something.
+  word, even if the ad has "sin" and "cambios" in different places. Of the terms after it, her
+  denial covers only the first that names something, and only if an ad's would reach that far. A
+  quoted phrase is one term, and "ni" begins a new denial. So `sin casco, luces ni cesta` wants lights.
 - A term that a search repeats is one term. Lines with the same search, apart from spaces, are one
   search, and their popularities add up. Different spellings are different searches.
 - A bad line in the searches stops the program at the start, with its number.

@@ -36,6 +36,8 @@ table is_idiom(negation: Str, next: Str) -> Bool {
 // What comes straight after these is the thing that's unused: "sin estrenar Orbea".
 fn is_about_use(word: Word) -> Bool { word.plain is "uso" | "usar" | "estrenar" }
 
+pub fn is_negation(word: Word) -> Bool { role_of(word.plain) is :negation }
+
 pub fn names_something(word: Word) -> Bool { role_of(word.plain) is :content }
 
 spec fn ends_sentence(gap: Gap) -> Bool { gap is :bracket | :stop }
@@ -82,7 +84,7 @@ pub fn find_absent(text: [Word]) -> List<Bool> {
       }
     }
 
-    if not begins_line[at] and role_of(word.plain) is not :negation { continue }
+    if not begins_line[at] and not is_negation(word) { continue }
     denied = if begins_line[at] { denied_in_line(text, at) } else { denied_by(text, at) }
     for position in denied { is_absent[position] = true }
   }
@@ -136,7 +138,7 @@ fn begins_idiom(text: [Word], at: Size) -> Bool {
 }
 
 // Returns the positions of the words that one negation denies.
-fn denied_by(text: [Word], negation: Size) -> List<Size> {
+pub fn denied_by(text: [Word], negation: Size) -> List<Size> {
   claim every at in result { is_thing_near(text, at, negation) }
   claim every at in 0..text.size {
     if is_listed_after(text, negation, at) { result.has(at) }

@@ -66,16 +66,14 @@ pub fn parse(text: Str, popularity: Popularity) -> Search {
   }
 
   pieces = split_pieces(with_plain_marks(text))
-  is_absent = denial.find_absent(words.split(pieces.map(as_said).join(" ")))
+  unwanted = find_unwanted(pieces)
 
-  var clauses = List<Clause>(), words_done = 0
-  for piece in pieces {
+  var clauses = List<Clause>()
+  for at, piece in pieces {
     match piece {
       :wanted(spelling) | :quoted(spelling) => {
         phrase = phrase_of(spelling) else continue
-        is_denied = is_absent[words_done..words_done + phrase.size].has(true)
-        words_done += phrase.size
-        term: Term = if is_denied { :wants_without(phrase) } else { :wants(phrase) }
+        term: Term = if unwanted.has(at) { :wants_without(phrase) } else { :wants(phrase) }
         add_if_new(edit clauses, term, spelling)
       }
       :excluded(spelling) => {
@@ -99,16 +97,45 @@ fn add_if_new(edit clauses: List<Clause>, take term: Term, spelling: Str) {
   claim any clause in clauses { is_repeat(clause.term, old term) }
 
   if not clauses.any(clause => asks_the_same(clause.term, term)) {
-    names_something = words.split(spelling).any(denial.names_something)
-    clauses.push(Clause { term, spelling, names_something })
+    clauses.push(Clause { term, spelling, names_something: names_something(spelling) })
   }
 }
+
+fn names_something(spelling: Str) -> Bool { words.split(spelling).any(denial.names_something) }
 
 fn asks_the_same(first: Term, second: Term) -> Bool {
   match (first, second) {
     (:wants(a) | :wants_without(a), :wants(b) | :wants_without(b)) => a == b
     else => first == second
   }
+}
+
+// Returns the positions of the pieces that the buyer wants absent. A search can't show how far its
+// "sin" reaches, so of the terms after it, a denial covers only the first that names something.
+fn find_unwanted(pieces: [Piece]) -> Set<Size> {
+  var unwanted = Set<Size>()
+  said = words.split(pieces.map(as_said).join(" "))
+  if not said.any(denial.is_negation) { return unwanted }
+
+  // This has the position of each word's piece.
+  var piece_of = List<Size>()
+  for at, piece in pieces { piece_of.grow_by(words.split(as_said(piece)).size, at) }
+
+  for negation, word in said {
+    if not denial.is_negation(word) { continue }
+    for at in denial.denied_by(said, negation) {
+      is_too_far = at > negation
+        and (said[negation..at].any(denial.names_something)
+          or pieces[piece_of[negation]..piece_of[at]].any(excludes_something))
+      if not is_too_far { unwanted.add(piece_of[at]) }
+    }
+  }
+
+  unwanted
+}
+
+fn excludes_something(piece: Piece) -> Bool {
+  piece is :excluded(spelling) and names_something(spelling)
 }
 
 // The wanted words are read as one sentence. A slash stands for each quote and each other term, so
