@@ -242,10 +242,8 @@ fn opens_list(text: [Word], negation: Size, first: Size) -> Bool {
   if is_opener(text[negation..]) { return true }
 
   // This is no list: "El casco no se incluye en la venta y las luces son nuevas".
-  if is_no_se_incluye(text[negation..]) {
-    return text[negation + 3..first].all(is_article) and text[negation + 3..=first].all(word => {
-      word.gap_before is :space | :colon and not word.follows_divider
-    })
+  if is_no_se_incluye(text[negation..]) and leads_straight_on(text[negation + 3..=first]) {
+    return true
   }
 
   // The second negation in "no incluye ningún casco" takes the list over from the first.
@@ -254,10 +252,16 @@ fn opens_list(text: [Word], negation: Size, first: Size) -> Bool {
     and is_opener(text[negation - 2..])
 }
 
+// Nothing but a colon or an article comes before the last of these words.
+fn leads_straight_on(lead: [Word]) -> Bool {
+  lead[..lead.size - 1].all(is_article)
+    and lead.all(word => word.gap_before is :space | :colon and not word.follows_divider)
+}
+
 // These two open a list whatever grammar comes before its first thing.
 fn is_opener(rest: [Word]) -> Bool {
   is_no_incluye(rest)
-    or (is_no_incluidos(rest) and rest.get(2) is some(next) and next.gap_before is :colon)
+    or (is_no_incluidos(rest) and rest.get(2) is some(next) and next.follows_colon)
 }
 
 fn is_no_incluye(rest: [Word]) -> Bool {

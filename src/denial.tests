@@ -82,6 +82,7 @@ test "“no se incluye” opens a list only with a colon or an article before th
 
   other = each("en el precio", "con el", "de", "su", "ningún", "-", "❌")
   expect absent_in("{opener} {other} casco, cesta y luces") == "casco"
+  expect absent_in("No incluye: {opener} en el precio casco y luces") == "casco luces"
 }
 
 test "“No incluidos” opens a list only with its colon, at the start of a line or a sentence" {
@@ -123,6 +124,7 @@ table Opening | text: Str                               | lacks: Str {
   masculine   | "No incluido: "                         | ""
   feminine    | "NO INCLUIDA:"                          | ""
   several     | "\nno incluidos : "                     | ""
+  dashed      | "No incluidos: — "                      | ""
   crossed     | "No incluidas: ❌ "                     | ""
   none_of     | "No incluido: ningún "                  | ""
 }

@@ -51,7 +51,7 @@ spec fn is_in_list(text: [Word], first: Int, at: Int) -> Bool {
 spec fn is_opening(text: [Word], start: Int, first: Int) -> Bool {
   leads_to(text, start, first)
     and (says_no_incluye(text, start)
-      or (says_no_incluidos(text, start) and text[start + 2].gap_before is :colon)
+      or (says_no_incluidos(text, start) and text[start + 2].follows_colon)
       or (says_no_se_incluye(text, start) and every at in start + 3..first {
         text[at].plain is "el" | "la" | "los" | "las" | "un" | "una" | "unos" | "unas"
       }))

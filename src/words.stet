@@ -22,6 +22,8 @@ pub data Word {
   is_set_apart: Bool,
   // The word follows an emoji, or a dash, a slash or an asterisk that has spaces on both sides.
   follows_divider: Bool,
+  // There's a colon before the word, even if stronger punctuation is there too.
+  follows_colon: Bool,
   // Just one space, which may be a no-break one, is between this word and the one before it.
   follows_one_space: Bool,
   layout: Layout,
@@ -71,6 +73,7 @@ pub fn split(text: Str) -> List<Word> {
       gap_before: gap,
       is_set_apart: gap is not :space or follows_divider or has_punctuation(between),
       follows_divider,
+      follows_colon: between.has(':'),
       follows_one_space: between is " " | "\u{a0}" | "\u{202f}",
       layout: layout_of(between),
     })
