@@ -1,7 +1,18 @@
 # Notes
 
 ## Open questions
-None.
+The first two can break rule 4, 7 or 8 with no warning. They're as the ticket words them, and
+README.md tells the seller what to write.
+- **Does a heading open a list in lines?** It doesn't, since the line has to end with the opener and
+  its colon. So the helmet is a real find in "- casco" under "No incluye accesorios:" or "No incluye
+  en el precio:", though not if it's all on one line.
+- **Should a € in front group thousands too?** It doesn't, so "Precio: € 1 200" is 1 €, as is "Precio:
+  1 200".
+- **Do the lines under "no se incluye:" take the place of what's before it?** They don't, since the
+  helmet in "El casco no se incluye:" has to stay absent. So "Bici Orbea - No se incluyen:" over a
+  list denies the bicycle too, needlessly.
+- **Is an exclusion the term that a buyer's "sin" covers?** It's taken to be, if it names something,
+  so `sin -golpes eléctrica` wants an electric bicycle. A limit names nothing.
 
 ## Rules that must always hold
 1. Each search that finds my ad counts once, however often I or the buyer repeat its words.
@@ -81,6 +92,7 @@ None.
   word, even if the ad has "sin" and "cambios" in different places. Of the terms after it, her
   denial covers only the first that names something, and only if an ad's would reach that far. A
   quoted phrase is one term, and "ni" begins a new denial. So `sin casco, luces ni cesta` wants lights.
+  Backwards it covers all that an ad's would, as in `casco rojo no incluido`.
 - A term that a search repeats is one term. Lines with the same search, apart from spaces, are one
   search, and their popularities add up. Different spellings are different searches.
 - A bad line in the searches stops the program at the start, with its number.

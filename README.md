@@ -31,21 +31,32 @@ Each line of this UTF-8 file has a popularity, which is a whole number, and then
 
 A search matches if the ad has all of its words and "phrases", none of its -exclusions, and a price
 within its limits (`<`, `<=`, `>` or `>=`, in euros). Case, accents and simple plurals are ignored.
-A buyer's "sin" covers the bare words that follow it, so write `sin golpes, eléctrica` for a bicycle
-that is electric. NOTES.md has the finer rules.
+A buyer's "sin" covers only the first term after it that names something, so `sin golpes eléctrica`
+wants a bicycle that is electric. For more, write `sin golpes ni óxido` or `sin "doble suspensión"`.
+NOTES.md has the finer rules.
 
 ## Writing an ad that's read rightly
 The ad is read by simple rules, which some Spanish defeats.
 
 **Your price.** Give it a line of its own that begins with "Precio" and then the number, in figures:
-"Precio: 250 €". You can put any words after it. Write 1200 or 1.200, and not 1 200 or 2 mil.
+"Precio: 250 €". You can put any words after it. Write 1200, 1.200 or 1 200 €. A space in the number
+needs both the label and the € or "euros" after it, so "Precio: 1 200" is read as 1 €, and "La vendo
+por 1 200 €" as 200 €. "Precio: 2 mil" is read as 2 €.
+
 Don't use "precio" for another amount, since the first one counts. Without that line the program
 guesses, and in "Nueva vale 600 €, la dejo en 250 €" it takes 600 €. The title over your ad shows
 what it read.
 
-**What isn't included.** Begin with "No incluye", keep the list on one line, put commas between the
-things and "y", "o" or "ni" before the last one, and end with a full stop: "No incluye casco, luces
-ni candado." Other ways can leave a thing looking as if you had it:
+**What isn't included.** Begin a sentence with "No incluye", "No se incluye" or "No incluidos:", put
+commas between the things and "y", "o" or "ni" before the last one, and end with a full stop: "No
+incluye casco, luces ni candado." Or end the line with those words and a colon, and begin each line
+under it with "-", "*" or "•":
+
+    No incluye:
+    - casco
+    - luces y candado
+
+Other ways can leave a thing looking as if you had it:
 
 | If you write | It misses |
 |-|-|
@@ -53,13 +64,19 @@ ni candado." Other ways can leave a thing looking as if you had it:
 | Silla para niño no incluida | the seat, since "para" ends a denial |
 | Casco, no incluido | the helmet, as do "Casco: no tiene" and "El casco no entra en el precio" |
 | No incluye casco, luces | the lights, since nothing closes the list |
-| Sin casco y luces | the lights, since only "No incluye", "No incluyen" or "No incluyo" takes such a list, and not even "No se incluye" |
-| No incluye casco - luces | the lights, since a spaced dash or slash, an emoji or a new line ends a list |
+| Sin casco y luces | the lights, since "sin" opens no such list |
+| No se incluyen en el precio casco y luces | the lights, since only a colon or an article may follow "No se incluyen" |
+| Bici, no incluidos: casco y luces | the lights, since "no incluidos:" doesn't begin its sentence |
+| No incluye casco - luces | the lights, since a spaced dash or slash, an emoji or a new line without its mark ends a list |
 | No incluye casco (roto), luces y candado | the lights and the lock, since a bracket ends a list too |
 | No incluye casco, pedales no originales y luces | the pedals and the lights, since a second "no" ends it |
+| No incluye accesorios: ⏎ - casco | the helmet, since a heading is between the opener and its colon |
+| No incluye: ⏎ 1. casco | the helmet, since a number, an emoji or a long dash isn't one of the three marks |
+| No incluye: ⏎ - casco ⏎ ⏎ - luces | the lights, since a blank line ends the list |
+| No incluye: ⏎ - casco, luces | the lights, since each line is a list that has to be closed |
 
 Say what you do have in a new sentence. In "No incluye casco, frenos nuevos y talla M", the brakes
-and the size are taken to be absent too.
+and the size are taken to be absent too. After a list in lines, leave a blank line before any more.
 
 ## What's proved
 The proofs start from the words of the ad and the terms of each search, and cover the calls that
@@ -82,17 +99,22 @@ wants absent, as in `sin cambios`. Such a word never makes an accident.
   has exactly the searches that ask for the word and match both with it and without it.
 
 **The price.** The first number that's straight after a "Precio" label is the price, or there's none
-if it's no valid amount. A buyer whose limit it breaks is never said to find the ad. Whether
-punctuation makes "precio" a label, reading 1.200,50 as a number, and the guess for an ad with no
-label are only tested.
+if it's no valid amount. It takes in its spaced groups exactly when the currency follows them, as in
+"1 200 €". A buyer whose limit it breaks is never said to find the ad. Whether punctuation makes
+"precio" a label, what counts as one space, reading 1.200,50 or the groups as a number, and the guess
+for an ad with no label are only tested.
 
-**What isn't included.** In a list after "No incluye" that's written as above, with or without a
-heading such as "accesorios:", every thing is denied, up to a word such as "para". That holds as far
-as an item that begins with a verb or a word such as "con", or has a "pero" or another denial. A
-search that wants something that the ad has only in such lists is never a real find. Nothing is
-denied unless its sentence has a negation. These take the program's tables of verbs, negations and
-other small words as given. A list that opens with "ningún", "en el precio", a dash or an emoji is
-only tested, and so are all other denials, such as "Casco no incluido", and just where each one ends.
+**What isn't included.** In a list that's written as above, after any of its openers or on a marked
+line under one, every thing is denied, up to a word such as "para". That holds past a heading such as
+"accesorios:" on the same line, and as far as an item that begins with a verb or a word such as "con",
+or has a "pero" or another denial. A search that wants something that the ad has only in such lists is
+never a real find. Nothing is denied unless its sentence has a negation or begins such a line. A
+bracket ends a sentence, and a denial crosses one only backwards, where it's straight before its "no".
+
+These take as given the program's tables of verbs, negations and other small words. Recognizing the
+marks, the blank lines and the colon that ends a line is only tested. So is a list that opens with
+"ningún", "en el precio", a dash or an emoji, and so are all other denials, such as "Casco no
+incluido", and just where each one ends.
 
 **Saving and quitting.** A save writes exactly the editor's text, and nothing else writes a file. The
 ad counts as saved only while it's the text that was opened or last written. The editor chooses to
@@ -110,6 +132,9 @@ thumb that Spanish can defeat.
 - An addition's dialog is compared with what accepting it does, on random ads.
 - Labels, ways to write an amount, lists and the marks that end a denial are drawn at random. So are
   the titles' counts and totals and a suggestion's row, which have to be whole at 80 columns.
+- Lists in lines are drawn at random, and each line is compared with the same words after "No incluye".
+- Searches with several denials are drawn at random, and only the first thing after each may be
+  wanted absent.
 - Each way to say "no incluido" is tried after each mark, and with a set of words that may follow it.
 - The rewordings, the tables of small words and the errors in loading have fixed examples.
 

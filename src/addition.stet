@@ -40,7 +40,8 @@ pub fn Suggestion.spelling(self, live: Audience) -> Text {
   lacked.spelling
 }
 
-// Returns what goes at the end of `text`. It has a line of its own, so no denial reaches it.
+// Returns what goes at the end of `text`. It has a line of its own, so no denial reaches it unless
+// the buyer spelled it with a bullet.
 pub fn ending(text: Str, spelling: Str) -> Text {
   // Nothing is added but the spelling, and it begins a line.
   claim result == spelling or result == "\n" + spelling

@@ -60,6 +60,14 @@ test "lists are read as the README says" {
   expect absent_in("No incluye casco, frenos nuevos y talla M") == "casco frenos nuevos talla m"
 }
 
+test "lists in lines are read as the README says" {
+  expect absent_in("No incluye:\n- casco\n- luces y candado") == "casco luces candado"
+  expect absent_in("No incluye accesorios:\n- casco") == "accesorios"
+  expect absent_in("No incluye:\n{each("1.", "❌", "–", "—")} casco") == ""
+  expect absent_in("No incluye:\n- casco{each("\n\n- ", ", ")}luces") == "casco"
+  expect absent_in("El casco no se incluye:\n- está roto") == "casco roto"
+}
+
 test "only a closed list after “no incluye” is denied as a whole" {
   expect absent_in("No incluye casco, luces") == "casco"
   expect absent_in("No incluye casco, con luces y candado") == "casco"

@@ -31,6 +31,9 @@ test price_in {
   "Precio a convenir. Casco por 20 €"          => "20 €"
   "Precio: 99999999999999999999. Casco 20 €"   => "none"
   "Casco por 20 €. Bici a buen precio 250"     => "250 €"
+  "Precio: € 1 200"                            => "1 €"
+  "La vendo por 1 200 €"                       => "200 €"
+  "Precio: 2 mil"                              => "2 €"
   "Gran calidad/precio 21 velocidades"         => "none"
 }
 
