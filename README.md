@@ -76,7 +76,8 @@ Other ways can leave a thing looking as if you had it:
 | No incluye: ⏎ - casco, luces | the lights, since each line is a list that has to be closed |
 
 Say what you do have in a new sentence. In "No incluye casco, frenos nuevos y talla M", the brakes
-and the size are taken to be absent too. After a list in lines, leave a blank line before any more.
+and the size are taken to be absent too. So is any marked line that comes straight under a list, so
+leave a blank line before it.
 
 ## What's proved
 The proofs start from the words of the ad and the terms of each search, and cover the calls that
