@@ -1,18 +1,12 @@
 # Notes
 
 ## Open questions
-The first two can break rule 4, 7 or 8 with no warning. They're as the ticket words them, and
-README.md tells the seller what to write.
-- **Does a heading open a list in lines?** It doesn't, since the line has to end with the opener and
-  its colon. So the helmet is a real find in "- casco" under "No incluye accesorios:" or "No incluye
-  en el precio:", though not if it's all on one line.
-- **Should a € in front group thousands too?** It doesn't, so "Precio: € 1 200" is 1 €, as is "Precio:
-  1 200".
-- **Do the lines under "no se incluye:" take the place of what's before it?** They don't, since the
-  helmet in "El casco no se incluye:" has to stay absent. So "Bici Orbea - No se incluyen:" over a
-  list denies the bicycle too, needlessly.
-- **Is an exclusion the term that a buyer's "sin" covers?** It's taken to be, if it names something,
-  so `sin -golpes eléctrica` wants an electric bicycle. A limit names nothing.
+- **Is there an offer whenever the ticket's three conditions hold?** Not in two cases, where its recipe
+  would mislead a buyer. "Casco, no incluido, sin golpes" would become "Casco, en buen estado", which
+  breaks rule 10. "La bici no incluye:" over "- casco" would keep its opener, and deny the wording.
+- **Should rule 10 cover a lack that's misread as present?** It can't in general. "Frenos, luces y
+  candado no incluidos" is read like "Orbea, casco no incluido", so its offer is "Frenos, se vende solo
+  lo descrito". README.md warns the seller.
 
 ## Rules that must always hold
 1. Each search that finds my ad counts once, however often I or the buyer repeat its words.
@@ -24,6 +18,9 @@ README.md tells the seller what to write.
 7. A buyer whose limit my labelled price breaks is never said to find me.
 8. A search that matches only something in my list of what isn't included is never a real find,
    whether the list has one line or several.
+9. A rewording's preview shows, once each, exactly the searches that would enter or leave Found or By
+   accident, and accepting it gives the very ad that was previewed.
+10. An offer never drops a thing that I say is there, or a lack that it has no wording for.
 
 ## Other rules
 - The screen is in English, and prices are in euros.
@@ -45,7 +42,7 @@ README.md tells the seller what to write.
 - After a label, one to three digits and then groups of exactly three, each after one space, are one
   amount if "€", "euro", "euros" or "eur" comes next in the clause. It may have decimals, and the
   spaces may be no-break ones. Each group is still a word, so `200` finds "Precio: 1 200 €" and `1200`
-  doesn't.
+  doesn't. A € in front groups nothing, so "Precio: € 1 200" is 1 €, as is "Precio: 1 200".
 - With no label, the price is the first amount after "precio" that's in euros or has no word after
   it, or else the first in euros. Amounts after "costó", "original", "envío" and the like come last.
   An ad with no price meets no price limit.
@@ -83,6 +80,10 @@ README.md tells the seller what to write.
   "*" or "•", after any spaces, is read with "No incluye" in place of that mark. Blank lines before the
   first are passed over. After that, any line without a mark ends the list, even a blank one. A line
   with a mark and no words doesn't.
+- A heading opens no list in lines, so the helmet is present in "- casco" under "No incluye
+  accesorios:" or "No incluye en el precio:", though not if it's all on one line.
+- The lines under "no se incluye:" add to what's before it, since the helmet in "El casco no se
+  incluye:" has to stay absent. So "Bici Orbea - No se incluyen:" over a list denies the bicycle too.
 - A list stops at a bracket, and at a comma that nothing closes. So the lights are present in "No
   incluye casco (roto), luces y candado" and "No incluye casco, luces". A "y" closes a list even if
   what follows is no part of it, so the lock is absent in "No incluye casco, candado y tiene luces".
@@ -92,18 +93,39 @@ README.md tells the seller what to write.
   word, even if the ad has "sin" and "cambios" in different places. Of the terms after it, her
   denial covers only the first that names something, and only if an ad's would reach that far. A
   quoted phrase is one term, and "ni" begins a new denial. So `sin casco, luces ni cesta` wants lights.
-  Backwards it covers all that an ad's would, as in `casco rojo no incluido`.
+  Backwards it covers all that an ad's would, as in `casco rojo no incluido`. An exclusion that names
+  something can be that first term, so `sin -golpes eléctrica` wants an electric bicycle. A limit
+  names nothing.
 - A term that a search repeats is one term. Lines with the same search, apart from spaces, are one
   search, and their popularities add up. Different spellings are different searches.
 - A bad line in the searches stops the program at the start, with its number.
 - A search doesn't depend on a word that the ad says twice, since deleting one loses nothing. Such
   searches are listed apart from those that would be lost.
 - Nor does a search depend on a word that only decides whether its match is real. So on the last word
-  of "Sin casco. Regalo casco", `casco` is "Said elsewhere too". A preview likewise leaves out an
-  accident that would become a real find.
-- The seller rewords a false attraction herself. The program takes her to the word and offers a
-  wording, but never removes a sentence, since a buyer may have to be told "no tiene frenos". She can
-  save while false attractions remain, and is told how many.
+  of "Sin casco. Regalo casco", `casco` is "Said elsewhere too". An addition's preview likewise
+  leaves out an accident that would become a real find.
+- A passage changes only when she accepts a rewording, since a buyer may have to be told "no tiene
+  frenos". She can save while false attractions remain, and is told how many.
+- A passage is a word's sentence, without the spaces around it. A sentence ends at a line break, or at
+  ".", ";", "!", "?" or "…" outside a number. It takes all such marks in a row, and any closing brackets
+  and quotes straight after them. A list in lines is one passage, from its opener's sentence to the end
+  of its last line that has a word.
+- Commas, line breaks, emoji, and spaced dashes or slashes cut a passage into clauses. An asterisk, a
+  "|" or a long dash without spaces doesn't. There's an offer only if the passage has absent words, each
+  has a wording, and none shares a clause with a thing that's present. Here each word counts as it's
+  said in that place, whatever the rest of the ad says.
+- An offer replaces each run of clauses that has an absent word and names nothing present, from its
+  first word to its last, by its wordings, each once, in order, joined by ", ". They're in lower case,
+  but begin with a capital if the run did.
+- If a run has one of a pair of round, square or curly brackets, both go if the other is next to the
+  run. Otherwise both stay, so "Casco (no incluido, talla M)" gives "(Se vende solo lo descrito, talla
+  M)". Quotes aren't brackets.
+- There's no offer that would itself deny something. Nor is there one that would drop a clause whose
+  negation denies no word, if that clause says "no va" or comes straight after a thing that's present.
+- Accepting a rewording is one step for undo, and leaves the caret after it. An emptied field also
+  takes the spaces after the passage, but no line break. A field of spaces isn't empty.
+- The field is never saved, or printed at a signal, and Ctrl-S does nothing while it's open. Quitting
+  asks first if its text isn't what it started with. Esc drops it without asking.
 - What she has reworded away isn't remembered. So once "no es eléctrica" is gone, "eléctrica" can be
   suggested like any other word.
 - Suggestions are the words and phrases that near misses lack, in order of those searches'
