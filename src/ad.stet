@@ -86,6 +86,11 @@ pub fn Ad.absent_words_in(self, phrase: Phrase) -> List<Size> {
   positions
 }
 
+// Returns all that's between this word and the one before it, or the start of the text.
+pub fn Ad.text_before(self, at: Size) -> Str {
+  @text[(@words[..at].last()?.end else 0)..@words[at].start]
+}
+
 fn Ad.has_phrase_at(self, phrase: Phrase, at: Size) -> Bool {
   claim result == @says_at(phrase, at)
 

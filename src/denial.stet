@@ -73,7 +73,7 @@ pub fn find_absent(text: [Word]) -> List<Bool> {
     }
   }
 
-  begins_line = find_listed_lines(text)
+  is_in_lines = find_lists_in_lines(text)
   var is_absent = List.filled(text.size, false)
   for at, word in text {
     invariant every start in 0..at {
@@ -84,31 +84,31 @@ pub fn find_absent(text: [Word]) -> List<Bool> {
       }
     }
 
-    if not begins_line[at] and not is_negation(word) { continue }
-    denied = if begins_line[at] { denied_in_line(text, at) } else { denied_by(text, at) }
+    begins_line =
+      is_in_lines[at] and word.layout.gap_after_bullet is some(:space | :colon | :long_dash)
+    if not begins_line and not is_negation(word) { continue }
+    denied = if begins_line { denied_in_line(text, at) } else { denied_by(text, at) }
     for position in denied { is_absent[position] = true }
   }
 
   is_absent
 }
 
-// Returns, for each word, whether it begins one of the lines under an opener such as "No incluye:".
-fn find_listed_lines(text: [Word]) -> List<Bool> {
+// Returns, for each word, whether it's on one of the lines under an opener such as "No incluye:".
+pub fn find_lists_in_lines(text: [Word]) -> List<Bool> {
   claim result.size == text.size
-  claim every at in 0..text.size { result[at] == begins_listed_line(text, at) }
+  claim every at in 0..text.size { result[at] == is_under_opener(text, at) }
 
-  var begins_line = List<Bool>(), is_listing = false
+  var is_in_lines = List<Bool>(), is_listing = false
   for at, word in text {
     invariant is_listing == is_under_opener(text, at - 1)
 
     if word.layout.ends_bullets { is_listing = false }
     if word.layout.starts_bullets and ends_with_opener(text[..at]) { is_listing = true }
-    begins_line.push(
-      is_listing and word.layout.gap_after_bullet is some(:space | :colon | :long_dash)
-    )
+    is_in_lines.push(is_listing)
   }
 
-  begins_line
+  is_in_lines
 }
 
 fn ends_with_opener(before: [Word]) -> Bool {
