@@ -1,0 +1,71 @@
+// What a rewording would do to Found and By accident. Unlike an Effect, it tells a real find from
+// an accident in the ad that she has, too.
+import ./ad { Ad }
+import ./audience { Audience }
+import ./catalog { Group }
+import ./matching { judge }
+
+pub type Outcome {
+  // The ad as it would be.
+  pub readonly draft: Ad,
+  pub readonly lost: Group,
+  pub readonly attracted: Group,
+  pub readonly promised: Group,
+  pub readonly rid_of: Group,
+  pub readonly gained: Group,
+  // How many searches would then find the ad by accident, including those that do now.
+  pub readonly accidents: Int,
+}
+
+// Nothing is left out of an outcome, nothing is made up, and nothing is counted twice.
+pub spec fn Outcome.is_exact(self, live: Audience) -> Bool {
+  live.catalog.counts_once(@lost)
+    and live.catalog.counts_once(@attracted)
+    and live.catalog.counts_once(@promised)
+    and live.catalog.counts_once(@rid_of)
+    and live.catalog.counts_once(@gained)
+    and @accidents == live.catalog.searches.count(wanted => judge(wanted, @draft) is :misled)
+    and every id, wanted in live.catalog.searches {
+      now = judge(wanted, live.ad)
+      then = judge(wanted, @draft)
+      @lost.ids.has(id) == (now is :found and not then.is_match)
+        and @attracted.ids.has(id) == (now is not :misled and then is :misled)
+        and @promised.ids.has(id) == (now is :misled and then is :found)
+        and @rid_of.ids.has(id) == (now is :misled and not then.is_match)
+        and @gained.ids.has(id) == (not now.is_match and then is :found)
+    }
+}
+
+pub fn of_text(live: Audience, text: Str) -> Outcome {
+  claim result.draft.text == text and result.is_exact(live)
+
+  tried = live.for_draft(Ad.read(text))
+  (now, then) = (live.verdicts[..], tried.verdicts[..])
+  Outcome {
+    draft: tried.ad,
+    lost: live.catalog.group(id => now[id] is :found and not then[id].is_match),
+    attracted: live.catalog.group(id => now[id] is not :misled and then[id] is :misled),
+    promised: live.catalog.group(id => now[id] is :misled and then[id] is :found),
+    rid_of: live.catalog.group(id => now[id] is :misled and not then[id].is_match),
+    gained: live.catalog.group(id => not now[id].is_match and then[id] is :found),
+    accidents: then.count(verdict => verdict is :misled),
+  }
+}
+
+// A search is shown once if it would enter or leave Found or By accident, and otherwise not at all.
+pub proof fn every_change_is_shown_once(shown: Outcome, live: Audience, id: Size) {
+  require shown.is_exact(live) and id < live.catalog.searches.size
+  claim {
+    now = judge(live.catalog.searches[id], live.ad)
+    then = judge(live.catalog.searches[id], shown.draft)
+    moves = (now is :found) != (then is :found) or (now is :misled) != (then is :misled)
+    times_in(shown.lost, id)
+        + times_in(shown.attracted, id)
+        + times_in(shown.promised, id)
+        + times_in(shown.rid_of, id)
+        + times_in(shown.gained, id)
+      == if moves { 1 } else { 0 }
+  }
+}
+
+spec fn times_in(group: Group, id: Int) -> Int { group.ids.count(listed => listed == id) }
