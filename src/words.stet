@@ -64,7 +64,7 @@ pub fn split(text: Str) -> List<Word> {
 
     plain = if char.is_digit() { plain_number(text[at..end]) } else { plain_letters(text[at..end]) }
     between = text[(words.last()?.end else 0)..at]
-    follows_divider = has_divider(between)
+    follows_divider = has_divider(between, mark => mark == '*' or is_dash_or_slash(mark))
     words.push(Word {
       plain: if begins_compound(text[at..]) { "{plain}-" } else { plain },
       key: key_of(plain),
@@ -144,19 +144,24 @@ fn has_punctuation(between: Str) -> Bool {
   between != "-" and between != "/" and between.chars.any(unicode.is_punctuation_or_symbol)
 }
 
-fn has_divider(between: Str) -> Bool {
+// This is where an offer cuts a passage. Unlike a denial, a clause goes on past an asterisk.
+pub fn cuts_clause(between: Str) -> Bool {
+  between.has(',')
+    or between.find_in(line_breaks) is not none
+    or has_divider(between, is_dash_or_slash)
+}
+
+fn has_divider(between: Str, is_mark: fn(Char) -> Bool) -> Bool {
   if between.chars.any(is_emoji) { return true }
   if between.size < " - ".size { return false }
 
   parts = unicode.split_where(between, c => c.is_space())
   parts.size > 2
-    and parts[1..parts.size - 1].any(
-      marks => not marks.is_empty() and marks.chars.all(is_dividing_mark)
-    )
+    and parts[1..parts.size - 1].any(marks => not marks.is_empty() and marks.chars.all(is_mark))
 }
 
-fn is_dividing_mark(char: Char) -> Bool {
-  char is '/' | '*' | '−' or unicode.category(char) is :dash_punctuation
+fn is_dash_or_slash(char: Char) -> Bool {
+  char is '/' | '−' or unicode.category(char) is :dash_punctuation
 }
 
 // The first and last code point of each range, in order.

@@ -1,0 +1,100 @@
+// Rewords a passage so that it says what there is, in place of what's absent.
+import unicode
+import ./ad { Ad }
+import ./denial
+import ./passage { Passage }
+import ./rewording
+import ./words
+
+// The words `first..end` are a run of clauses, and these wordings take their place.
+data Run { first: Size, end: Size, wordings: List<Text> }
+
+// Returns the whole passage as it would be, or none if it can't be reworded safely.
+pub fn for_passage(draft: Ad, found: Passage) -> Text? {
+  runs = try find_runs(draft, found)
+  if runs.is_empty() { return none }
+
+  var text = "", done = found.start
+  for run in runs {
+    text.add(draft.text[done..draft.words[run.first].start])
+    text.add(phrasing(draft, run))
+    done = draft.words[run.end - 1].end
+  }
+
+  text.add(draft.text[done..found.end])
+  text
+}
+
+fn is_present(draft: Ad, at: Size) -> Bool {
+  denial.names_something(draft.words[at]) and not draft.is_absent[at]
+}
+
+// Returns none if an absent word has no wording, or shares its clause with a thing that's present.
+fn find_runs(draft: Ad, found: Passage) -> List<Run>? {
+  // No thing that's there is replaced.
+  claim if result is some(runs) {
+    every run in runs {
+      every at in run.first..run.end { not is_present(draft, at) }
+    }
+  }
+
+  // Each lack has a wording, and it's among those that replace the lack.
+  claim if result is some(runs) {
+    every at in found.first_word..found.end_word {
+      if draft.is_absent[at] {
+        rewording.suggest_wording(draft.words[at]) is some(wording)
+          and any run in runs { run.first <= at < run.end and run.wordings.has(wording) }
+      }
+    }
+  }
+
+  var runs = List<Run>(), first = found.first_word
+  while first < found.end_word {
+    end = run_end(draft, first, found.end_word)
+    wordings = try wordings_for(draft, first, end)
+    if not wordings.is_empty() { runs.push(Run { first, end, wordings }) }
+
+    // The next clause, if there is one, names something that's present.
+    first = clause_end(draft, end, found.end_word)
+    if draft.is_absent[end..first].has(true) { return none }
+  }
+
+  runs
+}
+
+// Returns the end of the clauses from `first` on that name nothing present. There may be none.
+fn run_end(draft: Ad, first: Size, limit: Size) -> Size {
+  var end = first
+  for at in first..limit {
+    if words.cuts_clause(draft.text_before(at)) { end = at }
+    if is_present(draft, at) { return end }
+  }
+
+  limit
+}
+
+fn clause_end(draft: Ad, first: Size, limit: Size) -> Size {
+  for at in first + 1..limit {
+    if words.cuts_clause(draft.text_before(at)) { return at }
+  }
+
+  limit
+}
+
+fn wordings_for(draft: Ad, first: Size, end: Size) -> List<Text>? {
+  var wordings = List<Text>()
+  for at in first..end {
+    if draft.is_absent[at] {
+      wordings.push_unique(try rewording.suggest_wording(draft.words[at]))
+    }
+  }
+
+  wordings
+}
+
+fn phrasing(draft: Ad, run: Run) -> Text {
+  lower = unicode.lower(run.wordings.join(", "))
+  rest = draft.text[draft.words[run.first].start..]
+  has_capital = rest.bytes.decode_char(0) is some((initial, _)) and unicode.is_upper(initial)
+  if has_capital { unicode.upper(lower[..1]) + lower[1..] } else { lower }
+}

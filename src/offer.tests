@@ -1,0 +1,77 @@
+// The offer for the passage that has the ad's first word.
+fn offered(text: Str) -> Text {
+  draft = Ad.read(text)
+  for_passage(draft, passage.around(draft, 0)) else "none"
+}
+
+test offered {
+  "No es eléctrica. Sin frenos."                 => "Funciona solo a pedales."
+  "No incluye casco ni candado."                 => "Se vende solo lo descrito."
+  "Precio: 180,50 €, no negociable."             => "Precio: 180,50 €, precio fijo."
+  "¡SIN ÓXIDO, sin casco, sin golpes!"           => "¡En buen estado, se vende solo lo descrito!"
+  "sin óxido, Orbea, Sin golpes"                 => "en buen estado, Orbea, En buen estado"
+  "Orbea - Casco - no incluido / talla M"        => "Orbea - Se vende solo lo descrito / talla M"
+  "Orbea — sin golpes🚲roja"                     => "Orbea — en buen estado🚲roja"
+  "No, no es eléctrica"                          => "Funciona solo a pedales"
+  "No incluye:\n- casco\n- luces y candado"      => "Se vende solo lo descrito"
+  "Bici, no incluye:\r\n\r\n* casco\r\n* motor." => "Bici, se vende solo lo descrito, funciona solo a pedales."
+  "Bici Orbea con luces."                        => "none"
+  "No incluye casco ni frenos."                  => "none"
+  "Bici Orbea sin golpes."                       => "none"
+  "No acepto cambios."                           => "none"
+  "Sin casco, Orbea sin golpes"                  => "none"
+  "Sin casco, Orbea, sin frenos"                 => "none"
+  "No incluye:\n- casco\n- soporte para móvil"   => "none"
+  "Orbea * sin golpes"                           => "none"
+  "Orbea—sin golpes"                             => "none"
+}
+
+// This model knows what each clause that it writes means. One with no wordings names a thing that's
+// there, and "?" stands for a lack that's in the way of an offer.
+table Part  | text: Str                     | wordings: Str {
+  brand     | "Orbea"                       | ""
+  brakes    | "con frenos nuevos"           | ""
+  price     | "Precio: 1.200,50 €"          | ""
+  undamaged | "Sin golpes"                  | "en buen estado"
+  rustless  | "no tiene óxido"              | "en buen estado"
+  plain     | "no es eléctrica ni plegable" | "funciona solo a pedales+cuadro rígido"
+  bare      | "Casco no incluido"           | "se vende solo lo descrito"
+  unworded  | "sin casco ni frenos"         | "?"
+  mixed     | "sin golpes y con luces"      | "?"
+}
+
+table Cut | text: Str {
+  comma   | ", "
+  dash    | " - "
+  slash   | " / "
+  emoji   | " ✅ "
+}
+
+type Parts = List<(Part, Cut)> where 1 <= it.size <= 6
+
+fn written(parts: [(Part, Cut)]) -> Text {
+  parts.map(((part, cut)) => part.text + cut.text).join("")
+}
+
+fn model_offer(parts: [(Part, Cut)]) -> Text {
+  if parts.any(((part, _)) => part.wordings == "?") { return "none" }
+  if parts.all(((part, _)) => part.wordings == "") { return "none" }
+
+  var text = ""
+  for run in parts.chunks_by(((part, _)) => part.wordings == "") {
+    if run[0].0.wordings == "" {
+      text.add(written(run))
+      continue
+    }
+
+    said = Set.of(run.flat_map(((part, _)) => part.wordings.split('+').list())).keys().join(", ")
+    initial = if run[0].0.text[0] is 'A'..='Z' { said[..1].upper_ascii() } else { said[..1] }
+    text.add(initial + said[1..] + run[run.size - 1].1.text)
+  }
+
+  text.trim()
+}
+
+test "an offer agrees with the model" (parts: Parts) {
+  expect offered(written(parts)) == model_offer(parts)
+}
