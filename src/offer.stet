@@ -14,11 +14,12 @@ pub fn for_passage(draft: Ad, found: Passage) -> Text? {
   runs = try find_runs(draft, found)
   if runs.is_empty() { return none }
 
+  partners = pair_brackets(draft.text)
   var text = "", done = found.start
   for run in runs {
-    text.add(draft.text[done..draft.words[run.first].start])
-    text.add(phrasing(draft, run))
-    done = draft.words[run.end - 1].end
+    (start, end, replacement) = splice_for(draft, run, partners)
+    text.add(draft.text[done..start] + replacement)
+    done = end
   }
 
   text.add(draft.text[done..found.end])
@@ -97,4 +98,45 @@ fn phrasing(draft: Ad, run: Run) -> Text {
   rest = draft.text[draft.words[run.first].start..]
   has_capital = rest.bytes.decode_char(0) is some((initial, _)) and unicode.is_upper(initial)
   if has_capital { unicode.upper(lower[..1]) + lower[1..] } else { lower }
+}
+
+// Returns the bytes that a run takes up, and what goes there. If it has only one of a pair of
+// brackets, it takes the other too if that's next to it, and otherwise leaves its own behind.
+fn splice_for(draft: Ad, run: Run, partners: Map<Size, Size>) -> (Size, Size, Text) {
+  text = draft.text[..]
+  (from, to) = (draft.words[run.first].start, draft.words[run.end - 1].end)
+  var start = from, end = to, closing = "", opening = ""
+  for at in from..to {
+    if partners.get(at) is some(other) and other < start {
+      if are_spaces(text[other + 1..start]) { start = other } else { closing.add(text[at..=at]) }
+    }
+  }
+
+  for at in reverse from..to {
+    if partners.get(at) is some(other) and other >= end {
+      if are_spaces(text[end..other]) { end = other + 1 } else { opening.insert(0, text[at..=at]) }
+    }
+  }
+
+  said = phrasing(draft, run)
+  (start, end, if opening.is_empty() { said + closing } else { closing + opening + said })
+}
+
+fn are_spaces(text: Str) -> Bool { text.bytes.all(byte => byte == ' ') }
+
+// Returns the position of each bracket's partner, by its own, if it has one.
+fn pair_brackets(text: Str) -> Map<Size, Size> {
+  var partners = Map<Size, Size>(), unclosed = List<Size>()
+  for at, byte in text.bytes {
+    if byte is '(' | '[' | '{' {
+      unclosed.push(at)
+    } else if unclosed.last() is some(open)
+        and (text[open], byte) is ('(', ')') | ('[', ']') | ('{', '}') {
+      _ = unclosed.pop()
+      partners[open] = at
+      partners[at] = open
+    }
+  }
+
+  partners
 }

@@ -75,3 +75,59 @@ fn model_offer(parts: [(Part, Cut)]) -> Text {
 test "an offer agrees with the model" (parts: Parts) {
   expect offered(written(parts)) == model_offer(parts)
 }
+
+test "an offer keeps brackets paired" {
+  (text, expected) = each(
+    ("Orbea ✅ Casco (no incluido) ✅ 1.200 €", "Orbea ✅ Se vende solo lo descrito ✅ 1.200 €"),
+    ("(Sin golpes)", "(En buen estado)"),
+    ("[ (sin golpes) ] sin óxido.", "en buen estado."),
+    ("Casco ( [no incluido] ), roja", "Se vende solo lo descrito, roja"),
+    ("Casco (no incluido, talla M)", "(Se vende solo lo descrito, talla M)"),
+    ("Casco (no incluido. Talla M)", "(Se vende solo lo descrito."),
+    ("Bici (roja, sin golpes) sin óxido", "Bici (roja, en buen estado)"),
+    ("Sin golpes :) sin óxido :(", "En buen estado :("),
+  )
+
+  expect offered(text) == expected
+}
+
+table Piece | text: Str {
+  thing     | " Orbea "
+  undamaged | " sin golpes "
+  rigid     | " no plegable "
+  backwards | " no incluido "
+  comma     | ", "
+  emoji     | " ✅ "
+  round     | "("
+  square    | "["
+  close     | ""
+}
+
+// Each bracket is closed at a `close`, or else at the end.
+fn with_paired_brackets(pieces: [Piece]) -> Text {
+  var text = "Orbea, ", closers = List<Text>()
+  for piece in pieces {
+    text.add(if piece is :close { closers.pop() else "" } else { piece.text })
+    if piece is :round | :square {
+      closers.push(if piece is :round { ")" } else { "]" })
+    }
+  }
+
+  text + closers.reversed().join("")
+}
+
+fn has_paired_brackets(text: Str) -> Bool {
+  var left = text.bytes.filter(byte => "()[]".has(byte)).into_text() else panic("they're ASCII")
+  while left.contains("()") or left.contains("[]") {
+    left = left.replace("()", "").replace("[]", "")
+  }
+
+  left.is_empty()
+}
+
+test "brackets that were paired still are, wherever they were" (pieces: List<Piece>) {
+  draft = Ad.read(with_paired_brackets(pieces))
+  found = passage.around(draft, 0)
+  wording = for_passage(draft, found) else return
+  expect has_paired_brackets(found.replaced(draft.text, wording))
+}
