@@ -12,7 +12,7 @@ data Run { first: Size, end: Size, wordings: List<Text> }
 // Returns the whole passage as it would be, or none if it can't be reworded safely.
 pub fn for_passage(draft: Ad, found: Passage) -> Text? {
   runs = try find_runs(draft, found)
-  if runs.is_empty() { return none }
+  if runs.is_empty() or runs.any(run => may_hide_a_lack(draft, found, run)) { return none }
 
   partners = pair_brackets(draft.text)
   var text = "", done = found.start
@@ -23,7 +23,9 @@ pub fn for_passage(draft: Ad, found: Passage) -> Text? {
   }
 
   text.add(draft.text[done..found.end])
-  text
+
+  // A negation that stays could deny a wording, as under "La bici no incluye:".
+  if denial.find_absent(words.split(text)).has(true) { none } else { text }
 }
 
 fn is_present(draft: Ad, at: Size) -> Bool {
@@ -91,6 +93,32 @@ fn wordings_for(draft: Ad, first: Size, end: Size) -> List<Text>? {
   }
 
   wordings
+}
+
+// A negation that's read as denying nothing may still state a lack: "Silla, no incluida", "no va".
+fn may_hide_a_lack(draft: Ad, found: Passage, run: Run) -> Bool {
+  var first = run.first
+  while first < run.end {
+    end = clause_end(draft, first, run.end)
+    follows_a_thing = first == run.first and first > found.first_word
+    is_telling = follows_a_thing or draft.words[first..end].any(word => word.plain is "va" | "van")
+    opens_lines = end < run.end and draft.words[end].layout.starts_bullets
+    if is_telling and not opens_lines and is_idle_denial(draft, first, end) { return true }
+    first = end
+  }
+
+  false
+}
+
+fn is_idle_denial(draft: Ad, first: Size, end: Size) -> Bool {
+  var has_negation = false
+  for at in first..end {
+    if not denial.is_negation(draft.words[at]) { continue }
+    if not denial.denied_by(draft.words, at).is_empty() { return false }
+    has_negation = true
+  }
+
+  has_negation
 }
 
 fn phrasing(draft: Ad, run: Run) -> Text {

@@ -1,3 +1,5 @@
+import ./model { Draft, Sentence }
+
 // The offer for the passage that has the ad's first word.
 fn offered(text: Str) -> Text {
   draft = Ad.read(text)
@@ -130,4 +132,55 @@ test "brackets that were paired still are, wherever they were" (pieces: List<Pie
   found = passage.around(draft, 0)
   wording = for_passage(draft, found) else return
   expect has_paired_brackets(found.replaced(draft.text, wording))
+}
+
+test "there's no offer that drops a lack that wasn't read, or that denies its own wording" {
+  text = each(
+    "Casco, no incluido, sin golpes",
+    "Frenos - no tiene - sin óxido",
+    "Sin golpes, pero no va",
+    "La bici no incluye:\n- casco",
+    "La bici no incluye - casco",
+  )
+
+  expect offered(text) == "none"
+}
+
+test "a negation that denies a word in the next clause, or hands over to another, hides nothing" {
+  text = each("Orbea ✅ no incluye ✅ casco", "Orbea, no incluye ningún casco")
+  expect offered(text).starts_with("Orbea")
+    and offered(text).ends_with(" se vende solo lo descrito")
+}
+
+// The model's lights have a wording, and its saddles, brakes and keys have none.
+test "an offer keeps every thing that's there, and every lack that has no wording" (
+  sentences: List<Sentence>,
+) {
+  said = Draft.of(sentences)
+  draft = Ad.read(said.text)
+  for at, token in said.tokens {
+    if not token.is_absent or token.name != "light" { continue }
+    found = passage.around(draft, at)
+    wording = for_passage(draft, found) else continue
+    reworded = Ad.read(found.replaced(draft.text, wording))
+    for thing in model.Thing.all {
+      for is_absent in [false, true] {
+        if is_absent and thing is :light { continue }
+        expect times_said(reworded, thing, is_absent)
+          == said.tokens.count(each => each.name == thing.name and each.is_absent == is_absent)
+      }
+    }
+  }
+}
+
+fn times_said(draft: Ad, thing: model.Thing, is_absent: Bool) -> Int {
+  var times = 0
+  for at, word in draft.words {
+    spelling = draft.text[word.start..word.end]
+    if spelling == thing.singular or spelling == thing.plural {
+      if draft.is_absent[at] == is_absent { times += 1 }
+    }
+  }
+
+  times
 }

@@ -8,6 +8,8 @@ pub data Passage { start: Size, end: Size, first_word: Size, end_word: Size }
 
 // Returns the passage that has the word at this position.
 pub fn around(draft: Ad, at: Size) -> Passage {
+  require at < draft.words.size
+
   is_in_lines = denial.find_lists_in_lines(draft.words)
   var first_word = at, end_word = at + 1
   while first_word > 0 and runs_on(draft, is_in_lines, first_word) { first_word -= 1 }
