@@ -6,13 +6,14 @@ import ./audience { Audience }
 import ./caret { WordReport }
 import ./catalog { Catalog, SearchId }
 import ./effect { Effect }
+import ./proposal { Proposal }
 import ./results { Results }
 import ./rewording
 
 // What has the keyboard in place of the main screen.
 pub type Dialog = quit | addition(Text)
 
-pub type Notice = saved | not_saved(Text)
+pub type Notice = saved | not_saved(Text) | no_word
 
 // The state is copied for each key, so what's large is Frozen.
 pub type App {
@@ -25,6 +26,8 @@ pub type App {
   pub readonly saved_text: Text?,
   pub selected_accident: Size = 0,
   pub selected_suggestion: Size = 0,
+  // This has a dialog of its own, which stays open under the question about quitting.
+  pub readonly proposal: Proposal? = none,
   pub dialog: Dialog? = none,
   pub notice: Notice? = none,
 }
@@ -34,6 +37,7 @@ pub type App {
   claim every spelling, shown in @previews {
     addition.is_preview(shown.value, @results.audience, spelling)
   }
+  claim if @proposal is some(open) { open.is_current(@results.audience) }
   // Only the outcome of a save changes what's taken to be in the file.
   claim every pub method except [mark_saved, mark_not_saved] { @saved_text == old @saved_text }
 
@@ -54,14 +58,19 @@ pub fn App.has_unsaved_changes(self) -> Bool { @saved_text != @text() }
 // isn't one for the editor.
 pub fn App.handle_event(edit self, event: tui.Event, columns: Size) -> Bool {
   var is_handled = true
-  @change_draft((edit editor) => match event {
+  @change_draft((edit editor) => { is_handled = apply_event(edit editor, event, columns) })
+  is_handled
+}
+
+fn apply_event(edit editor: Editor, event: tui.Event, columns: Size) -> Bool {
+  match event {
     :key(:enter, :plain) => _ = editor.handle_event(:paste("\n"))
     :key(:up, :plain) => _ = editor.move_by_row(false, columns)
     :key(:down, :plain) => _ = editor.move_by_row(true, columns)
-    else => is_handled = editor.handle_event(event)
-  })
+    else => return editor.handle_event(event)
+  }
 
-  is_handled
+  true
 }
 
 pub fn App.undo(edit self) {
@@ -95,10 +104,62 @@ pub fn App.add(edit self, spelling: Str) {
   })
 }
 
-// Puts the caret after the word that attracts a misled search, ready for Backspace.
-pub fn App.go_to_lure(edit self, id: SearchId) {
+// Puts the caret after the word that attracts a misled search, and opens its passage.
+pub fn App.reword_lure(edit self, id: SearchId) {
+  claim @text() == (old self).text()
+
   lure = rewording.first_lure(@results.audience, id) else panic("a misled search has a lure")
-  @change_draft((edit editor) => editor.set_cursor(lure.end))
+  end = @results.audience.ad.words[lure].end
+  @change_draft((edit editor) => editor.set_cursor(end))
+  @proposal = Proposal.new(@results.audience, lure)
+}
+
+pub fn App.reword_at_caret(edit self) {
+  claim @text() == (old self).text()
+
+  match @word.value {
+    some(report) => @proposal = Proposal.new(@results.audience, report.at)
+    none => @notice = :no_word
+  }
+}
+
+// Does for the rewording's field what `handle_event`, `undo` and `redo` do for the ad. Enter is
+// left for the dialog.
+pub fn App.handle_field_event(edit self, event: tui.Event, columns: Size) -> Bool {
+  claim @text() == (old self).text()
+
+  edit open = @proposal else return false
+  var is_handled = true
+  open.change_field(@results.audience, (edit field) => match event {
+    :key(:enter, :plain) => is_handled = false
+    :key(:char('z'), :ctrl) => _ = field.undo()
+    :key(:char('r'), :ctrl) => _ = field.redo()
+    else => is_handled = apply_event(edit field, event, columns)
+  })
+
+  is_handled
+}
+
+// Puts the field in place of the passage, as one step for undo.
+pub fn App.accept_proposal(edit self) {
+  // She gets the very text that was previewed.
+  claim if (old self).proposal is some(open) { @text() == open.preview.draft.text }
+
+  open = @proposal.take() else return
+  (size, text) = (@text().size, open.preview.draft.text[..])
+
+  // The editor would move a passage's end if a stray accent were joined to it, so it gets it all.
+  @change_draft((edit editor) => {
+    editor.end_undo_step()
+    _ = editor.replace(0, size, text)
+    editor.set_cursor(open.passage.start + open.field.text().size)
+  })
+}
+
+pub fn App.drop_proposal(edit self) {
+  claim @text() == (old self).text()
+
+  @proposal = none
 }
 
 // Every change to the text or the caret goes through here.
@@ -108,6 +169,7 @@ fn App.change_draft(edit self, change: fn(edit Editor)) {
   if text != @results.audience.ad.text {
     @results = Frozen.of(Results.new(@results.audience.for_draft(Ad.read(text))))
     @previews.clear()
+    @proposal = none
   }
 
   @word = Frozen.of(caret.report(@results.audience, @editor.before_cursor.size))

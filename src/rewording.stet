@@ -15,10 +15,10 @@ pub fn lures(live: Audience) -> Set<Size> {
   found
 }
 
-// Returns the first word that attracts this search by accident.
-pub fn first_lure(live: Audience, id: SearchId) -> Word? {
+// Returns the position of the first word that attracts this search by accident.
+pub fn first_lure(live: Audience, id: SearchId) -> Size? {
   clause = try live.culprit(id)
-  live.ad.words[try lures_of(clause.term, live).first()]
+  lures_of(clause.term, live).first()
 }
 
 fn lures_of(term: Term, live: Audience) -> List<Size> {

@@ -6,6 +6,7 @@ import ./app { App }
 import ./audience { Audience }
 import ./catalog { Group }
 import ./price
+import ./proposal { Proposal }
 import ./results { Results }
 import ./rewording
 import ./rows { Section }
@@ -53,6 +54,7 @@ pub fn show(edit app: App, ad_path: Path) {
   if not ui.has_focus("ad") and ui.is_pressed(:escape, help: "ad") { ui.focus("ad") }
   if ui.is_pressed(:char('q'), mods: :ctrl, help: "quit") { ask_to_quit(edit app) }
 
+  if app.proposal is some(open) { rewording_dialog(edit app, open) }
   match app.dialog {
     none => {}
     some(:quit) => quit_dialog(edit app, ad_path)
@@ -67,13 +69,23 @@ fn ad_panel(edit app: App) {
     ui.control("ad", height: :fill, has_focus => ui.with_size((columns, _) => {
       ui.on_event(event => app.handle_event(event, columns))
       ui.canvas((edit frame) => {
-        (lines, caret) =
-          app.editor.visible_rows(frame.columns, frame.rows, highlights(app.results.value))
-        for row, line in lines { frame.put_row(0, row, line) }
-        if has_focus { frame.cursor = caret }
+        draw_editor(edit frame, app.editor, highlights(app.results.value), has_focus)
       })
     }))
+
+    if ui.is_pressed(:char('o'), mods: :ctrl, help: "reword") { app.reword_at_caret() }
   })
+}
+
+fn draw_editor(
+  edit frame: tui.Frame,
+  editor: tui.Editor,
+  styles: [tui.StyledRange],
+  has_focus: Bool,
+) {
+  (lines, caret) = editor.visible_rows(frame.columns, frame.rows, styles)
+  for row, line in lines { frame.put_row(0, row, line) }
+  if has_focus { frame.cursor = caret }
 }
 
 fn highlights(results: Results) -> List<tui.StyledRange> {
@@ -145,8 +157,7 @@ fn accidents_panel(edit app: App) {
     })
 
     if not ids.is_empty() and ui.is_pressed(:enter, help: "reword") {
-      app.go_to_lure(ids[app.selected_accident])
-      ui.focus("ad")
+      app.reword_lure(ids[app.selected_accident])
     }
   })
 }
@@ -207,6 +218,50 @@ fn addition_dialog(edit app: App, spelling: Str) {
   )
 }
 
+// The rows of the rewording's dialog that aren't for the passage, the field or the lists.
+const fixed_rewording_rows = 5
+
+// It leaves the status line in sight, which says why a save has failed.
+fn rewording_dialog(edit app: App, open: Proposal) {
+  results = copy app.results
+  draft = results.audience.ad
+  word = draft.words[open.word]
+  title = "Reword the passage with “{draft.text[word.start..word.end]}”"
+  ui.dialog("rewording", title, width: :percent(96), height: :percent(92), () => {
+    ui.with_size((columns, height) => {
+      // The passage and the field leave at least half of the room to the lists.
+      max_rows = max((height - fixed_rewording_rows + 1) / 4, 1)
+      ui.column(height: :at_most(max_rows), () => {
+        ui.text(open.passage.text_in(draft.text).replace("\r\n", "\n"), style: rows.muted)
+      })
+
+      if open.has_offer {
+        ui.label("Say this instead, if it's true:", style: rows.caution)
+      } else if results.lures.has(open.word) {
+        rewording_advice(word)
+      } else {
+        ui.label("Say this instead:")
+      }
+
+      field_rows = open.field.visible_rows(columns, max_rows).0.size
+      ui.control("field", height: :fixed(field_rows), has_focus => {
+        ui.on_event(event => app.handle_field_event(event, columns))
+        ui.canvas((edit frame) => draw_editor(edit frame, open.field, [], has_focus))
+      })
+
+      ui.separator()
+    })
+
+    if ui.is_pressed(:enter, help: "accept") { app.accept_proposal() }
+    if ui.is_pressed(:escape, help: "cancel") {
+      app.drop_proposal()
+      ui.focus("ad")
+    }
+
+    ui.key_help()
+  })
+}
+
 fn status_line(app: App) {
   match app.notice {
     none => ui.row(gap: 2, () => {
@@ -223,6 +278,7 @@ fn status_line(app: App) {
       }
     }
     some(:not_saved(reason)) => ui.label("Not saved: {reason}", style: rows.bad)
+    some(:no_word) => ui.label("There's no word at the caret.", style: rows.caution)
   }
 }
 

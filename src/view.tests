@@ -132,6 +132,7 @@ test "Enter acts on the row that's selected" {
   var screen =
     Screen.with_searches("9 casco\n8 cesta\n7 roja\n6 azul", "Sin casco ni cesta", (100, 30))
   expect screen.press("{home}{shift_tab.repeat(3)}{down}\r").contains("At the caret: cesta")
+  _ = screen.press(escape)
   _ = screen.press("{shift_tab}{down}\r\r")
   expect screen.app.text() == "Sin casco ni cesta\nazul"
 }
@@ -153,7 +154,8 @@ test "a false attraction is found, reworded and saved" {
   underlined = screen.render().runs().flat_map(row => row.filter(run => run.style.underline))
   expect underlined.any(run => run.text == "eléctrica" and run.style.color == :red)
 
-  advice = panel(screen.press("{shift_tab.repeat(3)}\r"), "At the caret: eléctrica").join(" ")
+  advice =
+    panel(screen.press("{shift_tab.repeat(3)}\r{escape}"), "At the caret: eléctrica").join(" ")
   expect advice.contains("Funciona solo a pedales")
 
   saved = screen.press("{"\x7f".repeat(15)}Funciona solo a pedales{ctrl_s}")
@@ -222,6 +224,7 @@ table Step       | keys: Str {
   next_panel     | "\t"
   add_suggestion | "\x1b[Z\r\r"
   reword         | "\x1b[Z\x1b[Z\x1b[Z\r"
+  reword_here    | "\x0f"
   undo           | "\x1a"
   redo           | "\x12"
 }
@@ -492,4 +495,184 @@ test "whenever the caret comes to another word, its panel is as it would be afre
     lefts = "\x1b[D".repeat(screen.app.editor.after_cursor.size)
     expect (title, shown) == caret_panel(fresh.press(lefts))
   }
+}
+
+const ctrl_o = "\x0f"
+const left = "\x1b[D"
+
+const bicycle_searches = """
+  5400 bicicleta
+  3100 bicicleta eléctrica
+  1900 bicicleta -eléctrica <300
+  1250 bicicleta <300
+  870 casco bicicleta
+  700 bicicleta -pedales
+  390 bicicleta negociable
+  280 candados
+  120 luces
+  """
+
+const bicycle_ad = """
+  Vendo bicicleta con luces. No es eléctrica. No incluye casco ni candado.
+  Precio: 180 €, no negociable.
+  """
+
+fn Screen.for_rewording(text: Str) -> Screen {
+  Screen.with_searches(bicycle_searches, text, (80, 24))
+}
+
+// Takes the caret back from the end of the ad to the start of this word, and presses Ctrl-O.
+fn Screen.reword(edit self, word: Str) -> Text {
+  text = @app.text()
+  at = text.find_bytes(word) else panic("the ad doesn't have {word}")
+  @press(left.repeat(text[at..].char_count()) + ctrl_o)
+}
+
+fn Screen.field(self) -> Text { @app.proposal.map(open => open.field.text()) else "closed" }
+
+// Takes the focus from the ad to By accident, and presses Enter on this search.
+fn Screen.reword_search(edit self, query: Str) -> Text {
+  results = @app.results
+  row = results.misled.ids.find_where(id => results.audience.catalog.searches[id].text == query)
+    else panic("{query} doesn't find it by accident")
+  @press("{shift_tab.repeat(3)}{down.repeat(row)}\r")
+}
+
+// Returns the rows of the rewording's dialog, with runs of spaces made one, and its rule as "--".
+fn dialog_rows(screen: Str) -> List<Text> {
+  lines = screen.lines()
+  top = lines.find_where(line => line.contains("╭ Reword")) else panic("it's closed: {screen}")
+  var found = List<Text>()
+  for line in lines[top + 1..] {
+    cells = line.char_list()
+    if cells[2] == '╰' { break }
+    row = cells[3..cells.size - 3].map(cell => "{cell}").join("").words().list().join(" ")
+    if not row.is_empty() {
+      found.push(if row.starts_with("───") { "--" } else { row })
+    }
+  }
+
+  found
+}
+
+test "Enter in By accident opens the passage, and Escape leaves her at the word" {
+  var screen = Screen.for_rewording(bicycle_ad)
+  expect dialog_rows(screen.reword_search("bicicleta eléctrica"))[..4]
+    == ["No es eléctrica.", "Say this instead, if it's true:", "Funciona solo a pedales.", "--"]
+
+  closed = screen.press("x{escape}")
+  expect not closed.contains("Reword") and not closed.contains("(not saved)")
+  expect screen.app.text() == bicycle_ad and screen.session.focused_name() == "ad"
+  expect screen.app.editor.before_cursor.ends_with("No es eléctrica")
+}
+
+test "Enter alone works down By accident, and each rewording is one step for undo" {
+  var screen = Screen.for_rewording(bicycle_ad)
+  shown = screen.press("{shift_tab.repeat(3)}\r\r\r\r\r\r")
+  reworded = """
+    Vendo bicicleta con luces. Funciona solo a pedales. Se vende solo lo descrito.
+    Precio: 180 €, precio fijo.
+    """
+
+  expect screen.app.text() == reworded and panel(shown, "By accident").is_empty()
+  expect shown.contains("Found: 4, popularity 8,670") and shown.contains("Your ad, 180 €")
+  expect screen.press("\r") == shown and screen.app.text() == reworded
+
+  _ = screen.press(ctrl_z)
+  expect screen.app.text() == reworded.replace("precio fijo", "no negociable")
+}
+
+test "after Ctrl-O she's back in the ad after the new words, and her typing is undone apart" {
+  var screen = Screen.for_rewording("Bici. Sin casc. Roja")
+  _ = screen.press("{left.repeat(6)}o{ctrl_o}\r!")
+  expect screen.app.text() == "Bici. Se vende solo lo descrito.! Roja"
+  for earlier in ["Se vende solo lo descrito.", "Sin casco.", "Sin casc."] {
+    _ = screen.press(ctrl_z)
+    expect screen.app.text() == "Bici. {earlier} Roja"
+  }
+
+  _ = screen.press(ctrl_r + ctrl_r)
+  expect screen.app.editor.before_cursor == "Bici. Se vende solo lo descrito."
+}
+
+test "Ctrl-O on any word of a passage has the same offer" {
+  text = "Sin golpes, frenos nuevos, no es eléctrica ni plegable."
+  var screen = Screen.for_rewording(text)
+  _ = screen.reword(text.words().list()[each(0..9)])
+  expect screen.field() == "En buen estado, frenos nuevos, funciona solo a pedales, cuadro rígido."
+}
+
+test "with no offer the field has the passage, and only a red word has advice" {
+  (word, label) = each(
+    ("casco", "You say this is absent. If it's true, try “Se vende solo lo descrito”."),
+    ("bicicleta", "Say this instead:"),
+  )
+
+  var screen = Screen.for_rewording("Vendo bicicleta sin casco. Roja")
+  expect dialog_rows(screen.reword(word))[..3]
+    == ["Vendo bicicleta sin casco.", label, "Vendo bicicleta sin casco."]
+}
+
+test "a list in lines is reworded as a whole" {
+  var screen = Screen.for_rewording("Bicicleta\nNo incluye:\n- casco\n- luces y candado\nTalla M")
+  _ = screen.reword_search("casco bicicleta")
+  _ = screen.press("\r")
+  expect screen.app.text() == "Bicicleta\nSe vende solo lo descrito\nTalla M"
+}
+
+test "a list with no offer is in the field line for line, and keeps its line breaks" {
+  lines: List<Text> = ["No incluye:", "- casco", "- soporte para móvil"]
+  text = "Bicicleta\n{lines.join(each("\n", "\r\n"))}\nTalla M"
+  var screen = Screen.for_rewording(text)
+  shown = dialog_rows(screen.reword_search("casco bicicleta"))
+  expect shown[..3] == lines and shown[4..7] == lines
+
+  _ = screen.press("{up}{line_end} rojo\r")
+  expect screen.app.text() == text.replace("casco", "casco rojo")
+}
+
+test "in the field, undo and redo leave the ad alone, and Ctrl-J starts a line" {
+  var screen = Screen.for_rewording("Bic")
+  _ = screen.press("i{ctrl_o}s{ctrl_z}{ctrl_z}")
+  expect screen.field() == "Bici" and screen.app.text() == "Bici"
+  _ = screen.press("{ctrl_r}\nrojas")
+  expect screen.field() == "Bicis\nrojas" and screen.app.text() == "Bici"
+}
+
+test "Ctrl-O says so if there's no word at the caret, and works only in the ad" {
+  var screen = Screen.for_rewording("")
+  expect screen.press(ctrl_o).contains("There's no word at the caret.")
+  expect screen.field() == "closed"
+  _ = screen.press("Bici\t\t{ctrl_o}")
+  expect screen.field() == "closed"
+}
+
+table Edge | text: Str {
+  nothing  | ""
+  spaces   | "  "
+  accent   | "\u{301}"
+  joined   | " \u{301}"
+  selector | "\u{fe0f}"
+  line     | "\r\n"
+}
+
+test "a rewording changes just its passage, to the very text that was previewed" (
+  before: Edge,
+  after: Edge,
+  typed: Edge,
+  word: Text,
+) {
+  (head, tail) = ("Bicicleta.\n{before.text}", "{after.text}\nRoja")
+  text = "{head}Sin casco.{tail}"
+  var screen = Screen.for_rewording(text)
+  _ = screen.reword_search("casco bicicleta")
+  screen.session.send_event(:paste(typed.text + word))
+  _ = screen.press("")
+
+  open = copy screen.app.proposal else panic("it's open")
+  _ = screen.press("\r")
+  expect screen.app.text() == open.preview.draft.text
+  expect screen.app.text() == text[..open.passage.start] + open.field.text() + tail
+  screen.app.undo()
+  expect screen.app.text() == text
 }
