@@ -26,6 +26,8 @@ pub type App {
   pub readonly saved_text: Text?,
   pub selected_accident: Size = 0,
   pub selected_suggestion: Size = 0,
+  // How far the lists of a rewording's preview are scrolled.
+  pub preview_top: Size = 0,
   // This has a dialog of its own, which stays open under the question about quitting.
   pub readonly proposal: Proposal? = none,
   pub dialog: Dialog? = none,
@@ -111,16 +113,21 @@ pub fn App.reword_lure(edit self, id: SearchId) {
   lure = rewording.first_lure(@results.audience, id) else panic("a misled search has a lure")
   end = @results.audience.ad.words[lure].end
   @change_draft((edit editor) => editor.set_cursor(end))
-  @proposal = Proposal.new(@results.audience, lure)
+  @propose(lure)
 }
 
 pub fn App.reword_at_caret(edit self) {
   claim @text() == (old self).text()
 
   match @word.value {
-    some(report) => @proposal = Proposal.new(@results.audience, report.at)
+    some(report) => @propose(report.at)
     none => @notice = :no_word
   }
+}
+
+fn App.propose(edit self, word: Size) {
+  @proposal = Proposal.new(@results.audience, word)
+  @preview_top = 0
 }
 
 // Does for the rewording's field what `handle_event`, `undo` and `redo` do for the ad. Enter is
@@ -130,6 +137,7 @@ pub fn App.handle_field_event(edit self, event: tui.Event, columns: Size) -> Boo
 
   edit open = @proposal else return false
   var is_handled = true
+  before = open.field.text()
   open.change_field(@results.audience, (edit field) => match event {
     :key(:enter, :plain) => is_handled = false
     :key(:char('z'), :ctrl) => _ = field.undo()
@@ -137,6 +145,8 @@ pub fn App.handle_field_event(edit self, event: tui.Event, columns: Size) -> Boo
     else => is_handled = apply_event(edit field, event, columns)
   })
 
+  // New lists start at their top, where the losses are.
+  if open.field.text() != before { @preview_top = 0 }
   is_handled
 }
 

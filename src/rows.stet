@@ -105,13 +105,36 @@ pub fn section_list(name: Str, live: Audience, sections: [Section]) {
       if row >= section.row_count() {
         row -= section.row_count()
       } else if row == 0 {
-        return ui.with_size(height: :fixed(1), (columns, _) => {
-          ui.label(title(section.name, section.group, columns), style: section.style)
-        })
+        return heading(section)
       } else {
         return search_row(live, section.group.ids[row - 1])
       }
     }
+  })
+}
+
+// Like `section_list`, but only the searches scroll, so every heading stays in sight. `top` is how
+// many of them are scrolled past.
+pub fn pinned_section_list(live: Audience, sections: [Section], edit top: Size) {
+  ui.with_size((_, height) => {
+    room = max(height - sections.count(section => not section.group.ids.is_empty()), 0)
+    last_top = max(sections.sum(section => section.group.ids.size) - room, 0)
+    var first: Int = min(top, last_top)
+    if ui.is_pressed(:page_up, help: "scroll up") { top = max(first - room, 0) }
+    if ui.is_pressed(:page_down, help: "scroll down") { top = min(first + room, last_top) }
+
+    for section in sections {
+      ids = section.group.ids[..]
+      if not ids.is_empty() { heading(section) }
+      for at in max(first, 0)..min(first + room, ids.size) { search_row(live, ids[at]) }
+      first -= ids.size
+    }
+  })
+}
+
+fn heading(section: Section) {
+  ui.with_size(height: :fixed(1), (columns, _) => {
+    ui.label(title(section.name, section.group, columns), style: section.style)
   })
 }
 

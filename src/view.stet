@@ -2,9 +2,11 @@
 import io
 import extra/term_ui as ui
 import extra/tui
+import ./ad { Ad }
 import ./app { App }
 import ./audience { Audience }
 import ./catalog { Group }
+import ./outcome { Outcome }
 import ./price
 import ./proposal { Proposal }
 import ./results { Results }
@@ -63,7 +65,7 @@ pub fn show(edit app: App, ad_path: Path) {
 }
 
 fn ad_panel(edit app: App) {
-  asking = app.results.audience.ad.price.map(asked => price.describe(asked.amount)) else "no price"
+  asking = price_of(app.results.audience.ad) else "no price"
   title = "Your ad, {asking}{if app.has_unsaved_changes() { " (not saved)" } else { "" }}"
   ui.panel(title, width: :fill, height: :fill, () => {
     ui.control("ad", height: :fill, has_focus => ui.with_size((columns, _) => {
@@ -76,6 +78,8 @@ fn ad_panel(edit app: App) {
     if ui.is_pressed(:char('o'), mods: :ctrl, help: "reword") { app.reword_at_caret() }
   })
 }
+
+fn price_of(draft: Ad) -> Text? { draft.price.map(asked => price.describe(asked.amount)) }
 
 fn draw_editor(
   edit frame: tui.Frame,
@@ -218,9 +222,6 @@ fn addition_dialog(edit app: App, spelling: Str) {
   )
 }
 
-// The rows of the rewording's dialog that aren't for the passage, the field or the lists.
-const fixed_rewording_rows = 5
-
 // It leaves the status line in sight, which says why a save has failed.
 fn rewording_dialog(edit app: App, open: Proposal) {
   results = copy app.results
@@ -229,8 +230,8 @@ fn rewording_dialog(edit app: App, open: Proposal) {
   title = "Reword the passage with “{draft.text[word.start..word.end]}”"
   ui.dialog("rewording", title, width: :percent(96), height: :percent(92), () => {
     ui.with_size((columns, height) => {
-      // The passage and the field leave at least half of the room to the lists.
-      max_rows = max((height - fixed_rewording_rows + 1) / 4, 1)
+      // At 24 rows these take up to four each, which leaves room for all five headings.
+      max_rows = max(height / 4, 1)
       ui.column(height: :at_most(max_rows), () => {
         ui.text(open.passage.text_in(draft.text).replace("\r\n", "\n"), style: rows.muted)
       })
@@ -250,6 +251,7 @@ fn rewording_dialog(edit app: App, open: Proposal) {
       })
 
       ui.separator()
+      rewording_preview(results.audience, open.preview.value, edit app.preview_top)
     })
 
     if ui.is_pressed(:enter, help: "accept") { app.accept_proposal() }
@@ -260,6 +262,26 @@ fn rewording_dialog(edit app: App, open: Proposal) {
 
     ui.key_help()
   })
+}
+
+fn rewording_preview(live: Audience, shown: Outcome, edit top: Size) {
+  sections = [
+    Section { name: "It would lose", style: rows.bad, group: shown.lost },
+    Section { name: "It would attract by accident", style: rows.caution, group: shown.attracted },
+    Section { name: "It would now promise", style: rows.caution, group: shown.promised },
+    Section { name: "It would be rid of", style: rows.good, group: shown.rid_of },
+    Section { name: "It would gain", style: rows.good, group: shown.gained },
+  ]
+  if sections.all(section => section.group.ids.is_empty()) {
+    ui.label("No search would change.", style: rows.muted)
+  }
+
+  rows.pinned_section_list(live, sections, edit top)
+  ui.label("{shown.accidents.with_noun("search", "searches")} would then find it by accident.")
+  (now, then) = (price_of(live.ad), price_of(shown.draft))
+  if now != then {
+    ui.label("The price would go from {now else "none"} to {then else "none"}.", style: rows.bad)
+  }
 }
 
 fn status_line(app: App) {

@@ -499,6 +499,7 @@ test "whenever the caret comes to another word, its panel is as it would be afre
 
 const ctrl_o = "\x0f"
 const left = "\x1b[D"
+const rewording_keys = "pageup scroll up pagedown scroll down enter accept escape cancel"
 
 const bicycle_searches = """
   5400 bicicleta
@@ -555,10 +556,22 @@ fn dialog_rows(screen: Str) -> List<Text> {
   found
 }
 
-test "Enter in By accident opens the passage, and Escape leaves her at the word" {
+test "Enter in By accident previews the passage's offer, and Escape leaves her at the word" {
   var screen = Screen.for_rewording(bicycle_ad)
-  expect dialog_rows(screen.reword_search("bicicleta eléctrica"))[..4]
-    == ["No es eléctrica.", "Say this instead, if it's true:", "Funciona solo a pedales.", "--"]
+  expect dialog_rows(screen.reword_search("bicicleta eléctrica")) == [
+    "No es eléctrica.",
+    "Say this instead, if it's true:",
+    "Funciona solo a pedales.",
+    "--",
+    "It would lose: 1, popularity 700",
+    "700 bicicleta -pedales",
+    "It would be rid of: 1, popularity 3,100",
+    "3,100 bicicleta eléctrica eléctrica",
+    "It would gain: 1, popularity 1,900",
+    "1,900 bicicleta -eléctrica <300 -eléctrica",
+    "3 searches would then find it by accident.",
+    rewording_keys,
+  ]
 
   closed = screen.press("x{escape}")
   expect not closed.contains("Reword") and not closed.contains("(not saved)")
@@ -615,7 +628,7 @@ test "with no offer the field has the passage, and only a red word has advice" {
 
 test "a list in lines is reworded as a whole" {
   var screen = Screen.for_rewording("Bicicleta\nNo incluye:\n- casco\n- luces y candado\nTalla M")
-  _ = screen.reword_search("casco bicicleta")
+  expect screen.reword_search("casco bicicleta").contains("be rid of: 3, popularity 1,270")
   _ = screen.press("\r")
   expect screen.app.text() == "Bicicleta\nSe vende solo lo descrito\nTalla M"
 }
@@ -675,4 +688,131 @@ test "a rewording changes just its passage, to the very text that was previewed"
   expect screen.app.text() == text[..open.passage.start] + open.field.text() + tail
   screen.app.undo()
   expect screen.app.text() == text
+}
+
+const ctrl_u = "\x15"
+const page_up = "\x1b[5~"
+
+// Returns the dialog's rows between its rule and its keys.
+fn preview_rows(screen: Str) -> List<Text> {
+  shown = dialog_rows(screen)
+  shown[(shown.find("--") else panic("there's no rule in {screen}")) + 1..shown.size - 1]
+}
+
+test "an emptied field shows that the price would go, and leaves the line break" {
+  var screen = Screen.for_rewording(bicycle_ad)
+  _ = screen.reword_search("bicicleta negociable")
+  expect preview_rows(screen.press(ctrl_u)) == [
+    "It would lose: 1, popularity 1,250",
+    "1,250 bicicleta <300",
+    "It would be rid of: 1, popularity 390",
+    "390 bicicleta negociable negociable",
+    "3 searches would then find it by accident.",
+    "The price would go from 180 € to none.",
+  ]
+  expect screen.press("Precio: 99,5").contains("The price would go from 180 € to 99.50 €.")
+  expect not screen.press("{ctrl_u}180,00 euros").contains("The price")
+
+  _ = screen.press("{ctrl_u}\r")
+  expect screen.app.text() == bicycle_ad.lines()[0] + "\n"
+}
+
+test "the preview follows the field" {
+  var screen = Screen.for_rewording(bicycle_ad)
+  expect preview_rows(screen.reword("luces"))
+    == ["No search would change.", "4 searches would then find it by accident."]
+  expect screen.field() == "Vendo bicicleta con luces."
+
+  expect preview_rows(screen.press("{ctrl_u}Vendo bicicleta sin luces.")) == [
+    "It would attract by accident: 1, popularity 120",
+    "120 luces",
+    "5 searches would then find it by accident.",
+  ]
+  expect preview_rows(screen.press("{ctrl_u}Vendo bicicleta con casco.")) == [
+    "It would lose: 1, popularity 120",
+    "120 luces",
+    "It would now promise: 1, popularity 870",
+    "870 casco bicicleta casco",
+    "3 searches would then find it by accident.",
+  ]
+}
+
+test "the preview is of the whole ad, so a lack that's said twice stays" {
+  var screen = Screen.for_rewording("Bicicleta. Sin casco. Casco no incluido.")
+  shown = screen.reword_search("casco bicicleta")
+  expect dialog_rows(shown)[0] == "Sin casco."
+  expect preview_rows(shown)
+    == ["No search would change.", "1 search would then find it by accident."]
+}
+
+test "the preview is of the whole ad, so it sees a new opener deny the lines under it" {
+  var screen = Screen.for_rewording("Bicicleta\nExtras:\n- luces")
+  _ = screen.reword("Extras")
+  expect preview_rows(screen.press("{ctrl_u}No incluye:"))[..2]
+    == ["It would attract by accident: 1, popularity 120", "120 luces"]
+}
+
+// When "roja, sin casco ni cesta" becomes "azul, casco, sin timbre", `word` is in this group.
+table Shift | heading: Str                   | word: Str {
+  lost      | "It would lose"                | "roja"
+  attracted | "It would attract by accident" | "timbre"
+  promised  | "It would now promise"         | "casco"
+  rid_of    | "It would be rid of"           | "cesta"
+  gained    | "It would gain"                | "azul"
+}
+
+type GroupSize = Int where 0 <= it <= 12
+
+test "at 80 by 24 the numbers stay in sight, and the pages show every search" (
+  sizes: [GroupSize; 5],
+  digits: Digits,
+  is_long: Bool,
+) {
+  popularity = Int(10).pow(digits) - 1
+  var file = "1 moto\n", queries = List<Text>(), numbers = List<Text>()
+  for shift in Shift.all {
+    size = sizes[Int(shift)]
+    for n in 0..size { queries.push("{shift.word} -{n}") }
+    if size > 0 {
+      numbers.push("{shift.heading}: {size}, popularity {(size * popularity).with_commas()}")
+    }
+  }
+
+  for query in queries { file.add("{popularity} {query}\n") }
+  numbers.push("{sizes[1].with_noun("search", "searches")} would then find it by accident.")
+  numbers.push("The price would go from 180 € to 150 €.")
+
+  padding = if is_long { "Orbea, ".repeat(70) } else { "" }
+  var screen = Screen.with_searches(file, "{padding}180 €, roja, sin casco ni cesta", (80, 24))
+  _ = screen.press("{ctrl_o}{ctrl_u}")
+  screen.session.send_event(:paste("{padding}150 €, azul, casco, sin timbre"))
+  top = screen.press("")
+
+  var seen = List<Text>(), shown = copy top, pages = 0
+  loop {
+    listed = preview_rows(shown)
+    expect listed.filter(row => row.contains("would") and not row.starts_with("No ")) == numbers
+    expect dialog_rows(shown).last() == rewording_keys
+    for row in listed.filter(row => not row.contains("would")) {
+      seen.push_unique(row.words().list()[1..3].join(" "))
+    }
+
+    next = screen.press(page_down)
+    if next == shown { break }
+    (shown, pages) = (next, pages + 1)
+  }
+
+  expect seen == queries
+  expect screen.press(page_up.repeat(pages)) == top
+}
+
+test "the lists start at their top after a change to the field, and when it's opened again" {
+  var screen = Screen.with_searches(shimano_searches(0, 40, 0, 9), "Shimano, sin casco", (80, 24))
+  top = preview_rows(screen.press(ctrl_o))
+  scrolled = preview_rows(screen.press(page_down))
+  expect scrolled != top and preview_rows(screen.press(left)) == scrolled
+  expect preview_rows(screen.press("x")) == top
+
+  _ = screen.press(page_down + escape)
+  expect preview_rows(screen.press(ctrl_o)) == top
 }
