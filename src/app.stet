@@ -56,6 +56,10 @@ pub fn App.text(self) -> Text { @editor.text() }
 
 pub fn App.has_unsaved_changes(self) -> Bool { @saved_text != @text() }
 
+pub fn App.has_changed_field(self) -> Bool {
+  @proposal is some(open) and open.field.text() != open.first_text
+}
+
 // Applies a key or a paste to a draft that's wrapped at `columns`. Returns false if the event
 // isn't one for the editor.
 pub fn App.handle_event(edit self, event: tui.Event, columns: Size) -> Bool {

@@ -10,6 +10,7 @@ pub type Proposal {
   pub readonly word: Size,
   pub readonly passage: Passage,
   pub readonly has_offer: Bool,
+  pub readonly first_text: Text,
   pub readonly field: Editor,
   pub readonly preview: Frozen<Outcome>,
 }
@@ -21,18 +22,26 @@ pub spec fn Proposal.is_current(self, live: Audience) -> Bool {
 }
 
 pub fn Proposal.new(live: Audience, word: Size) -> Proposal {
-  claim result.is_current(live)
+  claim result.is_current(live) and result.first_text == result.field.text()
 
   found = passage.around(live.ad, word)
   offered = offer.for_passage(live.ad, found)
   field = Editor.with_text(offered else found.text_in(live.ad.text), [])
   preview = Frozen.of(outcome.of_text(live, found.replaced(live.ad.text, field.text())))
-  Proposal { word, passage: found, has_offer: offered is not none, field, preview }
+  Proposal {
+    word,
+    passage: found,
+    has_offer: offered is not none,
+    first_text: field.text(),
+    field,
+    preview,
+  }
 }
 
 // Every change to the field goes through here.
 pub fn Proposal.change_field(edit self, live: Audience, change: fn(edit Editor)) {
   claim if (old self).is_current(live) { @is_current(live) }
+  claim @first_text == old @first_text
 
   change(edit @field)
   text = @passage.replaced(live.ad.text, @field.text())

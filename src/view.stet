@@ -260,6 +260,7 @@ fn rewording_dialog(edit app: App, open: Proposal) {
       ui.focus("ad")
     }
 
+    if ui.is_pressed(:char('q'), mods: :ctrl) { ask_to_quit(edit app) }
     ui.key_help()
   })
 }
@@ -324,7 +325,16 @@ fn save(edit app: App, ad_path: Path) {
 fn ask_to_quit(edit app: App) {
   claim ui.quit called or app.dialog == :quit
 
-  if app.has_unsaved_changes() { app.dialog = :quit } else { quit_if_saved(app) }
+  // A rewording that she has begun to write isn't dropped without asking either.
+  claim if (old app).proposal is some(open) and open.field.text() != open.first_text {
+    ui.quit never called
+  }
+
+  if app.has_unsaved_changes() or app.has_changed_field() {
+    app.dialog = :quit
+  } else {
+    quit_if_saved(app)
+  }
 }
 
 fn quit_if_saved(app: App) {
@@ -342,6 +352,10 @@ fn discard_button() {
 // No letter answers this, since she may still be typing when it opens.
 fn quit_dialog(edit app: App, ad_path: Path) {
   ui.dialog("quit", "Save your changes before you quit?", width: :fixed(60), () => {
+    if app.proposal is not none {
+      ui.text("The rewording won't be saved, since you haven't accepted it.", style: rows.caution)
+    }
+
     ui.row(gap: 1, () => {
       if ui.button("save", "Save and quit") {
         app.dialog = none

@@ -323,6 +323,7 @@ table Move  | keys: Str {
   back_tab  | "\x1b[Z"
   right     | "\x1b[C"
   escape    | "\x1b"
+  reword    | "\x0f"
   save      | "\x13"
   quit      | "\x11"
   interrupt | "\x03"
@@ -336,13 +337,20 @@ test "whatever she presses, only her text is saved, and only Discard drops it" (
   moves: List<(Move, DiskChange?)>,
 ) {
   Fs.files["ad.txt"] = copy "Bicicleta".bytes
-  var screen = Screen.new("Bicicleta")
+  var screen = Screen.new("Bicicleta"), first_field: Text? = none
   for (move, fault) in moves + [(Move.interrupt, none)] {
     Fs.failing_changes = if fault is some(changes) { [changes] } else { [] }
     (was_shown, old_file) = (screen.press(""), copy Fs.files["ad.txt"])
     is_asked = was_shown.contains("Save your changes")
     button = if is_asked and move is :enter | :space { screen.session.focused_name() } else { none }
-    is_save = button == "save" or (move is :save and screen.app.dialog is none)
+    is_rewording = screen.field() != "closed"
+    is_save = button == "save" or (move is :save and screen.app.dialog is none and not is_rewording)
+    (old_text, old_field) = (screen.app.text(), screen.field())
+    if not is_rewording {
+      first_field = none
+    } else if first_field is none {
+      first_field = old_field
+    }
 
     shown = screen.press(move.keys)
     is_on_disk = Fs.files["ad.txt"] == screen.app.text()
@@ -352,8 +360,12 @@ test "whatever she presses, only her text is saved, and only Discard drops it" (
       expect screen.session.has_quit()
     }
 
+    // The field reaches the ad only by Enter, and she's asked before quitting drops her work on it.
+    if is_rewording and (is_asked or move is not :enter) { expect screen.app.text() == old_text }
+    if is_rewording and is_asked { expect screen.field() == old_field }
     if screen.session.has_quit() {
       expect is_on_disk or button == "discard"
+      if is_rewording and first_field != old_field { expect is_asked }
       return
     }
 
@@ -416,6 +428,7 @@ test "every count and total is whole at 80 columns" (tally: Tally, others: u8, d
 test "a screen of any size can be drawn and typed on" (columns: u8, lines: u8) {
   var screen = Screen.new("Bicicleta no eléctrica")
   screen.session.resize((Int(columns), Int(lines)))
+  _ = screen.press("s{ctrl_o}{up}s{page_down}\r")
   _ = screen.press("s{up}{shift_tab}\r")
 }
 
@@ -815,4 +828,35 @@ test "the lists start at their top after a change to the field, and when it's op
 
   _ = screen.press(page_down + escape)
   expect preview_rows(screen.press(ctrl_o)) == top
+}
+
+test "quitting asks first if she has changed the field, which is never saved" {
+  quit = each(ctrl_c, ctrl_q)
+  var screen = Screen.for_rewording(bicycle_ad)
+  _ = screen.reword("luces")
+  asked = screen.press("x{left}{quit}")
+  expect asked.contains("Save your changes") and asked.contains("The rewording won't be saved")
+
+  // This is "Keep editing".
+  kept = screen.press("\t\t\ry")
+  expect not kept.contains("Save your changes") and not screen.session.has_quit()
+  expect dialog_rows(kept)[2] == "Vendo bicicleta con luces.yx"
+
+  _ = screen.press("{quit}\r")
+  expect screen.session.has_quit() and Fs.files["ad.txt"] == bicycle_ad
+}
+
+test "quitting doesn't ask about an offer that she hasn't changed" {
+  var screen = Screen.for_rewording(bicycle_ad)
+  _ = screen.reword("casco")
+  _ = screen.press(each(ctrl_c, ctrl_q))
+  expect screen.session.has_quit()
+}
+
+test "if saving to quit fails, she's told, and is back in the field" {
+  Fs.free_bytes = 0
+  var screen = Screen.for_rewording("Bici")
+  expect screen.press("s{ctrl_o} roja{ctrl_c}\r").contains("Not saved:")
+  _ = screen.press("s")
+  expect screen.field() == "Bicis rojas" and not screen.session.has_quit()
 }
