@@ -860,3 +860,27 @@ test "if saving to quit fails, she's told, and is back in the field" {
   _ = screen.press("s")
   expect screen.field() == "Bicis rojas" and not screen.session.has_quit()
 }
+
+test "accepting any rewording moves the searches as its dialog showed" (
+  sentences: List<Sentence>,
+  typed: List<Sentence>,
+  is_cleared: Bool,
+  words_back: u8,
+) {
+  text = "Bici{sentences.map(sentence => sentence.text).join("")}"
+  var screen = Screen.with_searches(rival_searches + "\n512 casco", text, (80, 24))
+  _ = screen.press("\x1bb".repeat(1 + words_back % 8) + ctrl_o)
+  if is_cleared { _ = screen.press(ctrl_u) }
+  shown = screen.press(typed.map(sentence => sentence.text).join(""))
+  (was_found, was_misled) = (screen.total(:found), screen.total(:misled))
+  _ = screen.press("\r")
+
+  (found, misled) = (screen.total(:found), screen.total(:misled))
+  expect total_under(shown, "It would lose:") == was_found & ~(found | misled)
+  expect total_under(shown, "It would attract by accident:") == misled & ~was_misled
+  expect total_under(shown, "It would now promise:") == was_misled & found
+  expect total_under(shown, "It would be rid of:") == was_misled & ~(found | misled)
+  expect total_under(shown, "It would gain:") == found & ~(was_found | was_misled)
+  expect shown.contains("No search would change.") == (found == was_found and misled == was_misled)
+  expect shown.contains(" {Int(misled.count_ones()).with_noun("search", "searches")} would then")
+}

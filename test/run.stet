@@ -77,5 +77,13 @@ fn main() {
     terminal.add(". Bici\x13".bytes)
     wait_for(terminal, edit screen, "Saved.")
     wait_for(terminal, edit screen, "Found: 100,000, pop. 999,999,999")
+
+    terminal.add("\x0f\x15Moto".bytes)
+    wait_for(terminal, edit screen, "It would attract by accident: 100,000, popularity 999,999,999")
+    wait_for(terminal, edit screen, "100,000 searches would then find it by accident.")
+    terminal.add("\r\x13".bytes)
+    wait_for(terminal, edit screen, "It still attracts 100,000 searches by accident.")
   })
+
+  if io.read_text("ad.txt") != "Sin bici. Moto" { panic("it didn't save the rewording") }
 }
