@@ -11,6 +11,13 @@ data Run { first: Size, end: Size, wordings: List<Text> }
 
 // Returns the whole passage as it would be, or none if it can't be reworded safely.
 pub fn for_passage(draft: Ad, found: Passage) -> Text? {
+  // A passage with a lack that has no wording gets no offer.
+  claim if result is not none {
+    every at in found.first_word..found.end_word {
+      if draft.is_absent[at] { rewording.suggest_wording(draft.words[at]) is not none }
+    }
+  }
+
   runs = try find_runs(draft, found)
   if runs.is_empty() or runs.any(run => may_hide_a_lack(draft, found, run)) { return none }
 
@@ -32,12 +39,27 @@ fn is_present(draft: Ad, at: Size) -> Bool {
   denial.names_something(draft.words[at]) and not draft.is_absent[at]
 }
 
+spec fn is_lack_or_grammar(draft: Ad, at: Int) -> Bool {
+  0 <= at < draft.words.size
+    and (draft.is_absent[at] or not denial.names_something(draft.words[at]))
+}
+
+spec fn Run.rewords(self, draft: Ad, at: Int) -> Bool {
+  @first <= at < @end and has_wording(@wordings, draft, at)
+}
+
+spec fn has_wording(wordings: [Text], draft: Ad, at: Int) -> Bool {
+  0 <= at < draft.words.size
+    and rewording.suggest_wording(draft.words[at]) is some(wording)
+    and wordings.has(wording)
+}
+
 // Returns none if an absent word has no wording, or shares its clause with a thing that's present.
 fn find_runs(draft: Ad, found: Passage) -> List<Run>? {
   // No thing that's there is replaced.
   claim if result is some(runs) {
     every run in runs {
-      every at in run.first..run.end { not is_present(draft, at) }
+      every at in run.first..run.end { is_lack_or_grammar(draft, at) }
     }
   }
 
@@ -45,14 +67,19 @@ fn find_runs(draft: Ad, found: Passage) -> List<Run>? {
   claim if result is some(runs) {
     every at in found.first_word..found.end_word {
       if draft.is_absent[at] {
-        rewording.suggest_wording(draft.words[at]) is some(wording)
-          and any run in runs { run.first <= at < run.end and run.wordings.has(wording) }
+        any run in runs { run.rewords(draft, at) }
       }
     }
   }
 
   var runs = List<Run>(), first = found.first_word
   while first < found.end_word {
+    invariant every at in found.first_word..first {
+      if draft.is_absent[at] {
+        any run in runs { run.rewords(draft, at) }
+      }
+    }
+
     end = run_end(draft, first, found.end_word)
     wordings = try wordings_for(draft, first, end)
     if not wordings.is_empty() { runs.push(Run { first, end, wordings }) }
@@ -67,6 +94,8 @@ fn find_runs(draft: Ad, found: Passage) -> List<Run>? {
 
 // Returns the end of the clauses from `first` on that name nothing present. There may be none.
 fn run_end(draft: Ad, first: Size, limit: Size) -> Size {
+  claim every at in first..result { is_lack_or_grammar(draft, at) }
+
   var end = first
   for at in first..limit {
     if words.cuts_clause(draft.text_before(at)) { end = at }
@@ -85,6 +114,12 @@ fn clause_end(draft: Ad, first: Size, limit: Size) -> Size {
 }
 
 fn wordings_for(draft: Ad, first: Size, end: Size) -> List<Text>? {
+  claim if result is some(wordings) {
+    every at in first..end {
+      if draft.is_absent[at] { has_wording(wordings, draft, at) }
+    }
+  }
+
   var wordings = List<Text>()
   for at in first..end {
     if draft.is_absent[at] {

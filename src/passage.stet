@@ -9,6 +9,7 @@ pub data Passage { start: Size, end: Size, first_word: Size, end_word: Size }
 // Returns the passage that has the word at this position.
 pub fn around(draft: Ad, at: Size) -> Passage {
   require at < draft.words.size
+  claim result.first_word <= at < result.end_word <= draft.words.size
 
   is_in_lines = denial.find_lists_in_lines(draft.words)
   var first_word = at, end_word = at + 1
@@ -62,6 +63,9 @@ pub fn Passage.text_in(self, text: Str) -> Str { text[@start..@end] }
 
 // Returns `text` with `wording` in place of the passage.
 pub fn Passage.replaced(self, text: Str, wording: Str) -> Text {
+  // Unless the wording is empty, nothing else changes.
+  claim wording.is_empty() or result == text[..@start] + wording + text[@end..]
+
   after = text[@end..]
   kept = if wording.is_empty() { unicode.split_prefix_where(after, is_space).1 } else { after }
   text[..@start] + wording + kept
