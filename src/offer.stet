@@ -74,12 +74,6 @@ fn find_runs(draft: Ad, found: Passage) -> List<Run>? {
 
   var runs = List<Run>(), first = found.first_word
   while first < found.end_word {
-    invariant every at in found.first_word..first {
-      if draft.is_absent[at] {
-        any run in runs { run.rewords(draft, at) }
-      }
-    }
-
     end = run_end(draft, first, found.end_word)
     wordings = try wordings_for(draft, first, end)
     if not wordings.is_empty() { runs.push(Run { first, end, wordings }) }
