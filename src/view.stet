@@ -353,7 +353,7 @@ fn discard_button() {
 fn quit_dialog(edit app: App, ad_path: Path) {
   ui.dialog("quit", "Save your changes before you quit?", width: :fixed(60), () => {
     if app.proposal is not none {
-      ui.text("The rewording won't be saved, since you haven't accepted it.", style: rows.caution)
+      ui.text("The rewording won't be saved unless you accept it.", style: rows.caution)
     }
 
     ui.row(gap: 1, () => {
