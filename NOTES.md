@@ -124,6 +124,9 @@
   negation denies no word, if that clause says "no va" or comes straight after a thing that's present.
 - Accepting a rewording is one step for undo, and leaves the caret after it. An emptied field also
   takes the spaces after the passage, but no line break. A field of spaces isn't empty.
+- At 24 rows the dialog shows the first four rows of a passage, and four of the field, which scrolls.
+  Its lists go back to their top when the field changes. A search there has the reason that it has in
+  the ad as it is now.
 - The field is never saved, or printed at a signal, and Ctrl-S does nothing while it's open. Quitting
   asks first if its text isn't what it started with. Esc drops it without asking.
 - What she has reworded away isn't remembered. So once "no es eléctrica" is gone, "eléctrica" can be

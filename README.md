@@ -15,13 +15,36 @@ The ad's file needn't exist yet. The screen needs about 80 columns and 24 rows.
 | Your ad | The text, and the price that was read from it. Words that attract by accident are red. |
 | At the caret | The searches that you'd lose or gain by deleting that word. |
 | Found | The searches that rightly find the ad. |
-| By accident | Those that match only thanks to something that you say is absent. Enter takes you to the word, and offers another wording if it knows one. |
+| By accident | Those that match only thanks to something that you say is absent. Enter takes you to the word, and opens its passage for rewording. |
 | One term short | Those that miss by one term, and which. |
 | Add, if it's true | Words to add, with the searches that each would gain and lose, and their popularity if it fits. Enter lists them, and Enter again adds the word at the end. |
 
 Tab and Shift-Tab move between panels, the arrows scroll them, and Esc goes back to the ad. Ctrl-S
 saves, Ctrl-Z undoes, Ctrl-R redoes, and Ctrl-Q or Ctrl-C quits. Saving replaces the whole file
 without asking, so whatever another program has written to it since it was opened is lost.
+
+## Rewording
+Enter in By accident, or Ctrl-O on any word of the ad, opens that word's passage: its sentence, or its
+whole list in lines. The field under it starts with an offer if the program has one, such as "Funciona
+solo a pedales" for "No es eléctrica", and otherwise with the passage. After each key you see how the
+whole ad would do:
+
+| It would | These searches |
+|-|-|
+| lose | find the ad now, and wouldn't match |
+| attract by accident | would begin to match only something that you say is absent |
+| now promise | match by accident now, and would take it that you have the thing |
+| be rid of | match by accident now, and wouldn't match |
+| gain | don't match now, and would find the ad |
+
+Under them are how many searches would then find it by accident, and any change to the price. Page Up
+and Page Down scroll the searches. In the field, Ctrl-J starts a line, and Ctrl-Z and Ctrl-R undo and
+redo. Enter accepts it and takes you back to the panel that you came from. Esc leaves the ad as it was.
+The field isn't saved until you've accepted it.
+
+Accept an offer only if it's true. It goes by how the ad is read, so it keeps a thing whose denial was
+missed, as in the table below, and may drop that denial. For "Frenos, luces y candado no incluidos" it
+offers "Frenos, se vende solo lo descrito".
 
 ## The searches
 Each line of this UTF-8 file has a popularity, which is a whole number, and then a search.
@@ -81,7 +104,8 @@ leave a blank line before it.
 
 ## What's proved
 The proofs start from the words of the ad and the terms of each search, and cover the calls that
-return. They don't say that the program never panics. No rule is left to a check at run time.
+return. They don't say that the program never panics. One rule is left to a check at run time: each
+offer is read again, and isn't made if it denies anything.
 
 **Matching.** These take as given what the ad denies, what its price is, and which words a buyer
 wants absent, as in `sin cambios`. Such a word never makes an accident.
@@ -98,6 +122,15 @@ wants absent, as in `sin cambios`. Such a word never makes an accident.
   It tries the ad with those words on a line at the end, and adding them gives that very text.
 - The caret's panel has the same for the ad with a space in place of that word. "Said elsewhere too"
   has exactly the searches that ask for the word and match both with it and without it.
+- A rewording's preview has exactly the searches that would enter or leave Found or By accident, each
+  in just one of its five groups, and the right number of accidents. It tries the ad with the field, as
+  it is now, in place of the passage, and accepting gives that very text. Where a passage begins and
+  ends, the spaces that an emptied field takes, the caret and undo are only tested.
+
+**Offers.** These take as given what the ad denies, and the table of wordings. There's no offer for a
+passage with a lack that has no wording. The runs of words that are chosen for replacing name nothing
+that's present, and each lack is in one that has its wording. That an offer is made when it should be,
+where clauses end, and putting its text together, with its capitals and brackets, are only tested.
 
 **The price.** The first number that's straight after a "Precio" label is the price, or there's none
 if it's no valid amount. It takes in its spaced groups exactly when the currency follows them, as in
@@ -119,8 +152,9 @@ incluido", and just where each one ends.
 
 **Saving and quitting.** A save writes exactly the editor's text, and nothing else writes a file. The
 ad counts as saved only while it's the text that was opened or last written. The editor chooses to
-quit only then, or when "Discard them" is pressed. That each key leads there, Ctrl-C included, and
-what happens at a signal are only tested.
+quit only then, or when "Discard them" is pressed. Asked to quit while a rewording's field is changed,
+it asks first. That each key leads there, Ctrl-C included, and what happens at a signal are only
+tested.
 
 ## What's only tested
 All that's drawn, and how a text is cut into words, plurals and terms. That reading follows rules of
@@ -130,7 +164,11 @@ thumb that Spanish can defeat.
   searches with every kind of term. It's compared with what's denied, the price, the verdicts after
   each edit, the previews, which additions are suggested, and the red words.
 - Random keys are pressed on a disk that fails at random, and the power is cut during a save.
-- An addition's dialog is compared with what accepting it does, on random ads.
+- An addition's dialog and a rewording's are compared with what accepting them does, on random ads.
+- Passages and offers are compared with models that know what they wrote. On random ads an offer has
+  to keep every thing that's there and every lack that has no wording, and to keep brackets paired.
+- A rewording's lists are drawn at random at 80 columns by 24 rows. Every page has to show all the
+  numbers, and the pages together every search.
 - Labels, ways to write an amount, lists and the marks that end a denial are drawn at random. So are
   the titles' counts and totals and a suggestion's row, which have to be whole at 80 columns.
 - Lists in lines are drawn at random, and each line is compared with the same words after "No incluye".
