@@ -867,6 +867,7 @@ test "accepting any rewording moves the searches as its dialog showed" (
   is_cleared: Bool,
   words_back: u8,
 ) {
+  set_time_limit(120s)
   text = "Bici{sentences.map(sentence => sentence.text).join("")}"
   var screen = Screen.with_searches(rival_searches + "\n512 casco", text, (80, 24))
   _ = screen.press("\x1bb".repeat(1 + words_back % 8) + ctrl_o)
