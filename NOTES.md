@@ -1,12 +1,11 @@
 # Notes
 
 ## Open questions
-- **Is there an offer whenever the ticket's three conditions hold?** Not in two cases, where its recipe
-  would mislead a buyer. "Casco, no incluido, sin golpes" would become "Casco, en buen estado", which
-  breaks rule 10. "La bici no incluye:" over "- casco" would keep its opener, and deny the wording.
-- **Should rule 10 cover a lack that's misread as present?** It can't in general. "Frenos, luces y
-  candado no incluidos" is read like "Orbea, casco no incluido", so its offer is "Frenos, se vende solo
-  lo descrito". README.md warns the seller.
+- **Does a rewording's preview list a dismissed search?** The ticket names only its number of accidents.
+  By rule 9 it's listed just when it would enter or leave Found, since it's never in By accident. So
+  she sees one that she'd lose or promise something to, but not one that she'd only be rid of.
+- **Do Found and an addition's preview still have a dismissed search?** Yes. The ticket names neither,
+  and rules 1 and 3 need it there. So a suggestion's row counts it too, even as "false".
 
 ## Rules that must always hold
 1. Each search that finds my ad counts once, however often I or the buyer repeat its words.
@@ -21,6 +20,8 @@
 9. A rewording's preview shows, once each, exactly the searches that would enter or leave Found or By
    accident, and accepting it gives the very ad that was previewed.
 10. An offer never drops a thing that I say is there, or a lack that it has no wording for.
+11. Dismissing a search never changes my ad or any file.
+12. After Ctrl-G, every list and number is what it would be if I had never dismissed a search.
 
 ## Other rules
 - The screen is in English, and prices are in euros.
@@ -122,6 +123,9 @@
   M)". Quotes aren't brackets.
 - There's no offer that would itself deny something. Nor is there one that would drop a clause whose
   negation denies no word, if that clause says "no va" or comes straight after a thing that's present.
+  So there's none for "La bici no incluye:" over "- casco", or for "Casco, no incluido, sin golpes".
+- An offer goes by how the ad is read, which is a limit on rule 10. "Frenos, luces y candado no
+  incluidos" is read like "Orbea, casco no incluido", so its offer is "Frenos, se vende solo lo descrito".
 - Accepting a rewording is one step for undo, and leaves the caret after it. An emptied field also
   takes the spaces after the passage, but no line break. A field of spaces isn't empty.
 - At 24 rows the dialog shows the first four rows of a passage, and four of the field, which scrolls.
@@ -134,6 +138,14 @@
 - Suggestions are the words and phrases that near misses lack, in order of those searches'
   popularity, before losses. They leave out mere grammar, denials, and anything with a word that the
   ad only denies. An addition goes at the end, on a line of its own.
+- Delete in By accident dismisses the selected search, and selects the next row, or else the last.
+  Whatever she types, that search is then left out of By accident, One term short, the caret's panel
+  and the number of accidents after a save or in a rewording's dialog. It makes no word red, and has no
+  part in which words are suggested, their order or their spelling.
+- While any search is dismissed, a line above the status line says how many, and those two numbers of
+  accidents say that they leave such searches out. They say so in fewer words if need be.
+- Ctrl-G brings back all dismissed searches, from any panel but not in a dialog. By accident's selection
+  keeps its position, as it does after an edit. Dismissing isn't saved or undone, and lasts until she quits.
 - After a save fails, the ad counts as unsaved until one succeeds, even if she undoes her changes,
   since the file could hold either text.
 - If a signal ends the program, unsaved text is printed and isn't saved.
