@@ -5,7 +5,7 @@ import ./catalog { SearchId }
 import ./effect { Effect }
 
 // `example` is the most popular search that lacks only this term, and `popularity` is the total of
-// all that do.
+// all that do. Neither takes in a dismissed search.
 pub data Suggestion { example: SearchId, popularity: Int }
 
 // Returns the suggestions, with the one that would bring the most popularity first.
@@ -13,14 +13,14 @@ pub fn suggest(live: Audience) -> List<Suggestion> {
   var suggestions = List<Suggestion>()
   for term, ids in live.catalog.users {
     :wants(phrase) = term else continue
-    example = ids.first_where(id => live.verdicts[id] is :near) else continue
+    example = ids.first_where(id => live.is_listed(id, :near)) else continue
     if live.ad.mention(phrase) is not :nowhere or contradicts(live.ad, phrase) { continue }
 
     clauses = live.catalog.searches[example].clauses
     if not clauses.any(clause => clause.term == term and clause.names_something) { continue }
 
     popularity = ids.sum(id => {
-      if live.verdicts[id] is :near { live.catalog.searches[id].popularity } else { 0 }
+      if live.is_listed(id, :near) { live.catalog.searches[id].popularity } else { 0 }
     })
 
     suggestions.push(Suggestion { example, popularity })

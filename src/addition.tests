@@ -1,8 +1,10 @@
 import ./helpers { audience_of, expect_buyers, texts_of }
-import ./model { Buyer, Buyers, Draft, Item, Sentence, names, searches_of, written }
+import ./model {
+  Buyer, Buyers, Draft, Item, Sentence, names, picked, searches_of, undismissed, written,
+}
 
-fn suggested(searches: Str, text: Str) -> List<Text> {
-  live = audience_of(searches, text)
+fn suggested(searches: Str, text: Str, dismissed: [Text] = []) -> List<Text> {
+  live = audience_of(searches, text, dismissed)
   suggest(live).map(suggestion => "{suggestion.spelling(live)} {suggestion.popularity}")
 }
 
@@ -21,8 +23,14 @@ test "nothing is suggested that the ad says is absent" {
   expect suggested(`5 "con casco"`, "Bici y casco") == ["con casco 5"]
 }
 
-test "an addition shows what it loses, gains and gains by accident" {
-  live = audience_of("9 mtb\n8 bici -mtb\n7 mtb casco\n6 bici\n5 mtb -bici", "Bici sin casco")
+test "a dismissed search has no part in what's suggested, its order or its spelling" {
+  searches = "50 bici roja\n40 sillín\n35 timbre\n30 bici SILLINES"
+  expect suggested(searches, "Bici", ["bici roja", "sillín"]) == ["timbre 35", "SILLINES 30"]
+}
+
+test "an addition shows what it loses, gains and gains by accident, dismissed or not" {
+  searches = "9 mtb\n8 bici -mtb\n7 mtb casco\n6 bici\n5 mtb -bici"
+  live = audience_of(searches, "Bici sin casco", each([], ["mtb", "bici -mtb", "mtb casco"]))
   shown = preview(live, "mtb")
   expect shown.draft.text == "Bici sin casco\nmtb"
   expect texts_of(live, shown.gained) == ["mtb"]
@@ -39,16 +47,18 @@ test "an addition can lose a search by completing a phrase, or by changing the p
 test "the suggestions and their popularities agree with the model" (
   buyers: Buyers,
   sentences: List<Sentence>,
+  picks: List<u8>,
 ) {
   draft = Draft.of(sentences)
+  dismissed = each([], picked(buyers, picks))
   var expected = Map<List<Text>, Int>(), meanings = Map<Text, List<Text>>()
-  for buyer in buyers {
+  for buyer in undismissed(buyers, dismissed) {
     lacked = buyer.suggestion(draft) else continue
     expected.get_or_insert(names(lacked), 0) += buyer.popularity
     meanings[written(lacked)] = names(lacked)
   }
 
-  live = audience_of(searches_of(buyers), draft.text)
+  live = audience_of(searches_of(buyers), draft.text, dismissed)
   shown = suggest(live).map(each => (meanings[each.spelling(live)], each.popularity))
   expect shown.size == expected.size and Map.of_pairs(shown) == expected
   expect shown.map(((_, popularity)) => -popularity).is_sorted()

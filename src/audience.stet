@@ -8,6 +8,8 @@ pub type Audience {
   pub readonly catalog: Frozen<Catalog>,
   pub readonly ad: Ad,
   pub readonly verdicts: List<Verdict>,
+  // The searches that she doesn't want to be bothered with. They're judged like any other.
+  pub readonly dismissed: Frozen<Set<SearchId>>,
 }
   // The live results are those from checking the whole ad afresh.
   claim @verdicts.size == @catalog.searches.size
@@ -15,13 +17,14 @@ pub type Audience {
 
 pub fn Audience.new(take all_searches: Frozen<Catalog>, take draft: Ad) -> Audience {
   verdicts = all_searches.searches.map(wanted => judge(wanted, draft))
-  Audience { catalog: all_searches, ad: draft, verdicts }
+  Audience { catalog: all_searches, ad: draft, verdicts, dismissed: Frozen.of(Set<SearchId>()) }
 }
 
 // Returns the audience of another draft. An edit changes the standing of only a few terms, and
 // just the searches that have those are judged again.
 pub fn Audience.for_draft(self, take draft: Ad) -> Audience {
   claim identical(result.ad, draft) and identical(result.catalog, @catalog)
+  claim identical(result.dismissed, @dismissed)
 
   is_affected = affected_searches(@catalog.value, @ad, draft)
   var verdicts = copy @verdicts
@@ -29,7 +32,11 @@ pub fn Audience.for_draft(self, take draft: Ad) -> Audience {
     if is_affected[id] { verdicts[id] = judge(wanted, draft) }
   }
 
-  Audience { catalog: @catalog, ad: draft, verdicts }
+  Audience { catalog: @catalog, ad: draft, verdicts, dismissed: @dismissed }
+}
+
+pub fn Audience.with_dismissed(self, take dismissed: Set<SearchId>) -> Audience {
+  Audience { ..self, dismissed: Frozen.of(dismissed) }
 }
 
 fn affected_searches(all_searches: Catalog, before: Ad, after: Ad) -> List<Bool> {
@@ -63,16 +70,24 @@ fn mark_all(edit marks: [Bool], ids: [SearchId]) {
   for id in ids { marks[id] = true }
 }
 
+// Returns true if the search is in the list for this verdict.
+pub fn Audience.is_listed(self, id: SearchId, verdict: Verdict) -> Bool {
+  @verdicts[id] == verdict and (verdict is :found or not @dismissed.has(id))
+}
+
 pub fn Audience.group(self, verdict: Verdict) -> Group {
-  // Each search with this verdict is listed once, and its popularity is counted once.
+  // Each search with this verdict is listed once, and its popularity is counted once. A dismissed
+  // one is listed only as a real find.
   claim every id, wanted in @catalog.searches {
-    result.ids.count(listed => listed == id) == if judge(wanted, @ad) == verdict { 1 } else { 0 }
+    is_left_out = @dismissed.has(id) and verdict is not :found
+    result.ids.count(listed => listed == id)
+      == if judge(wanted, @ad) == verdict and not is_left_out { 1 } else { 0 }
   }
 
   claim every id in result.ids { id < @catalog.searches.size }
   claim result.popularity == result.ids.sum(id => @catalog.searches[id].popularity)
 
-  @catalog.group(id => @verdicts[id] == verdict)
+  @catalog.group(id => @is_listed(id, verdict))
 }
 
 // Returns the term that misleads a search, or the only one that it misses by.

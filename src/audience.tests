@@ -1,10 +1,17 @@
 import ./helpers { audience_of, expect_buyers }
-import ./model { Ask, Buyer, Buyers, Draft, Item, Sentence, Spelled, searches_of }
+import ./model {
+  Ask, Buyer, Buyers, Draft, Item, Sentence, Spelled, picked, searches_of, undismissed,
+}
 
 type Edit = insert(u8, Sentence) | remove(u8)
 
-test "after each edit, the live results agree with the model" (buyers: Buyers, edits: List<Edit>) {
-  var live = audience_of(searches_of(buyers), ""), sentences = List<Sentence>()
+test "after each edit, the live results agree with the model" (
+  buyers: Buyers,
+  edits: List<Edit>,
+  picks: List<u8>,
+) {
+  dismissed = each([], picked(buyers, picks))
+  var live = audience_of(searches_of(buyers), "", dismissed), sentences = List<Sentence>()
   for change in edits {
     match change {
       :insert(at, sentence) => sentences.insert(at % (sentences.size + 1), sentence)
@@ -14,10 +21,11 @@ test "after each edit, the live results agree with the model" (buyers: Buyers, e
     draft = Draft.of(sentences)
     live = live.for_draft(Ad.read(draft.text))
     for verdict in Verdict.all {
+      listed = if verdict is :found { copy buyers } else { undismissed(buyers, dismissed) }
       expect_buyers(
         live,
         live.group(verdict),
-        buyers.filter(buyer => buyer.verdict(draft) == verdict),
+        listed.filter(buyer => buyer.verdict(draft) == verdict),
       )
     }
   }

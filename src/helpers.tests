@@ -3,8 +3,10 @@ import ./audience { Audience }
 import ./catalog { Group }
 import ./model { Buyer }
 
-pub fn audience_of(searches: Str, text: Str) -> Audience {
-  Audience.new(Frozen.of(catalog.parse(searches)), Ad.read(text))
+pub fn audience_of(searches: Str, text: Str, dismissed: [Text] = []) -> Audience {
+  live = Audience.new(Frozen.of(catalog.parse(searches)), Ad.read(text))
+  listed = live.catalog.group(id => dismissed.has(live.catalog.searches[id].text))
+  live.with_dismissed(Set.of(listed.ids))
 }
 
 pub fn texts_of(live: Audience, group: Group) -> List<Text> {

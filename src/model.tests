@@ -214,6 +214,15 @@ pub fn searches_of(buyers: [Buyer]) -> Text {
   buyers.map(buyer => "{buyer.popularity} {buyer.text()}\n").join("")
 }
 
+// Returns the searches of the buyers at these positions, for the seller to dismiss.
+pub fn picked(buyers: [Buyer], positions: [u8]) -> List<Text> {
+  positions.filter_map(at => buyers.get(at % 10).map(buyer => buyer.text()))
+}
+
+pub fn undismissed(buyers: [Buyer], dismissed: [Text]) -> List<Buyer> {
+  buyers.filter(buyer => not dismissed.has(buyer.text()))
+}
+
 // Returns the things that she wants the bicycle to have. The one term straight after a "sin"
 // she wants absent, even if she names it again.
 fn Buyer.wishes(self) -> List<List<Token>> {

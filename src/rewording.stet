@@ -5,11 +5,11 @@ import ./matching { standing }
 import ./search { Term }
 import ./words { Word }
 
-// Returns the positions, among the ad's words, of all that attract a search by accident.
+// Returns the positions, among the ad's words, of all that attract a search in By accident.
 pub fn lures(live: Audience) -> Set<Size> {
   var found = Set<Size>()
   for term, ids in live.catalog.users {
-    if ids.any(id => live.verdicts[id] is :misled) { found.extend(lures_of(term, live)) }
+    if ids.any(id => live.is_listed(id, :misled)) { found.extend(lures_of(term, live)) }
   }
 
   found

@@ -1,6 +1,6 @@
 import ./helpers { audience_of }
 import ./denial
-import ./model { Buyers, Draft, Sentence, searches_of }
+import ./model { Buyers, Draft, Sentence, picked, searches_of, undismissed }
 
 fn lures_in(text: Str) -> Text {
   live = audience_of("9 bici eléctrica\n8 casco\n7 \"de paseo\"\n6 candado rojo\n5 sin luz", text)
@@ -16,10 +16,16 @@ test lures_in {
   "Sin paseo. No es de paseo"                        => "5:paseo"
 }
 
-test "the red words agree with the model" (buyers: Buyers, sentences: List<Sentence>) {
+test "the red words agree with the model" (
+  buyers: Buyers,
+  sentences: List<Sentence>,
+  picks: List<u8>,
+) {
   draft = Draft.of(sentences)
-  red = lures(audience_of(searches_of(buyers), draft.text))
-  expect Set.of(red.map(at => Int(at))) == Set.of(buyers.flat_map(buyer => buyer.lures(draft)))
+  dismissed = each([], picked(buyers, picks))
+  red = lures(audience_of(searches_of(buyers), draft.text, dismissed))
+  expected = undismissed(buyers, dismissed).flat_map(buyer => buyer.lures(draft))
+  expect Set.of(red.map(at => Int(at))) == Set.of(expected)
 }
 
 fn wording_for(word: Str) -> Text { suggest_wording(words.split(word)[0]) else "none" }
