@@ -53,12 +53,13 @@ pub fn ending(text: Str, spelling: Str) -> Text {
 // The text that a preview tries, and that accepting it gives.
 pub fn added_to(text: Str, spelling: Str) -> Text { text + ending(text, spelling) }
 
+// She's shown all that she would lose and gain, even a search that she has dismissed.
 pub spec fn is_preview(shown: Effect, live: Audience, spelling: Str) -> Bool {
-  shown.is_exact(live) and shown.draft.text == added_to(live.ad.text, spelling)
+  shown.is_exact(live, Set()) and shown.draft.text == added_to(live.ad.text, spelling)
 }
 
 pub fn preview(live: Audience, spelling: Str) -> Effect {
   claim is_preview(result, live, spelling)
 
-  effect.of_text(live, added_to(live.ad.text, spelling))
+  effect.of_text(live, added_to(live.ad.text, spelling), left_out: Set())
 }

@@ -1,4 +1,4 @@
-// Which searches depend on the word at the caret.
+// Which searches depend on the word at the caret. Those that are dismissed are left out.
 import ./ad { Ad }
 import ./audience { Audience }
 import ./catalog { Group }
@@ -29,7 +29,7 @@ pub fn report(live: Audience, caret: Size) -> WordReport? {
   claim (result is not none) == live.ad.words.any(word => word.start <= caret <= word.end)
   claim if result is some(found) {
     live.ad.words[found.at].start <= caret <= live.ad.words[found.at].end
-      and found.if_deleted.is_exact(live)
+      and found.if_deleted.is_exact(live, live.dismissed.value)
   }
 
   // The text that's tried is the ad with a space for that word, and no other change.
@@ -42,6 +42,7 @@ pub fn report(live: Audience, caret: Size) -> WordReport? {
     live.catalog.counts_once(found.said_elsewhere) and every id, wanted in live.catalog.searches {
       found.said_elsewhere.ids.has(id)
         == (asks_for(wanted, live.ad.words[found.at].key)
+          and not live.dismissed.has(id)
           and judge(wanted, live.ad).is_match
           and judge(wanted, found.if_deleted.draft).is_match)
     }
@@ -56,7 +57,8 @@ pub fn report(live: Audience, caret: Size) -> WordReport? {
   word = live.ad.words[at]
 
   // A space takes its place, so that its neighbors aren't joined into a new word.
-  if_deleted = effect.of_text(live, "{live.ad.text[..word.start]} {live.ad.text[word.end..]}")
+  shortened = "{live.ad.text[..word.start]} {live.ad.text[word.end..]}"
+  if_deleted = effect.of_text(live, shortened, left_out: live.dismissed.value)
 
   var is_kept = live.verdicts.map(verdict => verdict.is_match)
   for done, lost in if_deleted.lost.ids {
@@ -68,10 +70,14 @@ pub fn report(live: Audience, caret: Size) -> WordReport? {
   }
 
   prove every id, wanted in live.catalog.searches {
-    is_kept[id] == (judge(wanted, live.ad).is_match and judge(wanted, if_deleted.draft).is_match)
+    live.dismissed.has(id)
+      or is_kept[id]
+        == (judge(wanted, live.ad).is_match and judge(wanted, if_deleted.draft).is_match)
   }
 
-  said_elsewhere = live.catalog.group(id => is_kept[id] and wants(live.catalog.searches[id], word))
+  said_elsewhere = live.catalog.group(
+    id => is_kept[id] and wants(live.catalog.searches[id], word) and not live.dismissed.has(id)
+  )
   proof if said_elsewhere.ids.first() is some(id) {
     matches_only_if_said(live.catalog.searches[id], if_deleted.draft, word.key)
   }

@@ -12,9 +12,11 @@ const searches = """
   """
 
 // The bar in `text` is the caret.
-fn dependents(text: Str) -> Text {
+fn dependents(text: Str) -> Text { dependents_without(text, []) }
+
+fn dependents_without(text: Str, dismissed: [Text]) -> Text {
   caret = text.find('|') else panic("there's no caret")
-  live = audience_of(searches, text.replace("|", ""))
+  live = audience_of(searches, text.replace("|", ""), dismissed)
   found = report(live, caret) else return "no word"
   groups = [
     ("loses", found.if_deleted.lost),
@@ -44,4 +46,11 @@ test dependents {
   "Bici 150|€"                 => "loses bici <200"
   "Bici sin casco|"            => "loses bici casco, casco -paseo"
   "Bici de paseo| sin casco"   => "gains bici -paseo; misleads casco -paseo"
+}
+
+test dependents_without {
+  "Bici sin casco|", ["bici casco"]            => "loses casco -paseo"
+  "Bici roja, muy roja|", ["bici roja"]        => ""
+  "Bici de paseo| sin casco", ["bici -paseo"]  => "misleads casco -paseo"
+  "Bici de paseo| sin casco", ["casco -paseo"] => "gains bici -paseo"
 }

@@ -1,7 +1,7 @@
 // What would happen to the searches if the ad had another text.
 import ./ad { Ad }
 import ./audience { Audience }
-import ./catalog { Group }
+import ./catalog { Group, SearchId }
 import ./matching { judge }
 
 pub type Effect {
@@ -13,29 +13,36 @@ pub type Effect {
   pub readonly gained_by_accident: Group,
 }
 
-// Nothing is left out of an effect, nothing is made up, and nothing is counted twice.
-pub spec fn Effect.is_exact(self, live: Audience) -> Bool {
+// An effect leaves out no search but those in `left_out`, makes none up, and counts none twice.
+pub spec fn Effect.is_exact(self, live: Audience, left_out: Set<SearchId>) -> Bool {
   live.catalog.counts_once(@lost)
     and live.catalog.counts_once(@gained)
     and live.catalog.counts_once(@gained_by_accident)
     and every id, wanted in live.catalog.searches {
       before = judge(wanted, live.ad)
       after = judge(wanted, @draft)
-      @lost.ids.has(id) == (before.is_match and not after.is_match)
-        and @gained.ids.has(id) == (not before.is_match and after is :found)
-        and @gained_by_accident.ids.has(id) == (not before.is_match and after is :misled)
+      counts = not left_out.has(id)
+      @lost.ids.has(id) == (counts and before.is_match and not after.is_match)
+        and @gained.ids.has(id) == (counts and not before.is_match and after is :found)
+        and @gained_by_accident.ids.has(id) == (counts and not before.is_match and after is :misled)
     }
 }
 
-pub fn of_text(live: Audience, text: Str) -> Effect {
-  claim result.draft.text == text and result.is_exact(live)
+pub fn of_text(live: Audience, text: Str, left_out: Set<SearchId>) -> Effect {
+  claim result.draft.text == text and result.is_exact(live, left_out)
 
   tried = live.for_draft(Ad.read(text))
   (now, then) = (live.verdicts[..], tried.verdicts[..])
   Effect {
     draft: tried.ad,
-    lost: live.catalog.group(id => now[id].is_match and not then[id].is_match),
-    gained: live.catalog.group(id => not now[id].is_match and then[id] is :found),
-    gained_by_accident: live.catalog.group(id => not now[id].is_match and then[id] is :misled),
+    lost: live.catalog.group(
+      id => now[id].is_match and not then[id].is_match and not left_out.has(id)
+    ),
+    gained: live.catalog.group(
+      id => not now[id].is_match and then[id] is :found and not left_out.has(id)
+    ),
+    gained_by_accident: live.catalog.group(
+      id => not now[id].is_match and then[id] is :misled and not left_out.has(id)
+    ),
   }
 }
