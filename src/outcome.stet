@@ -1,5 +1,6 @@
 // What a rewording would do to Found and By accident. Unlike an Effect, it tells a real find from
-// an accident in the ad that she has, too.
+// an accident in the ad that she has, too. A dismissed search is never in By accident, so it's
+// shown only if it would enter or leave Found.
 import ./ad { Ad }
 import ./audience { Audience }
 import ./catalog { Group }
@@ -13,7 +14,7 @@ pub type Outcome {
   pub readonly promised: Group,
   pub readonly rid_of: Group,
   pub readonly gained: Group,
-  // How many searches would then find the ad by accident, including those that do now.
+  // How many searches would then be in By accident, including those that are now.
   pub readonly accidents: Int,
 }
 
@@ -24,16 +25,26 @@ pub spec fn Outcome.is_exact(self, live: Audience) -> Bool {
     and live.catalog.counts_once(@promised)
     and live.catalog.counts_once(@rid_of)
     and live.catalog.counts_once(@gained)
-    and @accidents == live.catalog.searches.count(wanted => judge(wanted, @draft) is :misled)
+    and @accidents
+      == range_list(0, live.catalog.searches.size).count(id => is_accident(live, @draft, id))
     and every id, wanted in live.catalog.searches {
       now = judge(wanted, live.ad)
       then = judge(wanted, @draft)
+      is_heeded = not live.dismissed.has(id)
       @lost.ids.has(id) == (now is :found and not then.is_match)
-        and @attracted.ids.has(id) == (now is not :misled and then is :misled)
+        and @attracted.ids.has(id)
+          == (now is not :misled and then is :misled and (is_heeded or now is :found))
         and @promised.ids.has(id) == (now is :misled and then is :found)
-        and @rid_of.ids.has(id) == (now is :misled and not then.is_match)
+        and @rid_of.ids.has(id) == (now is :misled and not then.is_match and is_heeded)
         and @gained.ids.has(id) == (not now.is_match and then is :found)
     }
+}
+
+// By accident lists this search while the ad is `draft`.
+pub spec fn is_accident(live: Audience, draft: Ad, id: Int) -> Bool {
+  0 <= id < live.catalog.searches.size
+    and judge(live.catalog.searches[id], draft) is :misled
+    and not live.dismissed.has(id)
 }
 
 pub fn of_text(live: Audience, text: Str) -> Outcome {
@@ -41,14 +52,22 @@ pub fn of_text(live: Audience, text: Str) -> Outcome {
 
   tried = live.for_draft(Ad.read(text))
   (now, then) = (live.verdicts[..], tried.verdicts[..])
+  var accidents = 0
+  for id in 0..then.size {
+    if tried.is_listed(id, :misled) { accidents += 1 }
+  }
+
   Outcome {
     draft: tried.ad,
     lost: live.catalog.group(id => now[id] is :found and not then[id].is_match),
-    attracted: live.catalog.group(id => now[id] is not :misled and then[id] is :misled),
+    attracted: live.catalog.group(
+      id => then[id] is :misled
+        and (now[id] is :found or (not now[id].is_match and not live.dismissed.has(id)))
+    ),
     promised: live.catalog.group(id => now[id] is :misled and then[id] is :found),
-    rid_of: live.catalog.group(id => now[id] is :misled and not then[id].is_match),
+    rid_of: live.catalog.group(id => live.is_listed(id, :misled) and not then[id].is_match),
     gained: live.catalog.group(id => not now[id].is_match and then[id] is :found),
-    accidents: then.count(verdict => verdict is :misled),
+    accidents,
   }
 }
 
@@ -58,7 +77,8 @@ pub proof fn every_change_is_shown_once(shown: Outcome, live: Audience, id: Size
   claim {
     now = judge(live.catalog.searches[id], live.ad)
     then = judge(live.catalog.searches[id], shown.draft)
-    moves = (now is :found) != (then is :found) or (now is :misled) != (then is :misled)
+    moves = (now is :found) != (then is :found)
+      or is_accident(live, live.ad, id) != is_accident(live, shown.draft, id)
     times_in(shown.lost, id)
         + times_in(shown.attracted, id)
         + times_in(shown.promised, id)

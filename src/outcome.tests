@@ -1,5 +1,5 @@
 import ./helpers { audience_of, expect_buyers, texts_of }
-import ./model { Buyers, Draft, Sentence, searches_of }
+import ./model { Buyers, Draft, Sentence, picked, searches_of, undismissed }
 
 test "each search that moves is in the group for where it's from and where it goes" {
   searches = "9 bici\n8 roja\n7 luces\n6 timbre\n5 casco\n4 cesta\n3 azul\n2 bomba\n1 roja moto"
@@ -13,14 +13,28 @@ test "each search that moves is in the group for where it's from and where it go
   expect shown.accidents == 3
 }
 
+test "a dismissed search is shown only if it would enter or leave Found" {
+  all: List<Text> = ["roja", "luces", "timbre", "casco", "cesta", "azul", "bomba"]
+  searches = all.map(query => "1 {query}").join("\n")
+  live = audience_of(searches, "Bici roja con luces. Sin casco, cesta ni bomba", dismissed: all)
+  shown = of_text(live, "Bici azul con casco. Sin luces, timbre ni bomba")
+  expect texts_of(live, shown.lost) == ["roja"]
+  expect texts_of(live, shown.attracted) == ["luces"]
+  expect texts_of(live, shown.promised) == ["casco"]
+  expect texts_of(live, shown.gained) == ["azul"]
+  expect shown.rid_of.ids.is_empty() and shown.accidents == 0
+}
+
 test "an outcome agrees with the model" (
   buyers: Buyers,
   kept: List<Sentence>,
   removed: Sentence,
   written: List<Sentence>,
+  picks: List<u8>,
 ) {
+  dismissed = each([], picked(buyers, picks))
   (before, after) = (Draft.of(kept + [removed]), Draft.of(kept + written))
-  live = audience_of(searches_of(buyers), before.text)
+  live = audience_of(searches_of(buyers), before.text, dismissed)
   shown = of_text(live, after.text)
 
   found = buyers.filter(buyer => buyer.verdict(before) is :found)
@@ -30,12 +44,16 @@ test "an outcome agrees with the model" (
   expect_buyers(
     live,
     shown.attracted,
-    (found + others).filter(buyer => buyer.verdict(after) is :misled),
+    (found + undismissed(others, dismissed)).filter(buyer => buyer.verdict(after) is :misled),
   )
   expect_buyers(live, shown.promised, misled.filter(buyer => buyer.verdict(after) is :found))
-  expect_buyers(live, shown.rid_of, misled.filter(buyer => not buyer.verdict(after).is_match))
+  expect_buyers(
+    live,
+    shown.rid_of,
+    undismissed(misled, dismissed).filter(buyer => not buyer.verdict(after).is_match),
+  )
   expect_buyers(live, shown.gained, others.filter(buyer => buyer.verdict(after) is :found))
 
-  accidents = buyers.filter(buyer => buyer.verdict(after) is :misled)
+  accidents = undismissed(buyers, dismissed).filter(buyer => buyer.verdict(after) is :misled)
   expect shown.accidents == Set.of(accidents.map(buyer => buyer.text())).size
 }
