@@ -42,9 +42,13 @@ pub type App {
   claim if @proposal is some(open) { open.is_current(@results.audience) }
   // Only the outcome of a save changes what's taken to be in the file.
   claim every pub method except [mark_saved, mark_not_saved] { @saved_text == old @saved_text }
+  // Whatever she types, undoes or saves, the same searches stay dismissed.
+  claim every pub method except [dismiss, bring_back] {
+    identical(@results.audience.dismissed, old @results.audience.dismissed)
+  }
 
 pub fn App.new(take searches: Catalog, text: Str) -> App {
-  claim result.saved_text == text
+  claim result.saved_text == text and result.dismissed_count() == 0
 
   editor = Editor.with_text(text, [])
   live = Audience.new(Frozen.of(searches), Ad.read(editor.text()))
@@ -55,6 +59,8 @@ pub fn App.new(take searches: Catalog, text: Str) -> App {
 pub fn App.text(self) -> Text { @editor.text() }
 
 pub fn App.has_unsaved_changes(self) -> Bool { @saved_text != @text() }
+
+pub fn App.dismissed_count(self) -> Size { @results.audience.dismissed.size }
 
 pub fn App.has_changed_field(self) -> Bool {
   @proposal is some(open) and open.field.text() != open.first_text
@@ -174,6 +180,33 @@ pub fn App.drop_proposal(edit self) {
   claim @text() == (old self).text()
 
   @proposal = none
+}
+
+pub fn App.dismiss(edit self, id: SearchId) {
+  // The ad, its caret and its undo are as they were, and so is every other search.
+  claim identical(@editor, old @editor)
+  claim every other: SearchId {
+    @results.audience.dismissed.has(other)
+      == (other == id or (old self).results.audience.dismissed.has(other))
+  }
+
+  var dismissed = copy @results.audience.dismissed.value
+  dismissed.add(id)
+  @set_dismissed(dismissed)
+}
+
+pub fn App.bring_back(edit self) {
+  // The type's claims then give every list as if none had ever been dismissed.
+  claim identical(@editor, old @editor) and @dismissed_count() == 0
+
+  @set_dismissed(Set())
+}
+
+fn App.set_dismissed(edit self, take dismissed: Set<SearchId>) {
+  @results = Frozen.of(Results.new(@results.audience.with_dismissed(dismissed)))
+  @previews.clear()
+  @proposal = none
+  @word = Frozen.of(caret.report(@results.audience, @editor.before_cursor.size))
 }
 
 // Every change to the text or the caret goes through here.

@@ -36,7 +36,7 @@ pub fn Audience.for_draft(self, take draft: Ad) -> Audience {
 }
 
 pub fn Audience.with_dismissed(self, take dismissed: Set<SearchId>) -> Audience {
-  Audience { ..self, dismissed: Frozen.of(dismissed) }
+  Audience { ..copy self, dismissed: Frozen.of(dismissed) }
 }
 
 fn affected_searches(all_searches: Catalog, before: Ad, after: Ad) -> List<Bool> {

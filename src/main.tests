@@ -37,6 +37,20 @@ test "the searches are matched against the ad that's opened" {
   expect main() == 0 and Stdout.out.contains("Found: 1, popularity 70")
 }
 
+test "a dismissal lasts until she quits, and changes no file" {
+  run_as_written()
+  Fs.files["ad.txt"] = copy "Bici, no de montaña, 150 €".bytes
+  files = copy Fs.files
+  Stdin.after(1s, "\x1b[Z\x1b[Z\x1b[Z\x1b[3~")
+  Stdin.after(2s, ctrl_q)
+  expect main() == 0 and Stdout.out.contains("1 search dismissed.") and Fs.files == files
+
+  Stdout.out.clear()
+  Stdin.after(3s, ctrl_q)
+  expect main() == 0 and Stdout.out.contains("By accident: 1, popularity 70")
+  expect not Stdout.out.contains("dismissed")
+}
+
 test "a mistake in the searches is reported with its line" {
   run_as_written()
   Fs.files["searches.txt"] = copy "5 bici\n9 bici <poco\n".bytes

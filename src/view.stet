@@ -48,6 +48,12 @@ pub fn show(edit app: App, ad_path: Path) {
     additions_panel(edit app)
   })
 
+  if app.dismissed_count() > 0 {
+    searches = app.dismissed_count().with_noun("search", "searches")
+    ui.label("{searches} dismissed. Ctrl-G brings all back.", style: rows.caution, align: :center)
+    if ui.is_pressed(:char('g'), mods: :ctrl) { app.bring_back() }
+  }
+
   status_line(app)
 
   if ui.is_pressed(:char('s'), mods: :ctrl, help: "save") { save(edit app, ad_path) }
@@ -162,6 +168,11 @@ fn accidents_panel(edit app: App) {
 
     if not ids.is_empty() and ui.is_pressed(:enter, help: "reword") {
       app.reword_lure(ids[app.selected_accident])
+    }
+
+    // The selection keeps its position, so it's then on the next row, or else the last.
+    if not ids.is_empty() and ui.is_pressed(:delete, help: "dismiss") {
+      app.dismiss(ids[app.selected_accident])
     }
   })
 }

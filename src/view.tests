@@ -885,3 +885,111 @@ test "accepting any rewording moves the searches as its dialog showed" (
   expect shown.contains("No search would change.") == (found == was_found and misled == was_misled)
   expect shown.contains(" {Int(misled.count_ones()).with_noun("search", "searches")} would then")
 }
+
+const delete = "\x1b[3~"
+const ctrl_g = "\x07"
+const to_accidents = shift_tab.repeat(3)
+
+fn Screen.selected_row(edit self) -> Text {
+  ui.highlighted_text(@render()).words().list().join(" ")
+}
+
+fn Screen.red_words(edit self) -> List<Text> {
+  @render().runs().flat_map(row => {
+    row.filter(run => run.style.underline and run.style.color == :red).map(run => run.text)
+  })
+}
+
+test "Delete dismisses the selected accident and selects the next, with nothing to save" {
+  var screen = Screen.for_rewording(bicycle_ad)
+  before = screen.press(to_accidents)
+  expect before.contains("By accident: 4, popularity 4,640")
+  expect before.contains("delete dismiss") and before.contains("ctrl+q quit")
+  expect screen.red_words() == ["eléctrica", "casco", "candado", "negociable"]
+
+  shown = screen.press(delete)
+  expect shown.contains("By accident: 3, popularity 1,540")
+  expect screen.selected_row() == "870 casco bicicleta casco"
+  expect screen.red_words() == ["casco", "candado", "negociable"]
+  expect shown.contains("1 search dismissed. Ctrl-G brings all back.")
+  expect shown.contains("Found: 4, popularity 7,470") and not shown.contains("(not saved)")
+
+  _ = screen.press(ctrl_q)
+  expect screen.session.has_quit() and Fs.files.is_empty()
+}
+
+test "Delete on the last row selects the one before, and in an empty panel it does nothing" {
+  var screen = Screen.for_rewording(bicycle_ad)
+  _ = screen.press("{to_accidents}{down.repeat(3)}{delete}")
+  expect screen.selected_row() == "390 bicicleta negociable negociable"
+
+  emptied = screen.press(delete.repeat(3))
+  expect panel(emptied, "By accident").is_empty() and emptied.contains("4 searches dismissed.")
+  expect screen.press(delete) == emptied
+
+  restored = screen.press(ctrl_g)
+  expect restored.contains("By accident: 4, popularity 4,640")
+  expect not restored.contains("dismissed") and not restored.contains("Ctrl-G")
+}
+
+test "another search can still make the same word red, and depend on it" {
+  var screen = Screen.with_searches(bicycle_searches + "\n200 casco", bicycle_ad, (120, 40))
+  shown = screen.press("{"\x1bb".repeat(7)}{to_accidents}{down}{delete}")
+  expect shown.contains("By accident: 4, popularity 3,970") and screen.red_words().has("casco")
+  expect panel(shown, "At the caret: casco").last_items(2)
+    == ["Depend on it: 1, popularity 200", "200 casco casco"]
+}
+
+test "undo passes over a dismissal" {
+  var screen = Screen.for_rewording(bicycle_ad)
+  shown = screen.press(" {to_accidents}{down.repeat(3)}{delete}{ctrl_z}")
+  expect screen.app.text() == bicycle_ad and shown.contains("1 search dismissed.")
+  expect shown.contains("By accident: 3, popularity 4,360")
+}
+
+test "a dismissed search that's one term short isn't listed, and prompts no suggestion" {
+  var screen = Screen.for_rewording("Bicicleta. Sin casco")
+  _ = screen.press("{to_accidents}{delete}{escape}")
+  shown = screen.press("\x7f".repeat(10))
+  expect screen.app.text() == "Bicicleta."
+  expect numbers_in_title(shown, "One term short") == ["6", "7,040"]
+  expect not shown.contains("casco")
+
+  restored = screen.press(ctrl_g)
+  expect numbers_in_title(restored, "One term short") == ["7", "7,910"]
+  expect panel(restored, "Add, if")[1].starts_with("casco ")
+}
+
+test "a dismissed search that rightly finds the ad is in Found, and she's warned of losing it" {
+  var screen = Screen.with_searches("9 casco -roja\n8 roja", "Sin casco", (100, 30))
+  _ = screen.press("{to_accidents}{delete}{escape}")
+  shown = screen.press("{ctrl_u}Casco")
+  expect panel(shown, "Found") == ["9 casco -roja"]
+  expect panel(shown, "Add, if") == ["roja +1 (8) -1 (9)"]
+  expect screen.press("{shift_tab}\r").contains("It would lose: 1, popularity 9")
+  _ = screen.press(escape)
+  _ = screen.press(escape)
+  expect screen.press("{ctrl_o} roja").contains("It would lose: 1, popularity 9")
+}
+
+test "Ctrl-G works from any panel" {
+  var screen = Screen.for_rewording(bicycle_ad)
+  _ = screen.press("{left}{to_accidents}{delete}{"\t".repeat(each(0..6))}")
+  expect screen.press(ctrl_g).contains("By accident: 4,") and screen.app.text() == bicycle_ad
+}
+
+test "Ctrl-G and Delete leave the dismissed as they are in a dialog" {
+  var screen = Screen.with_searches("9 casco\n8 cesta\n7 roja", "Sin casco ni cesta", (80, 24))
+  (keys, title) = each(("\r", "Reword"), ("\t\t\r", "Add “roja”"), (ctrl_q, "Save your changes"))
+  opened = screen.press(" {to_accidents}{delete}{keys}")
+  expect opened.contains(title)
+  expect screen.press(each(ctrl_g, delete)) == opened and screen.app.dismissed_count() == 1
+}
+
+test "Delete still deletes in the ad and in the field, and dismisses from no other panel" {
+  var screen = Screen.with_searches("9 casco\n8 bici\n7 roja", "Una bici sin casco", (80, 24))
+  _ = screen.press("{home}{delete.repeat(4)}{"\t{delete}".repeat(2)}\t{"\t{delete}".repeat(2)}")
+  expect screen.app.text() == "bici sin casco" and screen.session.focused_name() == "additions"
+  _ = screen.press("\t\t\t\t\r{home}{delete}")
+  expect screen.field() == "ici sin casco" and screen.app.dismissed_count() == 0
+}
