@@ -289,11 +289,25 @@ fn rewording_preview(live: Audience, shown: Outcome, edit top: Size) {
   }
 
   rows.pinned_section_list(live, sections, edit top)
-  ui.label("{shown.accidents.with_noun("search", "searches")} would then find it by accident.")
+  searches = shown.accidents.with_noun("search", "searches")
+  accidents_label(live, "{searches} would then find it by accident")
   (now, then) = (price_of(live.ad), price_of(shown.draft))
   if now != then {
     ui.label("The price would go from {now else "none"} to {then else "none"}.", style: rows.bad)
   }
+}
+
+// Ends a sentence that counts accidents. The words give way, so that it's whole on one row.
+fn accidents_label(live: Audience, sentence: Str, style: tui.Style = tui.Style {}) {
+  if live.dismissed.is_empty() { return ui.label("{sentence}.", style: style) }
+
+  ui.with_size(height: :fixed(1), (columns, _) => {
+    full = "{sentence}, leaving out the dismissed."
+    ui.label(
+      if full.size <= columns { full } else { "{sentence} (dismissed left out)." },
+      style: style,
+    )
+  })
 }
 
 fn status_line(app: App) {
@@ -303,12 +317,17 @@ fn status_line(app: App) {
       ui.key_help()
     })
     some(:saved) => {
+      live = app.results.audience
       accidents = app.results.misled.ids.size
       if accidents == 0 {
-        ui.label("Saved. No search finds it by accident.", style: rows.good)
+        accidents_label(live, "Saved. No search finds it by accident", style: rows.good)
       } else {
         searches = accidents.with_noun("search", "searches")
-        ui.label("Saved. It still attracts {searches} by accident.", style: rows.caution)
+        accidents_label(
+          live,
+          "Saved. It still attracts {searches} by accident",
+          style: rows.caution,
+        )
       }
     }
     some(:not_saved(reason)) => ui.label("Not saved: {reason}", style: rows.bad)

@@ -927,9 +927,39 @@ test "Delete on the last row selects the one before, and in an empty panel it do
   expect panel(emptied, "By accident").is_empty() and emptied.contains("4 searches dismissed.")
   expect screen.press(delete) == emptied
 
+  saved = screen.press(ctrl_s)
+  expect saved.contains("Saved. No search finds it by accident, leaving out the dismissed.")
+  expect saved.contains("4 searches dismissed. Ctrl-G brings all back.")
+
   restored = screen.press(ctrl_g)
   expect restored.contains("By accident: 4, popularity 4,640")
   expect not restored.contains("dismissed") and not restored.contains("Ctrl-G")
+  expect screen.press(ctrl_s).contains("Saved. It still attracts 4 searches by accident.")
+}
+
+test "a rewording's number of accidents leaves out the dismissed, and says so" {
+  var screen = Screen.for_rewording(bicycle_ad)
+  shown = screen.press("{to_accidents}{delete}\r")
+  expect dialog_rows(shown)[0] == "No incluye casco ni candado."
+  expect preview_rows(shown) == [
+    "It would be rid of: 2, popularity 1,150",
+    "870 casco bicicleta casco",
+    "280 candados candados",
+    "1 search would then find it by accident, leaving out the dismissed.",
+  ]
+  expect screen.press(ctrl_g) == shown
+}
+
+test "the numbers of accidents and their notes are whole at 80 columns" {
+  (count, note) = each((999, ", leaving out the dismissed."), (1000, " (dismissed left out)."))
+  var screen =
+    Screen.with_searches(shimano_searches(0, count + 1, 0, 9), "Sin casco. Shimano", (80, 24))
+  counted = "{count.with_commas()} searches"
+  expect screen.press("{to_accidents}{delete}{ctrl_s}")
+    .contains("Saved. It still attracts {counted} by accident, leaving out the dismissed.")
+  _ = screen.press(escape)
+  expect preview_rows(screen.press(ctrl_o)).last()
+    == "{counted} would then find it by accident{note}"
 }
 
 test "another search can still make the same word red, and depend on it" {

@@ -86,4 +86,13 @@ fn main() {
   })
 
   if io.read_text("ad.txt") != "Sin bici. Moto" { panic("it didn't save the rewording") }
+
+  with_program("1000000000 casco\n" + alike_searches(), 80, (terminal, edit screen) => {
+    terminal.add("Sin casco ni bici\t\t\t\x1b[3~\x13".bytes)
+    wait_for(terminal, edit screen, "attracts 100,000 searches by accident (dismissed left out).")
+    wait_for(terminal, edit screen, "1 search dismissed. Ctrl-G brings all back.")
+    wait_for(terminal, edit screen, "By accident 100,000 (999,999,999)")
+    terminal.add("\x07".bytes)
+    wait_for(terminal, edit screen, "By accident 100,001 (1,999,999,999)")
+  })
 }
