@@ -1023,3 +1023,55 @@ test "Delete still deletes in the ad and in the field, and dismisses from no oth
   _ = screen.press("\t\t\t\t\r{home}{delete}")
   expect screen.field() == "ici sin casco" and screen.app.dismissed_count() == 0
 }
+
+// Opens the same ad afresh on these searches, with the caret in the same place.
+fn Screen.reopened(self, lines: [Text]) -> Screen {
+  var fresh = Screen.with_searches(lines.join("\n"), @app.text(), (120, 60))
+  while fresh.app.editor.before_cursor.size > @app.editor.before_cursor.size {
+    _ = fresh.press(left)
+  }
+
+  fresh
+}
+
+// Returns the red words, the words that are suggested, and the numbers and rows of these panels.
+fn Screen.contents(edit self, names: [Text]) -> List<List<Text>> {
+  shown = @press("")
+  results = @app.results
+  suggested = results.suggestions.map(suggestion => suggestion.spelling(results.audience))
+  [@red_words(), suggested] + names.map(name => numbers_in_title(shown, name) + panel(shown, name))
+}
+
+test "dismissed searches are as if they weren't in the file, and Ctrl-G leaves no trace" (
+  steps: List<(Step, u8?)>,
+) {
+  set_time_limit(120s)
+  file = "{bicycle_searches}\n90 mtb\n80 casco -mtb\n70 eléctricas"
+  var screen = Screen.with_searches(file, "Bicicleta. Sin casco, candado ni mtb", (120, 60))
+  var kept: List<Text> = file.lines().map(line => "{line}")
+  for (step, row) in steps {
+    if row is some(rows_down) {
+      _ = screen.press(escape)
+      _ = screen.press(escape)
+      _ = screen.press("{to_accidents}{home}{down.repeat(rows_down % 4)}")
+      selected = screen.selected_row().replace(",", "")
+      text = screen.app.text()
+      _ = screen.press(delete + escape)
+      kept.retain(line => not selected.starts_with(line))
+      expect screen.app.text() == text
+    }
+
+    _ = screen.press(step.keys)
+  }
+
+  _ = screen.press(escape)
+  expect screen.app.dismissed_count() == file.lines().size - kept.size
+  spared: List<Text> = ["By accident", "One term short", "At the caret"]
+  var without = screen.reopened(kept), whole = screen.reopened(file.lines().map(line => "{line}"))
+  expect screen.contents(spared) == without.contents(spared)
+  expect panel(screen.press(""), "Found") == panel(whole.press(""), "Found")
+
+  _ = screen.press(ctrl_g)
+  every_panel = spared + ["Found", "Add, if"]
+  expect screen.contents(every_panel) == whole.contents(every_panel) and Fs.files.is_empty()
+}
