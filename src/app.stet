@@ -185,6 +185,7 @@ pub fn App.drop_proposal(edit self) {
 pub fn App.dismiss(edit self, id: SearchId) {
   // The ad, its caret and its undo are as they were, and so is every other search.
   claim identical(@editor, old @editor)
+  claim identical(@results.audience.catalog, old @results.audience.catalog)
   claim every other: SearchId {
     @results.audience.dismissed.has(other)
       == (other == id or (old self).results.audience.dismissed.has(other))
@@ -196,8 +197,12 @@ pub fn App.dismiss(edit self, id: SearchId) {
 }
 
 pub fn App.bring_back(edit self) {
-  // The type's claims then give every list as if none had ever been dismissed.
-  claim identical(@editor, old @editor) and @dismissed_count() == 0
+  // Every list comes from the audience, which is now the one that the same ad would start with.
+  claim identical(@editor, old @editor)
+  claim {
+    before = (old self).results.audience
+    identical(@results.audience, Audience.new(before.catalog, before.ad))
+  }
 
   @set_dismissed(Set())
 }
