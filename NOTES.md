@@ -141,7 +141,7 @@
 - Delete in By accident dismisses the selected search, and selects the next row, or else the last.
   Whatever she types, that search is then left out of By accident, One term short, the caret's panel
   and the number of accidents after a save or in a rewording's dialog. It makes no word red, and has no
-  part in which words are suggested, their order or their spelling.
+  part in which words are suggested, the popularity that ranks them, or their spelling.
 - While any search is dismissed, a line above the status line says how many, and those two numbers of
   accidents say that they leave such searches out. They say so in fewer words if need be.
 - Ctrl-G brings back all dismissed searches, from any panel but not in a dialog. By accident's selection

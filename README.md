@@ -15,7 +15,7 @@ The ad's file needn't exist yet. The screen needs about 80 columns and 24 rows.
 | Your ad | The text, and the price that was read from it. Words that attract by accident are red. |
 | At the caret | The searches that you'd lose or gain by deleting that word. |
 | Found | The searches that rightly find the ad. |
-| By accident | Those that match only thanks to something that you say is absent. Enter takes you to the word, and opens its passage for rewording. |
+| By accident | Those that match only thanks to something that you say is absent. Enter takes you to the word, and opens its passage for rewording. Delete dismisses the search. |
 | One term short | Those that miss by one term, and which. |
 | Add, if it's true | Words to add, with the searches that each would gain and lose, and their popularity if it fits. Enter lists them, and Enter again adds the word at the end. |
 
@@ -45,6 +45,17 @@ The field isn't saved until you've accepted it.
 Accept an offer only if it's true. It goes by how the ad is read, so it keeps a thing whose denial was
 missed, as in the table below, and may drop that denial. For "Frenos, luces y candado no incluidos" it
 offers "Frenos, se vende solo lo descrito".
+
+## Dismissing a search
+Some accidents have to stay, as when you must say "No tiene frenos". Delete, on a row of By accident,
+dismisses that search until you quit. Whatever you type, it's then left out of By accident, One term
+short, the caret's panel, and the number of accidents after a save or in a rewording's dialog. It makes
+no word red, and prompts no suggestion. The screen says how many are dismissed, and Ctrl-G brings them
+all back, except in a dialog. Your ad doesn't change, so there's nothing to save or to undo.
+
+The buyer still searches, though. So a dismissed search is in Found whenever it rightly finds the ad, and
+an addition's row and preview count it like any other. A rewording lists it only if it would enter or
+leave Found.
 
 ## The searches
 Each line of this UTF-8 file has a popularity, which is a whole number, and then a search.
@@ -116,16 +127,25 @@ wants absent, as in `sin cambios`. Such a word never makes an accident.
 - Lines with the same search become one search, with the sum of their popularities. No line is lost,
   no search is made up, and none has a term twice. Cutting the file into lines is only tested.
 - Found, By accident and One term short each hold their searches once, and add each popularity once.
+  The last two leave out exactly those that are dismissed.
 
 **Previews.** Each of these groups has its searches once, no others, and the right total.
-- The preview of an addition has exactly the searches that it would lose, gain, and gain by accident.
-  It tries the ad with those words on a line at the end, and adding them gives that very text.
+- The preview of an addition has exactly the searches that it would lose, gain, and gain by accident,
+  dismissed or not. It tries the ad with those words on a line at the end, and adding them gives that
+  very text.
 - The caret's panel has the same for the ad with a space in place of that word. "Said elsewhere too"
-  has exactly the searches that ask for the word and match both with it and without it.
+  has exactly the searches that ask for the word and match both with it and without it. Here
+  dismissed searches are left out of every group.
 - A rewording's preview has exactly the searches that would enter or leave Found or By accident, each
   in just one of its five groups, and the right number of accidents. It tries the ad with the field, as
   it is now, in place of the passage, and accepting gives that very text. Where a passage begins and
   ends, the spaces that an emptied field takes, the caret and undo are only tested.
+
+**Dismissing.** Dismissing a search, or bringing all back, leaves the ad, its caret and its undo as they
+were. Dismissing adds just that search, and nothing but those two changes which are dismissed. Once
+they're back, the lists and previews are worked out from just what a new start would have for that ad.
+That Delete and Ctrl-G lead there, which row is selected, and leaving the dismissed out of the red words
+and the suggestions are only tested.
 
 **Offers.** These take as given what the ad denies, and the table of wordings. There's no offer for a
 passage with a lack that has no wording. The runs of words that are chosen for replacing name nothing
@@ -162,7 +182,10 @@ thumb that Spanish can defeat.
 
 - A separate model writes random ads, with lists, backward denials and several prices, and random
   searches with every kind of term. It's compared with what's denied, the price, the verdicts after
-  each edit, the previews, which additions are suggested, and the red words.
+  each edit, the previews, which additions are suggested, and the red words. All but an addition's
+  preview are also compared with some searches dismissed.
+- After random keys and dismissals, the panels are compared with a new start whose file lacks the
+  dismissed searches, and after Ctrl-G with one that has them all.
 - Random keys are pressed on a disk that fails at random, and the power is cut during a save.
 - An addition's dialog and a rewording's are compared with what accepting them does, on random ads.
 - Passages and offers are compared with models that know what they wrote. On random ads an offer has
