@@ -894,8 +894,11 @@ fn Screen.selected_row(edit self) -> Text {
   ui.highlighted_text(@render()).words().list().join(" ")
 }
 
+// This looks only at the top panels, since By accident underlines its selected row too.
 fn Screen.red_words(edit self) -> List<Text> {
-  @render().runs().flat_map(row => {
+  frame = @render()
+  bottom = frame.text().lines().find_where(line => line.starts_with("╰")) else panic("no panel")
+  frame.runs()[..bottom].flat_map(row => {
     row.filter(run => run.style.underline and run.style.color == :red).map(run => run.text)
   })
 }
@@ -1034,12 +1037,15 @@ fn Screen.reopened(self, lines: [Text]) -> Screen {
   fresh
 }
 
-// Returns the red words, the words that are suggested, and the numbers and rows of these panels.
+// Returns the red words, the suggested ones, the caret's panel, and these panels' numbers and rows.
 fn Screen.contents(edit self, names: [Text]) -> List<List<Text>> {
   shown = @press("")
   results = @app.results
+  red = results.lures.keys().sorted().map(at => "{at}")
   suggested = results.suggestions.map(suggestion => suggestion.spelling(results.audience))
-  [@red_words(), suggested] + names.map(name => numbers_in_title(shown, name) + panel(shown, name))
+  (title, caret_rows) = caret_panel(shown)
+  [red, suggested, [title], caret_rows]
+    + names.map(name => numbers_in_title(shown, name) + panel(shown, name))
 }
 
 test "dismissed searches are as if they weren't in the file, and Ctrl-G leaves no trace" (
@@ -1066,7 +1072,7 @@ test "dismissed searches are as if they weren't in the file, and Ctrl-G leaves n
 
   _ = screen.press(escape)
   expect screen.app.dismissed_count() == file.lines().size - kept.size
-  spared: List<Text> = ["By accident", "One term short", "At the caret"]
+  spared: List<Text> = ["By accident", "One term short"]
   var without = screen.reopened(kept), whole = screen.reopened(file.lines().map(line => "{line}"))
   expect screen.contents(spared) == without.contents(spared)
   expect panel(screen.press(""), "Found") == panel(whole.press(""), "Found")
