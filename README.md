@@ -114,9 +114,9 @@ and the size are taken to be absent too. So is any marked line that comes straig
 leave a blank line before it.
 
 ## What's proved
-The proofs start from the words of the ad and the terms of each search, and cover the calls that
-return. They don't say that the program never panics. One rule is left to a check at run time: each
-offer is read again, and isn't made if it denies anything.
+The proofs start from the words of the ad and the terms of each search. They take as given the
+program's tables of verbs, negations and other small words. Which key does what is only tested, and
+they don't say that the program never panics.
 
 **Matching.** These take as given what the ad denies, what its price is, and which words a buyer
 wants absent, as in `sin cambios`. Such a word never makes an accident.
@@ -125,56 +125,67 @@ wants absent, as in `sin cambios`. Such a word never makes an accident.
   match is by accident exactly when it wants a word or phrase that the ad has only where it's denied.
   The term that's given as the reason is one that it misses, or is misled by.
 - Lines with the same search become one search, with the sum of their popularities. No line is lost,
-  no search is made up, and none has a term twice. Cutting the file into lines is only tested.
+  no search is made up, and none has a term twice. Cutting the file into lines, and each line into
+  its popularity and its search, is only tested.
 - Found, By accident and One term short each hold their searches once, and add each popularity once.
   The last two leave out exactly those that are dismissed.
 
-**Previews.** Each of these groups has its searches once, no others, and the right total.
-- The preview of an addition has exactly the searches that it would lose, gain, and gain by accident,
-  dismissed or not. It tries the ad with those words on a line at the end, and adding them gives that
-  very text.
-- The caret's panel has the same for the ad with a space in place of that word. "Said elsewhere too"
-  has exactly the searches that ask for the word and match both with it and without it. Here
-  dismissed searches are left out of every group.
+**Previews.** Each group in a preview has its searches once, no others, and the right total.
+- An addition's preview has exactly the searches that would stop matching or begin to match, dismissed
+  or not. It tries the ad with those words on a line at the end, and adding them gives that very text.
+- The caret's panel has the same for the ad without the word at the caret, but leaves out dismissed
+  searches, even those in Found. "Said elsewhere too" has exactly the searches that ask for the word
+  and match both with it and without it.
+- Neither of those two shows that a search would move between Found and By accident.
 - A rewording's preview has exactly the searches that would enter or leave Found or By accident, each
-  in just one of its five groups, and the right number of accidents. It tries the ad with the field, as
-  it is now, in place of the passage, and accepting gives that very text. Where a passage begins and
-  ends, the spaces that an emptied field takes, the caret and undo are only tested.
+  in just one of its five groups, and the right number of accidents. Accepting gives the very text that
+  was previewed, which is the ad with the field in place of the passage. Where a passage begins and
+  ends, what an emptied field removes, the caret and undo are only tested.
 
 **Dismissing.** Dismissing a search, or bringing all back, leaves the ad, its caret and its undo as they
-were. Dismissing adds just that search, and nothing but those two changes which are dismissed. Once
-they're back, the lists and previews are worked out from just what a new start would have for that ad.
-That Delete and Ctrl-G lead there, which row is selected, and leaving the dismissed out of the red words
-and the suggestions are only tested.
+were. It dismisses no other search, and no edit, undo or save brings one back. Once they're all back,
+the lists and previews are those of a new start with that ad. Which row is selected, and leaving the
+dismissed out of the red words and the suggestions, are only tested.
 
-**Offers.** These take as given what the ad denies, and the table of wordings. There's no offer for a
-passage with a lack that has no wording. The runs of words that are chosen for replacing name nothing
-that's present, and each lack is in one that has its wording. That an offer is made when it should be,
-where clauses end, and putting its text together, with its capitals and brackets, are only tested.
+**Offers.** These hold only for the lacks that the program has read as lacks. One that it misses counts
+as a thing that you have, so "Sin golpes, pero no tiene:" over "- frenos" is offered "En buen estado:".
+- There's no offer for a passage with a lack that has no wording.
+- Each lack is among the words that are chosen for replacing, and its wording goes in their place. No
+  thing that's present is among them, though small words can be, such as "incluye" and "precio".
+- An offer denies nothing. That's checked on every call, by reading it again.
+
+That an offer is made when it should be, where clauses end, and putting its text together, with its
+capitals and brackets, are only tested. Only you can tell whether a wording is true.
 
 **The price.** The first number that's straight after a "Precio" label is the price, or there's none
-if it's no valid amount. It takes in its spaced groups exactly when the currency follows them, as in
-"1 200 €". A buyer whose limit it breaks is never said to find the ad. Whether punctuation makes
-"precio" a label, what counts as one space, reading 1.200,50 or the groups as a number, and the guess
+if it's no valid amount. A number with spaces is taken whole exactly when the currency follows it, as in
+"1 200 €". A buyer whose limit that price breaks is never said to find the ad. Whether punctuation makes
+"precio" a label, what counts as one space, turning 1.200,50 or 1 200 into an amount, and the guess
 for an ad with no label are only tested.
 
-**What isn't included.** In a list that's written as above, after any of its openers or on a marked
-line under one, every thing is denied, up to a word such as "para". That holds past a heading such as
-"accesorios:" on the same line, and as far as an item that begins with a verb or a word such as "con",
-or has a "pero" or another denial. A search that wants something that the ad has only in such lists is
-never a real find. Nothing is denied unless its sentence has a negation or begins such a line. A
-bracket ends a sentence, and a denial crosses one only backwards, where it's straight before its "no".
+**What isn't included.** Each thing is denied in a list that's written as advised above, in a sentence or
+in marked lines. A search that wants something that the ad has only in such lists is never a real find.
+The proof doesn't cover these, which can be taken for things that you have:
+- What follows a word such as "para" in an item.
+- The rest of a list, once an item begins with a verb or a word such as "con", or has a "pero" or
+  another denial.
+- What follows a heading on the same line, unless "y", "o" or "ni" closes it. So "No incluye accesorios:
+  casco y luces" is covered, but the helmet is missed in "No incluye accesorios: casco".
+- A list with a small word other than el, la, los, las, un, una, unos or unas straight after "No se
+  incluye". All three things are missed in "No se incluye lo siguiente: casco, luces y candado".
+- A marked line that begins with "y", "e" or punctuation. The lock is missed in "- y candado".
 
-These take as given the program's tables of verbs, negations and other small words. Recognizing the
-marks, the blank lines and the colon that ends a line is only tested. So is a list that opens with
-"ningún", "en el precio", a dash or an emoji, and so are all other denials, such as "Casco no
+Nothing is denied unless its sentence has a negation, or is on a marked line of such a list. A bracket
+ends a sentence here, except that a "(no" can deny what's before it, as in "Casco (no incluido)".
+
+Recognizing the marks, the blank lines and the colon that ends a line is only tested. So is "No incluye"
+with "ningún", "en el precio", a dash or an emoji after it. So are all other denials, such as "Casco no
 incluido", and just where each one ends.
 
 **Saving and quitting.** A save writes exactly the editor's text, and nothing else writes a file. The
 ad counts as saved only while it's the text that was opened or last written. The editor chooses to
 quit only then, or when "Discard them" is pressed. Asked to quit while a rewording's field is changed,
-it asks first. That each key leads there, Ctrl-C included, and what happens at a signal are only
-tested.
+it asks first. What happens at Ctrl-C or a signal is only tested.
 
 ## What's only tested
 All that's drawn, and how a text is cut into words, plurals and terms. That reading follows rules of
