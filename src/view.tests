@@ -1081,3 +1081,58 @@ test "dismissed searches are as if they weren't in the file, and Ctrl-G leaves n
   every_panel = spared + ["Found", "Add, if"]
   expect screen.contents(every_panel) == whole.contents(every_panel) and Fs.files.is_empty()
 }
+
+const parts_searches = """
+  900 bicicleta
+  870 casco
+  500 bicicleta <300
+  280 candado
+  120 luces
+  90 golpes
+  70 arañazos
+  60 frenos
+  40 accesorios
+  """
+
+fn Screen.for_parts(text: Str) -> Screen { Screen.with_searches(parts_searches, text, (100, 30)) }
+
+fn listed_for(text: Str, name: Str) -> List<Text> {
+  var screen = Screen.for_parts(text)
+  panel(screen.press(""), name)
+}
+
+// Returns what's offered for the passage that has this word.
+fn offer_at(text: Str, word: Str) -> Text {
+  var screen = Screen.for_parts(text)
+  has_offer = screen.reword(word).contains("Say this instead, if it's true:")
+  if has_offer { screen.field() } else { "none" }
+}
+
+test "an exception to a lack is a real find, and its passage is left for her to reword" {
+  exception = each(", salvo el casco", " excepto el casco", " (salvo el casco)")
+  said = "No incluye accesorios{exception}."
+  var screen = Screen.for_parts("Vendo bicicleta. {said}")
+  shown = screen.press("")
+  expect panel(shown, "Found: 2, popularity 1,770") == ["900 bicicleta", "870 casco"]
+  expect panel(shown, "By accident") == ["40 accesorios accesorios"]
+
+  _ = screen.reword_search("accesorios")
+  expect screen.field() == said
+}
+
+test "no offer hides a fault that she has declared" {
+  text = "Sin golpes, salvo unos arañazos."
+  expect listed_for(text, "Found") == ["70 arañazos"]
+  expect listed_for(text, "By accident") == ["90 golpes golpes"]
+  expect offer_at(text, "golpes") == "none"
+}
+
+test "an exception to anything but a lack is absent, and only its own sentence has no offer" {
+  perfect = "En perfecto estado, salvo unos arañazos."
+  expect listed_for(perfect, "By accident") == ["70 arañazos arañazos"]
+  expect offer_at(perfect, "arañazos") == "none"
+
+  text = "Sin golpes. Incluye todo salvo el casco."
+  expect listed_for(text, "By accident") == ["870 casco casco", "90 golpes golpes"]
+  expect offer_at(text, "golpes") == "En buen estado." and offer_at(text, "casco") == "none"
+}
