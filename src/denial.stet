@@ -42,15 +42,27 @@ pub fn names_something(word: Word) -> Bool { role_of(word.plain) is :content }
 
 spec fn ends_sentence(gap: Gap) -> Bool { gap is :bracket | :stop }
 
-// The word at `at` names something in the sentence of the word at `other`. If that's a "no" that
-// opens a bracket, the sentence before it counts too: "Casco (no incluido)".
+pub spec fn is_salvo(word: Word) -> Bool { word.plain is "salvo" | "excepto" }
+
+// The word at `at` makes an exception to the lack that's just before it.
+spec fn is_excepting(text: [Word], is_absent: [Bool], at: Int) -> Bool {
+  0 < at < min(text.size, is_absent.size)
+    and is_salvo(text[at])
+    and is_absent[at - 1]
+    and every mark in text[at].marks_before.bytes { mark is ',' | '(' }
+}
+
+// The word at `at` names something in the sentence of the word at `other`, with no "salvo" between
+// them. If `other` is a "no" that opens a bracket, the sentence before it counts too: "Casco (no
+// incluido)".
 spec fn is_thing_near(text: [Word], at: Int, other: Int) -> Bool {
   0 <= at < text.size
     and 0 <= other < text.size
     and role_of(text[at].plain) is :content
     and every next in min(at, other) + 1..=max(at, other) {
-      not ends_sentence(text[next].gap_before)
-        or (next == other and text[next].gap_before is :bracket and text[next].plain == "no")
+      not is_salvo(text[next])
+        and (not ends_sentence(text[next].gap_before)
+          or (next == other and text[next].gap_before is :bracket and text[next].plain == "no"))
     }
 }
 
@@ -62,12 +74,12 @@ pub fn find_absent(text: [Word]) -> List<Bool> {
   }
 
   // Nothing is taken to be absent unless its own sentence has a negation, ends at a "(no", or
-  // begins a line of a list.
+  // begins a line of a list. An exception to a lack is no negation, and no denial gets past it.
   claim every at in 0..text.size {
     if result[at] {
       any start in 0..text.size {
         is_thing_near(text, at, start)
-          and (role_of(text[start].plain) is :negation
+          and ((role_of(text[start].plain) is :negation and not is_excepting(text, result, start))
             or (begins_listed_line(text, start) and start <= at))
       }
     }

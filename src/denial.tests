@@ -512,3 +512,41 @@ test "an opener can be a line of another list, and a mere heading doesn't end on
   expect absent_in("No incluye:\n- extras:\n- casco") == "extras casco"
   expect absent_in("No incluye:\n- extras:\n\n- casco") == "extras"
 }
+
+// Only a close mark lets "salvo" make an exception to the word before it.
+table Joint | text: Str  | is_close: Bool {
+  space     | " "        | true
+  spaces    | "\t\u{a0}" | true
+  comma     | ", "       | true
+  bracket   | " ("       | true
+  both      | " , ( "    | true
+  colon     | ": "       | false
+  stop      | ". "       | false
+  line      | ",\n"      | false
+  dash      | " - "      | false
+  tight     | " -"       | false
+  long_dash | ", — "     | false
+  emoji     | " ❌ "     | false
+  square    | " ["       | false
+  closing   | "), "      | false
+  quote     | "», "      | false
+}
+
+// "Pero" ends a denial and starts none, and "nunca" is a negation wherever it is.
+test "“salvo” denies nothing just after a lack, and is a negation anywhere else" (
+  before: List<Token>,
+  joint: Joint,
+  after: List<Token>,
+) {
+  last = each("", " cesta", " sin cesta", "\nNo incluye:\n- cesta")
+  lead = spell(before).trim_chars(ascii_set(" ,:-")) + last
+  rest = "{spell(after)} luces"
+  denying = absences("{lead}{joint.text}nunca {rest}")
+  follows_lack = denying[..words.split(lead).size].last() == true
+  expect absences("{lead}{joint.text}{each("salvo", "EXCEPTO")} {rest}")
+    == if follows_lack and joint.is_close {
+      absences("{lead}{joint.text}pero {rest}")
+    } else {
+      denying
+    }
+}

@@ -59,6 +59,9 @@ pub table Form | template: Str                            | evidence: Evidence {
   lacks_and    | "le falta LACKS y HAS"                   | :no_amount
   lacks_for    | "sin LACKS para HAS"                     | :no_amount
   lacks_all    | "sin LACKS, LACKS ni LACKS"              | :no_amount
+  lacks_except | "sin LACKS, salvo HAS"                   | :no_amount
+  list_except  | "No incluye LACKS excepto HAS y HAS"     | :no_amount
+  has_except   | "HAS, excepto LACKS"                     | :no_amount
   unused       | "sin estrenar HAS"                       | :no_amount
   list         | "No incluye LACKS, LACKS y LACKS"        | :no_amount
   list_or      | "no incluyo: el LACKS o la LACKS"        | :no_amount

@@ -18,6 +18,11 @@ pub fn for_passage(draft: Ad, found: Passage) -> Text? {
     }
   }
 
+  // Nor does one in which she makes an exception, however that's read.
+  claim if result is not none {
+    every at in found.first_word..found.end_word { not denial.is_salvo(draft.words[at]) }
+  }
+
   runs = try find_runs(draft, found)
   if runs.is_empty() or runs.any(run => may_hide_a_lack(draft, found, run)) { return none }
 

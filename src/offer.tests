@@ -29,7 +29,7 @@ test offered {
 }
 
 // This model knows what each clause that it writes means. One with no wordings names a thing that's
-// there, and "?" stands for a lack that's in the way of an offer.
+// there, and "?" stands for a lack or an exception that's in the way of an offer.
 table Part  | text: Str                     | wordings: Str {
   brand     | "Orbea"                       | ""
   brakes    | "con frenos nuevos"           | ""
@@ -40,6 +40,8 @@ table Part  | text: Str                     | wordings: Str {
   bare      | "Casco no incluido"           | "se vende solo lo descrito"
   unworded  | "sin casco ni frenos"         | "?"
   mixed     | "sin golpes y con luces"      | "?"
+  exception | "salvo unos arañazos"         | "?"
+  excepted  | "sin óxido EXCEPTO el casco"  | "?"
 }
 
 table Cut | text: Str {

@@ -128,3 +128,8 @@ test "a typeset mark reads as the plain one, anywhere in a search" {
   expect (terms_of(text.replace("@", mark.typeset)) catch _ { "refused" })
     == (terms_of(text.replace("@", mark.plain)) catch _ { "refused" })
 }
+
+test "a buyer wants her exception to a lack, and any other exception absent" {
+  expect terms_of("sin cesta, salvo casco") == "sin without:cesta salvo casco"
+  expect terms_of("todo salvo casco") == "todo salvo without:casco"
+}

@@ -18,6 +18,8 @@ pub data Word {
   start: Size,
   end: Size,
   gap_before: Gap,
+  // All that's between this word and the one before it, without spaces. Each line break is a "\n".
+  marks_before: Text,
   // The word begins the text or a line, or follows punctuation or a symbol of any kind.
   is_set_apart: Bool,
   // The word follows an emoji, or a dash, a slash or an asterisk that has spaces on both sides.
@@ -71,6 +73,7 @@ pub fn split(text: Str) -> List<Word> {
       start: at,
       end,
       gap_before: gap,
+      marks_before: marks_in(between),
       is_set_apart: gap is not :space or follows_divider or has_punctuation(between),
       follows_divider,
       follows_colon: between.has(':'),
@@ -101,6 +104,15 @@ table gap_of(char: Char) -> Gap {
 
 fn Gap.with_char(self, char: Char) -> Gap {
   if Int(gap_of(char)) > Int(self) { gap_of(char) } else { self }
+}
+
+fn marks_in(between: Str) -> Text {
+  var marks = ""
+  for char in between.replace("\r\n", "\n").chars {
+    if char is '\r' | '\n' { marks.add("\n") } else if not char.is_space() { marks.push_char(char) }
+  }
+
+  marks
 }
 
 const line_breaks = ascii_set("\r\n")
