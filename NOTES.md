@@ -22,6 +22,7 @@
 10. An offer never drops a thing that I say is there, or a lack that it has no wording for.
 11. Dismissing a search never changes my ad or any file.
 12. After Ctrl-G, every list and number is what it would be if I had never dismissed a search.
+13. An offer never removes an exception that I made with "salvo" or "excepto".
 
 ## Other rules
 - The screen is in English, and prices are in euros.
@@ -51,6 +52,9 @@
   conjunction, or at "con", "para", "por" or "en" once it has named something. It passes commas
   only in a list that ends with "ni". "Casco no incluido", "Casco (no incluido)" and "Casco: no" deny
   the words before them. "No se incluye ningún casco" and "no se incluye nada" don't.
+- "Salvo" or "excepto" denies nothing if the word just before it is absent, with only spaces, commas or
+  opening round brackets between them. Anywhere else it starts a denial. The same goes for a buyer, so
+  `sin accesorios salvo casco` wants a helmet. A passage with either word gets no offer.
 - A denial reaches back no further than a comma or a word such as "para", and only from those
   sayings. So the seat is present in "Silla para niño no incluida", "Silla, no incluida", "La silla no
   entra en el precio" and "Silla: no tiene".

@@ -40,9 +40,9 @@ pub fn is_negation(word: Word) -> Bool { role_of(word.plain) is :negation }
 
 pub fn names_something(word: Word) -> Bool { role_of(word.plain) is :content }
 
-spec fn ends_sentence(gap: Gap) -> Bool { gap is :bracket | :stop }
+pub fn is_salvo(word: Word) -> Bool { word.plain is "salvo" | "excepto" }
 
-pub spec fn is_salvo(word: Word) -> Bool { word.plain is "salvo" | "excepto" }
+spec fn ends_sentence(gap: Gap) -> Bool { gap is :bracket | :stop }
 
 // The word at `at` makes an exception to the lack that's just before it.
 spec fn is_excepting(text: [Word], is_absent: [Bool], at: Int) -> Bool {
@@ -98,12 +98,20 @@ pub fn find_absent(text: [Word]) -> List<Bool> {
 
     begins_line =
       is_in_lines[at] and word.layout.gap_after_bullet is some(:space | :colon | :long_dash)
-    if not begins_line and not is_negation(word) { continue }
+    if not begins_line and not starts_denial(text, is_absent, at) { continue }
     denied = if begins_line { denied_in_line(text, at) } else { denied_by(text, at) }
     for position in denied { is_absent[position] = true }
   }
 
   is_absent
+}
+
+// The "salvo" of "sin golpes, salvo unos arañazos" starts none, since it goes on to what there is.
+pub fn starts_denial(text: [Word], is_absent: [Bool], at: Size) -> Bool {
+  word = text[at]
+  if not is_salvo(word) { return is_negation(word) }
+  follows_lack = at > 0 and is_absent[at - 1]
+  not follows_lack or word.marks_before.bytes.any(mark => mark is not ',' | '(')
 }
 
 // Returns, for each word, whether it's on one of the lines under an opener such as "No incluye:".
@@ -338,7 +346,10 @@ fn denied_in_list(text: [Word], first: Size) -> List<Size> {
 // What follows a comma is in the list only if a later word closes it: "casco, luces y candado".
 // The same goes for a colon after the first item: "accesorios: casco y luces".
 fn list_end(text: [Word], first: Size) -> Size {
-  claim every at in first + 1..result { at < text.size and not ends_sentence(text[at].gap_before) }
+  claim every at in first + 1..result {
+    at < text.size and not ends_sentence(text[at].gap_before) and not is_salvo(text[at])
+  }
+
   claim every whole in 0..=text.size {
     if is_list(text, first, whole) { whole <= result }
   }

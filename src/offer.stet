@@ -23,6 +23,8 @@ pub fn for_passage(draft: Ad, found: Passage) -> Text? {
     every at in found.first_word..found.end_word { not denial.is_salvo(draft.words[at]) }
   }
 
+  if draft.words[found.first_word..found.end_word].any(denial.is_salvo) { return none }
+
   runs = try find_runs(draft, found)
   if runs.is_empty() or runs.any(run => may_hide_a_lack(draft, found, run)) { return none }
 

@@ -121,8 +121,9 @@ fn find_unwanted(pieces: [Piece]) -> Set<Size> {
   var piece_of = List<Size>()
   for at, piece in pieces { piece_of.grow_by(words.split(as_said(piece)).size, at) }
 
-  for negation, word in said {
-    if not denial.is_negation(word) { continue }
+  is_absent = denial.find_absent(said)
+  for negation in 0..said.size {
+    if not denial.starts_denial(said, is_absent, negation) { continue }
     for at in denial.denied_by(said, negation) {
       is_too_far = at > negation
         and (said[negation..at].any(denial.names_something)
