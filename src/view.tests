@@ -1136,3 +1136,14 @@ test "an exception to anything but a lack is absent, and only its own sentence h
   expect listed_for(text, "By accident") == ["870 casco casco", "90 golpes golpes"]
   expect offer_at(text, "golpes") == "En buen estado." and offer_at(text, "casco") == "none"
 }
+
+test "no offer turns the lines under a heading into a promise" {
+  text = each(
+    "Sin golpes, pero no tiene:\n- frenos",
+    "No incluye accesorios:\n- casco",
+    "*No incluye accesorios:*\n- casco",
+  )
+
+  expect offer_at(text, if text.contains("golpes") { "golpes" } else { "accesorios" }) == "none"
+  expect offer_at("No incluye:\n- casco\n- luces", "casco") == "Se vende solo lo descrito"
+}
