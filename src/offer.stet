@@ -23,6 +23,11 @@ pub fn for_passage(draft: Ad, found: Passage) -> Text? {
     every at in found.first_word..found.end_word { not denial.is_salvo(draft.words[at]) }
   }
 
+  // Nor does one with a colon after its last word, which would make the wording a heading.
+  claim if result is not none {
+    every at in draft.words[found.end_word - 1].end..found.end { draft.text[at] != ':' }
+  }
+
   if draft.words[found.first_word..found.end_word].any(denial.is_salvo) { return none }
 
   runs = try find_runs(draft, found)

@@ -80,6 +80,32 @@ test "an offer agrees with the model" (parts: Parts) {
   expect offered(written(parts)) == model_offer(parts)
 }
 
+table Mark | text: Str {
+  colon    | ":"
+  space    | " "
+  bold     | "*"
+  bracket  | ")"
+  quote    | "»"
+  dash     | " —"
+  emoji    | "👇"
+}
+
+// The offer wouldn't be about what she says after the colon, but would seem to be.
+test "there's no offer with a colon after the last word, and other marks stay as they are" (
+  parts: Parts,
+  marks: List<Mark>,
+) {
+  said = "{written(parts)}sin golpes"
+  ending = marks.map(mark => mark.text).join("").trim_end()
+  expected = if ending.has(':') or offered(said) == "none" {
+    "none"
+  } else {
+    offered(said) + ending
+  }
+
+  expect offered("{said}{ending}{each("", "\n- frenos", "\r\n\r\nFrenos")}") == expected
+}
+
 test "an offer keeps brackets paired" {
   (text, expected) = each(
     ("Orbea ✅ Casco (no incluido) ✅ 1.200 €", "Orbea ✅ Se vende solo lo descrito ✅ 1.200 €"),
