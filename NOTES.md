@@ -128,6 +128,7 @@
 - There's no offer that would itself deny something. Nor is there one that would drop a clause whose
   negation denies no word, if that clause says "no va" or comes straight after a thing that's present.
   So there's none for "La bici no incluye:" over "- casco", or for "Casco, no incluido, sin golpes".
+- There's no offer for a passage with a colon anywhere after its last word, even that of a ":)".
 - An offer goes by how the ad is read, which is a limit on rule 10. "Frenos, luces y candado no
   incluidos" is read like "Orbea, casco no incluido", so its offer is "Frenos, se vende solo lo descrito".
 - Accepting a rewording is one step for undo, and leaves the caret after it. An emptied field also

@@ -29,6 +29,7 @@ pub fn for_passage(draft: Ad, found: Passage) -> Text? {
   }
 
   if draft.words[found.first_word..found.end_word].any(denial.is_salvo) { return none }
+  if draft.text[draft.words[found.end_word - 1].end..found.end].has(':') { return none }
 
   runs = try find_runs(draft, found)
   if runs.is_empty() or runs.any(run => may_hide_a_lack(draft, found, run)) { return none }

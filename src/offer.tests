@@ -115,7 +115,8 @@ test "an offer keeps brackets paired" {
     ("Casco (no incluido, talla M)", "(Se vende solo lo descrito, talla M)"),
     ("Casco (no incluido. Talla M)", "(Se vende solo lo descrito."),
     ("Bici (roja, sin golpes) sin óxido", "Bici (roja, en buen estado)"),
-    ("Sin golpes :) sin óxido :(", "En buen estado :("),
+    ("Sin golpes :) sin óxido =(", "En buen estado =("),
+    ("Sin golpes :) sin óxido :(", "none"),
   )
 
   expect offered(text) == expected
