@@ -1147,3 +1147,20 @@ test "no offer turns the lines under a heading into a promise" {
   expect offer_at(text, if text.contains("golpes") { "golpes" } else { "accesorios" }) == "none"
   expect offer_at("No incluye:\n- casco\n- luces", "casco") == "Se vende solo lo descrito"
 }
+
+test "a longer label, or one with a mark after its colon, outranks an earlier amount" {
+  (line, asked) = each(
+    ("Precio final: 450 €", 450),
+    ("Precio final 450 €", 450),
+    ("Precio fijo: 450", 450),
+    ("Precio (negociable): 450 €", 450),
+    ("Precio: ¡450 €!", 450),
+    ("Precio:\n450 €", 450),
+    ("Precio de venta: 1 200 €", 1200),
+  )
+
+  var screen = Screen.for_parts("Vendo bicicleta. Casco aparte por 20 €.\n{line}")
+  shown = screen.press("")
+  expect shown.contains("Your ad, {asked} €")
+  expect panel(shown, "One term short").has("500 bicicleta <300 price <300")
+}
