@@ -85,6 +85,11 @@ table Label | text: Str {
   sign      | "Precio: €"
   far_sign  | "Precio: € "
   unit      | "Precio €: "
+  final     | "Precio final: "
+  bracketed | "PRECIO (de venta):"
+  signed    | "Precio no negociable €"
+  shouted   | "Precio: ¡€"
+  next_line | "Precio fijo:\r\n€ "
 }
 
 table Sequel | text: Str {
@@ -152,7 +157,10 @@ table Unpriced | text: Str {
   none_at_all  | "Bici"
   open         | "Precio a convenir"
   ended        | "Precio: €. 21 velocidades"
-  next_line    | "Precio:\n20 € el casco"
+  next_line    | "Precio:\n21 velocidades"
+  later_line   | "Precio:\n\n20 € el casco"
+  in_a_shop    | "Precio en tienda: 900 €"
+  gears        | "Precio negociable 21 velocidades"
 }
 
 test "the first of several labelled prices decides a limit, to the cent" (
@@ -214,6 +222,74 @@ test "a labelled price in spaced groups decides a limit, to the cent" (
   limit = Notation.bare.write(asked, is_short: true)
   expect verdict(">={limit} <={limit}", text) == :found
   expect verdict("<{limit}", text) == :near and verdict(">{limit}", text) == :near
+}
+
+// What may come after "Precio", and whether the two are then a label.
+table Qualifier | text: Str             | is_label: Bool {
+  final         | "final"               | true
+  sale          | "de venta"            | true
+  fixed         | "FIJO"                | true
+  open          | "negociable"          | true
+  firm          | "no\u{a0} negociable" | true
+  shop          | "en tienda"           | false
+  original      | "original"            | false
+  retail        | "de venta al público" | false
+  half          | "venta"               | false
+  mixed         | "no fijo"             | false
+  both          | "final negociable"    | false
+  cut           | "no, negociable"      | false
+}
+
+// Which numbers a label counts for.
+type Counted = any_number | euros | no_number
+
+table Link   | text: Str    | after_precio: Counted | after_longer: Counted {
+  space      | " "          | :any_number           | :euros
+  dash       | " — "        | :any_number           | :euros
+  emoji      | "👉"         | :any_number           | :euros
+  colon      | ":"          | :any_number           | :any_number
+  bold       | "* : 👉 "    | :any_number           | :any_number
+  shout      | ": ¡"        | :euros                | :euros
+  line       | ":\n"        | :euros                | :euros
+  windows    | ":* \r\n - " | :euros                | :euros
+  shout_line | ":\n¡¡"      | :euros                | :euros
+  blank_line | ":\n \n"     | :no_number            | :no_number
+  bare_line  | "\n"         | :no_number            | :no_number
+  bare_shout | " ¡"         | :no_number            | :no_number
+  late_colon | "\n: "       | :no_number            | :no_number
+  question   | ": ¿"        | :no_number            | :no_number
+  ended      | ":.\n"       | :no_number            | :no_number
+  comma      | ", "         | :no_number            | :no_number
+}
+
+table Figure | text: Str        | euros: Int | is_in_euros: Bool {
+  bare       | "450"            | 450        | false
+  gears      | "21 velocidades" | 21         | false
+  touching   | "26 €150"        | 26         | false
+  ungrouped  | "1 200"          | 1          | false
+  suffixed   | "450€"           | 450        | true
+  prefixed   | "€ 450"          | 450        | true
+  spaced     | "1 200 euros"    | 1200       | true
+}
+
+test "each label decides a limit for just the numbers that it counts for" {
+  (link, figure) = (each(Link.all), each(Figure.all))
+  var labels: List<(Text, Counted)> = [("Precio", link.after_precio)]
+  for qualifier in Qualifier.all {
+    counted: Counted = if qualifier.is_label { link.after_longer } else { :no_number }
+    labels.push(("Precio {qualifier.text}", counted))
+    labels.push(("precio ( {qualifier.text} )", counted))
+    labels.push(("Precio. {qualifier.text}", :no_number))
+    labels.push(("Precio ({qualifier.text}", :no_number))
+    labels.push(("A buen precio {qualifier.text}", :no_number))
+  }
+
+  for (label, counted) in labels {
+    counts = counted is :any_number or (counted is :euros and figure.is_in_euros)
+    asked = if counts { figure.euros } else { 777 }
+    text = "Casco 20 €. {label}{link.text}{figure.text}. Precio: 777"
+    expect verdict(">={asked} <={asked}", text) == :found and verdict("<{asked}", text) == :near
+  }
 }
 
 test "a labelled number that's no amount meets no limit, whatever follows" (

@@ -79,6 +79,10 @@ pub table Form | template: Str                            | evidence: Evidence {
   cost_new     | "me costó AMOUNT euros."                 | :when_new
   labelled     | "Precio: AMOUNT HAS"                     | :labelled
   label_spaced | "Precio: SPACED euros HAS"               | :labelled
+  label_final  | "Precio final: AMOUNT HAS"               | :labelled
+  label_sale   | "Precio de venta SPACED € HAS"           | :labelled
+  shop_price   | "Precio en tienda: AMOUNT €"             | :in_euros
+  no_label     | "Precio fijo AMOUNT HAS"                 | :no_amount
   label_sign   | "precio € AMOUNT sin LACKS"              | :labelled
 }
 

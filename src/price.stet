@@ -1,5 +1,5 @@
 // Finds the asking price among an ad's words.
-import ./words { Word, euro_key }
+import ./words { Gap, Word, euro_key }
 
 pub type Euros = Decimal(2)
 
@@ -14,6 +14,13 @@ const other_amount_cues: List<Text> = [
 // How surely an amount is the asking price, from the most to the least.
 type Evidence = after_precio | in_euros | probably_other
 
+// What's between a label and the word after it.
+type Link =
+  | no_colon     // spaces, dashes and the like
+  | colon        // those and a colon
+  | after_break  // those, a colon, and then a "¡" or one line break
+  | broken
+
 // Nothing but spaces, colons, dashes and the like is between this word and the one before it.
 spec fn is_joined(word: Word) -> Bool { word.gap_before is not :comma | :bracket | :stop }
 
@@ -21,13 +28,53 @@ spec fn is_label(text: [Word], at: Int) -> Bool {
   0 <= at < text.size and text[at].plain == "precio" and text[at].is_set_apart
 }
 
+// The words `start..end` are a label such as "Precio final" or "Precio (de venta)".
+spec fn is_longer_label(text: [Word], start: Int, end: Int) -> Bool {
+  is_label(text, start)
+    and start + 1 < end <= text.size
+    and text[start + 1].marks_before is "" | "("
+    and ((end == start + 2 and text[start + 1].plain is "final" | "fijo" | "negociable")
+      or (end == start + 3
+        and text[start + 2].marks_before == ""
+        and (text[start + 1].plain, text[start + 2].plain) is ("de", "venta")
+          | ("no", "negociable")))
+}
+
+// The word at `at` begins an amount that's straight after a label, and that the label counts for.
+spec fn follows_label(text: [Word], at: Int, has_currency: Bool) -> Bool {
+  0 < at < text.size
+    and ((is_label(text, at - 1)
+        and (is_joined(text[at])
+          or (has_currency and link_before(text[at], false) is :after_break)))
+      or any start in 0..at {
+        is_longer_label(text, start, at)
+          and match link_before(text[at], text[start + 1].marks_before == "(") {
+            :colon => true
+            :no_colon | :after_break => has_currency
+            :broken => false
+          }
+      })
+}
+
+// The currency comes straight after the whole amount, and isn't the sign of another, as in "€150".
+spec fn ends_in_currency(text: [Word], start: Int) -> Bool {
+  any end in start + 1..text.size {
+    is_whole_amount(text, start, end)
+      and text[end].gap_before is :space
+      and text[end].key == euro_key
+      and not (text[end].plain == "€"
+        and end + 1 < text.size
+        and text[end + 1].start == text[end].end
+        and text[end + 1].plain.get(0) is some('0'..='9'))
+  }
+}
+
 // The word is a number that's straight after a label, or after a label and a €.
 pub spec fn is_labelled(text: [Word], at: Int) -> Bool {
   1 <= at < text.size
     and text[at].plain.get(0) is some('0'..='9')
-    and is_joined(text[at])
-    and (is_label(text, at - 1)
-      or (is_label(text, at - 2) and text[at - 1].plain == "€" and is_joined(text[at - 1])))
+    and (follows_label(text, at, ends_in_currency(text, at))
+      or (text[at - 1].plain == "€" and is_joined(text[at]) and follows_label(text, at - 1, true)))
 }
 
 pub spec fn is_first_labelled(text: [Word], at: Int) -> Bool {
@@ -137,6 +184,18 @@ fn labelled_number(text: [Word]) -> Size? {
   none
 }
 
+// A label that has opened a bracket has to close it first.
+fn link_before(word: Word, is_in_brackets: Bool) -> Link {
+  marks = word.marks_before.strip_prefix(if is_in_brackets { ")" } else { "" }) else return :broken
+  if joins(words.gap_in(marks)) {
+    return if marks.has(':') { :colon } else { :no_colon }
+  }
+
+  (lead, some(rest)) = marks.cut(':') else return :broken
+  others = lead + rest.replace("¡", "").replace("\n", "")
+  if rest.count("\n") <= 1 and joins(words.gap_in(others)) { :after_break } else { :broken }
+}
+
 // Spaces group thousands only if the currency comes next, and so not in "Precio: 250 700c".
 fn amount_end(text: [Word], start: Size) -> Size {
   claim is_whole_amount(text, start, result)
@@ -164,7 +223,9 @@ fn follows_precio(text: [Word], at: Size) -> Bool {
   runs_on(text[at]) and at > 0 and text[at - 1].plain == "precio"
 }
 
-fn runs_on(word: Word) -> Bool { word.gap_before is :space | :colon | :long_dash }
+fn runs_on(word: Word) -> Bool { joins(word.gap_before) }
+
+fn joins(gap: Gap) -> Bool { gap is :space | :colon | :long_dash }
 
 fn next_in_clause(text: [Word], at: Size) -> read Word? {
   next = try text.get(at + 1)

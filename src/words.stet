@@ -106,6 +106,13 @@ fn Gap.with_char(self, char: Char) -> Gap {
   if Int(gap_of(char)) > Int(self) { gap_of(char) } else { self }
 }
 
+// Returns the strongest of these marks.
+pub fn gap_in(marks: Str) -> Gap {
+  var gap = Gap.space
+  for char in marks.chars { gap = gap.with_char(char) }
+  gap
+}
+
 fn marks_in(between: Str) -> Text {
   var marks = ""
   for char in between.replace("\r\n", "\n").chars {
@@ -135,9 +142,7 @@ fn has_bullet(line: Str) -> Bool { gap_after_bullet(line) is not none }
 
 fn gap_after_bullet(line: Str) -> Gap? {
   some(('-' | '*' | '•', size)) = line.bytes.decode_char(0) else return none
-  var gap = Gap.space
-  for char in line[size..].chars { gap = gap.with_char(char) }
-  gap
+  gap_in(line[size..])
 }
 
 // Before any other word, a "u" is the letter, as in "candado U".
