@@ -14,7 +14,7 @@
 4. A search that matches only something that I say is absent is never counted as a real find.
 5. A buyer who excludes one of my words, or whose limit my price breaks, is never said to find me.
 6. Saving writes exactly my text, and quitting never drops my changes without asking.
-7. A buyer whose limit my labelled price breaks is never said to find me.
+7. A buyer whose limit my labelled price breaks is never said to find me, whichever label I used.
 8. A search that matches only something in my list of what isn't included is never a real find,
    whether the list has one line or several.
 9. A rewording's preview shows, once each, exactly the searches that would enter or leave Found or By
@@ -41,12 +41,17 @@
   in "calidad-precio". The number straight after the first label that has one is the price, whatever
   comes next, and may have a € in front. If it's no valid amount, as with 1.2.3, there's no price.
   Only figures count, so "Precio: 2 mil" is 2 €.
+- A label may go on with just one of "final", "de venta", "fijo", "negociable" and "no negociable", after
+  nothing but spaces, or alone in a pair of round brackets. It then counts only if a colon follows it or
+  its amount is in euros, with a € in front or the currency after it.
+- After any label's colon, an amount in euros also counts past one line break, any "¡", or both. A dash
+  or an emoji may be there too, as after any label, but not a "•".
 - After a label, one to three digits and then groups of exactly three, each after one space, are one
   amount if "€", "euro", "euros" or "eur" comes next in the clause. It may have decimals, and the
   spaces may be no-break ones. Each group is still a word, so `200` finds "Precio: 1 200 €" and `1200`
   doesn't. A € in front groups nothing, so "Precio: € 1 200" is 1 €, as is "Precio: 1 200".
-- With no label, the price is the first amount after "precio" that's in euros or has no word after
-  it, or else the first in euros. Amounts after "costó", "original", "envío" and the like come last.
+- With no label, the price is the first amount straight after "precio" that's in euros or has no word
+  after it, or else the first in euros. Amounts after "costó", "original", "envío" and the like come last.
   An ad with no price meets no price limit.
 - A denial starts at "sin", "no", "ni", "falta" or the like, and ends at punctuation or a
   conjunction, or at "con", "para", "por" or "en" once it has named something. It passes commas

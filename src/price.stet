@@ -21,6 +21,9 @@ type Link =
   | after_break  // those, a colon, and then a "¡" or one line break
   | broken
 
+// Which numbers a label makes the price. It's not the 21 of "Precio negociable 21 velocidades".
+type Counted = any_number | euros
+
 // Nothing but spaces, colons, dashes and the like is between this word and the one before it.
 spec fn is_joined(word: Word) -> Bool { word.gap_before is not :comma | :bracket | :stop }
 
@@ -166,8 +169,7 @@ pub fn amount_of(groups: [Word]) -> Euros? {
 
 pub fn describe(amount: Euros) -> Text { "{amount.text().trim_suffix(".00")} €" }
 
-// Returns the position of the first number that's straight after a label. "Precio" is a label where
-// it's set apart, and so not in "a buen precio 21 velocidades".
+// Returns the position of the first number that a label counts for.
 fn labelled_number(text: [Word]) -> Size? {
   claim match result {
     some(at) => is_first_labelled(text, at)
@@ -175,13 +177,50 @@ fn labelled_number(text: [Word]) -> Size? {
   }
 
   for at in 1..text.size {
-    if not follows_precio(text, at) or not text[at - 1].is_set_apart { continue }
-    has_sign = text[at].plain == "€" and text.get(at + 1) is some(next) and runs_on(next)
-    number = if has_sign { at + 1 } else { at }
-    if text[number].plain[0].is_digit() { return number }
+    if not text[at].plain[0].is_digit() { continue }
+    has_sign = text[at - 1].plain == "€" and runs_on(text[at])
+    counted = label_before(text, if has_sign { at - 1 } else { at }) else continue
+    if counted is :any_number or has_sign or is_before_currency(text, amount_end(text, at) - 1) {
+      return at
+    }
   }
 
   none
+}
+
+// Returns what the label that's just before this word counts for, if there is one.
+fn label_before(text: [Word], at: Size) -> Counted? {
+  claim follows_label(text, at, true) == (result is not none)
+  claim follows_label(text, at, false) == (result is some(:any_number))
+
+  qualifier = at - qualifier_size(text[..at])
+  precio = try text.get(qualifier - 1)
+
+  // It has to be set apart, and so isn't a label in "a buen precio 21 velocidades".
+  if precio.plain != "precio" or not precio.is_set_apart { return none }
+  if qualifier == at {
+    if runs_on(text[at]) { return :any_number }
+    return if link_before(text[at], is_in_brackets: false) is :after_break { :euros } else { none }
+  }
+
+  opening = text[qualifier].marks_before[..]
+  if opening is not "" | "(" { return none }
+  match link_before(text[at], is_in_brackets: opening == "(") {
+    :colon => :any_number
+    :no_colon | :after_break => :euros
+    :broken => none
+  }
+}
+
+// Returns how many of the last words could go on a label, as "de venta" does.
+fn qualifier_size(before: [Word]) -> Size {
+  match before.last_items(2) {
+    [first, last]
+      if last.marks_before == ""
+        and (first.plain[..], last.plain[..]) is ("de", "venta") | ("no", "negociable") => 2
+    [.., last] if last.plain is "final" | "fijo" | "negociable" => 1
+    else => 0
+  }
 }
 
 // A label that has opened a bracket has to close it first.
@@ -233,7 +272,10 @@ fn next_in_clause(text: [Word], at: Size) -> read Word? {
 }
 
 fn is_in_euros(text: [Word], at: Size) -> Bool {
-  if at > 0 and is_prefix_sign(text, at - 1) { return true }
+  (at > 0 and is_prefix_sign(text, at - 1)) or is_before_currency(text, at)
+}
+
+fn is_before_currency(text: [Word], at: Size) -> Bool {
   next_in_clause(text, at) is some(next)
     and next.key == euro_key
     and not is_prefix_sign(text, at + 1)

@@ -1094,7 +1094,7 @@ const parts_searches = """
   40 accesorios
   """
 
-fn Screen.for_parts(text: Str) -> Screen { Screen.with_searches(parts_searches, text, (100, 30)) }
+fn Screen.for_parts(text: Str) -> Screen { Screen.with_searches(parts_searches, text, (100, 50)) }
 
 fn listed_for(text: Str, name: Str) -> List<Text> {
   var screen = Screen.for_parts(text)
