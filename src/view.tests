@@ -1164,3 +1164,20 @@ test "a longer label, or one with a mark after its colon, outranks an earlier am
   expect shown.contains("Your ad, {asked} €")
   expect panel(shown, "One term short").has("500 bicicleta <300 price <300")
 }
+
+test "“lo siguiente” hides nothing in a list of what isn't included, which has no offer" {
+  list = each(
+    "No se incluye lo siguiente: casco, luces y candado.",
+    "No incluye lo siguiente:\n- casco\n- luces\n- candado",
+  )
+
+  text = "Vendo bicicleta. {list}"
+  expect listed_for(text, "Found") == ["900 bicicleta"]
+  expect listed_for(text, "By accident: 3, popularity 1,270").size == 3
+  expect offer_at(text, each("incluye", "casco")) == "none"
+}
+
+test "one thing after “lo siguiente” is absent" {
+  text = "Vendo bicicleta. No incluye lo siguiente: casco."
+  expect listed_for(text, "By accident") == ["870 casco casco"]
+}
