@@ -550,3 +550,65 @@ test "“salvo” denies nothing just after a lack, and is a negation anywhere e
       denying
     }
 }
+
+table Opener | text: Str {
+  it         | " no incluye"
+  they       | " (NO INCLUYEN"
+  i          | "\nNo incluyo"
+  reflexive  | " no se incluye"
+  plural     | " - No se incluyen"
+  participle | ". No incluido"
+  several    | "\n- No incluidas"
+  in_a_list  | "\nNo incluye:\n- no se incluye"
+}
+
+table Colon | text: Str {
+  spaced    | ": "
+  bold      | " :* "
+  long_dash | ": — "
+  emoji     | ": ❌ "
+  comma     | ":, "
+  line      | ":\n"
+  bullet    | ":\n- "
+  later     | ":\r\n\r\n  • "
+}
+
+// "Lo siguiente" is what's missing, and so nothing before the opener is.
+fn expect_read_as_if_unannounced(before: Str, opener: Opener, rest: Str) {
+  lead = before + opener.text
+  expect absences("{lead} lo siguiente{rest}")
+    == absences("{lead} la cesta") + absences(lead + rest)[words.split(lead).size..]
+}
+
+test "whatever follows “lo siguiente:” is read as it would be without those words" (
+  before: List<Token>,
+  opener: Opener,
+  colon: Colon,
+  lines: List<List<Token>>,
+) {
+  rest = colon.text + lines.map(tokens => spell(tokens)).join("\n- ")
+  expect_read_as_if_unannounced(spell(before), opener, rest)
+}
+
+test "every opener can have “lo siguiente” before every kind of list" {
+  (opener, colon) = (each(Opener.all), each(Colon.all))
+  for lead in ["", "el ", "ningún ", "en el precio ", "y ", "extras: ", "no incluido - "] {
+    for list in ["casco", "casco, cesta", "casco, cesta y luces", "casco\n- cesta ni luces"] {
+      expect_read_as_if_unannounced("Bici", opener, colon.text + lead + list)
+    }
+  }
+}
+
+test "“lo siguiente” anywhere else is a heading like any other" {
+  lead = each(
+    "Sin lo siguiente:",
+    "No tiene lo siguiente:",
+    "Bici, no incluido lo siguiente:",
+    "No incluye: lo siguiente:",
+    "No incluye - lo siguiente:",
+    "No incluye el siguiente:",
+    "No incluye lo siguiente —",
+  )
+
+  expect absent_in("{lead}{each(" ", "\n- ")}casco") == "siguiente"
+}

@@ -10,7 +10,7 @@ pub spec fn is_listed_missing(text: [Word], at: Int) -> Bool {
 }
 
 spec fn is_listed_after(text: [Word], start: Int, at: Int) -> Bool {
-  any first in 0..text.size {
+  is_announced(text, start, at) or any first in 0..text.size {
     is_opening(text, start, first) and is_in_list(text, first, at)
   }
 }
@@ -35,9 +35,9 @@ spec fn begins_listed_line(text: [Word], at: Int) -> Bool {
 spec fn is_under_opener(text: [Word], at: Int) -> Bool {
   at < text.size and any top in 0..=at {
     text[top].layout.starts_bullets
-      and (says_no_incluye(text, top - 2)
-        or says_no_incluidos(text, top - 2)
-        or says_no_se_incluye(text, top - 3))
+      and (any start in 0..top {
+        is_opener_in(text, start, top) or is_announced(text, start, top - 1)
+      })
       and every later in top + 1..=at { not text[later].layout.ends_bullets }
   }
 }
@@ -47,20 +47,49 @@ spec fn is_in_list(text: [Word], first: Int, at: Int) -> Bool {
 }
 
 // Only grammar comes between an opener and the first thing, as in "No incluye: el casco". After
-// "no se incluye" it has to be an article, and "No incluidos" has to have its colon.
+// "no se incluye" it has to be an article, and "No incluidos" has to have its colon. If "lo
+// siguiente" comes before the colon, the same goes for what's after that.
 spec fn is_opening(text: [Word], start: Int, first: Int) -> Bool {
+  if any last in 0..text.size { is_announced(text, start, last) } {
+    return any last in 0..text.size {
+      is_announced(text, start, last)
+        and leads_to(text, last, first)
+        and (not says_no_se_incluye(text, start) or are_articles(text, last + 1, first))
+    }
+  }
+
   leads_to(text, start, first)
     and (says_no_incluye(text, start)
       or (says_no_incluidos(text, start) and text[start + 2].follows_colon)
-      or (says_no_se_incluye(text, start) and every at in start + 3..first {
-        text[at].plain is "el" | "la" | "los" | "las" | "un" | "una" | "unos" | "unas"
-      }))
+      or (says_no_se_incluye(text, start) and are_articles(text, start + 3, first)))
+}
+
+spec fn are_articles(text: [Word], start: Int, end: Int) -> Bool {
+  0 <= start and end <= text.size and every at in start..end {
+    text[at].plain is "el" | "la" | "los" | "las" | "un" | "una" | "unos" | "unas"
+  }
+}
+
+// The words `start..=last` are an opener and "lo siguiente", and a colon comes next.
+spec fn is_announced(text: [Word], start: Int, last: Int) -> Bool {
+  is_opener_in(text, start, last - 1)
+    and runs_on(text, last - 1)
+    and text[last - 1].plain == "lo"
+    and runs_on(text, last)
+    and text[last].plain == "siguiente"
+    and last + 1 < text.size
+    and text[last + 1].follows_colon
+}
+
+spec fn is_opener_in(text: [Word], start: Int, end: Int) -> Bool {
+  (end == start + 2 and (says_no_incluye(text, start) or says_no_incluidos(text, start)))
+    or (end == start + 3 and says_no_se_incluye(text, start))
 }
 
 // `first` is the first thing that's named after `start`, with only grammar and colons between.
 spec fn leads_to(text: [Word], start: Int, first: Int) -> Bool {
   0 <= start < first < text.size
-    and role_of(text[start].plain) is not :content
+    and (role_of(text[start].plain) is not :content or text[start].plain == "siguiente")
     and (every at in start + 1..=first {
       text[at].gap_before is :space | :colon and not text[at].follows_divider
     })
@@ -173,4 +202,12 @@ const listed_lines = words.split("No incluye:\n\n- casco\n  • la cesta y luces
 pub proof fn a_list_in_lines_is_recognized() {
   claim is_listed_missing(listed_lines, 2)  // casco
   claim is_listed_missing(listed_lines, 6)  // luces
+}
+
+const announced_lists =
+  words.split("No se incluye lo siguiente: casco. No incluido lo siguiente:\n- luces")
+
+pub proof fn a_list_after_lo_siguiente_is_recognized() {
+  claim is_listed_missing(announced_lists, 5)   // casco
+  claim is_listed_missing(announced_lists, 10)  // luces
 }

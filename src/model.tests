@@ -50,40 +50,42 @@ pub type Evidence = labelled | in_euros | when_new | no_amount
 
 // HAS stands for a thing that's there, LACKS for one that's absent, and AMOUNT for a number.
 // SPACED is that number with a space in its thousands, and BULLET begins a line of a list.
-pub table Form | template: Str                            | evidence: Evidence {
-  has          | "HAS"                                    | :no_amount
-  has_both     | "con HAS y HAS"                          | :no_amount
-  lacks        | "sin LACKS"                              | :no_amount
-  lacks_verb   | "No tiene LACKS, HAS"                    | :no_amount
-  lacks_but    | "sin LACKS pero con HAS"                 | :no_amount
-  lacks_and    | "le falta LACKS y HAS"                   | :no_amount
-  lacks_for    | "sin LACKS para HAS"                     | :no_amount
-  lacks_all    | "sin LACKS, LACKS ni LACKS"              | :no_amount
-  lacks_except | "sin LACKS, salvo HAS"                   | :no_amount
-  list_except  | "No incluye LACKS excepto HAS y HAS"     | :no_amount
-  has_except   | "HAS, excepto LACKS"                     | :no_amount
-  unused       | "sin estrenar HAS"                       | :no_amount
-  list         | "No incluye LACKS, LACKS y LACKS"        | :no_amount
-  list_or      | "no incluyo: el LACKS o la LACKS"        | :no_amount
-  list_for     | "No incluyen LACKS para HAS ni LACKS"    | :no_amount
-  list_then    | "No incluye LACKS e LACKS y tiene HAS"   | :no_amount
-  passive_list | "No se incluyen LACKS, LACKS y la LACKS" | :no_amount
-  titled_list  | "HAS. No incluidas: LACKS o LACKS"       | :no_amount
+pub table Form | template: Str                                | evidence: Evidence {
+  has          | "HAS"                                        | :no_amount
+  has_both     | "con HAS y HAS"                              | :no_amount
+  lacks        | "sin LACKS"                                  | :no_amount
+  lacks_verb   | "No tiene LACKS, HAS"                        | :no_amount
+  lacks_but    | "sin LACKS pero con HAS"                     | :no_amount
+  lacks_and    | "le falta LACKS y HAS"                       | :no_amount
+  lacks_for    | "sin LACKS para HAS"                         | :no_amount
+  lacks_all    | "sin LACKS, LACKS ni LACKS"                  | :no_amount
+  lacks_except | "sin LACKS, salvo HAS"                       | :no_amount
+  list_except  | "No incluye LACKS excepto HAS y HAS"         | :no_amount
+  has_except   | "HAS, excepto LACKS"                         | :no_amount
+  unused       | "sin estrenar HAS"                           | :no_amount
+  list         | "No incluye LACKS, LACKS y LACKS"            | :no_amount
+  list_or      | "no incluyo: el LACKS o la LACKS"            | :no_amount
+  list_for     | "No incluyen LACKS para HAS ni LACKS"        | :no_amount
+  list_then    | "No incluye LACKS e LACKS y tiene HAS"       | :no_amount
+  passive_list | "No se incluyen LACKS, LACKS y la LACKS"     | :no_amount
+  titled_list  | "HAS. No incluidas: LACKS o LACKS"           | :no_amount
   line_list    | "No incluye: BULLET LACKS para HAS BULLET LACKS" | :no_amount
-  open_list    | "No incluye LACKS, HAS"                  | :no_amount
-  backwards    | "HAS, LACKS y LACKS no incluidos"        | :no_amount
-  reflexive    | "HAS con LACKS no se incluye"            | :no_amount
-  dashed       | "LACKS - no incluido"                    | :no_amount
-  answered     | "LACKS: no"                              | :no_amount
-  costs        | "AMOUNT €"                               | :in_euros
-  cost_new     | "me costó AMOUNT euros."                 | :when_new
-  labelled     | "Precio: AMOUNT HAS"                     | :labelled
-  label_spaced | "Precio: SPACED euros HAS"               | :labelled
-  label_final  | "Precio final: AMOUNT HAS"               | :labelled
-  label_sale   | "Precio de venta SPACED € HAS"           | :labelled
-  shop_price   | "Precio en tienda: AMOUNT €"             | :in_euros
-  no_label     | "Precio fijo AMOUNT HAS"                 | :no_amount
-  label_sign   | "precio € AMOUNT sin LACKS"              | :labelled
+  announced    | "HAS no se incluye lo siguiente: LACKS, HAS" | :no_amount
+  announces    | "No incluye lo siguiente: BULLET LACKS BULLET LACKS" | :no_amount
+  open_list    | "No incluye LACKS, HAS"                      | :no_amount
+  backwards    | "HAS, LACKS y LACKS no incluidos"            | :no_amount
+  reflexive    | "HAS con LACKS no se incluye"                | :no_amount
+  dashed       | "LACKS - no incluido"                        | :no_amount
+  answered     | "LACKS: no"                                  | :no_amount
+  costs        | "AMOUNT €"                                   | :in_euros
+  cost_new     | "me costó AMOUNT euros."                     | :when_new
+  labelled     | "Precio: AMOUNT HAS"                         | :labelled
+  label_spaced | "Precio: SPACED euros HAS"                   | :labelled
+  label_final  | "Precio final: AMOUNT HAS"                   | :labelled
+  label_sale   | "Precio de venta SPACED € HAS"               | :labelled
+  shop_price   | "Precio en tienda: AMOUNT €"                 | :in_euros
+  no_label     | "Precio fijo AMOUNT HAS"                     | :no_amount
+  label_sign   | "precio € AMOUNT sin LACKS"                  | :labelled
 }
 
 pub table Ending | text: Str {
@@ -110,7 +112,7 @@ fn Sentence.tokens(self) -> List<Token> {
       tokens[tokens.size - 1].text += "\n-"
     } else if part == "SPACED" {
       for group in @amount.spaced.words() { tokens.push(grammar(group)) }
-    } else if part == "estrenar" {
+    } else if part is "estrenar" | "siguiente:" {
       tokens.push(Token { ..grammar(part), is_absent: true })
     } else {
       tokens.push(grammar(part.replace("AMOUNT", @amount.text)))

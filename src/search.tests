@@ -133,3 +133,7 @@ test "a buyer wants her exception to a lack, and any other exception absent" {
   expect terms_of("sin cesta, salvo casco") == "sin without:cesta salvo casco"
   expect terms_of("todo salvo casco") == "todo salvo without:casco"
 }
+
+test "“siguiente” is the first thing after a buyer's denial, like any other heading" {
+  expect terms_of("no se incluye lo siguiente: casco").ends_with(" lo without:siguient casco")
+}
