@@ -90,8 +90,11 @@
   "*" or "•", after any spaces, is read with "No incluye" in place of that mark. Blank lines before the
   first are passed over. After that, any line without a mark ends the list, even a blank one. A line
   with a mark and no words doesn't.
-- A heading opens no list in lines, so the helmet is present in "- casco" under "No incluye
-  accesorios:" or "No incluye en el precio:", though not if it's all on one line.
+- "Lo siguiente" may come between any of those openers and its colon, with no mark between them that
+  would end a denial. What follows the colon is read as it would be without the two words. "Siguiente"
+  is absent and has no wording, and nothing before the opener is denied. A line's mark is no opener here.
+- Any other heading opens no list in lines, so the helmet is present in "- casco" under "No incluye
+  accesorios:" or "No incluye en el precio:". On one line, it's present in "No incluye accesorios: casco".
 - The lines under "no se incluye:" add to what's before it, since the helmet in "El casco no se
   incluye:" has to stay absent. So "Bici Orbea - No se incluyen:" over a list denies the bicycle too.
 - A list stops at a bracket, and at a comma that nothing closes. So the lights are present in "No

@@ -124,7 +124,10 @@ pub fn find_lists_in_lines(text: [Word]) -> List<Bool> {
     invariant is_listing == is_under_opener(text, at - 1)
 
     if word.layout.ends_bullets { is_listing = false }
-    if word.layout.starts_bullets and ends_with_opener(text[..at]) { is_listing = true }
+    if word.layout.starts_bullets and (ends_with_opener(text[..at]) or follows_heading(text, at)) {
+      is_listing = true
+    }
+
     is_in_lines.push(is_listing)
   }
 
@@ -137,6 +140,28 @@ fn ends_with_opener(before: [Word]) -> Bool {
     or is_no_se_incluye(before.last_items(3))
 }
 
+// The word comes straight after an opener, "lo siguiente" and a colon.
+fn follows_heading(text: [Word], at: Size) -> Bool {
+  claim result == any start in 0..text.size { is_announced(text, start, at - 1) }
+
+  2 <= at < text.size
+    and text[at].follows_colon
+    and text[at - 1].plain == "siguiente"
+    and is_run_on(text[at - 1])
+    and text[at - 2].plain == "lo"
+    and is_run_on(text[at - 2])
+    and ends_with_opener(text[..at - 2])
+}
+
+// Returns the position of "siguiente", if this word begins an opener that has that heading.
+fn heading_of(text: [Word], start: Size) -> Size? {
+  claim every last in 0..text.size { (result == last) == is_announced(text, start, last) }
+  claim if result is some(last) { start < last and is_thing_near(text, last, start) }
+
+  last = start + if is_no_se_incluye(text[start..]) { 4 } else { 3 }
+  if text[start].plain == "no" and follows_heading(text, last + 1) { last } else { none }
+}
+
 // Returns what "No incluye" would deny if it came before `start`. A negation there takes the list
 // over, as in "- ningún casco".
 fn denied_in_line(text: [Word], start: Size) -> List<Size> {
@@ -147,8 +172,12 @@ fn denied_in_line(text: [Word], start: Size) -> List<Size> {
 
   if names_something(text[start]) { return denied_in_list(text, start) }
   if role_of(text[start].plain) is :conjunction or begins_idiom(text, start) { return [] }
-  first = denied_after(text, start, has_subject: false).first() else return []
-  denied_in_list(text, first)
+
+  heading = heading_of(text, start)
+  var denied = List<Size>()
+  if heading is some(at) { denied.push(at) }
+  first = denied_after(text, heading else start, has_subject: false).first() else return denied
+  denied + denied_in_list(text, first)
 }
 
 fn begins_idiom(text: [Word], at: Size) -> Bool {
@@ -165,6 +194,21 @@ pub fn denied_by(text: [Word], negation: Size) -> List<Size> {
   }
 
   if begins_idiom(text, negation) { return [] }
+  heading = heading_of(text, negation) else return denied_around(text, negation, negation)
+
+  // It's "lo siguiente" that isn't included, and so nothing that's before the opener.
+  [heading] + denied_around(text, negation, heading).filter(at => at > heading)
+}
+
+// The things after the negation are looked for past `lead`, which is the negation or its heading.
+fn denied_around(text: [Word], negation: Size, lead: Size) -> List<Size> {
+  proved require lead == (heading_of(text, negation) else negation)
+  claim every at in result { is_thing_near(text, at, negation) }
+  claim every first in 0..text.size {
+    every at in 0..text.size {
+      if is_opening(text, negation, first) and is_in_list(text, first, at) { result.has(at) }
+    }
+  }
 
   subject = if follows_its_subject(text, negation) {
     denied_before(text, negation)
@@ -172,9 +216,9 @@ pub fn denied_by(text: [Word], negation: Size) -> List<Size> {
     List<Size>()
   }
 
-  after = denied_after(text, negation, has_subject: not subject.is_empty())
+  after = denied_after(text, lead, has_subject: not subject.is_empty())
   first = after.first() else return subject
-  if opens_list(text, negation, first) { return denied_in_list(text, first) }
+  if opens_list(text, negation, lead, first) { return denied_in_list(text, first) }
   if subject.is_empty() or not begins_with_scope(text[negation..first]) { return after }
 
   // In "Casco no incluido en el precio de la bici", the bicycle isn't absent.
@@ -205,16 +249,16 @@ fn is_object(text: [Word], at: Size) -> Bool {
 }
 
 // With `has_subject`, the denial has already named something, as in "Casco no incluido - Talla M".
-fn denied_after(text: [Word], negation: Size, has_subject: Bool) -> List<Size> {
-  claim every at in result { negation < at and is_thing_near(text, at, negation) }
+fn denied_after(text: [Word], lead: Size, has_subject: Bool) -> List<Size> {
+  claim every at in result { lead < at and is_thing_near(text, at, lead) }
   claim every first in 0..text.size {
-    if leads_to(text, negation, first) { result.first() == first }
+    if leads_to(text, lead, first) { result.first() == first }
   }
 
   var denied = List<Size>()
-  for at in negation + 1..text.size {
+  for at in lead + 1..text.size {
     invariant every first in 0..text.size {
-      if leads_to(text, negation, first) {
+      if leads_to(text, lead, first) {
         if at <= first { denied.is_empty() } else { denied.first() == first }
       }
     }
@@ -258,18 +302,20 @@ fn is_rest_of_list(rest: [Word]) -> Bool {
 }
 
 // `first` is the first thing that the negation denies.
-fn opens_list(text: [Word], negation: Size, first: Size) -> Bool {
-  if is_opener(text[negation..]) { return true }
+fn opens_list(text: [Word], negation: Size, lead: Size, first: Size) -> Bool {
+  if is_opener(text, negation) { return true }
 
   // This is no list: "El casco no se incluye en la venta y las luces son nuevas".
-  if is_no_se_incluye(text[negation..]) and leads_straight_on(text[negation + 3..=first]) {
+  if is_no_se_incluye(text[negation..])
+      and leads_straight_on(text[max(negation + 2, lead) + 1..=first]) {
     return true
   }
 
   // The second negation in "no incluye ningún casco" takes the list over from the first.
-  negation >= 2
+  opener = negation - if follows_heading(text, negation) { 4 } else { 2 }
+  opener >= 0
     and text[negation].gap_before is :space | :colon | :long_dash
-    and is_opener(text[negation - 2..])
+    and is_opener(text, opener)
 }
 
 // Nothing but a colon or an article comes before the last of these words.
@@ -279,9 +325,10 @@ fn leads_straight_on(lead: [Word]) -> Bool {
 }
 
 // These two open a list whatever grammar comes before its first thing.
-fn is_opener(rest: [Word]) -> Bool {
-  is_no_incluye(rest)
-    or (is_no_incluidos(rest) and rest.get(2) is some(next) and next.follows_colon)
+fn is_opener(text: [Word], start: Size) -> Bool {
+  rest = text[start..]
+  has_colon = (rest.get(2) is some(next) and next.follows_colon) or follows_heading(text, start + 4)
+  is_no_incluye(rest) or (is_no_incluidos(rest) and has_colon)
 }
 
 fn is_no_incluye(rest: [Word]) -> Bool {
@@ -465,6 +512,7 @@ fn denied_before(text: [Word], negation: Size) -> List<Size> {
     }
 
     if text[at + 1].follows_divider and not denied.is_empty() { break }
+    if follows_heading(text, at + 1) { break }
     is_in_reach = match text[at + 1].gap_before {
       :space => true
       :colon | :long_dash => denied.is_empty()
