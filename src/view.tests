@@ -1181,3 +1181,13 @@ test "one thing after “lo siguiente” is absent" {
   text = "Vendo bicicleta. No incluye lo siguiente: casco."
   expect listed_for(text, "By accident") == ["870 casco casco"]
 }
+
+test "the caret's panel has a dismissed search once it's in Found" {
+  var screen = Screen.for_parts("Sin casco")
+  _ = screen.press("{to_accidents}{delete}{escape}")
+  expect panel(screen.press(""), "At the caret: casco") == ["No search depends on this word."]
+
+  shown = screen.press("{home}{delete.repeat(3)}Con{line_end}")
+  expect screen.app.text() == "Con casco" and shown.contains("1 search dismissed.")
+  expect panel(shown, "At the caret: casco") == ["Depend on it: 1, popularity 870", "870 casco"]
+}
