@@ -40,11 +40,21 @@ pub fn report(live: Audience, caret: Size) -> WordReport? {
 
   claim if result is some(found) {
     live.catalog.counts_once(found.said_elsewhere) and every id, wanted in live.catalog.searches {
+      (before, after) = (judge(wanted, live.ad), judge(wanted, found.if_deleted.draft))
       found.said_elsewhere.ids.has(id)
         == (asks_for(wanted, live.ad.words[found.at].key)
-          and not live.dismissed.has(id)
-          and judge(wanted, live.ad).is_match
-          and judge(wanted, found.if_deleted.draft).is_match)
+          and (not live.dismissed.has(id) or before is :found or after is :found)
+          and before.is_match
+          and after.is_match)
+    }
+  }
+
+  // She's shown every search in Found that would stop matching without the word.
+  claim if result is some(found) {
+    every id, wanted in live.catalog.searches {
+      if live.is_listed(id, :found) and not judge(wanted, found.if_deleted.draft).is_match {
+        found.if_deleted.lost.ids.has(id)
+      }
     }
   }
 

@@ -50,7 +50,10 @@ test dependents {
 
 test dependents_without {
   "Bici sin casco|", ["bici casco"]            => "loses casco -paseo"
-  "Bici roja, muy roja|", ["bici roja"]        => ""
-  "Bici de paseo| sin casco", ["bici -paseo"]  => "misleads casco -paseo"
+  "Bici con casco|", ["bici casco"]            => "loses bici casco, casco -paseo"
+  "Bici roja, muy roja|", ["bici roja"]        => "keeps bici roja"
+  "Bici sin casco. Sin casco|", ["bici casco"] => "keeps casco -paseo"
+  "Bici sin casco. Con casco|", ["bici casco"] => "keeps bici casco, casco -paseo"
+  "Bici de paseo| sin casco", ["bici -paseo"]  => "gains bici -paseo; misleads casco -paseo"
   "Bici de paseo| sin casco", ["casco -paseo"] => "gains bici -paseo"
 }

@@ -13,15 +13,16 @@ pub type Effect {
   pub readonly gained_by_accident: Group,
 }
 
-// An effect leaves out no search but those in `left_out`, makes none up, and counts none twice.
-pub spec fn Effect.is_exact(self, live: Audience, left_out: Set<SearchId>) -> Bool {
+// An effect makes no search up, and counts none twice. It leaves out only those in `dismissed` that
+// neither are nor would be in Found.
+pub spec fn Effect.is_exact(self, live: Audience, dismissed: Set<SearchId>) -> Bool {
   live.catalog.counts_once(@lost)
     and live.catalog.counts_once(@gained)
     and live.catalog.counts_once(@gained_by_accident)
     and every id, wanted in live.catalog.searches {
       before = judge(wanted, live.ad)
       after = judge(wanted, @draft)
-      counts = not left_out.has(id)
+      counts = not dismissed.has(id) or before is :found or after is :found
       @lost.ids.has(id) == (counts and before.is_match and not after.is_match)
         and @gained.ids.has(id) == (counts and not before.is_match and after is :found)
         and @gained_by_accident.ids.has(id) == (counts and not before.is_match and after is :misled)

@@ -1037,18 +1037,24 @@ fn Screen.reopened(self, lines: [Text]) -> Screen {
   fresh
 }
 
-// Returns the red words, the suggested ones, the caret's panel, and these panels' numbers and rows.
+// Returns the red words, the suggested ones, and these panels' numbers and rows.
 fn Screen.contents(edit self, names: [Text]) -> List<List<Text>> {
   shown = @press("")
   results = @app.results
   red = results.lures.keys().sorted().map(at => "{at}")
   suggested = results.suggestions.map(suggestion => suggestion.spelling(results.audience))
-  (title, caret_rows) = caret_panel(shown)
-  [red, suggested, [title], caret_rows]
-    + names.map(name => numbers_in_title(shown, name) + panel(shown, name))
+  [red, suggested] + names.map(name => numbers_in_title(shown, name) + panel(shown, name))
 }
 
-test "dismissed searches are as if they weren't in the file, and Ctrl-G leaves no trace" (
+// The line's search is in Found, or would be if the word at the caret were deleted.
+fn Screen.is_found_either_way(self, line: Str) -> Bool {
+  without_word = @app.word.value.map(report => report.if_deleted.draft.text) else @app.text()
+  [@app.text(), without_word].any(text => {
+    not App.new(catalog.parse(line), text).results.found.ids.is_empty()
+  })
+}
+
+test "outside Found, dismissed searches are as if they weren't in the file, until Ctrl-G" (
   steps: List<(Step, u8?)>,
 ) {
   set_time_limit(120s)
@@ -1077,7 +1083,11 @@ test "dismissed searches are as if they weren't in the file, and Ctrl-G leaves n
   expect screen.contents(spared) == without.contents(spared)
   expect panel(screen.press(""), "Found") == panel(whole.press(""), "Found")
 
-  _ = screen.press(ctrl_g)
+  heeded = file.lines().filter(line => kept.has(line) or screen.is_found_either_way(line))
+  var with_found = screen.reopened(heeded.map(line => "{line}"))
+  expect caret_panel(screen.press("")) == caret_panel(with_found.press(""))
+
+  expect caret_panel(screen.press(ctrl_g)) == caret_panel(whole.press(""))
   every_panel = spared + ["Found", "Add, if"]
   expect screen.contents(every_panel) == whole.contents(every_panel) and Fs.files.is_empty()
 }
