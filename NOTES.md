@@ -23,6 +23,8 @@
 11. Dismissing a search never changes my ad or any file.
 12. After Ctrl-G, every list and number is what it would be if I had never dismissed a search.
 13. An offer never removes an exception that I made with "salvo" or "excepto".
+14. The caret's panel shows every search in Found that would stop matching without that word, dismissed
+    or not.
 
 ## Other rules
 - The screen is in English, and prices are in euros.
@@ -152,9 +154,11 @@
   popularity, before losses. They leave out mere grammar, denials, and anything with a word that the
   ad only denies. An addition goes at the end, on a line of its own.
 - Delete in By accident dismisses the selected search, and selects the next row, or else the last.
-  Whatever she types, that search is then left out of By accident, One term short, the caret's panel
-  and the number of accidents after a save or in a rewording's dialog. It makes no word red, and has no
-  part in which words are suggested, the popularity that ranks them, or their spelling.
+  Whatever she types, that search is then left out of By accident, One term short and the number of
+  accidents after a save or in a rewording's dialog. It makes no word red, and has no part in which words
+  are suggested, the popularity that ranks them, or their spelling.
+- The caret's panel treats a dismissed search like any other if it's in Found, or would be once the word
+  was deleted. Otherwise it leaves it out.
 - While any search is dismissed, a line above the status line says how many, and those two numbers of
   accidents say that they leave such searches out. They say so in fewer words if need be.
 - Ctrl-G brings back all dismissed searches, from any panel but not in a dialog. By accident's selection

@@ -61,5 +61,5 @@ pub spec fn is_preview(shown: Effect, live: Audience, spelling: Str) -> Bool {
 pub fn preview(live: Audience, spelling: Str) -> Effect {
   claim is_preview(result, live, spelling)
 
-  effect.of_text(live, added_to(live.ad.text, spelling), left_out: Set())
+  effect.of_text(live, added_to(live.ad.text, spelling), dismissed: Set())
 }

@@ -1,4 +1,5 @@
-// Which searches depend on the word at the caret. Those that are dismissed are left out.
+// Which searches depend on the word at the caret. One that's dismissed is left out, unless it's in
+// Found or would be without the word.
 import ./ad { Ad }
 import ./audience { Audience }
 import ./catalog { Group }
@@ -68,7 +69,7 @@ pub fn report(live: Audience, caret: Size) -> WordReport? {
 
   // A space takes its place, so that its neighbors aren't joined into a new word.
   shortened = "{live.ad.text[..word.start]} {live.ad.text[word.end..]}"
-  if_deleted = effect.of_text(live, shortened, left_out: live.dismissed.value)
+  if_deleted = effect.of_text(live, shortened, dismissed: live.dismissed.value)
 
   var is_kept = live.verdicts.map(verdict => verdict.is_match)
   for done, lost in if_deleted.lost.ids {
@@ -80,14 +81,18 @@ pub fn report(live: Audience, caret: Size) -> WordReport? {
   }
 
   prove every id, wanted in live.catalog.searches {
-    live.dismissed.has(id)
+    (live.dismissed.has(id) and live.verdicts[id] is :misled)
       or is_kept[id]
         == (judge(wanted, live.ad).is_match and judge(wanted, if_deleted.draft).is_match)
   }
 
-  said_elsewhere = live.catalog.group(
-    id => is_kept[id] and wants(live.catalog.searches[id], word) and not live.dismissed.has(id)
-  )
+  said_elsewhere = live.catalog.group(id => {
+    wanted = live.catalog.searches[id]
+    is_kept[id]
+      and wants(wanted, word)
+      and (live.is_listed(id, live.verdicts[id]) or judge(wanted, if_deleted.draft) is :found)
+  })
+
   proof if said_elsewhere.ids.first() is some(id) {
     matches_only_if_said(live.catalog.searches[id], if_deleted.draft, word.key)
   }

@@ -29,21 +29,21 @@ pub spec fn Effect.is_exact(self, live: Audience, dismissed: Set<SearchId>) -> B
     }
 }
 
-pub fn of_text(live: Audience, text: Str, left_out: Set<SearchId>) -> Effect {
-  claim result.draft.text == text and result.is_exact(live, left_out)
+pub fn of_text(live: Audience, text: Str, dismissed: Set<SearchId>) -> Effect {
+  claim result.draft.text == text and result.is_exact(live, dismissed)
 
   tried = live.for_draft(Ad.read(text))
   (now, then) = (live.verdicts[..], tried.verdicts[..])
   Effect {
     draft: tried.ad,
     lost: live.catalog.group(
-      id => now[id].is_match and not then[id].is_match and not left_out.has(id)
+      id => now[id].is_match
+        and not then[id].is_match
+        and (now[id] is :found or not dismissed.has(id))
     ),
-    gained: live.catalog.group(
-      id => not now[id].is_match and then[id] is :found and not left_out.has(id)
-    ),
+    gained: live.catalog.group(id => not now[id].is_match and then[id] is :found),
     gained_by_accident: live.catalog.group(
-      id => not now[id].is_match and then[id] is :misled and not left_out.has(id)
+      id => not now[id].is_match and then[id] is :misled and not dismissed.has(id)
     ),
   }
 }
