@@ -1,11 +1,8 @@
 # Notes
 
 ## Open questions
-- **Does a rewording's preview list a dismissed search?** The ticket names only its number of accidents.
-  By rule 9 it's listed just when it would enter or leave Found, since it's never in By accident. So
-  she sees one that she'd lose or promise something to, but not one that she'd only be rid of.
-- **Do Found and an addition's preview still have a dismissed search?** Yes. The ticket names neither,
-  and rules 1 and 3 need it there. So a suggestion's row counts it too, even as "false".
+- **Does rule 13 reach past the passage that has the word?** No, since the ticket names only that passage.
+  So under "Todo perfecto, salvo:", the line "- no tiene luces" is a passage of its own, and has an offer.
 
 ## Rules that must always hold
 1. Each search that finds my ad counts once, however often I or the buyer repeat its words.
@@ -159,6 +156,10 @@
   are suggested, the popularity that ranks them, or their spelling.
 - The caret's panel treats a dismissed search like any other if it's in Found, or would be once the word
   was deleted. Otherwise it leaves it out.
+- A rewording's preview lists a dismissed search just when it would enter or leave Found. So she sees
+  one that she'd lose or promise something to, but not one that she'd only be rid of.
+- Found and an addition's preview still have a dismissed search, and a suggestion's row counts it too,
+  even as "false".
 - While any search is dismissed, a line above the status line says how many, and those two numbers of
   accidents say that they leave such searches out. They say so in fewer words if need be.
 - Ctrl-G brings back all dismissed searches, from any panel but not in a dialog. By accident's selection
