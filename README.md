@@ -44,18 +44,19 @@ The field isn't saved until you've accepted it.
 
 Accept an offer only if it's true. It goes by how the ad is read, so it keeps a thing whose denial was
 missed, as in the table below, and may drop that denial. For "Frenos, luces y candado no incluidos" it
-offers "Frenos, se vende solo lo descrito".
+offers "Frenos, se vende solo lo descrito". There's no offer for a passage that has "salvo" or "excepto",
+or a colon after its last word, or for a list under "No incluye lo siguiente:".
 
 ## Dismissing a search
 Some accidents have to stay, as when you must say "No tiene frenos". Delete, on a row of By accident,
 dismisses that search until you quit. Whatever you type, it's then left out of By accident, One term
-short, the caret's panel, and the number of accidents after a save or in a rewording's dialog. It makes
-no word red, and prompts no suggestion. The screen says how many are dismissed, and Ctrl-G brings them
-all back, except in a dialog. Your ad doesn't change, so there's nothing to save or to undo.
+short, and the number of accidents after a save or in a rewording's dialog. It makes no word red, and
+prompts no suggestion. The screen says how many are dismissed, and Ctrl-G brings them all back, except
+in a dialog. Your ad doesn't change, so there's nothing to save or to undo.
 
 The buyer still searches, though. So a dismissed search is in Found whenever it rightly finds the ad, and
 an addition's row and preview count it like any other. A rewording lists it only if it would enter or
-leave Found.
+leave Found, and the caret's panel only if it's in Found or would be without that word.
 
 ## The searches
 Each line of this UTF-8 file has a popularity, which is a whole number, and then a search.
@@ -77,7 +78,16 @@ The ad is read by simple rules, which some Spanish defeats.
 needs both the label and the € or "euros" after it, so "Precio: 1 200" is read as 1 €, and "La vendo
 por 1 200 €" as 200 €. "Precio: 2 mil" is read as 2 €.
 
-Don't use "precio" for another amount, since the first one counts. Without that line the program
+| Label | It counts |
+|-|-|
+| Precio | for any number straight after it |
+| Precio final, Precio de venta, Precio fijo, Precio negociable, Precio no negociable | if a colon follows it, or the amount is in euros |
+| Any of those five with round brackets, as in Precio (negociable) | in the same way |
+
+After any label's colon, an amount in euros can also follow a "¡" or be on the next line. No other words
+make a label, so "Precio en tienda" and "Precio final negociable" aren't labels.
+
+Don't use a label for another amount, since the first one counts. Without a label the program
 guesses, and in "Nueva vale 600 €, la dejo en 250 €" it takes 600 €. The title over your ad shows
 what it read.
 
@@ -89,6 +99,8 @@ under it with "-", "*" or "•":
     No incluye:
     - casco
     - luces y candado
+
+"Lo siguiente" can come before the colon, as in "No se incluye lo siguiente: casco y luces".
 
 Other ways can leave a thing looking as if you had it:
 
@@ -104,7 +116,7 @@ Other ways can leave a thing looking as if you had it:
 | No incluye casco - luces | the lights, since a spaced dash or slash, an emoji or a new line without its mark ends a list |
 | No incluye casco (roto), luces y candado | the lights and the lock, since a bracket ends a list too |
 | No incluye casco, pedales no originales y luces | the pedals and the lights, since a second "no" ends it |
-| No incluye accesorios: ⏎ - casco | the helmet, since a heading is between the opener and its colon |
+| No incluye accesorios: ⏎ - casco | the helmet, since a heading other than "lo siguiente" is between the opener and its colon |
 | No incluye: ⏎ 1. casco | the helmet, since a number, an emoji or a long dash isn't one of the three marks |
 | No incluye: ⏎ - casco ⏎ ⏎ - luces | the lights, since a blank line ends the list |
 | No incluye: ⏎ - casco, luces | the lights, since each line is a list that has to be closed |
@@ -112,6 +124,18 @@ Other ways can leave a thing looking as if you had it:
 Say what you do have in a new sentence. In "No incluye casco, frenos nuevos y talla M", the brakes
 and the size are taken to be absent too. So is any marked line that comes straight under a list, so
 leave a blank line before it.
+
+**Exceptions.** What follows "salvo" or "excepto" is taken to be there if the word just before is
+absent, with only spaces, a comma or a "(" between them: "Sin golpes, salvo unos arañazos". Anywhere else
+it's taken to be absent, as in "Incluye todo salvo el casco". Either guess can be wrong:
+
+| If you write | It takes |
+|-|-|
+| En perfecto estado, salvo unos arañazos | the scratches to be absent, since "estado" isn't |
+| Sin golpes en el cuadro, salvo unos arañazos | the scratches to be absent, since "cuadro" isn't |
+| Sin golpes - salvo unos arañazos | the scratches to be absent, since a dash is between them |
+| Accesorios no incluidos, salvo el casco | the helmet to be absent, since "incluidos" isn't |
+| Sin problemas, salvo el timbre | the bell to be there, even if you mean that it's missing |
 
 ## What's proved
 The proofs start from the words of the ad and the terms of each search. They take as given the
@@ -133,9 +157,10 @@ wants absent, as in `sin cambios`. Such a word never makes an accident.
 **Previews.** Each group in a preview has its searches once, no others, and the right total.
 - An addition's preview has exactly the searches that would stop matching or begin to match, dismissed
   or not. It tries the ad with those words on a line at the end, and adding them gives that very text.
-- The caret's panel has the same for the ad without the word at the caret, but leaves out dismissed
-  searches, even those in Found. "Said elsewhere too" has exactly the searches that ask for the word
-  and match both with it and without it.
+- The caret's panel has the same for the ad without the word at the caret. "Said elsewhere too" has
+  exactly the searches that ask for the word and match both with it and without it. The panel leaves out
+  just those dismissed searches that neither are in Found nor would be. So it has every search in Found
+  that would stop matching.
 - Neither of those two shows that a search would move between Found and By accident.
 - A rewording's preview has exactly the searches that would enter or leave Found or By accident, each
   in just one of its five groups, and the right number of accidents. Accepting gives the very text that
@@ -148,8 +173,10 @@ the lists and previews are those of a new start with that ad. Which row is selec
 dismissed out of the red words and the suggestions, are only tested.
 
 **Offers.** These hold only for the lacks that the program has read as lacks. One that it misses counts
-as a thing that you have, so "Sin golpes, pero no tiene:" over "- frenos" is offered "En buen estado:".
-- There's no offer for a passage with a lack that has no wording.
+as a thing that you have, so without a colon "Sin golpes, pero no tiene" over "- frenos" is offered "En
+buen estado".
+- There's no offer for a passage with a lack that has no wording, with "salvo" or "excepto", or with a
+  colon after its last word. An exception that goes on in the next sentence or line isn't covered there.
 - Each lack is among the words that are chosen for replacing, and its wording goes in their place. No
   thing that's present is among them, though small words can be, such as "incluye" and "precio".
 - An offer denies nothing. That's checked on every call, by reading it again.
@@ -157,11 +184,11 @@ as a thing that you have, so "Sin golpes, pero no tiene:" over "- frenos" is off
 That an offer is made when it should be, where clauses end, and putting its text together, with its
 capitals and brackets, are only tested. Only you can tell whether a wording is true.
 
-**The price.** The first number that's straight after a "Precio" label is the price, or there's none
+**The price.** The first number that any of the labels above counts for is the price, or there's none
 if it's no valid amount. A number with spaces is taken whole exactly when the currency follows it, as in
 "1 200 €". A buyer whose limit that price breaks is never said to find the ad. Whether punctuation makes
-"precio" a label, what counts as one space, turning 1.200,50 or 1 200 into an amount, and the guess
-for an ad with no label are only tested.
+"precio" a label, reading the brackets, colon, "¡" or line break after a label, what counts as one space,
+turning 1.200,50 or 1 200 into an amount, and the guess for an ad with no label are only tested.
 
 **What isn't included.** Each thing is denied in a list that's written as advised above, in a sentence or
 in marked lines. A search that wants something that the ad has only in such lists is never a real find.
@@ -169,14 +196,17 @@ The proof doesn't cover these, which can be taken for things that you have:
 - What follows a word such as "para" in an item.
 - The rest of a list, once an item begins with a verb or a word such as "con", or has a "pero" or
   another denial.
-- What follows a heading on the same line, unless "y", "o" or "ni" closes it. So "No incluye accesorios:
-  casco y luces" is covered, but the helmet is missed in "No incluye accesorios: casco".
+- What follows a heading other than "lo siguiente" on the same line, unless "y", "o" or "ni" closes it.
+  So "No incluye accesorios: casco y luces" is covered, but the helmet is missed in "No incluye
+  accesorios: casco".
 - A list with a small word other than el, la, los, las, un, una, unos or unas straight after "No se
-  incluye". All three things are missed in "No se incluye lo siguiente: casco, luces y candado".
+  incluye" or its "lo siguiente:". The lights are missed in "No se incluye su casco y luces".
 - A marked line that begins with "y", "e" or punctuation. The lock is missed in "- y candado".
 
 Nothing is denied unless its sentence has a negation, or is on a marked line of such a list. A bracket
-ends a sentence here, except that a "(no" can deny what's before it, as in "Casco (no incluido)".
+ends a sentence here, except that a "(no" can deny what's before it, as in "Casco (no incluido)". No denial
+reaches past "salvo" or "excepto", and one that's just after a lack, as above, doesn't count as a negation.
+That it denies something anywhere else is only tested.
 
 Recognizing the marks, the blank lines and the colon that ends a line is only tested. So is "No incluye"
 with "ningún", "en el precio", a dash or an emoji after it. So are all other denials, such as "Casco no
@@ -196,7 +226,8 @@ thumb that Spanish can defeat.
   each edit, the previews, which additions are suggested, and the red words. All but an addition's
   preview are also compared with some searches dismissed.
 - After random keys and dismissals, the panels are compared with a new start whose file lacks the
-  dismissed searches, and after Ctrl-G with one that has them all.
+  dismissed searches, and after Ctrl-G with one that has them all. For the caret's panel, that file keeps
+  those that are or would be in Found.
 - Random keys are pressed on a disk that fails at random, and the power is cut during a save.
 - An addition's dialog and a rewording's are compared with what accepting them does, on random ads.
 - Passages and offers are compared with models that know what they wrote. On random ads an offer has
@@ -206,6 +237,8 @@ thumb that Spanish can defeat.
 - Labels, ways to write an amount, lists and the marks that end a denial are drawn at random. So are
   the titles' counts and totals and a suggestion's row, which have to be whole at 80 columns.
 - Lists in lines are drawn at random, and each line is compared with the same words after "No incluye".
+- Random lists are read with and without "lo siguiente", and "salvo" is tried after random words and
+  each kind of mark. Each price label is tried with each kind of mark and number after it.
 - Searches with several denials are drawn at random, and only the first thing after each may be
   wanted absent.
 - Each way to say "no incluido" is tried after each mark, and with a set of words that may follow it.
