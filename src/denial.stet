@@ -100,7 +100,15 @@ pub fn find_absent(text: [Word]) -> List<Bool> {
       is_in_lines[at] and word.layout.gap_after_bullet is some(:space | :colon | :long_dash)
     if not begins_line and not starts_denial(text, is_absent, at) { continue }
     denied = if begins_line { denied_in_line(text, at) } else { denied_by(text, at) }
-    for position in denied { is_absent[position] = true }
+    spec earlier = is_absent
+    for done, position in denied {
+      // A denial only adds to what's absent.
+      invariant every each in 0..text.size {
+        is_absent[each] == (earlier[each] or denied[..done].has(each))
+      }
+
+      is_absent[position] = true
+    }
   }
 
   is_absent
@@ -257,6 +265,7 @@ fn denied_after(text: [Word], lead: Size, has_subject: Bool) -> List<Size> {
 
   var denied = List<Size>()
   for at in lead + 1..text.size {
+    // Nothing is denied before the first thing, which then stays at the front.
     invariant every first in 0..text.size {
       if leads_to(text, lead, first) {
         if at <= first { denied.is_empty() } else { denied.first() == first }
