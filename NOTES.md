@@ -1,26 +1,24 @@
 # Notes
 
-## Open questions
-- **Does rule 13 reach past the passage that has the word?** No, since the ticket names only that passage.
-  So under "Todo perfecto, salvo:", the line "- no tiene luces" is a passage of its own, and has an offer.
-
 ## Rules that must always hold
+These go by how the ad and the searches are read. README.md's limits say where that reading is wrong.
+
 1. Each search that finds my ad counts once, however often I or the buyer repeat its words.
 2. What I see as I type is what I'd see if the whole ad were checked afresh.
 3. A suggested addition shows me every search that I'd lose, as well as every one that I'd gain.
-4. A search that matches only something that I say is absent is never counted as a real find.
-5. A buyer who excludes one of my words, or whose limit my price breaks, is never said to find me.
+4. A search that matches only something that I say is absent is never counted as a real find. That
+   includes whatever is in my list of what isn't included, whether it has one line or several.
+5. A buyer who excludes one of my words, or whose limit my price breaks, is never said to find me,
+   whichever label I gave the price.
 6. Saving writes exactly my text, and quitting never drops my changes without asking.
-7. A buyer whose limit my labelled price breaks is never said to find me, whichever label I used.
-8. A search that matches only something in my list of what isn't included is never a real find,
-   whether the list has one line or several.
-9. A rewording's preview shows, once each, exactly the searches that would enter or leave Found or By
+7. A rewording's preview shows, once each, exactly the searches that would enter or leave Found or By
    accident, and accepting it gives the very ad that was previewed.
-10. An offer never drops a thing that I say is there, or a lack that it has no wording for.
-11. Dismissing a search never changes my ad or any file.
-12. After Ctrl-G, every list and number is what it would be if I had never dismissed a search.
-13. An offer never removes an exception that I made with "salvo" or "excepto".
-14. The caret's panel shows every search in Found that would stop matching without that word, dismissed
+8. An offer never drops a thing that I say is there, a lack that it has no wording for, or an exception
+   that I made with "salvo" or "excepto". That covers only the passage that has the word. So under "Todo
+   perfecto, salvo:", the line "- no tiene luces" is a passage of its own, and has an offer.
+9. Dismissing a search never changes my ad or any file. After Ctrl-G, every list and number is what it
+   would be if I had never dismissed one.
+10. The caret's panel shows every search in Found that would stop matching without that word, dismissed
     or not.
 
 ## Other rules
@@ -136,7 +134,7 @@
   negation denies no word, if that clause says "no va" or comes straight after a thing that's present.
   So there's none for "La bici no incluye:" over "- casco", or for "Casco, no incluido, sin golpes".
 - There's no offer for a passage with a colon anywhere after its last word, even that of a ":)".
-- An offer goes by how the ad is read, which is a limit on rule 10. "Frenos, luces y candado no
+- An offer goes by how the ad is read, which is a limit on rule 8. "Frenos, luces y candado no
   incluidos" is read like "Orbea, casco no incluido", so its offer is "Frenos, se vende solo lo descrito".
 - Accepting a rewording is one step for undo, and leaves the caret after it. An emptied field also
   takes the spaces after the passage, but no line break. A field of spaces isn't empty.
