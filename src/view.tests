@@ -1201,3 +1201,88 @@ test "the caret's panel has a dismissed search once it's in Found" {
   expect screen.app.text() == "Con casco" and shown.contains("1 search dismissed.")
   expect panel(shown, "At the caret: casco") == ["Depend on it: 1, popularity 870", "870 casco"]
 }
+
+test "the sample ad is reworded and saved as README.md shows" {
+  var screen = Screen.with_searches(sample_searches.utf8_lossy(), sample_ad.utf8_lossy(), (80, 24))
+  opened = screen.press("")
+  expect numbers_in_title(opened, "Found") == ["11", "13,200"]
+  expect numbers_in_title(opened, "By accident") == ["4", "4,640"]
+  expect numbers_in_title(opened, "One term short") == ["17", "14,900"]
+
+  saved = screen.press("{to_accidents}{"\r".repeat(6)}{ctrl_s}")
+  expect saved.contains("Saved. No search finds it by accident.")
+  expect numbers_in_title(saved, "Found") == ["12", "15,100"]
+  expect panel(saved, "By accident").is_empty()
+  expect numbers_in_title(saved, "One term short") == ["19", "17,000"]
+  expect Fs.files["ad.txt"] == """
+    {sample_ad.utf8_lossy().lines()[..2].join("\n")}
+    Funciona solo a pedales. Se vende solo lo descrito.
+    Precio: 180 €, precio fijo.
+
+    """
+}
+
+test "an exception in a list under “lo siguiente” is a real find, and the list has no offer" {
+  text = "Vendo bicicleta. No incluye lo siguiente:\n- accesorios, salvo el casco\n- luces"
+  expect listed_for(text, "Found: 2, popularity 1,770") == ["900 bicicleta", "870 casco"]
+  expect listed_for(text, "By accident: 2, popularity 160")
+    == ["120 luces luces", "40 accesorios accesorios"]
+  expect offer_at(text, each("accesorios", "luces")) == "none"
+}
+
+test "a line under “salvo:” is a passage of its own, and has an offer" {
+  var screen = Screen.for_parts("Todo perfecto, salvo:\n- no tiene luces")
+  expect dialog_rows(screen.reword_search("luces"))[..3]
+    == ["- no tiene luces", "Say this instead, if it's true:", "- se vende solo lo descrito"]
+}
+
+test "a label reaches an amount on the next line past a “¡”, but not past a “•”" {
+  (label, asked, name, row) = each(
+    (
+      "Precio (de venta):\n¡1 200,50 €!",
+      "1200.50",
+      "One term short",
+      "500 bicicleta <300 price <300",
+    ),
+    ("Precio:\n• 450 €", "20", "Found", "500 bicicleta <300"),
+  )
+
+  var screen = Screen.for_parts("Bicicleta. Casco 20 €.\n{label}")
+  shown = screen.press("")
+  expect shown.contains("Your ad, {asked} €") and panel(shown, name).has(row)
+}
+
+test "a list can open after a “|” or a “;”, but only the “;” begins a passage" {
+  (barred, ended) =
+    ("Bicicleta | No incluidos: casco y luces", "Bicicleta; no incluidos: casco y luces")
+  for text in [barred, ended] {
+    expect listed_for(text, "Found") == ["900 bicicleta"]
+    expect listed_for(text, "By accident: 2, popularity 990")
+      == ["870 casco casco", "120 luces luces"]
+  }
+
+  expect offer_at(barred, "casco") == "none"
+  var screen = Screen.for_parts(ended)
+  _ = screen.reword_search("casco")
+  _ = screen.press("\r")
+  expect screen.app.text() == "Bicicleta; se vende solo lo descrito"
+}
+
+test "Ctrl-S writes nothing while a rewording is open" {
+  var screen = Screen.for_parts("Bicicleta. Sin casco.")
+  _ = screen.press(" Roja")
+  opened = screen.reword_search("casco")
+  expect screen.press(ctrl_s) == opened and Fs.files.is_empty()
+  expect screen.field() == "Se vende solo lo descrito."
+}
+
+test "the caret's panel has a dismissed search once the word alone keeps it from Found" {
+  var screen = Screen.with_searches("300 casco -roja", "Sin casco", (100, 30))
+  _ = screen.press("{to_accidents}{delete}{escape}")
+  expect panel(screen.press(". Roja"), "At the caret: Roja") == ["No search depends on this word."]
+
+  shown = screen.press("{home}{delete.repeat(3)}Con{line_end}")
+  expect panel(shown, "At the caret: Roja")
+    == ["Kept away by it: 1, popularity 300", "300 casco -roja -roja"]
+  expect panel(shown, "One term short").is_empty()
+}
