@@ -1,46 +1,11 @@
 // Finds the things that a Spanish text says are absent, such as the helmet in "no incluye casco".
+import ./grammar {
+  begins_idiom, begins_verb, closes_list, is_about_use, is_article, is_negation, is_salvo,
+  names_something, role_of, takes_object,
+}
 import ./words { Gap, Word }
 
 part missing_list
-
-type Role =
-  | negation     // starts a denial
-  | conjunction  // ends one
-  | preposition  // ends one once it has named something, as in "sin pedales para niño"
-  | filler       // names nothing
-  | content
-
-table role_of(plain: Str) -> Role {
-  "sin" or "no" or "ni" or "nunca" or "jamas" or "tampoco" or "nada" => :negation
-  "ningun" or "ninguna" or "ninguno" or "excepto" or "salvo" => :negation
-  "carece" or "carecen" or "falta" or "faltan" => :negation
-  "y" or "e" or "pero" or "sino" or "aunque" or "porque" or "pues" or "solo" => :conjunction
-  "con" or "para" or "por" or "en"             => :preposition
-  "el" or "la" or "los" or "las" or "un" or "una" or "unos" or "unas" => :filler
-  "a" or "al" or "de" or "del" or "o" or "que" or "se" or "le" or "lo" or "su" => :filler
-  "es" or "son" or "esta" or "estan" or "va" or "van" or "ha" or "he" or "hay" => :filler
-  "tiene" or "tienen" or "lleva" or "llevan" or "trae" or "viene" or "vienen" => :filler
-  "incluye" or "incluyen" or "incluyo" or "apenas" or "muy" or "precio" => :filler
-  "incluido" or "incluida" or "incluidos" or "incluidas" => :filler
-  else                                         => :content
-}
-
-// These begin with a negation, but deny nothing.
-table is_idiom(negation: Str, next: Str) -> Bool {
-  "sin"  | "embargo" or "duda" or "compromiso" => true
-  "no"   | "dude" or "dudes" or "obstante"     => true
-  "nada" | "mas"                               => true
-  _      | _                                   => false
-}
-
-// What comes straight after these is the thing that's unused: "sin estrenar Orbea".
-fn is_about_use(word: Word) -> Bool { word.plain is "uso" | "usar" | "estrenar" }
-
-pub fn is_negation(word: Word) -> Bool { role_of(word.plain) is :negation }
-
-pub fn names_something(word: Word) -> Bool { role_of(word.plain) is :content }
-
-pub fn is_salvo(word: Word) -> Bool { word.plain is "salvo" | "excepto" }
 
 spec fn ends_sentence(gap: Gap) -> Bool { gap is :bracket | :stop }
 
@@ -188,12 +153,6 @@ fn denied_in_line(text: [Word], start: Size) -> List<Size> {
   denied + denied_in_list(text, first)
 }
 
-fn begins_idiom(text: [Word], at: Size) -> Bool {
-  text.get(at + 1) is some(next)
-    and next.gap_before is :space
-    and is_idiom(text[at].plain, next.plain)
-}
-
 // Returns the positions of the words that one negation denies.
 pub fn denied_by(text: [Word], negation: Size) -> List<Size> {
   claim every at in result { is_thing_near(text, at, negation) }
@@ -240,14 +199,6 @@ fn denied_around(text: [Word], negation: Size, lead: Size) -> List<Size> {
 fn begins_with_scope(lead: [Word]) -> Bool {
   lead.first_where(word => is_article(word) or takes_object(word)) is some(word)
     and takes_object(word)
-}
-
-fn is_article(word: Word) -> Bool {
-  word.plain is "el" | "la" | "los" | "las" | "un" | "una" | "unos" | "unas"
-}
-
-fn takes_object(word: Word) -> Bool {
-  role_of(word.plain) is :preposition or word.plain is "de" | "del"
 }
 
 // This recognizes the last word of "en la venta" or "de serie". A bare "con pedales" names a lack.
@@ -451,8 +402,6 @@ fn list_end(text: [Word], first: Size) -> Size {
   end
 }
 
-fn closes_list(word: Word) -> Bool { word.plain is "y" | "e" | "o" | "ni" }
-
 fn begins_item(text: [Word], at: Size) -> Bool {
   text[at].gap_before is :comma | :colon or closes_list(text[at - 1])
 }
@@ -467,15 +416,6 @@ fn says_what_there_is(item: [Word]) -> Bool {
   }
 
   role_of(head.plain) is :preposition or begins_verb(head.plain)
-}
-
-table begins_verb(plain: Str) -> Bool {
-  "es" or "son" or "esta" or "estan" or "va" or "van" or "ha" or "he" or "hay" => true
-  "tiene" or "tienen" or "tengo" or "lleva" or "llevan" or "trae" or "traen" => true
-  "viene" or "vienen" or "incluye" or "incluyen" or "incluyo" or "dispone" or "monta" => true
-  "funciona" or "funcionan" or "vendo" or "regalo" or "entrego" or "doy" or "dejo" => true
-  "se" or "le" or "te" or "me" => true
-  else                         => false
 }
 
 // This recognizes "casco no incluido", "el casco no se incluye" and "Casco: no".

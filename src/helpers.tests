@@ -1,7 +1,9 @@
 import ./ad { Ad }
 import ./audience { Audience }
 import ./catalog { Group }
+import ./denial
 import ./model { Buyer }
+import ./words
 
 pub fn audience_of(searches: Str, text: Str, dismissed: [Text] = []) -> Audience {
   live = Audience.new(Frozen.of(catalog.parse(searches)), Ad.read(text))
@@ -17,4 +19,15 @@ pub fn texts_of(live: Audience, group: Group) -> List<Text> {
 pub fn expect_buyers(live: Audience, group: Group, buyers: [Buyer]) {
   expect texts_of(live, group).sorted() == Set.of(buyers.map(buyer => buyer.text())).keys().sorted()
   expect group.popularity == buyers.sum(buyer => Int(buyer.popularity))
+}
+
+// Returns the words that the text says are absent, without their capitals and accents.
+pub fn absent_in(text: Str) -> Text {
+  all_words = words.split(text)
+  var absent = List<Text>()
+  for at, is_absent in denial.find_absent(all_words) {
+    if is_absent { absent.push(all_words[at].plain) }
+  }
+
+  absent.join(" ")
 }

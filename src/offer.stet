@@ -2,6 +2,7 @@
 import unicode
 import ./ad { Ad }
 import ./denial
+import ./grammar
 import ./passage { Passage }
 import ./rewording
 import ./words
@@ -20,7 +21,7 @@ pub fn for_passage(draft: Ad, found: Passage) -> Text? {
 
   // Nor does one in which she makes an exception, however that's read.
   claim if result is not none {
-    every at in found.first_word..found.end_word { not denial.is_salvo(draft.words[at]) }
+    every at in found.first_word..found.end_word { not grammar.is_salvo(draft.words[at]) }
   }
 
   // Nor does one with a colon after its last word, which would make the wording a heading.
@@ -28,7 +29,7 @@ pub fn for_passage(draft: Ad, found: Passage) -> Text? {
     every at in draft.words[found.end_word - 1].end..found.end { draft.text[at] != ':' }
   }
 
-  if draft.words[found.first_word..found.end_word].any(denial.is_salvo) { return none }
+  if draft.words[found.first_word..found.end_word].any(grammar.is_salvo) { return none }
   if draft.text[draft.words[found.end_word - 1].end..found.end].has(':') { return none }
 
   runs = try find_runs(draft, found)
@@ -49,12 +50,12 @@ pub fn for_passage(draft: Ad, found: Passage) -> Text? {
 }
 
 fn is_present(draft: Ad, at: Size) -> Bool {
-  denial.names_something(draft.words[at]) and not draft.is_absent[at]
+  grammar.names_something(draft.words[at]) and not draft.is_absent[at]
 }
 
 spec fn is_lack_or_grammar(draft: Ad, at: Int) -> Bool {
   0 <= at < draft.words.size
-    and (draft.is_absent[at] or not denial.names_something(draft.words[at]))
+    and (draft.is_absent[at] or not grammar.names_something(draft.words[at]))
 }
 
 spec fn Run.rewords(self, draft: Ad, at: Int) -> Bool {
@@ -155,7 +156,7 @@ fn may_hide_a_lack(draft: Ad, found: Passage, run: Run) -> Bool {
 fn is_idle_denial(draft: Ad, first: Size, end: Size) -> Bool {
   var has_negation = false
   for at in first..end {
-    if not denial.is_negation(draft.words[at]) { continue }
+    if not grammar.is_negation(draft.words[at]) { continue }
     if not denial.denied_by(draft.words, at).is_empty() { return false }
     has_negation = true
   }

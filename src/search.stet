@@ -1,6 +1,7 @@
 // A buyer's search, and how it's written: bici "de montaña" -eléctrica <=300
 import unicode
 import ./denial
+import ./grammar
 import ./price { Euros }
 import ./words
 
@@ -101,7 +102,7 @@ fn add_if_new(edit clauses: List<Clause>, take term: Term, spelling: Str) {
   }
 }
 
-fn names_something(spelling: Str) -> Bool { words.split(spelling).any(denial.names_something) }
+fn names_something(spelling: Str) -> Bool { words.split(spelling).any(grammar.names_something) }
 
 fn asks_the_same(first: Term, second: Term) -> Bool {
   match (first, second) {
@@ -115,7 +116,7 @@ fn asks_the_same(first: Term, second: Term) -> Bool {
 fn find_unwanted(pieces: [Piece]) -> Set<Size> {
   var unwanted = Set<Size>()
   said = words.split(pieces.map(as_said).join(" "))
-  if not said.any(denial.is_negation) { return unwanted }
+  if not said.any(grammar.is_negation) { return unwanted }
 
   // This has the position of each word's piece.
   var piece_of = List<Size>()
@@ -126,7 +127,7 @@ fn find_unwanted(pieces: [Piece]) -> Set<Size> {
     if not denial.starts_denial(said, is_absent, negation) { continue }
     for at in denial.denied_by(said, negation) {
       is_too_far = at > negation
-        and (said[negation..at].any(denial.names_something)
+        and (said[negation..at].any(grammar.names_something)
           or pieces[piece_of[negation]..piece_of[at]].any(excludes_something))
       if not is_too_far { unwanted.add(piece_of[at]) }
     }
