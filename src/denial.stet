@@ -1,35 +1,15 @@
 // Finds the things that a Spanish text says are absent, such as the helmet in "no incluye casco".
+import ./denial_reach { ends_sentence, is_excepting, is_thing_near }
 import ./grammar {
   begins_idiom, begins_verb, closes_list, is_about_use, is_article, is_negation, is_salvo,
   names_something, role_of, takes_object,
 }
-import ./words { Gap, Word }
-
-part missing_list
-
-spec fn ends_sentence(gap: Gap) -> Bool { gap is :bracket | :stop }
-
-// The word at `at` makes an exception to the lack that's just before it.
-spec fn is_excepting(text: [Word], is_absent: [Bool], at: Int) -> Bool {
-  0 < at < min(text.size, is_absent.size)
-    and is_salvo(text[at])
-    and is_absent[at - 1]
-    and every mark in text[at].marks_before.bytes { mark is ',' | '(' }
+import ./missing_list {
+  begins_listed_line, ends_name, is_announced, is_closer, is_in_list, is_list, is_listed_after,
+  is_listed_in_line, is_listed_missing, is_named, is_opening, is_under_opener, leads_to,
+  starts_item,
 }
-
-// The word at `at` names something in the sentence of the word at `other`, with no "salvo" between
-// them. If `other` is a "no" that opens a bracket, the sentence before it counts too: "Casco (no
-// incluido)".
-spec fn is_thing_near(text: [Word], at: Int, other: Int) -> Bool {
-  0 <= at < text.size
-    and 0 <= other < text.size
-    and role_of(text[at].plain) is :content
-    and every next in min(at, other) + 1..=max(at, other) {
-      not is_salvo(text[next])
-        and (not ends_sentence(text[next].gap_before)
-          or (next == other and text[next].gap_before is :bracket and text[next].plain == "no"))
-    }
-}
+import ./words { Word }
 
 // Returns, for each word, whether it names something that's said to be absent.
 pub fn find_absent(text: [Word]) -> List<Bool> {

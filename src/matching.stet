@@ -1,6 +1,6 @@
 // Decides whether a search finds an ad.
 import ./ad { Ad }
-import ./denial
+import ./missing_list
 import ./price { Euros }
 import ./search { Clause, Comparison, Phrase, Search, Term }
 
@@ -131,7 +131,7 @@ pub proof fn listed_things_are_not_found(
   require wanted.clauses.has(clause) and clause.term == :wants(phrase)
   require every start in 0..draft.words.size {
     if draft.says_at(phrase, start) {
-      any at in start..start + phrase.size { denial.is_listed_missing(draft.words, at) }
+      any at in start..start + phrase.size { missing_list.is_listed_missing(draft.words, at) }
     }
   }
 

@@ -1,6 +1,7 @@
 // Says what a list of things that aren't included is, for claims. It shares the tables of words
 // with the code that reads such a list, and nothing else.
-part of denial
+import ./grammar { begins_verb, role_of }
+import ./words { Word }
 
 // The word at `at` names a thing in such a list.
 pub spec fn is_listed_missing(text: [Word], at: Int) -> Bool {
@@ -9,14 +10,14 @@ pub spec fn is_listed_missing(text: [Word], at: Int) -> Bool {
   }
 }
 
-spec fn is_listed_after(text: [Word], start: Int, at: Int) -> Bool {
+pub spec fn is_listed_after(text: [Word], start: Int, at: Int) -> Bool {
   is_announced(text, start, at) or any first in 0..text.size {
     is_opening(text, start, first) and is_in_list(text, first, at)
   }
 }
 
 // Only grammar comes between the line's bullet and its first thing, as in "- el casco".
-spec fn is_listed_in_line(text: [Word], start: Int, at: Int) -> Bool {
+pub spec fn is_listed_in_line(text: [Word], start: Int, at: Int) -> Bool {
   begins_listed_line(text, start) and any first in 0..text.size {
     is_in_list(text, first, at) and match role_of(text[start].plain) {
       :content => first == start
@@ -26,13 +27,13 @@ spec fn is_listed_in_line(text: [Word], start: Int, at: Int) -> Bool {
   }
 }
 
-spec fn begins_listed_line(text: [Word], at: Int) -> Bool {
+pub spec fn begins_listed_line(text: [Word], at: Int) -> Bool {
   is_under_opener(text, at)
     and text[at].layout.gap_after_bullet is some(:space | :colon | :long_dash)
 }
 
 // An opener and a colon end a line, and once the bullets have begun, every line has had one.
-spec fn is_under_opener(text: [Word], at: Int) -> Bool {
+pub spec fn is_under_opener(text: [Word], at: Int) -> Bool {
   at < text.size and any top in 0..=at {
     text[top].layout.starts_bullets
       and (any start in 0..top {
@@ -42,14 +43,14 @@ spec fn is_under_opener(text: [Word], at: Int) -> Bool {
   }
 }
 
-spec fn is_in_list(text: [Word], first: Int, at: Int) -> Bool {
+pub spec fn is_in_list(text: [Word], first: Int, at: Int) -> Bool {
   is_named(text, first, at) and any end in at + 1..=text.size { is_list(text, first, end) }
 }
 
 // Only grammar comes between an opener and the first thing, as in "No incluye: el casco". After
 // "no se incluye" it has to be an article, and "No incluidos" has to have its colon. If "lo
 // siguiente" comes before the colon, the same goes for what's after that.
-spec fn is_opening(text: [Word], start: Int, first: Int) -> Bool {
+pub spec fn is_opening(text: [Word], start: Int, first: Int) -> Bool {
   if any last in 0..text.size { is_announced(text, start, last) } {
     return any last in 0..text.size {
       is_announced(text, start, last)
@@ -71,7 +72,7 @@ spec fn are_articles(text: [Word], start: Int, end: Int) -> Bool {
 }
 
 // The words `start..=last` are an opener and "lo siguiente", and a colon comes next.
-spec fn is_announced(text: [Word], start: Int, last: Int) -> Bool {
+pub spec fn is_announced(text: [Word], start: Int, last: Int) -> Bool {
   is_opener_in(text, start, last - 1)
     and runs_on(text, last - 1)
     and text[last - 1].plain == "lo"
@@ -87,7 +88,7 @@ spec fn is_opener_in(text: [Word], start: Int, end: Int) -> Bool {
 }
 
 // `first` is the first thing that's named after `start`, with only grammar and colons between.
-spec fn leads_to(text: [Word], start: Int, first: Int) -> Bool {
+pub spec fn leads_to(text: [Word], start: Int, first: Int) -> Bool {
   0 <= start < first < text.size
     and (role_of(text[start].plain) is not :content or text[start].plain == "siguiente")
     and (every at in start + 1..=first {
@@ -123,7 +124,7 @@ spec fn runs_on(text: [Word], at: Int) -> Bool {
 
 // Each comma or colon has a word after it that closes the list, and no "ni" before it. A colon ends
 // only the first item, which is then a heading: "No incluye accesorios: casco y luces".
-spec fn is_list(text: [Word], first: Int, end: Int) -> Bool {
+pub spec fn is_list(text: [Word], first: Int, end: Int) -> Bool {
   0 <= first < end <= text.size and every at in first + 1..end {
     belongs_in_list(text, at)
       and (if text[at].gap_before is :comma | :colon {
@@ -153,16 +154,16 @@ spec fn belongs_in_list(text: [Word], at: Int) -> Bool {
 }
 
 // An item names things until it goes on to describe them, as in "soporte para móvil".
-spec fn is_named(text: [Word], first: Int, at: Int) -> Bool {
+pub spec fn is_named(text: [Word], first: Int, at: Int) -> Bool {
   0 <= first <= at < text.size and role_of(text[at].plain) is :content and any item in first..=at {
     (item == first or starts_item(text, item))
       and every before in item..at { not ends_name(text[before]) }
   }
 }
 
-spec fn is_closer(word: Word) -> Bool { word.plain is "y" | "e" | "o" | "ni" }
+pub spec fn is_closer(word: Word) -> Bool { word.plain is "y" | "e" | "o" | "ni" }
 
-spec fn starts_item(text: [Word], at: Int) -> Bool {
+pub spec fn starts_item(text: [Word], at: Int) -> Bool {
   0 < at < text.size and (text[at].gap_before is :comma | :colon or is_closer(text[at - 1]))
 }
 
@@ -170,7 +171,7 @@ spec fn affirms(word: Word) -> Bool {
   role_of(word.plain) is :preposition or begins_verb(word.plain)
 }
 
-spec fn ends_name(word: Word) -> Bool {
+pub spec fn ends_name(word: Word) -> Bool {
   role_of(word.plain) is :preposition | :negation or word.plain is "uso" | "usar" | "estrenar"
 }
 

@@ -1,0 +1,28 @@
+// Says how far a denial may reach, for claims. It shares the tables of words with the code that
+// reads denials, and nothing else.
+import ./grammar { is_salvo, role_of }
+import ./words { Gap, Word }
+
+pub spec fn ends_sentence(gap: Gap) -> Bool { gap is :bracket | :stop }
+
+// The word at `at` makes an exception to the lack that's just before it.
+pub spec fn is_excepting(text: [Word], is_absent: [Bool], at: Int) -> Bool {
+  0 < at < min(text.size, is_absent.size)
+    and is_salvo(text[at])
+    and is_absent[at - 1]
+    and every mark in text[at].marks_before.bytes { mark is ',' | '(' }
+}
+
+// The word at `at` names something in the sentence of the word at `other`, with no "salvo" between
+// them. If `other` is a "no" that opens a bracket, the sentence before it counts too: "Casco (no
+// incluido)".
+pub spec fn is_thing_near(text: [Word], at: Int, other: Int) -> Bool {
+  0 <= at < text.size
+    and 0 <= other < text.size
+    and role_of(text[at].plain) is :content
+    and every next in min(at, other) + 1..=max(at, other) {
+      not is_salvo(text[next])
+        and (not ends_sentence(text[next].gap_before)
+          or (next == other and text[next].gap_before is :bracket and text[next].plain == "no"))
+    }
+}
