@@ -5,10 +5,10 @@ import ./grammar {
   names_something, role_of, takes_object,
 }
 import ./missing_list {
-  begins_listed_line, ends_name, is_announced, is_closer, is_in_list, is_list, is_listed_after,
-  is_listed_in_line, is_listed_missing, is_named, is_opening, is_under_opener, leads_to,
-  starts_item,
+  begins_listed_line, ends_name, is_closer, is_in_list, is_list, is_listed_after, is_listed_in_line,
+  is_listed_missing, is_named, is_under_opener, leads_to, starts_item,
 }
+import ./opener { is_run_on }
 import ./words { Word }
 
 // Returns, for each word, whether it names something that's said to be absent.
@@ -77,42 +77,12 @@ pub fn find_lists_in_lines(text: [Word]) -> List<Bool> {
     invariant is_listing == is_under_opener(text, at - 1)
 
     if word.layout.ends_bullets { is_listing = false }
-    if word.layout.starts_bullets and (ends_with_opener(text[..at]) or follows_heading(text, at)) {
-      is_listing = true
-    }
+    if word.layout.starts_bullets and opener.before(text, at) is not none { is_listing = true }
 
     is_in_lines.push(is_listing)
   }
 
   is_in_lines
-}
-
-fn ends_with_opener(before: [Word]) -> Bool {
-  is_no_incluye(before.last_items(2))
-    or is_no_incluidos(before.last_items(2))
-    or is_no_se_incluye(before.last_items(3))
-}
-
-// The word comes straight after an opener, "lo siguiente" and a colon.
-fn follows_heading(text: [Word], at: Size) -> Bool {
-  claim result == any start in 0..text.size { is_announced(text, start, at - 1) }
-
-  2 <= at < text.size
-    and text[at].follows_colon
-    and text[at - 1].plain == "siguiente"
-    and is_run_on(text[at - 1])
-    and text[at - 2].plain == "lo"
-    and is_run_on(text[at - 2])
-    and ends_with_opener(text[..at - 2])
-}
-
-// Returns the position of "siguiente", if this word begins an opener that has that heading.
-fn heading_of(text: [Word], start: Size) -> Size? {
-  claim every last in 0..text.size { (result == last) == is_announced(text, start, last) }
-  claim if result is some(last) { start < last and is_thing_near(text, last, start) }
-
-  last = start + if is_no_se_incluye(text[start..]) { 4 } else { 3 }
-  if text[start].plain == "no" and follows_heading(text, last + 1) { last } else { none }
 }
 
 // Returns what "No incluye" would deny if it came before `start`. A negation there takes the list
@@ -126,10 +96,10 @@ fn denied_in_line(text: [Word], start: Size) -> List<Size> {
   if names_something(text[start]) { return denied_in_list(text, start) }
   if role_of(text[start].plain) is :conjunction or begins_idiom(text, start) { return [] }
 
-  heading = heading_of(text, start)
+  own = opener.starting_at(text, start)
   var denied = List<Size>()
-  if heading is some(at) { denied.push(at) }
-  first = denied_after(text, heading else start, has_subject: false).first() else return denied
+  if own is some(found) and found.has_announcement { denied.push(found.last) }
+  first = denied_after(text, own?.last else start, has_subject: false).first() else return denied
   denied + denied_in_list(text, first)
 }
 
@@ -141,31 +111,33 @@ pub fn denied_by(text: [Word], negation: Size) -> List<Size> {
   }
 
   if begins_idiom(text, negation) { return [] }
-  heading = heading_of(text, negation) else return denied_around(text, negation, negation)
+
+  own = opener.starting_at(text, negation)
+  subject = subject_of(text, negation)
+  after = denied_after(text, own?.last else negation, has_subject: not subject.is_empty())
+  denied = match after.first() {
+    some(first) if opener.opens_list(text, negation, first) => denied_in_list(text, first)
+    else => choose_sides(text, negation, subject, after)
+  }
 
   // It's "lo siguiente" that isn't included, and so nothing that's before the opener.
-  [heading] + denied_around(text, negation, heading).filter(at => at > heading)
+  if own is some(found) and found.has_announcement {
+    [found.last] + denied.filter(at => at > found.last)
+  } else {
+    denied
+  }
 }
 
-// The things after the negation are looked for past `lead`, which is the negation or its heading.
-fn denied_around(text: [Word], negation: Size, lead: Size) -> List<Size> {
-  proved require lead == (heading_of(text, negation) else negation)
-  claim every at in result { is_thing_near(text, at, negation) }
-  claim every first in 0..text.size {
-    every at in 0..text.size {
-      if is_opening(text, negation, first) and is_in_list(text, first, at) { result.has(at) }
-    }
-  }
+// Returns which of the things before and after a negation it denies.
+fn choose_sides(
+  text: [Word],
+  negation: Size,
+  take subject: List<Size>,
+  take after: List<Size>,
+) -> List<Size> {
+  claim every at in result { (old subject).has(at) or (old after).has(at) }
 
-  subject = if follows_its_subject(text, negation) {
-    denied_before(text, negation)
-  } else {
-    List<Size>()
-  }
-
-  after = denied_after(text, lead, has_subject: not subject.is_empty())
   first = after.first() else return subject
-  if opens_list(text, negation, lead, first) { return denied_in_list(text, first) }
   if subject.is_empty() or not begins_with_scope(text[negation..first]) { return after }
 
   // In "Casco no incluido en el precio de la bici", the bicycle isn't absent.
@@ -175,9 +147,14 @@ fn denied_around(text: [Word], negation: Size, lead: Size) -> List<Size> {
   if is_article(text[after[start] - 1]) { after[start..] } else { subject + after[start..] }
 }
 
+// Returns the things that a negation points back to, as it does in "casco no incluido".
+fn subject_of(text: [Word], negation: Size) -> List<Size> {
+  if follows_its_subject(text, negation) { denied_before(text, negation) } else { [] }
+}
+
 // This recognizes "no incluido en la", but not "no incluidas las de", which names another thing.
-fn begins_with_scope(lead: [Word]) -> Bool {
-  lead.first_where(word => is_article(word) or takes_object(word)) is some(word)
+fn begins_with_scope(before_thing: [Word]) -> Bool {
+  before_thing.first_where(word => is_article(word) or takes_object(word)) is some(word)
     and takes_object(word)
 }
 
@@ -187,18 +164,19 @@ fn is_object(text: [Word], at: Size) -> Bool {
   text[..at].last_where(word => not is_article(word)) is some(before) and takes_object(before)
 }
 
-// With `has_subject`, the denial has already named something, as in "Casco no incluido - Talla M".
-fn denied_after(text: [Word], lead: Size, has_subject: Bool) -> List<Size> {
-  claim every at in result { lead < at and is_thing_near(text, at, lead) }
+// `last` is the last word of a negation or an opener. With `has_subject`, the denial has already
+// named something, as in "Casco no incluido - Talla M".
+fn denied_after(text: [Word], last: Size, has_subject: Bool) -> List<Size> {
+  claim every at in result { last < at and is_thing_near(text, at, last) }
   claim every first in 0..text.size {
-    if leads_to(text, lead, first) { result.first() == first }
+    if leads_to(text, last, first) { result.first() == first }
   }
 
   var denied = List<Size>()
-  for at in lead + 1..text.size {
+  for at in last + 1..text.size {
     // Nothing is denied before the first thing, which then stays at the front.
     invariant every first in 0..text.size {
-      if leads_to(text, lead, first) {
+      if leads_to(text, last, first) {
         if at <= first { denied.is_empty() } else { denied.first() == first }
       }
     }
@@ -240,61 +218,6 @@ fn is_rest_of_list(rest: [Word]) -> Bool {
 
   false
 }
-
-// `first` is the first thing that the negation denies.
-fn opens_list(text: [Word], negation: Size, lead: Size, first: Size) -> Bool {
-  if is_opener(text, negation) { return true }
-
-  // This is no list: "El casco no se incluye en la venta y las luces son nuevas".
-  if is_no_se_incluye(text[negation..])
-      and leads_straight_on(text[max(negation + 2, lead) + 1..=first]) {
-    return true
-  }
-
-  // The second negation in "no incluye ningún casco" takes the list over from the first.
-  opener = negation - if follows_heading(text, negation) { 4 } else { 2 }
-  opener >= 0
-    and text[negation].gap_before is :space | :colon | :long_dash
-    and is_opener(text, opener)
-}
-
-// Nothing but a colon or an article comes before the last of these words.
-fn leads_straight_on(lead: [Word]) -> Bool {
-  lead[..lead.size - 1].all(is_article)
-    and lead.all(word => word.gap_before is :space | :colon and not word.follows_divider)
-}
-
-// These two open a list whatever grammar comes before its first thing.
-fn is_opener(text: [Word], start: Size) -> Bool {
-  rest = text[start..]
-  has_colon = (rest.get(2) is some(next) and next.follows_colon) or follows_heading(text, start + 4)
-  is_no_incluye(rest) or (is_no_incluidos(rest) and has_colon)
-}
-
-fn is_no_incluye(rest: [Word]) -> Bool {
-  [no, verb, ..] = rest else return false
-  no.plain == "no" and is_run_on(verb) and verb.plain is "incluye" | "incluyen" | "incluyo"
-}
-
-fn is_no_se_incluye(rest: [Word]) -> Bool {
-  [no, se, verb, ..] = rest else return false
-  no.plain == "no"
-    and is_run_on(se)
-    and se.plain == "se"
-    and is_run_on(verb)
-    and verb.plain is "incluye" | "incluyen"
-}
-
-// Later in a sentence, it's about what comes before it.
-fn is_no_incluidos(rest: [Word]) -> Bool {
-  [no, participle, ..] = rest else return false
-  no.plain == "no"
-    and no.gap_before is :stop
-    and is_run_on(participle)
-    and participle.plain is "incluido" | "incluida" | "incluidos" | "incluidas"
-}
-
-fn is_run_on(word: Word) -> Bool { word.gap_before is :space and not word.follows_divider }
 
 // `first` is the first thing that the list names. Each item is read as a denial of its own.
 fn denied_in_list(text: [Word], first: Size) -> List<Size> {
@@ -441,7 +364,7 @@ fn denied_before(text: [Word], negation: Size) -> List<Size> {
     }
 
     if text[at + 1].follows_divider and not denied.is_empty() { break }
-    if follows_heading(text, at + 1) { break }
+    if opener.follows_announcement(text, at + 1) { break }
     is_in_reach = match text[at + 1].gap_before {
       :space => true
       :colon | :long_dash => denied.is_empty()

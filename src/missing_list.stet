@@ -82,7 +82,7 @@ pub spec fn is_announced(text: [Word], start: Int, last: Int) -> Bool {
     and text[last + 1].follows_colon
 }
 
-spec fn is_opener_in(text: [Word], start: Int, end: Int) -> Bool {
+pub spec fn is_opener_in(text: [Word], start: Int, end: Int) -> Bool {
   (end == start + 2 and (says_no_incluye(text, start) or says_no_incluidos(text, start)))
     or (end == start + 3 and says_no_se_incluye(text, start))
 }
