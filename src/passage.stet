@@ -1,7 +1,7 @@
 // Finds the part of an ad that's reworded as a whole: a sentence, or a list in lines.
 import unicode
 import ./ad { Ad }
-import ./denial
+import ./denial_list
 
 // It has the bytes `start..end` of its ad, and the words `first_word..end_word`.
 pub data Passage { start: Size, end: Size, first_word: Size, end_word: Size }
@@ -11,7 +11,7 @@ pub fn around(draft: Ad, at: Size) -> Passage {
   require at < draft.words.size
   claim result.first_word <= at < result.end_word <= draft.words.size
 
-  is_in_lines = denial.find_lists_in_lines(draft.words)
+  is_in_lines = denial_list.find_lists_in_lines(draft.words)
   var first_word = at, end_word = at + 1
   while first_word > 0 and runs_on(draft, is_in_lines, first_word) { first_word -= 1 }
   while end_word < draft.words.size and runs_on(draft, is_in_lines, end_word) { end_word += 1 }
