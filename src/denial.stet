@@ -38,7 +38,7 @@ pub fn find_absent(text: [Word]) -> List<Bool> {
     }
 
     begins_line =
-      is_in_lines[at] and word.layout.gap_after_bullet is some(:space | :colon | :long_dash)
+      is_in_lines[at] and word.gap.layout.pause_after_bullet is some(pause) and pause.joins()
     if not begins_line and not starts_denial(text, is_absent, at) { continue }
     denied = if begins_line { denied_in_line(text, at) } else { denied_by(text, at) }
     spec earlier = is_absent
@@ -60,7 +60,7 @@ pub fn starts_denial(text: [Word], is_absent: [Bool], at: Size) -> Bool {
   word = text[at]
   if not is_salvo(word) { return is_negation(word) }
   follows_lack = at > 0 and is_absent[at - 1]
-  not follows_lack or word.marks_before.bytes.any(mark => mark is not ',' | '(')
+  not follows_lack or word.gap.marks.bytes.any(mark => mark is not ',' | '(')
 }
 
 // Returns the positions of the words that one negation denies.

@@ -49,7 +49,7 @@ pub fn denied_in_list(text: [Word], first: Size) -> List<Size> {
 // The same goes for a colon after the first item: "accesorios: casco y luces".
 fn list_end(text: [Word], first: Size) -> Size {
   claim every at in first + 1..result {
-    at < text.size and not ends_sentence(text[at].gap_before) and not is_salvo(text[at])
+    at < text.size and not ends_sentence(text[at].gap.pause) and not is_salvo(text[at])
   }
 
   claim every whole in 0..=text.size {
@@ -66,13 +66,13 @@ fn list_end(text: [Word], first: Size) -> Size {
     invariant not has_ni or any earlier in first + 1..at { text[earlier].plain == "ni" }
     invariant is_first_item or any earlier in first + 1..at { starts_item(text, earlier) }
     invariant is_closed or any mark in first + 1..at {
-      text[mark].gap_before is :comma | :colon
+      text[mark].gap.pause is :comma | :colon
         and every later in mark..at { not is_closer(text[later]) }
     }
 
     word = text[at]
-    if word.follows_divider { break }
-    match word.gap_before {
+    if word.gap.is_divider() { break }
+    match word.gap.pause {
       :space => {}
       :comma if not has_ni => is_closed = false
       :colon if is_first_item => is_closed = false
@@ -98,17 +98,13 @@ fn list_end(text: [Word], first: Size) -> Size {
 }
 
 fn begins_item(text: [Word], at: Size) -> Bool {
-  text[at].gap_before is :comma | :colon or closes_list(text[at - 1])
+  text[at].gap.pause is :comma | :colon or closes_list(text[at - 1])
 }
 
 // This recognizes "con luces", "tiene luces" and "además lleva luces".
 fn says_what_there_is(item: [Word]) -> Bool {
   is_led_in = item[0].plain is "tambien" | "ademas" | "si" | "la" | "lo"
-  head = if is_led_in and item.size > 1 and item[1].gap_before is :space {
-    item[1]
-  } else {
-    item[0]
-  }
+  head = if is_led_in and item.size > 1 and item[1].gap.pause is :space { item[1] } else { item[0] }
 
   role_of(head.plain) is :preposition or begins_verb(head.plain)
 }
@@ -122,8 +118,8 @@ pub fn find_lists_in_lines(text: [Word]) -> List<Bool> {
   for at, word in text {
     invariant is_listing == is_under_opener(text, at - 1)
 
-    if word.layout.ends_bullets { is_listing = false }
-    if word.layout.starts_bullets and opener.before(text, at) is not none { is_listing = true }
+    if word.gap.layout.ends_bullets { is_listing = false }
+    if word.gap.layout.starts_bullets and opener.before(text, at) is not none { is_listing = true }
 
     is_in_lines.push(is_listing)
   }

@@ -1,16 +1,17 @@
 // Says how far a denial may reach, for claims. It shares the tables of words with the code that
 // reads denials, and nothing else.
+import ./gap { Pause }
 import ./grammar { is_salvo, role_of }
-import ./words { Gap, Word }
+import ./words { Word }
 
-pub spec fn ends_sentence(gap: Gap) -> Bool { gap is :bracket | :stop }
+pub spec fn ends_sentence(pause: Pause) -> Bool { pause is :bracket | :stop }
 
 // The word at `at` makes an exception to the lack that's just before it.
 pub spec fn is_excepting(text: [Word], is_absent: [Bool], at: Int) -> Bool {
   0 < at < min(text.size, is_absent.size)
     and is_salvo(text[at])
     and is_absent[at - 1]
-    and every mark in text[at].marks_before.bytes { mark is ',' | '(' }
+    and every mark in text[at].gap.marks.bytes { mark is ',' | '(' }
 }
 
 // The word at `at` names something in the sentence of the word at `other`, with no "salvo" between
@@ -22,7 +23,7 @@ pub spec fn is_thing_near(text: [Word], at: Int, other: Int) -> Bool {
     and role_of(text[at].plain) is :content
     and every next in min(at, other) + 1..=max(at, other) {
       not is_salvo(text[next])
-        and (not ends_sentence(text[next].gap_before)
-          or (next == other and text[next].gap_before is :bracket and text[next].plain == "no"))
+        and (not ends_sentence(text[next].gap.pause)
+          or (next == other and text[next].gap.pause is :bracket and text[next].plain == "no"))
     }
 }

@@ -39,7 +39,7 @@ table is_idiom(negation: Str, next: Str) -> Bool {
 
 pub fn begins_idiom(text: [Word], at: Size) -> Bool {
   text.get(at + 1) is some(next)
-    and next.gap_before is :space
+    and next.gap.pause is :space
     and is_idiom(text[at].plain, next.plain)
 }
 

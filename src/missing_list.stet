@@ -29,17 +29,17 @@ pub spec fn is_listed_in_line(text: [Word], start: Int, at: Int) -> Bool {
 
 pub spec fn begins_listed_line(text: [Word], at: Int) -> Bool {
   is_under_opener(text, at)
-    and text[at].layout.gap_after_bullet is some(:space | :colon | :long_dash)
+    and text[at].gap.layout.pause_after_bullet is some(:space | :colon | :long_dash)
 }
 
 // An opener and a colon end a line, and once the bullets have begun, every line has had one.
 pub spec fn is_under_opener(text: [Word], at: Int) -> Bool {
   at < text.size and any top in 0..=at {
-    text[top].layout.starts_bullets
+    text[top].gap.layout.starts_bullets
       and (any start in 0..top {
         is_opener_in(text, start, top) or is_announced(text, start, top - 1)
       })
-      and every later in top + 1..=at { not text[later].layout.ends_bullets }
+      and every later in top + 1..=at { not text[later].gap.layout.ends_bullets }
   }
 }
 
@@ -61,7 +61,7 @@ pub spec fn is_opening(text: [Word], start: Int, first: Int) -> Bool {
 
   leads_to(text, start, first)
     and (says_no_incluye(text, start)
-      or (says_no_incluidos(text, start) and text[start + 2].follows_colon)
+      or (says_no_incluidos(text, start) and text[start + 2].gap.marks.has(':'))
       or (says_no_se_incluye(text, start) and are_articles(text, start + 3, first)))
 }
 
@@ -79,7 +79,7 @@ pub spec fn is_announced(text: [Word], start: Int, last: Int) -> Bool {
     and runs_on(text, last)
     and text[last].plain == "siguiente"
     and last + 1 < text.size
-    and text[last + 1].follows_colon
+    and text[last + 1].gap.marks.has(':')
 }
 
 pub spec fn is_opener_in(text: [Word], start: Int, end: Int) -> Bool {
@@ -92,7 +92,7 @@ pub spec fn leads_to(text: [Word], start: Int, first: Int) -> Bool {
   0 <= start < first < text.size
     and (role_of(text[start].plain) is not :content or text[start].plain == "siguiente")
     and (every at in start + 1..=first {
-      text[at].gap_before is :space | :colon and not text[at].follows_divider
+      text[at].gap.pause is :space | :colon and text[at].gap.separation is not :divider
     })
     and (every at in start + 1..first { role_of(text[at].plain) is :filler })
     and role_of(text[first].plain) is :content
@@ -112,14 +112,14 @@ spec fn says_no_se_incluye(text: [Word], start: Int) -> Bool {
 // This counts only where it begins a line or a sentence.
 spec fn says_no_incluidos(text: [Word], start: Int) -> Bool {
   says_no(text, start)
-    and text[start].gap_before is :stop
+    and text[start].gap.pause is :stop
     and text[start + 1].plain is "incluido" | "incluida" | "incluidos" | "incluidas"
 }
 
 spec fn says_no(text: [Word], at: Int) -> Bool { runs_on(text, at + 1) and text[at].plain == "no" }
 
 spec fn runs_on(text: [Word], at: Int) -> Bool {
-  0 < at < text.size and text[at].gap_before is :space and not text[at].follows_divider
+  0 < at < text.size and text[at].gap.pause is :space and text[at].gap.separation is not :divider
 }
 
 // Each comma or colon has a word after it that closes the list, and no "ni" before it. A colon ends
@@ -127,11 +127,11 @@ spec fn runs_on(text: [Word], at: Int) -> Bool {
 pub spec fn is_list(text: [Word], first: Int, end: Int) -> Bool {
   0 <= first < end <= text.size and every at in first + 1..end {
     belongs_in_list(text, at)
-      and (if text[at].gap_before is :comma | :colon {
+      and (if text[at].gap.pause is :comma | :colon {
         (any later in at..end { is_closer(text[later]) })
           and every earlier in first + 1..at { text[earlier].plain != "ni" }
       })
-      and if text[at].gap_before is :colon {
+      and if text[at].gap.pause is :colon {
         every earlier in first + 1..at { not starts_item(text, earlier) }
       }
   }
@@ -141,7 +141,10 @@ spec fn belongs_in_list(text: [Word], at: Int) -> Bool {
   if not (0 < at < text.size) { return false }
 
   word = text[at]
-  if word.follows_divider or word.gap_before is not :space | :comma | :colon { return false }
+  if word.gap.separation is :divider or word.gap.pause is not :space | :comma | :colon {
+    return false
+  }
+
   if is_closer(word) { return true }
   if not starts_item(text, at) {
     return word.plain == "sin" or role_of(word.plain) is not :negation | :conjunction
@@ -164,7 +167,7 @@ pub spec fn is_named(text: [Word], first: Int, at: Int) -> Bool {
 pub spec fn is_closer(word: Word) -> Bool { word.plain is "y" | "e" | "o" | "ni" }
 
 pub spec fn starts_item(text: [Word], at: Int) -> Bool {
-  0 < at < text.size and (text[at].gap_before is :comma | :colon or is_closer(text[at - 1]))
+  0 < at < text.size and (text[at].gap.pause is :comma | :colon or is_closer(text[at - 1]))
 }
 
 spec fn affirms(word: Word) -> Bool {

@@ -2,6 +2,7 @@
 import unicode
 import ./ad { Ad }
 import ./denial
+import ./gap
 import ./grammar
 import ./passage { Passage }
 import ./rewording
@@ -106,7 +107,7 @@ fn run_end(draft: Ad, first: Size, limit: Size) -> Size {
 
   var end = first
   for at in first..limit {
-    if words.cuts_clause(draft.text_before(at)) { end = at }
+    if gap.cuts_clause(draft.text_before(at)) { end = at }
     if is_present(draft, at) { return end }
   }
 
@@ -115,7 +116,7 @@ fn run_end(draft: Ad, first: Size, limit: Size) -> Size {
 
 fn clause_end(draft: Ad, first: Size, limit: Size) -> Size {
   for at in first + 1..limit {
-    if words.cuts_clause(draft.text_before(at)) { return at }
+    if gap.cuts_clause(draft.text_before(at)) { return at }
   }
 
   limit
@@ -145,7 +146,7 @@ fn may_hide_a_lack(draft: Ad, found: Passage, run: Run) -> Bool {
     end = clause_end(draft, first, run.end)
     follows_a_thing = first == run.first and first > found.first_word
     is_telling = follows_a_thing or draft.words[first..end].any(word => word.plain is "va" | "van")
-    opens_lines = end < run.end and draft.words[end].layout.starts_bullets
+    opens_lines = end < run.end and draft.words[end].gap.layout.starts_bullets
     if is_telling and not opens_lines and is_idle_denial(draft, first, end) { return true }
     first = end
   }

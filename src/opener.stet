@@ -35,7 +35,7 @@ pub fn starting_at(text: [Word], start: Size) -> Opener? {
   form = try form_of(text[start..])
   has_announcement = is_announcement(text[start + form.size..])
   end = start + form.size + if has_announcement { announcement_size } else { 0 }
-  has_colon = text.get(end) is some(next) and next.follows_colon
+  has_colon = text.get(end) is some(next) and next.gap.has_colon()
   Opener { form, last: end - 1, has_announcement, has_colon }
 }
 
@@ -45,6 +45,7 @@ pub fn before(text: [Word], at: Size) -> Opener? {
     is_opener_in(text, start, at) or is_announced(text, start, at - 1)
   }
 
+  // The text is cut there, so that a later announcement can't make the opener longer.
   for start in max(at - max_opener_size, 0)..at {
     if starting_at(text[..=at], start) is some(found) and found.last == at - 1 { return found }
   }
@@ -55,7 +56,7 @@ pub fn before(text: [Word], at: Size) -> Opener? {
 pub fn follows_announcement(text: [Word], at: Size) -> Bool {
   claim result == any start in 0..text.size { is_announced(text, start, at - 1) }
 
-  text[at].follows_colon and before(text, at) is some(found) and found.has_announcement
+  text[at].gap.has_colon() and before(text, at) is some(found) and found.has_announcement
 }
 
 // `first` is the first thing that the negation denies.
@@ -68,7 +69,7 @@ pub fn opens_list(text: [Word], negation: Size, first: Size) -> Bool {
   }
 
   // The second negation in "no incluye ningún casco" takes the list over from the first.
-  text[negation].gap_before is :space | :colon | :long_dash
+  text[negation].gap.pause.joins()
     and before(text, negation) is some(earlier)
     and earlier.opens_past_any_grammar()
 }
@@ -84,20 +85,21 @@ fn Opener.opens_past_any_grammar(self) -> Bool {
 // Nothing but a colon or an article comes before the last of these words.
 fn leads_straight_on(rest: [Word]) -> Bool {
   rest[..rest.size - 1].all(is_article)
-    and rest.all(word => word.gap_before is :space | :colon and not word.follows_divider)
+    and rest.all(word => word.gap.pause is :space | :colon and not word.gap.is_divider())
 }
 
 fn form_of(rest: [Word]) -> Form? {
   [no, second, ..] = rest else return none
-  if no.plain != "no" or not is_run_on(second) { return none }
+  if no.plain != "no" or not second.gap.is_unbroken() { return none }
 
   match second.plain {
     "incluye" | "incluyen" | "incluyo" => :no_incluye
     "se"
-      if rest.get(2) is some(verb) and is_run_on(verb) and verb.plain is "incluye" | "incluyen" =>
-        :no_se_incluye
+      if rest.get(2) is some(verb)
+        and verb.gap.is_unbroken()
+        and verb.plain is "incluye" | "incluyen" => :no_se_incluye
     // Later in a sentence, this is about what comes before it.
-    "incluido" | "incluida" | "incluidos" | "incluidas" if no.gap_before is :stop => :no_incluidos
+    "incluido" | "incluida" | "incluidos" | "incluidas" if no.gap.pause is :stop => :no_incluidos
     else => none
   }
 }
@@ -105,10 +107,8 @@ fn form_of(rest: [Word]) -> Form? {
 fn is_announcement(rest: [Word]) -> Bool {
   [lo, siguiente, next, ..] = rest else return false
   lo.plain == "lo"
-    and is_run_on(lo)
+    and lo.gap.is_unbroken()
     and siguiente.plain == "siguiente"
-    and is_run_on(siguiente)
-    and next.follows_colon
+    and siguiente.gap.is_unbroken()
+    and next.gap.has_colon()
 }
-
-pub fn is_run_on(word: Word) -> Bool { word.gap_before is :space and not word.follows_divider }

@@ -2,6 +2,7 @@
 import unicode
 import ./ad { Ad }
 import ./denial_list
+import ./gap { is_line_break }
 
 // It has the bytes `start..end` of its ad, and the words `first_word..end_word`.
 pub data Passage { start: Size, end: Size, first_word: Size, end_word: Size }
@@ -34,7 +35,7 @@ fn runs_on(draft: Ad, is_in_lines: [Bool], at: Size) -> Bool {
 // Returns the end of `before` that belongs to the sentence after it, such as a "¡" or a bullet.
 fn opening(before: Str) -> Str {
   (ended, rest) = unicode.split_suffix_where(before, char => not ends_sentence(char))
-  begins_line = ended.bytes.last() is none | some('\n' | '\r')
+  begins_line = ended.chars.last().map(is_line_break) else true
   own = if begins_line { rest } else { unicode.split_prefix_where(rest, is_closing_mark).1 }
   unicode.split_prefix_where(own, char => is_space(char) or char == '\u{feff}').1
 }
@@ -46,8 +47,6 @@ fn closing(after: Str, takes_line: Bool) -> Str {
   (marks, _) = unicode.split_prefix_where(rest, is_closing_mark)
   unicode.split_suffix_where(line[..unended.size + marks.size], is_space).0
 }
-
-fn is_line_break(char: Char) -> Bool { char is '\n' | '\r' }
 
 fn is_space(char: Char) -> Bool { char.is_space() and not is_line_break(char) }
 

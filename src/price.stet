@@ -1,5 +1,6 @@
 // Finds the asking price among an ad's words.
-import ./words { Gap, Word, euro_key }
+import ./gap
+import ./words { Word, euro_key }
 
 pub type Euros = Decimal(2)
 
@@ -25,20 +26,22 @@ type Link =
 type Counted = any_number | euros
 
 // Nothing but spaces, colons, dashes and the like is between this word and the one before it.
-spec fn is_joined(word: Word) -> Bool { word.gap_before is not :comma | :bracket | :stop }
+spec fn is_joined(word: Word) -> Bool { word.gap.pause is not :comma | :bracket | :stop }
 
 spec fn is_label(text: [Word], at: Int) -> Bool {
-  0 <= at < text.size and text[at].plain == "precio" and text[at].is_set_apart
+  0 <= at < text.size
+    and text[at].plain == "precio"
+    and text[at].gap.separation is :apart | :divider
 }
 
 // The words `start..end` are a label such as "Precio final" or "Precio (de venta)".
 spec fn is_longer_label(text: [Word], start: Int, end: Int) -> Bool {
   is_label(text, start)
     and start + 1 < end <= text.size
-    and text[start + 1].marks_before is "" | "("
+    and text[start + 1].gap.marks is "" | "("
     and ((end == start + 2 and text[start + 1].plain is "final" | "fijo" | "negociable")
       or (end == start + 3
-        and text[start + 2].marks_before == ""
+        and text[start + 2].gap.marks == ""
         and (text[start + 1].plain, text[start + 2].plain) is ("de", "venta")
           | ("no", "negociable")))
 }
@@ -51,7 +54,7 @@ spec fn follows_label(text: [Word], at: Int, has_currency: Bool) -> Bool {
           or (has_currency and link_before(text[at], false) is :after_break)))
       or any start in 0..at {
         is_longer_label(text, start, at)
-          and match link_before(text[at], text[start + 1].marks_before == "(") {
+          and match link_before(text[at], text[start + 1].gap.marks == "(") {
             :colon => true
             :no_colon | :after_break => has_currency
             :broken => false
@@ -63,7 +66,7 @@ spec fn follows_label(text: [Word], at: Int, has_currency: Bool) -> Bool {
 spec fn ends_in_currency(text: [Word], start: Int) -> Bool {
   any end in start + 1..text.size {
     is_whole_amount(text, start, end)
-      and text[end].gap_before is :space
+      and text[end].gap.pause is :space
       and text[end].key == euro_key
       and not (text[end].plain == "€"
         and end + 1 < text.size
@@ -99,11 +102,11 @@ spec fn is_spaced_amount(text: [Word], start: Int, end: Int) -> Bool {
     and text[start].plain.size <= 3
     and starts_with_digits(text[start], text[start].plain.size)
     and (every at in start + 1..end {
-      text[at].follows_one_space
+      text[at].gap.separation is :one_space
         and starts_with_digits(text[at], 3)
         and (text[at].plain.size == 3 or (at == end - 1 and text[at].plain[3] == '.'))
     })
-    and text[end].gap_before is :space
+    and text[end].gap.pause is :space
     and text[end].plain is "€" | "euro" | "euros" | "eur"
 }
 
@@ -144,7 +147,7 @@ pub fn find(text: [Word]) -> Price? {
         and amount_of(text[earlier.start..earlier.end]) == earlier.amount
     }
 
-    if word.gap_before is :long_dash | :comma | :bracket | :stop { follows_cue = false }
+    if word.gap.pause is :long_dash | :comma | :bracket | :stop { follows_cue = false }
     if other_amount_cues.has(word.plain) { follows_cue = true }
 
     amount = amount_of(text[at..at + 1]) else continue
@@ -178,7 +181,7 @@ fn labelled_number(text: [Word]) -> Size? {
 
   for at in 1..text.size {
     if not text[at].plain[0].is_digit() { continue }
-    has_sign = text[at - 1].plain == "€" and runs_on(text[at])
+    has_sign = text[at - 1].plain == "€" and text[at].gap.pause.joins()
     counted = label_before(text, if has_sign { at - 1 } else { at }) else continue
     if counted is :any_number or has_sign or is_before_currency(text, amount_end(text, at) - 1) {
       return at
@@ -197,13 +200,13 @@ fn label_before(text: [Word], at: Size) -> Counted? {
   precio = try text.get(qualifier - 1)
 
   // It has to be set apart, and so isn't a label in "a buen precio 21 velocidades".
-  if precio.plain != "precio" or not precio.is_set_apart { return none }
+  if precio.plain != "precio" or not precio.gap.sets_apart() { return none }
   if qualifier == at {
-    if runs_on(text[at]) { return :any_number }
+    if text[at].gap.pause.joins() { return :any_number }
     return if link_before(text[at], is_in_brackets: false) is :after_break { :euros } else { none }
   }
 
-  opening = text[qualifier].marks_before[..]
+  opening = text[qualifier].gap.marks[..]
   if opening is not "" | "(" { return none }
   match link_before(text[at], is_in_brackets: opening == "(") {
     :colon => :any_number
@@ -216,7 +219,7 @@ fn label_before(text: [Word], at: Size) -> Counted? {
 fn qualifier_size(before: [Word]) -> Size {
   match before.last_items(2) {
     [first, last]
-      if last.marks_before == ""
+      if last.gap.marks == ""
         and (first.plain[..], last.plain[..]) is ("de", "venta") | ("no", "negociable") => 2
     [.., last] if last.plain is "final" | "fijo" | "negociable" => 1
     else => 0
@@ -225,14 +228,14 @@ fn qualifier_size(before: [Word]) -> Size {
 
 // A label that has opened a bracket has to close it first.
 fn link_before(word: Word, is_in_brackets: Bool) -> Link {
-  marks = word.marks_before.strip_prefix(if is_in_brackets { ")" } else { "" }) else return :broken
-  if joins(words.gap_in(marks)) {
+  marks = word.gap.marks.strip_prefix(if is_in_brackets { ")" } else { "" }) else return :broken
+  if gap.pause_in(marks).joins() {
     return if marks.has(':') { :colon } else { :no_colon }
   }
 
   (lead, some(rest)) = marks.cut(':') else return :broken
   others = lead + rest.replace("¡", "").replace("\n", "")
-  if rest.count("\n") <= 1 and joins(words.gap_in(others)) { :after_break } else { :broken }
+  if rest.count("\n") <= 1 and gap.pause_in(others).joins() { :after_break } else { :broken }
 }
 
 // Spaces group thousands only if the currency comes next, and so not in "Precio: 250 700c".
@@ -243,7 +246,9 @@ fn amount_end(text: [Word], start: Size) -> Size {
   if leading.size > 3 or not is_digits(leading.bytes) { return start + 1 }
   for at in start + 1..text.size {
     group = text[at].plain.bytes
-    if not text[at].follows_one_space or group.size < 3 or not is_digits(group[..3]) { break }
+    if text[at].gap.separation is not :one_space or group.size < 3 or not is_digits(group[..3]) {
+      break
+    }
 
     has_decimals = group.size > 3
     if has_decimals and group[3] != '.' { break }
@@ -259,16 +264,12 @@ fn is_digits(bytes: [u8]) -> Bool { bytes.all(byte => byte.is_digit()) }
 fn is_currency(word: Word) -> Bool { word.plain is "€" | "euro" | "euros" | "eur" }
 
 fn follows_precio(text: [Word], at: Size) -> Bool {
-  runs_on(text[at]) and at > 0 and text[at - 1].plain == "precio"
+  text[at].gap.pause.joins() and at > 0 and text[at - 1].plain == "precio"
 }
-
-fn runs_on(word: Word) -> Bool { joins(word.gap_before) }
-
-fn joins(gap: Gap) -> Bool { gap is :space | :colon | :long_dash }
 
 fn next_in_clause(text: [Word], at: Size) -> read Word? {
   next = try text.get(at + 1)
-  if next.gap_before is :space { next } else { none }
+  if next.gap.pause is :space { next } else { none }
 }
 
 fn is_in_euros(text: [Word], at: Size) -> Bool {

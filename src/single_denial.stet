@@ -3,7 +3,7 @@
 import ./denial_reach { ends_sentence, is_thing_near }
 import ./grammar { is_about_use, is_article, role_of, takes_object }
 import ./missing_list { leads_to }
-import ./opener { is_run_on }
+import ./opener
 import ./words { Word }
 
 // `last` is the last word of a negation or an opener. With `has_subject`, the denial has already
@@ -23,15 +23,15 @@ pub fn denied_after(text: [Word], last: Size, has_subject: Bool) -> List<Size> {
       }
     }
 
-    if text[at].follows_divider and not denied.is_empty() { break }
+    if text[at].gap.is_divider() and not denied.is_empty() { break }
 
     // Only a list goes on after "uso": "sin uso, golpes ni óxido", "sin uso o desgaste".
-    if is_about_use(text[at - 1]) and text[at].gap_before is :space and text[at].plain != "o" {
+    if is_about_use(text[at - 1]) and text[at].gap.pause is :space and text[at].plain != "o" {
       break
     }
 
-    is_in_reach = match text[at].gap_before {
-      :space => not (text[at].follows_divider and has_subject)
+    is_in_reach = match text[at].gap.pause {
+      :space => not (text[at].gap.is_divider() and has_subject)
       :colon => denied.is_empty()
       :long_dash => denied.is_empty() and not has_subject
       :comma => not denied.is_empty() and is_rest_of_list(text[at..])
@@ -53,8 +53,8 @@ pub fn denied_after(text: [Word], last: Size, has_subject: Bool) -> List<Size> {
 // A comma ends a denial, unless it's in a list that ends with "ni": "sin casco, luces ni candado".
 fn is_rest_of_list(rest: [Word]) -> Bool {
   for word in rest {
-    if word.gap_before is not :space | :comma or word.follows_divider { return false }
-    if word.plain == "ni" { return word.gap_before is :space }
+    if word.gap.pause is not :space | :comma or word.gap.is_divider() { return false }
+    if word.plain == "ni" { return word.gap.pause is :space }
     if role_of(word.plain) is :negation | :conjunction | :preposition { return false }
   }
 
@@ -71,10 +71,10 @@ fn follows_its_subject(text: [Word], negation: Size) -> Bool {
   if text[negation].plain != "no" { return false }
 
   after = text[negation + 1..]
-  is_answer = text[negation].gap_before is :colon
-  if is_answer and after.first() is some(next) and next.follows_divider { return true }
+  is_answer = text[negation].gap.pause is :colon
+  if is_answer and after.first() is some(next) and next.gap.is_divider() { return true }
 
-  clause = after[..after.find_where(word => word.gap_before is not :space) else after.size]
+  clause = after[..after.find_where(word => word.gap.pause is not :space) else after.size]
   match clause.first_items(2).map(word => word.plain) {
     [] => is_answer
     ["se", verb] => verb.starts_with("inclu") and not leaves_it_to_another(text, negation)
@@ -86,11 +86,11 @@ fn follows_its_subject(text: [Word], negation: Size) -> Bool {
 // In "no se incluye ningún casco" the thing comes later, unlike in "no se incluye en ningún caso".
 fn leaves_it_to_another(text: [Word], negation: Size) -> Bool {
   for at in negation + 1..text.size {
-    if not is_run_on(text[at]) { break }
+    if not text[at].gap.is_unbroken() { break }
     if role_of(text[at].plain) is not :negation | :conjunction { continue }
 
     // Outside brackets, a "ni" may add to the subject: "El casco no se incluye ni el candado".
-    if text[at].plain == "ni" { return text[negation].gap_before is :bracket }
+    if text[at].plain == "ni" { return text[negation].gap.pause is :bracket }
     return text[at].plain is "ningun" | "ninguna" | "nada" and not is_object(text, at)
   }
 
@@ -104,13 +104,13 @@ fn denied_before(text: [Word], negation: Size) -> List<Size> {
   var denied = List<Size>()
   for at in reverse 0..negation {
     invariant every next in at + 1..=negation {
-      not ends_sentence(text[next].gap_before)
-        or (next == negation and text[next].gap_before is :bracket)
+      not ends_sentence(text[next].gap.pause)
+        or (next == negation and text[next].gap.pause is :bracket)
     }
 
-    if text[at + 1].follows_divider and not denied.is_empty() { break }
+    if text[at + 1].gap.is_divider() and not denied.is_empty() { break }
     if opener.follows_announcement(text, at + 1) { break }
-    is_in_reach = match text[at + 1].gap_before {
+    is_in_reach = match text[at + 1].gap.pause {
       :space => true
       :colon | :long_dash => denied.is_empty()
       :bracket => at + 1 == negation

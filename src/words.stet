@@ -1,11 +1,7 @@
 // Splits Spanish text into words, and gives each a key that ignores case, accents and plurals.
 // Ads and searches both go through here, so they always agree on what a word is.
 import unicode
-
-// The punctuation between two words, from the weakest to the strongest. A long dash ends a clause
-// as a stop does, unless the clause is still waiting for its point, as in "Precio — 250".
-// `bracket` is an opening one, which doesn't end the sentence in "Casco (no incluido)".
-pub type Gap = space | colon | long_dash | comma | bracket | stop
+import ./gap { Gap }
 
 pub data Word {
   // The word in lower case and without accents. A number has a point for decimals, as in 1200.50.
@@ -17,30 +13,8 @@ pub data Word {
   // Where the word is in its text, in bytes.
   start: Size,
   end: Size,
-  gap_before: Gap,
-  // All that's between this word and the one before it, without spaces. Each line break is a "\n".
-  marks_before: Text,
-  // The word begins the text or a line, or follows punctuation or a symbol of any kind.
-  is_set_apart: Bool,
-  // The word follows an emoji, or a dash, a slash or an asterisk that has spaces on both sides.
-  follows_divider: Bool,
-  // There's a colon before the word, even if stronger punctuation is there too.
-  follows_colon: Bool,
-  // Just one space, which may be a no-break one, is between this word and the one before it.
-  follows_one_space: Bool,
-  layout: Layout,
-}
-
-// What the lines that begin between two words look like. A bullet is a "-", "*" or "•" that begins
-// a line, after any spaces.
-pub data Layout {
-  // The first word ends its line with a colon. Any blank lines come next, and then only lines with
-  // a bullet, down to the second word's.
-  starts_bullets: Bool = false,
-  // One of the lines has no bullet.
-  ends_bullets: Bool = false,
-  // If the second word's line has a bullet, this is the punctuation between them.
-  gap_after_bullet: Gap? = none,
+  // What's between this word and the one before it, or the start of the text.
+  gap: Gap,
 }
 
 pub const euro_key = "euro"
@@ -50,7 +24,7 @@ const min_stem_chars = 3
 
 // A word is a run of letters, a number or a euro sign. So "150€" and "21v" are two words each.
 pub fn split(text: Str) -> List<Word> {
-  var words = List<Word>(), gap = Gap.stop, at = 0
+  var words = List<Word>(), at = 0
   while text.bytes.decode_char(at) is some((char, size)) {
     end = if char.is_digit() and not is_keycap(text[at..]) {
       number_end(text, at)
@@ -59,29 +33,21 @@ pub fn split(text: Str) -> List<Word> {
     } else if char == '€' {
       at + size
     } else {
-      gap = gap.with_char(char)
       at += size
       continue
     }
 
     plain = if char.is_digit() { plain_number(text[at..end]) } else { plain_letters(text[at..end]) }
     between = text[(words.last()?.end else 0)..at]
-    follows_divider = has_divider(between, mark => mark == '*' or is_dash_or_slash(mark))
     words.push(Word {
       plain: if begins_compound(text[at..]) { "{plain}-" } else { plain },
       key: key_of(plain),
       start: at,
       end,
-      gap_before: gap,
-      marks_before: marks_in(between),
-      is_set_apart: gap is not :space or follows_divider or has_punctuation(between),
-      follows_divider,
-      follows_colon: between.has(':'),
-      follows_one_space: between is " " | "\u{a0}" | "\u{202f}",
-      layout: layout_of(between),
+      gap: Gap.read(between, begins_text: words.is_empty()),
     })
 
-    (gap, at) = (:space, end)
+    at = end
   }
 
   for next in 1..words.size {
@@ -91,108 +57,15 @@ pub fn split(text: Str) -> List<Word> {
   words
 }
 
-table gap_of(char: Char) -> Gap {
-  ':'               => :colon
-  '—'               => :long_dash
-  ','               => :comma
-  '('               => :bracket
-  '.' or ';' or '!' or '¡' or '?' or '¿' or '…' => :stop
-  ')' or '•' or '|' => :stop
-  '\n' or '\r'      => :stop
-  else              => :space
-}
-
-fn Gap.with_char(self, char: Char) -> Gap {
-  if Int(gap_of(char)) > Int(self) { gap_of(char) } else { self }
-}
-
-// Returns the strongest of these marks.
-pub fn gap_in(marks: Str) -> Gap {
-  var gap = Gap.space
-  for char in marks.chars { gap = gap.with_char(char) }
-  gap
-}
-
-fn marks_in(between: Str) -> Text {
-  var marks = ""
-  for char in between.replace("\r\n", "\n").chars {
-    if char is '\r' | '\n' { marks.add("\n") } else if not char.is_space() { marks.push_char(char) }
-  }
-
-  marks
-}
-
-const line_breaks = ascii_set("\r\n")
-
-fn layout_of(between: Str) -> Layout {
-  line_end = between.find_in(line_breaks) else return Layout {}
-  later = between[line_end..].replace("\r\n", "\n")
-  lines = later[1..].split_in(line_breaks).map(unicode.trim)
-  first_filled = lines.find_where(line => not line.is_empty())
-  Layout {
-    starts_bullets: unicode.trim(between[..line_end]) == ":"
-      and first_filled is some(top)
-      and lines[top..].all(has_bullet),
-    ends_bullets: not lines.all(has_bullet),
-    gap_after_bullet: gap_after_bullet(lines[lines.size - 1]),
-  }
-}
-
-fn has_bullet(line: Str) -> Bool { gap_after_bullet(line) is not none }
-
-fn gap_after_bullet(line: Str) -> Gap? {
-  some(('-' | '*' | '•', size)) = line.bytes.decode_char(0) else return none
-  gap_in(line[size..])
-}
-
 // Before any other word, a "u" is the letter, as in "candado U".
 fn turns_o_to_u(word: Word) -> Bool {
-  not word.is_set_apart and (word.plain.starts_with("o") or word.plain.starts_with("ho"))
+  not word.gap.sets_apart() and (word.plain.starts_with("o") or word.plain.starts_with("ho"))
 }
 
 // This recognizes one letter that a hyphen joins to a word.
 fn begins_compound(rest: Str) -> Bool {
   [letter, '-', next, ..] = rest.bytes else return false
   letter.is_letter() and next.is_letter()
-}
-
-// The hyphen or slash inside "calidad-precio" joins its words, and doesn't count.
-fn has_punctuation(between: Str) -> Bool {
-  between != "-" and between != "/" and between.chars.any(unicode.is_punctuation_or_symbol)
-}
-
-// This is where an offer cuts a passage. Unlike a denial, a clause goes on past an asterisk.
-pub fn cuts_clause(between: Str) -> Bool {
-  between.has(',')
-    or between.find_in(line_breaks) is not none
-    or has_divider(between, is_dash_or_slash)
-}
-
-fn has_divider(between: Str, is_mark: fn(Char) -> Bool) -> Bool {
-  if between.chars.any(is_emoji) { return true }
-  if between.size < " - ".size { return false }
-
-  parts = unicode.split_where(between, c => c.is_space())
-  parts.size > 2
-    and parts[1..parts.size - 1].any(marks => not marks.is_empty() and marks.chars.all(is_mark))
-}
-
-fn is_dash_or_slash(char: Char) -> Bool {
-  char is '/' | '−' or unicode.category(char) is :dash_punctuation
-}
-
-// The first and last code point of each range, in order.
-const emoji_ranges: List<Int> = unicode.property_ranges("Emoji") else panic("Unicode has emoji")
-
-// Unicode also lists the digits and the ® of "Shimano®", which are emoji only with a selector or a
-// keycap after them.
-fn is_emoji(char: Char) -> Bool {
-  if Int(char) < 0x80 or char is '©' | '®' | '™' { return false }
-  if char is '\u{fe0f}' | '\u{20e3}' { return true }
-
-  // An odd position is the end of a range.
-  at = emoji_ranges.partition_point(code => code < Int(char))
-  at % 2 == 1 or emoji_ranges.get(at) == Int(char)
 }
 
 fn is_keycap(from_digit: Str) -> Bool {

@@ -33,11 +33,6 @@ test are_same_word {
   "bici", "bicicleta"       => false
 }
 
-test "a word knows the strongest punctuation before it" {
-  gaps = split("a b, c: d., e\nf").map(word => word.gap_before)
-  expect gaps == [:stop, :space, :comma, :colon, :stop, :stop]
-}
-
 test "the words of any text are in order, and each reads the same by itself" (text: Text) {
   var previous_end = 0
   for word in split(text) {
@@ -45,9 +40,4 @@ test "the words of any text are in order, and each reads the same by itself" (te
     expect keys(text[word.start..word.end]) == [word.key]
     previous_end = word.end
   }
-}
-
-test "both ends of each range of emoji count, and what's beside them doesn't" {
-  expect is_emoji(each('⌚', '⌛', '✅', '🚲'))
-  expect not is_emoji(each('\u{2319}', '\u{231c}', '7', '®', '\u{10ffff}'))
 }
