@@ -14,8 +14,8 @@ pub fn find_absent(text: [Word]) -> List<Bool> {
     if is_listed_missing(text, at) { result[at] }
   }
 
-  // Nothing is taken to be absent unless its own sentence has a negation, ends at a "(no", or
-  // begins a line of a list. An exception to a lack is no negation, and no denial gets past it.
+  // Nothing is taken to be absent unless it's near a negation, or the start of a line of a list.
+  // An exception to a lack is no negation, and no denial gets past it.
   claim every at in 0..text.size {
     if result[at] {
       any start in 0..text.size {

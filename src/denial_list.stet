@@ -1,5 +1,5 @@
 // Reads a list of what isn't included, in a sentence or in lines that have bullets.
-import ./denial_reach { ends_sentence, is_thing_near }
+import ./denial_reach { stops_denials, is_thing_near }
 import ./grammar {
   begins_idiom, begins_verb, closes_list, is_about_use, is_salvo, names_something, role_of,
 }
@@ -49,7 +49,7 @@ pub fn denied_in_list(text: [Word], first: Size) -> List<Size> {
 // The same goes for a colon after the first item: "accesorios: casco y luces".
 fn list_end(text: [Word], first: Size) -> Size {
   claim every at in first + 1..result {
-    at < text.size and not ends_sentence(text[at].gap.pause) and not is_salvo(text[at])
+    at < text.size and not stops_denials(text[at].gap.pause) and not is_salvo(text[at])
   }
 
   claim every whole in 0..=text.size {

@@ -74,9 +74,9 @@ spec fn are_articles(text: [Word], start: Int, end: Int) -> Bool {
 // The words `start..=last` are an opener and "lo siguiente", and a colon comes next.
 pub spec fn is_announced(text: [Word], start: Int, last: Int) -> Bool {
   is_opener_in(text, start, last - 1)
-    and runs_on(text, last - 1)
+    and is_adjacent(text, last - 1)
     and text[last - 1].plain == "lo"
-    and runs_on(text, last)
+    and is_adjacent(text, last)
     and text[last].plain == "siguiente"
     and last + 1 < text.size
     and text[last + 1].gap.marks.has(':')
@@ -105,7 +105,7 @@ spec fn says_no_incluye(text: [Word], start: Int) -> Bool {
 spec fn says_no_se_incluye(text: [Word], start: Int) -> Bool {
   says_no(text, start)
     and text[start + 1].plain == "se"
-    and runs_on(text, start + 2)
+    and is_adjacent(text, start + 2)
     and text[start + 2].plain is "incluye" | "incluyen"
 }
 
@@ -116,9 +116,12 @@ spec fn says_no_incluidos(text: [Word], start: Int) -> Bool {
     and text[start + 1].plain is "incluido" | "incluida" | "incluidos" | "incluidas"
 }
 
-spec fn says_no(text: [Word], at: Int) -> Bool { runs_on(text, at + 1) and text[at].plain == "no" }
+spec fn says_no(text: [Word], at: Int) -> Bool {
+  is_adjacent(text, at + 1) and text[at].plain == "no"
+}
 
-spec fn runs_on(text: [Word], at: Int) -> Bool {
+// The word follows the one before it, with no pause or divider.
+spec fn is_adjacent(text: [Word], at: Int) -> Bool {
   0 < at < text.size and text[at].gap.pause is :space and text[at].gap.separation is not :divider
 }
 

@@ -14,8 +14,10 @@ pub fn around(draft: Ad, at: Size) -> Passage {
 
   is_in_lines = denial_list.find_lists_in_lines(draft.words)
   var first_word = at, end_word = at + 1
-  while first_word > 0 and runs_on(draft, is_in_lines, first_word) { first_word -= 1 }
-  while end_word < draft.words.size and runs_on(draft, is_in_lines, end_word) { end_word += 1 }
+  while first_word > 0 and continues_passage(draft, is_in_lines, first_word) { first_word -= 1 }
+  while end_word < draft.words.size and continues_passage(draft, is_in_lines, end_word) {
+    end_word += 1
+  }
 
   last = end_word - 1
   after = draft.text[draft.words[last].end..(draft.words.get(end_word)?.start else draft.text.size)]
@@ -27,8 +29,8 @@ pub fn around(draft: Ad, at: Size) -> Passage {
   }
 }
 
-// This word is in the same passage as the one before it. A point in a number is part of its word.
-fn runs_on(draft: Ad, is_in_lines: [Bool], at: Size) -> Bool {
+// A point in a number is part of its word, and so ends nothing.
+fn continues_passage(draft: Ad, is_in_lines: [Bool], at: Size) -> Bool {
   is_in_lines[at] or not draft.text_before(at).chars.any(ends_sentence)
 }
 

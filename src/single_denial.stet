@@ -1,6 +1,6 @@
 // How far one negation reaches outside a list: forwards in "sin casco", and backwards in "casco no
 // incluido".
-import ./denial_reach { ends_sentence, is_thing_near }
+import ./denial_reach { stops_denials, is_thing_near }
 import ./grammar { is_about_use, is_article, role_of, takes_object }
 import ./missing_list { leads_to }
 import ./opener
@@ -104,7 +104,7 @@ fn denied_before(text: [Word], negation: Size) -> List<Size> {
   var denied = List<Size>()
   for at in reverse 0..negation {
     invariant every next in at + 1..=negation {
-      not ends_sentence(text[next].gap.pause)
+      not stops_denials(text[next].gap.pause)
         or (next == negation and text[next].gap.pause is :bracket)
     }
 
