@@ -1,5 +1,6 @@
 // Decides whether a search finds an ad.
 import ./ad { Ad }
+import ./labelled_price
 import ./missing_list
 import ./price { Euros }
 import ./search { Clause, Comparison, Phrase, Search, Term }
@@ -108,8 +109,8 @@ pub proof fn labelled_price_is_respected(
   start: Size,
   end: Size,
 ) {
-  require wanted.clauses.has(clause) and price.is_first_labelled(draft.words, start)
-  require price.is_whole_amount(draft.words, start, end)
+  require wanted.clauses.has(clause) and labelled_price.is_first_labelled(draft.words, start)
+  require labelled_price.is_whole_amount(draft.words, start, end)
   claim if judge(wanted, draft).is_match and clause.term is :price(comparison, limit) {
     price.amount_of(draft.words[start..end]) is some(asked) and match comparison {
       :at_most => asked <= limit

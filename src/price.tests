@@ -83,3 +83,9 @@ test "any other numbers in a row are read one by one" {
 test "spaced groups that are no valid amount give no price" {
   expect price_in("Precio: 1 200{each(",5555", ".5.3", " 000".repeat(6))} €") == "none"
 }
+
+test "groups are joined before just four spellings, though one number is in euros before others" {
+  expect price_in("La vendo por 200 euross") == "200 €"
+    and price_in("Precio: 1 200 euross") == "1 €"
+  expect price_in("La vendo por 200 €150") == "150 €" and price_in("Precio: 1 200 €150") == "1200 €"
+}

@@ -140,3 +140,9 @@ fn key_of(plain: Str) -> Text {
   // "Luz" has the plural "luces".
   if chars >= min_stem_chars and key.strip_suffix("z") is some(stem) { "{stem}c" } else { key }
 }
+
+// Returns the word after the one at `at`, unless there's a pause between them.
+pub fn next_in_clause(text: [Word], at: Size) -> read Word? {
+  next = try text.get(at + 1)
+  if next.gap.pause is :space { next } else { none }
+}
