@@ -3,6 +3,7 @@ import ./ad { Ad }
 import ./audience { Audience }
 import ./catalog { SearchId }
 import ./effect { Effect }
+import ./trial { Trial }
 
 // `example` is the most popular search that lacks only this term, and `popularity` is the total of
 // all that do. Neither takes in a dismissed search.
@@ -55,11 +56,11 @@ pub fn added_to(text: Str, spelling: Str) -> Text { text + ending(text, spelling
 
 // She's shown all that she would lose and gain, even a search that she has dismissed.
 pub spec fn is_preview(shown: Effect, live: Audience, spelling: Str) -> Bool {
-  shown.is_exact(live, Set()) and shown.draft.text == added_to(live.ad.text, spelling)
+  shown.is_exact(live, :all_searches) and shown.draft.text == added_to(live.ad.text, spelling)
 }
 
 pub fn preview(live: Audience, spelling: Str) -> Effect {
   claim is_preview(result, live, spelling)
 
-  effect.of_text(live, added_to(live.ad.text, spelling), dismissed: Set())
+  effect.of_trial(Trial.new(live, added_to(live.ad.text, spelling), :all_searches))
 }

@@ -39,6 +39,8 @@ pub fn Audience.with_dismissed(self, take dismissed: Set<SearchId>) -> Audience 
   Audience { ..copy self, dismissed: Frozen.of(dismissed) }
 }
 
+pub fn Audience.into_ad(take self) -> Ad { take @ad }
+
 fn affected_searches(all_searches: Catalog, before: Ad, after: Ad) -> List<Bool> {
   claim result.size == all_searches.searches.size
   claim every id, wanted in all_searches.searches {
@@ -70,9 +72,14 @@ fn mark_all(edit marks: [Bool], ids: [SearchId]) {
   for id in ids { marks[id] = true }
 }
 
+// A dismissed search is heeded only while it's in Found.
+pub fn Audience.is_heeded(self, id: SearchId) -> Bool {
+  @verdicts[id] is :found or not @dismissed.has(id)
+}
+
 // Returns true if the search is in the list for this verdict.
 pub fn Audience.is_listed(self, id: SearchId, verdict: Verdict) -> Bool {
-  @verdicts[id] == verdict and (verdict is :found or not @dismissed.has(id))
+  @verdicts[id] == verdict and @is_heeded(id)
 }
 
 pub fn Audience.group(self, verdict: Verdict) -> Group {

@@ -6,6 +6,7 @@ import ./catalog { Group }
 import ./effect { Effect }
 import ./matching { judge }
 import ./search { Search }
+import ./trial { Trial }
 import ./words { Word }
 
 pub data WordReport {
@@ -30,7 +31,7 @@ pub fn report(live: Audience, caret: Size) -> WordReport? {
   claim (result is not none) == live.ad.words.any(word => word.start <= caret <= word.end)
   claim if result is some(found) {
     live.ad.words[found.at].start <= caret <= live.ad.words[found.at].end
-      and found.if_deleted.is_exact(live, live.dismissed.value)
+      and found.if_deleted.is_exact(live, :heeded)
   }
 
   // The text that's tried is the ad with a space for that word, and no other change.
@@ -69,30 +70,14 @@ pub fn report(live: Audience, caret: Size) -> WordReport? {
 
   // A space takes its place, so that its neighbors aren't joined into a new word.
   shortened = "{live.ad.text[..word.start]} {live.ad.text[word.end..]}"
-  if_deleted = effect.of_text(live, shortened, dismissed: live.dismissed.value)
-
-  var is_kept = live.verdicts.map(verdict => verdict.is_match)
-  for done, lost in if_deleted.lost.ids {
-    invariant every id, verdict in live.verdicts {
-      is_kept[id] == (verdict.is_match and not if_deleted.lost.ids[..done].has(id))
-    }
-
-    is_kept[lost] = false
-  }
-
-  prove every id, wanted in live.catalog.searches {
-    (live.dismissed.has(id) and live.verdicts[id] is :misled)
-      or is_kept[id]
-        == (judge(wanted, live.ad).is_match and judge(wanted, if_deleted.draft).is_match)
-  }
-
-  said_elsewhere = live.catalog.group(id => {
-    wanted = live.catalog.searches[id]
-    is_kept[id]
-      and wants(wanted, word)
-      and (live.is_listed(id, live.verdicts[id]) or judge(wanted, if_deleted.draft) is :found)
+  trial = Trial.new(live, shortened, :heeded)
+  said_elsewhere = trial.group(change => {
+    change.now.is_match and change.then.is_match and wants(live.catalog.searches[change.id], word)
   })
 
+  if_deleted = effect.of_trial(trial)
+
+  // A search that asks for the word and still matches shows that the rest of the ad has it.
   proof if said_elsewhere.ids.first() is some(id) {
     matches_only_if_said(live.catalog.searches[id], if_deleted.draft, word.key)
   }

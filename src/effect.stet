@@ -1,8 +1,9 @@
 // What would happen to the searches if the ad had another text.
 import ./ad { Ad }
 import ./audience { Audience }
-import ./catalog { Group, SearchId }
+import ./catalog { Group }
 import ./matching { judge }
+import ./trial { Scope, Trial }
 
 pub type Effect {
   // The ad as it would be.
@@ -13,37 +14,28 @@ pub type Effect {
   pub readonly gained_by_accident: Group,
 }
 
-// An effect makes no search up, and counts none twice. It leaves out only those in `dismissed` that
-// neither are nor would be in Found.
-pub spec fn Effect.is_exact(self, live: Audience, dismissed: Set<SearchId>) -> Bool {
+// An effect makes no search up, and counts none twice. It leaves out only what's out of scope.
+pub spec fn Effect.is_exact(self, live: Audience, scope: Scope) -> Bool {
   live.catalog.counts_once(@lost)
     and live.catalog.counts_once(@gained)
     and live.catalog.counts_once(@gained_by_accident)
     and every id, wanted in live.catalog.searches {
       before = judge(wanted, live.ad)
       after = judge(wanted, @draft)
-      counts = not dismissed.has(id) or before is :found or after is :found
+      counts =
+        scope is :all_searches or not live.dismissed.has(id) or before is :found or after is :found
       @lost.ids.has(id) == (counts and before.is_match and not after.is_match)
         and @gained.ids.has(id) == (counts and not before.is_match and after is :found)
         and @gained_by_accident.ids.has(id) == (counts and not before.is_match and after is :misled)
     }
 }
 
-pub fn of_text(live: Audience, text: Str, dismissed: Set<SearchId>) -> Effect {
-  claim result.draft.text == text and result.is_exact(live, dismissed)
+pub fn of_trial(take trial: Trial) -> Effect {
+  claim result.draft.text == old trial.tried.ad.text
+    and result.is_exact(old trial.live, old trial.scope)
 
-  tried = live.for_draft(Ad.read(text))
-  (now, then) = (live.verdicts[..], tried.verdicts[..])
-  Effect {
-    draft: tried.ad,
-    lost: live.catalog.group(
-      id => now[id].is_match
-        and not then[id].is_match
-        and (now[id] is :found or not dismissed.has(id))
-    ),
-    gained: live.catalog.group(id => not now[id].is_match and then[id] is :found),
-    gained_by_accident: live.catalog.group(
-      id => not now[id].is_match and then[id] is :misled and not dismissed.has(id)
-    ),
-  }
+  lost = trial.group(change => change.now.is_match and not change.then.is_match)
+  gained = trial.group(change => not change.now.is_match and change.then is :found)
+  gained_by_accident = trial.group(change => not change.now.is_match and change.then is :misled)
+  Effect { draft: trial.into_draft(), lost, gained, gained_by_accident }
 }

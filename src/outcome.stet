@@ -5,6 +5,7 @@ import ./ad { Ad }
 import ./audience { Audience }
 import ./catalog { Group }
 import ./matching { judge }
+import ./trial { Trial }
 
 pub type Outcome {
   // The ad as it would be.
@@ -50,24 +51,20 @@ pub spec fn is_accident(live: Audience, draft: Ad, id: Int) -> Bool {
 pub fn of_text(live: Audience, text: Str) -> Outcome {
   claim result.draft.text == text and result.is_exact(live)
 
-  tried = live.for_draft(Ad.read(text))
-  (now, then) = (live.verdicts[..], tried.verdicts[..])
+  trial = Trial.new(live, text, :heeded)
   var accidents = 0
-  for id in 0..then.size {
-    if tried.is_listed(id, :misled) { accidents += 1 }
+  for id in 0..live.verdicts.size {
+    if trial.tried.is_listed(id, :misled) { accidents += 1 }
   }
 
   Outcome {
-    draft: tried.ad,
-    lost: live.catalog.group(id => now[id] is :found and not then[id].is_match),
-    attracted: live.catalog.group(
-      id => then[id] is :misled
-        and (now[id] is :found or (not now[id].is_match and not live.dismissed.has(id)))
-    ),
-    promised: live.catalog.group(id => now[id] is :misled and then[id] is :found),
-    rid_of: live.catalog.group(id => live.is_listed(id, :misled) and not then[id].is_match),
-    gained: live.catalog.group(id => not now[id].is_match and then[id] is :found),
+    lost: trial.group(change => change.now is :found and not change.then.is_match),
+    attracted: trial.group(change => change.now is not :misled and change.then is :misled),
+    promised: trial.group(change => change.now is :misled and change.then is :found),
+    rid_of: trial.group(change => change.now is :misled and not change.then.is_match),
+    gained: trial.group(change => not change.now.is_match and change.then is :found),
     accidents,
+    draft: trial.into_draft(),
   }
 }
 
