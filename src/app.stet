@@ -191,9 +191,11 @@ pub fn App.dismiss(edit self, id: SearchId) {
       == (other == id or (old self).results.audience.dismissed.has(other))
   }
 
-  var dismissed = copy @results.audience.dismissed.value
-  dismissed.add(id)
-  @set_dismissed(dismissed)
+  @update((edit _editor, live) => {
+    var dismissed = copy live.dismissed.value
+    dismissed.add(id)
+    live.with_dismissed(dismissed)
+  })
 }
 
 pub fn App.bring_back(edit self) {
@@ -204,22 +206,23 @@ pub fn App.bring_back(edit self) {
     identical(@results.audience, Audience.new(before.catalog, before.ad))
   }
 
-  @set_dismissed(Set())
+  @update((edit _editor, live) => live.with_dismissed(Set()))
 }
 
-fn App.set_dismissed(edit self, take dismissed: Set<SearchId>) {
-  @results = Frozen.of(Results.new(@results.audience.with_dismissed(dismissed)))
-  @previews.clear()
-  @proposal = none
-  @word = Frozen.of(caret.report(@results.audience, @editor.before_cursor.size))
-}
-
-// Every change to the text or the caret goes through here.
 fn App.change_draft(edit self, change: fn(edit Editor)) {
-  change(edit @editor)
-  text = @editor.text()
-  if text != @results.audience.ad.text {
-    @results = Frozen.of(Results.new(@results.audience.for_draft(Ad.read(text))))
+  @update((edit editor, live) => {
+    change(edit editor)
+    text = editor.text()
+    if text == live.ad.text { none } else { live.for_draft(Ad.read(text)) }
+  })
+}
+
+// Every change to the text, the caret or the dismissed searches goes through here. `change` returns
+// the new audience, if there is one. It's a closure because App's claims don't hold between the
+// edit and the refresh, so no helper can be called there.
+fn App.update(edit self, change: fn(edit Editor, Audience) -> Audience?) {
+  if take change(edit @editor, @results.audience) is some(live) {
+    @results = Frozen.of(Results.new(live))
     @previews.clear()
     @proposal = none
   }
