@@ -55,6 +55,8 @@ pub fn Pause.joins(self) -> Bool { self is :space | :colon | :long_dash }
 
 pub fn is_line_break(char: Char) -> Bool { char is '\n' | '\r' }
 
+const line_breaks = ascii_set_where(byte => is_line_break(Char(byte)))
+
 // Returns the pause that these marks make together. Each line break has to be a "\n".
 pub fn pause_in(marks: Str) -> Pause {
   var pause = Pause.space
@@ -77,7 +79,9 @@ table pause_of(mark: Char) -> Pause {
 
 // This is where an offer cuts a passage. Unlike a denial, a clause goes on past an asterisk.
 pub fn cuts_clause(between: Str) -> Bool {
-  between.has(',') or between.chars.any(is_line_break) or has_divider(between, is_dash_or_slash)
+  between.has(',')
+    or between.find_in(line_breaks) is not none
+    or has_divider(between, is_dash_or_slash)
 }
 
 fn marks_in(between: Str) -> Text {
@@ -127,14 +131,12 @@ fn is_emoji(char: Char) -> Bool {
 }
 
 fn layout_of(between: Str) -> Layout {
-  (line_end, later) = unicode.split_prefix_where(between, char => not is_line_break(char))
-  if later.is_empty() { return Layout {} }
-
-  breaks_and_lines = later.replace("\r\n", "\n")
-  lines = unicode.split_where(breaks_and_lines[1..], is_line_break).map(unicode.trim)
+  line_end = between.find_in(line_breaks) else return Layout {}
+  later = between[line_end..].replace("\r\n", "\n")
+  lines = later[1..].split_in(line_breaks).map(unicode.trim)
   first_filled = lines.find_where(line => not line.is_empty())
   Layout {
-    starts_bullets: unicode.trim(line_end) == ":"
+    starts_bullets: unicode.trim(between[..line_end]) == ":"
       and first_filled is some(top)
       and lines[top..].all(has_bullet),
     ends_bullets: not lines.all(has_bullet),
