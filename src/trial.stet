@@ -26,7 +26,9 @@ pub fn Trial.new(live: Audience, text: Str, scope: Scope) -> Trial {
 
 // Returns the searches in scope whose change belongs in the group.
 pub fn Trial.group(self, belongs: fn(Change) -> Bool) -> Group {
-  (now, then) = (@live.verdicts[..], @tried.verdicts[..])
+  // Giving the size here keeps two guards out of the pass over the searches.
+  size = @live.catalog.searches.size
+  (now, then) = (@live.verdicts[..size], @tried.verdicts[..size])
   @live.catalog.group(id => belongs(Change { id, now: now[id], then: then[id] }) and @has(id))
 }
 
