@@ -2,6 +2,7 @@
 import sockets { FakeSignals }
 import system { FakeDisk, FakeEnv, FakeLog, FakeStdin, FakeStdout }
 import unix { FakeTerminal }
+import ./keys { backspace, ctrl_c, ctrl_q, ctrl_s, delete, pasted, to_accidents }
 
 with Env = FakeEnv { vars: Map(), arguments: ["searches.txt", "ad.txt"] },
   Fs, Disk, FileInfo = disk_with_searches(),
@@ -10,10 +11,6 @@ with Env = FakeEnv { vars: Map(), arguments: ["searches.txt", "ad.txt"] },
   Stdin = FakeStdin { input: [], stays_open: true },
   Stdout, Console = FakeStdout.new(),
   Terminal = FakeTerminal.new()
-
-const ctrl_c = "\x03"
-const ctrl_q = "\x11"
-const ctrl_s = "\x13"
 
 fn disk_with_searches() -> FakeDisk {
   var disk = FakeDisk.new()
@@ -41,7 +38,7 @@ test "a dismissal lasts until she quits, and changes no file" {
   run_as_written()
   Fs.files["ad.txt"] = copy "Bici, no de montaña, 150 €".bytes
   files = copy Fs.files
-  Stdin.after(1s, "\x1b[Z\x1b[Z\x1b[Z\x1b[3~")
+  Stdin.after(1s, "{to_accidents}{delete}")
   Stdin.after(2s, ctrl_q)
   expect main() == 0 and Stdout.out.contains("1 search dismissed.") and Fs.files == files
 
@@ -77,21 +74,21 @@ test "an ad that's opened keeps its bytes" {
   expect Fs.files["ad.txt"] == "\u{feff}Bici\r\n\tsilli\u{301}n\nroja"
 }
 
-table Typing | keys: Str                      | text: Str {
-  word       | "Sillín"                       | "Sillín"
-  space      | " "                            | " "
-  enter      | "\r"                           | "\n"
-  accent     | "e\u{301}"                     | "e\u{301}"
-  emoji      | "🚲"                           | "🚲"
-  corrected  | "ñ\x7f"                        | ""
-  paste      | "\x1b[200~a\tb \r\nc\x1b[201~" | "a\tb \nc"
-  save       | "\x13"                         | ""
+table Typing | keys: Str            | text: Str {
+  word       | "Sillín"             | "Sillín"
+  space      | " "                  | " "
+  enter      | "\r"                 | "\n"
+  accent     | "e\u{301}"           | "e\u{301}"
+  emoji      | "🚲"                 | "🚲"
+  corrected  | "ñ{backspace}"       | ""
+  paste      | pasted("a\tb \r\nc") | "a\tb \nc"
+  save       | ctrl_s               | ""
 }
 
 table Leaving  | keys: Str {
-  save_first   | "\x13\x11"
-  when_asked   | "\x11\r"
-  after_ctrl_c | "\x03\r"
+  save_first   | "{ctrl_s}{ctrl_q}"
+  when_asked   | "{ctrl_q}\r"
+  after_ctrl_c | "{ctrl_c}\r"
 }
 
 test "the file has just what was opened and what was typed after it" (

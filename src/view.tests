@@ -1,19 +1,12 @@
 // A Session runs the view with no terminal.
 import system { FakeDisk }
+import ./keys {
+  backspace, ctrl_c, ctrl_g, ctrl_o, ctrl_q, ctrl_r, ctrl_s, ctrl_u, ctrl_w, ctrl_z, delete, down,
+  end, escape, home, left, page_down, page_up, pasted, right, shift_tab, to_accidents, up,
+  word_left, word_right,
+}
 import ./matching
 import ./words
-
-const up = "\x1b[A"
-const down = "\x1b[B"
-const home = "\x1b[H"
-const line_end = "\x1b[F"
-const shift_tab = "\x1b[Z"
-const escape = "\x1b"
-const ctrl_c = "\x03"
-const ctrl_q = "\x11"
-const ctrl_r = "\x12"
-const ctrl_s = "\x13"
-const ctrl_z = "\x1a"
 
 const searches = """
   900 bicicleta
@@ -77,11 +70,11 @@ test "the lists follow each key" {
 test "the lines of a list are denied only while its opener has its colon" {
   text = "No se incluyen:\n\n- pedales\n\n- Talla M"
   var screen = Screen.with_searches("9 pedales\n8 talla", text, (100, 30))
-  opened = screen.press("{up.repeat(4)}{line_end}")
+  opened = screen.press("{up.repeat(4)}{end}")
   expect panel(opened, "By accident") == ["9 pedales pedales"]
   expect panel(opened, "Found") == ["8 talla"]
 
-  edited = screen.press("\x7f")
+  edited = screen.press(backspace)
   expect screen.app.text() == text.replace(":", "")
   expect panel(edited, "Found") == ["9 pedales", "8 talla"]
 }
@@ -103,7 +96,7 @@ test "the searches that depend on a word follow the caret" {
   ]
   expect panel(screen.press(home), "At the caret: Bicicleta")
     == ["Depend on it: 2, popularity 1,300", "900 bicicleta", "400 bicicleta -eléctrica"]
-  expect screen.press("Una \x1b[D").contains("No search depends on this word.")
+  expect screen.press("Una {left}").contains("No search depends on this word.")
 }
 
 test "an addition is previewed, made as shown, and undone in one step" {
@@ -131,7 +124,7 @@ test "an addition's row counts what it would attract by accident" {
 test "Enter acts on the row that's selected" {
   var screen =
     Screen.with_searches("9 casco\n8 cesta\n7 roja\n6 azul", "Sin casco ni cesta", (100, 30))
-  expect screen.press("{home}{shift_tab.repeat(3)}{down}\r").contains("At the caret: cesta")
+  expect screen.press("{home}{to_accidents}{down}\r").contains("At the caret: cesta")
   _ = screen.press(escape)
   _ = screen.press("{shift_tab}{down}\r\r")
   expect screen.app.text() == "Sin casco ni cesta\nazul"
@@ -154,11 +147,10 @@ test "a false attraction is found, reworded and saved" {
   underlined = screen.render().runs().flat_map(row => row.filter(run => run.style.underline))
   expect underlined.any(run => run.text == "eléctrica" and run.style.color == :red)
 
-  advice =
-    panel(screen.press("{shift_tab.repeat(3)}\r{escape}"), "At the caret: eléctrica").join(" ")
+  advice = panel(screen.press("{to_accidents}\r{escape}"), "At the caret: eléctrica").join(" ")
   expect advice.contains("Funciona solo a pedales")
 
-  saved = screen.press("{"\x7f".repeat(15)}Funciona solo a pedales{ctrl_s}")
+  saved = screen.press("{backspace.repeat(15)}Funciona solo a pedales{ctrl_s}")
   expect saved.contains("No search finds it by accident.")
   expect panel(saved, "Found").has("400 bicicleta -eléctrica")
   expect Fs.files["ad.txt"] == "Bicicleta\nFunciona solo a pedales\n99 €"
@@ -184,7 +176,7 @@ test "quitting asks first if there are changes" {
   var screen = Screen.new("Bici")
   expect screen.press("s{ctrl_q}").contains("Save your changes")
   expect not screen.press(escape).contains("Save your changes") and not screen.session.has_quit()
-  _ = screen.press("\x7f{ctrl_q}")
+  _ = screen.press("{backspace}{ctrl_q}")
   expect screen.session.has_quit()
 }
 
@@ -214,19 +206,19 @@ table Step       | keys: Str {
   divider        | " - "
   unused         | " sin uso "
   accent         | "\u{301}"
-  paste          | "\x1b[200~mtb.\r\n🚲\x1b[201~"
+  paste          | pasted("mtb.\r\n🚲")
   enter          | "\r"
-  backspace      | "\x7f"
-  delete_word    | "\x17"
-  left           | "\x1b[D"
-  up             | "\x1b[A"
-  down           | "\x1b[B"
+  backspace      | backspace
+  delete_word    | ctrl_w
+  left           | left
+  up             | up
+  down           | down
   next_panel     | "\t"
-  add_suggestion | "\x1b[Z\r\r"
-  reword         | "\x1b[Z\x1b[Z\x1b[Z\r"
-  reword_here    | "\x0f"
-  undo           | "\x1a"
-  redo           | "\x12"
+  add_suggestion | "{shift_tab}\r\r"
+  reword         | "{to_accidents}\r"
+  reword_here    | ctrl_o
+  undo           | ctrl_z
+  redo           | ctrl_r
 }
 
 test "after any keys, the lists are those of the same ad opened afresh" (steps: List<Step>) {
@@ -243,7 +235,7 @@ test "after any keys, the lists are those of the same ad opened afresh" (steps: 
 
 test "an addition gives the very text that was previewed" (text: Text, lefts: u8, other: Text) {
   var screen = Screen.new(text)
-  _ = screen.press("\x1b[D".repeat(lefts % 4))
+  _ = screen.press(left.repeat(lefts % 4))
   for spelling in ["mtb", "frenos de disco", "\u{301}sillín 🚲", other] {
     (before, shown) = (screen.app.text(), screen.app.preview(spelling))
     screen.app.add(spelling)
@@ -315,18 +307,18 @@ table Move  | keys: Str {
   letter    | "ñ"
   space     | " "
   enter     | "\r"
-  backspace | "\x7f"
-  paste     | "\x1b[200~\t🚲 \r\n\x1b[201~"
-  undo      | "\x1a"
-  redo      | "\x12"
+  backspace | backspace
+  paste     | pasted("\t🚲 \r\n")
+  undo      | ctrl_z
+  redo      | ctrl_r
   tab       | "\t"
-  back_tab  | "\x1b[Z"
-  right     | "\x1b[C"
-  escape    | "\x1b"
-  reword    | "\x0f"
-  save      | "\x13"
-  quit      | "\x11"
-  interrupt | "\x03"
+  back_tab  | shift_tab
+  right     | right
+  escape    | escape
+  reword    | ctrl_o
+  save      | ctrl_s
+  quit      | ctrl_q
+  interrupt | ctrl_c
 }
 
 // More than the changes to the disk that one save makes.
@@ -380,7 +372,7 @@ test "quitting asks if a failed save may have left other text in the file" {
   var screen = Screen.new("Bici")
   Fs.failing_changes = [each(0..=8)]
   _ = screen.press("s{ctrl_s}")
-  shown = screen.press("\x7f{ctrl_q}")
+  shown = screen.press("{backspace}{ctrl_q}")
   expect Fs.files["ad.txt"] == "Bici" or shown.contains("Save your changes")
 }
 
@@ -470,9 +462,6 @@ test "a suggestion's word and counts are whole at 80 columns, and so is any tota
   expect row == "shimano {gains}{gained_total}{accidents} {losses}{lost_total}"
 }
 
-const end = "\x1b[F"
-const page_down = "\x1b[6~"
-
 test "the caret's panel starts at its top for the next word" {
   var screen = Screen.with_searches(shimano_searches(0, 30, 30, 9), "Casco shimano", (80, 24))
   _ = screen.press("{home}\t{page_down}{escape}")
@@ -480,13 +469,13 @@ test "the caret's panel starts at its top for the next word" {
 }
 
 table Stroll  | keys: Str {
-  word_left   | "\x1bb"
-  word_right  | "\x1bf"
-  start       | "\x1b[H"
-  finish      | "\x1b[F"
-  delete_word | "\x17"
+  word_left   | word_left
+  word_right  | word_right
+  start       | home
+  finish      | end
+  delete_word | ctrl_w
   write       | " casco"
-  undo        | "\x1a"
+  undo        | ctrl_z
 }
 
 // Returns the title of the caret's panel, and its rows.
@@ -505,13 +494,11 @@ test "whenever the caret comes to another word, its panel is as it would be afre
     if title == old_title { continue }
 
     var fresh = Screen.with_searches(file, screen.app.text(), (80, 24))
-    lefts = "\x1b[D".repeat(screen.app.editor.after_cursor.size)
+    lefts = left.repeat(screen.app.editor.after_cursor.size)
     expect (title, shown) == caret_panel(fresh.press(lefts))
   }
 }
 
-const ctrl_o = "\x0f"
-const left = "\x1b[D"
 const rewording_keys = "pageup scroll up pagedown scroll down enter accept escape cancel"
 
 const bicycle_searches = """
@@ -549,7 +536,7 @@ fn Screen.reword_search(edit self, query: Str) -> Text {
   results = @app.results
   row = results.misled.ids.find_where(id => results.audience.catalog.searches[id].text == query)
     else panic("{query} doesn't find it by accident")
-  @press("{shift_tab.repeat(3)}{down.repeat(row)}\r")
+  @press("{to_accidents}{down.repeat(row)}\r")
 }
 
 // Returns the rows of the rewording's dialog, with runs of spaces made one, and its rule as "--".
@@ -594,7 +581,7 @@ test "Enter in By accident previews the passage's offer, and Escape leaves her a
 
 test "Enter alone works down By accident, and each rewording is one step for undo" {
   var screen = Screen.for_rewording(bicycle_ad)
-  shown = screen.press("{shift_tab.repeat(3)}\r\r\r\r\r\r")
+  shown = screen.press("{to_accidents}\r\r\r\r\r\r")
   reworded = """
     Vendo bicicleta con luces. Funciona solo a pedales. Se vende solo lo descrito.
     Precio: 180 €, precio fijo.
@@ -653,7 +640,7 @@ test "a list with no offer is in the field line for line, and keeps its line bre
   shown = dialog_rows(screen.reword_search("casco bicicleta"))
   expect shown[..3] == lines and shown[4..7] == lines
 
-  _ = screen.press("{up}{line_end} rojo\r")
+  _ = screen.press("{up}{end} rojo\r")
   expect screen.app.text() == text.replace("casco", "casco rojo")
 }
 
@@ -702,9 +689,6 @@ test "a rewording changes just its passage, to the very text that was previewed"
   screen.app.undo()
   expect screen.app.text() == text
 }
-
-const ctrl_u = "\x15"
-const page_up = "\x1b[5~"
 
 // Returns the dialog's rows between its rule and its keys.
 fn preview_rows(screen: Str) -> List<Text> {
@@ -870,7 +854,7 @@ test "accepting any rewording moves the searches as its dialog showed" (
   set_time_limit(120s)
   text = "Bici{sentences.map(sentence => sentence.text).join("")}"
   var screen = Screen.with_searches(rival_searches + "\n512 casco", text, (80, 24))
-  _ = screen.press("\x1bb".repeat(1 + words_back % 8) + ctrl_o)
+  _ = screen.press(word_left.repeat(1 + words_back % 8) + ctrl_o)
   if is_cleared { _ = screen.press(ctrl_u) }
   shown = screen.press(typed.map(sentence => sentence.text).join(""))
   (was_found, was_misled) = (screen.total(:found), screen.total(:misled))
@@ -885,10 +869,6 @@ test "accepting any rewording moves the searches as its dialog showed" (
   expect shown.contains("No search would change.") == (found == was_found and misled == was_misled)
   expect shown.contains(" {Int(misled.count_ones()).with_noun("search", "searches")} would then")
 }
-
-const delete = "\x1b[3~"
-const ctrl_g = "\x07"
-const to_accidents = shift_tab.repeat(3)
 
 fn Screen.selected_row(edit self) -> Text {
   ui.highlighted_text(@render()).words().list().join(" ")
@@ -967,7 +947,7 @@ test "the numbers of accidents and their notes are whole at 80 columns" {
 
 test "another search can still make the same word red, and depend on it" {
   var screen = Screen.with_searches(bicycle_searches + "\n200 casco", bicycle_ad, (120, 40))
-  shown = screen.press("{"\x1bb".repeat(7)}{to_accidents}{down}{delete}")
+  shown = screen.press("{word_left.repeat(7)}{to_accidents}{down}{delete}")
   expect shown.contains("By accident: 4, popularity 3,970") and screen.red_words().has("casco")
   expect panel(shown, "At the caret: casco").last_items(2)
     == ["Depend on it: 1, popularity 200", "200 casco casco"]
@@ -983,7 +963,7 @@ test "undo passes over a dismissal" {
 test "a dismissed search that's one term short isn't listed, and prompts no suggestion" {
   var screen = Screen.for_rewording("Bicicleta. Sin casco")
   _ = screen.press("{to_accidents}{delete}{escape}")
-  shown = screen.press("\x7f".repeat(10))
+  shown = screen.press(backspace.repeat(10))
   expect screen.app.text() == "Bicicleta."
   expect numbers_in_title(shown, "One term short") == ["6", "7,040"]
   expect not shown.contains("casco")
@@ -1197,7 +1177,7 @@ test "the caret's panel has a dismissed search once it's in Found" {
   _ = screen.press("{to_accidents}{delete}{escape}")
   expect panel(screen.press(""), "At the caret: casco") == ["No search depends on this word."]
 
-  shown = screen.press("{home}{delete.repeat(3)}Con{line_end}")
+  shown = screen.press("{home}{delete.repeat(3)}Con{end}")
   expect screen.app.text() == "Con casco" and shown.contains("1 search dismissed.")
   expect panel(shown, "At the caret: casco") == ["Depend on it: 1, popularity 870", "870 casco"]
 }
@@ -1281,7 +1261,7 @@ test "the caret's panel has a dismissed search once the word alone keeps it from
   _ = screen.press("{to_accidents}{delete}{escape}")
   expect panel(screen.press(". Roja"), "At the caret: Roja") == ["No search depends on this word."]
 
-  shown = screen.press("{home}{delete.repeat(3)}Con{line_end}")
+  shown = screen.press("{home}{delete.repeat(3)}Con{end}")
   expect panel(shown, "At the caret: Roja")
     == ["Kept away by it: 1, popularity 300", "300 casco -roja -roja"]
   expect panel(shown, "One term short").is_empty()
