@@ -261,7 +261,7 @@ const rival_searches = """
   1 "de paseo"
   """
 
-table Sentence | text: Str {
+table Fragment | text: Str {
   bicycle      | "Bicicleta"
   brakes       | " frenos de"
   red          | ", roja"
@@ -285,10 +285,10 @@ fn total_under(screen: Str, heading: Str) -> u16 {
 }
 
 test "accepting any suggestion loses and gains what its dialog showed" (
-  sentences: List<Sentence>,
+  fragments: List<Fragment>,
   choice: u8,
 ) {
-  text = sentences.map(sentence => sentence.text).join("")
+  text = fragments.map(fragment => fragment.text).join("")
   var screen = Screen.with_searches(rival_searches, text, (120, 40))
   rows_down = Int(choice) % screen.app.results.suggestions.size
   shown = screen.press("{home}{shift_tab}{down.repeat(rows_down)}\r")
@@ -335,7 +335,7 @@ test "whatever she presses, only her text is saved, and only Discard drops it" (
     (was_shown, old_file) = (screen.press(""), copy Fs.files["ad.txt"])
     is_asked = was_shown.contains("Save your changes")
     button = if is_asked and move is :enter | :space { screen.session.focused_name() } else { none }
-    is_rewording = screen.field() != "closed"
+    is_rewording = screen.field() is not none
     is_save = button == "save" or (move is :save and screen.app.dialog is none and not is_rewording)
     (old_text, old_field) = (screen.app.text(), screen.field())
     if not is_rewording {
@@ -501,6 +501,7 @@ test "whenever the caret comes to another word, its panel is as it would be afre
 
 const rewording_keys = "pageup scroll up pagedown scroll down enter accept escape cancel"
 
+// Four of these find `bicycle_ad` by accident.
 const bicycle_searches = """
   5400 bicicleta
   3100 bicicleta eléctrica
@@ -518,7 +519,7 @@ const bicycle_ad = """
   Precio: 180 €, no negociable.
   """
 
-fn Screen.for_rewording(text: Str) -> Screen {
+fn Screen.with_bicycle_searches(text: Str) -> Screen {
   Screen.with_searches(bicycle_searches, text, (80, 24))
 }
 
@@ -529,7 +530,8 @@ fn Screen.reword(edit self, word: Str) -> Text {
   @press(left.repeat(text[at..].char_count()) + ctrl_o)
 }
 
-fn Screen.field(self) -> Text { @app.proposal.map(open => open.field.text()) else "closed" }
+// Returns the text in the rewording's field, if one is open.
+fn Screen.field(self) -> Text? { @app.proposal.map(open => open.field.text()) }
 
 // Takes the focus from the ad to By accident, and presses Enter on this search.
 fn Screen.reword_search(edit self, query: Str) -> Text {
@@ -557,7 +559,7 @@ fn dialog_rows(screen: Str) -> List<Text> {
 }
 
 test "Enter in By accident previews the passage's offer, and Escape leaves her at the word" {
-  var screen = Screen.for_rewording(bicycle_ad)
+  var screen = Screen.with_bicycle_searches(bicycle_ad)
   expect dialog_rows(screen.reword_search("bicicleta eléctrica")) == [
     "No es eléctrica.",
     "Say this instead, if it's true:",
@@ -580,7 +582,7 @@ test "Enter in By accident previews the passage's offer, and Escape leaves her a
 }
 
 test "Enter alone works down By accident, and each rewording is one step for undo" {
-  var screen = Screen.for_rewording(bicycle_ad)
+  var screen = Screen.with_bicycle_searches(bicycle_ad)
   shown = screen.press("{to_accidents}\r\r\r\r\r\r")
   reworded = """
     Vendo bicicleta con luces. Funciona solo a pedales. Se vende solo lo descrito.
@@ -596,7 +598,7 @@ test "Enter alone works down By accident, and each rewording is one step for und
 }
 
 test "after Ctrl-O she's back in the ad after the new words, and her typing is undone apart" {
-  var screen = Screen.for_rewording("Bici. Sin casc. Roja")
+  var screen = Screen.with_bicycle_searches("Bici. Sin casc. Roja")
   _ = screen.press("{left.repeat(6)}o{ctrl_o}\r!")
   expect screen.app.text() == "Bici. Se vende solo lo descrito.! Roja"
   for earlier in ["Se vende solo lo descrito.", "Sin casco.", "Sin casc."] {
@@ -610,7 +612,7 @@ test "after Ctrl-O she's back in the ad after the new words, and her typing is u
 
 test "Ctrl-O on any word of a passage has the same offer" {
   text = "Sin golpes, frenos nuevos, no es eléctrica ni plegable."
-  var screen = Screen.for_rewording(text)
+  var screen = Screen.with_bicycle_searches(text)
   _ = screen.reword(text.words().list()[each(0..9)])
   expect screen.field() == "En buen estado, frenos nuevos, funciona solo a pedales, cuadro rígido."
 }
@@ -621,13 +623,14 @@ test "with no offer the field has the passage, and only a red word has advice" {
     ("bicicleta", "Say this instead:"),
   )
 
-  var screen = Screen.for_rewording("Vendo bicicleta sin casco. Roja")
+  var screen = Screen.with_bicycle_searches("Vendo bicicleta sin casco. Roja")
   expect dialog_rows(screen.reword(word))[..3]
     == ["Vendo bicicleta sin casco.", label, "Vendo bicicleta sin casco."]
 }
 
 test "a list in lines is reworded as a whole" {
-  var screen = Screen.for_rewording("Bicicleta\nNo incluye:\n- casco\n- luces y candado\nTalla M")
+  var screen =
+    Screen.with_bicycle_searches("Bicicleta\nNo incluye:\n- casco\n- luces y candado\nTalla M")
   expect screen.reword_search("casco bicicleta").contains("be rid of: 3, popularity 1,270")
   _ = screen.press("\r")
   expect screen.app.text() == "Bicicleta\nSe vende solo lo descrito\nTalla M"
@@ -636,7 +639,7 @@ test "a list in lines is reworded as a whole" {
 test "a list with no offer is in the field line for line, and keeps its line breaks" {
   lines: List<Text> = ["No incluye:", "- casco", "- soporte para móvil"]
   text = "Bicicleta\n{lines.join(each("\n", "\r\n"))}\nTalla M"
-  var screen = Screen.for_rewording(text)
+  var screen = Screen.with_bicycle_searches(text)
   shown = dialog_rows(screen.reword_search("casco bicicleta"))
   expect shown[..3] == lines and shown[4..7] == lines
 
@@ -645,7 +648,7 @@ test "a list with no offer is in the field line for line, and keeps its line bre
 }
 
 test "in the field, undo and redo leave the ad alone, and Ctrl-J starts a line" {
-  var screen = Screen.for_rewording("Bic")
+  var screen = Screen.with_bicycle_searches("Bic")
   _ = screen.press("i{ctrl_o}s{ctrl_z}{ctrl_z}")
   expect screen.field() == "Bici" and screen.app.text() == "Bici"
   _ = screen.press("{ctrl_r}\nrojas")
@@ -653,11 +656,11 @@ test "in the field, undo and redo leave the ad alone, and Ctrl-J starts a line" 
 }
 
 test "Ctrl-O says so if there's no word at the caret, and works only in the ad" {
-  var screen = Screen.for_rewording("")
+  var screen = Screen.with_bicycle_searches("")
   expect screen.press(ctrl_o).contains("There's no word at the caret.")
-  expect screen.field() == "closed"
+  expect screen.field() is none
   _ = screen.press("Bici\t\t{ctrl_o}")
-  expect screen.field() == "closed"
+  expect screen.field() is none
 }
 
 table Edge | text: Str {
@@ -677,7 +680,7 @@ test "a rewording changes just its passage, to the very text that was previewed"
 ) {
   (head, tail) = ("Bicicleta.\n{before.text}", "{after.text}\nRoja")
   text = "{head}Sin casco.{tail}"
-  var screen = Screen.for_rewording(text)
+  var screen = Screen.with_bicycle_searches(text)
   _ = screen.reword_search("casco bicicleta")
   screen.session.send_event(:paste(typed.text + word))
   _ = screen.press("")
@@ -697,7 +700,7 @@ fn preview_rows(screen: Str) -> List<Text> {
 }
 
 test "an emptied field shows that the price would go, and leaves the line break" {
-  var screen = Screen.for_rewording(bicycle_ad)
+  var screen = Screen.with_bicycle_searches(bicycle_ad)
   _ = screen.reword_search("bicicleta negociable")
   expect preview_rows(screen.press(ctrl_u)) == [
     "It would lose: 1, popularity 1,250",
@@ -715,7 +718,7 @@ test "an emptied field shows that the price would go, and leaves the line break"
 }
 
 test "the preview follows the field" {
-  var screen = Screen.for_rewording(bicycle_ad)
+  var screen = Screen.with_bicycle_searches(bicycle_ad)
   expect preview_rows(screen.reword("luces"))
     == ["No search would change.", "4 searches would then find it by accident."]
   expect screen.field() == "Vendo bicicleta con luces."
@@ -735,7 +738,7 @@ test "the preview follows the field" {
 }
 
 test "the preview is of the whole ad, so a lack that's said twice stays" {
-  var screen = Screen.for_rewording("Bicicleta. Sin casco. Casco no incluido.")
+  var screen = Screen.with_bicycle_searches("Bicicleta. Sin casco. Casco no incluido.")
   shown = screen.reword_search("casco bicicleta")
   expect dialog_rows(shown)[0] == "Sin casco."
   expect preview_rows(shown)
@@ -743,7 +746,7 @@ test "the preview is of the whole ad, so a lack that's said twice stays" {
 }
 
 test "the preview is of the whole ad, so it sees a new opener deny the lines under it" {
-  var screen = Screen.for_rewording("Bicicleta\nExtras:\n- luces")
+  var screen = Screen.with_bicycle_searches("Bicicleta\nExtras:\n- luces")
   _ = screen.reword("Extras")
   expect preview_rows(screen.press("{ctrl_u}No incluye:"))[..2]
     == ["It would attract by accident: 1, popularity 120", "120 luces"]
@@ -816,7 +819,7 @@ test "the lists start at their top after a change to the field, and when it's op
 
 test "quitting asks first if she has changed the field, which is never saved" {
   quit = each(ctrl_c, ctrl_q)
-  var screen = Screen.for_rewording(bicycle_ad)
+  var screen = Screen.with_bicycle_searches(bicycle_ad)
   _ = screen.reword("luces")
   asked = screen.press("x{left}{quit}")
   expect asked.contains("Save your changes") and asked.contains("The rewording won't be saved")
@@ -831,7 +834,7 @@ test "quitting asks first if she has changed the field, which is never saved" {
 }
 
 test "quitting doesn't ask about an offer that she hasn't changed" {
-  var screen = Screen.for_rewording(bicycle_ad)
+  var screen = Screen.with_bicycle_searches(bicycle_ad)
   _ = screen.reword("casco")
   _ = screen.press(each(ctrl_c, ctrl_q))
   expect screen.session.has_quit()
@@ -839,24 +842,24 @@ test "quitting doesn't ask about an offer that she hasn't changed" {
 
 test "if saving to quit fails, she's told, and is back in the field" {
   Fs.free_bytes = 0
-  var screen = Screen.for_rewording("Bici")
+  var screen = Screen.with_bicycle_searches("Bici")
   expect screen.press("s{ctrl_o} roja{ctrl_c}\r").contains("Not saved:")
   _ = screen.press("s")
   expect screen.field() == "Bicis rojas" and not screen.session.has_quit()
 }
 
 test "accepting any rewording moves the searches as its dialog showed" (
-  sentences: List<Sentence>,
-  typed: List<Sentence>,
+  fragments: List<Fragment>,
+  typed: List<Fragment>,
   is_cleared: Bool,
   words_back: u8,
 ) {
   set_time_limit(120s)
-  text = "Bici{sentences.map(sentence => sentence.text).join("")}"
+  text = "Bici{fragments.map(fragment => fragment.text).join("")}"
   var screen = Screen.with_searches(rival_searches + "\n512 casco", text, (80, 24))
   _ = screen.press(word_left.repeat(1 + words_back % 8) + ctrl_o)
   if is_cleared { _ = screen.press(ctrl_u) }
-  shown = screen.press(typed.map(sentence => sentence.text).join(""))
+  shown = screen.press(typed.map(fragment => fragment.text).join(""))
   (was_found, was_misled) = (screen.total(:found), screen.total(:misled))
   _ = screen.press("\r")
 
@@ -884,7 +887,7 @@ fn Screen.red_words(edit self) -> List<Text> {
 }
 
 test "Delete dismisses the selected accident and selects the next, with nothing to save" {
-  var screen = Screen.for_rewording(bicycle_ad)
+  var screen = Screen.with_bicycle_searches(bicycle_ad)
   before = screen.press(to_accidents)
   expect before.contains("By accident: 4, popularity 4,640")
   expect before.contains("delete dismiss") and before.contains("ctrl+q quit")
@@ -902,7 +905,7 @@ test "Delete dismisses the selected accident and selects the next, with nothing 
 }
 
 test "Delete on the last row selects the one before, and in an empty panel it does nothing" {
-  var screen = Screen.for_rewording(bicycle_ad)
+  var screen = Screen.with_bicycle_searches(bicycle_ad)
   _ = screen.press("{to_accidents}{down.repeat(3)}{delete}")
   expect screen.selected_row() == "390 bicicleta negociable negociable"
 
@@ -921,7 +924,7 @@ test "Delete on the last row selects the one before, and in an empty panel it do
 }
 
 test "a rewording's number of accidents leaves out the dismissed, and says so" {
-  var screen = Screen.for_rewording(bicycle_ad)
+  var screen = Screen.with_bicycle_searches(bicycle_ad)
   shown = screen.press("{to_accidents}{delete}\r")
   expect dialog_rows(shown)[0] == "No incluye casco ni candado."
   expect preview_rows(shown) == [
@@ -954,14 +957,14 @@ test "another search can still make the same word red, and depend on it" {
 }
 
 test "undo passes over a dismissal" {
-  var screen = Screen.for_rewording(bicycle_ad)
+  var screen = Screen.with_bicycle_searches(bicycle_ad)
   shown = screen.press(" {to_accidents}{down.repeat(3)}{delete}{ctrl_z}")
   expect screen.app.text() == bicycle_ad and shown.contains("1 search dismissed.")
   expect shown.contains("By accident: 3, popularity 4,360")
 }
 
 test "a dismissed search that's one term short isn't listed, and prompts no suggestion" {
-  var screen = Screen.for_rewording("Bicicleta. Sin casco")
+  var screen = Screen.with_bicycle_searches("Bicicleta. Sin casco")
   _ = screen.press("{to_accidents}{delete}{escape}")
   shown = screen.press(backspace.repeat(10))
   expect screen.app.text() == "Bicicleta."
@@ -986,7 +989,7 @@ test "a dismissed search that rightly finds the ad is in Found, and she's warned
 }
 
 test "Ctrl-G works from any panel" {
-  var screen = Screen.for_rewording(bicycle_ad)
+  var screen = Screen.with_bicycle_searches(bicycle_ad)
   _ = screen.press("{left}{to_accidents}{delete}{"\t".repeat(each(0..6))}")
   expect screen.press(ctrl_g).contains("By accident: 4,") and screen.app.text() == bicycle_ad
 }
@@ -1072,7 +1075,8 @@ test "outside Found, dismissed searches are as if they weren't in the file, unti
   expect screen.contents(every_panel) == whole.contents(every_panel) and Fs.files.is_empty()
 }
 
-const parts_searches = """
+// Each of these wants one thing, so the panels show how an ad's things were read.
+const thing_searches = """
   900 bicicleta
   870 casco
   500 bicicleta <300
@@ -1084,24 +1088,26 @@ const parts_searches = """
   40 accesorios
   """
 
-fn Screen.for_parts(text: Str) -> Screen { Screen.with_searches(parts_searches, text, (100, 50)) }
+fn Screen.with_thing_searches(text: Str) -> Screen {
+  Screen.with_searches(thing_searches, text, (100, 50))
+}
 
 fn listed_for(text: Str, name: Str) -> List<Text> {
-  var screen = Screen.for_parts(text)
+  var screen = Screen.with_thing_searches(text)
   panel(screen.press(""), name)
 }
 
 // Returns what's offered for the passage that has this word.
-fn offer_at(text: Str, word: Str) -> Text {
-  var screen = Screen.for_parts(text)
+fn offer_at(text: Str, word: Str) -> Text? {
+  var screen = Screen.with_thing_searches(text)
   has_offer = screen.reword(word).contains("Say this instead, if it's true:")
-  if has_offer { screen.field() } else { "none" }
+  if has_offer { screen.field() } else { none }
 }
 
 test "an exception to a lack is a real find, and its passage is left for her to reword" {
   exception = each(", salvo el casco", " excepto el casco", " (salvo el casco)")
   said = "No incluye accesorios{exception}."
-  var screen = Screen.for_parts("Vendo bicicleta. {said}")
+  var screen = Screen.with_thing_searches("Vendo bicicleta. {said}")
   shown = screen.press("")
   expect panel(shown, "Found: 2, popularity 1,770") == ["900 bicicleta", "870 casco"]
   expect panel(shown, "By accident") == ["40 accesorios accesorios"]
@@ -1114,17 +1120,17 @@ test "no offer hides a fault that she has declared" {
   text = "Sin golpes, salvo unos arañazos."
   expect listed_for(text, "Found") == ["70 arañazos"]
   expect listed_for(text, "By accident") == ["90 golpes golpes"]
-  expect offer_at(text, "golpes") == "none"
+  expect offer_at(text, "golpes") is none
 }
 
 test "an exception to anything but a lack is absent, and only its own sentence has no offer" {
   perfect = "En perfecto estado, salvo unos arañazos."
   expect listed_for(perfect, "By accident") == ["70 arañazos arañazos"]
-  expect offer_at(perfect, "arañazos") == "none"
+  expect offer_at(perfect, "arañazos") is none
 
   text = "Sin golpes. Incluye todo salvo el casco."
   expect listed_for(text, "By accident") == ["870 casco casco", "90 golpes golpes"]
-  expect offer_at(text, "golpes") == "En buen estado." and offer_at(text, "casco") == "none"
+  expect offer_at(text, "golpes") == "En buen estado." and offer_at(text, "casco") is none
 }
 
 test "no offer turns the lines under a heading into a promise" {
@@ -1134,7 +1140,7 @@ test "no offer turns the lines under a heading into a promise" {
     "*No incluye accesorios:*\n- casco",
   )
 
-  expect offer_at(text, if text.contains("golpes") { "golpes" } else { "accesorios" }) == "none"
+  expect offer_at(text, if text.contains("golpes") { "golpes" } else { "accesorios" }) is none
   expect offer_at("No incluye:\n- casco\n- luces", "casco") == "Se vende solo lo descrito"
 }
 
@@ -1149,7 +1155,7 @@ test "a longer label, or one with a mark after its colon, outranks an earlier am
     ("Precio de venta: 1 200 €", 1200),
   )
 
-  var screen = Screen.for_parts("Vendo bicicleta. Casco aparte por 20 €.\n{line}")
+  var screen = Screen.with_thing_searches("Vendo bicicleta. Casco aparte por 20 €.\n{line}")
   shown = screen.press("")
   expect shown.contains("Your ad, {asked} €")
   expect panel(shown, "One term short").has("500 bicicleta <300 price <300")
@@ -1164,7 +1170,7 @@ test "“lo siguiente” hides nothing in a list of what isn't included, which h
   text = "Vendo bicicleta. {list}"
   expect listed_for(text, "Found") == ["900 bicicleta"]
   expect listed_for(text, "By accident: 3, popularity 1,270").size == 3
-  expect offer_at(text, each("incluye", "casco")) == "none"
+  expect offer_at(text, each("incluye", "casco")) is none
 }
 
 test "one thing after “lo siguiente” is absent" {
@@ -1173,7 +1179,7 @@ test "one thing after “lo siguiente” is absent" {
 }
 
 test "the caret's panel has a dismissed search once it's in Found" {
-  var screen = Screen.for_parts("Sin casco")
+  var screen = Screen.with_thing_searches("Sin casco")
   _ = screen.press("{to_accidents}{delete}{escape}")
   expect panel(screen.press(""), "At the caret: casco") == ["No search depends on this word."]
 
@@ -1207,11 +1213,11 @@ test "an exception in a list under “lo siguiente” is a real find, and the li
   expect listed_for(text, "Found: 2, popularity 1,770") == ["900 bicicleta", "870 casco"]
   expect listed_for(text, "By accident: 2, popularity 160")
     == ["120 luces luces", "40 accesorios accesorios"]
-  expect offer_at(text, each("accesorios", "luces")) == "none"
+  expect offer_at(text, each("accesorios", "luces")) is none
 }
 
 test "a line under “salvo:” is a passage of its own, and has an offer" {
-  var screen = Screen.for_parts("Todo perfecto, salvo:\n- no tiene luces")
+  var screen = Screen.with_thing_searches("Todo perfecto, salvo:\n- no tiene luces")
   expect dialog_rows(screen.reword_search("luces"))[..3]
     == ["- no tiene luces", "Say this instead, if it's true:", "- se vende solo lo descrito"]
 }
@@ -1227,7 +1233,7 @@ test "a label reaches an amount on the next line past a “¡”, but not past a
     ("Precio:\n• 450 €", "20", "Found", "500 bicicleta <300"),
   )
 
-  var screen = Screen.for_parts("Bicicleta. Casco 20 €.\n{label}")
+  var screen = Screen.with_thing_searches("Bicicleta. Casco 20 €.\n{label}")
   shown = screen.press("")
   expect shown.contains("Your ad, {asked} €") and panel(shown, name).has(row)
 }
@@ -1241,15 +1247,15 @@ test "a list can open after a “|” or a “;”, but only the “;” begins 
       == ["870 casco casco", "120 luces luces"]
   }
 
-  expect offer_at(barred, "casco") == "none"
-  var screen = Screen.for_parts(ended)
+  expect offer_at(barred, "casco") is none
+  var screen = Screen.with_thing_searches(ended)
   _ = screen.reword_search("casco")
   _ = screen.press("\r")
   expect screen.app.text() == "Bicicleta; se vende solo lo descrito"
 }
 
 test "Ctrl-S writes nothing while a rewording is open" {
-  var screen = Screen.for_parts("Bicicleta. Sin casco.")
+  var screen = Screen.with_thing_searches("Bicicleta. Sin casco.")
   _ = screen.press(" Roja")
   opened = screen.reword_search("casco")
   expect screen.press(ctrl_s) == opened and Fs.files.is_empty()
