@@ -1,58 +1,17 @@
-// A Session runs the view with no terminal.
 import system { FakeDisk }
 import ./keys {
   backspace, ctrl_c, ctrl_g, ctrl_o, ctrl_q, ctrl_r, ctrl_s, ctrl_u, ctrl_w, ctrl_z, delete, down,
   end, escape, home, left, page_down, page_up, pasted, right, shift_tab, to_accidents, up,
   word_left, word_right,
 }
-import ./matching
-import ./words
-
-const searches = """
-  900 bicicleta
-  500 bicicleta eléctrica
-  400 bicicleta -eléctrica
-  300 mtb
-  200 bicicleta -mtb
-  100 bicicleta <150
-  """
+import ./screen {
+  Screen, caret_panel, dialog_rows, numbers_in_title, panel, preview_rows, total_under,
+}
+import ./screen_samples {
+  Digits, Fragment, Step, bicycle_ad, bicycle_searches, rival_searches, shimano_searches,
+}
 
 with Fs, Disk = FakeDisk.new()
-
-type Screen { app: App, session: ui.Session }
-
-fn Screen.new(text: Str) -> Screen { Screen.with_searches(searches, text, (100, 30)) }
-
-fn Screen.with_searches(file: Str, text: Str, size: (Int, Int)) -> Screen {
-  Screen { app: App.new(catalog.parse(file), text), session: ui.Session.new(size) }
-}
-
-// Types the keys, and returns the text on the screen.
-fn Screen.press(edit self, keys: Str) -> Text {
-  _ = @render()
-  @session.send_keys(keys)
-  @render().text()
-}
-
-fn Screen.render(edit self) -> tui.Frame {
-  @session.render((edit provider) => with ui.View = edit provider { show(edit @app, "ad.txt") })
-}
-
-// Returns the rows of the panel whose title starts with `name`, with runs of spaces made one.
-fn panel(screen: Str, name: Str) -> List<Text> {
-  var found = List<Text>(), half: Int? = none
-  for line in screen.lines() {
-    if half is some(side) {
-      cell = line.split_text("│").get(1 + 2 * side) else break
-      if not cell.is_blank() { found.push(cell.words().list().join(" ")) }
-    } else if line.cut_text("╭ {name}") is (before, some(_)) {
-      half = if before.char_count() < 5 { 0 } else { 1 }
-    }
-  }
-
-  expect half is not none
-  found
-}
 
 test "the lists follow each key" {
   var screen = Screen.new("")
@@ -193,34 +152,6 @@ test "undo works from any panel, and Escape goes back to the ad" {
   expect screen.app.text() == "Bicicleta"
 }
 
-table Step       | keys: Str {
-  bicycle        | "bicicleta "
-  electric       | "eléctricas"
-  deny           | " no es "
-  price          | " 99€"
-  label          | ". Precio: 200 "
-  list           | " no incluye mtb, "
-  lines          | " no se incluye:\r- "
-  bullet         | "\r* mtb"
-  closer         | " y "
-  divider        | " - "
-  unused         | " sin uso "
-  accent         | "\u{301}"
-  paste          | pasted("mtb.\r\n🚲")
-  enter          | "\r"
-  backspace      | backspace
-  delete_word    | ctrl_w
-  left           | left
-  up             | up
-  down           | down
-  next_panel     | "\t"
-  add_suggestion | "{shift_tab}\r\r"
-  reword         | "{to_accidents}\r"
-  reword_here    | ctrl_o
-  undo           | ctrl_z
-  redo           | ctrl_r
-}
-
 test "after any keys, the lists are those of the same ad opened afresh" (steps: List<Step>) {
   var screen = Screen.new("")
   for step in steps { _ = screen.press(step.keys) }
@@ -246,42 +177,6 @@ test "an addition gives the very text that was previewed" (text: Text, lefts: u8
       screen.app.redo()
     }
   }
-}
-
-// Each popularity is a different power of two, so a total says which searches are in it.
-const rival_searches = """
-  256 "frenos de disco"
-  128 roja
-  64 "precio 200"
-  32 roja casco
-  16 -disco
-  8 -"bicicleta roja"
-  4 <150
-  2 casco -roja
-  1 "de paseo"
-  """
-
-table Fragment | text: Str {
-  bicycle      | "Bicicleta"
-  brakes       | " frenos de"
-  red          | ", roja"
-  no_helmet    | ". Sin casco"
-  open_list    | ". No incluye casco,"
-  price        | ". 99 €"
-  new_line     | "\n"
-}
-
-// Returns the popularities in a group as the bits of one number.
-fn Screen.total(self, verdict: matching.Verdict) -> u16 {
-  u16(@app.results.audience.group(verdict).popularity)
-}
-
-fn total_under(screen: Str, heading: Str) -> u16 {
-  if not screen.contains(heading) { return 0 }
-  [count, digits] = numbers_in_title(screen, heading) else panic("a heading has two numbers")
-  total = u16(digits.to_int() else panic("a total is a number"))
-  expect count == "{total.count_ones()}"
-  total
 }
 
 test "accepting any suggestion loses and gains what its dialog showed" (
@@ -384,14 +279,6 @@ fn at_80_columns(file: Str, text: Str) -> Text {
   screen.press("")
 }
 
-// Returns the numbers in the title or the heading that starts with `name`.
-fn numbers_in_title(screen: Str, name: Str) -> List<Text> {
-  (_, some(rest)) = screen.cut_text(name) else panic("there's no {name} in {screen}")
-  title = rest.cut_text("╮").0.cut_text("│").0
-  expect not title.contains("…")
-  words.split(title).map(word => "{title[word.start..word.end]}").filter(word => word[0].is_digit())
-}
-
 test "the near misses' total is whole at 80 columns" {
   samples = at_80_columns(sample_searches.utf8_lossy(), sample_ad.utf8_lossy())
   expect numbers_in_title(samples, "One term short") == ["17", "14,900"]
@@ -407,8 +294,6 @@ table Tally | name: Str        | word: Str {
   repeated  | "Said elsewhere" | "bici"
 }
 
-type Digits = Int where 1 <= it <= 9
-
 test "every count and total is whole at 80 columns" (tally: Tally, others: u8, digits: Digits) {
   total = Int(10).pow(digits) - 1
   var file = "{total} {tally.word}\n"
@@ -422,16 +307,6 @@ test "a screen of any size can be drawn and typed on" (columns: u8, lines: u8) {
   screen.session.resize((Int(columns), Int(lines)))
   _ = screen.press("s{ctrl_o}{up}s{page_down}\r")
   _ = screen.press("s{up}{shift_tab}\r")
-}
-
-// On the ad "Bici sin casco", adding "shimano" gains, misleads and loses this many of these
-// searches.
-fn shimano_searches(gained: Int, misled: Int, lost: Int, popularity: Int) -> Text {
-  var file = ""
-  for n in 0..gained { file.add("{popularity} shimano -{n}\n") }
-  for n in 0..misled { file.add("{popularity} shimano casco -{n}\n") }
-  for n in 0..lost { file.add("{popularity} -shimano -{n}\n") }
-  file
 }
 
 test "a suggestion's word is shown at 80 columns" {
@@ -478,13 +353,6 @@ table Stroll  | keys: Str {
   undo        | ctrl_z
 }
 
-// Returns the title of the caret's panel, and its rows.
-fn caret_panel(screen: Str) -> (Text, List<Text>) {
-  (_, some(title)) =
-    screen.lines()[0].cut_text("At the caret") else panic("the panel is at the top")
-  (title, panel(screen, "At the caret"))
-}
-
 test "whenever the caret comes to another word, its panel is as it would be afresh" {
   file = shimano_searches(20, 20, 20, 9)
   var screen = Screen.with_searches(file, "casco shimano", (80, 24))
@@ -500,63 +368,6 @@ test "whenever the caret comes to another word, its panel is as it would be afre
 }
 
 const rewording_keys = "pageup scroll up pagedown scroll down enter accept escape cancel"
-
-// Four of these find `bicycle_ad` by accident.
-const bicycle_searches = """
-  5400 bicicleta
-  3100 bicicleta eléctrica
-  1900 bicicleta -eléctrica <300
-  1250 bicicleta <300
-  870 casco bicicleta
-  700 bicicleta -pedales
-  390 bicicleta negociable
-  280 candados
-  120 luces
-  """
-
-const bicycle_ad = """
-  Vendo bicicleta con luces. No es eléctrica. No incluye casco ni candado.
-  Precio: 180 €, no negociable.
-  """
-
-fn Screen.with_bicycle_searches(text: Str) -> Screen {
-  Screen.with_searches(bicycle_searches, text, (80, 24))
-}
-
-// Takes the caret back from the end of the ad to the start of this word, and presses Ctrl-O.
-fn Screen.reword(edit self, word: Str) -> Text {
-  text = @app.text()
-  at = text.find_bytes(word) else panic("the ad doesn't have {word}")
-  @press(left.repeat(text[at..].char_count()) + ctrl_o)
-}
-
-// Returns the text in the rewording's field, if one is open.
-fn Screen.field(self) -> Text? { @app.proposal.map(open => open.field.text()) }
-
-// Takes the focus from the ad to By accident, and presses Enter on this search.
-fn Screen.reword_search(edit self, query: Str) -> Text {
-  results = @app.results
-  row = results.misled.ids.find_where(id => results.audience.catalog.searches[id].text == query)
-    else panic("{query} doesn't find it by accident")
-  @press("{to_accidents}{down.repeat(row)}\r")
-}
-
-// Returns the rows of the rewording's dialog, with runs of spaces made one, and its rule as "--".
-fn dialog_rows(screen: Str) -> List<Text> {
-  lines = screen.lines()
-  top = lines.find_where(line => line.contains("╭ Reword")) else panic("it's closed: {screen}")
-  var found = List<Text>()
-  for line in lines[top + 1..] {
-    cells = line.char_list()
-    if cells[2] == '╰' { break }
-    row = cells[3..cells.size - 3].map(cell => "{cell}").join("").words().list().join(" ")
-    if not row.is_empty() {
-      found.push(if row.starts_with("───") { "--" } else { row })
-    }
-  }
-
-  found
-}
 
 test "Enter in By accident previews the passage's offer, and Escape leaves her at the word" {
   var screen = Screen.with_bicycle_searches(bicycle_ad)
@@ -691,12 +502,6 @@ test "a rewording changes just its passage, to the very text that was previewed"
   expect screen.app.text() == text[..open.passage.start] + open.field.text() + tail
   screen.app.undo()
   expect screen.app.text() == text
-}
-
-// Returns the dialog's rows between its rule and its keys.
-fn preview_rows(screen: Str) -> List<Text> {
-  shown = dialog_rows(screen)
-  shown[(shown.find("--") else panic("there's no rule in {screen}")) + 1..shown.size - 1]
 }
 
 test "an emptied field shows that the price would go, and leaves the line break" {
@@ -1073,23 +878,6 @@ test "outside Found, dismissed searches are as if they weren't in the file, unti
   expect caret_panel(screen.press(ctrl_g)) == caret_panel(whole.press(""))
   every_panel = spared + ["Found", "Add, if"]
   expect screen.contents(every_panel) == whole.contents(every_panel) and Fs.files.is_empty()
-}
-
-// Each of these wants one thing, so the panels show how an ad's things were read.
-const thing_searches = """
-  900 bicicleta
-  870 casco
-  500 bicicleta <300
-  280 candado
-  120 luces
-  90 golpes
-  70 arañazos
-  60 frenos
-  40 accesorios
-  """
-
-fn Screen.with_thing_searches(text: Str) -> Screen {
-  Screen.with_searches(thing_searches, text, (100, 50))
 }
 
 fn listed_for(text: Str, name: Str) -> List<Text> {
