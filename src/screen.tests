@@ -122,3 +122,8 @@ pub fn preview_rows(screen: Str) -> List<Text> {
   shown = dialog_rows(screen)
   shown[(shown.find("--") else panic("there's no rule in {screen}")) + 1..shown.size - 1]
 }
+
+pub fn at_80_columns(file: Str, text: Str) -> Text {
+  var screen = Screen.with_searches(file, text, (80, 24))
+  screen.press("")
+}

@@ -105,3 +105,7 @@ pub table Step   | keys: Str {
   undo           | ctrl_z
   redo           | ctrl_r
 }
+
+pub const sample_searches: [u8] = embed "../examples/searches.txt"
+
+pub const sample_ad: [u8] = embed "../examples/ad.txt"

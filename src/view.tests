@@ -1,10 +1,10 @@
 import system { FakeDisk }
 import ./keys {
-  backspace, ctrl_c, ctrl_o, ctrl_q, ctrl_r, ctrl_s, ctrl_w, ctrl_z, down, end, escape, home, left,
-  page_down, pasted, right, shift_tab, to_accidents, up, word_left, word_right,
+  backspace, ctrl_o, ctrl_r, ctrl_w, ctrl_z, down, end, escape, home, left, page_down, shift_tab,
+  to_accidents, up, word_left, word_right,
 }
-import ./screen { Screen, caret_panel, dialog_rows, numbers_in_title, panel, total_under }
-import ./screen_samples { Digits, Fragment, Step, bicycle_ad, rival_searches, shimano_searches }
+import ./screen { Screen, at_80_columns, caret_panel, dialog_rows, numbers_in_title, panel }
+import ./screen_samples { Digits, Step, sample_ad, sample_searches, shimano_searches }
 
 with Fs, Disk = FakeDisk.new()
 
@@ -53,28 +53,6 @@ test "the searches that depend on a word follow the caret" {
   expect screen.press("Una {left}").contains("No search depends on this word.")
 }
 
-test "an addition is previewed, made as shown, and undone in one step" {
-  var screen = Screen.new("Bicicleta")
-  expect panel(screen.press(""), "Add, if")
-    == ["eléctrica +1 (500) -1 (400)", "mtb +1 (300) -1 (200)"]
-
-  shown = screen.press("{home}{shift_tab}\r")
-  expect shown.contains("It would lose: 1, popularity 400")
-  expect shown.contains("It would gain: 1, popularity 500")
-  expect panel(screen.press("\r"), "Found")
-    == ["900 bicicleta", "500 bicicleta eléctrica", "200 bicicleta -mtb"]
-
-  _ = screen.press("s")
-  expect screen.app.text() == "Bicicleta\neléctricas"
-  _ = screen.press("{ctrl_z}{ctrl_z}")
-  expect screen.app.text() == "Bicicleta"
-}
-
-test "an addition's row counts what it would attract by accident" {
-  var screen = Screen.with_searches("9 roja\n8 roja casco\n7 -roja", "Sin casco", (100, 30))
-  expect panel(screen.press(""), "Add, if") == ["roja +1 (9) +1 false -1 (7)"]
-}
-
 test "Enter acts on the row that's selected" {
   var screen =
     Screen.with_searches("9 casco\n8 cesta\n7 roja\n6 azul", "Sin casco ni cesta", (100, 30))
@@ -84,32 +62,6 @@ test "Enter acts on the row that's selected" {
   expect screen.app.text() == "Sin casco ni cesta\nazul"
 }
 
-test "an addition can be declined" {
-  var screen = Screen.new("Bicicleta")
-  expect not screen.press("{shift_tab}\r{escape}").contains("It would")
-  expect screen.app.text() == "Bicicleta"
-}
-
-test "Ctrl-C asks before it quits, even in a dialog" {
-  var screen = Screen.new("Bicicleta")
-  expect screen.press("s{shift_tab}\r{ctrl_c}").contains("Save your changes")
-}
-
-test "a false attraction is found, reworded and saved" {
-  var screen = Screen.new("Bicicleta\nNo es eléctrica\n99 €")
-  expect screen.press(ctrl_s).contains("It still attracts 1 search by accident.")
-  underlined = screen.render().runs().flat_map(row => row.filter(run => run.style.underline))
-  expect underlined.any(run => run.text == "eléctrica" and run.style.color == :red)
-
-  advice = panel(screen.press("{to_accidents}\r{escape}"), "At the caret: eléctrica").join(" ")
-  expect advice.contains("Funciona solo a pedales")
-
-  saved = screen.press("{backspace.repeat(15)}Funciona solo a pedales{ctrl_s}")
-  expect saved.contains("No search finds it by accident.")
-  expect panel(saved, "Found").has("400 bicicleta -eléctrica")
-  expect Fs.files["ad.txt"] == "Bicicleta\nFunciona solo a pedales\n99 €"
-}
-
 test "the caret moves between lines, and a change can be undone and redone" {
   var screen = Screen.new("")
   expect screen.press("Bici\rroja{up}s").contains("Bicis")
@@ -117,27 +69,6 @@ test "the caret moves between lines, and a change can be undone and redone" {
   expect screen.app.text() == "Bici\nroja"
   _ = screen.press(ctrl_r)
   expect screen.app.text() == "Bicis\nroja"
-}
-
-test "the title says whether there's anything to save" {
-  var screen = Screen.new("Bici")
-  expect screen.press("s").contains("(not saved)")
-  expect not screen.press(ctrl_s).contains("(not saved)")
-  expect Fs.files["ad.txt"] == "Bicis"
-}
-
-test "quitting asks first if there are changes" {
-  var screen = Screen.new("Bici")
-  expect screen.press("s{ctrl_q}").contains("Save your changes")
-  expect not screen.press(escape).contains("Save your changes") and not screen.session.has_quit()
-  _ = screen.press("{backspace}{ctrl_q}")
-  expect screen.session.has_quit()
-}
-
-test "typing on after a stray Ctrl-Q discards nothing" {
-  var screen = Screen.new("Bici")
-  expect screen.press("s{ctrl_q}nuevay").contains("Save your changes")
-  expect not screen.session.has_quit()
 }
 
 test "undo works from any panel, and Escape goes back to the ad" {
@@ -157,121 +88,6 @@ test "after any keys, the lists are those of the same ad opened afresh" (steps: 
   for name in ["Found", "By accident", "One term short", "Add, if"] {
     expect panel(live, name) == panel(afresh, name)
   }
-}
-
-test "an addition gives the very text that was previewed" (text: Text, lefts: u8, other: Text) {
-  var screen = Screen.new(text)
-  _ = screen.press(left.repeat(lefts % 4))
-  for spelling in ["mtb", "frenos de disco", "\u{301}sillín 🚲", other] {
-    (before, shown) = (screen.app.text(), screen.app.preview(spelling))
-    screen.app.add(spelling)
-    expect screen.app.text() == shown.draft.text
-    if not spelling.is_empty() {
-      screen.app.undo()
-      expect screen.app.text() == before
-      screen.app.redo()
-    }
-  }
-}
-
-test "accepting any suggestion loses and gains what its dialog showed" (
-  fragments: List<Fragment>,
-  choice: u8,
-) {
-  text = fragments.map(fragment => fragment.text).join("")
-  var screen = Screen.with_searches(rival_searches, text, (120, 40))
-  rows_down = Int(choice) % screen.app.results.suggestions.size
-  shown = screen.press("{home}{shift_tab}{down.repeat(rows_down)}\r")
-  before = screen.total(:found) | screen.total(:misled)
-  _ = screen.press("\r")
-
-  added = screen.app.text().strip_prefix(text) else panic("the ad's own text has changed")
-  expect shown.contains("Add “{added.trim()}” at the end?")
-  (found, misled) = (screen.total(:found), screen.total(:misled))
-  expect total_under(shown, "It would lose:") == before & ~(found | misled)
-  expect total_under(shown, "It would gain:") == found & ~before
-  expect total_under(shown, "It would attract by accident:") == misled & ~before
-}
-
-table Move  | keys: Str {
-  letter    | "ñ"
-  space     | " "
-  enter     | "\r"
-  backspace | backspace
-  paste     | pasted("\t🚲 \r\n")
-  undo      | ctrl_z
-  redo      | ctrl_r
-  tab       | "\t"
-  back_tab  | shift_tab
-  right     | right
-  escape    | escape
-  reword    | ctrl_o
-  save      | ctrl_s
-  quit      | ctrl_q
-  interrupt | ctrl_c
-}
-
-// More than the changes to the disk that one save makes.
-type DiskChange = Int where 0 <= it <= 8
-
-// A move with a number is made on a disk that lets that many changes through, and fails the next.
-test "whatever she presses, only her text is saved, and only Discard drops it" (
-  moves: List<(Move, DiskChange?)>,
-) {
-  Fs.files["ad.txt"] = copy "Bicicleta".bytes
-  var screen = Screen.new("Bicicleta"), first_field: Text? = none
-  for (move, fault) in moves + [(Move.interrupt, none)] {
-    Fs.failing_changes = if fault is some(changes) { [changes] } else { [] }
-    (was_shown, old_file) = (screen.press(""), copy Fs.files["ad.txt"])
-    is_asked = was_shown.contains("Save your changes")
-    button = if is_asked and move is :enter | :space { screen.session.focused_name() } else { none }
-    is_rewording = screen.field() is not none
-    is_save = button == "save" or (move is :save and screen.app.dialog is none and not is_rewording)
-    (old_text, old_field) = (screen.app.text(), screen.field())
-    if not is_rewording {
-      first_field = none
-    } else if first_field is none {
-      first_field = old_field
-    }
-
-    shown = screen.press(move.keys)
-    is_on_disk = Fs.files["ad.txt"] == screen.app.text()
-    expect Fs.files["ad.txt"] == old_file or (is_save and is_on_disk)
-    if is_save and fault is none { expect is_on_disk }
-    if button == "discard" or (button == "save" and fault is none) {
-      expect screen.session.has_quit()
-    }
-
-    // The field reaches the ad only by Enter, and she's asked before quitting drops her work on it.
-    if is_rewording and (is_asked or move is not :enter) { expect screen.app.text() == old_text }
-    if is_rewording and is_asked { expect screen.field() == old_field }
-    if screen.session.has_quit() {
-      expect is_on_disk or button == "discard"
-      if is_rewording and first_field != old_field { expect is_asked }
-      return
-    }
-
-    expect is_on_disk or not shown.contains("Saved.")
-    expect is_on_disk or shown.contains("(not saved)")
-    if move is :interrupt { expect shown.contains("Save your changes") }
-  }
-}
-
-test "quitting asks if a failed save may have left other text in the file" {
-  Fs.files["ad.txt"] = copy "Bici".bytes
-  var screen = Screen.new("Bici")
-  Fs.failing_changes = [each(0..=8)]
-  _ = screen.press("s{ctrl_s}")
-  shown = screen.press("{backspace}{ctrl_q}")
-  expect Fs.files["ad.txt"] == "Bici" or shown.contains("Save your changes")
-}
-
-const sample_searches: [u8] = embed "../examples/searches.txt"
-const sample_ad: [u8] = embed "../examples/ad.txt"
-
-fn at_80_columns(file: Str, text: Str) -> Text {
-  var screen = Screen.with_searches(file, text, (80, 24))
-  screen.press("")
 }
 
 test "the near misses' total is whole at 80 columns" {
@@ -304,34 +120,6 @@ test "a screen of any size can be drawn and typed on" (columns: u8, lines: u8) {
   _ = screen.press("s{up}{shift_tab}\r")
 }
 
-test "a suggestion's word is shown at 80 columns" {
-  shown = at_80_columns(shimano_searches(30, 30, 30, 900), "Bici sin casco")
-  expect panel(shown, "Add, if") == ["shimano +30 +30 false -30"]
-}
-
-type SearchCount = Int where 0 <= it <= 1200
-
-test "a suggestion's word and counts are whole at 80 columns, and so is any total that's shown" (
-  gained: SearchCount,
-  misled: SearchCount,
-  lost: SearchCount,
-  digits: Digits,
-) {
-  popularity = Int(10).pow(digits) - 1
-  shown = at_80_columns(shimano_searches(gained + 1, misled, lost, popularity), "Bici sin casco")
-  [row] = panel(shown, "Add, if") else panic("there's one suggestion")
-  (gains, losses) = ("+{(gained + 1).with_commas()}", "-{lost.with_commas()}")
-  accidents = if misled == 0 { "" } else { " +{misled.with_commas()} false" }
-  if not row.contains("(") {
-    expect row == "shimano {gains}{accidents} {losses}"
-    return
-  }
-
-  gained_total = " ({((gained + 1) * popularity).with_commas()})"
-  lost_total = if lost == 0 { "" } else { " ({(lost * popularity).with_commas()})" }
-  expect row == "shimano {gains}{gained_total}{accidents} {losses}{lost_total}"
-}
-
 test "the caret's panel starts at its top for the next word" {
   var screen = Screen.with_searches(shimano_searches(0, 30, 30, 9), "Casco shimano", (80, 24))
   _ = screen.press("{home}\t{page_down}{escape}")
@@ -360,37 +148,6 @@ test "whenever the caret comes to another word, its panel is as it would be afre
     lefts = left.repeat(screen.app.editor.after_cursor.size)
     expect (title, shown) == caret_panel(fresh.press(lefts))
   }
-}
-
-test "quitting asks first if she has changed the field, which is never saved" {
-  quit = each(ctrl_c, ctrl_q)
-  var screen = Screen.with_bicycle_searches(bicycle_ad)
-  _ = screen.reword("luces")
-  asked = screen.press("x{left}{quit}")
-  expect asked.contains("Save your changes") and asked.contains("The rewording won't be saved")
-
-  // This is "Keep editing".
-  kept = screen.press("\t\t\ry")
-  expect not kept.contains("Save your changes") and not screen.session.has_quit()
-  expect dialog_rows(kept)[2] == "Vendo bicicleta con luces.yx"
-
-  _ = screen.press("{quit}\r")
-  expect screen.session.has_quit() and Fs.files["ad.txt"] == bicycle_ad
-}
-
-test "quitting doesn't ask about an offer that she hasn't changed" {
-  var screen = Screen.with_bicycle_searches(bicycle_ad)
-  _ = screen.reword("casco")
-  _ = screen.press(each(ctrl_c, ctrl_q))
-  expect screen.session.has_quit()
-}
-
-test "if saving to quit fails, she's told, and is back in the field" {
-  Fs.free_bytes = 0
-  var screen = Screen.with_bicycle_searches("Bici")
-  expect screen.press("s{ctrl_o} roja{ctrl_c}\r").contains("Not saved:")
-  _ = screen.press("s")
-  expect screen.field() == "Bicis rojas" and not screen.session.has_quit()
 }
 
 fn listed_for(text: Str, name: Str) -> List<Text> {
@@ -479,26 +236,6 @@ test "one thing after “lo siguiente” is absent" {
   expect listed_for(text, "By accident") == ["870 casco casco"]
 }
 
-test "the sample ad is reworded and saved as README.md shows" {
-  var screen = Screen.with_searches(sample_searches.utf8_lossy(), sample_ad.utf8_lossy(), (80, 24))
-  opened = screen.press("")
-  expect numbers_in_title(opened, "Found") == ["11", "13,200"]
-  expect numbers_in_title(opened, "By accident") == ["4", "4,640"]
-  expect numbers_in_title(opened, "One term short") == ["17", "14,900"]
-
-  saved = screen.press("{to_accidents}{"\r".repeat(6)}{ctrl_s}")
-  expect saved.contains("Saved. No search finds it by accident.")
-  expect numbers_in_title(saved, "Found") == ["12", "15,100"]
-  expect panel(saved, "By accident").is_empty()
-  expect numbers_in_title(saved, "One term short") == ["19", "17,000"]
-  expect Fs.files["ad.txt"] == """
-    {sample_ad.utf8_lossy().lines()[..2].join("\n")}
-    Funciona solo a pedales. Se vende solo lo descrito.
-    Precio: 180 €, precio fijo.
-
-    """
-}
-
 test "an exception in a list under “lo siguiente” is a real find, and the list has no offer" {
   text = "Vendo bicicleta. No incluye lo siguiente:\n- accesorios, salvo el casco\n- luces"
   expect listed_for(text, "Found: 2, popularity 1,770") == ["900 bicicleta", "870 casco"]
@@ -543,12 +280,4 @@ test "a list can open after a “|” or a “;”, but only the “;” begins 
   _ = screen.reword_search("casco")
   _ = screen.press("\r")
   expect screen.app.text() == "Bicicleta; se vende solo lo descrito"
-}
-
-test "Ctrl-S writes nothing while a rewording is open" {
-  var screen = Screen.with_thing_searches("Bicicleta. Sin casco.")
-  _ = screen.press(" Roja")
-  opened = screen.reword_search("casco")
-  expect screen.press(ctrl_s) == opened and Fs.files.is_empty()
-  expect screen.field() == "Se vende solo lo descrito."
 }
