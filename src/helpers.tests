@@ -2,7 +2,10 @@ import ./ad { Ad }
 import ./audience { Audience }
 import ./catalog { Group }
 import ./denial
+import ./matching { Verdict, judge }
 import ./model { Buyer }
+import ./price
+import ./search
 import ./words
 
 pub fn audience_of(searches: Str, text: Str, dismissed: [Text] = []) -> Audience {
@@ -31,3 +34,9 @@ pub fn absent_in(text: Str) -> Text {
 
   absent.join(" ")
 }
+
+pub fn price_in(text: Str) -> Text {
+  if price.find(words.split(text)) is some(asked) { price.describe(asked.amount) } else { "none" }
+}
+
+pub fn verdict(query: Str, text: Str) -> Verdict { judge(search.parse(query, 1), Ad.read(text)) }

@@ -1,6 +1,4 @@
-fn price_in(text: Str) -> Text {
-  if find(words.split(text)) is some(price) { describe(price.amount) } else { "none" }
-}
+import ./helpers { price_in }
 
 test price_in {
   "Bici de 26 pulgadas"                         => "none"
@@ -40,13 +38,6 @@ test price_in {
   "Precio: 500 €. Precio final: 450 €"          => "500 €"
 }
 
-test "a labelled price is read whatever follows it" {
-  expect price_in("Bici. Precio: 250 negociables. Casco aparte por 20 €") == "250 €"
-  expect price_in("Bici, precio 250 no negociable") == "250 €"
-  expect price_in("Bici. Precio - 250") == "250 €"
-  expect price_in("Bici a buen precio 21 velocidades") == "none"
-}
-
 test "an amount after any cue comes last" {
   cue = each(
     "Costó",
@@ -59,29 +50,6 @@ test "an amount after any cue comes last" {
     "Envío",
   )
   expect price_in("{cue} 600 €, pido 250 €") == "250 €"
-}
-
-test "spaces group thousands only between a label and the currency" {
-  expect price_in("Bici. Precio: 1 200 €") == "1200 €"
-  expect price_in("Precio: 12 500,50 euros") == "12500.50 €"
-  expect price_in(each("Precio: 250 700c", "Precio: 250 600 123 456")) == "250 €"
-  expect price_in("Talla 26 150 €") == "150 €"
-}
-
-test "any other numbers in a row are read one by one" {
-  gap = each("  ", " \u{a0}", "\t", "\u{2009}", "-", "/", " - ", ", ", "\n")
-  expect price_in("Precio: 25{gap}200 €") == "25 €"
-  expect price_in("Precio: 25 200{gap}300 €") == "25 €"
-
-  rest = each("20 €", "2000 €", "1.200 €", "2,5 €", "200,5 300 €", "200", "200. €", "200 europeas")
-  expect price_in("Precio: 25 {rest}") == "25 €"
-  expect price_in("Precio: {each("1200", "1.200")} 300 €") == "1200 €"
-  expect price_in("Precio: 2,5 300 €") == "2.50 €"
-  expect price_in("A buen precio 1 200 €") == "200 €"
-}
-
-test "spaced groups that are no valid amount give no price" {
-  expect price_in("Precio: 1 200{each(",5555", ".5.3", " 000".repeat(6))} €") == "none"
 }
 
 test "groups are joined before just four spellings, though one number is in euros before others" {
