@@ -108,23 +108,44 @@ fn spell(tokens: [Token]) -> Text {
     .replace("dash", "-")
 }
 
-// `lacks` has the words of a heading, which are absent too.
-table Opening | text: Str                               | lacks: Str {
-  it          | "No incluye "                           | ""
-  they        | "no incluyen "                          | ""
-  i           | "NO INCLUYO: "                          | ""
-  in_price    | "No incluye en el precio "              | ""
-  not_any     | "No incluye ningún "                    | ""
-  headed      | "No incluye accesorios: "               | "accesorios "
-  described   | "No incluye ningún extra para ciudad: " | "extra "
-  reflexive   | "No se incluye "                        | ""
-  plural      | "no se incluyen: "                      | ""
-  masculine   | "No incluido: "                         | ""
-  feminine    | "NO INCLUIDA:"                          | ""
-  several     | "\nno incluidos : "                     | ""
-  dashed      | "No incluidos: — "                      | ""
-  crossed     | "No incluidas: ❌ "                     | ""
-  none_of     | "No incluido: ningún "                  | ""
+// Each kind of opener has its own rule for what may come before it and after it.
+type Kind = active | reflexive | participle
+
+// Every opener is here. The tests put each in every setting that it opens a list in.
+table Opening | text: Str        | kind: Kind {
+  it          | "No incluye"     | :active
+  they        | "NO INCLUYEN"    | :active
+  i           | "no incluyo"     | :active
+  reflexive   | "No se incluye"  | :reflexive
+  plural      | "no se incluyen" | :reflexive
+  masculine   | "No incluido"    | :participle
+  feminine    | "NO INCLUIDA"    | :participle
+  masculines  | "no incluidos"   | :participle
+  feminines   | "No incluidas"   | :participle
+}
+
+// What's between an opener and its first item. `lacks` has the words of a heading, which are absent
+// too. An active opener takes all of these.
+table Approach | text: Str                     | lacks: Str    | suits_reflexive: Bool | suits_participle: Bool {
+  space        | " "                           | ""            | true                  | false
+  colon        | ": "                          | ""            | true                  | true
+  tight        | ":"                           | ""            | true                  | true
+  spaced       | " : "                         | ""            | true                  | true
+  in_price     | " en el precio "              | ""            | false                 | false
+  not_any      | " ningún "                    | ""            | false                 | false
+  headed       | " accesorios: "               | "accesorios " | true                  | false
+  described    | " ningún extra para ciudad: " | "extra "      | false                 | false
+  dashed       | ": — "                        | ""            | false                 | true
+  crossed      | ": ❌ "                       | ""            | false                 | true
+  none_of      | ": ningún "                   | ""            | false                 | true
+}
+
+fn Approach.suits(self, opening: Opening) -> Bool {
+  match opening.kind {
+    :active => true
+    :reflexive => @suits_reflexive
+    :participle => @suits_participle
+  }
 }
 
 // `lacks` has the words of the item that name what's missing.
@@ -147,29 +168,33 @@ table Closer | text: Str {
 }
 
 // Each of these says what there is.
-table Sequel | text: Str {
-  nothing    | ""
-  sentence   | ". Timbre y bomba"
-  remark     | ", talla M"
-  has        | " y tiene timbre y bomba"
-  carries    | ", lleva timbre y bomba"
-  also       | " y además trae timbre"
-  along      | " y con timbre"
-  but        | " pero sí timbre y bomba"
+table AfterList | text: Str {
+  nothing       | ""
+  sentence      | ". Timbre y bomba"
+  remark        | ", talla M"
+  has           | " y tiene timbre y bomba"
+  carries       | ", lleva timbre y bomba"
+  also          | " y además trae timbre"
+  along         | " y con timbre"
+  but           | " pero sí timbre y bomba"
 }
 
 test "a list of what isn't included denies all of its items, and nothing else" (
-  opening: Opening,
+  approach: Approach,
   first: Item,
   middle: List<Item>,
   closer: Closer,
   last: Item,
-  sequel: Sequel,
+  after_list: AfterList,
 ) {
   leading = [first] + middle
   list = "{leading.map(item => item.text).join(", ")}{closer.text}{last.text}"
-  expect absent_in("Bici roja. {opening.text}{list}{sequel.text}")
-    == opening.lacks + (leading + [last]).map(item => item.lacks).join(" ")
+  lacked = approach.lacks + (leading + [last]).map(item => item.lacks).join(" ")
+  for opening in Opening.all.filter(opening => approach.suits(opening)) {
+    for start in ["Bici roja. ", "Bici roja. \n"] {
+      expect absent_in("{start}{opening.text}{approach.text}{list}{after_list.text}") == lacked
+    }
+  }
 }
 
 table Remark | text: Str                    | lacks: Str {
@@ -263,17 +288,17 @@ table Saying | text: Str {
   comes      | "no vienen incluidas"
 }
 
-table Aside | opens: Str | closes: Str {
-  run_on    | " "        | ""
-  colon     | ": "       | ""
-  dash      | " - "      | ""
-  long_dash | "—"        | ""
-  emoji     | " ❌ "     | ""
-  brackets  | " ("       | ")"
-  square    | " ["       | "]"
+table Wrapping | opens: Str | closes: Str {
+  run_on       | " "        | ""
+  colon        | ": "       | ""
+  dash         | " - "      | ""
+  long_dash    | "—"        | ""
+  emoji        | " ❌ "     | ""
+  brackets     | " ("       | ")"
+  square       | " ["       | "]"
 }
 
-fn Aside.around(self, remark: Str) -> Text { "{@opens}{remark}{@closes}" }
+fn Wrapping.around(self, remark: Str) -> Text { "{@opens}{remark}{@closes}" }
 
 // What a thing isn't included in, or with. None of this is absent.
 table Scope | text: Str {
@@ -288,26 +313,26 @@ table Scope | text: Str {
 
 test "what's before “no incluido” is absent, and what it isn't included in is not" {
   remark = each(Saying.all).text + each(Scope.all).text
-  expect absent_in("Bici roja. Luces de freno{each(Aside.all).around(remark)}") == "luces freno"
+  expect absent_in("Bici roja. Luces de freno{each(Wrapping.all).around(remark)}") == "luces freno"
 }
 
 test "what's before “no incluido” is absent however its scope goes on" {
   scope = each("en el precio final", "con la bici roja", "en este anuncio", "por ser muy caras")
   remark = "{each(Saying.all).text} {scope}"
-  expect absent_in("Luces{each(Aside.all).around(remark)}").starts_with("luces")
+  expect absent_in("Luces{each(Wrapping.all).around(remark)}").starts_with("luces")
 }
 
 test "a thing that's named after “no incluido” is absent, in place of what's before it" {
   remark = "{each(Saying.all).text}{each(Scope.all).text} las luces de freno"
-  expect absent_in("Bici roja{each(Aside.all).around(remark)}") == "luces freno"
+  expect absent_in("Bici roja{each(Wrapping.all).around(remark)}") == "luces freno"
 }
 
 test "what a second negation names is absent, in place of what's before the first" {
-  aside = each(Aside.all)
-  expect absent_in("Bici{aside.around("no se incluye {each("ningún", "nada de")} casco")}")
+  wrapping = each(Wrapping.all)
+  expect absent_in("Bici{wrapping.around("no se incluye {each("ningún", "nada de")} casco")}")
     == "casco"
-  expect absent_in("Bici{aside.around("no se incluye nada más")}") == ""
-  expect absent_in("Casco{aside.around("no se incluye en ningún caso")}").starts_with("casco")
+  expect absent_in("Bici{wrapping.around("no se incluye nada más")}") == ""
+  expect absent_in("Casco{wrapping.around("no se incluye en ningún caso")}").starts_with("casco")
 }
 
 test "no other denial reaches out of its brackets, or into them" {
@@ -362,23 +387,28 @@ test "the U of a lock is no conjunction" {
 
 test "“las de carbono” is another thing, and not what something isn't included in" {
   remark = "{each(Saying.all).text} las {each("de", "para el")} carbono"
-  expect absent_in("Ruedas Mavic{each(Aside.all).around(remark)}") == "carbono"
+  expect absent_in("Ruedas Mavic{each(Wrapping.all).around(remark)}") == "carbono"
 }
 
-table Heading | text: Str                           | opens: Bool {
-  it          | "No incluye:"                       | true
-  they        | "Luces nuevas, pero NO INCLUYEN : " | true
-  i           | "no incluyo:\t"                     | true
-  reflexive   | "No se incluye:"                    | true
-  plural      | "En la venta no se incluyen:"       | true
-  participle  | "No incluidos:"                     | true
-  second      | "Talla M. No incluida:"             | true
-  late        | "Casco no incluido:"                | false
-  no_colon    | "No incluye"                        | false
-  ended       | "No incluye:."                      | false
-  named       | "No incluye accesorios:"            | false
-  has         | "Incluye:"                          | false
-  answer      | "No, incluye:"                      | false
+type Opens = always | unless_participle | not_at_all
+
+// A line that may have a list under it. Each @ stands for an opener.
+table TopLine | text: Str                 | opens: Opens {
+  bare        | "@:"                      | :always
+  tabbed      | "@:\t"                    | :always
+  second      | "Talla M. @:"             | :always
+  late        | "Luces nuevas, pero @ : " | :unless_participle
+  scoped      | "En la venta @:"          | :unless_participle
+  subject     | "Casco @:"                | :unless_participle
+  no_colon    | "@"                       | :not_at_all
+  ended       | "@:."                     | :not_at_all
+  headed      | "@ accesorios:"           | :not_at_all
+  has         | "Incluye:"                | :not_at_all
+  answer      | "No, incluye:"            | :not_at_all
+}
+
+fn TopLine.opens_with(self, opening: Opening) -> Bool {
+  @opens is :always or (@opens is :unless_participle and opening.kind is not :participle)
 }
 
 table Bullet | text: Str {
@@ -395,10 +425,10 @@ table Newline | text: Str {
   old_mac     | "\r"
 }
 
-type Line = blank | rule | plain(Remark) | heading(Heading) | item(Bullet, List<Token>)
+type Line = blank | rule | plain(Remark) | top(TopLine, Opening) | item(Bullet, List<Token>)
 
 // Whether a line is in a list, or would be if it had a bullet.
-type Place = outside | under_heading | under_item
+type Place = outside | under_opener | under_item
 
 // Each line is expected to deny what it would alone, or with "No incluye" for its bullet.
 fn expect_read_by_lines(lines: [Line], newline: Newline) {
@@ -408,7 +438,7 @@ fn expect_read_by_lines(lines: [Line], newline: Newline) {
       :blank => ("", "")
       :rule => ("", "===")
       :plain(remark) => ("", remark.text)
-      :heading(heading) => ("", heading.text)
+      :top(top, opening) => ("", top.text.replace("@", opening.text))
       :item(mark, tokens) => (mark.text, spell(tokens).trim_chars(ascii_set(" ,:")))
     }
 
@@ -416,8 +446,8 @@ fn expect_read_by_lines(lines: [Line], newline: Newline) {
     text.add("{bullet}{said}{newline.text}")
     expected.extend(if is_listed { absences("No incluye {said}")[2..] } else { absences(said) })
     place = match line {
-      :heading(heading) if heading.opens => :under_heading
-      :blank if place is :under_heading => :under_heading
+      :top(top, opening) if top.opens_with(opening) => :under_opener
+      :blank if place is :under_opener => :under_opener
       else => if is_listed { :under_item } else { :outside }
     }
   }
@@ -426,30 +456,31 @@ fn expect_read_by_lines(lines: [Line], newline: Newline) {
 }
 
 test "each line of a list denies what it would after “No incluye”" (
-  heading: Heading,
+  top: TopLine,
+  opening: Opening,
   items: List<(Bullet, List<Token>)>,
   others: List<Line>,
   newline: Newline,
 ) {
   list = items.map(((bullet, tokens)) => Line.item(bullet, tokens))
-  expect_read_by_lines([Line.heading(heading)] + list + others, newline)
+  expect_read_by_lines([Line.top(top, opening)] + list + others, newline)
 }
 
-test "every kind of line can follow every other, under any heading" {
+test "every kind of line can follow every other, under any top line" {
   kinds: List<Line> = [
     :blank,
     :rule,
     :plain(:bicycle),
-    :heading(:it),
-    :heading(:has),
+    :top(:bare, :it),
+    :top(:has, :it),
     :item(:dash, []),
     :item(:dot, [:casco]),
   ]
-  (heading, newline) = (each(Heading.all), each(Newline.all))
+  (top, newline) = (Line.top(each(TopLine.all), each(Opening.all)), each(Newline.all))
   for first in kinds {
     for second in kinds {
       for third in kinds {
-        lines: List<Line> = [:heading(heading), first, second, third, :item(:asterisk, [:casco])]
+        lines: List<Line> = [top, first, second, third, :item(:asterisk, [:casco])]
         expect_read_by_lines(lines, newline)
       }
     }
@@ -506,15 +537,15 @@ test "“salvo” denies nothing just after a lack, and is a negation anywhere e
     }
 }
 
-table Opener | text: Str {
-  it         | " no incluye"
-  they       | " (NO INCLUYEN"
-  i          | "\nNo incluyo"
-  reflexive  | " no se incluye"
-  plural     | " - No se incluyen"
-  participle | ". No incluido"
-  several    | "\n- No incluidas"
-  in_a_list  | "\nNo incluye:\n- no se incluye"
+// What's just before an opener. A participle is one only where it begins a sentence.
+table Prelude | text: Str           | begins_sentence: Bool {
+  space       | " "                 | false
+  bracket     | " ("                | false
+  dash        | " - "               | false
+  stop        | ". "                | true
+  line        | "\n"                | true
+  bullet      | "\n- "              | true
+  in_a_list   | "\nNo incluye:\n- " | true
 }
 
 table Colon | text: Str {
@@ -529,27 +560,30 @@ table Colon | text: Str {
 }
 
 // "Lo siguiente" is what's missing, and so nothing before the opener is.
-fn expect_read_as_if_unannounced(before: Str, opener: Opener, rest: Str) {
-  lead = before + opener.text
-  expect absences("{lead} lo siguiente{rest}")
-    == absences("{lead} la cesta") + absences(lead + rest)[words.split(lead).size..]
+fn expect_read_as_if_unannounced(earlier: Str, prelude: Prelude, rest: Str) {
+  for opening in Opening.all {
+    if opening.kind is :participle and not prelude.begins_sentence { continue }
+    lead = earlier + prelude.text + opening.text
+    expect absences("{lead} lo siguiente{rest}")
+      == absences("{lead} la cesta") + absences(lead + rest)[words.split(lead).size..]
+  }
 }
 
 test "whatever follows “lo siguiente:” is read as it would be without those words" (
-  before: List<Token>,
-  opener: Opener,
+  earlier: List<Token>,
+  prelude: Prelude,
   colon: Colon,
   lines: List<List<Token>>,
 ) {
   rest = colon.text + lines.map(tokens => spell(tokens)).join("\n- ")
-  expect_read_as_if_unannounced(spell(before), opener, rest)
+  expect_read_as_if_unannounced(spell(earlier), prelude, rest)
 }
 
 test "every opener can have “lo siguiente” before every kind of list" {
-  (opener, colon) = (each(Opener.all), each(Colon.all))
+  (prelude, colon) = (each(Prelude.all), each(Colon.all))
   for lead in ["", "el ", "ningún ", "en el precio ", "y ", "extras: ", "no incluido - "] {
     for list in ["casco", "casco, cesta", "casco, cesta y luces", "casco\n- cesta ni luces"] {
-      expect_read_as_if_unannounced("Bici", opener, colon.text + lead + list)
+      expect_read_as_if_unannounced("Bici", prelude, colon.text + lead + list)
     }
   }
 }
