@@ -40,3 +40,6 @@ pub fn price_in(text: Str) -> Text {
 }
 
 pub fn verdict(query: Str, text: Str) -> Verdict { judge(search.parse(query, 1), Ad.read(text)) }
+
+// Returns which words are absent, without their spelling.
+pub fn absences(text: Str) -> List<Bool> { denial.find_absent(words.split(text)) }

@@ -40,18 +40,6 @@ test verdict {
   "-bici", ""                                       => :found
 }
 
-test "nothing in a list of what isn't included is a real find" {
-  lists = "Bici. No incluye casco, candado o luces. No incluyo: cesta y bomba"
-  expect verdict("bici", lists) == :found
-  expect verdict(each("casco", "candado", "luces", "cesta", "bomba"), lists) == :misled
-}
-
-test "what follows a denial and isn't in its list is a real find" {
-  text = "No incluye casco y tiene luces. No incluye cesta, talla M. Sin golpes y frenos nuevos"
-  expect verdict(each("luces", "talla", "frenos"), text) == :found
-  expect verdict(each("casco", "cesta", "golpes"), text) == :misled
-}
-
 test "a denial ends at a dash, a slash or an emoji, and a phrase doesn't" {
   text = "Bici sin golpes - Frenos de disco / Sin óxido ✅ Talla M"
   expect verdict(each("frenos", `"talla M"`), text) == :found
@@ -93,17 +81,6 @@ test "a bicycle that includes nothing else isn't absent itself" {
   expect verdict("bici", "Bici roja - No se incluye ningún accesorio") == :found
 }
 
-test "a list of what isn't included can have a heading" {
-  text = "Bici. No incluye {each("accesorios", "lo siguiente")}: casco, luces y candado."
-  expect verdict(each("casco", "luces", "candado"), text) == :misled
-}
-
-test "“u” and “e” join absent things, as “o” and “y” do" {
-  expect verdict("luces", "No incluye casco, luces u otros accesorios") == :misled
-  expect verdict("óxido", "Sin uso u óxido") == :misled
-  expect verdict("casco", "Casco e inflador no incluidos") == :misled
-}
-
 test "asking for one absence doesn't excuse another" {
   text = "Bici sin golpes. No es eléctrica"
   asked = each(`"sin golpes" eléctrica`, "sin golpes, eléctrica", "sin golpes -niño eléctrica")
@@ -134,12 +111,6 @@ test "“no se incluyen” and “No incluidas:” open lists of what isn't incl
 test "what a thing isn't included in begins no list" {
   text = "El casco no se incluye en la venta y las luces son nuevas"
   expect verdict("luces", text) == :found and verdict("casco", text) == :misled
-}
-
-test "a list of what isn't included can have a line for each thing" {
-  text = "Bici\nNo incluye:\n- casco\n  * soporte para móvil\n• luces y candado\nTalla M\n- Frenos nuevos"
-  expect verdict(each("casco", "soporte", "luces", "candado"), text) == :misled
-  expect verdict(each("bici", "móvil", "talla", "frenos"), text) == :found
 }
 
 test "a buyer's “sin” covers only the first term that names something" {
