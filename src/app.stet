@@ -6,9 +6,9 @@ import ./audience { Audience }
 import ./caret { WordReport }
 import ./catalog { Catalog, SearchId }
 import ./effect { Effect }
+import ./lure { first_lure }
 import ./proposal { Proposal }
 import ./results { Results }
-import ./rewording
 
 // What has the keyboard in place of the main screen.
 pub type Dialog = quit | addition(Text)
@@ -120,7 +120,7 @@ pub fn App.add(edit self, spelling: Str) {
 pub fn App.reword_lure(edit self, id: SearchId) {
   claim @text() == (old self).text()
 
-  lure = rewording.first_lure(@results.audience, id) else panic("a misled search has a lure")
+  lure = first_lure(@results.audience, id) else panic("a misled search has a lure")
   end = @results.audience.ad.words[lure].end
   @change_draft((edit editor) => editor.set_cursor(end))
   @propose(lure)

@@ -5,7 +5,7 @@ import ./denial
 import ./gap
 import ./grammar
 import ./passage { Passage }
-import ./rewording
+import ./wording { suggest_wording }
 import ./words
 
 // The words `first..end` are a run of clauses, and these wordings take their place.
@@ -16,7 +16,7 @@ pub fn for_passage(draft: Ad, found: Passage) -> Text? {
   // A passage with a lack that has no wording gets no offer.
   claim if result is not none {
     every at in found.first_word..found.end_word {
-      if draft.is_absent[at] { rewording.suggest_wording(draft.words[at]) is not none }
+      if draft.is_absent[at] { suggest_wording(draft.words[at]) is not none }
     }
   }
 
@@ -65,7 +65,7 @@ spec fn Run.rewords(self, draft: Ad, at: Int) -> Bool {
 
 spec fn has_wording(wordings: [Text], draft: Ad, at: Int) -> Bool {
   0 <= at < draft.words.size
-    and rewording.suggest_wording(draft.words[at]) is some(wording)
+    and suggest_wording(draft.words[at]) is some(wording)
     and wordings.has(wording)
 }
 
@@ -131,9 +131,7 @@ fn wordings_for(draft: Ad, first: Size, end: Size) -> List<Text>? {
 
   var wordings = List<Text>()
   for at in first..end {
-    if draft.is_absent[at] {
-      wordings.push_unique(try rewording.suggest_wording(draft.words[at]))
-    }
+    if draft.is_absent[at] { wordings.push_unique(try suggest_wording(draft.words[at])) }
   }
 
   wordings

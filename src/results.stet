@@ -2,7 +2,7 @@
 import ./addition { Suggestion }
 import ./audience { Audience }
 import ./catalog { Group }
-import ./rewording
+import ./lure
 
 pub type Results {
   pub readonly audience: Audience,
@@ -16,12 +16,12 @@ pub type Results {
   claim @misled == @audience.group(:misled)
   claim @near == @audience.group(:near)
   claim @suggestions == addition.suggest(@audience)
-  claim identical(@lures, rewording.lures(@audience))
+  claim identical(@lures, lure.lures(@audience))
 
 pub fn Results.new(take live: Audience) -> Results {
   claim identical(result.audience, live)
 
   (found, misled, near) = (live.group(:found), live.group(:misled), live.group(:near))
-  (suggestions, lures) = (addition.suggest(live), rewording.lures(live))
+  (suggestions, lures) = (addition.suggest(live), lure.lures(live))
   Results { audience: live, found, misled, near, suggestions, lures }
 }

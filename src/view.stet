@@ -10,8 +10,8 @@ import ./outcome { Outcome }
 import ./price
 import ./proposal { Proposal }
 import ./results { Results }
-import ./rewording
 import ./rows { Section }
+import ./wording { suggest_wording }
 import ./words { Word }
 
 // This runs several times for each key, so what she sees may change only inside a handler.
@@ -149,7 +149,7 @@ fn word_panel(app: App) {
 }
 
 fn rewording_advice(word: Word) {
-  advice = match rewording.suggest_wording(word) {
+  advice = match suggest_wording(word) {
     some(wording) => "If it's true, try “{wording}”."
     none => "Try saying what there is instead."
   }

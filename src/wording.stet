@@ -1,30 +1,5 @@
-// Helps to reword false attractions: finds the words that cause them, and offers other wordings.
-import ./audience { Audience }
-import ./catalog { SearchId }
-import ./matching { standing }
-import ./search { Term }
+// What a seller can say in place of each thing that she lacks.
 import ./words { Word }
-
-// Returns the positions, among the ad's words, of all that attract a search in By accident.
-pub fn lures(live: Audience) -> Set<Size> {
-  var found = Set<Size>()
-  for term, ids in live.catalog.users {
-    if ids.any(id => live.is_listed(id, :misled)) { found.extend(lures_of(term, live)) }
-  }
-
-  found
-}
-
-// Returns the position of the first word that attracts this search by accident.
-pub fn first_lure(live: Audience, id: SearchId) -> Size? {
-  clause = try live.culprit(id)
-  lures_of(clause.term, live).first()
-}
-
-fn lures_of(term: Term, live: Audience) -> List<Size> {
-  :wants(phrase) = term else return []
-  if standing(term, live.ad) is :met_falsely { live.ad.absent_words_in(phrase) } else { [] }
-}
 
 // Each wording says what a bicycle is or has, in place of what it lacks.
 table Wording | text: Str                   | replaces: Str {

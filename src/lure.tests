@@ -1,5 +1,4 @@
 import ./helpers { audience_of }
-import ./denial
 import ./model { Buyers, Draft, Sentence, picked, searches_of, undismissed }
 
 fn lures_in(text: Str) -> Text {
@@ -26,20 +25,4 @@ test "the red words agree with the model" (
   red = lures(audience_of(searches_of(buyers), draft.text, dismissed))
   expected = undismissed(buyers, dismissed).flat_map(buyer => buyer.lures(draft))
   expect Set.of(red.map(at => Int(at))) == Set.of(expected)
-}
-
-fn wording_for(word: Str) -> Text { suggest_wording(words.split(word)[0]) else "none" }
-
-test wording_for {
-  "ELECTRICAS" => "Funciona solo a pedales"
-  "luz"        => "Se vende solo lo descrito"
-  "frenos"     => "none"
-}
-
-test "no wording denies anything, or uses a word that needs rewording" {
-  for wording in Wording.all {
-    said = words.split(wording.text)
-    expect not denial.find_absent(said).has(true)
-    expect said.all(word => suggest_wording(word) is none)
-  }
 }
