@@ -7,8 +7,8 @@ import ./caret { WordReport }
 import ./catalog { Catalog, SearchId }
 import ./effect { Effect }
 import ./lure { first_lure }
-import ./proposal { Proposal }
 import ./results { Results }
+import ./rewording { Rewording }
 
 // What has the keyboard in place of the main screen.
 pub type Dialog = quit | addition(Text)
@@ -19,7 +19,7 @@ pub type Notice = saved | not_saved(Text) | no_word
 pub type App {
   pub readonly editor: Editor,
   pub readonly results: Frozen<Results>,
-  pub readonly word: Frozen<WordReport?>,
+  pub readonly caret_report: Frozen<WordReport?>,
   // The additions that have been shown since the text last changed, by their spelling.
   previews: Map<Text, Frozen<Effect>> = Map(),
   // What the ad's file holds. After a failed save, that could be the old text or the new.
@@ -29,17 +29,17 @@ pub type App {
   // How far the lists of a rewording's preview are scrolled.
   pub preview_top: Size = 0,
   // This has a dialog of its own, which stays open under the question about quitting.
-  pub readonly proposal: Proposal? = none,
+  pub readonly rewording: Rewording? = none,
   pub dialog: Dialog? = none,
   pub notice: Notice? = none,
 }
   // The results are always those of the editor's text and caret.
   claim @results.audience.ad.text == @editor.text()
-  claim @word.value == caret.report(@results.audience, @editor.before_cursor.size)
+  claim @caret_report.value == caret.report(@results.audience, @editor.before_cursor.size)
   claim every spelling, shown in @previews {
     addition.is_preview(shown.value, @results.audience, spelling)
   }
-  claim if @proposal is some(open) { open.is_current(@results.audience) }
+  claim if @rewording is some(open) { open.is_current(@results.audience) }
   // Only the outcome of a save changes what's taken to be in the file.
   claim every pub method except [mark_saved, mark_not_saved] { @saved_text == old @saved_text }
   // Whatever she types, undoes or saves, the same searches stay dismissed.
@@ -52,8 +52,8 @@ pub fn App.new(take searches: Catalog, text: Str) -> App {
 
   editor = Editor.with_text(text, [])
   live = Audience.new(Frozen.of(searches), Ad.read(editor.text()))
-  word = Frozen.of(caret.report(live, editor.before_cursor.size))
-  App { editor, results: Frozen.of(Results.new(live)), word, saved_text: text }
+  caret_report = Frozen.of(caret.report(live, editor.before_cursor.size))
+  App { editor, results: Frozen.of(Results.new(live)), caret_report, saved_text: text }
 }
 
 pub fn App.text(self) -> Text { @editor.text() }
@@ -63,7 +63,7 @@ pub fn App.has_unsaved_changes(self) -> Bool { @saved_text != @text() }
 pub fn App.dismissed_count(self) -> Size { @results.audience.dismissed.size }
 
 pub fn App.has_changed_field(self) -> Bool {
-  @proposal is some(open) and open.field.text() != open.first_text
+  @rewording is some(open) and open.field.text() != open.first_text
 }
 
 // Applies a key or a paste to a draft that's wrapped at `columns`. Returns false if the event
@@ -123,20 +123,20 @@ pub fn App.reword_lure(edit self, id: SearchId) {
   lure = first_lure(@results.audience, id) else panic("a misled search has a lure")
   end = @results.audience.ad.words[lure].end
   @change_draft((edit editor) => editor.set_cursor(end))
-  @propose(lure)
+  @open_rewording(lure)
 }
 
 pub fn App.reword_at_caret(edit self) {
   claim @text() == (old self).text()
 
-  match @word.value {
-    some(report) => @propose(report.at)
+  match @caret_report.value {
+    some(report) => @open_rewording(report.at)
     none => @notice = :no_word
   }
 }
 
-fn App.propose(edit self, word: Size) {
-  @proposal = Proposal.new(@results.audience, word)
+fn App.open_rewording(edit self, word_at: Size) {
+  @rewording = Rewording.new(@results.audience, word_at)
   @preview_top = 0
 }
 
@@ -145,7 +145,7 @@ fn App.propose(edit self, word: Size) {
 pub fn App.handle_field_event(edit self, event: tui.Event, columns: Size) -> Bool {
   claim @text() == (old self).text()
 
-  edit open = @proposal else return false
+  edit open = @rewording else return false
   var is_handled = true
   before = open.field.text()
   open.change_field(@results.audience, (edit field) => match event {
@@ -161,11 +161,11 @@ pub fn App.handle_field_event(edit self, event: tui.Event, columns: Size) -> Boo
 }
 
 // Puts the field in place of the passage, as one step for undo.
-pub fn App.accept_proposal(edit self) {
+pub fn App.accept_rewording(edit self) {
   // She gets the very text that was previewed.
-  claim if (old self).proposal is some(open) { @text() == open.preview.draft.text }
+  claim if (old self).rewording is some(open) { @text() == open.preview.draft.text }
 
-  open = @proposal.take() else return
+  open = @rewording.take() else return
   (size, text) = (@text().size, open.preview.draft.text[..])
 
   // The editor would move a passage's end if a stray accent were joined to it, so it gets it all.
@@ -176,10 +176,10 @@ pub fn App.accept_proposal(edit self) {
   })
 }
 
-pub fn App.drop_proposal(edit self) {
+pub fn App.drop_rewording(edit self) {
   claim @text() == (old self).text()
 
-  @proposal = none
+  @rewording = none
 }
 
 pub fn App.dismiss(edit self, id: SearchId) {
@@ -224,10 +224,10 @@ fn App.update(edit self, change: fn(edit Editor, Audience) -> Audience?) {
   if take change(edit @editor, @results.audience) is some(live) {
     @results = Frozen.of(Results.new(live))
     @previews.clear()
-    @proposal = none
+    @rewording = none
   }
 
-  @word = Frozen.of(caret.report(@results.audience, @editor.before_cursor.size))
+  @caret_report = Frozen.of(caret.report(@results.audience, @editor.before_cursor.size))
 }
 
 pub fn App.mark_saved(edit self) {

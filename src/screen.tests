@@ -54,7 +54,7 @@ pub fn Screen.reword_search(edit self, query: Str) -> Text {
 }
 
 // Returns the text in the rewording's field, if one is open.
-pub fn Screen.field(self) -> Text? { @app.proposal.map(open => open.field.text()) }
+pub fn Screen.field(self) -> Text? { @app.rewording.map(open => open.field.text()) }
 
 // Returns the popularities in a group as the bits of one number.
 pub fn Screen.total(self, verdict: matching.Verdict) -> u16 {
@@ -78,7 +78,7 @@ pub fn panel(screen: Str, name: Str) -> List<Text> {
 }
 
 // Returns the title of the caret's panel, and its rows.
-pub fn caret_panel(screen: Str) -> (Text, List<Text>) {
+pub fn caret_title_and_rows(screen: Str) -> (Text, List<Text>) {
   (_, some(title)) =
     screen.lines()[0].cut_text("At the caret") else panic("the panel is at the top")
   (title, panel(screen, "At the caret"))

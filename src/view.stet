@@ -8,8 +8,8 @@ import ./audience { Audience }
 import ./catalog { Group }
 import ./outcome { Outcome }
 import ./price
-import ./proposal { Proposal }
 import ./results { Results }
+import ./rewording { Rewording }
 import ./rows { Section }
 import ./wording { suggest_wording }
 import ./words { Word }
@@ -35,7 +35,7 @@ pub fn show(edit app: App, ad_path: Path) {
 
   ui.row(height: :weighted(5), () => {
     ad_panel(edit app)
-    word_panel(app)
+    caret_panel(app)
   })
 
   ui.row(height: :weighted(3), () => {
@@ -62,7 +62,7 @@ pub fn show(edit app: App, ad_path: Path) {
   if not ui.has_focus("ad") and ui.is_pressed(:escape, help: "ad") { ui.focus("ad") }
   if ui.is_pressed(:char('q'), mods: :ctrl, help: "quit") { ask_to_quit(edit app) }
 
-  if app.proposal is some(open) { rewording_dialog(edit app, open) }
+  if app.rewording is some(open) { rewording_dialog(edit app, open) }
   match app.dialog {
     none => {}
     some(:quit) => quit_dialog(edit app, ad_path)
@@ -110,11 +110,12 @@ fn highlights(results: Results) -> List<tui.StyledRange> {
   })
 }
 
-fn word_panel(app: App) {
+fn caret_panel(app: App) {
   live = app.results.audience
-  report = app.word.value else return ui.panel("At the caret", width: :fill, height: :fill, () => {
-    ui.text("Put the caret on a word to see which searches depend on it.", style: rows.muted)
-  })
+  report = app.caret_report.value
+    else return ui.panel("At the caret", width: :fill, height: :fill, () => {
+      ui.text("Put the caret on a word to see which searches depend on it.", style: rows.muted)
+    })
 
   word = live.ad.words[report.at]
   is_lure = app.results.lures.has(report.at)
@@ -234,10 +235,10 @@ fn addition_dialog(edit app: App, spelling: Str) {
 }
 
 // It leaves the status line in sight, which says why a save has failed.
-fn rewording_dialog(edit app: App, open: Proposal) {
+fn rewording_dialog(edit app: App, open: Rewording) {
   results = copy app.results
   draft = results.audience.ad
-  word = draft.words[open.word]
+  word = draft.words[open.word_at]
   title = "Reword the passage with “{draft.text[word.start..word.end]}”"
   ui.dialog("rewording", title, width: :percent(96), height: :percent(92), () => {
     ui.with_size((columns, height) => {
@@ -249,7 +250,7 @@ fn rewording_dialog(edit app: App, open: Proposal) {
 
       if open.has_offer {
         ui.label("Say this instead, if it's true:", style: rows.caution)
-      } else if results.lures.has(open.word) {
+      } else if results.lures.has(open.word_at) {
         rewording_advice(word)
       } else {
         ui.label("Say this instead:")
@@ -265,9 +266,9 @@ fn rewording_dialog(edit app: App, open: Proposal) {
       rewording_preview(results.audience, open.preview.value, edit app.preview_top)
     })
 
-    if ui.is_pressed(:enter, help: "accept") { app.accept_proposal() }
+    if ui.is_pressed(:enter, help: "accept") { app.accept_rewording() }
     if ui.is_pressed(:escape, help: "cancel") {
-      app.drop_proposal()
+      app.drop_rewording()
       ui.focus("ad")
     }
 
@@ -356,7 +357,7 @@ fn ask_to_quit(edit app: App) {
   claim ui.quit called or app.dialog == :quit
 
   // A rewording that she has begun to write isn't dropped without asking either.
-  claim if (old app).proposal is some(open) and open.field.text() != open.first_text {
+  claim if (old app).rewording is some(open) and open.field.text() != open.first_text {
     ui.quit never called
   }
 
@@ -382,7 +383,7 @@ fn discard_button() {
 // No letter answers this, since she may still be typing when it opens.
 fn quit_dialog(edit app: App, ad_path: Path) {
   ui.dialog("quit", "Save your changes before you quit?", width: :fixed(60), () => {
-    if app.proposal is not none {
+    if app.rewording is not none {
       ui.text("The rewording won't be saved unless you accept it.", style: rows.caution)
     }
 

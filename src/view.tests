@@ -4,7 +4,7 @@ import ./keys {
   ctrl_o, ctrl_r, ctrl_w, ctrl_z, down, end, escape, home, left, page_down, shift_tab, to_accidents,
   up, word_left, word_right,
 }
-import ./screen { Screen, at_80_columns, caret_panel, numbers_in_title, panel }
+import ./screen { Screen, at_80_columns, caret_title_and_rows, numbers_in_title, panel }
 import ./screen_samples { Digits, Step, sample_ad, sample_searches, shimano_searches }
 
 test "the lists follow each key" {
@@ -90,13 +90,13 @@ test "whenever the caret comes to another word, its panel is as it would be afre
   file = shimano_searches(20, 20, 20, 9)
   var screen = Screen.with_searches(file, "casco shimano", (80, 24))
   for stroll in [each(Stroll.all), each(Stroll.all)] {
-    (old_title, _) = caret_panel(screen.press("\t{page_down}{escape}"))
-    (title, shown) = caret_panel(screen.press(stroll.keys))
+    (old_title, _) = caret_title_and_rows(screen.press("\t{page_down}{escape}"))
+    (title, shown) = caret_title_and_rows(screen.press(stroll.keys))
     if title == old_title { continue }
 
     var fresh = Screen.with_searches(file, screen.app.text(), (80, 24))
     lefts = left.repeat(screen.app.editor.after_cursor.size)
-    expect (title, shown) == caret_panel(fresh.press(lefts))
+    expect (title, shown) == caret_title_and_rows(fresh.press(lefts))
   }
 }
 

@@ -7,7 +7,7 @@ import ./keys {
   backspace, ctrl_g, ctrl_o, ctrl_q, ctrl_s, ctrl_u, ctrl_z, delete, down, end, escape, home, left,
   shift_tab, to_accidents, word_left,
 }
-import ./screen { Screen, caret_panel, dialog_rows, numbers_in_title, panel, preview_rows }
+import ./screen { Screen, caret_title_and_rows, dialog_rows, numbers_in_title, panel, preview_rows }
 import ./screen_samples { Step, bicycle_ad, bicycle_searches, shimano_searches }
 
 with Fs, Disk = FakeDisk.new()
@@ -191,7 +191,8 @@ fn Screen.contents(edit self, names: [Text]) -> List<List<Text>> {
 
 // The line's search is in Found, or would be if the word at the caret were deleted.
 fn Screen.is_found_either_way(self, line: Str) -> Bool {
-  without_word = @app.word.value.map(report => report.if_deleted.draft.text) else @app.text()
+  without_word =
+    @app.caret_report.value.map(report => report.if_deleted.draft.text) else @app.text()
   [@app.text(), without_word].any(text => {
     not App.new(catalog.parse(line), text).results.found.ids.is_empty()
   })
@@ -228,9 +229,9 @@ test "outside Found, dismissed searches are as if they weren't in the file, unti
 
   heeded = file.lines().filter(line => kept.has(line) or screen.is_found_either_way(line))
   var with_found = screen.reopened(heeded.map(line => "{line}"))
-  expect caret_panel(screen.press("")) == caret_panel(with_found.press(""))
+  expect caret_title_and_rows(screen.press("")) == caret_title_and_rows(with_found.press(""))
 
-  expect caret_panel(screen.press(ctrl_g)) == caret_panel(whole.press(""))
+  expect caret_title_and_rows(screen.press(ctrl_g)) == caret_title_and_rows(whole.press(""))
   every_panel = spared + ["Found", "Add, if"]
   expect screen.contents(every_panel) == whole.contents(every_panel) and Fs.files.is_empty()
 }

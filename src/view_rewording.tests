@@ -135,7 +135,7 @@ test "a rewording changes just its passage, to the very text that was previewed"
   screen.session.send_event(:paste(typed.text + word))
   _ = screen.press("")
 
-  open = copy screen.app.proposal else panic("it's open")
+  open = copy screen.app.rewording else panic("it's open")
   _ = screen.press("\r")
   expect screen.app.text() == open.preview.draft.text
   expect screen.app.text() == text[..open.passage.start] + open.field.text() + tail

@@ -5,9 +5,9 @@ import ./offer
 import ./outcome { Outcome }
 import ./passage { Passage }
 
-pub type Proposal {
+pub type Rewording {
   // The position, among the ad's words, of the one that it was opened for.
-  pub readonly word: Size,
+  pub readonly word_at: Size,
   pub readonly passage: Passage,
   pub readonly has_offer: Bool,
   pub readonly first_text: Text,
@@ -16,20 +16,20 @@ pub type Proposal {
 }
 
 // The preview is that of the whole ad, with the field as it is now in place of the passage.
-pub spec fn Proposal.is_current(self, live: Audience) -> Bool {
+pub spec fn Rewording.is_current(self, live: Audience) -> Bool {
   @preview.value.is_exact(live)
     and @preview.draft.text == @passage.replaced(live.ad.text, @field.text())
 }
 
-pub fn Proposal.new(live: Audience, word: Size) -> Proposal {
+pub fn Rewording.new(live: Audience, word_at: Size) -> Rewording {
   claim result.is_current(live) and result.first_text == result.field.text()
 
-  found = passage.around(live.ad, word)
+  found = passage.around(live.ad, word_at)
   offered = offer.for_passage(live.ad, found)
   field = Editor.with_text(offered else found.text_in(live.ad.text), [])
   preview = Frozen.of(outcome.of_text(live, found.replaced(live.ad.text, field.text())))
-  Proposal {
-    word,
+  Rewording {
+    word_at,
     passage: found,
     has_offer: offered is not none,
     first_text: field.text(),
@@ -39,7 +39,7 @@ pub fn Proposal.new(live: Audience, word: Size) -> Proposal {
 }
 
 // Every change to the field goes through here.
-pub fn Proposal.change_field(edit self, live: Audience, change: fn(edit Editor)) {
+pub fn Rewording.change_field(edit self, live: Audience, change: fn(edit Editor)) {
   claim if (old self).is_current(live) { @is_current(live) }
   claim @first_text == old @first_text
 
