@@ -78,6 +78,6 @@ test "a preview agrees with the model" (buyers: Buyers, sentences: List<Sentence
   expect_buyers(
     live,
     shown.gained_by_accident,
-    others.filter(buyer => buyer.verdict(after) is :misled),
+    others.filter(buyer => buyer.verdict(after) is :by_accident),
   )
 }

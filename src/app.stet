@@ -116,11 +116,11 @@ pub fn App.add(edit self, spelling: Str) {
   })
 }
 
-// Puts the caret after the word that attracts a misled search, and opens its passage.
+// Puts the caret after the word that attracts a search by accident, and opens its passage.
 pub fn App.reword_lure(edit self, id: SearchId) {
   claim @text() == (old self).text()
 
-  lure = first_lure(@results.audience, id) else panic("a misled search has a lure")
+  lure = first_lure(@results.audience, id) else panic("an accident has a lure")
   end = @results.audience.ad.words[lure].end
   @change_draft((edit editor) => editor.set_cursor(end))
   @open_rewording(lure)

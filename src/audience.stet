@@ -97,21 +97,21 @@ pub fn Audience.group(self, verdict: Verdict) -> Group {
   @catalog.group(id => @is_listed(id, verdict))
 }
 
-// Returns the term that misleads a search, or the only one that it misses by.
+// Returns the term that a search meets by accident, or the only one that it misses by.
 pub fn Audience.culprit(self, id: SearchId) -> Clause? {
-  claim (result is not none) == (judge(@catalog.searches[id], @ad) is :misled | :near)
+  claim (result is not none) == (judge(@catalog.searches[id], @ad) is :by_accident | :near)
   claim if result is some(clause) {
     wanted = @catalog.searches[id]
     wanted.clauses.has(clause)
       and if judge(wanted, @ad).is_match {
-        matching.misleads(@ad, clause.term)
+        matching.is_met_by_accident(@ad, clause.term)
       } else {
         not matching.satisfies(@ad, clause.term)
       }
   }
 
   fault: matching.Standing = match @verdicts[id] {
-    :misled => :met_falsely
+    :by_accident => :met_by_accident
     :near => :unmet
     :found | :missed => return none
   }

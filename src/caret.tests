@@ -21,7 +21,7 @@ fn dependents_without(text: Str, dismissed: [Text]) -> Text {
   groups = [
     ("loses", found.if_deleted.lost),
     ("gains", found.if_deleted.gained),
-    ("misleads", found.if_deleted.gained_by_accident),
+    ("attracts", found.if_deleted.gained_by_accident),
     ("keeps", found.said_elsewhere),
   ]
   lines = groups.filter_map(((name, group)) => {
@@ -45,7 +45,7 @@ test dependents {
   "Bici 15|0 €"                => "loses bici <200"
   "Bici 150|€"                 => "loses bici <200"
   "Bici sin casco|"            => "loses bici casco, casco -paseo"
-  "Bici de paseo| sin casco"   => "gains bici -paseo; misleads casco -paseo"
+  "Bici de paseo| sin casco"   => "gains bici -paseo; attracts casco -paseo"
 }
 
 test dependents_without {
@@ -54,6 +54,6 @@ test dependents_without {
   "Bici roja, muy roja|", ["bici roja"]        => "keeps bici roja"
   "Bici sin casco. Sin casco|", ["bici casco"] => "keeps casco -paseo"
   "Bici sin casco. Con casco|", ["bici casco"] => "keeps bici casco, casco -paseo"
-  "Bici de paseo| sin casco", ["bici -paseo"]  => "gains bici -paseo; misleads casco -paseo"
+  "Bici de paseo| sin casco", ["bici -paseo"]  => "gains bici -paseo; attracts casco -paseo"
   "Bici de paseo| sin casco", ["casco -paseo"] => "gains bici -paseo"
 }

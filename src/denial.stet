@@ -1,7 +1,7 @@
 // Finds the things that a Spanish text says are absent, such as the helmet in "no incluye casco".
 import ./denial_list { denied_in_line, denied_in_list, find_lists_in_lines }
 import ./denial_reach { is_excepting, is_thing_near }
-import ./grammar { begins_idiom, is_negation, is_salvo, role_of }
+import ./grammar { begins_idiom, is_negation, is_exception_word, role_of }
 import ./missing_list { begins_listed_line, is_listed_after, is_listed_in_line, is_listed_missing }
 import ./opener
 import ./single_denial { choose_sides, denied_after, subject_of }
@@ -58,7 +58,7 @@ pub fn find_absent(text: [Word]) -> List<Bool> {
 // The "salvo" of "sin golpes, salvo unos arañazos" starts none, since it goes on to what there is.
 pub fn starts_denial(text: [Word], is_absent: [Bool], at: Size) -> Bool {
   word = text[at]
-  if not is_salvo(word) { return is_negation(word) }
+  if not is_exception_word(word) { return is_negation(word) }
   follows_lack = at > 0 and is_absent[at - 1]
   not follows_lack or word.gap.marks.bytes.any(mark => mark is not ',' | '(')
 }

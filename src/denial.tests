@@ -40,7 +40,8 @@ test "a denial stays inside its sentence" (first: List<Token>, second: List<Toke
 }
 
 test "a bicycle that's no e-bike isn't a real find for one" {
-  expect verdict("e-bike", each("Bici urbana. No es una e-bike", "Bici (no E-Bike)")) == :misled
+  expect verdict("e-bike", each("Bici urbana. No es una e-bike", "Bici (no E-Bike)"))
+    == :by_accident
   expect verdict("e-bike", "Vendo e-bike sin casco") == :found
 }
 

@@ -1,7 +1,7 @@
 // Reads a list of what isn't included, in a sentence or in lines that have bullets.
 import ./denial_reach { stops_denials, is_thing_near }
 import ./grammar {
-  begins_idiom, begins_verb, closes_list, is_about_use, is_salvo, names_something, role_of,
+  begins_idiom, begins_verb, closes_list, is_about_use, is_exception_word, names_something, role_of,
 }
 import ./missing_list {
   ends_name, is_closer, is_in_list, is_list, is_listed_after, is_listed_in_line, is_named,
@@ -49,7 +49,7 @@ pub fn denied_in_list(text: [Word], first: Size) -> List<Size> {
 // The same goes for a colon after the first item: "accesorios: casco y luces".
 fn list_end(text: [Word], first: Size) -> Size {
   claim every at in first + 1..result {
-    at < text.size and not stops_denials(text[at].gap.pause) and not is_salvo(text[at])
+    at < text.size and not stops_denials(text[at].gap.pause) and not is_exception_word(text[at])
   }
 
   claim every whole in 0..=text.size {

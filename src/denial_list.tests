@@ -30,24 +30,24 @@ test "the U of a lock is no conjunction" {
 test "nothing in a list of what isn't included is a real find" {
   lists = "Bici. No incluye casco, candado o luces. No incluyo: cesta y bomba"
   expect verdict("bici", lists) == :found
-  expect verdict(each("casco", "candado", "luces", "cesta", "bomba"), lists) == :misled
+  expect verdict(each("casco", "candado", "luces", "cesta", "bomba"), lists) == :by_accident
 }
 
 test "what follows a denial and isn't in its list is a real find" {
   text = "No incluye casco y tiene luces. No incluye cesta, talla M. Sin golpes y frenos nuevos"
   expect verdict(each("luces", "talla", "frenos"), text) == :found
-  expect verdict(each("casco", "cesta", "golpes"), text) == :misled
+  expect verdict(each("casco", "cesta", "golpes"), text) == :by_accident
 }
 
 test "a list of what isn't included can have a heading" {
   text = "Bici. No incluye {each("accesorios", "lo siguiente")}: casco, luces y candado."
-  expect verdict(each("casco", "luces", "candado"), text) == :misled
+  expect verdict(each("casco", "luces", "candado"), text) == :by_accident
 }
 
 test "“u” and “e” join absent things, as “o” and “y” do" {
-  expect verdict("luces", "No incluye casco, luces u otros accesorios") == :misled
-  expect verdict("óxido", "Sin uso u óxido") == :misled
-  expect verdict("casco", "Casco e inflador no incluidos") == :misled
+  expect verdict("luces", "No incluye casco, luces u otros accesorios") == :by_accident
+  expect verdict("óxido", "Sin uso u óxido") == :by_accident
+  expect verdict("casco", "Casco e inflador no incluidos") == :by_accident
 }
 
 // What's between an opener and its first item. `lacks` has the words of a heading, which are absent
@@ -133,7 +133,7 @@ test "lists in lines are read as the README says" {
 
 test "a list of what isn't included can have a line for each thing" {
   text = "Bici\nNo incluye:\n- casco\n  * soporte para móvil\n• luces y candado\nTalla M\n- Frenos nuevos"
-  expect verdict(each("casco", "soporte", "luces", "candado"), text) == :misled
+  expect verdict(each("casco", "soporte", "luces", "candado"), text) == :by_accident
   expect verdict(each("bici", "móvil", "talla", "frenos"), text) == :found
 }
 

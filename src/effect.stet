@@ -26,7 +26,8 @@ pub spec fn Effect.is_exact(self, live: Audience, scope: Scope) -> Bool {
         scope is :all_searches or not live.dismissed.has(id) or before is :found or after is :found
       @lost.ids.has(id) == (counts and before.is_match and not after.is_match)
         and @gained.ids.has(id) == (counts and not before.is_match and after is :found)
-        and @gained_by_accident.ids.has(id) == (counts and not before.is_match and after is :misled)
+        and @gained_by_accident.ids.has(id)
+          == (counts and not before.is_match and after is :by_accident)
     }
 }
 
@@ -36,6 +37,7 @@ pub fn of_trial(take trial: Trial) -> Effect {
 
   lost = trial.group(change => change.now.is_match and not change.then.is_match)
   gained = trial.group(change => not change.now.is_match and change.then is :found)
-  gained_by_accident = trial.group(change => not change.now.is_match and change.then is :misled)
+  gained_by_accident =
+    trial.group(change => not change.now.is_match and change.then is :by_accident)
   Effect { draft: trial.into_draft(), lost, gained, gained_by_accident }
 }

@@ -27,7 +27,7 @@ pub fn is_negation(word: Word) -> Bool { role_of(word.plain) is :negation }
 
 pub fn names_something(word: Word) -> Bool { role_of(word.plain) is :content }
 
-pub fn is_salvo(word: Word) -> Bool { word.plain is "salvo" | "excepto" }
+pub fn is_exception_word(word: Word) -> Bool { word.plain is "salvo" | "excepto" }
 
 // These begin with a negation, but deny nothing.
 table is_idiom(negation: Str, next: Str) -> Bool {

@@ -9,7 +9,7 @@ import ./search { Term }
 pub fn lures(live: Audience) -> Set<Size> {
   var found = Set<Size>()
   for term, ids in live.catalog.users {
-    if ids.any(id => live.is_listed(id, :misled)) { found.extend(lures_of(term, live)) }
+    if ids.any(id => live.is_listed(id, :by_accident)) { found.extend(lures_of(term, live)) }
   }
 
   found
@@ -23,5 +23,5 @@ pub fn first_lure(live: Audience, id: SearchId) -> Size? {
 
 fn lures_of(term: Term, live: Audience) -> List<Size> {
   :wants(phrase) = term else return []
-  if standing(term, live.ad) is :met_falsely { live.ad.absent_words_in(phrase) } else { [] }
+  if standing(term, live.ad) is :met_by_accident { live.ad.absent_words_in(phrase) } else { [] }
 }

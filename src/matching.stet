@@ -5,24 +5,24 @@ import ./missing_list
 import ./price { Euros }
 import ./search { Clause, Comparison, Phrase, Search, Term }
 
-// `met_falsely` means that the term matches only something that the ad says is absent.
-pub type Standing = met | met_falsely | unmet
+// `met_by_accident` means that the term matches only something that the ad says is absent.
+pub type Standing = met | met_by_accident | unmet
 
 pub table Verdict | is_match: Bool {
   found           | true
-  misled          | true   // It matches, but only thanks to something that's absent.
+  by_accident     | true   // It matches, but only thanks to something that's absent.
   near            | false  // It misses by exactly one term.
   missed          | false
 }
 
 pub fn standing(term: Term, draft: Ad) -> Standing {
   claim (result is not :unmet) == satisfies(draft, term)
-  claim (result is :met_falsely) == misleads(draft, term)
+  claim (result is :met_by_accident) == is_met_by_accident(draft, term)
 
   match term {
     :wants(phrase) => match draft.mention(phrase) {
       :present => :met
-      :only_absent => :met_falsely
+      :only_absent => :met_by_accident
       :nowhere => :unmet
     }
     :wants_without(phrase) => met_if(draft.mention(phrase) is not :nowhere)
@@ -51,20 +51,20 @@ pub fn judge(wanted: Search, draft: Ad) -> Verdict {
   claim result.is_match == every clause in wanted.clauses { satisfies(draft, clause.term) }
   claim (result is :near)
     == (wanted.clauses.count(clause => not satisfies(draft, clause.term)) == 1)
-  claim (result is :misled)
-    == (result.is_match and any clause in wanted.clauses { misleads(draft, clause.term) })
+  claim (result is :by_accident)
+    == (result.is_match and any clause in wanted.clauses { is_met_by_accident(draft, clause.term) })
 
-  var unmet = 0, is_misled = false
+  var unmet = 0, is_by_accident = false
   for clause in wanted.clauses {
     match standing(clause.term, draft) {
       :met => {}
-      :met_falsely => is_misled = true
+      :met_by_accident => is_by_accident = true
       :unmet => unmet += 1
     }
   }
 
   match unmet {
-    0 => if is_misled { :misled } else { :found }
+    0 => if is_by_accident { :by_accident } else { :found }
     1 => :near
     else => :missed
   }
@@ -82,7 +82,7 @@ pub spec fn satisfies(draft: Ad, term: Term) -> Bool {
   }
 }
 
-pub spec fn misleads(draft: Ad, term: Term) -> Bool {
+pub spec fn is_met_by_accident(draft: Ad, term: Term) -> Bool {
   term is :wants(phrase) and draft.says(phrase) and not draft.affirms(phrase)
 }
 

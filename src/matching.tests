@@ -15,9 +15,9 @@ test for_bicycle {
   "bicicleta -disco"         => :near
   `bicicleta -"de paseo"`    => :found
   "bicicleta -electrica"     => :near
-  "bicicleta electrica"      => :misled
+  "bicicleta electrica"      => :by_accident
   "bicicleta electrica roja" => :near
-  `"es eléctrica"`           => :misled
+  `"es eléctrica"`           => :by_accident
   "bicicleta sin casco"      => :found
   `"sin casco"`              => :found
   "<150"                     => :near
@@ -31,7 +31,7 @@ test for_bicycle {
 
 test verdict {
   "casco", "Sin casco de adulto. Con casco de niño" => :found
-  `"casco de adulto"`, "Sin casco de adulto. Con casco de niño" => :misled
+  `"casco de adulto"`, "Sin casco de adulto. Con casco de niño" => :by_accident
   "bici de montaña", "Bici montaña, no es de paseo" => :found
   "bici <300", "Bici"                               => :near
   "bici >=0", "Bici"                                => :near
@@ -43,7 +43,7 @@ test verdict {
 test "asking for one absence doesn't excuse another" {
   text = "Bici sin golpes. No es eléctrica"
   asked = each(`"sin golpes" eléctrica`, "sin golpes, eléctrica", "sin golpes -niño eléctrica")
-  expect verdict("bici {asked}", text) == :misled
+  expect verdict("bici {asked}", text) == :by_accident
 }
 
 test "the marks that a phone or a word processor puts in mean what the plain ones do" {
@@ -56,10 +56,10 @@ test "the marks that a phone or a word processor puts in mean what the plain one
 
 test "a buyer's “sin” covers only the first term that names something" {
   text = "Bici sin golpes ni óxido. No es eléctrica"
-  expect verdict("bici sin golpes eléctrica", text) == :misled
+  expect verdict("bici sin golpes eléctrica", text) == :by_accident
   expect verdict("bici sin golpes ni óxido", text) == :found
 
   rigid = "Bici sin doble suspensión"
   expect verdict(`sin "doble suspensión"`, rigid) == :found
-  expect verdict("sin doble suspensión", rigid) == :misled
+  expect verdict("sin doble suspensión", rigid) == :by_accident
 }

@@ -248,17 +248,17 @@ fn Buyer.wishes(self) -> List<List<Token>> {
 
 pub fn Buyer.verdict(self, draft: Draft) -> Verdict {
   match Set.of(@asks.flat_map(ask => ask.unmet(draft))).size {
-    0 => if @wishes().any(wish => draft.only_denies(wish)) { :misled } else { :found }
+    0 => if @wishes().any(wish => draft.only_denies(wish)) { :by_accident } else { :found }
     1 => :near
     else => :missed
   }
 }
 
-// Returns the positions of the absent words that mislead this buyer.
+// Returns the positions of the absent words that attract this buyer by accident.
 pub fn Buyer.lures(self, draft: Draft) -> List<Int> {
   var lures = List<Int>()
   for wish in @wishes() {
-    if @verdict(draft) is not :misled or not draft.only_denies(wish) { continue }
+    if @verdict(draft) is not :by_accident or not draft.only_denies(wish) { continue }
     for start in draft.places(wish) {
       for at in start..start + wish.size {
         if draft.tokens[at].is_absent { lures.push(at) }

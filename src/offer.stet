@@ -22,7 +22,7 @@ pub fn for_passage(draft: Ad, found: Passage) -> Text? {
 
   // Nor does one in which she makes an exception, however that's read.
   claim if result is not none {
-    every at in found.first_word..found.end_word { not grammar.is_salvo(draft.words[at]) }
+    every at in found.first_word..found.end_word { not grammar.is_exception_word(draft.words[at]) }
   }
 
   // Nor does one with a colon after its last word, which would make the wording a heading.
@@ -30,7 +30,7 @@ pub fn for_passage(draft: Ad, found: Passage) -> Text? {
     every at in draft.words[found.end_word - 1].end..found.end { draft.text[at] != ':' }
   }
 
-  if draft.words[found.first_word..found.end_word].any(grammar.is_salvo) { return none }
+  if draft.words[found.first_word..found.end_word].any(grammar.is_exception_word) { return none }
   if draft.text[draft.words[found.end_word - 1].end..found.end].has(':') { return none }
 
   runs = try find_runs(draft, found)

@@ -21,12 +21,13 @@ test "“no se incluyen” and “No incluidas:” open lists of what isn't incl
   text =
     "Bici. No se incluyen el casco, luces y candado. No incluidas: cesta, bomba o parrilla. Talla M"
   expect verdict(each("bici", "talla"), text) == :found
-  expect verdict(each("casco", "luces", "candado", "cesta", "bomba", "parrilla"), text) == :misled
+  expect verdict(each("casco", "luces", "candado", "cesta", "bomba", "parrilla"), text)
+    == :by_accident
 }
 
 test "what a thing isn't included in begins no list" {
   text = "El casco no se incluye en la venta y las luces son nuevas"
-  expect verdict("luces", text) == :found and verdict("casco", text) == :misled
+  expect verdict("luces", text) == :found and verdict("casco", text) == :by_accident
 }
 
 // What's just before an opener. A participle is one only where it begins a sentence.

@@ -34,9 +34,9 @@ pub spec fn Outcome.is_exact(self, live: Audience) -> Bool {
       is_heeded = not live.dismissed.has(id)
       @lost.ids.has(id) == (now is :found and not then.is_match)
         and @attracted.ids.has(id)
-          == (now is not :misled and then is :misled and (is_heeded or now is :found))
-        and @promised.ids.has(id) == (now is :misled and then is :found)
-        and @rid_of.ids.has(id) == (now is :misled and not then.is_match and is_heeded)
+          == (now is not :by_accident and then is :by_accident and (is_heeded or now is :found))
+        and @promised.ids.has(id) == (now is :by_accident and then is :found)
+        and @rid_of.ids.has(id) == (now is :by_accident and not then.is_match and is_heeded)
         and @gained.ids.has(id) == (not now.is_match and then is :found)
     }
 }
@@ -44,7 +44,7 @@ pub spec fn Outcome.is_exact(self, live: Audience) -> Bool {
 // By accident lists this search while the ad is `draft`.
 pub spec fn is_accident(live: Audience, draft: Ad, id: Int) -> Bool {
   0 <= id < live.catalog.searches.size
-    and judge(live.catalog.searches[id], draft) is :misled
+    and judge(live.catalog.searches[id], draft) is :by_accident
     and not live.dismissed.has(id)
 }
 
@@ -54,14 +54,16 @@ pub fn of_text(live: Audience, text: Str) -> Outcome {
   trial = Trial.new(live, text, :heeded)
   var accidents = 0
   for id in 0..live.verdicts.size {
-    if trial.tried.is_listed(id, :misled) { accidents += 1 }
+    if trial.tried.is_listed(id, :by_accident) { accidents += 1 }
   }
 
   Outcome {
     lost: trial.group(change => change.now is :found and not change.then.is_match),
-    attracted: trial.group(change => change.now is not :misled and change.then is :misled),
-    promised: trial.group(change => change.now is :misled and change.then is :found),
-    rid_of: trial.group(change => change.now is :misled and not change.then.is_match),
+    attracted: trial.group(
+      change => change.now is not :by_accident and change.then is :by_accident
+    ),
+    promised: trial.group(change => change.now is :by_accident and change.then is :found),
+    rid_of: trial.group(change => change.now is :by_accident and not change.then.is_match),
     gained: trial.group(change => not change.now.is_match and change.then is :found),
     accidents,
     draft: trial.into_draft(),

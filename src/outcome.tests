@@ -38,22 +38,22 @@ test "an outcome agrees with the model" (
   shown = of_text(live, after.text)
 
   found = buyers.filter(buyer => buyer.verdict(before) is :found)
-  misled = buyers.filter(buyer => buyer.verdict(before) is :misled)
+  accidents = buyers.filter(buyer => buyer.verdict(before) is :by_accident)
   others = buyers.filter(buyer => not buyer.verdict(before).is_match)
   expect_buyers(live, shown.lost, found.filter(buyer => not buyer.verdict(after).is_match))
   expect_buyers(
     live,
     shown.attracted,
-    (found + undismissed(others, dismissed)).filter(buyer => buyer.verdict(after) is :misled),
+    (found + undismissed(others, dismissed)).filter(buyer => buyer.verdict(after) is :by_accident),
   )
-  expect_buyers(live, shown.promised, misled.filter(buyer => buyer.verdict(after) is :found))
+  expect_buyers(live, shown.promised, accidents.filter(buyer => buyer.verdict(after) is :found))
   expect_buyers(
     live,
     shown.rid_of,
-    undismissed(misled, dismissed).filter(buyer => not buyer.verdict(after).is_match),
+    undismissed(accidents, dismissed).filter(buyer => not buyer.verdict(after).is_match),
   )
   expect_buyers(live, shown.gained, others.filter(buyer => buyer.verdict(after) is :found))
 
-  accidents = undismissed(buyers, dismissed).filter(buyer => buyer.verdict(after) is :misled)
-  expect shown.accidents == Set.of(accidents.map(buyer => buyer.text())).size
+  remaining = undismissed(buyers, dismissed).filter(buyer => buyer.verdict(after) is :by_accident)
+  expect shown.accidents == Set.of(remaining.map(buyer => buyer.text())).size
 }

@@ -43,7 +43,7 @@ test "limits are judged by the labelled price" {
 
   fixed = "Bici, precio 250 no negociable"
   expect verdict("bici <300", fixed) == :found
-  expect verdict("negociable", fixed) == :misled
+  expect verdict("negociable", fixed) == :by_accident
 }
 
 // What else an ad may say about numbers. None of it labels the price.

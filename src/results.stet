@@ -7,13 +7,13 @@ import ./lure
 pub type Results {
   pub readonly audience: Audience,
   pub readonly found: Group,
-  pub readonly misled: Group,
+  pub readonly accidents: Group,
   pub readonly near: Group,
   pub readonly suggestions: List<Suggestion>,
   pub readonly lures: Set<Size>,
 }
   claim @found == @audience.group(:found)
-  claim @misled == @audience.group(:misled)
+  claim @accidents == @audience.group(:by_accident)
   claim @near == @audience.group(:near)
   claim @suggestions == addition.suggest(@audience)
   claim identical(@lures, lure.lures(@audience))
@@ -21,7 +21,7 @@ pub type Results {
 pub fn Results.new(take live: Audience) -> Results {
   claim identical(result.audience, live)
 
-  (found, misled, near) = (live.group(:found), live.group(:misled), live.group(:near))
+  (found, accidents, near) = (live.group(:found), live.group(:by_accident), live.group(:near))
   (suggestions, lures) = (addition.suggest(live), lure.lures(live))
-  Results { audience: live, found, misled, near, suggestions, lures }
+  Results { audience: live, found, accidents, near, suggestions, lures }
 }

@@ -41,7 +41,7 @@ pub fn group_panel(name: Str, group: Group, border_style: Style = Style {}, chil
   })
 }
 
-// Shows a search's popularity and its text, and at the right why it's misled or why it misses.
+// Shows a search's popularity and its text, and at the right why it's an accident or why it misses.
 pub fn search_row(live: Audience, id: SearchId) {
   wanted = live.catalog.searches[id]
   popularity_columns = live.catalog.searches[0].popularity.with_commas().size
@@ -49,7 +49,7 @@ pub fn search_row(live: Audience, id: SearchId) {
     ui.label(wanted.popularity.with_commas().pad_start(popularity_columns), style: muted)
     ui.label(wanted.text, width: :fill)
     if live.culprit(id) is some(clause) {
-      if live.verdicts[id] is :misled {
+      if live.verdicts[id] is :by_accident {
         ui.label(clause.spelling, style: bad, width: :at_most(max_reason_columns))
       } else {
         ui.label(describe_miss(clause), style: caution, width: :at_most(max_reason_columns))

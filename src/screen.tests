@@ -48,7 +48,7 @@ pub fn Screen.reword(edit self, word: Str) -> Text {
 // Takes the focus from the ad to By accident, and presses Enter on this search.
 pub fn Screen.reword_search(edit self, query: Str) -> Text {
   results = @app.results
-  row = results.misled.ids.find_where(id => results.audience.catalog.searches[id].text == query)
+  row = results.accidents.ids.find_where(id => results.audience.catalog.searches[id].text == query)
     else panic("{query} doesn't find it by accident")
   @press("{to_accidents}{down.repeat(row)}\r")
 }

@@ -66,12 +66,12 @@ pub table Fragment | text: Str {
   new_line         | "\n"
 }
 
-// On the ad "Bici sin casco", adding "shimano" gains, misleads and loses this many of these
-// searches.
-pub fn shimano_searches(gained: Int, misled: Int, lost: Int, popularity: Int) -> Text {
+// On the ad "Bici sin casco", adding "shimano" gains, attracts by accident and loses this many of
+// these searches.
+pub fn shimano_searches(gained: Int, accidents: Int, lost: Int, popularity: Int) -> Text {
   var file = ""
   for n in 0..gained { file.add("{popularity} shimano -{n}\n") }
-  for n in 0..misled { file.add("{popularity} shimano casco -{n}\n") }
+  for n in 0..accidents { file.add("{popularity} shimano casco -{n}\n") }
   for n in 0..lost { file.add("{popularity} -shimano -{n}\n") }
   file
 }

@@ -17,13 +17,13 @@ test "a long dash ends a denial only once it has named something, with or withou
 test "a denial ends at a dash, a slash or an emoji, and a phrase doesn't" {
   text = "Bici sin golpes - Frenos de disco / Sin óxido ✅ Talla M"
   expect verdict(each("frenos", `"talla M"`), text) == :found
-  expect verdict(each("golpes", "óxido", `"golpes frenos"`), text) == :misled
+  expect verdict(each("golpes", "óxido", `"golpes frenos"`), text) == :by_accident
 }
 
 test "a denial reaches back as far as a dash, and through a joined word" {
   text = "Bici roja - Casco no incluido. Cesta - no incluida. Sin porta-bultos. Sin luces/candado"
   expect verdict("bici roja", text) == :found
-  expect verdict(each("casco", "cesta", "bultos", "candado"), text) == :misled
+  expect verdict(each("casco", "cesta", "bultos", "candado"), text) == :by_accident
 }
 
 table Divider | text: Str {
@@ -54,7 +54,7 @@ test "remarks that are divided by marks each deny what they would alone" (
 test "saying that it's unused doesn't make the bicycle absent" {
   unused = "Vendo por falta de uso bicicleta sin estrenar Orbea"
   expect verdict(each("bicicleta", "orbea"), unused) == :found
-  expect verdict("uso", unused) == :misled
+  expect verdict("uso", unused) == :by_accident
   expect verdict(`"bicicleta de montaña"`, "Vendo por no usar bicicleta de montaña") == :found
 }
 
@@ -100,21 +100,21 @@ test "each way to say “not included” denies what's before it" {
 }
 
 test "a thing is absent whatever it's said not to be included in" {
-  expect verdict("casco", "El casco no se incluye en la venta") == :misled
-  expect verdict("casco", "El casco no viene incluido en el precio") == :misled
+  expect verdict("casco", "El casco no se incluye en la venta") == :by_accident
+  expect verdict("casco", "El casco no viene incluido en el precio") == :by_accident
 
   text = "Vendo Orbea. Casco no incluido con la bicicleta"
-  expect verdict("casco", text) == :misled and verdict("bicicleta", text) == :found
+  expect verdict("casco", text) == :by_accident and verdict("bicicleta", text) == :found
 }
 
 test "“no incluido” in brackets denies the thing before them" {
   text = "Bici roja con casco (no incluido)"
-  expect verdict("casco", text) == :misled and verdict("bici roja", text) == :found
+  expect verdict("casco", text) == :by_accident and verdict("bici roja", text) == :found
 }
 
 test "a bracket doesn't turn “no incluido” on to the wrong thing" {
   text = "Bici. Casco no incluido (talla M)"
-  expect verdict("casco", text) == :misled and verdict("talla", text) == :found
+  expect verdict("casco", text) == :by_accident and verdict("talla", text) == :found
   expect verdict("orbea", "Bici Orbea (precio no incluido)") == :found
 }
 

@@ -160,9 +160,9 @@ fn rewording_advice(word: Word) {
 
 fn accidents_panel(edit app: App) {
   results = app.results
-  ids = results.misled.ids[..]
+  ids = results.accidents.ids[..]
   style = if ids.is_empty() { tui.Style {} } else { rows.bad }
-  rows.group_panel("By accident", results.misled, border_style: style, () => {
+  rows.group_panel("By accident", results.accidents, border_style: style, () => {
     app.selected_accident = ui.list("accidents", ids.size, app.selected_accident, at => {
       rows.search_row(results.audience, ids[at])
     })
@@ -319,7 +319,7 @@ fn status_line(app: App) {
     })
     some(:saved) => {
       live = app.results.audience
-      accidents = app.results.misled.ids.size
+      accidents = app.results.accidents.ids.size
       if accidents == 0 {
         accidents_label(live, "Saved. No search finds it by accident", style: rows.good)
       } else {

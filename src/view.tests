@@ -110,7 +110,7 @@ test "the near misses' total is whole at 80 columns" {
 // On the ad "Sin casco. Bici, bici", a search for `word` is counted under `name`.
 table Tally | name: Str        | word: Str {
   found     | "Found"          | "bici"
-  misled    | "By accident"    | "casco"
+  accidents | "By accident"    | "casco"
   near      | "One term short" | "moto"
   repeated  | "Said elsewhere" | "bici"
 }

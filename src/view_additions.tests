@@ -49,15 +49,15 @@ test "accepting any suggestion loses and gains what its dialog showed" (
   var screen = Screen.with_searches(rival_searches, text, (120, 40))
   rows_down = Int(choice) % screen.app.results.suggestions.size
   shown = screen.press("{home}{shift_tab}{down.repeat(rows_down)}\r")
-  before = screen.total(:found) | screen.total(:misled)
+  before = screen.total(:found) | screen.total(:by_accident)
   _ = screen.press("\r")
 
   added = screen.app.text().strip_prefix(text) else panic("the ad's own text has changed")
   expect shown.contains("Add “{added.trim()}” at the end?")
-  (found, misled) = (screen.total(:found), screen.total(:misled))
-  expect total_under(shown, "It would lose:") == before & ~(found | misled)
+  (found, accidents) = (screen.total(:found), screen.total(:by_accident))
+  expect total_under(shown, "It would lose:") == before & ~(found | accidents)
   expect total_under(shown, "It would gain:") == found & ~before
-  expect total_under(shown, "It would attract by accident:") == misled & ~before
+  expect total_under(shown, "It would attract by accident:") == accidents & ~before
 }
 
 test "an addition's row counts what it would attract by accident" {
@@ -74,21 +74,21 @@ type SearchCount = Int where 0 <= it <= 1200
 
 test "a suggestion's word and counts are whole at 80 columns, and so is any total that's shown" (
   gained: SearchCount,
-  misled: SearchCount,
+  accidents: SearchCount,
   lost: SearchCount,
   digits: Digits,
 ) {
   popularity = Int(10).pow(digits) - 1
-  shown = at_80_columns(shimano_searches(gained + 1, misled, lost, popularity), "Bici sin casco")
+  shown = at_80_columns(shimano_searches(gained + 1, accidents, lost, popularity), "Bici sin casco")
   [row] = panel(shown, "Add, if") else panic("there's one suggestion")
   (gains, losses) = ("+{(gained + 1).with_commas()}", "-{lost.with_commas()}")
-  accidents = if misled == 0 { "" } else { " +{misled.with_commas()} false" }
+  warning = if accidents == 0 { "" } else { " +{accidents.with_commas()} false" }
   if not row.contains("(") {
-    expect row == "shimano {gains}{accidents} {losses}"
+    expect row == "shimano {gains}{warning} {losses}"
     return
   }
 
   gained_total = " ({((gained + 1) * popularity).with_commas()})"
   lost_total = if lost == 0 { "" } else { " ({(lost * popularity).with_commas()})" }
-  expect row == "shimano {gains}{gained_total}{accidents} {losses}{lost_total}"
+  expect row == "shimano {gains}{gained_total}{warning} {losses}{lost_total}"
 }

@@ -273,15 +273,16 @@ test "accepting any rewording moves the searches as its dialog showed" (
   _ = screen.press(word_left.repeat(1 + words_back % 8) + ctrl_o)
   if is_cleared { _ = screen.press(ctrl_u) }
   shown = screen.press(typed.map(fragment => fragment.text).join(""))
-  (was_found, was_misled) = (screen.total(:found), screen.total(:misled))
+  (old_found, old_accidents) = (screen.total(:found), screen.total(:by_accident))
   _ = screen.press("\r")
 
-  (found, misled) = (screen.total(:found), screen.total(:misled))
-  expect total_under(shown, "It would lose:") == was_found & ~(found | misled)
-  expect total_under(shown, "It would attract by accident:") == misled & ~was_misled
-  expect total_under(shown, "It would now promise:") == was_misled & found
-  expect total_under(shown, "It would be rid of:") == was_misled & ~(found | misled)
-  expect total_under(shown, "It would gain:") == found & ~(was_found | was_misled)
-  expect shown.contains("No search would change.") == (found == was_found and misled == was_misled)
-  expect shown.contains(" {Int(misled.count_ones()).with_noun("search", "searches")} would then")
+  (found, accidents) = (screen.total(:found), screen.total(:by_accident))
+  expect total_under(shown, "It would lose:") == old_found & ~(found | accidents)
+  expect total_under(shown, "It would attract by accident:") == accidents & ~old_accidents
+  expect total_under(shown, "It would now promise:") == old_accidents & found
+  expect total_under(shown, "It would be rid of:") == old_accidents & ~(found | accidents)
+  expect total_under(shown, "It would gain:") == found & ~(old_found | old_accidents)
+  expect shown.contains("No search would change.")
+    == (found == old_found and accidents == old_accidents)
+  expect shown.contains(" {Int(accidents.count_ones()).with_noun("search", "searches")} would then")
 }

@@ -29,7 +29,7 @@ test "the sample ad is reworded and saved as README.md shows" {
     """
 }
 
-test "a false attraction is found, reworded and saved" {
+test "an accident is found, reworded and saved" {
   var screen = Screen.new("Bicicleta\nNo es eléctrica\n99 €")
   expect screen.press(ctrl_s).contains("It still attracts 1 search by accident.")
   underlined = screen.render().runs().flat_map(row => row.filter(run => run.style.underline))
