@@ -22,9 +22,11 @@ These go by how the ad and the searches are read. README.md's limits say where t
     or not.
 
 ## Other rules
-- The screen is in English, and prices are in euros.
+Neither SPEC.md nor README.md gives these.
+
+### Words and numbers
 - A word is a run of letters, or a number, so "21v" is "21 v". A search for `mountain-bike` is a
-  phrase. A phrase matches across punctuation. Small words such as "de" have to match too.
+  phrase. A phrase matches across any marks. Small words such as "de" have to match too.
 - The "e" of "e-bike" is part of the thing, as is any one letter before a hyphen and a word. In "e
   bike" it's the conjunction. Before a word that starts with o or ho, "u" joins things as "o" does.
 - Plurals are matched by dropping a word's last s's and e's, down to three letters, and by reading a
@@ -33,89 +35,77 @@ These go by how the ad and the searches are read. README.md's limits say where t
 - The ñ is a letter of its own, so `montana` doesn't find "montaña".
 - In a number, a point, comma or apostrophe before exactly three digits groups thousands, and any
   other marks decimals. A curly apostrophe or a lone accent is an apostrophe. A space ends a number.
-- In a search, curly quotes, long dashes, ≤ and ≥ are read as `"`, `-`, `<=` and `>=`.
-- "Precio" is a label where it begins the ad or a line, or follows punctuation or an emoji, but not
-  in "calidad-precio". The number straight after the first label that has one is the price, whatever
-  comes next, and may have a € in front. If it's no valid amount, as with 1.2.3, there's no price.
-  Only figures count, so "Precio: 2 mil" is 2 €.
-- A label may go on with just one of "final", "de venta", "fijo", "negociable" and "no negociable", after
-  nothing but spaces, or alone in a pair of round brackets. It then counts only if a colon follows it or
-  its amount is in euros, with a € in front or the currency after it.
-- After any label's colon, an amount in euros also counts past one line break, any "¡", or both. A dash
-  or an emoji may be there too, as after any label, but not a "•".
+- In an ad, a line break is an LF, a CR or a CR LF. A stop is a line break or one of . ; ! ¡ ? ¿ … ) • |
+  outside a number.
+- A divider is any emoji, or dashes, slashes or asterisks with a space on both sides. A plain ©, ® or ™
+  isn't an emoji, and a digit on a keycap isn't a number.
+
+### Searches
+- Curly quotes, long dashes, ≤ and ≥ are read as `"`, `-`, `<=` and `>=`.
+- A term that a search repeats is one term. Lines are the same search if they differ only in spaces, so
+  different spellings are different searches. A bad line stops the program at the start, with its number.
+- An exclusion is literal, so "no es eléctrica" keeps away `-eléctrica`.
+- An ad with no price meets no price limit.
+- A buyer's denial covers a term only if an ad's would reach that far, and "ni" begins a new one. So `sin
+  casco, luces ni cesta` wants lights. Backwards it covers all that an ad's would, as in `casco rojo no
+  incluido`. An exclusion that names something can be the first term that it covers, so `sin -golpes
+  eléctrica` wants an electric bicycle. A limit names nothing.
+- A buyer's "salvo" is read like an ad's, so `sin accesorios salvo casco` wants a helmet.
+
+### The price
+- "Precio" is a label where it begins the ad or a line, or follows punctuation or an emoji, but not in
+  "calidad-precio" or "calidad/precio". A dash or an emoji may follow a label, and a € may be in front of its
+  number. If that's no valid amount, as with 1.2.3, there's no price.
+- A longer label's other words come after nothing but spaces, or alone in a pair of round brackets. An
+  amount is in euros if it has a € in front or the currency after it.
+- After a label's colon, an amount in euros counts past one line break, any "¡", or both, but not past a "•".
 - After a label, one to three digits and then groups of exactly three, each after one space, are one
-  amount if "€", "euro", "euros" or "eur" comes next in the clause. It may have decimals, and the
-  spaces may be no-break ones. Each group is still a word, so `200` finds "Precio: 1 200 €" and `1200`
-  doesn't. A € in front groups nothing, so "Precio: € 1 200" is 1 €, as is "Precio: 1 200".
+  amount if "€", "euro", "euros" or "eur" comes next in the clause. It may have decimals, and a space may
+  be U+00A0 or U+202F. Each group is a word, so `200` finds "Precio: 1 200 €" and `1200` doesn't. A € in
+  front groups nothing, so "Precio: € 1 200" is 1 €.
 - With no label, the price is the first amount straight after "precio" that's in euros or has no word
   after it, or else the first in euros. Amounts after "costó", "original", "envío" and the like come last.
-  An ad with no price meets no price limit.
-- A denial starts at "sin", "no", "ni", "falta" or the like, and ends at punctuation or a
-  conjunction, or at "con", "para", "por" or "en" once it has named something. It passes commas
-  only in a list that ends with "ni". "Casco no incluido", "Casco (no incluido)" and "Casco: no" deny
-  the words before them. "No se incluye ningún casco" and "no se incluye nada" don't.
-- "Salvo" or "excepto" denies nothing if the word just before it is absent, with only spaces, commas or
-  opening round brackets between them. Anywhere else it starts a denial. The same goes for a buyer, so
-  `sin accesorios salvo casco` wants a helmet. A passage with either word gets no offer.
-- A denial reaches back no further than a comma or a word such as "para", and only from those
-  sayings. So the seat is present in "Silla para niño no incluida", "Silla, no incluida", "La silla no
-  entra en el precio" and "Silla: no tiene".
-- With a mark on each side, "no incluido" points backwards, as in "Casco - no incluido - Talla M". So
-  "Bici - No incluido - casco" denies the bicycle, unless it has a colon.
+
+### Denials
+- A word that's denied in one place and affirmed in another is present.
+- A denial starts at "sin", "no", "ni", "falta" or the like, and ends at a stop, a "(", a comma or a
+  conjunction. Once it has named something, it also ends at a colon, a long dash (—), a divider, "con",
+  "para", "por" or "en". No other mark ends it, so "No incluye casco/ candado" denies both, and so does
+  "Sin golpes -frenos nuevos".
+- Outside an opener's list, a denial passes commas only on the way to a "ni" that has no comma before it,
+  and only if nothing else on the way would end it.
+- "Casco no incluido", "Casco (no incluido)" and "Casco: no" deny the words before them, back to a comma, a
+  divider or a word such as "para". "No se incluye ningún casco" and "no se incluye nada" don't.
+- With a mark on each side, "no incluido" points backwards, so "Casco - no incluido - Talla M" denies just
+  the helmet. "Bici - No incluido - casco" likewise denies the bicycle, unless it has a colon.
 - A thing that's named after "no incluido" is denied in place of what's before it. But what follows
   "con", "para", "por", "en" or "de" only says what it isn't included in, so "Casco no incluido con la
   bici" denies just the helmet. A further word with no article is denied along with the helmet, as
   "final" is in "Casco no incluido en el precio final". A bare "con pedales" is denied too.
-- Once a denial has named something, forwards or backwards, it ends at any emoji, and at dashes,
-  slashes or asterisks with a space on both sides. So "Casco - no incluido - Talla M" denies just the
-  helmet. A phrase and a price label reach across these marks. A plain ©, ® or ™ isn't an emoji, and a
-  digit on a keycap isn't a number. A long dash (—) needs no spaces. A space on just one side ends
-  nothing, so "No incluye casco/ candado" denies both, and so does "Sin golpes -frenos nuevos".
 - A denial ends straight after "uso", "usar" or "estrenar", which is itself absent. Only the next item
   of a list is still denied, so all is absent in "Sin uso, golpes ni óxido" and "No incluye manual de
   uso y casco".
-- After "no incluye", "no incluyen" or "no incluyo", with or without a colon, a list can be closed by
-  "y", "e" or "o" too, even after a comma. Each item is denied up to its "con", "para", "por" or
-  "en". The list ends before an item that begins with one of those or with a common verb, at another
-  denial, and at a comma once it has had a "ni". The "sin" in "candado sin llave" doesn't end it.
-  A colon after the first item counts as a comma, as in "No incluye accesorios: casco y luces".
-- "No se incluye" and "no se incluyen" open such a list too, if nothing but a colon or an article
-  comes before the first thing, so not even a dash, an emoji or "ningún". "No incluidos:", in any
-  gender or number and with its colon, opens one just as "no incluye" does, if it begins a line or a
-  sentence. A sentence also begins after ";", ")", "•" or "|".
-- Where a line ends with any of those openers and a colon, each following line that begins with "-",
-  "*" or "•", after any spaces, is read with "No incluye" in place of that mark. Blank lines before the
-  first are passed over. After that, any line without a mark ends the list, even a blank one. A line
+
+### Lists of what isn't included
+- The openers are "no incluye", "no incluyen" and "no incluyo", "no se incluye" and "no se incluyen", and
+  "no incluidos:" in any gender or number. The last counts only at the start of the ad or after a stop.
+  On one line, "no se incluye" doesn't open a list past a dash, an emoji or "ningún".
+- After an opener, "y", "e" or "o" can close a list as "ni" does, even after a comma. Each item is denied up
+  to its "con", "para", "por" or "en". The list ends before an item that begins with one of those or with a
+  common verb, at another denial, and at a comma once it has had a "ni". The "sin" in "candado sin llave"
+  doesn't end it. A colon after the first item counts as a comma, as in "No incluye accesorios: casco y luces".
+- A "y" closes a list even if what follows is no part of it, so the lock is absent in "No incluye casco,
+  candado y tiene luces".
+- Each line of a list in lines is read with "No incluye" in place of its mark, which may follow spaces.
+  Blank lines before the first are passed over. After that, any line without a mark ends the list. A line
   with a mark and no words doesn't.
-- "Lo siguiente" may come between any of those openers and its colon, with no mark between them that
-  would end a denial. What follows the colon is read as it would be without the two words. "Siguiente"
-  is absent and has no wording, and nothing before the opener is denied. A line's mark is no opener here.
-- Any other heading opens no list in lines, so the helmet is present in "- casco" under "No incluye
-  accesorios:" or "No incluye en el precio:". On one line, it's present in "No incluye accesorios: casco".
 - The lines under "no se incluye:" add to what's before it, since the helmet in "El casco no se
   incluye:" has to stay absent. So "Bici Orbea - No se incluyen:" over a list denies the bicycle too.
-- A list stops at a bracket, and at a comma that nothing closes. So the lights are present in "No
-  incluye casco (roto), luces y candado" and "No incluye casco, luces". A "y" closes a list even if
-  what follows is no part of it, so the lock is absent in "No incluye casco, candado y tiene luces".
-- A word that's denied in one place and affirmed in another is present.
-- An exclusion is literal, so "no es eléctrica" keeps away `-eléctrica`.
-- A buyer who asks for an absence, as in `bici sin cambios`, is never counted as misled by that
-  word, even if the ad has "sin" and "cambios" in different places. Of the terms after it, her
-  denial covers only the first that names something, and only if an ad's would reach that far. A
-  quoted phrase is one term, and "ni" begins a new denial. So `sin casco, luces ni cesta` wants lights.
-  Backwards it covers all that an ad's would, as in `casco rojo no incluido`. An exclusion that names
-  something can be that first term, so `sin -golpes eléctrica` wants an electric bicycle. A limit
-  names nothing.
-- A term that a search repeats is one term. Lines with the same search, apart from spaces, are one
-  search, and their popularities add up. Different spellings are different searches.
-- A bad line in the searches stops the program at the start, with its number.
-- A search doesn't depend on a word that the ad says twice, since deleting one loses nothing. Such
-  searches are listed apart from those that would be lost.
-- Nor does a search depend on a word that only decides whether its match is real. So on the last word
-  of "Sin casco. Regalo casco", `casco` is "Said elsewhere too". An addition's preview likewise
-  leaves out an accident that would become a real find.
-- A passage changes only when she accepts a rewording, since a buyer may have to be told "no tiene
-  frenos". She can save while false attractions remain, and is told how many.
+- "Lo siguiente" counts between an opener and its colon if no mark between them would end a denial. What
+  follows the colon is read as it would be without the two words. "Siguiente" is absent and has no wording,
+  and nothing before the opener is denied. A line's mark is no opener here.
+
+### Passages and offers
 - A passage is a word's sentence, without the spaces around it. A sentence ends at a line break, or at
   ".", ";", "!", "?" or "…" outside a number. It takes all such marks in a row, and any closing brackets
   and quotes straight after them. A list in lines is one passage, from its opener's sentence to the end
@@ -128,45 +118,35 @@ These go by how the ad and the searches are read. README.md's limits say where t
   first word to its last, by its wordings, each once, in order, joined by ", ". They're in lower case,
   but begin with a capital if the run did.
 - If a run has one of a pair of round, square or curly brackets, both go if the other is next to the
-  run. Otherwise both stay, so "Casco (no incluido, talla M)" gives "(Se vende solo lo descrito, talla
-  M)". Quotes aren't brackets.
-- There's no offer that would itself deny something. Nor is there one that would drop a clause whose
-  negation denies no word, if that clause says "no va" or comes straight after a thing that's present.
-  So there's none for "La bici no incluye:" over "- casco", or for "Casco, no incluido, sin golpes".
-- There's no offer for a passage with a colon anywhere after its last word, even that of a ":)".
-- An offer goes by how the ad is read, which is a limit on rule 8. "Frenos, luces y candado no
-  incluidos" is read like "Orbea, casco no incluido", so its offer is "Frenos, se vende solo lo descrito".
-- Accepting a rewording is one step for undo, and leaves the caret after it. An emptied field also
-  takes the spaces after the passage, but no line break. A field of spaces isn't empty.
+  run. Otherwise both stay, so "Casco (no incluido, talla M)" gives "(Se vende solo lo descrito, talla M)".
+- There's no offer that would drop a clause whose negation denies no word, if that clause says "no va" or
+  comes straight after a thing that's present. So there's none for "Casco, no incluido, sin golpes". Nor is
+  there one for "La bici no incluye:" over "- casco", which would itself deny something.
+- Even the colon of a ":)" after a passage's last word rules an offer out.
+
+### The editor
+- The caret's panel lists a search under "Said elsewhere too" if the ad says its word twice, since deleting
+  one loses nothing.
+- Suggestions are the words and phrases that near misses lack, in order of those searches' popularity,
+  before losses. They leave out mere grammar, denials, and anything with a word that the ad only denies. A
+  dismissed search has no part in their order or their spelling. An addition goes on a line of its own.
+- What she has reworded away isn't remembered. So once "no es eléctrica" is gone, "eléctrica" can be
+  suggested like any other word.
+- A passage changes only when she accepts a rewording. That's one step for undo, and leaves the caret
+  after it. An emptied field also takes the spaces after the passage, but no line break. A field of spaces
+  isn't empty.
 - At 24 rows the dialog shows the first four rows of a passage, and four of the field, which scrolls.
   Its lists go back to their top when the field changes. A search there has the reason that it has in
   the ad as it is now.
-- The field is never saved, or printed at a signal, and Ctrl-S does nothing while it's open. Quitting
-  asks first if its text isn't what it started with. Esc drops it without asking.
-- What she has reworded away isn't remembered. So once "no es eléctrica" is gone, "eléctrica" can be
-  suggested like any other word.
-- Suggestions are the words and phrases that near misses lack, in order of those searches'
-  popularity, before losses. They leave out mere grammar, denials, and anything with a word that the
-  ad only denies. An addition goes at the end, on a line of its own.
-- Delete in By accident dismisses the selected search, and selects the next row, or else the last.
-  Whatever she types, that search is then left out of By accident, One term short and the number of
-  accidents after a save or in a rewording's dialog. It makes no word red, and has no part in which words
-  are suggested, the popularity that ranks them, or their spelling.
-- The caret's panel treats a dismissed search like any other if it's in Found, or would be once the word
-  was deleted. Otherwise it leaves it out.
-- A rewording's preview lists a dismissed search just when it would enter or leave Found. So she sees
-  one that she'd lose or promise something to, but not one that she'd only be rid of.
-- Found and an addition's preview still have a dismissed search, and a suggestion's row counts it too,
-  even as "false".
-- While any search is dismissed, a line above the status line says how many, and those two numbers of
-  accidents say that they leave such searches out. They say so in fewer words if need be.
-- Ctrl-G brings back all dismissed searches, from any panel but not in a dialog. By accident's selection
-  keeps its position, as it does after an edit. Dismissing isn't saved or undone, and lasts until she quits.
-- After a save fails, the ad counts as unsaved until one succeeds, even if she undoes her changes,
-  since the file could hold either text.
-- If a signal ends the program, unsaved text is printed and isn't saved.
-- Closing the terminal loses unsaved changes. The program writes no file but the ad, and that only
-  when she saves.
+- Ctrl-S does nothing while a rewording is open. Quitting asks first if the field's text isn't what it
+  started with, but Esc drops it without asking.
+- Dismissing selects the next row, or else the last. After Ctrl-G or an edit, By accident's selection keeps
+  its position.
+- While any search is dismissed, a line above the status line says how many, and the numbers of accidents
+  after a save and in a rewording's dialog say that they leave such searches out, in fewer words if need be.
+- She can save while accidents remain, and is told how many. After a save fails, the ad counts as unsaved
+  until one succeeds, even if she undoes her changes, since the file could hold either text.
+- If a signal ends the program, unsaved text is printed and isn't saved. A rewording's field isn't printed.
 - A title or heading that doesn't fit shortens its words and keeps its numbers: first to "pop.", and
   then to the count with the total in brackets. A suggestion's row leaves out its totals if they'd
   crowd out the word, and its dialog still has them.

@@ -2,7 +2,8 @@
 
 This is a terminal editor for someone who is selling a bicycle with a classified ad in Spanish. As you
 type, it shows which buyers' searches would find the ad, and helps you to reword what attracts buyers by
-accident. For example, "No es eléctrica" is found by everyone who searches for `bicicleta eléctrica`.
+accident. For example, "No es eléctrica" is found by everyone who searches for `bicicleta eléctrica`. The
+screen is in English, and prices are in euros.
 
 ## Try it
 Build the program, and open a copy of the sample ad with the sample searches. The terminal needs about 80
