@@ -180,7 +180,7 @@ Check the price in the title over your ad.
   accident. So on the last word of "Sin casco. Regalo casco", `casco` is "Said elsewhere too".
 - Ctrl-Q does nothing in an addition's dialog, and a long path can push the reason off "Not saved:".
 - On one machine a key took about 5 ms with 10,000 searches, 50 to 120 ms with 100,000, and 0.9 s with a
-  million, which needed 860 MB. An ad with 20,000 denials in one sentence took 2.6 s.
+  million, which needed 860 MB. An ad that says "no casco" 20,000 times took 2.6 s.
 
 ## What's proved
 The proofs start from the words of the ad, the marks between them and the terms of each search. They take
@@ -192,13 +192,13 @@ the tables of small words as given, and they don't say that the program never pa
   shown is at fault. This takes as given what the ad denies, its price, and which words a buyer wants
   absent, which never make an accident.
 - **Counting.** Lines with the same search become one, with the sum of their popularities. No line is lost,
-  no search is made up, and none has a term twice. Each panel and each group in a preview has its searches
-  once, and the right total.
-- **Previews.** An addition's preview and the caret's panel have exactly the searches that would stop or
-  begin matching. "Said elsewhere too" has exactly those that ask for the word and match either way. A
-  rewording's preview has exactly those that would enter or leave Found or By accident, each in one group,
-  and the right number of accidents. Accepting an addition or a rewording gives the very text that was
-  previewed.
+  no search is made up, and none has a term twice. Found, By accident, One term short and each group in a
+  preview have their searches once, and the right total.
+- **Previews.** An addition's preview has exactly the searches that would stop or begin matching. Apart from
+  dismissed ones, so does the caret's panel, whose "Said elsewhere too" has exactly those that ask for the
+  word and match either way. A rewording's preview has exactly those that would enter or leave Found or By
+  accident, each in one group, and the right number of accidents. Accepting an addition or a rewording
+  gives the very text that was previewed.
 - **Dismissing.** The lists of searches and the previews leave out a dismissed search just as described
   above. Dismissing leaves the ad, its caret, its undo and the other searches alone, and no edit, undo or
   save brings one back. Once all are back, the lists and previews are those of a new start.
