@@ -50,7 +50,7 @@ pub spec fn is_in_list(text: [Word], first: Int, at: Int) -> Bool {
 // Only grammar comes between an opener and the first thing, as in "No incluye: el casco". After
 // "no se incluye" it has to be an article, and "No incluidos" has to have its colon. If "lo
 // siguiente" comes before the colon, the same goes for what's after that.
-pub spec fn is_opening(text: [Word], start: Int, first: Int) -> Bool {
+spec fn is_opening(text: [Word], start: Int, first: Int) -> Bool {
   if any last in 0..text.size { is_announced(text, start, last) } {
     return any last in 0..text.size {
       is_announced(text, start, last)
